@@ -1,0 +1,31 @@
+# Notes
+
+## Open questions
+- **Who is a member?** The brief doesn't say, and the roster names children. So anyone may make an account, but sees nothing until an organizer lets them in. She can invite people instead.
+- **What does a seat promise when the other seat is empty too?** Taking it launches nobody. So it says that, and names the children whom a full crew would launch.
+- **May the organizer reorder the queue?** The brief lets her change any sign-up, but also fixes the queue's order. Here she can enter, edit and withdraw anyone's dinghy, and can't move one up.
+
+## Rules that always hold
+| Who | May see | May do |
+|-|-|-|
+| A visitor | The sign-in form | Make an account |
+| A newcomer | Their own name | Change their name and password |
+| A member | The whole roster, but nobody's email address | Enter, edit and withdraw their own dinghies. Take and give up one seat. Ask to be approved as a driver |
+| An organizer | That, and everyone's email address | The same for any member. Approve drivers, let people in and remove them, and set up the regatta and its boats |
+
+1. No more dinghies are confirmed than the crewed boats cover. A boat is crewed when it has both a driver and a helper.
+2. Nobody waits while there's a free place, and places go in the order of entry. Nobody jumps the queue.
+3. When places are lost, the most recently confirmed dinghies go back to the front of the queue, in their original order.
+4. An empty seat names exactly the children who would get afloat if someone took it.
+5. Nobody holds two seats, and no seat holds two people.
+6. Only a member whom an organizer has approved sits in a driver's seat. That goes for organizers too.
+7. People change only their own sign-ups, though an organizer can change any.
+8. Only an organizer changes the regatta, its boats or who is approved.
+9. Only members can see the children's names.
+
+## Other rules
+- A crewed boat covers six dinghies, which is the sample club's rule. An organizer can set that from 1 to 12, and rule 3 applies when she lowers it.
+- Editing an entry keeps its place. Withdrawing it and entering again goes to the back.
+- Taking away a driver's approval empties their driver's seat. Removing a boat empties both of its seats.
+- Removing a member gives up their seat, their dinghies and their approval.
+- Once the regatta's day is over in every time zone, only an organizer can change a sign-up.
