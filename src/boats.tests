@@ -1,0 +1,14 @@
+import server/scenarios
+import ./account { joined, signed_in }
+import ./main { play }
+
+test "only the organizer adds boats, and no two share a name" with scenarios {
+  play(() => {
+    (organizer, ann) = (signed_in("admin"), joined("ann"))
+    organizer.send(Server.boats.add("Puffin"))
+    expect organizer.send(Server.boats.add(" puffin")) fails e
+      and e.message == "There's already a boat called Puffin."
+    expect ann.send(Server.boats.add("Tern")) fails e and e.kind is :forbidden
+    expect ann.send(Server.boats.list()) == ["Puffin"]
+  })
+}
