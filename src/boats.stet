@@ -2,9 +2,11 @@
 import calls
 import unicode
 import server/backend { Staff, Tx, User }
+import ./access
 import ./state { Boat, BoatName, State }
 
-export query list(_: User, db: State) -> List<Text> {
+export query list(user: User, db: State) -> List<Text> {
+  _ = access.viewer(user)
   db.boats.all().values().map(boat => Text(boat.name))
 }
 

@@ -1,10 +1,11 @@
 import server/scenarios
-import ./account { joined, signed_in }
+import ./account { signed_in }
+import ./people { invited }
 import ./main { play }
 
 test "only the organizer adds boats, and no two share a name" with scenarios {
   play(() => {
-    (organizer, ann) = (signed_in("admin"), joined("ann"))
+    (organizer, ann) = (signed_in("organizer"), invited("ann").0)
     organizer.send(Server.boats.add("Puffin"))
     expect organizer.send(Server.boats.add(" puffin")) fails e
       and e.message == "There's already a boat called Puffin."

@@ -9,7 +9,6 @@ import ./people_screen
 import ./reset_screens
 import ./sign_in { SignInForm }
 
-// The page's settings, which an ordinary app leaves as they are.
 const config = site.Config {}
 
 // This takes a screen's place if there's no such address, or if a query that the screen awaits is
@@ -17,9 +16,31 @@ const config = site.Config {}
 view ErrorPage(error: CallError) at else in Layout {
   // If a session has just ended, the layout is already offering a sign-in.
   if error.kind is :signed_out and not Server.session_ended {
-    <SignInForm/>
+    <main class="flow narrow"><SignInForm/></main>
+  } else if error.code == "newcomer" {
+    <Waiting/>
   } else {
-    <h1>{error.message}</h1>
-    <a href="/">"Go to the harbor"</a>
+    <main class="flow narrow">
+      <h1>{error.message}</h1>
+      <a href="/">"Go to the harbor"</a>
+    </main>
   }
+}
+
+// What a newcomer gets in place of the roster.
+view Waiting() {
+  task live { await Server.follow_changes() }
+
+  <main class="flow narrow">
+    <div class="card stack">
+      <h1>"You're nearly aboard"</h1>
+      <p>
+        "The roster names children, so the organizer lets each new member in. It will open here as soon as that's done."
+      </p>
+      <div class="row">
+        <a href="/account">"Your account"</a>
+        <button class="end" on.click={Server.sign_out("/")}>"Sign out"</button>
+      </div>
+    </div>
+  </main>
 }

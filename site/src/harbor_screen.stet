@@ -1,15 +1,14 @@
 // The first screen, which shows the safety boats.
 import ../../src/boats
-import ./layout { Layout }
+import ./layout { Shell }
 
-view HarborScreen() at "/" in Layout {
+view HarborScreen() at "/" in Shell {
   live names = await Server.boats.list()
 
-  <header>
+  <main class="flow">
     <h1>"Safety boats"</h1>
-    <button on.click={Server.sign_out("/")}>"Sign out"</button>
-  </header>
-  <ul class="list">
-    for name in @names { <li>{name}</li> }
-  </ul>
+    <ul class="list">
+      for name in @names { <li>{name}</li> }
+    </ul>
+  </main>
 }
