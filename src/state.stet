@@ -1,8 +1,13 @@
-// What the server saves, and the rules that it follows. Rows are held in memory, and each change is
-// synced to a log on disk before the reply is sent.
+// What the server saves, and the rules that every change has to follow.
+//
+// Whether a dinghy is confirmed isn't saved. It follows from its place in the queue and the number
+// of crewed boats, so the two can never disagree.
+import time
 import server/members
+import server/private_rows { Private }
 import server/saved_state
 import server/store
+import ../share/club { DinghyClass, Post, SailColor }
 import ./roles { Role }
 
 // A form shows the message that follows each `where`.
@@ -12,12 +17,73 @@ pub type UserName = Text
 pub type BoatName = Text
   where not it.is_blank() and it.char_count() <= 30, "Name the boat, in up to 30 characters."
 
+pub type SailorName = Text
+  where not it.is_blank() and it.char_count() <= 60, "Name the sailor, in up to 60 characters."
+
+pub type SailNumber = Text where it.char_count() <= 12, "Keep the sail number to 12 characters."
+
+pub type Title = Text
+  where not it.is_blank() and it.char_count() <= 80, "Enter a name of up to 80 characters."
+
+pub type Notice = Text where it.char_count() <= 500, "Keep the notice to 500 characters."
+
+// How many dinghies one crewed boat looks after.
+pub type Cover = Int where 1 <= it <= 12, "A boat can cover from 1 to 12 dinghies."
+
+pub data Regatta {
+  club: Title = "Our sailing club",
+  title: Title = "Spring Junior Regatta",
+  day: time.Date? = none,
+  notice: Notice = "",
+  cover: Cover = 6,
+}
+
+// The server doesn't know the club's time zone, so this waits until the day has ended in all of
+// them. The last is 12 hours behind UTC.
+pub fn Regatta.is_over(self, now: Moment) -> Bool { @day is some(day) and has_ended(day, now) }
+
+pub fn has_ended(day: time.Date, now: Moment) -> Bool { now >= day.start_of_day() + 36h }
+
 pub data Boat { name: BoatName }
 
+pub type Driving = asked | approved
+
+// `number` says which seats were taken first.
+pub data Seat { boat_id: Text, post: Post, number: Int }
+
+pub data SeatIndexes { position: store.Index<(Text, Int)> }
+
+pub SeatIndexes is store.Indexes<Text, Seat> {
+  // No seat holds two people.
+  fn add_keys(edit self, _holder_id: Text, seat: Seat) {
+    @position.add_unique((seat.boat_id, Int(seat.post)))
+  }
+}
+
+pub data Dinghy {
+  sailor: SailorName,
+  class: DinghyClass = :optimist,
+  sail_number: SailNumber = "",
+  color: SailColor = :red,
+}
+
 pub type State {
+  pub regatta: Regatta = Regatta {},
+
   // By member id. Show these to others, and not email addresses.
   pub names: store.Table<Text, UserName> = store.Table(),
+  pub drivers: store.Table<Text, Driving> = store.Table(),  // by member id
   pub boats: store.Table<Text, Boat> = store.Table(),  // by id, in the order that they were added
+
+  // The key is the holder's id, so nobody can hold two seats.
+  pub seats: store.Table<Text, Seat, store.InMemory, SeatIndexes> = store.Table(),
+
+  // The queue, by number. An entry names a child, so it's private. Its owner is the member whose
+  // sign-up it is.
+  pub entries: store.Table<Int, Private<Dinghy>> = store.Table(),
+
+  // Each entry and seat is given the next number, as at a shop's counter.
+  pub next_number: Int = 1,
 }
 
 pub State is store.Tables
@@ -39,22 +105,74 @@ pub State is saved_state.Stored {
   keeps_jobs = true
   staff_role = Role.organizer.rank()  // The lowest rank for an export that takes `Staff`.
 
-  // This runs after every change, whichever mutation, job or sign-up made it. If a rule is broken,
-  // nothing is saved. To add a rule, copy one of these, and test it in state.tests.
+  // Who may change what. If a rule is broken, nothing is saved.
   fn rules(before: State, after: State, edit tx: saved_state.Tx) {
-    // A new table won't compile until it's listed here. Give it a rule, or write `name: _`.
-    State { names, boats } = after
+    State { regatta, names, drivers, boats, seats, entries, next_number } = after
+    is_organizer = tx.role >= Role.organizer.rank()
 
-    only_own_name = names.all_changes(before.names, (member_id, _, _) => member_id == tx.user_id)
-    tx.guard_rule(
-      "only an organizer can set someone else's name",
-      only_own_name or tx.role >= Role.organizer.rank(),
-    )
+    only_own_name = names.all_changes(before.names, (id, _, _) => id == tx.user_id)
+    tx.guard_rule("only an organizer can set someone else's name", only_own_name or is_organizer)
 
-    same_boats = boats.all_changes(before.boats, (_, _, _) => false)
-    tx.guard_rule(
-      "only an organizer changes the boats",
-      same_boats or tx.role >= Role.organizer.rank(),
-    )
+    same_setup = regatta == before.regatta and boats.all_changes(before.boats, (_, _, _) => false)
+    tx.guard_rule("only an organizer sets up the regatta and its boats", same_setup or is_organizer)
+
+    only_asks = drivers.all_changes(before.drivers, (id, _, driving) => {
+      id == tx.user_id and driving != :approved
+    })
+
+    tx.guard_rule("only an organizer approves drivers", only_asks or is_organizer)
+
+    may_sign_up = tx.role >= Role.member.rank() and not before.regatta.is_over(tx.now)
+    only_own_seat = seats.all_changes(before.seats, (id, _, _) => may_sign_up and id == tx.user_id)
+    tx.guard_rule("a member changes only their own seat", only_own_seat or is_organizer)
+
+    only_own_entries = entries.all_changes(before.entries, (_, old_entry, new_entry) => {
+      may_sign_up
+        and (old_entry is none or old_entry?.owner == tx.user_id)
+        and (new_entry is none or new_entry?.owner == tx.user_id)
+    })
+
+    tx.guard_rule("a member changes only their own entries", only_own_entries or is_organizer)
+
+    joins_at_back = next_number >= before.next_number
+      and entries.all_changes(before.entries, (number, old_entry, new_entry) => {
+        if old_entry is some(entry) {
+          new_entry is none or new_entry?.owner == entry.owner
+        } else {
+          new_entry is none or before.next_number <= number < next_number
+        }
+      })
+
+    tx.guard_rule("nobody jumps the queue, or takes over another's place in it", joins_at_back)
   }
+
+  // What's true of the rows themselves. Each can be broken from either side, so has two tests.
+  fn invariants(before: State, after: State, edit checks: saved_state.Checks) {
+    State { drivers, boats, seats, .. } = after
+
+    drivers_approved = seats.all_changes(before.seats, (id, _, _) => after.may_keep_seat(id))
+      and drivers.all_changes(before.drivers, (id, _, _) => after.may_keep_seat(id))
+    checks.guard_rule("only an approved member drives", drivers_approved)
+
+    boats_exist = seats.all_new_values(before.seats, seat => seat.boat_id, id => boats.has(id))
+      and boats.all_changes(before.boats, (id, _, _) => {
+        boats.has(id) or (after.holder(id, :driver) is none and after.holder(id, :helper) is none)
+      })
+
+    checks.guard_rule("every seat is in one of the club's boats", boats_exist)
+  }
+}
+
+fn State.may_keep_seat(self, member_id: Str) -> Bool {
+  @seats.get(member_id)?.post != :driver or @drivers.get(member_id) == :approved
+}
+
+// Returns the id of the member in a seat, if there is one.
+pub fn State.holder(self, boat_id: Str, post: Post) -> Text? {
+  @seats.find(it => it.position, (boat_id, Int(post)))?.0
+}
+
+pub fn State.take_number(edit self) -> Int {
+  @next_number += 1
+  @next_number - 1
 }

@@ -1,0 +1,32 @@
+// What the page and the server both know about the club and its boats.
+
+pub table Post | noun: Str {
+  driver       | "driver"
+  helper       | "helper"
+}
+
+pub table Post.other(self) -> Post {
+  :driver => :helper
+  :helper => :driver
+}
+
+pub table DinghyClass | label: Str {
+  optimist            | "Optimist"
+  topper              | "Topper"
+  tera                | "RS Tera"
+  feva                | "RS Feva"
+  mirror              | "Mirror"
+  ilca                | "ILCA 4"
+  other               | "Dinghy"
+}
+
+// There's no orange, which is for the safety boats.
+pub table SailColor | label: Str | paint: Literal {
+  red               | "Red"      | "#e5484d"
+  yellow            | "Yellow"   | "#ffd23f"
+  green             | "Green"    | "#3fbf6f"
+  blue              | "Blue"     | "#2f6fed"
+  purple            | "Purple"   | "#9b5de5"
+  pink              | "Pink"     | "#ff7eb6"
+  white             | "White"    | "#ffffff"
+}
