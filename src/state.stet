@@ -51,12 +51,12 @@ pub type Driving = asked | approved
 // `number` says which seats were taken first.
 pub data Seat { boat_id: Text, post: Post, number: Int }
 
-pub data SeatIndexes { position: store.Index<(Text, Int)> }
+pub data SeatIndexes { position: store.Index<(Text, Text)> }
 
 pub SeatIndexes is store.Indexes<Text, Seat> {
   // No seat holds two people.
   fn add_keys(edit self, _holder_id: Text, seat: Seat) {
-    @position.add_unique((seat.boat_id, Int(seat.post)))
+    @position.add_unique((seat.boat_id, seat.post.name))
   }
 }
 
@@ -169,7 +169,7 @@ fn State.may_keep_seat(self, member_id: Str) -> Bool {
 
 // Returns the id of the member in a seat, if there is one.
 pub fn State.holder(self, boat_id: Str, post: Post) -> Text? {
-  @seats.find(it => it.position, (boat_id, Int(post)))?.0
+  @seats.find(it => it.position, (boat_id, post.name))?.0
 }
 
 pub fn State.take_number(edit self) -> Int {

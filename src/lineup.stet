@@ -1,0 +1,101 @@
+// Who is afloat, and who waits on the beach.
+//
+// There's one queue, in the order of entry, and the crewed boats' places go to the front of it. So
+// dinghies are confirmed in that order, and when places are lost, those that were confirmed last
+// find themselves at the front of the beach.
+import ../share/club { Post }
+import ./state { Cover, State }
+
+// `queue` has the entries' numbers.
+pub data Lineup { queue: List<Int>, crewed_boats: Size, cover: Cover }
+
+pub fn Lineup.of(db: State) -> Lineup {
+  claim result.crewed_boats == db.boats.all().keys().count(id => is_crewed(db, id))
+  claim result.cover == db.regatta.cover
+
+  Lineup {
+    queue: db.entries.all().keys(),
+    crewed_boats: crewed_boat_ids(db).size,
+    cover: db.regatta.cover,
+  }
+}
+
+pub fn is_crewed(db: State, boat_id: Str) -> Bool {
+  db.holder(boat_id, :driver) is not none and db.holder(boat_id, :helper) is not none
+}
+
+// They're in the order that they were crewed, so a new crew leads the dinghies that it launched,
+// and the other flocks stay as they are.
+pub fn crewed_boat_ids(db: State) -> List<Text> {
+  db.boats.all().keys().filter(id => is_crewed(db, id)).sorted_by(id => last_boarded(db, id))
+}
+
+fn last_boarded(db: State, boat_id: Str) -> Int {
+  Post.all.filter_map(post => db.seats.get(try db.holder(boat_id, post))?.number).max() else 0
+}
+
+pub fn Lineup.places(self) -> Int { @crewed_boats * @cover }
+
+// The confirmed dinghies, in the order that they were confirmed.
+pub fn Lineup.afloat(self) -> [Int] {
+  claim result.size <= @crewed_boats * @cover
+
+  @queue[..min(@places(), @queue.size)]
+}
+
+pub fn Lineup.beach(self) -> [Int] {
+  // Every entry is in one place or the other, and nobody waits while there's a free place.
+  claim @afloat() + result == @queue
+  claim result.is_empty() or @afloat().size == @crewed_boats * @cover
+
+  @queue[@afloat().size..]
+}
+
+// The dinghies that a crewed boat leads. The first to be crewed is number 0.
+pub fn Lineup.flock(self, boat: Size) -> [Int] {
+  claim result.size <= @cover
+
+  start = min(boat * @cover, @queue.size)
+  @queue[start..min(start + @cover, @queue.size)]
+}
+
+// Who would get afloat if one more boat were crewed.
+pub fn Lineup.next_to_launch(self) -> [Int] { @flock(@crewed_boats) }
+
+// Who would go back to the beach if a crewed boat lost someone, whichever boat it was.
+pub fn Lineup.first_to_return(self) -> [Int] {
+  if @crewed_boats == 0 { [] } else { @flock(@crewed_boats - 1) }
+}
+
+// ## What follows from that
+
+// Whether a crew or the cover was lost, the last to be confirmed go to the front of the beach, in
+// their order, and everyone else stays where they were.
+pub proof fn lost_places_go_back_in_order(before: Lineup, after: Lineup) {
+  require after.queue == before.queue and after.places() <= before.places()
+
+  spec kept = after.afloat().size
+  claim after.afloat() == before.afloat()[..kept]
+  claim after.beach() == before.afloat()[kept..] + before.beach()
+}
+
+// What a seat says about taking it, or about giving it up, is just what then happens.
+pub proof fn a_crew_makes_the_promised_difference(without: Lineup, with_crew: Lineup) {
+  require with_crew.queue == without.queue and with_crew.cover == without.cover
+  require with_crew.crewed_boats == without.crewed_boats + 1
+  claim with_crew.afloat() == without.afloat() + without.next_to_launch()
+  claim with_crew.afloat() == without.afloat() + with_crew.first_to_return()
+}
+
+// No child is on the water without a crewed boat to follow.
+pub proof fn everyone_afloat_has_a_boat(lineup: Lineup, place: Size) {
+  require place < lineup.afloat().size
+  claim place / lineup.cover < lineup.crewed_boats
+  claim lineup.flock(place / lineup.cover)[place % lineup.cover] == lineup.afloat()[place]
+}
+
+// No child loses a place because another has entered.
+pub proof fn an_entry_beaches_nobody(before: Lineup, after: Lineup, number: Int) {
+  require after.queue == before.queue + [number] and after.places() == before.places()
+  claim after.afloat()[..before.afloat().size] == before.afloat()
+}
