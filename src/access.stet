@@ -1,13 +1,18 @@
 // Who may see and do what. Queries and mutations ask these functions, and don't test the caller
 // themselves.
 import calls
-import server/backend { User }
+import server/backend { Tx, User }
+import server/private_rows { Private }
 import ./roles { Role }
+import ./state { Entry, State }
 
 // A caller who has been let in. Only this module can make one, so a query can't skip the check.
 pub check Member { pub readonly id: Text, pub readonly is_organizer: Bool }
 
 pub fn viewer(user: User) -> Member { member(user.id, user.role) }
+
+// A mutation's caller comes from its Tx, which is who `State.rules` judges.
+pub fn actor(tx: Tx) -> Member { member(tx.user_id, tx.role) }
 
 fn member(id: Str, rank: Int) -> Member {
   claim succeeds == (rank >= Role.member.rank())
@@ -17,4 +22,37 @@ fn member(id: Str, rank: Int) -> Member {
   }
 
   Member { id, is_organizer: rank >= Role.organizer.rank() }
+}
+
+// ## Sign-ups
+
+// Returns why `member` may not change a seat or an entry of `owner_id`'s, or none if they may. The
+// harbor asks this too, so the page offers only what the server would allow.
+pub fn sign_up_refusal(db: State, member: Member, now: Moment, owner_id: Str) -> Str? {
+  claim (result is none)
+    == (member.is_organizer or (member.id == owner_id and not db.regatta.is_over(now)))
+
+  if member.is_organizer { return none }
+  if member.id != owner_id {
+    return "Only the organizer can change someone else's sign-up."
+  }
+
+  if db.regatta.is_over(now) { return "This regatta is over, so its sign-ups have closed." }
+  none
+}
+
+pub fn permit_sign_up(db: State, tx: Tx, owner_id: Str) {
+  if sign_up_refusal(db, actor(tx), tx.now, owner_id) is some(why) { fail calls.forbidden(why) }
+}
+
+// An organizer signs people up by their id, which may come from a list that's out of date.
+pub fn check_is_member(tx: Tx, id: Str) {
+  if not (tx.members.get(id) is some(it) and it.role >= Role.member.rank() and not it.disabled) {
+    fail calls.invalid("That person isn't a member of the club.")
+  }
+}
+
+// Every member may read every entry, and nobody else may.
+pub fn entry(_member: Member, saved: Private<Entry>) -> Entry {
+  saved.read(private_rows.read_as(saved.owner)) else panic("it's read as its owner")
 }

@@ -1,9 +1,13 @@
+import calls { Edit, Seen }
 import server/access_test { Customer }
-import server/scenarios { anonymous }
+import server/scenarios { TestClient, anonymous }
 import server/two_worlds
 import ./account { joined, signed_in }
 import ./main { play }
 import ./people { invited }
+import ./state { Dinghy }
+import ./entries { enter_all }
+import ./harbor { entry_of }
 
 // This fails if a member can see or change what's another's, or use what's only for organizers, or
 // if a newcomer can use anything but their own account. It finds each export by itself.
@@ -12,7 +16,7 @@ test "each route keeps users apart" with scenarios {
   access_test.run(play, set_up_users, [
     :shared("/_calls/account/join"),
     :shared("/_calls/reset/*"),
-    :shared("/_calls/boats/list"),
+    :shared("/_calls/harbor/get"),
   ])
 }
 
@@ -31,6 +35,18 @@ test "only organizers can tell what a member's email address is" with scenarios 
   })
 }
 
+test "only members can tell who is entered" with scenarios {
+  set_time_limit(5m)
+  two_worlds.run(play, worlds => {
+    ((ann, _), newcomer) = (invited("ann"), joined("bo"))
+    _ = worlds.secretly(
+      owner: ann,
+      outsiders: [newcomer, anonymous()],
+      () => ann.post_call(Server.entries.enter(Dinghy { sailor: "Mia" })),
+    )
+  })
+}
+
 // What a newcomer may use comes after `except`, so that a route that's added later is refused too.
 const only_for_members = """
   /_calls/* except /_calls/account/* /_calls/reset/* /_calls/session /_calls/sign_out
@@ -42,11 +58,21 @@ fn set_up_users(name: Str) -> Customer {
   (newcomer, signed_out) = (joined("new-{name}"), joined("old-{name}"))
   expect signed_out.post("/_calls/sign_out", "").status() == 204
   (leaver, leaver_id) = invited("left-{name}")
+  use_entries(member, name)
+  enter_all(leaver, ["Cousin {name}"])
   Customer {
     people: [member],
     staff: [copy organizer],
-    staff_only: ["/_calls/people/*", "/_calls/boats/add"],
+    staff_only: ["/_calls/people/*", "/_calls/boats/*", "/_calls/entries/enter_for"],
     refused: [(signed_out, "/_calls/account/me"), (newcomer, only_for_members)],
     leavers: [(leaver, organizer.new_call(Server.people.remove(leaver_id)))],
   }
+}
+
+// The test can't tell from the shared harbor which entries are a member's own, so this shows it.
+fn use_entries(member: TestClient, name: Str) {
+  enter_all(member, ["Young {name}", "Little {name}"])
+  entry = entry_of(member, "Young {name}")
+  _ = member.send(Server.entries.update(entry.number, Edit.of(entry.dinghy, entry.dinghy)))
+  member.send(Server.entries.withdraw(Seen.of(entry_of(member, "Little {name}"))))
 }

@@ -1,14 +1,8 @@
 // The club's safety boats.
 import calls
 import unicode
-import server/backend { Staff, Tx, User }
-import ./access
+import server/backend { Staff, Tx }
 import ./state { Boat, BoatName, State }
-
-export query list(user: User, db: State) -> List<Text> {
-  _ = access.viewer(user)
-  db.boats.all().values().map(boat => Text(boat.name))
-}
 
 export mutation add(_: Staff, edit db: State, edit tx: Tx, name: BoatName) {
   id = tx.new_id()

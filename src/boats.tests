@@ -2,6 +2,7 @@ import server/scenarios
 import ./account { signed_in }
 import ./people { invited }
 import ./main { play }
+import ./harbor
 
 test "only the organizer adds boats, and no two share a name" with scenarios {
   play(() => {
@@ -10,6 +11,6 @@ test "only the organizer adds boats, and no two share a name" with scenarios {
     expect organizer.send(Server.boats.add(" puffin")) fails e
       and e.message == "There's already a boat called Puffin."
     expect ann.send(Server.boats.add("Tern")) fails e and e.kind is :forbidden
-    expect ann.send(Server.boats.list()) == ["Puffin"]
+    expect ann.send(Server.harbor.get()).moored.map(boat => boat.name) == ["Puffin"]
   })
 }

@@ -51,6 +51,13 @@ pub fn Lineup.beach(self) -> [Int] {
   @queue[@afloat().size..]
 }
 
+// On the beach, the first in line is 1.
+pub type Place = afloat | beach(position: Int)
+
+pub fn Lineup.place_of(self, number: Int) -> Place {
+  if @beach().find(number) is some(ahead) { :beach(ahead + 1) } else { :afloat }
+}
+
 // The dinghies that a crewed boat leads. The first to be crewed is number 0.
 pub fn Lineup.flock(self, boat: Size) -> [Int] {
   claim result.size <= @cover

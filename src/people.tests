@@ -4,7 +4,7 @@ import ./account { joined, mailed_code, signed_in }
 import ./main { play }
 import ./people
 import ./reset
-import ./boats
+import ./harbor
 
 // Returns a member whom the organizer has invited, and their account's id.
 pub fn invited(name: Str) -> (TestClient, Text) {
@@ -22,7 +22,7 @@ test "a newcomer sees the roster only once they've been let in" with scenarios, 
     ann = joined("ann")
     tab = ann.open_tab("/")
     expect tab.is_visible("You're nearly aboard")
-    expect ann.send(Server.boats.list()) fails e and e.kind is :forbidden
+    expect ann.send(Server.harbor.get()) fails e and e.kind is :forbidden
 
     office = signed_in("organizer").open_tab("/people")
     office.click("Let ann in")

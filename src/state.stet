@@ -30,17 +30,20 @@ pub type Notice = Text where it.char_count() <= 500, "Keep the notice to 500 cha
 // How many dinghies one crewed boat looks after.
 pub type Cover = Int where 1 <= it <= 12, "A boat can cover from 1 to 12 dinghies."
 
-pub data Regatta {
+pub data Details {
   club: Title = "Our sailing club",
   title: Title = "Spring Junior Regatta",
   day: time.Date? = none,
   notice: Notice = "",
-  cover: Cover = 6,
 }
+
+pub data Regatta { details: Details = Details {}, cover: Cover = 6 }
 
 // The server doesn't know the club's time zone, so this waits until the day has ended in all of
 // them. The last is 12 hours behind UTC.
-pub fn Regatta.is_over(self, now: Moment) -> Bool { @day is some(day) and has_ended(day, now) }
+pub fn Regatta.is_over(self, now: Moment) -> Bool {
+  @details.day is some(day) and has_ended(day, now)
+}
 
 pub fn has_ended(day: time.Date, now: Moment) -> Bool { now >= day.start_of_day() + 36h }
 
@@ -67,6 +70,8 @@ pub data Dinghy {
   color: SailColor = :red,
 }
 
+pub data Entry { dinghy: Dinghy, entered_at: Moment }
+
 pub type State {
   pub regatta: Regatta = Regatta {},
 
@@ -80,7 +85,7 @@ pub type State {
 
   // The queue, by number. An entry names a child, so it's private. Its owner is the member whose
   // sign-up it is.
-  pub entries: store.Table<Int, Private<Dinghy>> = store.Table(),
+  pub entries: store.Table<Int, Private<Entry>> = store.Table(),
 
   // Each entry and seat is given the next number, as at a shop's counter.
   pub next_number: Int = 1,

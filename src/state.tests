@@ -5,7 +5,7 @@ const regatta_day = time.Date.of(2027, 4, 24) else panic("that's a date")
 
 // Ann is approved, drives Puffin and has entry 2. Entry 1 has been withdrawn.
 fn start() -> State {
-  var db = State { regatta: Regatta { day: regatta_day }, next_number: 4 }
+  var db = State { regatta: Regatta { details: Details { day: regatta_day } }, next_number: 4 }
   db.boats.insert("puffin", Boat { name: "Puffin" })
   db.boats.insert("tern", Boat { name: "Tern" })
   db.drivers.insert("ann", :approved)
@@ -15,7 +15,10 @@ fn start() -> State {
 }
 
 fn seat(boat_id: Str, post: Post) -> Seat { Seat { boat_id, post, number: 3 } }
-fn entry(owner: Str) -> Private<Dinghy> { Private(owner, Dinghy { sailor: "Mia" }) }
+
+fn entry(owner: Str) -> Private<Entry> {
+  Private(owner, Entry { dinghy: Dinghy { sailor: "Mia" }, entered_at: Moment.epoch() })
+}
 
 fn is_allowed(
   user_id: Str,

@@ -1,14 +1,14 @@
 // The first screen, which shows the safety boats.
-import ../../src/boats
+import ../../src/harbor
 import ./layout { Shell }
 
 view HarborScreen() at "/" in Shell {
-  live names = await Server.boats.list()
+  live harbor = await Server.harbor.get()
 
   <main class="flow">
     <h1>"Safety boats"</h1>
     <ul class="list">
-      for name in @names { <li>{name}</li> }
+      for boat in @harbor.moored { <li>{boat.name}</li> }
     </ul>
   </main>
 }

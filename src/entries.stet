@@ -1,0 +1,89 @@
+// Entering a dinghy, editing the entry and withdrawing it.
+import calls { Edit, Seen }
+import unicode
+import server/backend { Staff, Tx }
+import server/private_rows { Private }
+import ./access
+import ./lineup { Lineup, Place }
+import ./state { Dinghy, State }
+
+// An entry as someone saw it when they chose to withdraw it.
+pub data Entry { key number: Int, dinghy: Dinghy }
+
+export mutation enter(edit db: State, edit tx: Tx, dinghy: Dinghy) -> Place {
+  access.permit_sign_up(db, tx, tx.user_id)
+  join_queue(edit db, tx, tx.user_id, dinghy)
+}
+
+// The entry is then that member's, as if they'd made it.
+export mutation enter_for(
+  _: Staff,
+  edit db: State,
+  edit tx: Tx,
+  member_id: Text,
+  dinghy: Dinghy,
+) -> Place {
+  access.check_is_member(tx, member_id)
+  join_queue(edit db, tx, member_id, dinghy)
+}
+
+fn join_queue(edit db: State, tx: Tx, owner_id: Str, dinghy: Dinghy) -> Place {
+  number = db.take_number()
+  check_not_entered(db, tx, owner_id, Entry { number, dinghy })
+  db.entries.put(number, Private(owner_id, state.Entry { dinghy, entered_at: tx.now }))
+  Lineup.of(db).place_of(number)
+}
+
+// The entry keeps its place in the queue.
+export mutation update(edit db: State, edit tx: Tx, number: Int, change: Edit<Dinghy>) -> Dinghy {
+  saved = entry_to_change(db, tx, number)
+  entry = access.entry(access.actor(tx), saved)
+  dinghy = change.over(entry.dinghy)
+  check_not_entered(db, tx, saved.owner, Entry { number, dinghy })
+  db.entries.put(number, Private(saved.owner, state.Entry { ..entry, dinghy }))
+  dinghy
+}
+
+export mutation withdraw(edit db: State, edit tx: Tx, seen: Seen<Entry>) {
+  number = seen.value.number
+  saved = entry_to_change(db, tx, number)
+  seen.check_unchanged(Entry { number, dinghy: access.entry(access.actor(tx), saved).dinghy })
+  db.entries.remove(number)
+}
+
+fn entry_to_change(db: State, tx: Tx, number: Int) -> Private<state.Entry> {
+  _ = access.actor(tx)  // This comes first, so that a newcomer can't tell which entries exist.
+  saved = db.entries.get(number) else fail calls.not_found("That entry has been withdrawn.")
+  access.permit_sign_up(db, tx, saved.owner)
+  saved
+}
+
+// A dinghy that was entered twice, as by both parents, would take another child's place.
+fn check_not_entered(db: State, tx: Tx, owner_id: Str, entry: Entry) {
+  member = access.actor(tx)
+  for row in db.entries.all() {
+    if row.key() == entry.number { continue }
+    other = access.entry(member, row.value()).dinghy
+    if row.value().owner == owner_id and is_same_name(other.sailor, entry.dinghy.sailor) {
+      fail calls.invalid("{other.sailor} is already entered.")
+    }
+
+    if is_same_hull(other, entry.dinghy) {
+      fail calls.invalid(
+        "{other.class.label} {other.sail_number} is already entered, for {other.sailor}."
+      )
+    }
+  }
+}
+
+// Each class numbers its own sails.
+fn is_same_hull(one: Dinghy, another: Dinghy) -> Bool {
+  one.class == another.class
+    and one.class is not :other
+    and not one.sail_number.is_blank()
+    and is_same_name(one.sail_number, another.sail_number)
+}
+
+fn is_same_name(one: Str, another: Str) -> Bool {
+  unicode.name_key(one) == unicode.name_key(another)
+}

@@ -1,0 +1,88 @@
+import server/scenarios { TestClient, anonymous, kill, start }
+import ./account { joined, signed_in }
+import ./harbor { beach, entry_of }
+import ./main { play }
+import ./people { id_of, invited }
+import ./state { SailorName }
+
+with scenarios
+
+pub fn enter_all(member: TestClient, sailors: [Str]) {
+  for sailor in sailors { _ = member.send(Server.entries.enter(dinghy_of(sailor))) }
+}
+
+pub fn dinghy_of(sailor: Str) -> Dinghy {
+  Dinghy { sailor: SailorName.of(Text(sailor)) else panic("that isn't a name") }
+}
+
+test "an edit keeps a dinghy's place, and entering again goes to the back" {
+  play(() => {
+    (ann, _) = invited("ann")
+    enter_all(ann, ["Mia", "Tom", "Zoe"])
+    mia = entry_of(ann, "Mia")
+    _ = ann.send(Server.entries.update(mia.number, Edit.of(mia.dinghy, dinghy_of("Amelia"))))
+    ann.send(Server.entries.withdraw(Seen.of(entry_of(ann, "Tom"))))
+    expect ann.send(Server.entries.enter(dinghy_of("Tom"))) == :beach(3)
+    expect beach(ann) == ["Amelia", "Zoe", "Tom"]
+  })
+}
+
+test "an entry is changed only by its own member or an organizer" {
+  play(() => {
+    ((ann, ann_id), (bo, _), organizer) = (invited("ann"), invited("bo"), signed_in("organizer"))
+    _ = organizer.send(Server.entries.enter_for(ann_id, dinghy_of("Mia")))
+    mia = entry_of(bo, "Mia")
+    renaming = Server.entries.update(mia.number, Edit.of(mia.dinghy, dinghy_of("Amelia")))
+    withdrawing = Server.entries.withdraw(Seen.of(mia))
+    expect bo.send(renaming) fails e and e.kind is :forbidden
+    expect bo.send(withdrawing) fails e
+      and e.message == "Only the organizer can change someone else's sign-up."
+    expect bo.send(Server.entries.enter_for(ann_id, dinghy_of("Tom"))) fails e
+      and e.kind is :forbidden
+    expect anonymous().send(withdrawing) fails e and e.kind is :signed_out
+
+    _ = organizer.send(renaming)
+    expect ann.send(withdrawing) fails e and e.message.contains("changed since you saw it")
+    ann.send(Server.entries.withdraw(Seen.of(entry_of(ann, "Amelia"))))
+    expect organizer.send(withdrawing) fails e and e.message == "That entry has been withdrawn."
+  })
+}
+
+test "nothing is entered by or for someone who hasn't been let in" {
+  play(() => {
+    (newcomer, organizer) = (joined("cy"), signed_in("organizer"))
+    expect newcomer.send(Server.entries.enter(dinghy_of("Mia"))) fails e and e.kind is :forbidden
+    for id in [id_of(newcomer), "nobody"] {
+      expect organizer.send(Server.entries.enter_for(id, dinghy_of("Mia"))) fails e
+        and e.message == "That person isn't a member of the club."
+    }
+  })
+}
+
+test "neither a child nor a hull is entered twice" {
+  play(() => {
+    ((ann, _), (bo, _)) = (invited("ann"), invited("bo"))
+    mia = Dinghy { sailor: "Mia", class: :topper, sail_number: "481" }
+    _ = ann.send(Server.entries.enter(mia))
+    expect ann.send(Server.entries.enter(dinghy_of(" mia"))) fails e
+      and e.message == "Mia is already entered."
+    expect bo.send(Server.entries.enter(Dinghy { ..mia, sailor: "Amelia" })) fails e
+      and e.message == "Topper 481 is already entered, for Mia."
+
+    // Another family may have a Mia, and another class may have a 481.
+    _ = bo.send(Server.entries.enter(Dinghy { ..mia, class: :optimist }))
+    expect beach(bo) == ["Mia", "Mia"]
+  })
+}
+
+test "a dinghy is entered once, even if it's sent again after the server is killed" {
+  play(() => {
+    (ann, _) = invited("ann")
+    same_call = ann.with_header("idempotency-key", "k1")
+    enter_all(same_call, ["Mia"])
+    kill()
+    start([])
+    expect same_call.send(Server.entries.enter(dinghy_of("Mia"))) == :beach(1)
+    expect beach(ann) == ["Mia"]
+  })
+}
