@@ -4,7 +4,9 @@ import server/scenarios { TestClient, anonymous }
 import server/two_worlds
 import ./account { joined, signed_in }
 import ./main { play }
-import ./people { invited }
+import ./boats { add_boat }
+import ./seats { empty_seat }
+import ./people { id_of, invited }
 import ./state { Dinghy }
 import ./entries { enter_all }
 import ./harbor { entry_of }
@@ -17,6 +19,7 @@ test "each route keeps users apart" with scenarios {
     :shared("/_calls/account/join"),
     :shared("/_calls/reset/*"),
     :shared("/_calls/harbor/get"),
+    :shared_input("/_calls/seats/*", "boat_id"),  // The boats are the whole club's.
   ])
 }
 
@@ -39,11 +42,13 @@ test "only members can tell who is entered" with scenarios {
   set_time_limit(5m)
   two_worlds.run(play, worlds => {
     ((ann, _), newcomer) = (invited("ann"), joined("bo"))
+    puffin = add_boat(signed_in("organizer"), "Puffin")
     _ = worlds.secretly(
       owner: ann,
       outsiders: [newcomer, anonymous()],
       () => ann.post_call(Server.entries.enter(Dinghy { sailor: "Mia" })),
     )
+    expect newcomer.send(Server.seats.move(puffin, :helper)) fails e and e.kind is :forbidden
   })
 }
 
@@ -59,11 +64,15 @@ fn set_up_users(name: Str) -> Customer {
   expect signed_out.post("/_calls/sign_out", "").status() == 204
   (leaver, leaver_id) = invited("left-{name}")
   use_entries(member, name)
+  use_seats(organizer, member, name)
   enter_all(leaver, ["Cousin {name}"])
   Customer {
     people: [member],
     staff: [copy organizer],
-    staff_only: ["/_calls/people/*", "/_calls/boats/*", "/_calls/entries/enter_for"],
+    staff_only: [
+      "/_calls/people/*", "/_calls/boats/*", "/_calls/entries/enter_for", "/_calls/seats/assign",
+      "/_calls/drivers/approve", "/_calls/drivers/decline", "/_calls/drivers/revoke",
+    ],
     refused: [(signed_out, "/_calls/account/me"), (newcomer, only_for_members)],
     leavers: [(leaver, organizer.new_call(Server.people.remove(leaver_id)))],
   }
@@ -75,4 +84,12 @@ fn use_entries(member: TestClient, name: Str) {
   entry = entry_of(member, "Young {name}")
   _ = member.send(Server.entries.update(entry.number, Edit.of(entry.dinghy, entry.dinghy)))
   member.send(Server.entries.withdraw(Seen.of(entry_of(member, "Little {name}"))))
+}
+
+fn use_seats(organizer: TestClient, member: TestClient, name: Str) {
+  (first, second) = (add_boat(organizer, "{name} 1"), add_boat(organizer, "{name} 2"))
+  member.send(Server.seats.take_seat(first, :helper))
+  member.send(Server.seats.move(second, :helper))
+  empty_seat(member, "{name} 2", :helper)
+  organizer.send(Server.seats.assign(first, :helper, id_of(member)))
 }

@@ -1,8 +1,14 @@
-import server/scenarios
+import server/scenarios { TestClient }
 import ./account { signed_in }
 import ./people { invited }
 import ./main { play }
 import ./harbor
+
+// Returns the new boat's id.
+pub fn add_boat(organizer: TestClient, name: Str) -> Text {
+  organizer.send(Server.boats.add(BoatName.of(Text(name)) else panic("that isn't a name")))
+  copy harbor.boat(organizer, name).id
+}
 
 test "only the organizer adds boats, and no two share a name" with scenarios {
   play(() => {

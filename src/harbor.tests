@@ -15,3 +15,19 @@ pub fn entry_of(member: TestClient, sailor: Str) -> Entry {
   copy (everyone.first_where(it => it.entry.dinghy.sailor == sailor)
     else panic("not entered")).entry
 }
+
+pub fn boat(member: TestClient, name: Str) -> SafetyBoat {
+  harbor = member.send(Server.harbor.get())
+  copy ((harbor.crewed + harbor.moored).first_where(it => it.name == name) else panic("no boat"))
+}
+
+pub fn crew(member: TestClient, boat_name: Str, post: Post) -> Crew {
+  :crew(crew) = boat(member, boat_name).berths[Int(post)].occupant else panic("that seat is empty")
+  crew
+}
+
+pub fn vacancy(member: TestClient, boat_name: Str, post: Post) -> Vacancy {
+  :vacancy(vacancy) =
+    boat(member, boat_name).berths[Int(post)].occupant else panic("that seat is filled")
+  vacancy
+}

@@ -4,10 +4,12 @@ import server/http
 import ./account
 import ./account_mail
 import ./boats
+import ./drivers
 import ./entries
 import ./harbor
 import ./people
 import ./reset
+import ./seats
 import ./state { database }
 
 // To keep one user from filling the server, add `calls_per_tenant` (`stet doc OVERLOAD`).
@@ -21,10 +23,12 @@ pub fn config() -> http.Config {
 pub fn add(edit router: backend.Router) {
   account.add_routes(edit router)
   boats.add_routes(edit router)
+  drivers.add_routes(edit router)
   entries.add_routes(edit router)
   harbor.add_routes(edit router)
   people.add_routes(edit router)
   reset.add_routes(edit router)
+  seats.add_routes(edit router)
   backend.add_sign_out(edit router, database)
   router.background(() => account_mail.send_codes(database))
   router.background(() => account_mail.send_links(database))

@@ -1,0 +1,26 @@
+// Who is approved to drive a safety boat.
+import calls
+import server/backend { Staff, Tx }
+import ./access
+import ./state { State }
+
+export mutation ask(edit db: State, edit tx: Tx) {
+  id = access.actor(tx).id
+  if not db.drivers.has(id) { db.drivers.put(id, :asked) }
+}
+
+export mutation approve(_: Staff, edit db: State, edit tx: Tx, member_id: Text) {
+  access.check_is_member(tx, member_id)
+  db.drivers.put(member_id, :approved)
+}
+
+// A screen that still shows the request mustn't undo another organizer's approval of it.
+export mutation decline(_: Staff, edit db: State, member_id: Text) {
+  if db.drivers.get(member_id) == :approved { fail calls.invalid("They've just been approved.") }
+  db.drivers.remove(member_id)
+}
+
+export mutation revoke(_: Staff, edit db: State, member_id: Text) {
+  if db.seats.get(member_id)?.post == :driver { db.seats.remove(member_id) }
+  db.drivers.remove(member_id)
+}

@@ -1,0 +1,139 @@
+import tasks
+import server/scenarios { TestClient, power_loss, start }
+import ./account { signed_in }
+import ./boats { add_boat }
+import ./drivers
+import ./entries { enter_all }
+import ./harbor { afloat, beach, crew, names, vacancy }
+import ./main { play }
+import ./people { invited }
+
+with scenarios
+
+pub fn empty_seat(member: TestClient, boat_name: Str, post: Post) {
+  member.send(Server.seats.give_up(Seen.of(crew(member, boat_name, post).holding)))
+}
+
+pub fn approved(name: Str) -> (TestClient, Text) {
+  (driver, id) = invited(name)
+  signed_in("organizer").send(Server.drivers.approve(id))
+  (driver, id)
+}
+
+// Adds a boat with two new members in it, and returns its driver and its helper.
+pub fn crewed_boat(name: Str, driver_name: Str, helper_name: Str) -> (TestClient, TestClient) {
+  id = add_boat(signed_in("organizer"), name)
+  ((driver, _), (helper, _)) = (approved(driver_name), invited(helper_name))
+  driver.send(Server.seats.take_seat(id, :driver))
+  helper.send(Server.seats.take_seat(id, :helper))
+  (driver, helper)
+}
+
+const alphabet: [Str] = ["A", "B", "C", "D", "E", "F", "G", "H", "I", "J", "K", "L", "M", "N"]
+
+test "when the first crew loses someone, it's the last confirmed who go back, in their order" {
+  play(() => {
+    (ann, _) = crewed_boat("Puffin", "ann", "bo")
+    _ = crewed_boat("Tern", "cy", "di")
+    enter_all(ann, alphabet)
+    expect afloat(ann).join("") == "ABCDEFGHIJKL" and beach(ann).join("") == "MN"
+    expect names(crew(ann, "Puffin", :driver).returning).join("") == "GHIJKL"
+
+    empty_seat(ann, "Puffin", :driver)
+    power_loss()
+    start([])
+    expect afloat(ann).join("") == "ABCDEF" and beach(ann).join("") == "GHIJKLMN"
+    expect names(vacancy(ann, "Puffin", :driver).launches).join("") == "GHIJKL"
+  })
+}
+
+test "a seat launches nobody while the other is empty too" {
+  play(() => {
+    (puffin, (ann, _)) = (add_boat(signed_in("organizer"), "Puffin"), invited("ann"))
+    enter_all(ann, ["Mia"])
+    expect vacancy(ann, "Puffin", each(:driver, :helper)).launches.is_empty()
+    ann.send(Server.seats.take_seat(puffin, :helper))
+    expect beach(ann) == ["Mia"] and names(vacancy(ann, "Puffin", :driver).launches) == ["Mia"]
+  })
+}
+
+test "nobody holds two seats, even if the organizer assigns them" {
+  play(() => {
+    ((ann, ann_id), organizer) = (approved("ann"), signed_in("organizer"))
+    (puffin, tern) = (add_boat(organizer, "Puffin"), add_boat(organizer, "Tern"))
+    ann.send(Server.seats.take_seat(puffin, :driver))
+    for boat_id in [puffin, tern] {
+      expect ann.send(Server.seats.take_seat(boat_id, :helper)) fails e
+        and e.message == "ann already has a seat, and nobody can hold two."
+      expect organizer.send(Server.seats.assign(boat_id, :helper, ann_id)) fails e
+        and e.kind is :invalid
+    }
+  })
+}
+
+test "a member drives only between being approved and having that taken away" {
+  play(() => {
+    ((ann, ann_id), organizer) = (invited("ann"), signed_in("organizer"))
+    puffin = add_boat(organizer, "Puffin")
+    driving = Server.seats.take_seat(puffin, :driver)
+    ann.send(Server.drivers.ask())
+    expect ann.send(Server.drivers.approve(ann_id)) fails e and e.kind is :forbidden
+    expect ann.send(driving) fails e and e.message == "ann hasn't been approved to drive."
+    expect organizer.send(driving) fails e and e.kind is :forbidden
+    expect organizer.send(Server.seats.assign(puffin, :driver, ann_id)) fails e
+      and e.kind is :forbidden
+
+    organizer.send(Server.drivers.approve(ann_id))
+    ann.send(Server.drivers.ask())
+    expect organizer.send(Server.drivers.decline(ann_id)) fails e and e.kind is :invalid
+    ann.send(driving)
+    organizer.send(Server.drivers.revoke(ann_id))
+    expect vacancy(ann, "Puffin", :driver).offer is :ask_to_drive
+  })
+}
+
+test "a seat is emptied only by its holder or an organizer, who has seen what that costs" {
+  play(() => {
+    (ann, bo) = crewed_boat("Puffin", "ann", "bo")
+    giving_up = Server.seats.give_up(Seen.of(crew(ann, "Puffin", :driver).holding))
+    expect bo.send(giving_up) fails e and e.kind is :forbidden
+    enter_all(bo, ["Mia"])
+    expect ann.send(giving_up) fails e and e.message.contains("changed since you saw it")
+    empty_seat(signed_in("organizer"), "Puffin", :driver)
+    expect ann.send(giving_up) fails e and e.message == "That seat has already been given up."
+    expect beach(bo) == ["Mia"]
+  })
+}
+
+test "half a crew may move to another boat, but a whole crew's member may not" {
+  play(() => {
+    ((ann, _), (bo, _), organizer) = (approved("ann"), invited("bo"), signed_in("organizer"))
+    (puffin, tern) = (add_boat(organizer, "Puffin"), add_boat(organizer, "Tern"))
+    enter_all(bo, ["Mia"])
+    ann.send(Server.seats.take_seat(puffin, :driver))
+    bo.send(Server.seats.take_seat(tern, :helper))
+    expect ann.send(Server.seats.move(puffin, :helper)) fails e and e.kind is :invalid
+    expect bo.send(Server.seats.move(puffin, :driver)) fails e and e.kind is :invalid
+    expect crew(bo, "Tern", :helper).is_me
+
+    bo.send(Server.seats.move(puffin, :helper))
+    expect afloat(bo) == ["Mia"] and vacancy(bo, "Tern", :helper).offer is :nothing
+    expect ann.send(Server.seats.move(tern, :driver)) fails e and e.kind is :invalid
+  })
+}
+
+test "when two members each grab two seats at once, each gets one" {
+  play(() => {
+    (members, organizer) = ([invited("ann").0, invited("bo").0], signed_in("organizer"))
+    boat_ids = [add_boat(organizer, "Puffin"), add_boat(organizer, "Tern")]
+    simulate(only: [], () => {
+      statuses = tasks.map_index(4, i => {
+        members[i / 2].post_call(Server.seats.take_seat(boat_ids[i % 2], :helper)).status()
+      })
+
+      expect statuses.count(it => it < 300) == 2 and statuses.all(it => it < 500)
+      expect ["Puffin", "Tern"].map(it => crew(organizer, it, :helper).name).sorted()
+        == ["ann", "bo"]
+    })
+  })
+}
