@@ -4,6 +4,7 @@ import calls
 import server/backend { Tx, User }
 import server/private_rows { Private }
 import ./roles { Role }
+import ./sample
 import ./state { Entry, State }
 
 // A caller who has been let in. Only this module can make one, so a query can't skip the check.
@@ -46,8 +47,13 @@ pub fn permit_sign_up(db: State, tx: Tx, owner_id: Str) {
 }
 
 // An organizer signs people up by their id, which may come from a list that's out of date.
-pub fn check_is_member(tx: Tx, id: Str) {
-  if not (tx.members.get(id) is some(it) and it.role >= Role.member.rank() and not it.disabled) {
+pub fn check_is_member(db: State, tx: Tx, id: Str) {
+  is_member = match tx.members.get(id) {
+    some(account) => account.role >= Role.member.rank() and not account.disabled
+    none => sample.is_sample(id) and db.names.has(id)
+  }
+
+  if not is_member {
     fail calls.invalid("That person isn't a member of the club.")
   }
 }

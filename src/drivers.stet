@@ -10,7 +10,7 @@ export mutation ask(edit db: State, edit tx: Tx) {
 }
 
 export mutation approve(_: Staff, edit db: State, edit tx: Tx, member_id: Text) {
-  access.check_is_member(tx, member_id)
+  access.check_is_member(db, tx, member_id)
   db.drivers.put(member_id, :approved)
 }
 

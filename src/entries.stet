@@ -23,7 +23,7 @@ export mutation enter_for(
   member_id: Text,
   dinghy: Dinghy,
 ) -> Place {
-  access.check_is_member(tx, member_id)
+  access.check_is_member(db, tx, member_id)
   join_queue(edit db, tx, member_id, dinghy)
 }
 

@@ -92,11 +92,21 @@ export mutation set_organizer(staff: Staff, edit _db: State, edit tx: Tx, id: Te
 // They're signed out, and can't sign in. Someone who was only invited is forgotten altogether,
 // which ends their link and frees their address.
 export mutation remove(staff: Staff, edit db: State, edit tx: Tx, id: Text) {
+  release_sign_ups(edit db, id)
   if standing_of(tx, id) is :invited {
     members.withdraw_invitation(edit tx, id, members.as_staff(staff), database)
     db.names.remove(id)
   } else {
     members.disable(edit tx, id, members.as_staff(staff), database)
+  }
+}
+
+// Someone who has left mustn't count as crew, or keep a place from another child.
+pub fn release_sign_ups(edit db: State, id: Str) {
+  db.seats.remove(id)
+  db.drivers.remove(id)
+  for number in db.entries.all().keys() {
+    if db.entries.get(number)?.owner == id { db.entries.remove(number) }
   }
 }
 

@@ -4,7 +4,9 @@ import ./account { joined, mailed_code, signed_in }
 import ./main { play }
 import ./people
 import ./reset
-import ./harbor
+import ./entries { enter_all }
+import ./harbor { afloat, beach, vacancy }
+import ./seats { crewed_boat }
 
 // Returns a member whom the organizer has invited, and their account's id.
 pub fn invited(name: Str) -> (TestClient, Text) {
@@ -67,5 +69,21 @@ test "an organizer can remove another, even the first, but not themselves" with 
     expect first.send(Server.people.list()) fails e and e.kind is :signed_out
     expect ann.send(Server.people.remove(ann_id)) fails e and e.kind is :forbidden
     expect ann.send(Server.people.set_organizer(ann_id, false)) fails e and e.kind is :forbidden
+  })
+}
+
+test "a removed member loses their seat, their approval and their entries" with scenarios {
+  play(() => {
+    ((ann, bo), organizer) = (crewed_boat("Puffin", "ann", "bo"), signed_in("organizer"))
+    (ann_id, puffin) = (id_of(ann), copy harbor.boat(bo, "Puffin").id)
+    enter_all(ann, ["Mia"])
+    enter_all(bo, ["Tom"])
+    organizer.send(Server.people.remove(ann_id))
+    expect afloat(bo).is_empty() and beach(bo) == ["Tom"]
+    expect organizer.send(Server.seats.assign(puffin, :driver, ann_id)) fails e
+      and e.message == "That person isn't a member of the club."
+
+    organizer.send(Server.people.restore(ann_id))
+    expect vacancy(signed_in("ann"), "Puffin", :driver).offer is :ask_to_drive
   })
 }

@@ -34,7 +34,7 @@ export mutation assign(
   post: Post,
   member_id: Text,
 ) {
-  access.check_is_member(tx, member_id)
+  access.check_is_member(db, tx, member_id)
   seat(edit db, member_id, boat_id, post)
 }
 

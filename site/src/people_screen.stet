@@ -82,7 +82,7 @@ view PersonMenu(person: Person) {
   action remove() {
     skip if running
 
-    detail = "They won't be able to sign in."
+    detail = "They won't be able to sign in, and any seat or entries of theirs will be given up."
     if await dialog.confirm("Remove {person.name}?", detail, "Remove", is_destructive: true) {
       await Server.people.remove(person.id)
     }

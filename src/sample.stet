@@ -1,0 +1,122 @@
+// A sample club, which an organizer can load to try the roster. Its members have no accounts.
+import calls
+import time
+import server/backend { Staff, Tx }
+import server/private_rows { Private }
+import ../share/club { DinghyClass, Post, SailColor }
+import ./people
+import ./seats
+import ./state { Boat, BoatName, Details, Dinghy, Entry, SailNumber, SailorName, State, UserName }
+
+// No account's id begins with this.
+const id_prefix = "sample-"
+
+pub fn is_sample(member_id: Str) -> Bool { member_id.starts_with(id_prefix) }
+
+pub fn member_ids(db: State) -> List<Text> { db.names.all().keys().filter(id => is_sample(id)) }
+
+table Parent | full_name: UserName | may_drive: Bool {
+  priya      | "Priya Nair"        | true
+  tom        | "Tom Ashworth"      | false
+  grace      | "Grace Okafor"      | true
+  henrik     | "Henrik Lund"       | false
+  rosa       | "Rosa Delgado"      | true
+  david      | "David Chen"        | true
+  fiona      | "Fiona MacLeod"     | false
+  samir      | "Samir Haddad"      | false
+  kate       | "Kate Brennan"      | true
+  marek      | "Marek Nowak"       | false
+  yuki       | "Yuki Tanaka"       | false
+  joe        | "Joe Pritchard"     | false
+}
+
+fn Parent.id(self) -> Text { "{id_prefix}{@name}" }
+
+// Two boats are crewed, one lacks a helper and one is empty, so each kind of seat is on show.
+const crews: List<(BoatName, List<(Post, Parent)>)> = [
+  ("Tangerine", [(:driver, :priya), (:helper, :tom)]),
+  ("Marmalade", [(:driver, :grace), (:helper, :henrik)]),
+  ("Clementine", [(:driver, :rosa)]),
+  ("Satsuma", []),
+]
+
+table Child | sailor: SailorName | parent: Parent | class: DinghyClass | sail: SailNumber
+    | color: SailColor {
+  anika  | "Anika"  | :priya  | :optimist | "6412"  | :pink
+  oscar  | "Oscar"  | :tom    | :topper   | "48210" | :blue
+  ada    | "Ada"    | :grace  | :optimist | "5977"  | :yellow
+  freja  | "Freja"  | :henrik | :tera     | "3104"  | :green
+  mateo  | "Mateo"  | :rosa   | :optimist | "6230"  | :red
+  lily   | "Lily"   | :david  | :topper   | "47655" | :purple
+  rohan  | "Rohan"  | :priya  | :ilca     | "21873" | :white
+  isla   | "Isla"   | :fiona  | :optimist | "6051"  | :green
+  zayn   | "Zayn"   | :samir  | :tera     | "2968"  | :red
+  niamh  | "Niamh"  | :kate   | :feva     | "7342"  | :yellow
+  kuba   | "Kuba"   | :marek  | :topper   | "46019" | :pink
+  emeka  | "Emeka"  | :grace  | :mirror   | "70516" | :blue
+  hana   | "Hana"   | :yuki   | :optimist | "6588"  | :purple
+  alfie  | "Alfie"  | :joe    | :topper   | "48733" | :yellow
+  callum | "Callum" | :fiona  | :tera     | "3377"  | :blue
+  layla  | "Layla"  | :samir  | :optimist | "6604"  | :red
+  ethan  | "Ethan"  | :david  | :optimist | "5840"  | :green
+  poppy  | "Poppy"  | :joe    | :feva     | "7719"  | :pink
+  finn   | "Finn"   | :kate   | :topper   | "45992" | :white
+  zosia  | "Zosia"  | :marek  | :optimist | "6317"  | :blue
+}
+
+export mutation load(_: Staff, edit db: State, edit tx: Tx) {
+  if db.boats.size() > 0 or db.entries.size() > 0 {
+    fail calls.invalid("The sample can only be loaded while there are no boats and no entries.")
+  }
+
+  if db.regatta.details == (Details {}) { db.regatta.details = details(tx.now) }
+  add_parents(edit db)
+  add_boats(edit db, edit tx)
+  add_children(edit db, tx.now)
+}
+
+// The regatta is on a Saturday, about six weeks away.
+fn details(now: Moment) -> Details {
+  Details {
+    club: "Puffin Bay Sailing Club",
+    day: time.date(now).monday().plus_days(6 * 7 + 5),
+    notice: "Safety crews meet on the slipway at 9:00. The first start is at 10:30.",
+  }
+}
+
+fn add_parents(edit db: State) {
+  for parent in Parent.all {
+    db.names.put(parent.id(), parent.full_name)
+    if parent.may_drive { db.drivers.put(parent.id(), :approved) }
+  }
+}
+
+fn add_boats(edit db: State, edit tx: Tx) {
+  for (name, crew) in crews {
+    boat_id = tx.new_id()
+    db.boats.insert(boat_id, Boat { name })
+    for (post, parent) in crew { seats.seat(edit db, parent.id(), boat_id, post) }
+  }
+}
+
+fn add_children(edit db: State, now: Moment) {
+  for child in Child.all {
+    dinghy = Dinghy {
+      sailor: child.sailor,
+      class: child.class,
+      sail_number: child.sail,
+      color: child.color,
+    }
+
+    number = db.take_number()
+    db.entries.put(number, Private(child.parent.id(), Entry { dinghy, entered_at: now }))
+  }
+}
+
+// The boats stay, since real members may have taken seats in them.
+export mutation remove(_: Staff, edit db: State) {
+  for id in member_ids(db) {
+    people.release_sign_ups(edit db, id)
+    db.names.remove(id)
+  }
+}
