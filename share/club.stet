@@ -1,8 +1,8 @@
 // What the page and the server both know about the club and its boats.
 
-pub table Post | noun: Str {
-  driver       | "driver"
-  helper       | "helper"
+pub table Post | label: Str | noun: Str {
+  driver       | "Driver"   | "driver"
+  helper       | "Helper"   | "helper"
 }
 
 pub table Post.other(self) -> Post {
@@ -25,7 +25,7 @@ pub table SailColor | label: Str | paint: Literal {
   red               | "Red"      | "#e5484d"
   yellow            | "Yellow"   | "#ffd23f"
   green             | "Green"    | "#3fbf6f"
-  blue              | "Blue"     | "#2f6fed"
+  blue              | "Blue"     | "#5bb4ff"
   purple            | "Purple"   | "#9b5de5"
   pink              | "Pink"     | "#ff7eb6"
   white             | "White"    | "#ffffff"

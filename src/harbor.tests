@@ -1,5 +1,15 @@
-// Helpers for the scenes, which read the harbor as a member would.
-import server/scenarios { TestClient }
+// Helpers that read the harbor as a member would, and the tests of what its screen shows.
+import calls { Seen }
+import test_tabs { BrowserTab, css }
+import server/scenarios { TestClient, wait }
+import ./account { signed_in }
+import ./entries { enter_all }
+import ./main { play }
+import ./people { invited }
+import ./sample { sample_club }
+import ./seats { crewed_boat, empty_seat }
+
+with scenarios, test_tabs
 
 pub fn names(sailors: [Sailor]) -> List<Text> { sailors.map(it => Text(it.entry.dinghy.sailor)) }
 
@@ -30,4 +40,87 @@ pub fn vacancy(member: TestClient, boat_name: Str, post: Post) -> Vacancy {
   :vacancy(vacancy) =
     boat(member, boat_name).berths[Int(post)].occupant else panic("that seat is filled")
   vacancy
+}
+
+// The whole text of each match for `selector` in a boat's part of the picture.
+pub fn in_boat(tab: BrowserTab, boat_name: Str, selector: Str) -> List<Text> {
+  tab.texts(css("article[aria-label={boat_name}] {selector}"))
+}
+
+pub fn shown_on_beach(tab: BrowserTab) -> List<Text> { tab.texts(css(".beach li b")) }
+pub fn headline(tab: BrowserTab) -> Text { tab.texts(css(".headline")).join("") }
+
+test "each crewed boat leads its flock, and the rest line up on the beach" {
+  play(() => {
+    tab = signed_in("organizer").open_tab("/")
+    expect headline(tab) == "Each crewed safety boat opens 6 racing places."
+    tab.click("Load the sample club")
+    expect tab.texts(css(".tally li")) == ["12 afloat", "8 on the beach", "2 of 4 boats crewed"]
+    expect headline(tab)
+      == "8 children are waiting on the beach. With a helper for Clementine, 6 would get afloat."
+    expect in_boat(tab, "Tangerine", ".seat b") == ["Priya Nair", "Tom Ashworth"]
+    expect in_boat(tab, "Tangerine", ".flock b")
+      == ["Anika", "Oscar", "Ada", "Freja", "Mateo", "Lily"]
+    expect in_boat(tab, "Marmalade", ".flock b")
+      == ["Rohan", "Isla", "Zayn", "Niamh", "Kuba", "Emeka"]
+    expect shown_on_beach(tab)
+      == ["Hana", "Alfie", "Callum", "Layla", "Ethan", "Poppy", "Finn", "Zosia"]
+    expect tab.texts(css(".position")).join("") == "12345678"
+    expect tab.texts(css(".next .position")).join("") == "123456"
+
+    // Anika's sail is pink, and Clementine has only its driver aboard.
+    expect tab.attribute(css("[aria-label=Tangerine] li:first-child .sail"), "fill") == "#ff7eb6"
+    expect tab.count(css("[aria-label=Clementine] .driver .aboard")) == 1
+    expect tab.count(css("[aria-label=Clementine] .helper .aboard")) == 0
+    expect tab.count(css(".under-way")) == 2
+  })
+}
+
+test "an empty seat says whose children it would get afloat, and follows the queue" {
+  play(() => {
+    (organizer, (ann, _)) = (sample_club(), invited("ann"))
+    tab = ann.open_tab("/")
+    expect in_boat(tab, "Clementine", ".launches b")
+      == ["Hana", "Alfie", "Callum", "Layla", "Ethan", "Poppy"]
+    expect in_boat(tab, "Satsuma", ".launches b").is_empty()
+    expect in_boat(tab, "Satsuma", ".vacant p") == [
+      "Nobody gets afloat until there's a helper too.",
+      "Nobody gets afloat until there's a driver too.",
+    ]
+    expect tab.is_visible("A full crew would launch Hana, Alfie, Callum, Layla, Ethan, and Poppy.")
+
+    for sailor in ["Ada", "Alfie", "Layla", "Finn"] {
+      organizer.send(Server.entries.withdraw(Seen.of(entry_of(ann, sailor))))
+    }
+
+    enter_all(ann, ["Mia"])
+    wait(5s)
+    expect tab.is_visible("This seat gets 5 children afloat:")
+    expect in_boat(tab, "Clementine", ".launches b") == ["Callum", "Ethan", "Poppy", "Zosia", "Mia"]
+    expect in_boat(tab, "Clementine", ".launches small")
+      == ["Fiona MacLeod's", "David Chen's", "Joe Pritchard's", "Marek Nowak's", "yours"]
+  })
+}
+
+test "free places are drawn, and the headline says what's needed next" {
+  play(() => {
+    (ann, bo) = crewed_boat("Puffin", "ann", "bo")
+    empty_seat(bo, "Puffin", :helper)
+    tab = ann.open_tab("/")
+    expect tab.is_visible("Nobody is waiting. This seat opens 6 racing places for later entries.")
+
+    puffin = copy boat(bo, "Puffin").id
+    bo.send(Server.seats.take_seat(puffin, :helper))
+    enter_all(bo, ["A", "B"])
+    wait(5s)
+    expect tab.count(css(".free")) == 4
+    expect headline(tab) == "Nobody is waiting, and there's room for 4 more."
+    enter_all(bo, ["C", "D", "E", "F"])
+    wait(5s)
+    expect headline(tab) == "Everyone is afloat. The next entry will need another crew."
+    enter_all(bo, ["G"])
+    wait(5s)
+    expect headline(tab)
+      == "1 child is waiting on the beach. It will take another safety boat to launch them."
+  })
 }

@@ -1,0 +1,52 @@
+// A seat in a safety boat: who is in it, or what taking it would do.
+import avatar { Avatar }
+import ../../share/club { Post }
+import ../../src/harbor { Berth, Crew, Harbor, SafetyBoat, Vacancy }
+import ./drawings { Sailboat }
+import ./roster { empty_posts }
+import ./wording
+
+pub view SeatView(boat: SafetyBoat, berth: Berth, harbor: Harbor) {
+  match berth.occupant {
+    :crew(crew) => <FilledSeat crew={crew}/>
+    :vacancy(vacancy) => <EmptySeat
+      boat={boat}
+      post={berth.post}
+      vacancy={vacancy}
+      harbor={harbor}
+    />
+  }
+}
+
+view FilledSeat(crew: Crew) {
+  <div class="seat filled">
+    <Avatar name={crew.name}/>
+    <p>
+      <small>{crew.holding.post.label}</small> <b>
+        {if crew.is_me { "You" } else { crew.name }}
+      </b>
+    </p>
+  </div>
+}
+
+view EmptySeat(boat: SafetyBoat, post: Post, vacancy: Vacancy, harbor: Harbor) {
+  <div class="seat vacant" class.decisive={not vacancy.launches.is_empty()}>
+    <h4>"{post.label} wanted"</h4>
+    if empty_posts(boat).has(post.other()) {
+      <p>"Nobody gets afloat until there's a {post.other().noun} too."</p>
+    } else if vacancy.launches.is_empty() {
+      <p>"Nobody is waiting. This seat opens {wording.places(harbor.cover)} for later entries."</p>
+    } else {
+      <p>"This seat gets {wording.children(vacancy.launches.size)} afloat:"</p>
+      <ul class="launches">
+        for sailor in vacancy.launches key sailor.entry.number {
+          dinghy = sailor.entry.dinghy
+          <li class.mine={sailor.is_mine}>
+            <Sailboat class={dinghy.class} color={dinghy.color}/>
+            <span><b>{dinghy.sailor}</b> " " <small>{wording.whose(sailor)}</small></span>
+          </li>
+        }
+      </ul>
+    }
+  </div>
+}

@@ -1,0 +1,70 @@
+// Phrases that several screens use.
+import locale
+
+import ../../src/harbor { Harbor, SafetyBoat, Sailor }
+import ../../src/lineup { Place }
+import ./roster { afloat, empty_posts }
+
+pub fn children(count: Int) -> Text { count.with_noun("child", "children") }
+
+pub fn first_names(sailors: [Sailor]) -> Text {
+  locale.list(sailors.map(sailor => Text(sailor.entry.dinghy.sailor)))
+}
+
+pub fn whose(sailor: Sailor) -> Text {
+  if sailor.is_mine { "yours" } else { "{sailor.family}'s" }
+}
+
+pub fn place(where_now: Place) -> Text {
+  match where_now {
+    :afloat => "afloat"
+    :beach(position) => "{ordinal(position)} on the beach"
+  }
+}
+
+fn ordinal(number: Int) -> Text {
+  match (number % 100, number % 10) {
+    (11..=13, _) => "{number}th"
+    (_, 1) => "{number}st"
+    (_, 2) => "{number}nd"
+    (_, 3) => "{number}rd"
+    else => "{number}th"
+  }
+}
+
+expect [1, 2, 3, 4, 11, 12, 13, 21, 112].map(ordinal)
+  == ["1st", "2nd", "3rd", "4th", "11th", "12th", "13th", "21st", "112th"]
+
+pub fn crew_needed(boat: SafetyBoat) -> Text {
+  locale.list(empty_posts(boat).map(post => "a {post.noun}"))
+}
+
+// Says what the regatta needs most.
+pub fn headline(harbor: Harbor) -> Text {
+  if harbor.is_over {
+    return "This regatta is over. Thank you to everyone who crewed!"
+  }
+
+  if harbor.beach.is_empty() { return free_places(harbor) }
+
+  waiting = "{children(harbor.beach.size)} {if harbor.beach.size == 1 { "is" } else { "are" }} waiting on the beach."
+  nearest = harbor.moored.min_by(boat => empty_posts(boat).size)
+    else return "{waiting} It will take another safety boat to launch them."
+  needed = crew_needed(nearest)
+  "{waiting} With {needed} for {nearest.name}, {harbor.next_to_launch.size} would get afloat."
+}
+
+fn free_places(harbor: Harbor) -> Text {
+  free = harbor.places - afloat(harbor).size
+  if harbor.places == 0 {
+    return "Each crewed safety boat opens {places(harbor.cover)}."
+  }
+
+  if free == 0 {
+    return "Everyone is afloat. The next entry will need another crew."
+  }
+
+  "Nobody is waiting, and there's room for {free} more."
+}
+
+pub fn places(count: Int) -> Text { count.with_noun("racing place", "racing places") }
