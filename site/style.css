@@ -27,7 +27,7 @@
 }
 .sea { --stretch: var(--sea); color: #fff }
 .jetty { --stretch: var(--shallows) }
-.beach { --stretch: var(--sand); border-radius: inherit }
+.beach { --stretch: var(--sand) }
 
 .sign-in { width: 100%; max-width: 24rem; margin-inline: auto }
 .signed-out { visibility: hidden }

@@ -5,7 +5,9 @@ import server/backend { Staff, Tx }
 import server/private_rows { Private }
 import ./access
 import ./lineup { Lineup, Place }
-import ./state { Dinghy, State }
+import ./state { State }
+
+pub type Dinghy = state.Dinghy
 
 // An entry as someone saw it when they chose to withdraw it.
 pub data Entry { key number: Int, dinghy: Dinghy }

@@ -1,11 +1,13 @@
-import server/scenarios { TestClient, anonymous, kill, start }
+import test_tabs { css }
+import server/scenarios { TestClient, anonymous, kill, start, wait }
 import ./account { joined, signed_in }
-import ./harbor { beach, entry_of }
+import ./harbor { beach, entry_of, shown_on_beach }
+import ./sample { sample_club }
 import ./main { play }
 import ./people { id_of, invited }
 import ./state { SailorName }
 
-with scenarios
+with scenarios, test_tabs
 
 pub fn enter_all(member: TestClient, sailors: [Str]) {
   for sailor in sailors { _ = member.send(Server.entries.enter(dinghy_of(sailor))) }
@@ -84,5 +86,54 @@ test "a dinghy is entered once, even if it's sent again after the server is kill
     start([])
     expect same_call.send(Server.entries.enter(dinghy_of("Mia"))) == :beach(1)
     expect beach(ann) == ["Mia"]
+  })
+}
+
+// ## Through the page
+
+test "a member enters a dinghy, edits it and withdraws it" {
+  play(() => {
+    (_, (ann, _)) = (sample_club(), invited("ann"))
+    tab = ann.open_tab("/")
+    expect not tab.is_visible("Open Hana's entry")
+    tab.click("Enter a dinghy")
+    expect tab.is_visible("This dinghy will be 9th on the beach.")
+    tab.type("Sailor's name", "Mia")
+    tab.type("Class", "topper")
+    tab.type("Sail number, if any", "48733")
+    tab.click("Green")
+    tab.click("Enter")
+    expect tab.is_visible("Topper 48733 is already entered, for Alfie.")
+    tab.type("Sail number, if any", "48734")
+    tab.click("Enter")
+    expect tab.texts(css(".my-sign-ups li p")) == ["Mia is 9th on the beach"]
+    expect entry_of(ann, "Mia").dinghy
+      == Dinghy { sailor: "Mia", class: :topper, sail_number: "48734", color: :green }
+
+    tab.click("Open Mia's entry")
+    tab.type("Sailor's name", " ")
+    tab.click("Save")
+    expect beach(ann).last() == "Mia"
+    tab.type("Sailor's name", "Amelia")
+    tab.click("Save")
+    expect shown_on_beach(tab)[7..] == ["Zosia", "Amelia"]
+
+    tab.click("Change Amelia's entry")
+    tab.click("Withdraw entry")
+    tab.click("Withdraw")
+    expect shown_on_beach(tab).size == 8 and tab.is_visible("You haven't entered a dinghy.")
+    expect tab.count(css("dialog")) == 0
+  })
+}
+
+test "an entry whose reply is lost is made once" {
+  play(() => {
+    tab = invited("ann").0.open_tab("/")
+    tab.click("Enter a dinghy")
+    tab.type("Sailor's name", "Mia")
+    tab.set_network(:lost_reply(1))
+    tab.click("Enter")
+    wait(20s)
+    expect shown_on_beach(tab) == ["Mia"] and tab.count(css("dialog")) == 0
   })
 }

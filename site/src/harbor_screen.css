@@ -1,4 +1,12 @@
-.harbor { width: 100%; max-width: 66rem; margin-inline: auto; padding: 1.25rem }
+.harbor { display: grid; gap: 1rem; align-content: start; width: 100%; max-width: 80rem; margin-inline: auto; padding: 1.25rem }
+.picture { min-width: 0; overflow: clip; border-radius: 1.25rem }
+aside :global(h2) { font-size: 1rem }
+.notice { white-space: pre-line; overflow-wrap: anywhere }
+
+@media (min-width: 64rem) {
+  .harbor { grid-template-columns: 1fr 19rem; align-items: start }
+  .picture { grid-area: 1 / 1 }
+}
 
 .sky {
   position: relative;
@@ -6,8 +14,6 @@
   display: grid;
   gap: .75rem;
   padding: 1.75rem var(--shore-margin) 2.25rem;
-  overflow: hidden;
-  border-radius: 1.25rem 1.25rem 0 0;
   background: linear-gradient(var(--sky-top), var(--sky-bottom));
 }
 .sky :global(.headland) { position: absolute; z-index: -1; right: 0; bottom: 0; width: min(24rem, 42%) }
@@ -18,11 +24,9 @@
 .tally { display: flex; flex-wrap: wrap; gap: .5rem; margin: 0; padding: 0; list-style: none }
 .tally li { padding: .25rem .75rem; border-radius: 1rem; background: var(--card) }
 
-.water { border-radius: 0 0 1.25rem 1.25rem; background: var(--sand) }
 .no-boats { max-width: 30rem; margin: 2rem auto; color: var(--foreground) }
 
 @media (max-width: 40rem) {
-  .harbor { padding: 0 }
-  .sky, .water { border-radius: 0 }
+  .harbor { padding: .5rem }
   .sky { padding-bottom: 4.5rem }
 }

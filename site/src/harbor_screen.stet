@@ -3,30 +3,52 @@ import locale
 import ../../src/harbor { Harbor }
 import ../../src/sample
 import ./drawings { Headland }
+import ./entry_dialogs { EntryDialog, NewEntryDialog }
 import ./layout { Shell }
-import ./roster { afloat }
+import ./my_sign_ups { MySignUps }
+import ./roster { afloat, everyone }
 import ./scene { Beach, Jetty, Sea }
 import ./wording
 
 view HarborScreen() at "/" in Shell {
   live harbor = await Server.harbor.get()
+  var is_entering = false
+
+  // The dialog is kept here, since its dinghy may be launched or beached while it's open.
+  var open_number: Int? = none
+  live open_sailor = everyone(@harbor).first_where(it => it.entry.number == @open_number)
 
   <title>{@harbor.regatta.title}</title>
   <main class="harbor">
-    <Sky harbor={@harbor}/>
-    <div class="water">
+    <aside class="stack">
+      <MySignUps harbor={@harbor} on.pick={@open_number = value}/>
+      if not @harbor.regatta.notice.is_blank() {
+        <div class="card stack">
+          <h2>"From the organizer"</h2>
+          <p class="notice">{@harbor.regatta.notice}</p>
+        </div>
+      }
+    </aside>
+    <div class="picture">
+      <Sky harbor={@harbor} on.enter={@is_entering = true}/>
       if @harbor.crewed.is_empty() and @harbor.moored.is_empty() {
         <NoBoats harbor={@harbor}/>
       } else {
-        <Sea harbor={@harbor}/>
+        <Sea harbor={@harbor} on.pick={@open_number = value}/>
       }
       if not @harbor.moored.is_empty() { <Jetty harbor={@harbor}/> }
-      <Beach harbor={@harbor}/>
+      <Beach harbor={@harbor} on.pick={@open_number = value}/>
     </div>
   </main>
+  if @is_entering {
+    <NewEntryDialog harbor={@harbor} on.close={@is_entering = false}/>
+  }
+  if @open_sailor is some(sailor) {
+    <EntryDialog sailor={sailor} on.close={@open_number = none}/>
+  }
 }
 
-view Sky(harbor: Harbor) {
+view Sky(harbor: Harbor, on.enter) {
   live boat_count = harbor.crewed.size + harbor.moored.size
 
   <header class="sky">
@@ -44,6 +66,11 @@ view Sky(harbor: Harbor) {
       <li><b>"{harbor.beach.size}"</b> " on the beach"</li>
       <li><b>"{harbor.crewed.size} of {@boat_count}"</b> " boats crewed"</li>
     </ul>
+    if harbor.may_sign_up {
+      <div class="row">
+        <button class="primary" on.click={on.enter()}>"Enter a dinghy"</button>
+      </div>
+    }
   </header>
 }
 

@@ -19,6 +19,8 @@ h3 { margin: 0; font-size: 1.2rem; font-weight: 800; overflow-wrap: anywhere }
 .dinghies li { position: relative; display: flex; flex-direction: column; align-items: center; text-align: center; line-height: 1.2; overflow-wrap: anywhere }
 .dinghies :global(.sailboat) { width: 4rem; margin-bottom: .3rem }
 .dinghies small { color: inherit; font-size: .75rem }
+.dinghies button { position: absolute; inset: -.35rem -.15rem; width: auto; border-radius: .75rem; cursor: pointer }
+.dinghies button:hover { background: #ffffff38 }
 .mine small { margin-top: .1rem; padding: .05rem .5rem; border-radius: 1rem; background: #ffd23f; color: #17324d; font-weight: 700 }
 
 .position { position: absolute; top: 0; left: .1rem; min-width: 1.5rem; padding: .2rem; border-radius: 1rem; background: var(--card); font-size: .8rem; font-weight: 700 }

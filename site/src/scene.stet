@@ -6,17 +6,19 @@ import ./roster { empty_posts }
 import ./seat_views { SeatView }
 import ./wording
 
-pub view Sea(harbor: Harbor) {
+pub view Sea(harbor: Harbor, on.pick: Int) {
   <section class="sea" aria-labelledby="sea">
     <h2 id="sea">"Afloat"</h2>
     if harbor.crewed.is_empty() {
       <p class="calm">"The water is empty until a safety boat has both a driver and a helper."</p>
     }
-    for boat in harbor.crewed { <Flotilla boat={boat} harbor={harbor}/> }
+    for boat in harbor.crewed {
+      <Flotilla boat={boat} harbor={harbor} on.pick={on.pick(value)}/>
+    }
   </section>
 }
 
-view Flotilla(boat: SafetyBoat, harbor: Harbor) {
+view Flotilla(boat: SafetyBoat, harbor: Harbor, on.pick: Int) {
   <article class="flotilla" aria-label={boat.name}>
     <header>
       <h3>{boat.name}</h3>
@@ -24,7 +26,9 @@ view Flotilla(boat: SafetyBoat, harbor: Harbor) {
     </header>
     <Motorboat has_driver={true} has_helper={true}/>
     <ul class="dinghies flock" aria-label="Following {boat.name}">
-      for sailor in boat.flock key sailor.entry.number { <DinghyTile sailor={sailor}/> }
+      for sailor in boat.flock key sailor.entry.number {
+        <DinghyTile sailor={sailor} on.pick={on.pick(value)}/>
+      }
       for free in boat.flock.size..harbor.cover {
         <li class="free"><EmptySail/><small>"Free place"</small></li>
       }
@@ -61,7 +65,7 @@ view Mooring(boat: SafetyBoat, harbor: Harbor) {
   </article>
 }
 
-pub view Beach(harbor: Harbor) {
+pub view Beach(harbor: Harbor, on.pick: Int) {
   <section class="beach" aria-labelledby="beach">
     <h2 id="beach">"On the beach"</h2>
     if harbor.beach.is_empty() {
@@ -71,13 +75,17 @@ pub view Beach(harbor: Harbor) {
     }
     <ol class="dinghies">
       for i, sailor in harbor.beach key sailor.entry.number {
-        <DinghyTile sailor={sailor} class.next={i < harbor.next_to_launch.size}/>
+        <DinghyTile
+          sailor={sailor}
+          on.pick={on.pick(value)}
+          class.next={i < harbor.next_to_launch.size}
+        />
       }
     </ol>
   </section>
 }
 
-view DinghyTile(sailor: Sailor, ...li) {
+view DinghyTile(sailor: Sailor, on.pick: Int, ...li) {
   live dinghy = sailor.entry.dinghy
 
   <li class.mine={sailor.is_mine} ...>
@@ -85,5 +93,12 @@ view DinghyTile(sailor: Sailor, ...li) {
     <Sailboat class={@dinghy.class} color={@dinghy.color}/>
     <b>{@dinghy.sailor}</b>
     <small>{wording.whose(sailor)}</small>
+    if sailor.may_change {
+      <button
+        class="plain"
+        aria-label="Open {@dinghy.sailor}'s entry"
+        on.click={on.pick(sailor.entry.number)}
+      ></button>
+    }
   </li>
 }

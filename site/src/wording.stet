@@ -3,7 +3,7 @@ import locale
 
 import ../../src/harbor { Harbor, SafetyBoat, Sailor }
 import ../../src/lineup { Place }
-import ./roster { afloat, empty_posts }
+import ./roster { empty_posts, free_places }
 
 pub fn children(count: Int) -> Text { count.with_noun("child", "children") }
 
@@ -45,7 +45,7 @@ pub fn headline(harbor: Harbor) -> Text {
     return "This regatta is over. Thank you to everyone who crewed!"
   }
 
-  if harbor.beach.is_empty() { return free_places(harbor) }
+  if harbor.beach.is_empty() { return room_left(harbor) }
 
   waiting = "{children(harbor.beach.size)} {if harbor.beach.size == 1 { "is" } else { "are" }} waiting on the beach."
   nearest = harbor.moored.min_by(boat => empty_posts(boat).size)
@@ -54,8 +54,8 @@ pub fn headline(harbor: Harbor) -> Text {
   "{waiting} With {needed} for {nearest.name}, {harbor.next_to_launch.size} would get afloat."
 }
 
-fn free_places(harbor: Harbor) -> Text {
-  free = harbor.places - afloat(harbor).size
+fn room_left(harbor: Harbor) -> Text {
+  free = free_places(harbor)
   if harbor.places == 0 {
     return "Each crewed safety boat opens {places(harbor.cover)}."
   }
