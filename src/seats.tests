@@ -1,14 +1,16 @@
 import tasks
-import server/scenarios { TestClient, power_loss, start }
+import test_tabs { css }
+import server/scenarios { TestClient, power_loss, start, wait }
 import ./account { signed_in }
 import ./boats { add_boat }
 import ./drivers
 import ./entries { enter_all }
-import ./harbor { afloat, beach, crew, names, vacancy }
+import ./harbor { afloat, beach, crew, entry_of, in_boat, names, shown_on_beach, vacancy }
+import ./sample { sample_club }
 import ./main { play }
 import ./people { invited }
 
-with scenarios
+with scenarios, test_tabs
 
 pub fn empty_seat(member: TestClient, boat_name: Str, post: Post) {
   member.send(Server.seats.give_up(Seen.of(crew(member, boat_name, post).holding)))
@@ -135,5 +137,65 @@ test "when two members each grab two seats at once, each gets one" {
       expect ["Puffin", "Tern"].map(it => crew(organizer, it, :helper).name).sorted()
         == ["ann", "bo"]
     })
+  })
+}
+
+// ## Through the page
+
+test "a volunteer launches just whom the seat named, and is told who goes back if they leave" {
+  play(() => {
+    (_, (ann, _)) = (sample_club(), invited("ann"))
+    tab = ann.open_tab("/")
+    promised = in_boat(tab, "Clementine", ".launches b")
+    tab.click("Take this seat, as Clementine's helper")
+    expect tab.is_visible("You're Clementine's helper. Thank you!")
+    expect in_boat(tab, "Clementine", ".flock b") == promised
+    expect shown_on_beach(tab) == ["Finn", "Zosia"]
+    expect tab.texts(css(".my-sign-ups li p")) == ["Clementine's helper covering 6 dinghies"]
+    expect tab.count(css(".vacant button")) == 0 and tab.count(css(".filled button")) == 1
+
+    tab.click(css(".my-sign-ups button"))
+    expect tab.has_text(css("dialog"), "Hana, Alfie, Callum, Layla, Ethan, and Poppy will go back")
+    tab.click("Give it up")
+    expect shown_on_beach(tab) == promised + ["Finn", "Zosia"]
+  })
+}
+
+test "a volunteer who is alone in a boat is offered a move, and must ask before driving" {
+  play(() => {
+    (_, (ann, _)) = (sample_club(), invited("ann"))
+    tab = ann.open_tab("/")
+    tab.click("Ask to be approved, as Satsuma's driver")
+    expect tab.is_visible("You've asked the organizer to approve you.")
+    tab.click("Take this seat, as Satsuma's helper")
+    expect tab.texts(css(".my-sign-ups li p")) == ["Satsuma's helper waiting for a driver"]
+    tab.click("Move to this seat, as Clementine's helper")
+    expect in_boat(tab, "Clementine", ".seat b") == ["Rosa Delgado", "You"]
+  })
+}
+
+test "someone whose screen is out of date is told that the seat has gone" {
+  play(() => {
+    (_, (ann, _), (bo, _)) = (sample_club(), invited("ann"), invited("bo"))
+    (tab, clementine) = (ann.open_tab("/"), copy harbor.boat(bo, "Clementine").id)
+    tab.set_network(:late_request(5s))
+    tab.click("Take this seat, as Clementine's helper")
+    bo.send(Server.seats.take_seat(clementine, :helper))
+    expect test_tabs.becomes_true(10s, () => tab.is_visible("Someone has just taken that seat."))
+    wait(10s)
+    expect crew(bo, "Clementine", :helper).is_me
+  })
+}
+
+test "a seat isn't given up if the cost changes while the question is open" {
+  play(() => {
+    (ann, bo) = crewed_boat("Puffin", "ann", "bo")
+    tab = ann.open_tab("/")
+    tab.click(css(".my-sign-ups button"))
+    expect tab.is_visible("Nobody will lose a racing place.")
+    enter_all(bo, ["Mia"])
+    wait(20s)
+    tab.click("Give it up")
+    expect tab.has_text(css("body"), "changed since") and afloat(bo) == ["Mia"]
   })
 }

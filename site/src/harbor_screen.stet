@@ -6,7 +6,7 @@ import ./drawings { Headland }
 import ./entry_dialogs { EntryDialog, NewEntryDialog }
 import ./layout { Shell }
 import ./my_sign_ups { MySignUps }
-import ./roster { afloat, everyone }
+import ./roster { afloat, everyone, my_seat }
 import ./scene { Beach, Jetty, Sea }
 import ./wording
 
@@ -69,6 +69,9 @@ view Sky(harbor: Harbor, on.enter) {
     if harbor.may_sign_up {
       <div class="row">
         <button class="primary" on.click={on.enter()}>"Enter a dinghy"</button>
+        if not harbor.moored.is_empty() and my_seat(harbor) is none {
+          <a class="button" href="#jetty">"Crew a safety boat"</a>
+        }
       </div>
     }
   </header>

@@ -1,20 +1,26 @@
 // A member's own dinghies and seat, so that they needn't search the picture for them.
-import ../../src/harbor { Harbor, Sailor }
-import ./drawings { Sailboat }
+import ../../src/harbor { Crew, Harbor, SafetyBoat, Sailor }
+import ./drawings { Motorboat, Sailboat }
 import ./roster
+import ./seat_buttons { GiveUpButton }
 import ./wording
 
 pub view MySignUps(harbor: Harbor, on.pick: Int) {
   live sailors = roster.everyone(harbor).filter(sailor => sailor.is_mine)
+  live seat = roster.my_seat(harbor)
 
-  <div class="card stack my-sign-ups" class.wide-only={@sailors.is_empty()}>
+  <div class="card stack my-sign-ups" class.wide-only={@sailors.is_empty() and @seat is none}>
     <h2>"Your sign-ups"</h2>
     if @sailors.is_empty() { <p class="muted">"You haven't entered a dinghy."</p> }
     <ul>
       for sailor in @sailors key sailor.entry.number {
         <MyDinghy sailor={sailor} on.pick={on.pick(sailor.entry.number)}/>
       }
+      if @seat is some((boat, crew)) { <MySeat boat={boat} crew={crew}/> }
     </ul>
+    if @seat is none {
+      <p class="muted">"You haven't taken a seat in a safety boat."</p>
+    }
   </div>
 }
 
@@ -33,6 +39,25 @@ view MyDinghy(sailor: Sailor, on.pick) {
       <button class="small" aria-label="Change {@dinghy.sailor}'s entry" on.click={on.pick()}>
         "Change"
       </button>
+    }
+  </li>
+}
+
+view MySeat(boat: SafetyBoat, crew: Crew) {
+  live empty = roster.empty_posts(boat)
+
+  <li>
+    <Motorboat has_driver={not @empty.has(:driver)} has_helper={not @empty.has(:helper)}/>
+    <p>
+      <b>"{boat.name}'s {crew.holding.post.noun}"</b> " "
+      if @empty.is_empty() {
+        <small class="success">"covering {boat.flock.size.with_noun("dinghy", "dinghies")}"</small>
+      } else {
+        <small class="muted">"waiting for {wording.crew_needed(boat)}"</small>
+      }
+    </p>
+    if crew.may_change {
+      <GiveUpButton crew={crew} boat_name={boat.name} class="small">"Give up"</GiveUpButton>
     }
   </li>
 }

@@ -1,6 +1,6 @@
 // Ways to read the harbor that the server sends.
 import ../../share/club { Post }
-import ../../src/harbor { Harbor, SafetyBoat, Sailor }
+import ../../src/harbor { Crew, Harbor, SafetyBoat, Sailor }
 
 pub fn afloat(harbor: Harbor) -> List<Sailor> { harbor.crewed.flat_map(boat => boat.flock) }
 
@@ -9,4 +9,15 @@ pub fn free_places(harbor: Harbor) -> Int { harbor.places - afloat(harbor).size 
 
 pub fn empty_posts(boat: SafetyBoat) -> List<Post> {
   boat.berths.filter(berth => berth.occupant is :vacancy(_)).map(berth => berth.post)
+}
+
+// The viewer's own seat, and the boat that it's in.
+pub fn my_seat(harbor: Harbor) -> (SafetyBoat, Crew)? {
+  for boat in harbor.crewed + harbor.moored {
+    for berth in boat.berths {
+      if berth.occupant is :crew(crew) and crew.is_me { return (boat, crew) }
+    }
+  }
+
+  none
 }

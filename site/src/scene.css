@@ -6,6 +6,7 @@ h3 { margin: 0; font-size: 1.2rem; font-weight: 800; overflow-wrap: anywhere }
 .flotilla :global(.motorboat) { max-width: 12.5rem }
 .flotilla header { grid-column: 1 / -1; display: flex; flex-wrap: wrap; align-items: center; gap: .5rem }
 .flotilla h3 { width: 13rem }
+.dinghies.flock { grid-template-columns: repeat(auto-fit, minmax(5.25rem, 1fr)) }
 .calm { padding-block: 2rem; text-align: center }
 
 .moorings { display: grid; grid-template-columns: repeat(auto-fill, minmax(min(19rem, 100%), 1fr)); gap: 1rem; align-items: start }
@@ -37,6 +38,6 @@ h3 { margin: 0; font-size: 1.2rem; font-weight: 800; overflow-wrap: anywhere }
 
 @media (max-width: 40rem) {
   .flotilla { grid-template-columns: 1fr }
-  .flock { grid-template-columns: repeat(3, 1fr) }
+  .dinghies.flock { grid-template-columns: repeat(3, 1fr) }
   .flotilla h3 { width: 100% }
 }

@@ -1,14 +1,16 @@
 // A seat in a safety boat: who is in it, or what taking it would do.
 import avatar { Avatar }
+import icons { Icon }
 import ../../share/club { Post }
 import ../../src/harbor { Berth, Crew, Harbor, SafetyBoat, Vacancy }
 import ./drawings { Sailboat }
 import ./roster { empty_posts }
+import ./seat_buttons { GiveUpButton, VolunteerButton }
 import ./wording
 
 pub view SeatView(boat: SafetyBoat, berth: Berth, harbor: Harbor) {
   match berth.occupant {
-    :crew(crew) => <FilledSeat crew={crew}/>
+    :crew(crew) => <FilledSeat boat={boat} crew={crew}/>
     :vacancy(vacancy) => <EmptySeat
       boat={boat}
       post={berth.post}
@@ -18,7 +20,7 @@ pub view SeatView(boat: SafetyBoat, berth: Berth, harbor: Harbor) {
   }
 }
 
-view FilledSeat(crew: Crew) {
+view FilledSeat(boat: SafetyBoat, crew: Crew) {
   <div class="seat filled">
     <Avatar name={crew.name}/>
     <p>
@@ -26,6 +28,11 @@ view FilledSeat(crew: Crew) {
         {if crew.is_me { "You" } else { crew.name }}
       </b>
     </p>
+    if crew.may_change {
+      <GiveUpButton crew={crew} boat_name={boat.name} class="ghost icon small">
+        <Icon name={icons.x}/>
+      </GiveUpButton>
+    }
   </div>
 }
 
@@ -48,5 +55,6 @@ view EmptySeat(boat: SafetyBoat, post: Post, vacancy: Vacancy, harbor: Harbor) {
         }
       </ul>
     }
+    <div class="row"><VolunteerButton boat={boat} post={post} vacancy={vacancy}/></div>
   </div>
 }
