@@ -22,8 +22,8 @@ export mutation enter_for(
   _: Staff,
   edit db: State,
   edit tx: Tx,
-  member_id: Text,
   dinghy: Dinghy,
+  member_id: Text,
 ) -> Place {
   access.check_is_member(db, tx, member_id)
   join_queue(edit db, tx, member_id, dinghy)

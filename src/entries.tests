@@ -32,14 +32,14 @@ test "an edit keeps a dinghy's place, and entering again goes to the back" {
 test "an entry is changed only by its own member or an organizer" {
   play(() => {
     ((ann, ann_id), (bo, _), organizer) = (invited("ann"), invited("bo"), signed_in("organizer"))
-    _ = organizer.send(Server.entries.enter_for(ann_id, dinghy_of("Mia")))
+    _ = organizer.send(Server.entries.enter_for(dinghy_of("Mia"), ann_id))
     mia = entry_of(bo, "Mia")
     renaming = Server.entries.update(mia.number, Edit.of(mia.dinghy, dinghy_of("Amelia")))
     withdrawing = Server.entries.withdraw(Seen.of(mia))
     expect bo.send(renaming) fails e and e.kind is :forbidden
     expect bo.send(withdrawing) fails e
       and e.message == "Only the organizer can change someone else's sign-up."
-    expect bo.send(Server.entries.enter_for(ann_id, dinghy_of("Tom"))) fails e
+    expect bo.send(Server.entries.enter_for(dinghy_of("Tom"), ann_id)) fails e
       and e.kind is :forbidden
     expect anonymous().send(withdrawing) fails e and e.kind is :signed_out
 
@@ -55,7 +55,7 @@ test "nothing is entered by or for someone who hasn't been let in" {
     (newcomer, organizer) = (joined("cy"), signed_in("organizer"))
     expect newcomer.send(Server.entries.enter(dinghy_of("Mia"))) fails e and e.kind is :forbidden
     for id in [id_of(newcomer), "nobody"] {
-      expect organizer.send(Server.entries.enter_for(id, dinghy_of("Mia"))) fails e
+      expect organizer.send(Server.entries.enter_for(dinghy_of("Mia"), id)) fails e
         and e.message == "That person isn't a member of the club."
     }
   })

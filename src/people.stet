@@ -11,7 +11,8 @@ import server/password_reset
 import ./account { UserName }
 import ./account_mail
 import ./roles { Role }
-import ./state { database, State }
+import ./sample
+import ./state { database, Driving, State }
 
 // If the role went to whoever joined first, a stranger could take over a new server. If no
 // organizer can sign in, a new ADMIN_EMAIL adds another, who can then remove the old ones.
@@ -25,19 +26,45 @@ pub fn add_first_organizer() {
   )
 }
 
-pub type Standing = newcomer | invited | member | organizer | removed
+pub type Standing = newcomer | invited | member | organizer | removed | sample
 
-pub data Person { key id: Text, name: Text, email: Text, standing: Standing, is_me: Bool }
+// `seat` is worded as in "Puffin's driver".
+pub data Person {
+  key id: Text,
+  name: Text,
+  email: Text,
+  standing: Standing,
+  driving: Driving?,
+  seat: Text?,
+  is_driving: Bool,
+  is_me: Bool,
+}
+
 pub Person is fields.Fields
 
 export query list(staff: Staff) -> List<Person> {
-  database.members().list().items.map(member => Person {
-    id: member.id,
-    name: account.name_of(database.state(), member.id),
-    email: member.name,
-    standing: standing(member),
-    is_me: member.id == staff.id,
-  })
+  db = database.state()
+  accounts = database.members().list().items
+  accounts.map(member => person(db, staff, member.id, member.name, standing(member)))
+    + sample.member_ids(db).map(id => person(db, staff, id, "", :sample))
+}
+
+fn person(db: State, viewer: Staff, id: Str, email: Str, standing: Standing) -> Person {
+  Person {
+    id,
+    name: account.name_of(db, id),
+    email,
+    standing,
+    driving: db.drivers.get(id),
+    seat: seat_name(db, id),
+    is_driving: db.seats.get(id)?.post == :driver,
+    is_me: id == viewer.id,
+  }
+}
+
+fn seat_name(db: State, id: Str) -> Text? {
+  seat = try db.seats.get(id)
+  "{(try db.boats.get(seat.boat_id)).name}'s {seat.post.noun}"
 }
 
 fn standing(member: members.Member) -> Standing {

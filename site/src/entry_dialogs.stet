@@ -7,13 +7,16 @@ import ../../share/club { DinghyClass, SailColor }
 import ../../src/entries { Dinghy, Entry }
 import ../../src/harbor { Harbor, Sailor }
 import ../../src/lineup { Place }
+import ../../src/people
 import ./drawings { Sailboat }
 import ./layout { Field }
+import ./member_picker { MemberPicker, members }
 import ./roster { free_places }
 import ./wording
 
 pub view NewEntryDialog(harbor: Harbor, on.close) {
   var draft = Draft<Dinghy>.blank()
+  var is_for_another = false
 
   fn announce(sailor: Str, place: Place) {
     toasts.show("{sailor} is {wording.place(place)}.", kind: :success)
@@ -26,11 +29,17 @@ pub view NewEntryDialog(harbor: Harbor, on.close) {
       key={1}
       on.submit={
         sailor = @draft.sailor.text()
-        announce(sailor, await Server.entries.enter(form))
+        if @is_for_another {
+          announce(sailor, await Server.entries.enter_for(form))
+        } else {
+          announce(sailor, await Server.entries.enter(form))
+        }
+
         await on.close()
       }
     >
       <DinghyFields dinghy={edit @draft}/>
+      if harbor.is_organizer { <FamilyFields is_for_another={edit @is_for_another}/> }
       <p class="muted">
         if free_places(harbor) > 0 {
           "There's a free place, so this dinghy will go straight afloat."
@@ -44,6 +53,18 @@ pub view NewEntryDialog(harbor: Harbor, on.close) {
       </footer>
     </form>
   </dialog.Dialog>
+}
+
+view FamilyFields(edit is_for_another: Bool) {
+  live everyone = Server.people.list()
+
+  <label>
+    <input type="checkbox" checked={edit @is_for_another}/>
+    "This is another member's entry"
+  </label>
+  if @is_for_another {
+    <MemberPicker label="Whose?" choices={members(@everyone else [])}/>
+  }
 }
 
 pub view EntryDialog(sailor: Sailor, on.close) {

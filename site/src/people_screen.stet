@@ -4,12 +4,14 @@ import extra/data_table { FilterOption }
 import widgets/dialog
 import widgets/menus
 import widgets/toasts
+import ../../src/drivers
 import ../../src/people { Person, Standing }
 import ./layout { Field, Shell }
 
 view PeopleScreen() at "/people" in Shell {
   live everyone = await Server.people.list()
   live newcomers = @everyone.filter(person => person.standing is :newcomer)
+  live applicants = @everyone.filter(person => person.driving == :asked)
   var is_inviting = false
 
   <title>"People"</title>
@@ -24,6 +26,14 @@ view PeopleScreen() at "/people" in Shell {
         <p class="muted">"Members can see the children's names, so let in only people you know."</p>
         <ul class="list">
           for person in @newcomers { <NewcomerRow person={person}/> }
+        </ul>
+      </div>
+    }
+    if not @applicants.is_empty() {
+      <div class="card stack">
+        <h2>"Asking to drive"</h2>
+        <ul class="list">
+          for person in @applicants { <ApplicantRow person={person}/> }
         </ul>
       </div>
     }
@@ -48,11 +58,29 @@ view NewcomerRow(person: Person) {
   </li>
 }
 
+view ApplicantRow(person: Person) {
+  <li tabindex="-1">
+    <div>{person.name} <small>{person.email}</small></div>
+    <button aria-label="Approve {person.name}" on.click={await Server.drivers.approve(person.id)}>
+      "Approve"
+    </button>
+    <button
+      class="ghost"
+      aria-label="Decline {person.name}"
+      on.click={await Server.drivers.decline(person.id)}
+    >
+      "Decline"
+    </button>
+  </li>
+}
+
 view PeopleTable(everyone: List<Person>) {
   live columns = [
     data_table.column("name", "Name"),
     data_table.column("email", "Email"),
     data_table.column("standing", "Standing"),
+    data_table.column("driving", "May drive"),
+    data_table.column("seat", "Seat"),
     data_table.actions_column("Actions"),
   ]
   live table = data_table.table(everyone, person => person.id, @columns, default_sort: "name")
@@ -62,7 +90,10 @@ view PeopleTable(everyone: List<Person>) {
     view cell(person, field) {
       match field {
         "standing" => <span class="badge">{standing_label(person.standing)}</span>
-        "actions" => if not person.is_me { <PersonMenu person={person}/> }
+        "driving" => if person.standing is not :removed { <DrivingSwitch person={person}/> }
+        "actions" => if not person.is_me and person.standing is not :sample {
+          <PersonMenu person={person}/>
+        }
         else => "{@table.cell_text(person, field)}"
       }
     }
@@ -76,6 +107,32 @@ table standing_label(standing: Standing) -> Str {
   :member    => "Member"
   :organizer => "Organizer"
   :removed   => "Removed"
+  :sample    => "Sample"
+}
+
+view DrivingSwitch(person: Person) {
+  fn revoke() {
+    detail = "They're {person.seat else ""}. That seat will be emptied, which may send dinghies back to the beach."
+    if person.is_driving
+        and not await dialog.confirm(
+          "Stop {person.name} driving?",
+          detail,
+          "Take away approval",
+          is_destructive: true,
+        ) {
+      return
+    }
+
+    await Server.drivers.revoke(person.id)
+  }
+
+  <input
+    type="checkbox"
+    role="switch"
+    aria-label="{person.name} may drive"
+    checked={person.driving == :approved}
+    on.change={if checked { await Server.drivers.approve(person.id) } else { await revoke() }}
+  />
 }
 
 view PersonMenu(person: Person) {

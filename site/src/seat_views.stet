@@ -4,6 +4,7 @@ import icons { Icon }
 import ../../share/club { Post }
 import ../../src/harbor { Berth, Crew, Harbor, SafetyBoat, Vacancy }
 import ./drawings { Sailboat }
+import ./member_picker { AssignButton }
 import ./roster { empty_posts }
 import ./seat_buttons { GiveUpButton, VolunteerButton }
 import ./wording
@@ -55,6 +56,9 @@ view EmptySeat(boat: SafetyBoat, post: Post, vacancy: Vacancy, harbor: Harbor) {
         }
       </ul>
     }
-    <div class="row"><VolunteerButton boat={boat} post={post} vacancy={vacancy}/></div>
+    <div class="row">
+      <VolunteerButton boat={boat} post={post} vacancy={vacancy}/>
+      if harbor.is_organizer { <AssignButton boat={boat} post={post}/> }
+    </div>
   </div>
 }

@@ -1,0 +1,79 @@
+// How an organizer signs someone else up.
+import text_search
+import widgets/combobox { Option, SearchableSelect }
+import widgets/dialog
+import ../../share/club { Post }
+import ../../src/harbor { SafetyBoat }
+import ../../src/people { Person }
+import ../../src/seats
+
+// The members whom an organizer can sign up.
+pub fn members(everyone: [Person]) -> List<Person> {
+  everyone.filter(person => person.standing is not (:newcomer | :removed))
+}
+
+// A field called member_id.
+pub view MemberPicker(
+  label: Str,
+  choices: List<Person>,
+  no_options: Str = "No member has that name.",
+) {
+  var search = ""
+  live options = choices
+    .filter(person => text_search.contains(person.name, @search))
+    .sorted_by(person => person.name[..])
+    .map(person => Option { value: person.id, label: person.name })
+
+  <div>
+    <label>
+      {label}
+      <SearchableSelect
+        name="member_id"
+        options={@options}
+        mode={:auto_highlight}
+        no_options={no_options}
+        on.search={@search = value}
+        required
+      />
+    </label>
+  </div>
+}
+
+pub view AssignButton(boat: SafetyBoat, post: Post) {
+  var is_open = false
+
+  <button aria-label="Seat someone as {boat.name}'s {post.noun}" on.click={@is_open = true}>
+    "Seat someone"
+  </button>
+  if @is_open {
+    <AssignDialog boat={boat} post={post} on.close={@is_open = false}/>
+  }
+}
+
+view AssignDialog(boat: SafetyBoat, post: Post, on.close) {
+  live everyone = Server.people.list()
+  live free = members(@everyone else []).filter(person => {
+    person.seat is none and (post is :helper or person.driving == :approved)
+  })
+
+  <dialog.Dialog aria-label="Seat someone" on.close={on.close()}>
+    <h2>"{boat.name}'s {post.noun}"</h2>
+    <form on.submit={await Server.seats.assign(boat.id, post, form)}>
+      <MemberPicker
+        label="Who has offered?"
+        choices={@free}
+        no_options="Nobody like that is free."
+      />
+      <p class="muted">
+        match post {
+          :driver => "These are the approved drivers who have no seat yet."
+          :helper => "These are the members who have no seat yet."
+        }
+      </p>
+      <footer>
+        <button type="button" on.click={on.close()}>"Cancel"</button>
+        <button class="primary">"Give them the seat"</button>
+      </footer>
+    </form>
+  </dialog.Dialog>
+}

@@ -1,0 +1,61 @@
+// The organizer's part, through the page.
+import test_tabs { css }
+import server/scenarios { wait }
+import ./harbor { afloat, entry_of, in_boat, vacancy }
+import ./main { play }
+import ./people { invited }
+import ./sample { sample_club }
+
+with scenarios, test_tabs
+
+test "a member who asks is approved, and can then take the wheel" {
+  play(() => {
+    (organizer, (ann, _), (bo, _)) = (sample_club(), invited("ann"), invited("bo"))
+    for member in [copy ann, copy bo] { member.send(Server.drivers.ask()) }
+    office = organizer.open_tab("/people")
+    office.click("Approve ann")
+    office.click("Decline bo")
+    expect not office.is_visible("Asking to drive")
+    expect office.is_checked("ann may drive") and not office.is_checked("bo may drive")
+    expect vacancy(bo, "Satsuma", :driver).offer is :ask_to_drive
+
+    ann.open_tab("/").click("Take this seat, as Satsuma's driver")
+    wait(5s)
+    expect office.has_text(css("tr", showing: "ann@example.com"), "Satsuma's driver")
+  })
+}
+
+test "the organizer is asked before she empties a driver's seat" {
+  play(() => {
+    organizer = sample_club()
+    office = organizer.open_tab("/people")
+    office.click("Priya Nair may drive")
+    expect office.has_text(css("dialog"), "They're Tangerine's driver.")
+    office.click("Cancel")
+    expect office.is_checked("Priya Nair may drive") and afloat(organizer).size == 12
+    office.click("Priya Nair may drive")
+    office.click("Take away approval")
+    expect not office.is_checked("Priya Nair may drive") and afloat(organizer).size == 6
+  })
+}
+
+test "the organizer seats a free driver, and enters a dinghy for a member" {
+  play(() => {
+    (organizer, (ann, _)) = (sample_club(), invited("ann"))
+    tab = organizer.open_tab("/")
+    tab.click("Seat someone as Satsuma's driver")
+    tab.type("Who has offered?", "a")
+    expect tab.texts(css("[role=option]")) == ["David Chen", "Kate Brennan"]
+    tab.click("Kate Brennan")
+    tab.click("Give them the seat")
+    expect in_boat(tab, "Satsuma", ".seat.filled b") == ["Kate Brennan"]
+
+    tab.click("Enter a dinghy")
+    tab.type("Sailor's name", "Mia")
+    tab.click("This is another member's entry")
+    tab.type("Whose?", "ann")
+    tab.click(css("[role=option]", text: "ann"))
+    tab.click("Enter")
+    expect ann.open_tab("/").texts(css(".my-sign-ups li p")) == ["Mia is 9th on the beach"]
+  })
+}
