@@ -70,9 +70,9 @@ fn set_up_users(name: Str) -> Customer {
     people: [member],
     staff: [copy organizer],
     staff_only: [
-      "/_calls/people/*", "/_calls/boats/*", "/_calls/sample/*", "/_calls/entries/enter_for",
-      "/_calls/seats/assign", "/_calls/drivers/approve", "/_calls/drivers/decline",
-      "/_calls/drivers/revoke",
+      "/_calls/people/*", "/_calls/boats/*", "/_calls/regatta/*", "/_calls/sample/*",
+      "/_calls/entries/enter_for", "/_calls/seats/assign", "/_calls/drivers/approve",
+      "/_calls/drivers/decline", "/_calls/drivers/revoke",
     ],
     refused: [(signed_out, "/_calls/account/me"), (newcomer, only_for_members)],
     leavers: [(leaver, organizer.new_call(Server.people.remove(leaver_id)))],

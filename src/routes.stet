@@ -8,6 +8,7 @@ import ./drivers
 import ./entries
 import ./harbor
 import ./people
+import ./regatta
 import ./reset
 import ./sample
 import ./seats
@@ -28,6 +29,7 @@ pub fn add(edit router: backend.Router) {
   entries.add_routes(edit router)
   harbor.add_routes(edit router)
   people.add_routes(edit router)
+  regatta.add_routes(edit router)
   reset.add_routes(edit router)
   sample.add_routes(edit router)
   seats.add_routes(edit router)

@@ -7,6 +7,7 @@ import ./account_screen
 import ./harbor_screen
 import ./people_screen
 import ./reset_screens
+import ./setup_screen
 import ./sign_in { SignInForm }
 
 const config = site.Config {}

@@ -83,10 +83,13 @@ view NoBoats(harbor: Harbor) {
       <h2>"There are no safety boats yet"</h2>
       if not harbor.is_organizer {
         <p>"The organizer hasn't added them. Dinghies can already line up on the beach."</p>
-      } else if harbor.beach.is_empty() {
-        <p>"Add your club's boats, or try the roster with a sample club first."</p>
+      } else {
+        <p>"Add your club's boats, and members can start taking seats in them."</p>
         <div class="row">
-          <button on.click={await Server.sample.load()}>"Load the sample club"</button>
+          <a class="button" href="/setup">"Set up the regatta"</a>
+          if harbor.beach.is_empty() {
+            <button on.click={await Server.sample.load()}>"Load the sample club"</button>
+          }
         </div>
       }
     </div>

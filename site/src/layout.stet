@@ -37,6 +37,7 @@ pub view Shell(children: view()) in Layout {
         <a href="/" aria-current={current("")}><Icon name={icons.sailboat}/>"Harbor"</a>
         if @me.role is :organizer {
           <a href="/people" aria-current={current("people")}><Icon name={icons.users}/>"People"</a>
+          <a href="/setup" aria-current={current("setup")}><Icon name={icons.anchor}/>"Set up"</a>
         }
       </nav>
       <a class="me" href="/account" aria-label="Your account">

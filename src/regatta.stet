@@ -1,0 +1,64 @@
+// The organizer's settings for the regatta.
+import calls { Edit, Seen }
+import server/backend { Staff, Tx }
+import ./boats { Boat }
+import ./lineup { Lineup }
+import ./sample
+import ./state { State }
+
+pub type Details = state.Details
+pub type Cover = state.Cover
+
+// What starting the next regatta would clear.
+pub data SignUps { entries: Int, seats: Int }
+
+pub data Setup {
+  details: Details,
+  cover: Cover,
+  boats: List<Boat>,
+  crewed_boats: Int,
+  sign_ups: SignUps,
+  has_sample: Bool,
+}
+
+export query setup(_: Staff, db: State) -> Setup {
+  Setup {
+    details: db.regatta.details,
+    cover: db.regatta.cover,
+    boats: db.boats.all().keys().map(id => boats.shown(db, id)),
+    crewed_boats: Lineup.of(db).crewed_boats,
+    sign_ups: sign_ups(db),
+    has_sample: not sample.member_ids(db).is_empty(),
+  }
+}
+
+fn sign_ups(db: State) -> SignUps {
+  SignUps { entries: db.entries.size(), seats: db.seats.size() }
+}
+
+export mutation update(_: Staff, edit db: State, edit tx: Tx, change: Edit<Details>) -> Details {
+  details = change.over(db.regatta.details)
+
+  // A slip in the year would otherwise close the sign-ups.
+  if details.day != db.regatta.details.day
+      and details.day is some(day)
+      and state.has_ended(day, tx.now) {
+    fail calls.invalid("That day has already passed.")
+  }
+
+  db.regatta.details = details
+  details
+}
+
+export mutation set_cover(_: Staff, edit db: State, change: Edit<Cover>) -> Cover {
+  db.regatta.cover = change.over(db.regatta.cover)
+  db.regatta.cover
+}
+
+// The members, the boats and the approvals carry over from one year to the next.
+export mutation start_next(_: Staff, edit db: State, seen: Seen<SignUps>) {
+  seen.check_unchanged(sign_ups(db))
+  for number in db.entries.all().keys() { db.entries.remove(number) }
+  for id in db.seats.all().keys() { db.seats.remove(id) }
+  db.regatta.details.day = none
+}

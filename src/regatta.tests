@@ -1,0 +1,70 @@
+import test_tabs { css }
+import server/scenarios { day, move_clock }
+import ./account { signed_in }
+import ./entries { dinghy_of, enter_all }
+import ./harbor { afloat, beach, entry_of, headline }
+import ./main { play }
+import ./people { invited }
+import ./sample { sample_club }
+import ./seats { crewed_boat, empty_seat }
+
+with scenarios, test_tabs
+
+test "the organizer sets the regatta's details, but not a day that has passed" {
+  play(() => {
+    tab = signed_in("organizer").open_tab("/setup")
+    tab.type("Club", "Heron Water")
+    tab.type("Notice to members", "Bring a flask.")
+    tab.type("Day", "2026-05-01")
+    tab.click("Save")
+    expect tab.is_visible("That day has already passed.")
+    tab.type("Day", "2027-05-01")
+    tab.click("Save")
+
+    theirs = invited("ann").0.open_tab("/")
+    expect theirs.is_visible("Heron Water · Saturday, May 1, 2027")
+    expect theirs.is_visible("Bring a flask.")
+    theirs.visit("/setup")
+    expect not theirs.is_visible("Safety cover")
+  })
+}
+
+test "changing the cover says who it would move, and then moves them" {
+  play(() => {
+    organizer = sample_club()
+    tab = organizer.open_tab("/setup")
+    tab.type("Dinghies for each crewed boat", "12")
+    expect tab.is_visible("That would launch 8 dinghies.")
+    tab.type("Dinghies for each crewed boat", "5")
+    expect tab.is_visible("That would send 2 dinghies back to the beach.")
+    tab.click("Change the cover")
+    expect afloat(organizer).size == 10 and beach(organizer)[..3] == ["Kuba", "Emeka", "Hana"]
+  })
+}
+
+test "sign-ups close after the day, and open again for the next regatta" {
+  play(() => {
+    (ann, _) = crewed_boat("Puffin", "ann", "bo")
+    enter_all(ann, ["Mia"])
+    office = signed_in("organizer").open_tab("/setup")
+    office.type("Day", "2027-03-06")
+    office.click("Save")
+    move_clock(day * 7)
+
+    tab = ann.open_tab("/")
+    expect headline(tab).starts_with("This regatta is over.") and tab.count(css("main button")) == 0
+    expect ann.send(Server.entries.enter(dinghy_of("Tom"))) fails e
+      and e.message == "This regatta is over, so its sign-ups have closed."
+    expect ann.send(Server.entries.withdraw(Seen.of(entry_of(ann, "Mia")))) fails e
+      and e.kind is :forbidden
+    expect empty_seat(ann, "Puffin", :driver) fails e and e.kind is :forbidden
+
+    office.click("Start the next regatta")
+    expect office.is_visible("This clears 1 entry and 2 seats, and can't be undone.")
+    office.click("Clear the roster")
+    tab.reload()
+    tab.click("Take this seat, as Puffin's driver")
+    enter_all(ann, ["Mia"])
+    expect afloat(ann).is_empty() and beach(ann) == ["Mia"]
+  })
+}
