@@ -2,6 +2,7 @@
 // themselves.
 import calls
 import server/backend { Tx, User }
+import server/members
 import server/private_rows { Private }
 import ./roles { Role }
 import ./sample
@@ -14,6 +15,12 @@ pub fn viewer(user: User) -> Member { member(user.id, user.role) }
 
 // A mutation's caller comes from its Tx, which is who `State.rules` judges.
 pub fn actor(tx: Tx) -> Member { member(tx.user_id, tx.role) }
+
+// Mail only goes to someone who could see the same things by signing in.
+pub fn recipient(account: members.Member) -> Member? {
+  if account.disabled { return none }
+  member(account.id, account.role) catch _ { none }
+}
 
 fn member(id: Str, rank: Int) -> Member {
   claim succeeds == (rank >= Role.member.rank())

@@ -3,8 +3,9 @@ import calls { Edit, Seen }
 import unicode
 import server/backend { Staff, Tx }
 import server/private_rows { Private }
+import ../share/places { Place }
 import ./access
-import ./lineup { Lineup, Place }
+import ./lineup { Lineup }
 import ./state { State }
 
 pub type Dinghy = state.Dinghy

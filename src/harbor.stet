@@ -1,10 +1,11 @@
 // The whole roster, as one member sees it.
 import server/backend { Now, User }
 import ../share/club { Post }
+import ../share/places { Place }
 import ./access { Member }
 import ./account
 import ./entries { Entry }
-import ./lineup { Lineup, Place }
+import ./lineup { Lineup }
 import ./seats { Holding }
 import ./state { Cover, Details, State }
 

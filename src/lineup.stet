@@ -4,6 +4,7 @@
 // dinghies are confirmed in that order, and when places are lost, those that were confirmed last
 // find themselves at the front of the beach.
 import ../share/club { Post }
+import ../share/places { Place }
 import ./state { Cover, State }
 
 // `queue` has the entries' numbers.
@@ -50,9 +51,6 @@ pub fn Lineup.beach(self) -> [Int] {
 
   @queue[@afloat().size..]
 }
-
-// On the beach, the first in line is 1.
-pub type Place = afloat | beach(position: Int)
 
 pub fn Lineup.place_of(self, number: Int) -> Place {
   if @beach().find(number) is some(ahead) { :beach(ahead + 1) } else { :afloat }

@@ -62,7 +62,7 @@ fn person(db: State, viewer: Staff, id: Str, email: Str, standing: Standing) -> 
   }
 }
 
-fn seat_name(db: State, id: Str) -> Text? {
+pub fn seat_name(db: State, id: Str) -> Text? {
   seat = try db.seats.get(id)
   "{(try db.boats.get(seat.boat_id)).name}'s {seat.post.noun}"
 }

@@ -8,6 +8,7 @@ import server/private_rows { Private }
 import server/saved_state
 import server/store
 import ../share/club { DinghyClass, Post, SailColor }
+import ./notices
 import ./roles { Role }
 
 // A form shows the message that follows each `where`.
@@ -109,6 +110,10 @@ pub State is saved_state.Stored {
   keeps_members = true
   keeps_jobs = true
   staff_role = Role.organizer.rank()  // The lowest rank for an export that takes `Staff`.
+
+  fn add_to_change(before: State, edit after: State, edit tx: saved_state.Tx) {
+    notices.add_for_change(before, after, edit tx)
+  }
 
   // Who may change what. If a rule is broken, nothing is saved.
   fn rules(before: State, after: State, edit tx: saved_state.Tx) {

@@ -4,9 +4,9 @@ import editing { Draft }
 import widgets/dialog
 import widgets/toasts
 import ../../share/club { DinghyClass, SailColor }
+import ../../share/places { Place }
 import ../../src/entries { Dinghy, Entry }
 import ../../src/harbor { Harbor, Sailor }
-import ../../src/lineup { Place }
 import ../../src/people
 import ./drawings { Sailboat }
 import ./layout { Field }
@@ -19,7 +19,7 @@ pub view NewEntryDialog(harbor: Harbor, on.close) {
   var is_for_another = false
 
   fn announce(sailor: Str, place: Place) {
-    toasts.show("{sailor} is {wording.place(place)}.", kind: :success)
+    toasts.show("{sailor} is {place.wording()}.", kind: :success)
   }
 
   <dialog.Dialog aria-label="Enter a dinghy" on.close={on.close()}>
@@ -44,7 +44,7 @@ pub view NewEntryDialog(harbor: Harbor, on.close) {
         if free_places(harbor) > 0 {
           "There's a free place, so this dinghy will go straight afloat."
         } else {
-          "This dinghy will be {wording.place(:beach(harbor.beach.size + 1))}."
+          "This dinghy will be {Place.beach(harbor.beach.size + 1).wording()}."
         }
       </p>
       <footer>
@@ -82,7 +82,7 @@ pub view EntryDialog(sailor: Sailor, on.close) {
       }
     >
       <DinghyFields dinghy={edit @draft}/>
-      <p class="muted">"{@name} is {wording.place(sailor.place)}. Editing keeps that place."</p>
+      <p class="muted">"{@name} is {sailor.place.wording()}. Editing keeps that place."</p>
       <footer>
         <WithdrawButton entry={sailor.entry}/>
         <button type="button" on.click={on.close()}>"Cancel"</button>

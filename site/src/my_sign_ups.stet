@@ -32,7 +32,7 @@ view MyDinghy(sailor: Sailor, on.pick) {
     <p>
       <b>{@dinghy.sailor}</b> " "
       <small class={if sailor.place is :afloat { "success" } else { "muted" }}>
-        "is {wording.place(sailor.place)}"
+        "is {sailor.place.wording()}"
       </small>
     </p>
     if sailor.may_change {

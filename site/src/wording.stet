@@ -2,7 +2,6 @@
 import locale
 
 import ../../src/harbor { Harbor, SafetyBoat, Sailor }
-import ../../src/lineup { Place }
 import ./roster { empty_posts, free_places }
 
 pub fn children(count: Int) -> Text { count.with_noun("child", "children") }
@@ -14,26 +13,6 @@ pub fn first_names(sailors: [Sailor]) -> Text {
 pub fn whose(sailor: Sailor) -> Text {
   if sailor.is_mine { "yours" } else { "{sailor.family}'s" }
 }
-
-pub fn place(where_now: Place) -> Text {
-  match where_now {
-    :afloat => "afloat"
-    :beach(position) => "{ordinal(position)} on the beach"
-  }
-}
-
-fn ordinal(number: Int) -> Text {
-  match (number % 100, number % 10) {
-    (11..=13, _) => "{number}th"
-    (_, 1) => "{number}st"
-    (_, 2) => "{number}nd"
-    (_, 3) => "{number}rd"
-    else => "{number}th"
-  }
-}
-
-expect [1, 2, 3, 4, 11, 12, 13, 21, 112].map(ordinal)
-  == ["1st", "2nd", "3rd", "4th", "11th", "12th", "13th", "21st", "112th"]
 
 pub fn crew_needed(boat: SafetyBoat) -> Text {
   locale.list(empty_posts(boat).map(post => "a {post.noun}"))

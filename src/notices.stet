@@ -1,0 +1,97 @@
+// The mail that tells a member when their child is launched or beached, or when the organizer has
+// changed a sign-up of theirs. A job holds only the member's id, and the mail says how things stand
+// when it's sent, so one that's late doesn't bring old news.
+import error
+import smtp
+import server/jobs
+import server/mail
+import server/saved_state { Tx }
+import ./access { Member }
+import ./lineup { Lineup }
+import ./mail_settings { Mailer }
+import ./people
+import ./sample
+import ./state { State, database }
+
+data Notices {}
+Notices is jobs.Queue { name = "notices" }
+
+// This is part of every change, so no mutation can beach a child and leave the parent untold.
+pub fn add_for_change(before: State, after: State, edit tx: Tx) {
+  if before.regatta.is_over(tx.now) { return }
+  for id in members_to_tell(before, after, tx.user_id) {
+    if not sample.is_sample(id) { Notices {}.add(edit tx, id, id) }
+  }
+}
+
+fn members_to_tell(before: State, after: State, actor_id: Str) -> Set<Text> {
+  var ids = changed_sign_ups(before, after)
+  _ = ids.swap_remove(actor_id)
+
+  (was_afloat, is_afloat) = (Set.of(Lineup.of(before).afloat()), Set.of(Lineup.of(after).afloat()))
+  for row in after.entries.all() {
+    number = row.key()
+    if before.entries.has(number) and was_afloat.has(number) != is_afloat.has(number) {
+      ids.add(row.value().owner)
+    }
+  }
+
+  ids
+}
+
+// Returns the members who have a seat or an entry that was added, edited or removed.
+fn changed_sign_ups(before: State, after: State) -> Set<Text> {
+  var ids = Set<Text>()
+  for id in before.seats.all().keys() + after.seats.all().keys() {
+    if before.seats.get(id) != after.seats.get(id) { ids.add(id) }
+  }
+
+  for (number, entry) in before.entries.all().to_list() + after.entries.all().to_list() {
+    if before.entries.get(number) != after.entries.get(number) { ids.add(entry.owner) }
+  }
+
+  ids
+}
+
+// Sends the notices until the server stops. account_mail.stet logs what's wrong with the settings.
+pub fn send_all() {
+  (mailer, site_url) = (mail_settings.mailer(), mail_settings.site_url()) catch _ { return }
+  Notices {}.run_calls(database, :one_peer, job => send(mailer, site_url, job.value))
+}
+
+fn send(mailer: Mailer, site_url: Href, member_id: Str) {
+  account = database.members().get(member_id) else return
+  member = access.recipient(account) else return
+  address = smtp.Address.parse_international(account.name)
+    else fail jobs.give_up(error.other("bad address"))
+  db = database.state()
+  message = smtp.Mail {
+    sender: smtp.Mailbox { name: "", address: mailer.sender },
+    to: [smtp.Mailbox { name: "", address }],
+    subject: "Your sign-ups for the regatta have changed",
+    text: "{summary(db, member).join("\n")}\n\nSee the roster at {site_url}\n",
+  }
+
+  with mail.Transport = mailer.relay { jobs.require_sent(mail.try_send("", message)) }
+}
+
+fn summary(db: State, member: Member) -> List<Text> {
+  queue = Lineup.of(db)
+  var lines = List<Text>()
+  for row in db.entries.all() {
+    if row.value().owner != member.id { continue }
+    sailor = access.entry(member, row.value()).dinghy.sailor
+    lines.push(match queue.place_of(row.key()) {
+      :afloat => "{sailor} has a racing place."
+      waiting => "{sailor} is {waiting.wording()}, waiting for a racing place."
+    })
+  }
+
+  if lines.is_empty() { lines.push("You have no dinghy entered.") }
+  lines.push(match people.seat_name(db, member.id) {
+    some(seat) => "You're {seat}."
+    none => "You have no seat in a safety boat."
+  })
+
+  lines
+}

@@ -1,0 +1,69 @@
+import server/scenarios { Checkpoint, checkpoint, kill, last_as_reply, set_peer, start, wait }
+import ./account { signed_in }
+import ./entries { enter_all }
+import ./harbor { boat }
+import ./main { play }
+import ./people { id_of, invited }
+import ./seats { crewed_boat, empty_seat }
+
+with scenarios
+
+// Returns the lines about sign-ups in the one mail that they've had, or none if they've had none.
+fn told(name: Str, since: Checkpoint) -> List<Text>? {
+  mails = since.outgoing_calls("MAIL {name}@example.com")
+  if mails.is_empty() { return none }
+  expect mails.size == 1
+  body = copy last_as_reply(mails).body
+  body.cut_text("See the roster at").0.trim().lines().map(line => Text(line))
+}
+
+test "a parent is told once when their children are beached, and again when they're launched" {
+  play(() => {
+    ((_, bo), (cy, _)) = (crewed_boat("Puffin", "ann", "bo"), invited("cy"))
+    var since = checkpoint()
+    enter_all(cy, ["Mia", "Tom"])
+    empty_seat(bo, "Puffin", :helper)
+    wait(20s)
+    expect told("cy", since) == [
+      "Mia is 1st on the beach, waiting for a racing place.",
+      "Tom is 2nd on the beach, waiting for a racing place.",
+      "You have no seat in a safety boat.",
+    ]
+    expect told("ann", since) is none and told("bo", since) is none
+
+    since = checkpoint()
+    puffin = copy boat(cy, "Puffin").id
+    cy.send(Server.seats.take_seat(puffin, :helper))
+    wait(20s)
+    expect told("cy", since)
+      == ["Mia has a racing place.", "Tom has a racing place.", "You're Puffin's helper."]
+  })
+}
+
+test "a member is told when the organizer empties their seat, even across a crash" {
+  play(() => {
+    _ = crewed_boat("Puffin", "ann", "bo")
+    set_peer("smtp", :down)
+    empty_seat(signed_in("organizer"), "Puffin", :helper)
+    wait(5s)
+    kill()
+    set_peer("smtp", :ok)
+    since = checkpoint()
+    start([])
+    wait(2m)
+    expect told("bo", since)
+      == ["You have no dinghy entered.", "You have no seat in a safety boat."]
+  })
+}
+
+test "someone who has been removed hears nothing more" {
+  play(() => {
+    (ann, bo) = crewed_boat("Puffin", "ann", "bo")
+    enter_all(ann, ["Mia"])
+    enter_all(bo, ["Tom"])
+    since = checkpoint()
+    signed_in("organizer").send(Server.people.remove(id_of(ann)))
+    wait(20s)
+    expect told("bo", since) is not none and told("ann", since) is none
+  })
+}
