@@ -2,6 +2,7 @@
 import calls
 import server/backend { Staff, Tx }
 import ./access
+import ./notices
 import ./state { State }
 
 export mutation ask(edit db: State, edit tx: Tx) {
@@ -11,6 +12,7 @@ export mutation ask(edit db: State, edit tx: Tx) {
 
 export mutation approve(_: Staff, edit db: State, edit tx: Tx, member_id: Text) {
   access.check_is_member(db, tx, member_id)
+  if db.drivers.get(member_id) == :asked { notices.add(edit tx, member_id, :approved) }
   db.drivers.put(member_id, :approved)
 }
 

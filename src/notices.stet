@@ -1,7 +1,7 @@
-// The mail that tells a member when their child is launched or beached, or when the organizer has
-// changed a sign-up of theirs. A job holds only the member's id, and the mail says how things stand
-// when it's sent, so one that's late doesn't bring old news.
+// The mail that saves members from watching the roster. A job holds no names, and its mail says how
+// things stand when it's sent, so one that's late doesn't bring old news.
 import error
+import json { Json }
 import smtp
 import server/jobs
 import server/mail
@@ -13,15 +13,34 @@ import ./people
 import ./sample
 import ./state { State, database }
 
+pub table Topic | subject: Str {
+  sign_ups      | "Your sign-ups for the regatta have changed"
+  let_in        | "Welcome to the regatta's roster"
+  approved      | "You're approved to drive a safety boat"
+}
+
+Topic is Json { is_saved = true }
+
+data Notice { member_id: Text, topic: Topic }
+Notice is Json { is_saved = true }
+
 data Notices {}
-Notices is jobs.Queue { name = "notices" }
+
+Notices is jobs.Queue {
+  name = "notices"
+  Value = Notice
+}
+
+pub fn add(edit tx: Tx, member_id: Str, topic: Topic) {
+  if not sample.is_sample(member_id) {
+    Notices {}.add(edit tx, member_id, Notice { member_id, topic })
+  }
+}
 
 // This is part of every change, so no mutation can beach a child and leave the parent untold.
 pub fn add_for_change(before: State, after: State, edit tx: Tx) {
   if before.regatta.is_over(tx.now) { return }
-  for id in members_to_tell(before, after, tx.user_id) {
-    if not sample.is_sample(id) { Notices {}.add(edit tx, id, id) }
-  }
+  for id in members_to_tell(before, after, tx.user_id) { add(edit tx, id, :sign_ups) }
 }
 
 fn members_to_tell(before: State, after: State, actor_id: Str) -> Set<Text> {
@@ -59,20 +78,30 @@ pub fn send_all() {
   Notices {}.run_calls(database, :one_peer, job => send(mailer, site_url, job.value))
 }
 
-fn send(mailer: Mailer, site_url: Href, member_id: Str) {
-  account = database.members().get(member_id) else return
+fn send(mailer: Mailer, site_url: Href, notice: Notice) {
+  account = database.members().get(notice.member_id) else return
   member = access.recipient(account) else return
   address = smtp.Address.parse_international(account.name)
     else fail jobs.give_up(error.other("bad address"))
-  db = database.state()
+  news = body(database.state(), member, notice.topic) else return
   message = smtp.Mail {
     sender: smtp.Mailbox { name: "", address: mailer.sender },
     to: [smtp.Mailbox { name: "", address }],
-    subject: "Your sign-ups for the regatta have changed",
-    text: "{summary(db, member).join("\n")}\n\nSee the roster at {site_url}\n",
+    subject: notice.topic.subject,
+    text: "{news}\n\nSee the roster at {site_url}\n",
   }
 
   with mail.Transport = mailer.relay { jobs.require_sent(mail.try_send("", message)) }
+}
+
+// Returns none if the news is no longer true.
+fn body(db: State, member: Member, topic: Topic) -> Text? {
+  match topic {
+    :sign_ups => summary(db, member).join("\n")
+    :let_in => "The organizer has let you in, so you can enter a dinghy or crew a safety boat."
+    :approved if db.drivers.get(member.id) == :approved => "You can now take a driver's seat."
+    :approved => none
+  }
 }
 
 fn summary(db: State, member: Member) -> List<Text> {

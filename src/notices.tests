@@ -1,14 +1,16 @@
+import test_tabs { css }
 import server/scenarios { Checkpoint, checkpoint, kill, last_as_reply, set_peer, start, wait }
-import ./account { signed_in }
+import ./account { joined, signed_in }
 import ./entries { enter_all }
 import ./harbor { boat }
 import ./main { play }
 import ./people { id_of, invited }
 import ./seats { crewed_boat, empty_seat }
+import ./drivers
 
-with scenarios
+with scenarios, test_tabs
 
-// Returns the lines about sign-ups in the one mail that they've had, or none if they've had none.
+// Returns the news in the one mail that they've had, or none if they've had none.
 fn told(name: Str, since: Checkpoint) -> List<Text>? {
   mails = since.outgoing_calls("MAIL {name}@example.com")
   if mails.is_empty() { return none }
@@ -65,5 +67,21 @@ test "someone who has been removed hears nothing more" {
     signed_in("organizer").send(Server.people.remove(id_of(ann)))
     wait(20s)
     expect told("bo", since) is not none and told("ann", since) is none
+  })
+}
+
+test "the organizer sees how many are waiting on her, and each hears her answer" {
+  play(() => {
+    ((ann, _), _) = (invited("ann"), joined("bo"))
+    ann.send(Server.drivers.ask())
+    (office, since) = (signed_in("organizer").open_tab("/people"), checkpoint())
+    expect office.texts(css("nav .badge")) == ["2"]
+    office.click("Approve ann")
+    office.click("Let bo in")
+    wait(20s)
+    expect office.count(css("nav .badge")) == 0
+    expect told("ann", since) == ["You can now take a driver's seat."]
+    expect told("bo", since)
+      == ["The organizer has let you in, so you can enter a dinghy or crew a safety boat."]
   })
 }

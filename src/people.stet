@@ -10,6 +10,7 @@ import server/members
 import server/password_reset
 import ./account { UserName }
 import ./account_mail
+import ./notices
 import ./roles { Role }
 import ./sample
 import ./state { database, Driving, State }
@@ -105,6 +106,7 @@ export mutation let_in(staff: Staff, edit _db: State, edit tx: Tx, id: Text) {
   }
 
   members.set_role(edit tx, id, Role.member.rank(), members.as_staff(staff), database)
+  notices.add(edit tx, id, :let_in)
 }
 
 export mutation set_organizer(staff: Staff, edit _db: State, edit tx: Tx, id: Text, is_one: Bool) {

@@ -5,6 +5,7 @@ import router
 import widgets/dialog
 import widgets/toasts
 import ../../src/account
+import ../../src/people
 import ./sign_in { SignInAgain }
 
 // Goes around every screen.
@@ -35,10 +36,7 @@ pub view Shell(children: view()) in Layout {
       <a class="brand" href="/"><Icon name={icons.life_buoy}/>"Safety Boat Roster"</a>
       <nav>
         <a href="/" aria-current={current("")}><Icon name={icons.sailboat}/>"Harbor"</a>
-        if @me.role is :organizer {
-          <a href="/people" aria-current={current("people")}><Icon name={icons.users}/>"People"</a>
-          <a href="/setup" aria-current={current("setup")}><Icon name={icons.anchor}/>"Set up"</a>
-        }
+        if @me.role is :organizer { <OrganizerLinks/> }
       </nav>
       <a class="me" href="/account" aria-label="Your account">
         <Avatar name={@me.name}/>
@@ -47,6 +45,22 @@ pub view Shell(children: view()) in Layout {
     </header>
     children()
   </div>
+}
+
+view OrganizerLinks() {
+  live everyone = Server.people.list()
+  live requests = (@everyone else []).count(it => it.standing is :newcomer or it.driving == :asked)
+
+  <a href="/people" aria-current={current("people")}>
+    <Icon name={icons.users}/>
+    <span>
+      "People"
+      if @requests > 0 {
+        " " <span class="badge primary" title="Waiting for your answer">"{@requests}"</span>
+      }
+    </span>
+  </a>
+  <a href="/setup" aria-current={current("setup")}><Icon name={icons.anchor}/>"Set up"</a>
 }
 
 fn current(segment: Str) -> Literal? {
