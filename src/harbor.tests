@@ -124,3 +124,34 @@ test "free places are drawn, and the headline says what's needed next" {
       == "1 child is waiting on the beach. It will take another safety boat to launch them."
   })
 }
+
+test "the start list has each crew, who races with which boat, and who waits" {
+  play(() => {
+    organizer = sample_club()
+    for sailor in ["Oscar", "Hana", "Alfie", "Callum", "Layla", "Ethan"] {
+      organizer.send(Server.entries.withdraw(Seen.of(entry_of(organizer, sailor))))
+    }
+
+    tab = organizer.open_tab("/start-list")
+    expect tab.texts(css("h2")) == ["Racing (12)", "Waiting on the beach (2)"]
+    expect tab.texts(css(".stats div:last-child > *"))
+      == ["Marmalade", "6 dinghies", "Grace Okafor (driver), Henrik Lund (helper)"]
+    expect tab.texts(css(".racing tr", showing: "Rohan"))
+      == ["6 Rohan ILCA 4 21873 Priya Nair Tangerine"]
+    expect tab.texts(css(".racing tr", showing: "Poppy"))
+      == ["12 Poppy RS Feva 7719 Joe Pritchard Marmalade"]
+    expect tab.texts(css(".waiting td:nth-child(2)")) == ["Finn", "Zosia"]
+  })
+}
+
+test "the appeal says which seats are empty, and names no child" {
+  play(() => {
+    tab = sample_club().open_tab("/")
+    tab.click("Copy an appeal for crews")
+    copied = tab.copied() else panic("nothing was copied")
+    (plea, link) = copied.cut_text(" Take a seat at ")
+    expect plea
+      == "Spring Junior Regatta: 8 children can't race until we have more safety crews. Clementine needs a helper. Satsuma needs a driver and a helper."
+    expect link?.starts_with("http") == true
+  })
+}

@@ -9,6 +9,7 @@ import ./people_screen
 import ./reset_screens
 import ./setup_screen
 import ./sign_in { SignInForm }
+import ./start_list_screen
 
 const config = site.Config {}
 

@@ -4,8 +4,8 @@ aside :global(h2) { font-size: 1rem }
 .notice { white-space: pre-line; overflow-wrap: anywhere }
 
 @media (min-width: 64rem) {
-  .harbor { grid-template-columns: 1fr 19rem; align-items: start }
-  .picture { grid-area: 1 / 1 }
+  .harbor { grid-template-columns: 1fr 19rem; grid-template-rows: auto 1fr; align-items: start }
+  .picture { grid-area: 1 / 1 / span 2 }
 }
 
 .sky {

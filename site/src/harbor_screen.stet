@@ -2,6 +2,7 @@
 import locale
 import ../../src/harbor { Harbor }
 import ../../src/sample
+import ./club_rule { ClubRule }
 import ./drawings { Headland }
 import ./entry_dialogs { EntryDialog, NewEntryDialog }
 import ./layout { Shell }
@@ -39,6 +40,7 @@ view HarborScreen() at "/" in Shell {
       if not @harbor.moored.is_empty() { <Jetty harbor={@harbor}/> }
       <Beach harbor={@harbor} on.pick={@open_number = value}/>
     </div>
+    <aside class="rule"><ClubRule harbor={@harbor}/></aside>
   </main>
   if @is_entering {
     <NewEntryDialog harbor={@harbor} on.close={@is_entering = false}/>

@@ -36,6 +36,9 @@ pub view Shell(children: view()) in Layout {
       <a class="brand" href="/"><Icon name={icons.life_buoy}/>"Safety Boat Roster"</a>
       <nav>
         <a href="/" aria-current={current("")}><Icon name={icons.sailboat}/>"Harbor"</a>
+        <a href="/start-list" aria-current={current("start-list")}>
+          <Icon name={icons.clipboard_list}/>"Start list"
+        </a>
         if @me.role is :organizer { <OrganizerLinks/> }
       </nav>
       <a class="me" href="/account" aria-label="Your account">

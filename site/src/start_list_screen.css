@@ -1,0 +1,1 @@
+@media print { .print { display: none } }

@@ -1,0 +1,104 @@
+// The roster as a plain list, to print for the race officer and the beach master.
+import fields
+import icons { Icon }
+import locale
+import extra/data_table
+import ../../src/harbor { SafetyBoat, Sailor }
+import ./layout { Shell }
+import ./roster { afloat }
+
+data Line {
+  order: Int,
+  sailor: Text,
+  class: Text,
+  sail_number: Text,
+  family: Text,
+  entered_at: Moment,
+  boat: Text,
+}
+
+Line is fields.Fields
+
+view StartListScreen() at "/start-list" in Shell {
+  live harbor = await Server.harbor.get()
+
+  <title>"Start list"</title>
+  <main class="flow">
+    <header>
+      <hgroup>
+        <h1>"Start list"</h1>
+        <p>
+          {@harbor.regatta.title}
+          if @harbor.regatta.day is some(day) { " · {locale.date(day, :full)}" }
+        </p>
+      </hgroup>
+      <button class="print" on.click={Window.print()}><Icon name={icons.printer}/>"Print"</button>
+    </header>
+    <dl class="stats">
+      for boat in @harbor.crewed {
+        <div>
+          <dt>"{boat.name}"</dt>
+          <dd>{boat.flock.size.with_noun("dinghy", "dinghies")}</dd>
+          <dd>{crew_names(boat)}</dd>
+        </div>
+      }
+    </dl>
+    <section class="racing">
+      <h2>"Racing ({afloat(@harbor).size})"</h2>
+      <Lines
+        sailors={afloat(@harbor)}
+        boats={@harbor.crewed}
+        label="Racing"
+        empty="Nobody is confirmed yet."
+      />
+    </section>
+    <section class="waiting">
+      <h2>"Waiting on the beach ({@harbor.beach.size})"</h2>
+      <Lines sailors={@harbor.beach} boats={[]} label="Waiting" empty="Nobody is waiting."/>
+    </section>
+  </main>
+}
+
+fn crew_names(boat: SafetyBoat) -> Text {
+  boat.berths
+    .filter_map(berth => if berth.occupant is :crew(crew) {
+      "{crew.name} ({berth.post.noun})"
+    } else {
+      none
+    })
+    .join(", ")
+}
+
+// It isn't in pages, since a printout has to have every child on it.
+view Lines(sailors: List<Sailor>, boats: List<SafetyBoat>, label: Str, empty: Str) {
+  live lines = List.filled_by(sailors.size, i => line(i + 1, sailors[i], boats))
+  live columns = [
+    data_table.column("order", "No.", width: 64),
+    data_table.column("sailor", "Sailor"),
+    data_table.column("class", "Class"),
+    data_table.column("sail_number", "Sail number"),
+    data_table.column("family", "Family"),
+    if boats.is_empty() {
+      data_table.column("entered_at", "Entered")
+    } else {
+      data_table.column("boat", "Safety boat")
+    },
+  ]
+  live table =
+    data_table.table(@lines, it => "{it.order}", @columns, default_sort: "order", is_paged: false)
+
+  <data_table.Table table={@table} label={label} empty={empty} cards={false}/>
+}
+
+fn line(order: Int, sailor: Sailor, boats: [SafetyBoat]) -> Line {
+  dinghy = sailor.entry.dinghy
+  Line {
+    order,
+    sailor: dinghy.sailor,
+    class: dinghy.class.label,
+    sail_number: dinghy.sail_number,
+    family: sailor.family,
+    entered_at: sailor.entered_at,
+    boat: boats.first_where(boat => boat.flock.has(sailor))?.name else "",
+  }
+}
