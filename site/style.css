@@ -15,6 +15,17 @@
   --shore-margin: clamp(1rem, 3vw, 1.75rem);
 }
 
+.sky {
+  position: relative;
+  isolation: isolate;
+  display: grid;
+  gap: .75rem;
+  padding: 1.75rem var(--shore-margin) 2.25rem;
+  background: linear-gradient(var(--sky-top), var(--sky-bottom));
+}
+.sky .headland { position: absolute; z-index: -1; right: 0; bottom: 0; width: min(24rem, 42%) }
+.sky h1 { margin: 0; font-size: clamp(1.6rem, 4vw, 2.4rem); font-weight: 800; overflow-wrap: anywhere }
+
 /* Each stretch of the shore laps over the one above it, in a row of waves. */
 .sea, .jetty, .beach { position: relative; padding: 1rem var(--shore-margin) 2rem; background: var(--stretch) }
 :is(.sea, .jetty, .beach)::before {
@@ -38,3 +49,4 @@
 fieldset[name=code] { display: contents }
 
 .me { display: flex; align-items: center; gap: .5rem; color: inherit; text-decoration: none }
+.shell nav .badge { padding-inline: .4rem; border-radius: 1rem; background: var(--primary); color: var(--primary-foreground) }

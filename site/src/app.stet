@@ -10,6 +10,7 @@ import ./reset_screens
 import ./setup_screen
 import ./sign_in { SignInForm }
 import ./start_list_screen
+import ./welcome { Waiting, Welcome }
 
 const config = site.Config {}
 
@@ -18,31 +19,13 @@ const config = site.Config {}
 view ErrorPage(error: CallError) at else in Layout {
   // If a session has just ended, the layout is already offering a sign-in.
   if error.kind is :signed_out and not Server.session_ended {
-    <main class="flow narrow"><SignInForm/></main>
+    <Welcome><SignInForm/></Welcome>
   } else if error.code == "newcomer" {
-    <Waiting/>
+    <Welcome><Waiting/></Welcome>
   } else {
     <main class="flow narrow">
       <h1>{error.message}</h1>
       <a href="/">"Go to the harbor"</a>
     </main>
   }
-}
-
-// What a newcomer gets in place of the roster.
-view Waiting() {
-  task live { await Server.follow_changes() }
-
-  <main class="flow narrow">
-    <div class="card stack">
-      <h1>"You're nearly aboard"</h1>
-      <p>
-        "The roster names children, so the organizer lets each new member in. It will open here as soon as that's done."
-      </p>
-      <div class="row">
-        <a href="/account">"Your account"</a>
-        <button class="end" on.click={Server.sign_out("/")}>"Sign out"</button>
-      </div>
-    </div>
-  </main>
 }

@@ -8,7 +8,8 @@ svg { --ink: #17324d; display: block; overflow: visible; stroke-linecap: round; 
 .pennant, .aboard .jacket { fill: #ffd23f }
 .driver .aboard .jacket { fill: #e5484d }
 .driver .aboard .head { fill: #a9714b }
-.engine, .cap, .pupil { fill: var(--ink) }
+.engine, .cap { fill: light-dark(#17324d, #9fb3c4) }
+.pupil { fill: var(--ink) }
 .windshield { fill: #cdeeff }
 .console, .keel { fill: #e6edf3 }
 .eye { fill: #fff }
@@ -19,12 +20,12 @@ svg { --ink: #17324d; display: block; overflow: visible; stroke-linecap: round; 
 
 .sail, .jib, .hull { stroke: var(--ink); stroke-width: 1.5 }
 .jib, .hull { fill: #fff }
-.mast { fill: none; stroke: var(--ink); stroke-width: 2 }
+.mast { fill: none; stroke: light-dark(#17324d, #9fb3c4); stroke-width: 2 }
 .stripe { stroke-width: 3 }
 
 .sun, .lamp { fill: light-dark(#ffd23f, #f6edc8) }
 .cloud { fill: light-dark(#fff, #3d5678) }
 .far-hill { fill: light-dark(#a9dcb4, #1f4a4a) }
 .near-hill { fill: light-dark(#6cc287, #27614f) }
-.tower { fill: #fff }
+.tower { fill: #fff; stroke: #b9cfdf }
 .band { fill: #e5484d }

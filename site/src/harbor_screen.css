@@ -1,5 +1,6 @@
 .harbor { display: grid; gap: 1rem; align-content: start; width: 100%; max-width: 80rem; margin-inline: auto; padding: 1.25rem }
 .picture { min-width: 0; overflow: clip; border-radius: 1.25rem }
+aside { --gap: 1rem }
 aside :global(h2) { font-size: 1rem }
 .notice { white-space: pre-line; overflow-wrap: anywhere }
 
@@ -8,17 +9,7 @@ aside :global(h2) { font-size: 1rem }
   .picture { grid-area: 1 / 1 / span 2 }
 }
 
-.sky {
-  position: relative;
-  isolation: isolate;
-  display: grid;
-  gap: .75rem;
-  padding: 1.75rem var(--shore-margin) 2.25rem;
-  background: linear-gradient(var(--sky-top), var(--sky-bottom));
-}
-.sky :global(.headland) { position: absolute; z-index: -1; right: 0; bottom: 0; width: min(24rem, 42%) }
 .sky hgroup p { margin: 0; color: inherit; font-weight: 600 }
-.sky h1 { margin: 0; font-size: clamp(1.6rem, 4vw, 2.4rem); font-weight: 800; overflow-wrap: anywhere }
 .headline { max-width: 30rem; margin: 0; font-size: 1.15rem }
 
 .tally { display: flex; flex-wrap: wrap; gap: .5rem; margin: 0; padding: 0; list-style: none }

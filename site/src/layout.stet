@@ -59,7 +59,7 @@ view OrganizerLinks() {
     <span>
       "People"
       if @requests > 0 {
-        " " <span class="badge primary" title="Waiting for your answer">"{@requests}"</span>
+        " " <span class="badge" title="Waiting for your answer">"{@requests}"</span>
       }
     </span>
   </a>
