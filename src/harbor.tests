@@ -137,10 +137,10 @@ test "the start list has each crew, who races with which boat, and who waits" {
     expect tab.texts(css(".stats div:last-child > *"))
       == ["Marmalade", "6 dinghies", "Grace Okafor (driver), Henrik Lund (helper)"]
     expect tab.texts(css(".racing tr", showing: "Rohan"))
-      == ["6 Rohan ILCA 4 21873 Priya Nair Tangerine"]
+      == ["Rohan 6 ILCA 4 21873 Priya Nair Tangerine"]
     expect tab.texts(css(".racing tr", showing: "Poppy"))
-      == ["12 Poppy RS Feva 7719 Joe Pritchard Marmalade"]
-    expect tab.texts(css(".waiting td:nth-child(2)")) == ["Finn", "Zosia"]
+      == ["Poppy 12 RS Feva 7719 Joe Pritchard Marmalade"]
+    expect tab.texts(css(".waiting tbody tr > :first-child")) == ["Finn", "Zosia"]
   })
 }
 

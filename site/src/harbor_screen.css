@@ -1,7 +1,6 @@
 .harbor { display: grid; gap: 1rem; align-content: start; width: 100%; max-width: 80rem; margin-inline: auto; padding: 1.25rem }
 .picture { min-width: 0; overflow: clip; border-radius: 1.25rem }
 aside { --gap: 1rem }
-aside :global(h2) { font-size: 1rem }
 .notice { white-space: pre-line; overflow-wrap: anywhere }
 
 @media (min-width: 64rem) {

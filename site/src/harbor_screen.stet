@@ -21,15 +21,7 @@ view HarborScreen() at "/" in Shell {
 
   <title>{@harbor.regatta.title}</title>
   <main class="harbor">
-    <aside class="stack">
-      <MySignUps harbor={@harbor} on.pick={@open_number = value}/>
-      if not @harbor.regatta.notice.is_blank() {
-        <div class="card stack">
-          <h2>"From the organizer"</h2>
-          <p class="notice">{@harbor.regatta.notice}</p>
-        </div>
-      }
-    </aside>
+    <MySignUps harbor={@harbor} on.pick={@open_number = value}/>
     <div class="picture">
       <Sky harbor={@harbor} on.enter={@is_entering = true}/>
       if @harbor.crewed.is_empty() and @harbor.moored.is_empty() {
@@ -40,7 +32,15 @@ view HarborScreen() at "/" in Shell {
       if not @harbor.moored.is_empty() { <Jetty harbor={@harbor}/> }
       <Beach harbor={@harbor} on.pick={@open_number = value}/>
     </div>
-    <aside class="rule"><ClubRule harbor={@harbor}/></aside>
+    <aside class="stack">
+      if not @harbor.regatta.notice.is_blank() {
+        <div class="card stack">
+          <h2>"From the organizer"</h2>
+          <p class="notice">{@harbor.regatta.notice}</p>
+        </div>
+      }
+      <ClubRule harbor={@harbor}/>
+    </aside>
   </main>
   if @is_entering {
     <NewEntryDialog harbor={@harbor} on.close={@is_entering = false}/>

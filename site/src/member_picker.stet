@@ -33,6 +33,7 @@ pub view MemberPicker(
         mode={:auto_highlight}
         no_options={no_options}
         on.search={@search = value}
+        style.width="100%"
         required
       />
     </label>

@@ -37,7 +37,8 @@ h3 { margin: 0; font-size: 1.2rem; font-weight: 800; overflow-wrap: anywhere }
 @keyframes bob { from { transform: translateY(-2px) rotate(-2deg) } to { transform: translateY(2px) rotate(2deg) } }
 
 @media (max-width: 40rem) {
-  .flotilla { grid-template-columns: 1fr }
-  .dinghies.flock { grid-template-columns: repeat(3, 1fr) }
-  .flotilla h3 { width: 100% }
+  .flotilla { grid-template-columns: 2fr 3fr; gap: 1rem .75rem; align-items: end }
+  .flotilla header { grid-area: 1 / 2; display: grid }
+  .flotilla h3 { width: auto }
+  .dinghies.flock { grid-column: 1 / -1; grid-template-columns: repeat(3, 1fr) }
 }

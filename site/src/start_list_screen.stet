@@ -73,13 +73,13 @@ fn crew_names(boat: SafetyBoat) -> Text {
 view Lines(sailors: List<Sailor>, boats: List<SafetyBoat>, label: Str, empty: Str) {
   live lines = List.filled_by(sailors.size, i => line(i + 1, sailors[i], boats))
   live columns = [
-    data_table.column("order", "No.", width: 64),
     data_table.column("sailor", "Sailor"),
+    data_table.column("order", "Order", cell_class: "card-top"),
     data_table.column("class", "Class"),
     data_table.column("sail_number", "Sail number"),
     data_table.column("family", "Family"),
     if boats.is_empty() {
-      data_table.column("entered_at", "Entered")
+      data_table.column("entered_at", "Entered", cell_class: "wide-only")
     } else {
       data_table.column("boat", "Safety boat")
     },
@@ -87,7 +87,7 @@ view Lines(sailors: List<Sailor>, boats: List<SafetyBoat>, label: Str, empty: St
   live table =
     data_table.table(@lines, it => "{it.order}", @columns, default_sort: "order", is_paged: false)
 
-  <data_table.Table table={@table} label={label} empty={empty} cards={false}/>
+  <data_table.Table table={@table} label={label} empty={empty}/>
 }
 
 fn line(order: Int, sailor: Sailor, boats: [SafetyBoat]) -> Line {
