@@ -6,7 +6,7 @@ import ./account { joined, signed_in }
 import ./main { play }
 import ./boats { add_boat }
 import ./seats { empty_seat }
-import ./people { id_of, invited }
+import ./people { as_listed, id_of, invited }
 import ./state { Dinghy }
 import ./entries { enter_all }
 import ./harbor { entry_of }
@@ -75,7 +75,7 @@ fn set_up_users(name: Str) -> Customer {
       "/_calls/drivers/decline", "/_calls/drivers/revoke",
     ],
     refused: [(signed_out, "/_calls/account/me"), (newcomer, only_for_members)],
-    leavers: [(leaver, organizer.new_call(Server.people.remove(leaver_id)))],
+    leavers: [(leaver, organizer.new_call(Server.people.remove(as_listed(organizer, leaver_id))))],
   }
 }
 

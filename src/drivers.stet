@@ -1,8 +1,9 @@
 // Who is approved to drive a safety boat.
-import calls
+import calls { Seen }
 import server/backend { Staff, Tx }
 import ./access
 import ./notices
+import ./people { Person }
 import ./state { State }
 
 export mutation ask(edit db: State, edit tx: Tx) {
@@ -22,7 +23,8 @@ export mutation decline(_: Staff, edit db: State, member_id: Text) {
   db.drivers.remove(member_id)
 }
 
-export mutation revoke(_: Staff, edit db: State, member_id: Text) {
+export mutation revoke(staff: Staff, edit db: State, edit tx: Tx, seen: Seen<Person>) {
+  member_id = people.check_unchanged(db, tx, staff, seen)
   if db.seats.get(member_id)?.post == :driver { db.seats.remove(member_id) }
   db.drivers.remove(member_id)
 }

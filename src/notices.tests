@@ -4,7 +4,7 @@ import ./account { joined, signed_in }
 import ./entries { enter_all }
 import ./harbor { boat }
 import ./main { play }
-import ./people { id_of, invited }
+import ./people { as_listed, id_of, invited }
 import ./seats { crewed_boat, empty_seat }
 import ./drivers
 
@@ -64,7 +64,8 @@ test "someone who has been removed hears nothing more" {
     enter_all(ann, ["Mia"])
     enter_all(bo, ["Tom"])
     since = checkpoint()
-    signed_in("organizer").send(Server.people.remove(id_of(ann)))
+    organizer = signed_in("organizer")
+    organizer.send(Server.people.remove(as_listed(organizer, id_of(ann))))
     wait(20s)
     expect told("bo", since) is not none and told("ann", since) is none
   })

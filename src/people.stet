@@ -3,7 +3,7 @@
 //
 // Nothing here sets a password or an address, since whoever can do that can sign in as anyone.
 // People choose their own passwords, by a link that's mailed to them.
-import calls
+import calls { Seen }
 import fields
 import server/backend { After, Staff, Tx }
 import server/members
@@ -78,7 +78,17 @@ fn standing(member: members.Member) -> Standing {
   }
 }
 
+// Returns their id if they're as the organizer last saw them. She mustn't empty a seat that's been
+// taken since, or turn away someone who has been let in.
+pub fn check_unchanged(db: State, tx: Tx, staff: Staff, seen: Seen<Person>) -> Text {
+  id = seen.value.id
+  email = tx.members.get(id)?.name else ""
+  seen.check_unchanged(person(db, staff, id, email, standing_of(tx, id)))
+  id
+}
+
 fn standing_of(tx: Tx, id: Str) -> Standing {
+  if sample.is_sample(id) { return :sample }
   standing(tx.members.get(id) else fail calls.not_found("That person is no longer on the list."))
 }
 
@@ -120,7 +130,8 @@ export mutation set_organizer(staff: Staff, edit _db: State, edit tx: Tx, id: Te
 
 // They're signed out, and can't sign in. Someone who was only invited is forgotten altogether,
 // which ends their link and frees their address.
-export mutation remove(staff: Staff, edit db: State, edit tx: Tx, id: Text) {
+export mutation remove(staff: Staff, edit db: State, edit tx: Tx, seen: Seen<Person>) {
+  id = check_unchanged(db, tx, staff, seen)
   release_sign_ups(edit db, id)
   if standing_of(tx, id) is :invited {
     members.withdraw_invitation(edit tx, id, members.as_staff(staff), database)

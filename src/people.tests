@@ -6,7 +6,9 @@ import ./people
 import ./reset
 import ./entries { enter_all }
 import ./harbor { afloat, beach, vacancy }
-import ./seats { crewed_boat }
+import ./seats { approved, crewed_boat }
+import ./boats { add_boat }
+import ./drivers
 
 // Returns a member whom the organizer has invited, and their account's id.
 pub fn invited(name: Str) -> (TestClient, Text) {
@@ -18,6 +20,12 @@ pub fn invited(name: Str) -> (TestClient, Text) {
 }
 
 pub fn id_of(person: TestClient) -> Text { copy person.send(Server.account.me()).id }
+
+// Someone as an organizer's screen shows them now.
+pub fn as_listed(organizer: TestClient, id: Str) -> Seen<Person> {
+  everyone = organizer.send(Server.people.list())
+  Seen.of(everyone.first_where(person => person.id == id) else panic("not listed"))
+}
 
 test "a newcomer sees the roster only once they've been let in" with scenarios, test_tabs {
   play(() => {
@@ -65,9 +73,9 @@ test "an organizer can remove another, even the first, but not themselves" with 
     ((ann, ann_id), first) = (invited("ann"), signed_in("organizer"))
     first.send(Server.people.set_organizer(ann_id, true))
     expect first.send(Server.people.let_in(ann_id)) fails e and e.kind is :invalid
-    ann.send(Server.people.remove(id_of(first)))
+    ann.send(Server.people.remove(as_listed(ann, id_of(first))))
     expect first.send(Server.people.list()) fails e and e.kind is :signed_out
-    expect ann.send(Server.people.remove(ann_id)) fails e and e.kind is :forbidden
+    expect ann.send(Server.people.remove(as_listed(ann, ann_id))) fails e and e.kind is :forbidden
     expect ann.send(Server.people.set_organizer(ann_id, false)) fails e and e.kind is :forbidden
   })
 }
@@ -78,12 +86,34 @@ test "a removed member loses their seat, their approval and their entries" with 
     (ann_id, puffin) = (id_of(ann), copy harbor.boat(bo, "Puffin").id)
     enter_all(ann, ["Mia"])
     enter_all(bo, ["Tom"])
-    organizer.send(Server.people.remove(ann_id))
+    organizer.send(Server.people.remove(as_listed(organizer, ann_id)))
     expect afloat(bo).is_empty() and beach(bo) == ["Tom"]
     expect organizer.send(Server.seats.assign(puffin, :driver, ann_id)) fails e
       and e.message == "That person isn't a member of the club."
 
     organizer.send(Server.people.restore(ann_id))
     expect vacancy(signed_in("ann"), "Puffin", :driver).offer is :ask_to_drive
+  })
+}
+
+test "an organizer's old screen can't remove a new member, or unseat a new driver" with scenarios {
+  play(() => {
+    ((ann, ann_id), bo_id, organizer) =
+      (approved("ann"), id_of(joined("bo")), signed_in("organizer"))
+    revoking = Server.drivers.revoke(as_listed(organizer, ann_id))
+    turning_away = Server.people.remove(as_listed(organizer, bo_id))
+    ann.send(Server.seats.take_seat(add_boat(organizer, "Puffin"), :driver))
+    organizer.send(Server.people.let_in(bo_id))
+    expect organizer.send(revoking) fails e and e.message.contains("changed since you saw it")
+    expect organizer.send(turning_away) fails e and e.message.contains("changed since you saw it")
+  })
+}
+
+test "an organizer's sign-ups outlast a refused attempt to remove herself" with scenarios {
+  play(() => {
+    organizer = signed_in("organizer")
+    enter_all(organizer, ["Mia"])
+    expect organizer.send(Server.people.remove(as_listed(organizer, id_of(organizer)))) fails _
+    expect beach(organizer) == ["Mia"]
   })
 }

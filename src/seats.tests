@@ -8,7 +8,7 @@ import ./entries { enter_all }
 import ./harbor { afloat, beach, crew, entry_of, in_boat, names, shown_on_beach, vacancy }
 import ./sample { sample_club }
 import ./main { play }
-import ./people { invited }
+import ./people { as_listed, invited }
 
 with scenarios, test_tabs
 
@@ -89,7 +89,7 @@ test "a member drives only between being approved and having that taken away" {
     ann.send(Server.drivers.ask())
     expect organizer.send(Server.drivers.decline(ann_id)) fails e and e.kind is :invalid
     ann.send(driving)
-    organizer.send(Server.drivers.revoke(ann_id))
+    organizer.send(Server.drivers.revoke(as_listed(organizer, ann_id)))
     expect vacancy(ann, "Puffin", :driver).offer is :ask_to_drive
   })
 }
@@ -197,5 +197,12 @@ test "a seat isn't given up if the cost changes while the question is open" {
     wait(20s)
     tab.click("Give it up")
     expect tab.has_text(css("body"), "changed since") and afloat(bo) == ["Mia"]
+
+    enter_all(bo, ["Tom"])
+    wait(5s)
+    tab.click(css(".my-sign-ups button"))
+    expect tab.has_text(css("dialog"), "Mia and Tom will go back")
+    tab.click("Give it up")
+    expect beach(bo) == ["Mia", "Tom"]
   })
 }

@@ -1,5 +1,5 @@
 // The organizer's list of safety boats.
-import calls
+import calls { Seen }
 import editing { Draft }
 import locale
 import widgets/dialog
@@ -30,12 +30,12 @@ pub view BoatList(boats: List<Boat>) {
 }
 
 view BoatRow(boat: Boat) {
-  live decision = calls.deciding_on(boat)
   var is_renaming = false
 
   fn remove() {
+    seen = Seen.of(boat)
     if await dialog.confirm("Remove {boat.name}?", cost(boat), "Remove", is_destructive: true) {
-      await Server.boats.remove(@decision.seen)
+      await Server.boats.remove(seen)
     }
   }
 

@@ -1,4 +1,5 @@
 // The organizer's list of people. For anyone else the query is refused.
+import calls { Seen }
 import icons { Icon }
 import extra/data_table { FilterOption }
 import widgets/dialog
@@ -43,6 +44,8 @@ view PeopleScreen() at "/people" in Shell {
 }
 
 view NewcomerRow(person: Person) {
+  live decision = calls.deciding_on(person)
+
   <li tabindex="-1">
     <div>{person.name} <small>{person.email}</small></div>
     <button aria-label="Let {person.name} in" on.click={await Server.people.let_in(person.id)}>
@@ -51,7 +54,7 @@ view NewcomerRow(person: Person) {
     <button
       class="ghost"
       aria-label="Turn {person.name} away"
-      on.click={await Server.people.remove(person.id)}
+      on.click={await Server.people.remove(@decision.seen)}
     >
       "Turn away"
     </button>
@@ -112,6 +115,7 @@ table standing_label(standing: Standing) -> Str {
 
 view DrivingSwitch(person: Person) {
   fn revoke() {
+    seen = Seen.of(person)
     detail = "They're {person.seat else ""}. That seat will be emptied, which may send dinghies back to the beach."
     if person.is_driving
         and not await dialog.confirm(
@@ -123,7 +127,7 @@ view DrivingSwitch(person: Person) {
       return
     }
 
-    await Server.drivers.revoke(person.id)
+    await Server.drivers.revoke(seen)
   }
 
   <input
@@ -139,9 +143,10 @@ view PersonMenu(person: Person) {
   action remove() {
     skip if running
 
+    seen = Seen.of(person)
     detail = "They won't be able to sign in, and any seat or entries of theirs will be given up."
     if await dialog.confirm("Remove {person.name}?", detail, "Remove", is_destructive: true) {
-      await Server.people.remove(person.id)
+      await Server.people.remove(seen)
     }
   }
 

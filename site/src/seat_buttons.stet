@@ -1,5 +1,5 @@
 // The buttons that fill a seat and empty it.
-import calls
+import calls { Seen }
 import widgets/dialog
 import widgets/toasts
 import ../../share/club { Post }
@@ -46,15 +46,16 @@ pub view VolunteerButton(boat: SafetyBoat, post: Post, vacancy: Vacancy) {
 }
 
 pub view GiveUpButton(crew: Crew, boat_name: Str, children: view(), ...button) {
-  live decision = calls.deciding_on(crew.holding)
   live whose = if crew.is_me { "your" } else { "{crew.name}'s" }
 
   <button
     aria-label="Give up {@whose} seat in {boat_name}"
     on.click={
+      // The cost keeps changing, so what counts is the one that the question states.
+      seen = Seen.of(crew.holding)
       question = "Give up {@whose} seat in {boat_name}?"
       if await dialog.confirm(question, cost(crew), "Give it up", "Keep it", is_destructive: true) {
-        await Server.seats.give_up(@decision.seen)
+        await Server.seats.give_up(seen)
       }
     }
     ...

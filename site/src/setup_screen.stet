@@ -1,5 +1,5 @@
 // Where the organizer sets up the regatta. For anyone else the query is refused.
-import calls
+import calls { Seen }
 import editing { Draft }
 import widgets/dialog
 import widgets/toasts
@@ -90,9 +90,8 @@ fn cover_effect(setup: Setup, cover: Int) -> Text {
 }
 
 view StartOver(sign_ups: SignUps, has_sample: Bool) {
-  live decision = calls.deciding_on(sign_ups)
-
   fn start_next() {
+    seen = Seen.of(sign_ups)
     entries = sign_ups.entries.with_noun("entry", "entries")
     detail =
       "This clears {entries} and {sign_ups.seats.with_noun("seat", "seats")}, and can't be undone."
@@ -102,7 +101,7 @@ view StartOver(sign_ups: SignUps, has_sample: Bool) {
       "Clear the roster",
       is_destructive: true,
     ) {
-      await Server.regatta.start_next(@decision.seen)
+      await Server.regatta.start_next(seen)
     }
   }
 
