@@ -1,5 +1,6 @@
 import calls { Edit, Seen }
 import server/access_test { Customer }
+import server/request_search
 import server/scenarios { TestClient, anonymous }
 import server/two_worlds
 import ./account { joined, signed_in }
@@ -10,6 +11,7 @@ import ./people { as_listed, id_of, invited }
 import ./state { Dinghy }
 import ./entries { enter_all }
 import ./harbor { entry_of }
+import ./drivers
 
 // This fails if a member can see or change what's another's, or use what's only for organizers, or
 // if a newcomer can use anything but their own account. It finds each export by itself.
@@ -52,6 +54,12 @@ test "only members can tell who is entered" with scenarios {
   })
 }
 
+// This fails if any request that it makes up breaks a rule, panics or gets a 500.
+test "no request breaks a rule" (seed: request_search.Seed) with scenarios {
+  set_time_limit(5m)
+  request_search.run(play, seed, set_up_users)
+}
+
 // What a newcomer may use comes after `except`, so that a route that's added later is refused too.
 const only_for_members = """
   /_calls/* except /_calls/account/* /_calls/reset/* /_calls/session /_calls/sign_out
@@ -92,5 +100,8 @@ fn use_seats(organizer: TestClient, member: TestClient, name: Str) {
   member.send(Server.seats.take_seat(first, :helper))
   member.send(Server.seats.move(second, :helper))
   empty_seat(member, "{name} 2", :helper)
-  organizer.send(Server.seats.assign(first, :helper, id_of(member)))
+  member.send(Server.drivers.ask())
+  organizer.send(Server.drivers.decline(id_of(member)))
+  organizer.send(Server.drivers.approve(id_of(member)))
+  organizer.send(Server.seats.assign(first, :driver, id_of(member)))
 }
