@@ -33,7 +33,7 @@ export mutation enter_for(
 fn join_queue(edit db: State, tx: Tx, owner_id: Str, dinghy: Dinghy) -> Place {
   number = db.take_number()
   check_not_entered(db, tx, owner_id, Entry { number, dinghy })
-  db.entries.put(number, Private(owner_id, state.Entry { dinghy, entered_at: tx.now }))
+  db.entries.insert(number, Private(owner_id, state.Entry { dinghy, entered_at: tx.now }))
   Lineup.of(db).place_of(number)
 }
 

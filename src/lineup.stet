@@ -12,6 +12,7 @@ pub data Lineup { queue: List<Int>, crewed_boats: Size, cover: Cover }
 
 pub fn Lineup.of(db: State) -> Lineup {
   claim result.crewed_boats == db.boats.all().keys().count(id => is_crewed(db, id))
+  claim result.queue == db.entries.all().keys()
   claim result.cover == db.regatta.cover
 
   Lineup {
@@ -22,7 +23,15 @@ pub fn Lineup.of(db: State) -> Lineup {
 }
 
 pub fn is_crewed(db: State, boat_id: Str) -> Bool {
+  claim result == (is_filled(db, boat_id, :driver) and is_filled(db, boat_id, :helper))
+
   db.holder(boat_id, :driver) is not none and db.holder(boat_id, :helper) is not none
+}
+
+spec fn is_filled(db: State, boat_id: Str, post: Post) -> Bool {
+  any member_id: Text {
+    db.seats.row(member_id) is some(it) and it.boat_id == boat_id and it.post == post
+  }
 }
 
 // They're in the order that they were crewed, so a new crew leads the dinghies that it launched,

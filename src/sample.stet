@@ -109,7 +109,7 @@ fn add_children(edit db: State, now: Moment) {
     }
 
     number = db.take_number()
-    db.entries.put(number, Private(child.parent.id(), Entry { dinghy, entered_at: now }))
+    db.entries.insert(number, Private(child.parent.id(), Entry { dinghy, entered_at: now }))
   }
 }
 

@@ -115,26 +115,35 @@ pub State is saved_state.Stored {
     notices.add_for_change(before, after, edit tx)
   }
 
-  // Who may change what. If a rule is broken, nothing is saved.
+  // Who may change what. These are proved for every mutation, and tested again at each change.
   fn rules(before: State, after: State, edit tx: saved_state.Tx) {
     State { regatta, names, drivers, boats, seats, entries, next_number } = after
     is_organizer = tx.role >= Role.organizer.rank()
 
     only_own_name = names.all_changes(before.names, (id, _, _) => id == tx.user_id)
-    tx.guard_rule("only an organizer can set someone else's name", only_own_name or is_organizer)
+    kept_names =
+      tx.keeps_rule("only an organizer can set someone else's name", only_own_name or is_organizer)
+    proved require kept_names
 
     same_setup = regatta == before.regatta and boats.all_changes(before.boats, (_, _, _) => false)
-    tx.guard_rule("only an organizer sets up the regatta and its boats", same_setup or is_organizer)
+    kept_setup = tx.keeps_rule(
+      "only an organizer sets up the regatta and its boats",
+      same_setup or is_organizer,
+    )
+    proved require kept_setup
 
     only_asks = drivers.all_changes(before.drivers, (id, _, driving) => {
       id == tx.user_id and driving != :approved
     })
 
-    tx.guard_rule("only an organizer approves drivers", only_asks or is_organizer)
+    kept_approvals = tx.keeps_rule("only an organizer approves drivers", only_asks or is_organizer)
+    proved require kept_approvals
 
     may_sign_up = tx.role >= Role.member.rank() and not before.regatta.is_over(tx.now)
     only_own_seat = seats.all_changes(before.seats, (id, _, _) => may_sign_up and id == tx.user_id)
-    tx.guard_rule("a member changes only their own seat", only_own_seat or is_organizer)
+    kept_seats =
+      tx.keeps_rule("a member changes only their own seat", only_own_seat or is_organizer)
+    proved require kept_seats
 
     only_own_entries = entries.all_changes(before.entries, (_, old_entry, new_entry) => {
       may_sign_up
@@ -142,7 +151,9 @@ pub State is saved_state.Stored {
         and (new_entry is none or new_entry?.owner == tx.user_id)
     })
 
-    tx.guard_rule("a member changes only their own entries", only_own_entries or is_organizer)
+    kept_entries =
+      tx.keeps_rule("a member changes only their own entries", only_own_entries or is_organizer)
+    proved require kept_entries
 
     joins_at_back = next_number >= before.next_number
       and entries.all_changes(before.entries, (number, old_entry, new_entry) => {
@@ -153,7 +164,9 @@ pub State is saved_state.Stored {
         }
       })
 
-    tx.guard_rule("nobody jumps the queue, or takes over another's place in it", joins_at_back)
+    kept_joins_at_back =
+      tx.keeps_rule("nobody jumps the queue, or takes over another's place in it", joins_at_back)
+    proved require kept_joins_at_back
   }
 
   // What's true of the rows themselves. Each can be broken from either side, so has two tests.
@@ -161,15 +174,20 @@ pub State is saved_state.Stored {
     State { drivers, boats, seats, .. } = after
 
     drivers_approved = seats.all_changes(before.seats, (id, _, _) => after.may_keep_seat(id))
-      and drivers.all_changes(before.drivers, (id, _, _) => after.may_keep_seat(id))
-    checks.guard_rule("only an approved member drives", drivers_approved)
+      and drivers.all_changes(
+        before.drivers,
+        (id, was, _) => was != :approved or after.may_keep_seat(id),
+      )
+    kept_drivers_approved = checks.keeps_rule("only an approved member drives", drivers_approved)
+    proved require kept_drivers_approved
 
     boats_exist = seats.all_new_values(before.seats, seat => seat.boat_id, id => boats.has(id))
       and boats.all_changes(before.boats, (id, _, _) => {
         boats.has(id) or (after.holder(id, :driver) is none and after.holder(id, :helper) is none)
       })
 
-    checks.guard_rule("every seat is in one of the club's boats", boats_exist)
+    kept_boats_exist = checks.keeps_rule("every seat is in one of the club's boats", boats_exist)
+    proved require kept_boats_exist
   }
 }
 

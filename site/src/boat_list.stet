@@ -33,6 +33,7 @@ view BoatRow(boat: Boat) {
   var is_renaming = false
 
   fn remove() {
+    // allow(unchecked-edit): the cost keeps changing, and the question states it afresh.
     seen = Seen.of(boat)
     if await dialog.confirm("Remove {boat.name}?", cost(boat), "Remove", is_destructive: true) {
       await Server.boats.remove(seen)

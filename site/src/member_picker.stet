@@ -59,6 +59,7 @@ view AssignDialog(boat: SafetyBoat, post: Post, on.close) {
 
   <dialog.Dialog aria-label="Seat someone" on.close={on.close()}>
     <h2>"{boat.name}'s {post.noun}"</h2>
+    // allow(unchecked-edit): the field starts blank, and a seat that has been filled is refused.
     <form on.submit={await Server.seats.assign(boat.id, post, form)}>
       <MemberPicker
         label="Who has offered?"

@@ -115,6 +115,7 @@ table standing_label(standing: Standing) -> Str {
 
 view DrivingSwitch(person: Person) {
   fn revoke() {
+    // allow(unchecked-edit): what matters is how they're listed now, which the server checks.
     seen = Seen.of(person)
     detail = "They're {person.seat else ""}. That seat will be emptied, which may send dinghies back to the beach."
     if person.is_driving
@@ -143,6 +144,7 @@ view PersonMenu(person: Person) {
   action remove() {
     skip if running
 
+    // allow(unchecked-edit): what matters is how they're listed now, which the server checks.
     seen = Seen.of(person)
     detail = "They won't be able to sign in, and any seat or entries of theirs will be given up."
     if await dialog.confirm("Remove {person.name}?", detail, "Remove", is_destructive: true) {

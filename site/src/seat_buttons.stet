@@ -51,7 +51,7 @@ pub view GiveUpButton(crew: Crew, boat_name: Str, children: view(), ...button) {
   <button
     aria-label="Give up {@whose} seat in {boat_name}"
     on.click={
-      // The cost keeps changing, so what counts is the one that the question states.
+      // allow(unchecked-edit): the cost keeps changing, and the question states it afresh.
       seen = Seen.of(crew.holding)
       question = "Give up {@whose} seat in {boat_name}?"
       if await dialog.confirm(question, cost(crew), "Give it up", "Keep it", is_destructive: true) {

@@ -91,6 +91,7 @@ fn cover_effect(setup: Setup, cover: Int) -> Text {
 
 view StartOver(sign_ups: SignUps, has_sample: Bool) {
   fn start_next() {
+    // allow(unchecked-edit): the cost keeps changing, and the question states it afresh.
     seen = Seen.of(sign_ups)
     entries = sign_ups.entries.with_noun("entry", "entries")
     detail =
