@@ -5,13 +5,13 @@
 // find themselves at the front of the beach.
 import ../share/club { Post }
 import ../share/places { Place }
-import ./state { Cover, State }
+import ./state { Cover, Seat, State }
 
 // `queue` has the entries' numbers.
 pub data Lineup { queue: List<Int>, crewed_boats: Size, cover: Cover }
 
 pub fn Lineup.of(db: State) -> Lineup {
-  claim result.crewed_boats == db.boats.all().keys().count(id => is_crewed(db, id))
+  claim result.crewed_boats == db.boats.all().keys().count(id => has_full_crew(db, id))
   claim result.queue == db.entries.all().keys()
   claim result.cover == db.regatta.cover
 
@@ -22,16 +22,14 @@ pub fn Lineup.of(db: State) -> Lineup {
   }
 }
 
-pub fn is_crewed(db: State, boat_id: Str) -> Bool {
-  claim result == (is_filled(db, boat_id, :driver) and is_filled(db, boat_id, :helper))
-
-  db.holder(boat_id, :driver) is not none and db.holder(boat_id, :helper) is not none
+spec fn has_full_crew(db: State, boat_id: Str) -> Bool {
+  db.is_filled(boat_id, :driver) and db.is_filled(boat_id, :helper)
 }
 
-spec fn is_filled(db: State, boat_id: Str, post: Post) -> Bool {
-  any member_id: Text {
-    db.seats.row(member_id) is some(it) and it.boat_id == boat_id and it.post == post
-  }
+pub fn is_crewed(db: State, boat_id: Str) -> Bool {
+  claim result == has_full_crew(db, boat_id)
+
+  db.holder(boat_id, :driver) is not none and db.holder(boat_id, :helper) is not none
 }
 
 // They're in the order that they were crewed, so a new crew leads the dinghies that it launched,
@@ -112,4 +110,27 @@ pub proof fn everyone_afloat_has_a_boat(lineup: Lineup, place: Size) {
 pub proof fn an_entry_beaches_nobody(before: Lineup, after: Lineup, number: Int) {
   require after.queue == before.queue + [number] and after.places() == before.places()
   claim after.afloat()[..before.afloat().size] == before.afloat()
+}
+
+// Filling a seat adds a crewed boat if the other seat was filled, and otherwise adds none.
+pub proof fn filling_a_seat(before: State, after: State, member_id: Str, seat: Seat) {
+  require identical(after.boats, before.boats), before.boats.row(seat.boat_id) is not none
+  require before.seats.row(member_id) is none, not before.is_filled(seat.boat_id, seat.post)
+  require after.seats.row(member_id) == seat, after.seats.differs_only_at(before.seats, member_id)
+  claim Lineup.of(after).crewed_boats
+    == Lineup.of(before).crewed_boats + Int(before.is_filled(seat.boat_id, seat.post.other()))
+
+  prove after.is_filled(seat.boat_id, seat.post)
+  prove every id: Text {
+    every post: Post {
+      (id == seat.boat_id and post == seat.post)
+        or after.is_filled(id, post) == before.is_filled(id, post)
+    }
+  }
+
+  spec ids = before.boats.all().keys()
+  prove ids.has(seat.boat_id)
+  if ids.find(seat.boat_id) is some(at) {
+    count_differs_at(ids, at, id => has_full_crew(before, id), id => has_full_crew(after, id))
+  }
 }

@@ -65,18 +65,29 @@ export mutation give_up(edit db: State, edit tx: Tx, seen: Seen<Holding>) {
 }
 
 pub fn seat(edit db: State, member_id: Str, boat_id: Str, post: Post) {
+  // Just those whom the empty seat named get afloat.
+  spec was = Lineup.of(old db)
+  claim if succeeds {
+    Lineup.of(db).afloat() == was.afloat() + launched_by(old db, was, boat_id, post)
+  }
+
   check_may_sit(db, member_id, boat_id, post)
   number = db.take_number()
   db.seats.put(member_id, Seat { boat_id, post, number })
+
+  proof lineup.filling_a_seat(old db, db, member_id, Seat { boat_id, post, number })
+  proof if (old db).is_filled(boat_id, post.other()) {
+    lineup.a_crew_makes_the_promised_difference(was, Lineup.of(db))
+  }
 }
 
 fn check_may_sit(db: State, member_id: Str, boat_id: Str, post: Post) {
   // The rules would all hold if every volunteer were refused, so this says just when one is.
   claim succeeds
-    == (db.boats.has(boat_id)
-      and db.holder(boat_id, post) is none
-      and not db.seats.has(member_id)
-      and (post is :helper or db.drivers.get(member_id) == :approved))
+    == (db.boats.row(boat_id) is not none
+      and not db.is_filled(boat_id, post)
+      and db.seats.row(member_id) is none
+      and (post is :helper or db.drivers.row(member_id) == :approved))
 
   if not db.boats.has(boat_id) {
     fail calls.not_found("That boat is no longer on the roster.")
