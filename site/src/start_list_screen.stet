@@ -37,7 +37,7 @@ view StartListScreen() at "/start-list" in Shell {
     <dl class="stats">
       for boat in @harbor.crewed {
         <div>
-          <dt>"{boat.name}"</dt>
+          <dt>{boat.name}</dt>
           <dd>{boat.flock.size.with_noun("dinghy", "dinghies")}</dd>
           <dd>{crew_names(boat)}</dd>
         </div>

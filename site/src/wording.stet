@@ -1,6 +1,5 @@
 // Phrases that several screens use.
 import locale
-
 import ../../src/harbor { Harbor, SafetyBoat, Sailor }
 import ./roster { empty_posts, free_places }
 
@@ -26,7 +25,7 @@ pub fn headline(harbor: Harbor) -> Text {
 
   if harbor.beach.is_empty() { return room_left(harbor) }
 
-  waiting = "{children(harbor.beach.size)} {if harbor.beach.size == 1 { "is" } else { "are" }} waiting on the beach."
+  waiting = "{harbor.beach.size.with_noun("child is", "children are")} waiting on the beach."
   nearest = harbor.moored.min_by(boat => empty_posts(boat).size)
     else return "{waiting} It will take another safety boat to launch them."
   needed = crew_needed(nearest)
