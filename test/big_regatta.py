@@ -1,0 +1,67 @@
+#!/usr/bin/env python3
+"""Runs the built server with far more entries than a club has, sent at once, and restarts it."""
+import contextlib
+import http.cookiejar
+import json
+import os
+import subprocess
+import time
+import urllib.request
+import uuid
+from concurrent.futures import ThreadPoolExecutor
+
+ENTRIES = 500
+ORGANIZER = {"email": "organizer@example.com", "password": "a-long-password"}
+browser = urllib.request.build_opener(urllib.request.HTTPCookieProcessor(http.cookiejar.CookieJar()))
+
+
+def call(name, **arguments):
+    headers = {"Content-Type": "application/json", "Idempotency-Key": str(uuid.uuid4())}
+    request = urllib.request.Request(
+        f"{os.environ['URL']}/_calls/{name}", json.dumps(arguments).encode(), headers
+    )
+    with browser.open(request, timeout=30) as reply:
+        return json.loads(reply.read() or "null")
+
+
+def wait_until_serving():
+    for _ in range(300):
+        with contextlib.suppress(OSError):
+            return browser.open(f"{os.environ['URL']}/healthz", timeout=5).close()
+        time.sleep(0.1)
+    raise SystemExit("the server didn't start")
+
+
+@contextlib.contextmanager
+def server(**settings):
+    process = subprocess.Popen([os.environ["PROGRAM"]], env={**os.environ, **settings})
+    try:
+        wait_until_serving()
+        yield
+    finally:
+        process.kill()
+        process.wait()
+
+
+def enter(number):
+    dinghy = {"sailor": f"Sailor {number}", "class": "topper", "sail_number": "", "color": "red"}
+    return call("entries/enter", dinghy=dinghy)["beach"]
+
+
+with server():
+    pass  # It starts with no settings and no data.
+
+with server(ADMIN_EMAIL=ORGANIZER["email"], ADMIN_PASSWORD=ORGANIZER["password"]):
+    call("account/sign_in", **ORGANIZER)
+    call("sample/load")
+    with ThreadPoolExecutor(8) as pool:
+        positions = list(pool.map(enter, range(ENTRIES)))
+
+with server():
+    harbor = call("harbor/get")
+
+# The sample has eight on the beach. Each sailor is still where their reply said.
+beach = [sailor["entry"]["dinghy"]["sailor"] for sailor in harbor["beach"]]
+assert [len(boat["flock"]) for boat in harbor["crewed"]] == [6, 6]
+assert len(beach) == 8 + ENTRIES
+assert all(beach[position - 1] == f"Sailor {n}" for n, position in enumerate(positions))
