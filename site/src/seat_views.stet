@@ -30,7 +30,12 @@ view FilledSeat(boat: SafetyBoat, crew: Crew) {
       </b>
     </p>
     if crew.may_change {
-      <GiveUpButton crew={crew} boat_name={boat.name} class="ghost icon small">
+      <GiveUpButton
+        crew={crew}
+        boat_name={boat.name}
+        class="ghost icon small"
+        data-tip="Give up this seat"
+      >
         <Icon name={icons.x}/>
       </GiveUpButton>
     }
