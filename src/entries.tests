@@ -5,6 +5,7 @@ import ./harbor { beach, entry_of, shown_on_beach }
 import ./sample { sample_club }
 import ./main { play }
 import ./people { id_of, invited }
+import ./seats
 import ./state { SailorName }
 
 with scenarios, test_tabs
@@ -74,6 +75,11 @@ test "neither a child nor a hull is entered twice" {
     // Another family may have a Mia, and another class may have a 481.
     _ = bo.send(Server.entries.enter(Dinghy { ..mia, class: :optimist }))
     expect beach(bo) == ["Mia", "Mia"]
+
+    enter_all(bo, ["Tom"])
+    tom = entry_of(bo, "Tom")
+    expect bo.send(Server.entries.update(tom.number, Edit.of(tom.dinghy, dinghy_of("Mia")))) fails e
+      and e.message == "Mia is already entered."
   })
 }
 
@@ -135,5 +141,20 @@ test "an entry whose reply is lost is made once" {
     tab.click("Enter")
     wait(20s)
     expect shown_on_beach(tab) == ["Mia"] and tab.count(css("dialog")) == 0
+  })
+}
+
+test "the last free place is offered, and then listed among the member's own" {
+  play(() => {
+    (ann, bo) = seats.crewed_boat("Puffin", "ann", "bo")
+    enter_all(bo, ["A", "B", "C", "D", "E"])
+    tab = ann.open_tab("/")
+    tab.click("Enter a dinghy")
+    expect tab.is_visible("There's a free place, so this dinghy will go straight afloat.")
+    tab.type("Sailor's name", "Mia")
+    tab.click("Enter")
+    expect tab.is_visible("Mia is afloat.")
+    expect tab.texts(css(".my-sign-ups li p"))
+      == ["Mia is afloat", "Puffin's driver covering 6 dinghies"]
   })
 }

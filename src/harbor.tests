@@ -141,6 +141,11 @@ test "the start list has each crew, who races with which boat, and who waits" {
     expect tab.texts(css(".racing tr", showing: "Poppy"))
       == ["Poppy 12 RS Feva 7719 Joe Pritchard Marmalade"]
     expect tab.texts(css(".waiting tbody tr > :first-child")) == ["Finn", "Zosia"]
+
+    clementine = copy boat(organizer, "Clementine").id
+    organizer.send(Server.seats.take_seat(clementine, :helper))
+    wait(5s)
+    expect tab.texts(css(".stats dt + dd")) == ["6 dinghies", "6 dinghies", "2 dinghies"]
   })
 }
 

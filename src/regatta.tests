@@ -1,5 +1,5 @@
 import test_tabs { css }
-import server/scenarios { day, move_clock }
+import server/scenarios { checkpoint, day, move_clock, wait }
 import ./account { signed_in }
 import ./entries { dinghy_of, enter_all }
 import ./harbor { afloat, beach, entry_of, headline }
@@ -61,10 +61,25 @@ test "sign-ups close after the day, and open again for the next regatta" {
 
     office.click("Start the next regatta")
     expect office.is_visible("This clears 1 entry and 2 seats, and can't be undone.")
+    since = checkpoint()
     office.click("Clear the roster")
+    wait(20s)
+    expect since.outgoing_calls("MAIL").is_empty()
     tab.reload()
     tab.click("Take this seat, as Puffin's driver")
     enter_all(ann, ["Mia"])
     expect afloat(ann).is_empty() and beach(ann) == ["Mia"]
+  })
+}
+
+test "neither a boat nor the roster is cleared away if someone has signed up since" {
+  play(() => {
+    (organizer, (ann, _)) = (sample_club(), invited("ann"))
+    seen = organizer.send(Server.regatta.setup())
+    ann.send(Server.seats.take_seat(seen.boats[3].id, :helper))
+    expect organizer.send(Server.boats.remove(Seen.of(seen.boats[3]))) fails e
+      and e.message.contains("changed since you saw it")
+    expect organizer.send(Server.regatta.start_next(Seen.of(seen.sign_ups))) fails e
+      and e.message.contains("changed since you saw it")
   })
 }
