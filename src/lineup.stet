@@ -120,7 +120,6 @@ pub proof fn filling_a_seat(before: State, after: State, member_id: Str, seat: S
   claim Lineup.of(after).crewed_boats
     == Lineup.of(before).crewed_boats + Int(before.is_filled(seat.boat_id, seat.post.other()))
 
-  prove after.is_filled(seat.boat_id, seat.post)
   prove every id: Text {
     every post: Post {
       (id == seat.boat_id and post == seat.post)
@@ -129,7 +128,6 @@ pub proof fn filling_a_seat(before: State, after: State, member_id: Str, seat: S
   }
 
   spec ids = before.boats.all().keys()
-  prove ids.has(seat.boat_id)
   if ids.find(seat.boat_id) is some(at) {
     count_differs_at(ids, at, id => has_full_crew(before, id), id => has_full_crew(after, id))
   }
