@@ -15,15 +15,15 @@ Organizers can make other organizers, and any of them can demote or remove anoth
 `stet prove --thorough` proves these, taking Stet's store on trust.
 
 For every mutation (src/state.stet):
-- A member changes only their own seat and entries, and not once the regatta is over. An organizer can change any.
+- Nobody but an organizer changes someone else's seat or entries, or changes their own once the regatta is over. Just when it's over is only tested.
 - Only an approved member is in a driver's seat, and only an organizer approves drivers or changes the regatta and its boats.
-- A new entry takes the next number in the queue, and never passes to another member.
+- A new entry is numbered after every earlier one, which is its place in the queue, and never passes to another member.
 
 For the functions that decide (src/lineup.stet and src/seats.stet):
 - No more dinghies are confirmed than the boats with both seats filled cover, and nobody waits while there's a free place.
 - When there are fewer places, the last dinghies to be confirmed go to the front of the beach, in their order.
 - Filling a seat launches just the entries that were worked out for it while it was empty.
-- The check on a volunteer passes just when the boat exists, the seat is empty, they have no other, and they're approved if it's the driver's.
+- The check on a volunteer accepts them just when the boat exists, the seat is empty, they have no other, and they're approved if it's the driver's.
 
 Nobody can hold two seats, since a seat is saved under its holder's id, and a unique index keeps two people out of one seat. The compiler checks that only one function can look inside an entry, and that takes a member who has been let in.
 
