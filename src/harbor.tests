@@ -3,6 +3,7 @@ import calls { Seen }
 import test_tabs { BrowserTab, css }
 import server/scenarios { TestClient, wait }
 import ./account { signed_in }
+import ./boats
 import ./entries { enter_all }
 import ./main { play }
 import ./people { invited }
@@ -158,5 +159,26 @@ test "the appeal says which seats are empty, and names no child" {
     expect plea
       == "Spring Junior Regatta: 8 children can't race until we have more safety crews. Clementine needs a helper. Satsuma needs a driver and a helper."
     expect link?.starts_with("http") == true
+  })
+}
+
+test "an empty boat promises only places while nobody is waiting" {
+  play(() => {
+    organizer = signed_in("organizer")
+    _ = boats.add_boat(organizer, "Puffin")
+    expect in_boat(organizer.open_tab("/"), "Puffin", ".vacant p") == [
+      "Nobody is waiting. With a helper too, it opens 6 racing places.",
+      "Nobody is waiting. With a driver too, it opens 6 racing places.",
+    ]
+  })
+}
+
+test "a member's new name shows on their seat" {
+  play(() => {
+    (ann, bo) = crewed_boat("Puffin", "ann", "bo")
+    tab = ann.open_tab("/account")
+    tab.type("Your name on the roster", "Ann Lee")
+    tab.click("Change name")
+    expect in_boat(bo.open_tab("/"), "Puffin", ".seat b") == ["Ann Lee", "You"]
   })
 }

@@ -3,7 +3,7 @@
 aside { --gap: 1rem }
 .notice { white-space: pre-line; overflow-wrap: anywhere }
 
-@media (min-width: 64rem) {
+@media (min-width: 72rem) {
   .harbor { grid-template-columns: 1fr 19rem; grid-template-rows: auto 1fr; align-items: start }
   .picture { grid-area: 1 / 1 / span 2 }
 }

@@ -6,9 +6,10 @@ h3 { margin: 0; font-size: 1.2rem; font-weight: 800; overflow-wrap: anywhere }
 .flotilla :global(.motorboat) { max-width: 12.5rem }
 .flotilla header { grid-column: 1 / -1; display: flex; flex-wrap: wrap; align-items: center; gap: .5rem }
 .flotilla h3 { width: 13rem }
-.dinghies.flock { grid-template-columns: repeat(auto-fit, minmax(5.25rem, 1fr)) }
+.dinghies.flock { grid-template-columns: repeat(6, 1fr) }
 .calm { padding-block: 2rem; text-align: center }
 
+#jetty { scroll-margin-top: 5rem }
 .moorings { display: grid; grid-template-columns: repeat(auto-fill, minmax(min(19rem, 100%), 1fr)); gap: 1rem; align-items: start }
 .mooring { display: grid; gap: .6rem; padding: 1rem; border-radius: 1rem; background: var(--card); box-shadow: 0 2px 8px #0b3a5a26 }
 .mooring header { display: grid; grid-template-columns: 7.5rem 1fr; gap: 1rem; align-items: center }
@@ -36,7 +37,7 @@ h3 { margin: 0; font-size: 1.2rem; font-weight: 800; overflow-wrap: anywhere }
 }
 @keyframes bob { from { transform: translateY(-2px) rotate(-2deg) } to { transform: translateY(2px) rotate(2deg) } }
 
-@media (max-width: 40rem) {
+@media (max-width: 48rem) {
   .flotilla { grid-template-columns: 2fr 3fr; gap: 1rem .75rem; align-items: end }
   .flotilla header { grid-area: 1 / 2; display: grid }
   .flotilla h3 { width: auto }

@@ -45,7 +45,12 @@ view FilledSeat(boat: SafetyBoat, crew: Crew) {
 view EmptySeat(boat: SafetyBoat, post: Post, vacancy: Vacancy, harbor: Harbor) {
   <div class="seat vacant" class.decisive={not vacancy.launches.is_empty()}>
     <h4>"{post.label} wanted"</h4>
-    if empty_posts(boat).has(post.other()) {
+    is_alone = empty_posts(boat).has(post.other())
+    if is_alone and harbor.beach.is_empty() {
+      <p>
+        "Nobody is waiting. With a {post.other().noun} too, it opens {wording.places(harbor.cover)}."
+      </p>
+    } else if is_alone {
       <p>"Nobody gets afloat until there's a {post.other().noun} too."</p>
     } else if vacancy.launches.is_empty() {
       <p>"Nobody is waiting. This seat opens {wording.places(harbor.cover)} for later entries."</p>
