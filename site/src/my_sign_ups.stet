@@ -9,7 +9,7 @@ pub view MySignUps(harbor: Harbor, on.pick: Int) {
   live sailors = roster.everyone(harbor).filter(sailor => sailor.is_mine)
   live seat = roster.my_seat(harbor)
 
-  <div class="card stack my-sign-ups" class.wide-only={@sailors.is_empty() and @seat is none}>
+  <div class="card stack my-sign-ups" class.has-none={@sailors.is_empty() and @seat is none}>
     <h2>"Your sign-ups"</h2>
     if @sailors.is_empty() { <p class="muted">"You haven't entered a dinghy."</p> }
     <ul>
