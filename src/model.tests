@@ -2,17 +2,18 @@
 // confirmed entries and a queue, and moves entries between them, which the server never does.
 import calls { Edit, Seen }
 import random
-import server/scenarios { TestClient, kill, start }
+import server/scenarios { Reply, TestClient, kill, start }
 import ../share/club { Post }
+import ../share/places { Place }
 import ./account { signed_in }
 import ./boats { add_boat }
 import ./drivers
 import ./entries { dinghy_of }
-import ./harbor { afloat, beach, crew, entry_of, names, vacancy }
+import ./harbor { Berth, afloat, crew, entry_of, names }
 import ./main { play }
 import ./people { as_listed, id_of, invited }
 import ./regatta { Cover }
-import ./seats { empty_seat }
+import ./seats
 
 const boat_names: [Str] = ["Puffin", "Tern", "Skua"]
 
@@ -38,6 +39,38 @@ fn Model.settle(edit self) {
   while @confirmed.size < places and not @queue.is_empty() { @confirmed.push(@queue.remove(0)) }
 }
 
+fn Model.owner_of(self, sailor: Str) -> Int { @owners.get(sailor) else panic("not entered") }
+
+fn Model.seat_of(self, person: Int) -> (Int, Post)? {
+  for seat, holder in @seats {
+    if holder == person { return seat }
+  }
+
+  none
+}
+
+fn Model.unseat(edit self, person: Int) { @seats.retain((_, holder) => holder != person) }
+
+fn Model.may_sit(self, person: Int, boat: Int, post: Post) -> Bool {
+  not @seats.has((boat, post)) and (post is :helper or @approved.has(person))
+}
+
+fn Model.may_take(self, person: Int, boat: Int, post: Post) -> Bool {
+  @may_sit(person, boat, post) and @seat_of(person) is none
+}
+
+fn Model.may_move(self, person: Int, boat: Int, post: Post) -> Bool {
+  (from_boat, from_post) = @seat_of(person) else return false
+  @may_sit(person, boat, post)
+    and from_boat != boat
+    and not @seats.has((from_boat, from_post.other()))
+}
+
+fn Model.place_of(self, sailor: Text) -> Place {
+  if @confirmed.has(sailor) { return :afloat }
+  :beach((@queue.find(sailor) else panic("not entered")) + 1)
+}
+
 // Tries filling a seat, to see who gets afloat.
 fn Model.launched_by(self, boat: Int, post: Post) -> List<Text> {
   var trial = copy self
@@ -46,131 +79,251 @@ fn Model.launched_by(self, boat: Int, post: Post) -> List<Text> {
   trial.confirmed.filter(sailor => not @confirmed.has(sailor))
 }
 
+// Tries emptying a seat, to see who goes back.
+fn Model.beached_by(self, boat: Int, post: Post) -> List<Text> {
+  var trial = copy self
+  _ = trial.seats.swap_remove((boat, post))
+  trial.settle()
+  @confirmed.filter(sailor => not trial.confirmed.has(sailor))
+}
+
+fn may_change(person: Int, owner: Int) -> Bool { person == 0 or person == owner }
+
+// ## The steps
+// Each is sent whether or not the model allows it, and returns whether it was done.
+
 // The model, and the real server beside it.
 data Club { model: Model, people: List<TestClient>, ids: List<Text>, boat_ids: List<Text> }
 
-fn Club.enter(edit self, person: Int, sailor: Str) {
-  _ = @people[person].send(Server.entries.enter(dinghy_of(sailor)))
-  @model.owners[sailor] = person
-  @model.queue.push(sailor)
+// A 500 would mean that a mutation had left it to the store's rules to refuse.
+fn agrees(reply: Reply, is_allowed: Bool) -> Bool {
+  expect reply.status() < 500
+  expect (reply.status() < 300) == is_allowed
+  is_allowed
 }
 
-fn Club.withdraw(edit self, person: Int, sailor: Str) {
-  is_allowed = person == 0 or @model.owners.get(sailor) == person
-  call = Server.entries.withdraw(Seen.of(entry_of(@people[person], sailor)))
-  expect was_allowed(@people[person].post_call(call).status()) == is_allowed
-  if not is_allowed { return }
+fn Club.enter(edit self, person: Int, sailor: Str) -> Bool {
+  @queue_up(person, sailor, @people[person].send(Server.entries.enter(dinghy_of(sailor))))
+}
+
+fn Club.enter_for(edit self, person: Int, owner: Int, sailor: Str) -> Bool {
+  call = Server.entries.enter_for(dinghy_of(sailor), @ids[owner])
+  if person != 0 { return agrees(@people[person].post_call(call), false) }
+  @queue_up(owner, sailor, @people[person].send(call))
+}
+
+fn Club.queue_up(edit self, owner: Int, sailor: Str, told: Place) -> Bool {
+  @model.owners[sailor] = owner
+  @model.queue.push(sailor)
+  @model.settle()
+  expect told == @model.place_of(sailor)
+  true
+}
+
+fn Club.edit_entry(edit self, person: Int, sailor: Str, new_name: Str) -> Bool {
+  (entry, owner) = (entry_of(@people[0], sailor), @model.owner_of(sailor))
+  call = Server.entries.update(entry.number, Edit.of(entry.dinghy, dinghy_of(new_name)))
+  if not agrees(@people[person].post_call(call), may_change(person, owner)) { return false }
+  @model.owners[new_name] = owner
+  if @model.confirmed.find(sailor) is some(at) { @model.confirmed[at] = new_name }
+  if @model.queue.find(sailor) is some(at) { @model.queue[at] = new_name }
+  true
+}
+
+fn Club.withdraw(edit self, person: Int, sailor: Str) -> Bool {
+  is_allowed = may_change(person, @model.owner_of(sailor))
+  call = Server.entries.withdraw(Seen.of(entry_of(@people[0], sailor)))
+  if not agrees(@people[person].post_call(call), is_allowed) { return false }
   @model.confirmed.retain(other => other != sailor)
   @model.queue.retain(other => other != sailor)
+  true
 }
 
-fn Club.take_seat(edit self, person: Int, boat: Int, post: Post) {
-  is_allowed = not @model.seats.has((boat, post))
-    and not @model.seats.values().has(person)
-    and (post is :helper or @model.approved.has(person))
-  if not @model.seats.has((boat, post)) {
-    expect (vacancy(@people[person], boat_names[boat], post).offer is :take_seat) == is_allowed
-  }
-
-  call = Server.seats.take_seat(@boat_ids[boat], post)
-  expect was_allowed(@people[person].post_call(call).status()) == is_allowed
-  if is_allowed { @model.seats[(boat, post)] = person }
+fn Club.take_seat(edit self, person: Int, boat: Int, post: Post) -> Bool {
+  reply = @people[person].post_call(Server.seats.take_seat(@boat_ids[boat], post))
+  if not agrees(reply, @model.may_take(person, boat, post)) { return false }
+  @board(person, boat, post)
 }
 
-fn Club.give_up(edit self, person: Int, boat: Int, post: Post) {
-  holder = copy (@model.seats.get((boat, post)) else return)
-  is_allowed = person == 0 or person == holder
-  shown = crew(@people[person], boat_names[boat], post)
-  expect shown.may_change == is_allowed
-  call = Server.seats.give_up(Seen.of(shown.holding))
-  expect was_allowed(@people[person].post_call(call).status()) == is_allowed
-  if not is_allowed { return }
-
-  were_confirmed = copy @model.confirmed
-  _ = @model.seats.swap_remove((boat, post))
-  @model.settle()
-  expect names(shown.returning) == were_confirmed[@model.confirmed.size..]
+fn Club.assign(edit self, person: Int, volunteer: Int, boat: Int, post: Post) -> Bool {
+  reply = @people[person].post_call(Server.seats.assign(@boat_ids[boat], post, @ids[volunteer]))
+  if not agrees(reply, person == 0 and @model.may_take(volunteer, boat, post)) { return false }
+  @board(volunteer, boat, post)
 }
 
-fn Club.switch_approval(edit self, person: Int) {
-  if @model.approved.has(person) {
-    @people[0].send(Server.drivers.revoke(as_listed(@people[0], @ids[person])))
-    _ = @model.approved.swap_remove(person)
-    @model.seats.retain((seat, holder) => holder != person or seat.1 is :helper)
-  } else {
-    @people[0].send(Server.drivers.approve(@ids[person]))
-    @model.approved.add(person)
-  }
+fn Club.move(edit self, person: Int, boat: Int, post: Post) -> Bool {
+  reply = @people[person].post_call(Server.seats.move(@boat_ids[boat], post))
+  if not agrees(reply, @model.may_move(person, boat, post)) { return false }
+  @board(person, boat, post)
 }
 
-fn Club.set_cover(edit self, cover: Int) {
+// However the seat is filled, it launches just those whom it named.
+fn Club.board(edit self, person: Int, boat: Int, post: Post) -> Bool {
+  promised = @model.confirmed + @model.launched_by(boat, post)
+  @model.unseat(person)
+  @model.seats[(boat, post)] = person
+  expect afloat(@people[0]) == promised
+  true
+}
+
+fn Club.give_up(edit self, person: Int, boat: Int, post: Post) -> Bool {
+  holder = copy (@model.seats.get((boat, post)) else return false)
+  call = Server.seats.give_up(Seen.of(crew(@people[0], boat_names[boat], post).holding))
+  if not agrees(@people[person].post_call(call), may_change(person, holder)) { return false }
+  @model.unseat(holder)
+  true
+}
+
+fn Club.approve(edit self, person: Int) -> Bool {
+  @people[0].send(Server.drivers.approve(@ids[person]))
+  @model.approved.add(person)
+  true
+}
+
+fn Club.revoke(edit self, person: Int) -> Bool {
+  @people[0].send(Server.drivers.revoke(as_listed(@people[0], @ids[person])))
+  _ = @model.approved.swap_remove(person)
+  @model.seats.retain((seat, holder) => holder != person or seat.1 is :helper)
+  true
+}
+
+fn Club.set_cover(edit self, cover: Int) -> Bool {
   _ = @people[0].send(Server.regatta.set_cover(Edit.of(Cover(@model.cover), Cover(cover))))
   @model.cover = cover
+  true
 }
 
-// A 500 would mean that a mutation had left it to the store's rules to refuse.
-fn was_allowed(status: Int) -> Bool {
-  expect status < 500
-  status < 300
-}
+// ## What everyone is shown
 
-fn Club.compare(self) {
-  shown = @people[1].send(Server.harbor.get())
-  expect shown.crewed.flat_map(boat => names(boat.flock)) == @model.confirmed
-  expect names(shown.beach) == @model.queue
+fn Club.compare(self, viewer: Int) {
+  shown = @people[viewer].send(Server.harbor.get())
+  flocks = shown.crewed.flat_map(boat => boat.flock)
+  expect names(flocks) == @model.confirmed and names(shown.beach) == @model.queue
+  expect shown.crewed.all(boat => boat.flock.size <= @model.cover)
+  for sailor in flocks + shown.beach {
+    name: Text = sailor.entry.dinghy.sailor
+    owner = @model.owner_of(name)
+    expect sailor.place == @model.place_of(name) and sailor.family == shown_name(owner)
+    expect sailor.is_mine == (owner == viewer) and sailor.may_change == may_change(viewer, owner)
+  }
+
   for boat in shown.crewed + shown.moored {
     index = @boat_ids.find(boat.id) else panic("no such boat")
-    for berth in boat.berths {
-      holder = @model.seats.get((index, berth.post))
-      match berth.occupant {
-        :crew(it) => expect holder == @ids.find(it.holding.holder_id)
-        :vacancy(it) =>
-          expect holder is none and names(it.launches) == @model.launched_by(index, berth.post)
-      }
+    for berth in boat.berths { @compare_berth(viewer, index, berth) }
+  }
+}
+
+fn Club.compare_berth(self, viewer: Int, boat: Int, berth: Berth) {
+  match berth.occupant {
+    :crew(it) => {
+      holder = @ids.find(it.holding.holder_id) else panic("no such person")
+      expect @model.seats.get((boat, berth.post)) == holder
+      expect names(it.returning) == @model.beached_by(boat, berth.post)
+      expect it.may_change == may_change(viewer, holder)
+    }
+    :vacancy(it) => {
+      expect not @model.seats.has((boat, berth.post))
+      expect names(it.launches) == @model.launched_by(boat, berth.post)
+      expect (it.offer is :take_seat) == @model.may_take(viewer, boat, berth.post)
+      expect (it.offer is :move) == @model.may_move(viewer, boat, berth.post)
     }
   }
 }
 
+// ## The run
+
+fn shown_name(person: Int) -> Text {
+  if person == 0 { "The organizer" } else { "member{person}" }
+}
+
 fn new_club() -> Club {
   organizer = signed_in("organizer")
-  everyone = [copy organizer] + List.filled_by(people_count - 1, i => invited("member{i}").0)
-  Club {
+  everyone = [copy organizer] + List.filled_by(people_count - 1, i => invited(shown_name(i + 1)).0)
+  var club = Club {
     model: Model {},
     ids: everyone.map(id_of),
     people: everyone,
     boat_ids: boat_names.map(name => add_boat(organizer, name)),
   }
+
+  _ = club.set_cover(2)
+  for person in 0..6 { _ = club.approve(person) }
+  club
 }
 
-test "the server agrees with the model through a long run of sign-ups" with scenarios {
-  set_time_limit(3m)
-  seed = each(0..4)
-  play(() => {
-    var club = new_club(), dice = random.new(seed), most_confirmed = 0
-    club.set_cover(2)
-    for person in 0..6 { club.switch_approval(person) }
-    for step in 0..200 {
-      (person, boat, post) = (dice.below(people_count), dice.below(3), Post.all[dice.below(2)])
-      entered = club.model.confirmed + club.model.queue
-      match dice.below(20) {
-        0..=3 => club.enter(person, "Sailor {step}")
-        4..=6 if not entered.is_empty() => club.withdraw(person, entered[dice.below(entered.size)])
-        7..=9 => club.give_up(person, boat, post)
-        10 => club.switch_approval(person)
-        11 => club.set_cover(dice.below(4) + 1)
-        else => club.take_seat(person, boat, post)
-      }
+// `weight` is how often a step is tried, compared with the others.
+table Step   | weight: Size {
+  enter      | 3
+  enter_for  | 2
+  edit_entry | 2
+  withdraw   | 5
+  take_seat  | 9
+  assign     | 6
+  move       | 9
+  give_up    | 4
+  approve    | 5
+  revoke     | 3
+  set_cover  | 2
+}
 
-      if step == 100 {
-        kill()
-        start([])
-      }
+// Half of the steps that concern two people are the organizer's, so that enough are allowed.
+fn Club.take(edit self, step: Step, edit dice: random.Rng, new_sailor: Str) -> Bool {
+  (person, boat, post) = (dice.below(people_count), dice.below(3), Post.all[dice.below(2)])
+  actor = if dice.below(2) == 0 { 0 } else { dice.below(people_count) }
+  entered = @model.confirmed + @model.queue
+  sailor = entered.get(dice.below(max(entered.size, 1)))
+  match step {
+    :enter => @enter(person, new_sailor)
+    :enter_for => @enter_for(actor, person, new_sailor)
+    :edit_entry => sailor is some(name) and @edit_entry(actor, name, new_sailor)
+    :withdraw => sailor is some(name) and @withdraw(actor, name)
+    :take_seat => @take_seat(person, boat, post)
+    :assign => @assign(actor, person, boat, post)
+    :move => @move(person, boat, post)
+    :give_up => @give_up(actor, boat, post)
+    :approve => @approve(person)
+    :revoke => @revoke(person)
+    :set_cover => @set_cover(dice.below(4) + 1)
+  }
+}
 
-      club.model.settle()
-      club.compare()
-      most_confirmed = max(most_confirmed, club.model.confirmed.size)
+// The kinds of step that a run has done, and that have launched or beached someone.
+data Reach {
+  done: Set<Step> = Set(),
+  launching: Set<Step> = Set(),
+  beaching: Set<Step> = Set(),
+  most_confirmed: Int = 0,
+}
+
+fn long_run(seed: Int, length: Int, edit reach: Reach) {
+  var club = new_club(), dice = random.new(seed)
+  steps = Step.all.flat_map(step => List.filled(step.weight, step))
+  for count in 0..length {
+    (step, was) = (steps[dice.below(steps.size)], copy club.model)
+    if club.take(step, edit dice, "Sailor {count}") { reach.done.add(step) }
+    if count == length / 2 {
+      kill()
+      start([])
     }
 
-    expect most_confirmed > 4  // At some point, then, more than one boat had a flock.
-  })
+    club.model.settle()
+    club.compare(dice.below(people_count))
+    if was.queue.any(it => club.model.confirmed.has(it)) { reach.launching.add(step) }
+    if was.confirmed.any(it => club.model.queue.has(it)) { reach.beaching.add(step) }
+    reach.most_confirmed = max(reach.most_confirmed, club.model.confirmed.size)
+  }
+}
+
+fn in_order(steps: Set<Step>) -> List<Step> { Step.all.filter(step => steps.has(step)) }
+
+test "the server agrees with the model through long runs of sign-ups" with scenarios {
+  set_time_limit(3m)
+  var reach = Reach {}
+  for seed in 0..4 { play(() => long_run(seed, 500, edit reach)) }
+
+  // Runs that never did these things would agree with the model, and show nothing.
+  expect in_order(reach.done) == Step.all
+  expect in_order(reach.launching) == [:withdraw, :take_seat, :assign, :move, :set_cover]
+  expect in_order(reach.beaching) == [:give_up, :revoke, :set_cover]
+  expect reach.most_confirmed > 4  // At some point, then, more than one boat had a flock.
 }
