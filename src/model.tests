@@ -18,26 +18,37 @@ import ./seats
 const boat_names: [Str] = ["Puffin", "Tern", "Skua"]
 
 // People are numbered, and the organizer is 0.
-const people_count = 7
+const people_count = 9
 
 data Model {
   cover: Int = 6,
   approved: Set<Int> = Set(),
+  removed_people: Set<Int> = Set(),
+  removed_boats: Set<Int> = Set(),
   seats: Map<(Int, Post), Int> = Map(),
   owners: Map<Text, Int> = Map(),
   confirmed: List<Text> = [],
   queue: List<Text> = [],
 }
 
-fn Model.settle(edit self) {
+fn Model.places(self) -> Int {
   var places = 0
   for boat in 0..boat_names.size {
     if @seats.has((boat, :driver)) and @seats.has((boat, :helper)) { places += @cover }
   }
 
+  places
+}
+
+fn Model.entered(self) -> List<Text> { @confirmed + @queue }
+
+fn Model.settle(edit self) {
+  places = @places()
   while @confirmed.size > places { @queue.insert(0, @confirmed.remove(@confirmed.size - 1)) }
   while @confirmed.size < places and not @queue.is_empty() { @confirmed.push(@queue.remove(0)) }
 }
+
+fn Model.is_member(self, person: Int) -> Bool { not @removed_people.has(person) }
 
 fn Model.owner_of(self, sailor: Str) -> Int { @owners.get(sailor) else panic("not entered") }
 
@@ -52,7 +63,10 @@ fn Model.seat_of(self, person: Int) -> (Int, Post)? {
 fn Model.unseat(edit self, person: Int) { @seats.retain((_, holder) => holder != person) }
 
 fn Model.may_sit(self, person: Int, boat: Int, post: Post) -> Bool {
-  not @seats.has((boat, post)) and (post is :helper or @approved.has(person))
+  @is_member(person)
+    and not @removed_boats.has(boat)
+    and not @seats.has((boat, post))
+    and (post is :helper or @approved.has(person))
 }
 
 fn Model.may_take(self, person: Int, boat: Int, post: Post) -> Bool {
@@ -103,12 +117,17 @@ fn agrees(reply: Reply, is_allowed: Bool) -> Bool {
 }
 
 fn Club.enter(edit self, person: Int, sailor: Str) -> Bool {
-  @queue_up(person, sailor, @people[person].send(Server.entries.enter(dinghy_of(sailor))))
+  call = Server.entries.enter(dinghy_of(sailor))
+  if not @model.is_member(person) { return agrees(@people[person].post_call(call), false) }
+  @queue_up(person, sailor, @people[person].send(call))
 }
 
 fn Club.enter_for(edit self, person: Int, owner: Int, sailor: Str) -> Bool {
   call = Server.entries.enter_for(dinghy_of(sailor), @ids[owner])
-  if person != 0 { return agrees(@people[person].post_call(call), false) }
+  if person != 0 or not @model.is_member(owner) {
+    return agrees(@people[person].post_call(call), false)
+  }
+
   @queue_up(owner, sailor, @people[person].send(call))
 }
 
@@ -175,7 +194,8 @@ fn Club.give_up(edit self, person: Int, boat: Int, post: Post) -> Bool {
 }
 
 fn Club.approve(edit self, person: Int) -> Bool {
-  @people[0].send(Server.drivers.approve(@ids[person]))
+  reply = @people[0].post_call(Server.drivers.approve(@ids[person]))
+  if not agrees(reply, @model.is_member(person)) { return false }
   @model.approved.add(person)
   true
 }
@@ -193,10 +213,60 @@ fn Club.set_cover(edit self, cover: Int) -> Bool {
   true
 }
 
+fn Club.remove_boat(edit self, boat: Int) -> Bool {
+  listed = @people[0].send(Server.regatta.setup()).boats.first_where(it => it.id == @boat_ids[boat])
+  expect (listed is none) == @model.removed_boats.has(boat)
+  seen = listed else return false
+  expect seen.returning == @model.beached_by(boat, :driver).size
+  @people[0].send(Server.boats.remove(Seen.of(seen)))
+  @model.removed_boats.add(boat)
+  @model.seats.retain((seat, _) => seat.0 != boat)
+  true
+}
+
+fn Club.replace_boat(edit self, boat: Int) -> Bool {
+  if not @model.removed_boats.swap_remove(boat) { return false }
+  @boat_ids[boat] = add_boat(@people[0], boat_names[boat])
+  true
+}
+
+// Their client is kept, so that later steps try its old session.
+fn Club.remove_member(edit self, person: Int) -> Bool {
+  reply = @people[0].post_call(Server.people.remove(as_listed(@people[0], @ids[person])))
+  if not agrees(reply, person != 0) { return false }
+  @model.removed_people.add(person)
+  @model.unseat(person)
+  _ = @model.approved.swap_remove(person)
+  theirs = @model.entered().filter(sailor => @model.owner_of(sailor) == person)
+  @model.confirmed.retain(sailor => not theirs.has(sailor))
+  @model.queue.retain(sailor => not theirs.has(sailor))
+  true
+}
+
+fn Club.restore(edit self, person: Int) -> Bool {
+  if not @model.removed_people.swap_remove(person) { return false }
+  @people[0].send(Server.people.restore(@ids[person]))
+  @people[person] = signed_in(shown_name(person))
+  true
+}
+
+fn Club.start_next(edit self) -> Bool {
+  sign_ups = @people[0].send(Server.regatta.setup()).sign_ups
+  @people[0].send(Server.regatta.start_next(Seen.of(sign_ups)))
+  @model = Model { ..@model, seats: Map(), confirmed: [], queue: [] }
+  true
+}
+
 // ## What everyone is shown
 
 fn Club.compare(self, viewer: Int) {
+  if not @model.is_member(viewer) {
+    expect @people[viewer].send(Server.harbor.get()) fails e and e.kind is :signed_out
+    return @compare(0)
+  }
+
   shown = @people[viewer].send(Server.harbor.get())
+  expect shown.crewed.size + shown.moored.size == boat_names.size - @model.removed_boats.size
   flocks = shown.crewed.flat_map(boat => boat.flock)
   expect names(flocks) == @model.confirmed and names(shown.beach) == @model.queue
   expect shown.crewed.all(boat => boat.flock.size <= @model.cover)
@@ -247,30 +317,35 @@ fn new_club() -> Club {
   }
 
   _ = club.set_cover(2)
-  for person in 0..6 { _ = club.approve(person) }
+  for person in 0..people_count - 1 { _ = club.approve(person) }
   club
 }
 
 // `weight` is how often a step is tried, compared with the others.
-table Step   | weight: Size {
-  enter      | 3
-  enter_for  | 2
-  edit_entry | 2
-  withdraw   | 5
-  take_seat  | 9
-  assign     | 6
-  move       | 9
-  give_up    | 4
-  approve    | 5
-  revoke     | 3
-  set_cover  | 2
+table Step      | weight: Size {
+  enter         | 24
+  enter_for     | 8
+  edit_entry    | 6
+  withdraw      | 10
+  take_seat     | 70
+  assign        | 35
+  move          | 35
+  give_up       | 8
+  approve       | 25
+  revoke        | 6
+  set_cover     | 6
+  remove_boat   | 2
+  replace_boat  | 20
+  remove_member | 6
+  restore       | 40
+  start_next    | 1
 }
 
 // Half of the steps that concern two people are the organizer's, so that enough are allowed.
 fn Club.take(edit self, step: Step, edit dice: random.Rng, new_sailor: Str) -> Bool {
   (person, boat, post) = (dice.below(people_count), dice.below(3), Post.all[dice.below(2)])
   actor = if dice.below(2) == 0 { 0 } else { dice.below(people_count) }
-  entered = @model.confirmed + @model.queue
+  entered = @model.entered()
   sailor = entered.get(dice.below(max(entered.size, 1)))
   match step {
     :enter => @enter(person, new_sailor)
@@ -284,6 +359,11 @@ fn Club.take(edit self, step: Step, edit dice: random.Rng, new_sailor: Str) -> B
     :approve => @approve(person)
     :revoke => @revoke(person)
     :set_cover => @set_cover(dice.below(4) + 1)
+    :remove_boat => @remove_boat(boat)
+    :replace_boat => @replace_boat(boat)
+    :remove_member => @remove_member(person)
+    :restore => @restore(person)
+    :start_next => @start_next()
   }
 }
 
@@ -293,6 +373,7 @@ data Reach {
   launching: Set<Step> = Set(),
   beaching: Set<Step> = Set(),
   most_confirmed: Int = 0,
+  has_lost_crew_with_entries: Bool = false,
 }
 
 fn long_run(seed: Int, length: Int, edit reach: Reach) {
@@ -310,6 +391,12 @@ fn long_run(seed: Int, length: Int, edit reach: Reach) {
     club.compare(dice.below(people_count))
     if was.queue.any(it => club.model.confirmed.has(it)) { reach.launching.add(step) }
     if was.confirmed.any(it => club.model.queue.has(it)) { reach.beaching.add(step) }
+    if step is :remove_member
+        and was.places() > club.model.places()
+        and was.entered().size > club.model.entered().size {
+      reach.has_lost_crew_with_entries = true
+    }
+
     reach.most_confirmed = max(reach.most_confirmed, club.model.confirmed.size)
   }
 }
@@ -319,11 +406,13 @@ fn in_order(steps: Set<Step>) -> List<Step> { Step.all.filter(step => steps.has(
 test "the server agrees with the model through long runs of sign-ups" with scenarios {
   set_time_limit(3m)
   var reach = Reach {}
-  for seed in 0..4 { play(() => long_run(seed, 500, edit reach)) }
+  for seed in 0..6 { play(() => long_run(seed, 600, edit reach)) }
 
   // Runs that never did these things would agree with the model, and show nothing.
   expect in_order(reach.done) == Step.all
-  expect in_order(reach.launching) == [:withdraw, :take_seat, :assign, :move, :set_cover]
-  expect in_order(reach.beaching) == [:give_up, :revoke, :set_cover]
-  expect reach.most_confirmed > 4  // At some point, then, more than one boat had a flock.
+  expect in_order(reach.launching)
+    == [:withdraw, :take_seat, :assign, :move, :set_cover, :remove_member]
+  expect in_order(reach.beaching) == [:give_up, :revoke, :set_cover, :remove_boat, :remove_member]
+  expect reach.has_lost_crew_with_entries
+  expect reach.most_confirmed > 8  // At some point, then, all three boats had a flock.
 }
