@@ -2,7 +2,7 @@
 // confirmed entries and a queue, and moves entries between them, which the server never does.
 import calls { Edit, Seen }
 import random
-import server/scenarios { Reply, TestClient, kill, start }
+import server/scenarios { Checkpoint, Reply, TestClient, checkpoint, kill, start, wait }
 import ../share/club { Post }
 import ../share/places { Place }
 import ./account { signed_in }
@@ -11,6 +11,7 @@ import ./drivers
 import ./entries { dinghy_of }
 import ./harbor { Berth, afloat, crew, entry_of, names }
 import ./main { play }
+import ./notices { told }
 import ./people { as_listed, id_of, invited }
 import ./regatta { Cover }
 import ./seats
@@ -99,6 +100,34 @@ fn Model.beached_by(self, boat: Int, post: Post) -> List<Text> {
   _ = trial.seats.swap_remove((boat, post))
   trial.settle()
   @confirmed.filter(sailor => not trial.confirmed.has(sailor))
+}
+
+fn Model.sailors_of(self, person: Int) -> List<Text> {
+  @entered().filter(sailor => @owner_of(sailor) == person)
+}
+
+// Whether a step by `actor`, which led here from `was`, is worth a mail to `person`.
+fn Model.has_news(self, was: Model, actor: Int, person: Int) -> Bool {
+  sailors = @sailors_of(person)
+  has_moved =
+    sailors.any(it => was.entered().has(it) and was.confirmed.has(it) != @confirmed.has(it))
+  has_changed = sailors != was.sailors_of(person) or @seat_of(person) != was.seat_of(person)
+  @is_member(person) and (has_moved or (has_changed and actor != person))
+}
+
+fn Model.news(self, person: Int) -> List<Text> {
+  var lines = @sailors_of(person).map(sailor => match @place_of(sailor) {
+    :afloat => "{sailor} has a racing place."
+    waiting => "{sailor} is {waiting.wording()}, waiting for a racing place."
+  })
+
+  if lines.is_empty() { lines.push("You have no dinghy entered.") }
+  lines.push(match @seat_of(person) {
+    some((boat, post)) => "You're {boat_names[boat]}'s {post.noun}."
+    none => "You have no seat in a safety boat."
+  })
+
+  lines
 }
 
 fn may_change(person: Int, owner: Int) -> Bool { person == 0 or person == owner }
@@ -237,7 +266,7 @@ fn Club.remove_member(edit self, person: Int) -> Bool {
   @model.removed_people.add(person)
   @model.unseat(person)
   _ = @model.approved.swap_remove(person)
-  theirs = @model.entered().filter(sailor => @model.owner_of(sailor) == person)
+  theirs = @model.sailors_of(person)
   @model.confirmed.retain(sailor => not theirs.has(sailor))
   @model.queue.retain(sailor => not theirs.has(sailor))
   true
@@ -300,6 +329,14 @@ fn Club.compare_berth(self, viewer: Int, boat: Int, berth: Berth) {
   }
 }
 
+fn Club.compare_mail(self, was: Model, actor: Int, since: Checkpoint) {
+  wait(5s)
+  for person in 0..people_count {
+    news = if @model.has_news(was, actor, person) { some(@model.news(person)) } else { none }
+    expect told(if person == 0 { "organizer" } else { shown_name(person) }, since) == news
+  }
+}
+
 // ## The run
 
 fn shown_name(person: Int) -> Text {
@@ -341,20 +378,32 @@ table Step      | weight: Size {
   start_next    | 1
 }
 
-// Half of the steps that concern two people are the organizer's, so that enough are allowed.
-fn Club.take(edit self, step: Step, edit dice: random.Rng, new_sailor: Str) -> Bool {
+fn pick_actor(step: Step, edit dice: random.Rng) -> Int {
+  match step {
+    :enter | :take_seat | :move => dice.below(people_count)
+
+    // Half of these are the organizer's, so that enough of them are allowed.
+    :enter_for | :edit_entry | :withdraw | :assign | :give_up => if dice.below(2) == 0 {
+      0
+    } else {
+      dice.below(people_count)
+    }
+    else => 0
+  }
+}
+
+fn Club.take(edit self, step: Step, actor: Int, edit dice: random.Rng, new_sailor: Str) -> Bool {
   (person, boat, post) = (dice.below(people_count), dice.below(3), Post.all[dice.below(2)])
-  actor = if dice.below(2) == 0 { 0 } else { dice.below(people_count) }
   entered = @model.entered()
   sailor = entered.get(dice.below(max(entered.size, 1)))
   match step {
-    :enter => @enter(person, new_sailor)
+    :enter => @enter(actor, new_sailor)
     :enter_for => @enter_for(actor, person, new_sailor)
     :edit_entry => sailor is some(name) and @edit_entry(actor, name, new_sailor)
     :withdraw => sailor is some(name) and @withdraw(actor, name)
-    :take_seat => @take_seat(person, boat, post)
+    :take_seat => @take_seat(actor, boat, post)
     :assign => @assign(actor, person, boat, post)
-    :move => @move(person, boat, post)
+    :move => @move(actor, boat, post)
     :give_up => @give_up(actor, boat, post)
     :approve => @approve(person)
     :revoke => @revoke(person)
@@ -372,8 +421,18 @@ data Reach {
   done: Set<Step> = Set(),
   launching: Set<Step> = Set(),
   beaching: Set<Step> = Set(),
-  most_confirmed: Int = 0,
+  most_flocks: Int = 0,
   has_lost_crew_with_entries: Bool = false,
+}
+
+fn Reach.note(edit self, step: Step, was: Model, now: Model) {
+  if was.queue.any(it => now.confirmed.has(it)) { @launching.add(step) }
+  if was.confirmed.any(it => now.queue.has(it)) { @beaching.add(step) }
+  if step is :remove_member and now.places() < was.places() and now.entered() != was.entered() {
+    @has_lost_crew_with_entries = true
+  }
+
+  @most_flocks = max(@most_flocks, now.confirmed.size.ceil_div(now.cover))
 }
 
 fn long_run(seed: Int, length: Int, edit reach: Reach) {
@@ -381,23 +440,17 @@ fn long_run(seed: Int, length: Int, edit reach: Reach) {
   steps = Step.all.flat_map(step => List.filled(step.weight, step))
   for count in 0..length {
     (step, was) = (steps[dice.below(steps.size)], copy club.model)
-    if club.take(step, edit dice, "Sailor {count}") { reach.done.add(step) }
+    (actor, since) = (pick_actor(step, edit dice), checkpoint())
+    if club.take(step, actor, edit dice, "Sailor {count}") { reach.done.add(step) }
+    club.model.settle()
+    club.compare_mail(was, actor, since)
     if count == length / 2 {
       kill()
       start([])
     }
 
-    club.model.settle()
     club.compare(dice.below(people_count))
-    if was.queue.any(it => club.model.confirmed.has(it)) { reach.launching.add(step) }
-    if was.confirmed.any(it => club.model.queue.has(it)) { reach.beaching.add(step) }
-    if step is :remove_member
-        and was.places() > club.model.places()
-        and was.entered().size > club.model.entered().size {
-      reach.has_lost_crew_with_entries = true
-    }
-
-    reach.most_confirmed = max(reach.most_confirmed, club.model.confirmed.size)
+    reach.note(step, was, club.model)
   }
 }
 
@@ -414,5 +467,5 @@ test "the server agrees with the model through long runs of sign-ups" with scena
     == [:withdraw, :take_seat, :assign, :move, :set_cover, :remove_member]
   expect in_order(reach.beaching) == [:give_up, :revoke, :set_cover, :remove_boat, :remove_member]
   expect reach.has_lost_crew_with_entries
-  expect reach.most_confirmed > 8  // At some point, then, all three boats had a flock.
+  expect reach.most_flocks == boat_names.size
 }

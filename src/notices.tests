@@ -11,7 +11,7 @@ import ./drivers
 with scenarios, test_tabs
 
 // Returns the news in the one mail that they've had, or none if they've had none.
-fn told(name: Str, since: Checkpoint) -> List<Text>? {
+pub fn told(name: Str, since: Checkpoint) -> List<Text>? {
   mails = since.outgoing_calls("MAIL {name}@example.com")
   if mails.is_empty() { return none }
   expect mails.size == 1
