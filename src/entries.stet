@@ -14,6 +14,8 @@ pub type Dinghy = state.Dinghy
 pub data Entry { key number: Int, dinghy: Dinghy }
 
 export mutation enter(edit db: State, edit tx: Tx, dinghy: Dinghy) -> Place {
+  claim if succeeds { Lineup.of(db).has_at(result, old db.next_number) }
+
   access.permit_sign_up(db, tx, tx.user_id)
   join_queue(edit db, tx, tx.user_id, dinghy)
 }
@@ -26,6 +28,8 @@ export mutation enter_for(
   dinghy: Dinghy,
   member_id: Text,
 ) -> Place {
+  claim if succeeds { Lineup.of(db).has_at(result, old db.next_number) }
+
   access.check_is_member(db, tx, member_id)
   join_queue(edit db, tx, member_id, dinghy)
 }
@@ -34,7 +38,7 @@ fn join_queue(edit db: State, tx: Tx, owner_id: Str, dinghy: Dinghy) -> Place {
   number = db.take_number()
   check_not_entered(db, tx, owner_id, Entry { number, dinghy })
   db.entries.insert(number, Private(owner_id, state.Entry { dinghy, entered_at: tx.now }))
-  Lineup.of(db).place_of(number)
+  Lineup.of(db).place_of(number) else panic("it has just been entered")
 }
 
 // The entry keeps its place in the queue.

@@ -128,7 +128,7 @@ fn Roster.sailor(self, number: Int) -> Sailor {
     entry: Entry { number, dinghy: entry.dinghy },
     entered_at: entry.entered_at,
     family: account.name_of(@db, saved.owner),
-    place: @lineup.place_of(number),
+    place: @lineup.place_of(number) else panic("its number came from the queue"),
     is_mine: saved.owner == @viewer.id,
     may_change: @may_change(saved.owner),
   }

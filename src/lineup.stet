@@ -8,7 +8,15 @@ import ../share/places { Place }
 import ./state { Cover, Seat, State }
 
 // `queue` has the entries' numbers.
-pub data Lineup { queue: List<Int>, crewed_boats: Size, cover: Cover }
+pub type Lineup {
+  pub readonly queue: List<Int>,
+  pub readonly crewed_boats: Size,
+  pub readonly cover: Cover,
+}
+  // It's in the order of entry, so nobody is in it twice.
+  claim every j in 0..@queue.size {
+    every i in 0..j { @queue[i] < @queue[j] }
+  }
 
 pub fn Lineup.of(db: State) -> Lineup {
   claim result.crewed_boats == db.boats.all().keys().count(id => has_full_crew(db, id))
@@ -59,8 +67,23 @@ pub fn Lineup.beach(self) -> [Int] {
   @queue[@afloat().size..]
 }
 
-pub fn Lineup.place_of(self, number: Int) -> Place {
-  if @beach().find(number) is some(ahead) { :beach(ahead + 1) } else { :afloat }
+// Returns none if there's no such entry.
+pub fn Lineup.place_of(self, number: Int) -> Place? {
+  claim match result {
+    some(place) => @has_at(place, number)
+    none => not @queue.has(number)
+  }
+
+  ahead = try @queue.find(number)
+  if ahead < @places() { :afloat } else { :beach(ahead - @places() + 1) }
+}
+
+// Whether it's true to tell someone that their entry has this place.
+pub spec fn Lineup.has_at(self, place: Place, number: Int) -> Bool {
+  match place {
+    :afloat => @afloat().has(number)
+    :beach(position) => not @afloat().has(number) and @beach().get(position - 1) == number
+  }
 }
 
 // The dinghies that a crewed boat leads. The first to be crewed is number 0.

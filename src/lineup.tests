@@ -34,3 +34,9 @@ test "only boats with both seats filled count, in the order that they were compl
 
   expect crewed_boat_ids(db) == ["c", "a"] and Lineup.of(db).places() == 12
 }
+
+test "a number that isn't in the queue has no place, however many are free" {
+  expect five_entries(each(0, 2, 9)).place_of(each(0, 5, 10)) is none
+  expect five_entries(2).place_of(8) == :afloat and five_entries(2).place_of(9) == :beach(1)
+  expect five_entries(0).place_of(9) == :beach(5)
+}

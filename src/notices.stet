@@ -6,6 +6,7 @@ import smtp
 import server/jobs
 import server/mail
 import server/saved_state { Tx }
+import ../share/places { Place }
 import ./access { Member }
 import ./lineup { Lineup }
 import ./mail_settings { Mailer }
@@ -44,11 +45,27 @@ pub fn add_for_change(before: State, after: State, edit tx: Tx) {
 }
 
 fn members_to_tell(before: State, after: State, actor_id: Str) -> Set<Text> {
+  // Whoever has a child launched or beached is told, even if it's their own doing.
+  claim every number: Int {
+    if before.entries.row(number) is not none and after.entries.row(number) is some(entry) {
+      Lineup.of(before).afloat().has(number) == Lineup.of(after).afloat().has(number)
+        or result.has(entry.owner)
+    }
+  }
+
   var ids = changed_sign_ups(before, after)
   _ = ids.swap_remove(actor_id)
 
   (was_afloat, is_afloat) = (Set.of(Lineup.of(before).afloat()), Set.of(Lineup.of(after).afloat()))
   for row in after.entries.all() {
+    invariant every number: Int {
+      if before.entries.row(number) is not none and after.entries.row(number) is some(entry) {
+        _rest.rows_left().get(number) is not none
+          or was_afloat.has(number) == is_afloat.has(number)
+          or ids.has(entry.owner)
+      }
+    }
+
     number = row.key()
     if before.entries.has(number) and was_afloat.has(number) != is_afloat.has(number) {
       ids.add(row.value().owner)
@@ -105,12 +122,11 @@ fn body(db: State, member: Member, topic: Topic) -> Text? {
 }
 
 fn summary(db: State, member: Member) -> List<Text> {
-  queue = Lineup.of(db)
   var lines = List<Text>()
-  for row in db.entries.all() {
-    if row.value().owner != member.id { continue }
-    sailor = access.entry(member, row.value()).dinghy.sailor
-    lines.push(match queue.place_of(row.key()) {
+  for (number, place) in places_of(db, member.id) {
+    saved = db.entries.get(number) else panic("its number came from this table")
+    sailor = access.entry(member, saved).dinghy.sailor
+    lines.push(match place {
       :afloat => "{sailor} has a racing place."
       waiting => "{sailor} is {waiting.wording()}, waiting for a racing place."
     })
@@ -123,4 +139,16 @@ fn summary(db: State, member: Member) -> List<Text> {
   })
 
   lines
+}
+
+// Returns the number and the place of each of a member's entries.
+fn places_of(db: State, member_id: Str) -> List<(Int, Place)> {
+  claim result.map(it => it.0)
+    == Lineup.of(db).queue.filter(it => db.entries.row(it)?.owner == member_id)
+  claim every (number, place) in result { Lineup.of(db).has_at(place, number) }
+
+  lineup = Lineup.of(db)
+  lineup.queue
+    .filter(number => db.entries.get(number)?.owner == member_id)
+    .map(number => (number, lineup.place_of(number) else panic("it came from the queue")))
 }
