@@ -1,11 +1,13 @@
 // The whole roster, as one member sees it.
 import server/backend { Now, User }
+import server/private_rows
 import ../share/club { Post }
 import ../share/places { Place }
 import ./access { Member }
 import ./account
 import ./entries { Entry }
-import ./lineup { Lineup }
+import ./lineup { Lineup, has_full_crew }
+import ./roles { Role }
 import ./seats { Holding }
 import ./state { Cover, Details, State }
 
@@ -51,6 +53,33 @@ pub data Harbor {
 }
 
 export query get(user: User, db: State, now: Now) -> Harbor {
+  spec truth = Lineup.of(db)
+  claim succeeds == (user.role >= Role.member.rank())
+
+  // The picture and the start list have just the confirmed dinghies, and the rest are on the beach.
+  claim if succeeds {
+    result.crewed.flat_map(boat => numbers(boat.flock)) == truth.afloat()
+      and shows(db, truth, result.beach, truth.beach())
+      and shows(db, truth, result.next_to_launch, truth.next_to_launch())
+      and result.places == truth.places()
+  }
+
+  // Each boat is there once, with its own crew.
+  claim if succeeds {
+    shows_crewed(db, truth, result.crewed) and shows_moored(db, truth, result.moored)
+  }
+
+  // No child is shown on the water without two people in a boat that has room to look after them.
+  claim if succeeds {
+    every boat in result.crewed {
+      has_full_crew(db, boat.id) and boat.flock.size <= db.regatta.cover
+    }
+  }
+
+  claim if succeeds {
+    every boat in result.moored { boat.flock.is_empty() }
+  }
+
   viewer = access.viewer(user)
   roster = Roster { db, viewer, now, lineup: Lineup.of(db) }
   Harbor {
@@ -75,22 +104,41 @@ fn Roster.may_change(self, owner_id: Str) -> Bool {
 }
 
 fn Roster.crewed_boats(self) -> List<SafetyBoat> {
+  claim shows_crewed(@db, @lineup, result)
+  claim result.flat_map(boat => numbers(boat.flock))
+    == @lineup.queue[..min(result.size * @lineup.cover, @lineup.queue.size)]
+
   var boats = List<SafetyBoat>()
-  for i, id in lineup.crewed_boat_ids(@db) { boats.push(@boat(id, @lineup.flock(i))) }
+  ids = lineup.crewed_boat_ids(@db)
+  for i, id in ids {
+    invariant boats.map(boat => boat.id) == ids[..i]
+    invariant every at, boat in boats { shows_boat(@db, @lineup, boat, @lineup.flock(at)) }
+    invariant boats.flat_map(boat => numbers(boat.flock))
+      == @lineup.queue[..min(i * @lineup.cover, @lineup.queue.size)]
+
+    boats.push(@boat(id, @lineup.flock(i)))
+  }
+
   boats
 }
 
 fn Roster.moored_boats(self) -> List<SafetyBoat> {
+  claim shows_moored(@db, @lineup, result)
+
   @db.boats.all().keys().filter(id => not lineup.is_crewed(@db, id)).map(id => @boat(id, []))
 }
 
 fn Roster.boat(self, id: Str, flock: [Int]) -> SafetyBoat {
+  claim result.id == id and shows_boat(@db, @lineup, result, flock)
+
   boat = @db.boats.get(id) else panic("its id came from this table")
   berths = Post.all.map(post => Berth { post, occupant: @occupant(id, post) })
   SafetyBoat { id, name: boat.name, berths, flock: @sailors(flock) }
 }
 
 fn Roster.occupant(self, boat_id: Str, post: Post) -> Occupant {
+  claim shows_seat(@db, @lineup, result, boat_id, post)
+
   if @db.holder(boat_id, post) is some(holder_id) { return :crew(@crew(holder_id)) }
   launches = @sailors(seats.launched_by(@db, @lineup, boat_id, post))
   :vacancy(Vacancy { launches, offer: @offer(boat_id, post) })
@@ -119,9 +167,15 @@ fn Roster.offer(self, boat_id: Str, post: Post) -> Offer {
   }
 }
 
-fn Roster.sailors(self, numbers: [Int]) -> List<Sailor> { numbers.map(number => @sailor(number)) }
+fn Roster.sailors(self, entries: [Int]) -> List<Sailor> {
+  claim shows(@db, @lineup, result, entries)
+
+  entries.map(number => @sailor(number))
+}
 
 fn Roster.sailor(self, number: Int) -> Sailor {
+  claim result.entry.number == number and shows_sailor(@db, @lineup, result)
+
   saved = @db.entries.get(number) else panic("its number came from this table")
   entry = access.entry(@viewer, saved)
   Sailor {
@@ -131,5 +185,53 @@ fn Roster.sailor(self, number: Int) -> Sailor {
     place: @lineup.place_of(number) else panic("its number came from the queue"),
     is_mine: saved.owner == @viewer.id,
     may_change: @may_change(saved.owner),
+  }
+}
+
+// ## What it means for the harbor to be true
+
+spec fn numbers(sailors: [Sailor]) -> List<Int> { sailors.map(sailor => sailor.entry.number) }
+
+spec fn shows(db: State, truth: Lineup, sailors: [Sailor], wanted: [Int]) -> Bool {
+  numbers(sailors) == wanted and every sailor in sailors { shows_sailor(db, truth, sailor) }
+}
+
+spec fn shows_sailor(db: State, truth: Lineup, sailor: Sailor) -> Bool {
+  db.entries.row(sailor.entry.number) is some(saved)
+    and saved.read(private_rows.read_as(saved.owner))?.dinghy == sailor.entry.dinghy
+    and sailor.family == account.name_of(db, saved.owner)
+    and truth.has_at(sailor.place, sailor.entry.number)
+}
+
+spec fn shows_crewed(db: State, truth: Lineup, boats: [SafetyBoat]) -> Bool {
+  is_permutation(
+    boats.map(boat => boat.id),
+    db.boats.all().keys().filter(id => has_full_crew(db, id)),
+  ) and every at, boat in boats { shows_boat(db, truth, boat, truth.flock(at)) }
+}
+
+spec fn shows_moored(db: State, truth: Lineup, boats: [SafetyBoat]) -> Bool {
+  boats.map(boat => boat.id) == db.boats.all().keys().filter(id => not has_full_crew(db, id))
+    and every boat in boats { shows_boat(db, truth, boat, []) }
+}
+
+spec fn shows_boat(db: State, truth: Lineup, boat: SafetyBoat, flock: [Int]) -> Bool {
+  db.boats.row(boat.id)?.name == boat.name
+    and shows(db, truth, boat.flock, flock)
+    and boat.berths.map(berth => berth.post) == Post.all
+    and every berth in boat.berths { shows_seat(db, truth, berth.occupant, boat.id, berth.post) }
+}
+
+// seats.stet proves that what `launched_by` and `holding` say is what would happen.
+spec fn shows_seat(db: State, truth: Lineup, shown: Occupant, boat_id: Str, post: Post) -> Bool {
+  match shown {
+    :vacancy(vacancy) => not db.is_filled(boat_id, post)
+      and shows(db, truth, vacancy.launches, seats.launched_by(db, truth, boat_id, post))
+    :crew(crew) => db.seats.row(crew.holding.holder_id) is some(seat)
+      and seat.boat_id == boat_id
+      and seat.post == post
+      and crew.name == account.name_of(db, crew.holding.holder_id)
+      and crew.holding == seats.holding(db, truth, crew.holding.holder_id, seat)
+      and shows(db, truth, crew.returning, crew.holding.returning)
   }
 }

@@ -30,7 +30,7 @@ pub fn Lineup.of(db: State) -> Lineup {
   }
 }
 
-spec fn has_full_crew(db: State, boat_id: Str) -> Bool {
+pub spec fn has_full_crew(db: State, boat_id: Str) -> Bool {
   db.is_filled(boat_id, :driver) and db.is_filled(boat_id, :helper)
 }
 
@@ -43,6 +43,8 @@ pub fn is_crewed(db: State, boat_id: Str) -> Bool {
 // They're in the order that they were crewed, so a new crew leads the dinghies that it launched,
 // and the other flocks stay as they are.
 pub fn crewed_boat_ids(db: State) -> List<Text> {
+  claim is_permutation(result, db.boats.all().keys().filter(id => has_full_crew(db, id)))
+
   db.boats.all().keys().filter(id => is_crewed(db, id)).sorted_by(id => last_boarded(db, id))
 }
 

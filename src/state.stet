@@ -198,6 +198,9 @@ fn State.may_keep_seat(self, member_id: Str) -> Bool {
 // Returns the id of the member in a seat, if there is one.
 pub fn State.holder(self, boat_id: Str, post: Post) -> Text? {
   claim (result is not none) == @is_filled(boat_id, post)
+  claim if result is some(id) {
+    @seats.row(id) is some(seat) and seat.boat_id == boat_id and seat.post == post
+  }
 
   @seats.find(it => it.position, (boat_id, post.name))?.0
 }
