@@ -14,7 +14,9 @@ pub type Dinghy = state.Dinghy
 pub data Entry { key number: Int, dinghy: Dinghy }
 
 export mutation enter(edit db: State, edit tx: Tx, dinghy: Dinghy) -> Place {
-  claim if succeeds { Lineup.of(db).has_at(result, old db.next_number) }
+  claim if succeeds and (old db).has_given_numbers() {
+    has_joined(Lineup.of(old db), Lineup.of(db), old db.next_number, result)
+  }
 
   access.permit_sign_up(db, tx, tx.user_id)
   join_queue(edit db, tx, tx.user_id, dinghy)
@@ -28,26 +30,48 @@ export mutation enter_for(
   dinghy: Dinghy,
   member_id: Text,
 ) -> Place {
-  claim if succeeds { Lineup.of(db).has_at(result, old db.next_number) }
+  claim if succeeds and (old db).has_given_numbers() {
+    has_joined(Lineup.of(old db), Lineup.of(db), old db.next_number, result)
+  }
 
   access.check_is_member(db, tx, member_id)
   join_queue(edit db, tx, member_id, dinghy)
 }
 
+// The new entry is at the back and has the place that its member is told. Nobody loses theirs to
+// it.
+spec fn has_joined(was: Lineup, now: Lineup, number: Int, told: Place) -> Bool {
+  now.queue == was.queue + [number]
+    and now.has_at(told, number)
+    and now.afloat()[..was.afloat().size] == was.afloat()
+}
+
 fn join_queue(edit db: State, tx: Tx, owner_id: Str, dinghy: Dinghy) -> Place {
+  claim if succeeds and (old db).has_given_numbers() {
+    has_joined(Lineup.of(old db), Lineup.of(db), old db.next_number, result)
+  }
+
   number = db.take_number()
   check_not_entered(db, tx, owner_id, Entry { number, dinghy })
   db.entries.insert(number, Private(owner_id, state.Entry { dinghy, entered_at: tx.now }))
+  proof if (old db).has_given_numbers() {
+    lineup.entering(old db, db, number)
+    lineup.an_entry_beaches_nobody(Lineup.of(old db), Lineup.of(db), number)
+  }
+
   Lineup.of(db).place_of(number) else panic("it has just been entered")
 }
 
 // The entry keeps its place in the queue.
 export mutation update(edit db: State, edit tx: Tx, number: Int, change: Edit<Dinghy>) -> Dinghy {
+  claim if succeeds { Lineup.of(db) == Lineup.of(old db) }
+
   saved = entry_to_change(db, tx, number)
   entry = access.entry(access.actor(tx), saved)
   dinghy = change.over(entry.dinghy)
   check_not_entered(db, tx, saved.owner, Entry { number, dinghy })
   db.entries.put(number, Private(saved.owner, state.Entry { ..entry, dinghy }))
+  proof lineup.the_queue_is(db, Lineup.of(old db).queue)
   dinghy
 }
 

@@ -21,6 +21,10 @@ pub type Lineup {
 pub fn Lineup.of(db: State) -> Lineup {
   claim result.crewed_boats == db.boats.all().keys().count(id => has_full_crew(db, id))
   claim result.queue == db.entries.all().keys()
+  claim every number: Int {
+    result.queue.has(number) == (db.entries.row(number) is not none)
+  }
+
   claim result.cover == db.regatta.cover
 
   Lineup {
@@ -135,6 +139,32 @@ pub proof fn everyone_afloat_has_a_boat(lineup: Lineup, place: Size) {
 pub proof fn an_entry_beaches_nobody(before: Lineup, after: Lineup, number: Int) {
   require after.queue == before.queue + [number] and after.places() == before.places()
   claim after.afloat()[..before.afloat().size] == before.afloat()
+}
+
+// The queue has no order but that of its numbers.
+pub proof fn the_queue_is(db: State, numbers: [Int]) {
+  require every j in 0..numbers.size {
+    every i in 0..j { numbers[i] < numbers[j] }
+  }
+
+  require every number: Int { numbers.has(number) == (db.entries.row(number) is not none) }
+  claim Lineup.of(db).queue == numbers
+
+  spec queue = Lineup.of(db).queue
+  prove every number in queue { numbers.has(number) }
+  prove every number in numbers { queue.has(number) }
+  same_members_sorted(queue, numbers, (a, b) => a < b)
+}
+
+pub proof fn entering(before: State, after: State, number: Int) {
+  require after.entries.row(number) is not none,
+    after.entries.differs_only_at(before.entries, number)
+  require every other: Int { before.entries.row(other) is none or other < number }
+  claim Lineup.of(after).queue == Lineup.of(before).queue + [number]
+
+  spec was = Lineup.of(before).queue
+  prove every i in 0..was.size { was[i] < number } by { prove was.has(was[i]) }
+  the_queue_is(after, was + [number])
 }
 
 // Filling a seat adds a crewed boat if the other seat was filled, and otherwise adds none.

@@ -171,7 +171,7 @@ pub State is saved_state.Stored {
 
   // What's true of the rows themselves. Each can be broken from either side, so has two tests.
   fn invariants(before: State, after: State, edit checks: saved_state.Checks) {
-    State { drivers, boats, seats, .. } = after
+    State { drivers, boats, seats, entries, next_number, .. } = after
 
     drivers_approved = seats.all_changes(before.seats, (id, _, _) => after.may_keep_seat(id))
       and drivers.all_changes(
@@ -188,7 +188,54 @@ pub State is saved_state.Stored {
 
     kept_boats_exist = checks.keeps_rule("every seat is in one of the club's boats", boats_exist)
     proved require kept_boats_exist
+
+    // Otherwise a new entry could be given a number that's ahead of an older one's.
+    new_ones_given = entries.all_changes(before.entries, (number, was, _) => {
+      was is not none or number < next_number
+    })
+
+    old_ones_given =
+      next_number >= before.next_number or entries.all().keys().all(it => it < next_number)
+    numbers_given = new_ones_given and old_ones_given
+    kept_numbers_given = checks.keeps_rule("every entry's number has been given out", numbers_given)
+    proved require kept_numbers_given
+
+    // Those only test the rows that changed, and this proves that they're enough for all the rest.
+    prove if checks.have_passed() { drivers_approved and boats_exist and numbers_given }
+    proved require if checks.have_passed() and before.has_approved_drivers() {
+      after.has_approved_drivers()
+    }
+
+    proved require if checks.have_passed() and before.has_seats_in_boats() {
+      after.has_seats_in_boats()
+    }
+
+    proved require if checks.have_passed() and before.has_given_numbers() {
+      after.has_given_numbers()
+    }
   }
+}
+
+// These are true of every State that's saved, so a mutation's claim may suppose them.
+spec fn State.has_approved_drivers(self) -> Bool {
+  every id: Text {
+    if @seats.row(id)?.post == :driver { @drivers.row(id) == :approved }
+  }
+}
+
+pub spec fn State.has_seats_in_boats(self) -> Bool {
+  every id: Text {
+    if @seats.row(id) is some(seat) { @boats.row(seat.boat_id) is not none }
+  }
+}
+
+pub spec fn State.has_given_numbers(self) -> Bool {
+  every number: Int { @entries.row(number) is none or number < @next_number }
+}
+
+pub proof fn a_new_state_is_valid() {
+  spec db = State {}
+  claim db.has_approved_drivers() and db.has_seats_in_boats() and db.has_given_numbers()
 }
 
 fn State.may_keep_seat(self, member_id: Str) -> Bool {
@@ -200,6 +247,12 @@ pub fn State.holder(self, boat_id: Str, post: Post) -> Text? {
   claim (result is not none) == @is_filled(boat_id, post)
   claim if result is some(id) {
     @seats.row(id) is some(seat) and seat.boat_id == boat_id and seat.post == post
+  }
+
+  claim every id: Text {
+    if @seats.row(id) is some(seat) and seat.boat_id == boat_id and seat.post == post {
+      result == id
+    }
   }
 
   @seats.find(it => it.position, (boat_id, post.name))?.0
