@@ -125,7 +125,9 @@ fn Roster.crewed_boats(self) -> List<SafetyBoat> {
 fn Roster.moored_boats(self) -> List<SafetyBoat> {
   claim shows_moored(@db, @lineup, result)
 
-  @db.boats.all().keys().filter(id => not lineup.is_crewed(@db, id)).map(id => @boat(id, []))
+  ids = @db.boats.all().keys()
+  prove identical(ids, lineup.boat_ids(@db))
+  ids.filter(id => not lineup.is_crewed(@db, id)).map(id => @boat(id, []))
 }
 
 fn Roster.boat(self, id: Str, flock: [Int]) -> SafetyBoat {
@@ -206,12 +208,12 @@ spec fn shows_sailor(db: State, truth: Lineup, sailor: Sailor) -> Bool {
 spec fn shows_crewed(db: State, truth: Lineup, boats: [SafetyBoat]) -> Bool {
   is_permutation(
     boats.map(boat => boat.id),
-    db.boats.all().keys().filter(id => has_full_crew(db, id)),
+    lineup.boat_ids(db).filter(id => has_full_crew(db, id)),
   ) and every at, boat in boats { shows_boat(db, truth, boat, truth.flock(at)) }
 }
 
 spec fn shows_moored(db: State, truth: Lineup, boats: [SafetyBoat]) -> Bool {
-  boats.map(boat => boat.id) == db.boats.all().keys().filter(id => not has_full_crew(db, id))
+  boats.map(boat => boat.id) == lineup.boat_ids(db).filter(id => not has_full_crew(db, id))
     and every boat in boats { shows_boat(db, truth, boat, []) }
 }
 

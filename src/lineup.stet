@@ -19,7 +19,7 @@ pub type Lineup {
   }
 
 pub fn Lineup.of(db: State) -> Lineup {
-  claim result.crewed_boats == db.boats.all().keys().count(id => has_full_crew(db, id))
+  claim result.crewed_boats == crews(db)
   claim result.queue == db.entries.all().keys()
   claim every number: Int {
     result.queue.has(number) == (db.entries.row(number) is not none)
@@ -34,6 +34,11 @@ pub fn Lineup.of(db: State) -> Lineup {
   }
 }
 
+// How many boats have both seats filled.
+pub spec fn crews(db: State) -> Int { boat_ids(db).count(id => has_full_crew(db, id)) }
+
+pub spec fn boat_ids(db: State) -> List<Text> { db.boats.entries().map(row => row.0) }
+
 pub spec fn has_full_crew(db: State, boat_id: Str) -> Bool {
   db.is_filled(boat_id, :driver) and db.is_filled(boat_id, :helper)
 }
@@ -47,9 +52,11 @@ pub fn is_crewed(db: State, boat_id: Str) -> Bool {
 // They're in the order that they were crewed, so a new crew leads the dinghies that it launched,
 // and the other flocks stay as they are.
 pub fn crewed_boat_ids(db: State) -> List<Text> {
-  claim is_permutation(result, db.boats.all().keys().filter(id => has_full_crew(db, id)))
+  claim is_permutation(result, boat_ids(db).filter(id => has_full_crew(db, id)))
 
-  db.boats.all().keys().filter(id => is_crewed(db, id)).sorted_by(id => last_boarded(db, id))
+  ids = db.boats.all().keys()
+  prove identical(ids, boat_ids(db))
+  ids.filter(id => is_crewed(db, id)).sorted_by(id => last_boarded(db, id))
 }
 
 fn last_boarded(db: State, boat_id: Str) -> Int {
@@ -108,6 +115,19 @@ pub fn Lineup.first_to_return(self) -> [Int] {
   if @crewed_boats == 0 { [] } else { @flock(@crewed_boats - 1) }
 }
 
+// ## What a change may do to it
+
+// Just `returning` have lost their places. They were the last to be confirmed, and they're now at
+// the front of the beach, in their order.
+pub spec fn Lineup.has_sent_back(self, was: Lineup, returning: [Int]) -> Bool {
+  @afloat() + returning == was.afloat() and @beach() == returning + was.beach()
+}
+
+// The opposite: just `launched` have gained places, and they came from the front of the beach.
+pub spec fn Lineup.has_launched(self, was: Lineup, launched: [Int]) -> Bool {
+  @afloat() == was.afloat() + launched and launched + @beach() == was.beach()
+}
+
 // ## What follows from that
 
 // Whether a crew or the cover was lost, the last to be confirmed go to the front of the beach, in
@@ -124,8 +144,8 @@ pub proof fn lost_places_go_back_in_order(before: Lineup, after: Lineup) {
 pub proof fn a_crew_makes_the_promised_difference(without: Lineup, with_crew: Lineup) {
   require with_crew.queue == without.queue and with_crew.cover == without.cover
   require with_crew.crewed_boats == without.crewed_boats + 1
-  claim with_crew.afloat() == without.afloat() + without.next_to_launch()
-  claim with_crew.afloat() == without.afloat() + with_crew.first_to_return()
+  claim with_crew.has_launched(without, without.next_to_launch())
+  claim without.has_sent_back(with_crew, with_crew.first_to_return())
 }
 
 // No child is on the water without a crewed boat to follow.
@@ -172,8 +192,7 @@ pub proof fn filling_a_seat(before: State, after: State, member_id: Str, seat: S
   require identical(after.boats, before.boats), before.boats.row(seat.boat_id) is not none
   require before.seats.row(member_id) is none, not before.is_filled(seat.boat_id, seat.post)
   require after.seats.row(member_id) == seat, after.seats.differs_only_at(before.seats, member_id)
-  claim Lineup.of(after).crewed_boats
-    == Lineup.of(before).crewed_boats + Int(before.is_filled(seat.boat_id, seat.post.other()))
+  claim crews(after) == crews(before) + Int(before.is_filled(seat.boat_id, seat.post.other()))
 
   prove every id: Text {
     every post: Post {
@@ -182,8 +201,49 @@ pub proof fn filling_a_seat(before: State, after: State, member_id: Str, seat: S
     }
   }
 
-  spec ids = before.boats.all().keys()
-  if ids.find(seat.boat_id) is some(at) {
+  one_boat_changes(before, after, seat.boat_id)
+}
+
+pub spec fn is_in_full_crew(db: State, member_id: Str) -> Bool {
+  db.seats.row(member_id) is some(seat) and has_full_crew(db, seat.boat_id)
+}
+
+// Unseating a member costs a crewed boat if they were in one, and otherwise costs none.
+pub proof fn emptying_a_seat(before: State, after: State, member_id: Str) {
+  require identical(after.boats, before.boats), before.has_valid_seats()
+  require after.seats.row(member_id) is none, after.seats.differs_only_at(before.seats, member_id)
+  claim crews(after) == crews(before) - Int(is_in_full_crew(before, member_id))
+
+  if before.seats.row(member_id) is some(seat) {
+    prove not after.is_filled(seat.boat_id, seat.post)
+    prove every id: Text {
+      every post: Post {
+        (id == seat.boat_id and post == seat.post)
+          or after.is_filled(id, post) == before.is_filled(id, post)
+      }
+    }
+
+    one_boat_changes(before, after, seat.boat_id)
+  } else {
+    prove every id: Text {
+      every post: Post { after.is_filled(id, post) == before.is_filled(id, post) }
+    }
+
+    count_same(boat_ids(before), id => has_full_crew(before, id), id => has_full_crew(after, id))
+  }
+}
+
+proof fn one_boat_changes(before: State, after: State, boat_id: Str) {
+  require identical(after.boats, before.boats), before.boats.row(boat_id) is not none
+  require every id: Text {
+    id == boat_id or has_full_crew(after, id) == has_full_crew(before, id)
+  }
+
+  claim crews(after) - Int(has_full_crew(after, boat_id))
+    == crews(before) - Int(has_full_crew(before, boat_id))
+
+  spec ids = boat_ids(before)
+  if ids.find(boat_id) is some(at) {
     count_differs_at(ids, at, id => has_full_crew(before, id), id => has_full_crew(after, id))
   }
 }

@@ -4,7 +4,7 @@ import server/backend { Staff, Tx }
 import ../share/club { Post }
 import ./access
 import ./account
-import ./lineup { Lineup }
+import ./lineup { Lineup, crews, is_in_full_crew }
 import ./state { Seat, State }
 
 // A filled seat as someone saw it when they chose to empty it. `returning` has the entries that
@@ -18,10 +18,17 @@ pub fn holding(db: State, queue: Lineup, holder_id: Str, seat: Seat) -> Holding 
 
 // The entries that would get afloat if someone took an empty seat.
 pub fn launched_by(db: State, queue: Lineup, boat_id: Str, post: Post) -> List<Int> {
+  claim result == if db.is_filled(boat_id, post.other()) { queue.next_to_launch() } else { [] }
+
   if db.holder(boat_id, post.other()) is none { [] } else { queue.next_to_launch() }
 }
 
 export mutation take_seat(edit db: State, edit tx: Tx, boat_id: Text, post: Post) {
+  spec was = Lineup.of(old db)
+  claim if succeeds {
+    Lineup.of(db).has_launched(was, launched_by(old db, was, boat_id, post))
+  }
+
   access.permit_sign_up(db, tx, tx.user_id)
   seat(edit db, tx.user_id, boat_id, post)
 }
@@ -34,19 +41,35 @@ export mutation assign(
   post: Post,
   member_id: Text,
 ) {
+  spec was = Lineup.of(old db)
+  claim if succeeds {
+    Lineup.of(db).has_launched(was, launched_by(old db, was, boat_id, post))
+  }
+
   access.check_is_member(db, tx, member_id)
   seat(edit db, member_id, boat_id, post)
 }
 
 // Two half crews launch nobody, so one of them may cross over and make a whole one.
 export mutation move(edit db: State, edit tx: Tx, boat_id: Text, post: Post) {
+  // The seat keeps the promise that it made while they still sat in their old one.
+  spec was = Lineup.of(old db)
+  claim if succeeds and (old db).has_valid_seats() {
+    Lineup.of(db).has_launched(was, launched_by(old db, was, boat_id, post))
+  }
+
   access.permit_sign_up(db, tx, tx.user_id)
   if not may_move(db, tx.user_id, boat_id) {
     fail calls.invalid("You can only move to another boat while yours is half crewed.")
   }
 
-  db.seats.remove(tx.user_id)
+  unseat(edit db, tx.user_id)
+  prove db.is_filled(boat_id, post.other()) == (old db).is_filled(boat_id, post.other())
   seat(edit db, tx.user_id, boat_id, post)
+
+  proof if (old db).has_valid_seats() and (old db).is_filled(boat_id, post.other()) {
+    lineup.a_crew_makes_the_promised_difference(was, Lineup.of(db))
+  }
 }
 
 // Leaving a whole crew, or changing seats in one boat, wouldn't launch those whom the seat names.
@@ -57,18 +80,58 @@ pub fn may_move(db: State, member_id: Str, boat_id: Str) -> Bool {
 }
 
 export mutation give_up(edit db: State, edit tx: Tx, seen: Seen<Holding>) {
+  // Just those whom the person was warned of go back to the beach.
+  claim if succeeds and (old db).has_valid_seats() {
+    Lineup.of(db).has_sent_back(Lineup.of(old db), seen.value.returning)
+  }
+
+  claim if succeeds {
+    db.seats.row(seen.value.holder_id) is none
+      and db.seats.differs_only_at(old db.seats, seen.value.holder_id)
+  }
+
   holder_id = seen.value.holder_id
   access.permit_sign_up(db, tx, holder_id)
   held = db.seats.get(holder_id) else fail calls.not_found("That seat has already been given up.")
   seen.check_unchanged(holding(db, Lineup.of(db), holder_id, held))
-  db.seats.remove(holder_id)
+  unseat(edit db, holder_id)
+}
+
+// Empties a member's seat, if they have one.
+pub fn unseat(edit db: State, member_id: Str) {
+  spec was = Lineup.of(old db)
+  claim identical(db, State { ..old db, seats: db.seats })
+  claim db.seats.row(member_id) is none and db.seats.differs_only_at(old db.seats, member_id)
+  claim if (old db).has_valid_seats() {
+    crews(db) == crews(old db) - Int(is_in_full_crew(old db, member_id))
+  }
+
+  claim if (old db).has_valid_seats() {
+    Lineup.of(db).has_sent_back(
+      was,
+      if is_in_full_crew(old db, member_id) { was.first_to_return() } else { [] },
+    )
+  }
+
+  db.seats.remove(member_id)
+
+  proof if (old db).has_valid_seats() {
+    lineup.emptying_a_seat(old db, db, member_id)
+    if is_in_full_crew(old db, member_id) {
+      lineup.a_crew_makes_the_promised_difference(Lineup.of(db), was)
+    }
+  }
 }
 
 pub fn seat(edit db: State, member_id: Str, boat_id: Str, post: Post) {
   // Just those whom the empty seat named get afloat.
   spec was = Lineup.of(old db)
   claim if succeeds {
-    Lineup.of(db).afloat() == was.afloat() + launched_by(old db, was, boat_id, post)
+    Lineup.of(db).has_launched(was, launched_by(old db, was, boat_id, post))
+  }
+
+  claim if succeeds {
+    crews(db) == crews(old db) + Int((old db).is_filled(boat_id, post.other()))
   }
 
   check_may_sit(db, member_id, boat_id, post)

@@ -167,6 +167,11 @@ pub State is saved_state.Stored {
     kept_joins_at_back =
       tx.keeps_rule("nobody jumps the queue, or takes over another's place in it", joins_at_back)
     proved require kept_joins_at_back
+
+    // The seats' unique index guards this, both here and at a start.
+    if not tx.skips_proof {
+      proved require if before.has_one_to_a_seat() { after.has_one_to_a_seat() }
+    }
   }
 
   // What's true of the rows themselves. Each can be broken from either side, so has two tests.
@@ -223,7 +228,19 @@ spec fn State.has_approved_drivers(self) -> Bool {
   }
 }
 
-pub spec fn State.has_seats_in_boats(self) -> Bool {
+pub spec fn State.has_valid_seats(self) -> Bool { @has_one_to_a_seat() and @has_seats_in_boats() }
+
+spec fn State.has_one_to_a_seat(self) -> Bool {
+  every id: Text {
+    every other_id: Text {
+      if id != other_id and @seats.row(id) is some(seat) and @seats.row(other_id) is some(other) {
+        seat.boat_id != other.boat_id or seat.post != other.post
+      }
+    }
+  }
+}
+
+spec fn State.has_seats_in_boats(self) -> Bool {
   every id: Text {
     if @seats.row(id) is some(seat) { @boats.row(seat.boat_id) is not none }
   }
@@ -235,7 +252,7 @@ pub spec fn State.has_given_numbers(self) -> Bool {
 
 pub proof fn a_new_state_is_valid() {
   spec db = State {}
-  claim db.has_approved_drivers() and db.has_seats_in_boats() and db.has_given_numbers()
+  claim db.has_approved_drivers() and db.has_valid_seats() and db.has_given_numbers()
 }
 
 fn State.may_keep_seat(self, member_id: Str) -> Bool {
@@ -247,12 +264,6 @@ pub fn State.holder(self, boat_id: Str, post: Post) -> Text? {
   claim (result is not none) == @is_filled(boat_id, post)
   claim if result is some(id) {
     @seats.row(id) is some(seat) and seat.boat_id == boat_id and seat.post == post
-  }
-
-  claim every id: Text {
-    if @seats.row(id) is some(seat) and seat.boat_id == boat_id and seat.post == post {
-      result == id
-    }
   }
 
   @seats.find(it => it.position, (boat_id, post.name))?.0
