@@ -40,11 +40,30 @@ export mutation rename(_: Staff, edit db: State, id: Text, change: Edit<BoatName
 }
 
 export mutation remove(_: Staff, edit db: State, seen: Seen<Boat>) {
+  // As many go back to the beach as the organizer was warned of, and they're the last confirmed.
+  spec was = Lineup.of(old db)
+  spec returning = if lineup.has_full_crew(old db, seen.value.id) {
+    was.first_to_return()
+  } else {
+    []
+  }
+
+  claim if succeeds and (old db).has_valid_seats() {
+    Lineup.of(db).has_sent_back(was, returning) and returning.size == seen.value.returning
+  }
+
   id = seen.value.id
   seen.check_unchanged(shown(db, id))
   if db.holder(id, :driver) is some(driver_id) { db.seats.remove(driver_id) }
   if db.holder(id, :helper) is some(helper_id) { db.seats.remove(helper_id) }
   db.boats.remove(id)
+
+  proof if (old db).has_valid_seats() {
+    lineup.removing_a_boat(old db, db, id)
+    if lineup.has_full_crew(old db, id) {
+      lineup.a_crew_makes_the_promised_difference(Lineup.of(db), was)
+    }
+  }
 }
 
 // People tell the boats apart by name, on the page and on the water.

@@ -2,8 +2,10 @@
 import calls { Seen }
 import server/backend { Staff, Tx }
 import ./access
+import ./lineup { Lineup }
 import ./notices
 import ./people { Person }
+import ./seats
 import ./state { State }
 
 export mutation ask(edit db: State, edit tx: Tx) {
@@ -24,7 +26,16 @@ export mutation decline(_: Staff, edit db: State, member_id: Text) {
 }
 
 export mutation revoke(staff: Staff, edit db: State, edit tx: Tx, seen: Seen<Person>) {
+  spec was = Lineup.of(old db)
+  spec id = seen.value.id
+  spec breaks_a_crew =
+    (old db).seats.row(id)?.post == :driver and lineup.is_in_full_crew(old db, id)
+  claim if succeeds { db.drivers.row(id) is none }
+  claim if succeeds and (old db).has_valid_seats() {
+    Lineup.of(db).has_sent_back(was, if breaks_a_crew { was.first_to_return() } else { [] })
+  }
+
   member_id = people.check_unchanged(db, tx, staff, seen)
-  if db.seats.get(member_id)?.post == :driver { db.seats.remove(member_id) }
+  if db.seats.get(member_id)?.post == :driver { seats.unseat(edit db, member_id) }
   db.drivers.remove(member_id)
 }

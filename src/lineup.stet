@@ -128,6 +128,18 @@ pub spec fn Lineup.has_launched(self, was: Lineup, launched: [Int]) -> Bool {
   @afloat() == was.afloat() + launched and launched + @beach() == was.beach()
 }
 
+// It's what the brief makes of these dinghies, once there are this many places. Any that there's no
+// room for are the last confirmed, and go to the front of the beach in their order. Any free places
+// go to the front of the beach.
+pub spec fn Lineup.has_settled(self, confirmed: [Int], waiting: [Int], places: Int) -> Bool {
+  if confirmed.size >= places {
+    return @afloat() == confirmed[..places] and @beach() == confirmed[places..] + waiting
+  }
+
+  launched = min(places - confirmed.size, waiting.size)
+  @afloat() == confirmed + waiting[..launched] and @beach() == waiting[launched..]
+}
+
 // ## What follows from that
 
 // Whether a crew or the cover was lost, the last to be confirmed go to the front of the beach, in
@@ -231,6 +243,22 @@ pub proof fn emptying_a_seat(before: State, after: State, member_id: Str) {
 
     count_same(boat_ids(before), id => has_full_crew(before, id), id => has_full_crew(after, id))
   }
+}
+
+// Removing a boat costs a crewed one if it was crewed, and otherwise costs none.
+pub proof fn removing_a_boat(before: State, after: State, boat_id: Str) {
+  require before.boats.row(boat_id) is not none, after.boats.row(boat_id) is none
+  require after.boats.differs_only_at(before.boats, boat_id)
+  require every id: Text {
+    id == boat_id or has_full_crew(after, id) == has_full_crew(before, id)
+  }
+
+  claim crews(after) == crews(before) - Int(has_full_crew(before, boat_id))
+
+  prove boat_ids(after).count(id => has_full_crew(before, id))
+    == crews(before) - Int(has_full_crew(before, boat_id))
+
+  count_same(boat_ids(after), id => has_full_crew(before, id), id => has_full_crew(after, id))
 }
 
 proof fn one_boat_changes(before: State, after: State, boat_id: Str) {

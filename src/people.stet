@@ -81,6 +81,8 @@ fn standing(member: members.Member) -> Standing {
 // Returns their id if they're as the organizer last saw them. She mustn't empty a seat that's been
 // taken since, or turn away someone who has been let in.
 pub fn check_unchanged(db: State, tx: Tx, staff: Staff, seen: Seen<Person>) -> Text {
+  claim if succeeds { result == seen.value.id }
+
   id = seen.value.id
   email = tx.members.get(id)?.name else ""
   seen.check_unchanged(person(db, staff, id, email, standing_of(tx, id)))

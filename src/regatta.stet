@@ -51,6 +51,12 @@ export mutation update(_: Staff, edit db: State, edit tx: Tx, change: Edit<Detai
 }
 
 export mutation set_cover(_: Staff, edit db: State, change: Edit<Cover>) -> Cover {
+  spec was = Lineup.of(old db)
+  claim if succeeds {
+    db.regatta.cover == result
+      and Lineup.of(db).has_settled(was.afloat(), was.beach(), was.crewed_boats * result)
+  }
+
   db.regatta.cover = change.over(db.regatta.cover)
   db.regatta.cover
 }
