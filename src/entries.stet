@@ -76,10 +76,21 @@ export mutation update(edit db: State, edit tx: Tx, number: Int, change: Edit<Di
 }
 
 export mutation withdraw(edit db: State, edit tx: Tx, seen: Seen<Entry>) {
+  // Everyone else keeps their order, and the first on the beach gets the place if one is freed.
+  spec was = Lineup.of(old db)
+  claim if succeeds {
+    Lineup.of(db).has_settled(
+      was.afloat().filter(it => it != seen.value.number),
+      was.beach().filter(it => it != seen.value.number),
+      was.places(),
+    )
+  }
+
   number = seen.value.number
   saved = entry_to_change(db, tx, number)
   seen.check_unchanged(Entry { number, dinghy: access.entry(access.actor(tx), saved).dinghy })
   db.entries.remove(number)
+  proof lineup.leaving(old db, db, it => it != seen.value.number)
 }
 
 fn entry_to_change(db: State, tx: Tx, number: Int) -> Private<state.Entry> {

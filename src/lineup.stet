@@ -199,6 +199,24 @@ pub proof fn entering(before: State, after: State, number: Int) {
   the_queue_is(after, was + [number])
 }
 
+// When entries go, the rest close up in their order.
+pub proof fn leaving(before: State, after: State, stays: fn(Int) -> Bool) {
+  require every number: Int {
+    (after.entries.row(number) is not none)
+      == (before.entries.row(number) is not none and stays(number))
+  }
+
+  spec was = Lineup.of(before)
+  claim Lineup.of(after).has_settled(
+    was.afloat().filter(stays),
+    was.beach().filter(stays),
+    crews(after) * after.regatta.cover,
+  )
+
+  the_queue_is(after, was.queue.filter(stays))
+  filter_join(was.afloat(), was.beach(), stays)
+}
+
 // Filling a seat adds a crewed boat if the other seat was filled, and otherwise adds none.
 pub proof fn filling_a_seat(before: State, after: State, member_id: Str, seat: Seat) {
   require identical(after.boats, before.boats), before.boats.row(seat.boat_id) is not none

@@ -10,6 +10,7 @@ import server/members
 import server/password_reset
 import ./account { UserName }
 import ./account_mail
+import ./lineup { Lineup }
 import ./notices
 import ./roles { Role }
 import ./sample
@@ -133,6 +134,11 @@ export mutation set_organizer(staff: Staff, edit _db: State, edit tx: Tx, id: Te
 // They're signed out, and can't sign in. Someone who was only invited is forgotten altogether,
 // which ends their link and frees their address.
 export mutation remove(staff: Staff, edit db: State, edit tx: Tx, seen: Seen<Person>) {
+  claim if succeeds { has_released(old db, db, seen.value.id) }
+  claim if succeeds and (old db).has_valid_seats() {
+    has_closed_up(old db, Lineup.of(old db), Lineup.of(db), seen.value.id)
+  }
+
   id = check_unchanged(db, tx, staff, seen)
   release_sign_ups(edit db, id)
   if standing_of(tx, id) is :invited {
@@ -141,15 +147,59 @@ export mutation remove(staff: Staff, edit db: State, edit tx: Tx, seen: Seen<Per
   } else {
     members.disable(edit tx, id, members.as_staff(staff), database)
   }
+
+  proof if (old db).has_valid_seats() {
+    lineup.emptying_a_seat(old db, db, id)
+    lineup.leaving(old db, db, number => (old db).entries.row(number)?.owner != id)
+  }
 }
 
 // Someone who has left mustn't count as crew, or keep a place from another child.
 pub fn release_sign_ups(edit db: State, id: Str) {
+  claim has_released(old db, db, id)
+  claim identical(db, State { ..old db, seats: db.seats, drivers: db.drivers, entries: db.entries })
+
   db.seats.remove(id)
   db.drivers.remove(id)
-  for number in db.entries.all().keys() {
+  numbers = db.entries.all().keys()
+  for done, number in numbers {
+    invariant every other: Int {
+      identical(
+        db.entries.row(other),
+        if numbers[..done].has(other) and (old db).entries.row(other)?.owner == id {
+          none
+        } else {
+          (old db).entries.row(other)
+        },
+      )
+    }
+
     if db.entries.get(number)?.owner == id { db.entries.remove(number) }
   }
+}
+
+// They're left with nothing, and everyone else is left with just what they had.
+spec fn has_released(before: State, after: State, id: Str) -> Bool {
+  after.seats.row(id) is none
+    and after.seats.differs_only_at(before.seats, id)
+    and after.drivers.row(id) is none
+    and after.drivers.differs_only_at(before.drivers, id)
+    and every number: Int {
+      identical(
+        after.entries.row(number),
+        if before.entries.row(number)?.owner == id { none } else { before.entries.row(number) },
+      )
+    }
+}
+
+// Their own dinghies go first, so another child is only beached if that still leaves too few
+// places.
+spec fn has_closed_up(before: State, was: Lineup, now: Lineup, id: Str) -> Bool {
+  now.has_settled(
+    was.afloat().filter(number => before.entries.row(number)?.owner != id),
+    was.beach().filter(number => before.entries.row(number)?.owner != id),
+    (was.crewed_boats - Int(lineup.is_in_full_crew(before, id))) * was.cover,
+  )
 }
 
 export mutation restore(staff: Staff, edit _db: State, edit tx: Tx, id: Text) {

@@ -1,8 +1,10 @@
+import calls { Edit }
 import test_tabs { css, open_tab }
 import server/scenarios { TestClient, anonymous, checkpoint, wait }
 import ./account { joined, mailed_code, signed_in }
 import ./main { play }
 import ./people
+import ./regatta { Cover }
 import ./reset
 import ./entries { enter_all }
 import ./harbor { afloat, beach, vacancy }
@@ -115,5 +117,20 @@ test "an organizer's sign-ups outlast a refused attempt to remove herself" with 
     enter_all(organizer, ["Mia"])
     expect organizer.send(Server.people.remove(as_listed(organizer, id_of(organizer)))) fails _
     expect beach(organizer) == ["Mia"]
+  })
+}
+
+test "a removed volunteer's own children make room before anyone else's go back" with scenarios {
+  play(() => {
+    ((ann, bo), organizer) = (crewed_boat("Puffin", "ann", "bo"), signed_in("organizer"))
+    _ = crewed_boat("Tern", "cy", "di")
+    _ = organizer.send(Server.regatta.set_cover(Edit.of(Cover(6), Cover(3))))
+    for sailor in ["A", "b", "c", "d", "E", "f", "G", "h"] {
+      enter_all(if sailor == sailor.upper_ascii() { ann } else { bo }, [sailor])
+    }
+
+    expect afloat(bo).join("") == "AbcdEf" and beach(bo).join("") == "Gh"
+    organizer.send(Server.people.remove(as_listed(organizer, id_of(ann))))
+    expect afloat(bo).join("") == "bcd" and beach(bo).join("") == "fh"
   })
 }
