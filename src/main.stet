@@ -10,6 +10,7 @@ import server/compression
 import server/config
 import server/earlier_pages
 import server/http
+import server/members
 import server/private_rows
 import server/saved_state
 import ./access
@@ -19,6 +20,11 @@ import ./state { database }
 
 // Nothing else can look inside an entry, and this takes a caller who has been let in.
 claim never uses private_rows.read_as except [access.entry]
+
+// Nothing else shuts a member out, and this is proved to leave them with no sign-ups.
+claim never uses members.disable except [people.remove]
+claim never uses members.withdraw_invitation except [people.remove]
+claim never uses members.remove_account except [people.remove]
 
 fn main() {
   system.private_file_modes()  // so that this machine's other users can't read what it saves

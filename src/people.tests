@@ -1,12 +1,13 @@
 import calls { Edit }
+import tasks
 import test_tabs { css, open_tab }
-import server/scenarios { TestClient, anonymous, checkpoint, wait }
+import server/scenarios { TestClient, anonymous, checkpoint, day, move_clock, wait }
 import ./account { joined, mailed_code, signed_in }
 import ./main { play }
 import ./people
 import ./regatta { Cover }
 import ./reset
-import ./entries { enter_all }
+import ./entries { dinghy_of, enter_all }
 import ./harbor { afloat, beach, vacancy }
 import ./seats { approved, crewed_boat }
 import ./boats { add_boat }
@@ -132,5 +133,45 @@ test "a removed volunteer's own children make room before anyone else's go back"
     expect afloat(bo).join("") == "AbcdEf" and beach(bo).join("") == "Gh"
     organizer.send(Server.people.remove(as_listed(organizer, id_of(ann))))
     expect afloat(bo).join("") == "bcd" and beach(bo).join("") == "fh"
+  })
+}
+
+test "someone who signs up just as they're removed is left with nothing" with scenarios {
+  play(() => {
+    ((ann, ann_id), organizer) = (invited("ann"), signed_in("organizer"))
+    (puffin, seen) = (add_boat(organizer, "Puffin"), as_listed(organizer, ann_id))
+    simulate(only: [], () => {
+      statuses = tasks.map_index(4, i => match i {
+        0 => ann.post_call(Server.entries.enter(dinghy_of("Mia"))).status()
+        1 => organizer.post_call(Server.people.remove(seen)).status()
+        2 => ann.post_call(Server.seats.take_seat(puffin, :helper)).status()
+        else => organizer.post_call(Server.entries.enter_for(dinghy_of("Tom"), ann_id)).status()
+      })
+
+      // A seat that she took first stops the removal, since the organizer hasn't seen it.
+      (is_removed, is_seated) = (statuses[1] < 300, statuses[2] < 300)
+      expect statuses.all(it => it < 500) and is_removed != is_seated
+      expect beach(organizer).sorted() == if is_removed { [] } else { ["Mia", "Tom"] }
+      expect (as_listed(organizer, ann_id).value.seat is none) == is_removed
+    })
+  })
+}
+
+test "an invitation that's taken back takes its sign-ups with it" with scenarios {
+  play(() => {
+    organizer = signed_in("organizer")
+    organizer.send(Server.people.invite("Ann", "ann@example.com"))
+    ann_id = copy organizer.send(Server.people.list())[1].id
+    organizer.send(Server.drivers.approve(ann_id))
+    organizer.send(Server.seats.assign(add_boat(organizer, "Puffin"), :driver, ann_id))
+    _ = organizer.send(Server.entries.enter_for(dinghy_of("Mia"), ann_id))
+
+    // An invitation that has expired is still a member's, so it breaks no rule.
+    move_clock(day * 20)
+    wait(1m)
+    enter_all(organizer, ["Tom"])
+    organizer.send(Server.people.remove(as_listed(organizer, ann_id)))
+    expect beach(organizer) == ["Tom"]
+      and harbor.boat(organizer, "Puffin").berths.all(it => it.occupant is :vacancy(_))
   })
 }

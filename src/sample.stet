@@ -30,7 +30,11 @@ table Parent | full_name: UserName | may_drive: Bool {
   joe        | "Joe Pritchard"     | false
 }
 
-fn Parent.id(self) -> Text { "{id_prefix}{@name}" }
+fn Parent.id(self) -> Text {
+  claim is_sample(result)
+
+  "{id_prefix}{@name}"
+}
 
 // Two boats are crewed, one lacks a helper and one is empty, so each kind of seat is on show.
 const crews: List<(BoatName, List<(Post, Parent)>)> = [
@@ -71,6 +75,7 @@ export mutation load(_: Staff, edit db: State, edit tx: Tx) {
 
   if db.regatta.details == (Details {}) { db.regatta.details = details(tx.now) }
   add_parents(edit db)
+  prove every parent: Parent { db.names.row(parent.id()) is not none }
   add_boats(edit db, edit tx)
   add_children(edit db, tx.now)
 }
@@ -85,7 +90,9 @@ fn details(now: Moment) -> Details {
 }
 
 fn add_parents(edit db: State) {
-  for parent in Parent.all {
+  for done, parent in Parent.all {
+    invariant every i in 0..done { db.names.row(Parent.all[i].id()) is not none }
+
     db.names.put(parent.id(), parent.full_name)
     if parent.may_drive { db.drivers.put(parent.id(), :approved) }
   }

@@ -10,6 +10,7 @@ import server/store
 import ../share/club { DinghyClass, Post, SailColor }
 import ./notices
 import ./roles { Role }
+import ./sample
 
 // A form shows the message that follows each `where`.
 pub type UserName = Text
@@ -115,7 +116,7 @@ pub State is saved_state.Stored {
     notices.add_for_change(before, after, edit tx)
   }
 
-  // Who may change what. These are proved for every mutation, and tested again at each change.
+  // Who may change what. Each `keeps_rule` is proved for every mutation, and tested at each change.
   fn rules(before: State, after: State, edit tx: saved_state.Tx) {
     State { regatta, names, drivers, boats, seats, entries, next_number } = after
     is_organizer = tx.role >= Role.organizer.rank()
@@ -167,6 +168,26 @@ pub State is saved_state.Stored {
     kept_joins_at_back =
       tx.keeps_rule("nobody jumps the queue, or takes over another's place in it", joins_at_back)
     proved require kept_joins_at_back
+
+    seats_to_members = seats.all_changes(before.seats, (id, _, seat) => {
+      seat is none or after.may_be_given_to(tx, id)
+    })
+
+    approvals_to_members = drivers.all_changes(before.drivers, (id, _, driving) => {
+      driving is none or after.may_be_given_to(tx, id)
+    })
+
+    entries_to_members =
+      entries.all_new_values(before.entries, it => it.owner, id => after.may_be_given_to(tx, id))
+    kept_to_members = tx.keeps_rule(
+      "only a member is given a seat, an entry or an approval",
+      seats_to_members and approvals_to_members and entries_to_members,
+    )
+    proved require kept_to_members
+
+    // A removal needn't touch these tables, and a rule can't see whose account changed. So this
+    // tests every row, and can't be proved.
+    tx.guard_rule("a removed member holds no seat, entry or approval", after.has_only_members(tx))
 
     // The seats' unique index guards this, both here and at a start.
     if not tx.skips_proof {
@@ -253,6 +274,25 @@ pub spec fn State.has_given_numbers(self) -> Bool {
 pub proof fn a_new_state_is_valid() {
   spec db = State {}
   claim db.has_approved_drivers() and db.has_valid_seats() and db.has_given_numbers()
+}
+
+// The store refuses a change by someone who has been removed, but a proof doesn't know that.
+fn State.may_be_given_to(self, tx: saved_state.Tx, id: Str) -> Bool {
+  id == tx.user_id or @is_in_club(tx, id)
+}
+
+fn State.has_only_members(self, tx: saved_state.Tx) -> Bool {
+  @seats.all().keys().all(id => @is_in_club(tx, id))
+    and @drivers.all().keys().all(id => @is_in_club(tx, id))
+    and @entries.all().map(row => row.value().owner).all(id => @is_in_club(tx, id))
+}
+
+// The routes ask access.check_is_member. This doesn't, so that a slip there isn't in the rules too.
+fn State.is_in_club(self, tx: saved_state.Tx, id: Str) -> Bool {
+  (sample.is_sample(id) and @names.has(id))
+    or (tx.members.get(id) is some(account)
+      and account.role >= Role.member.rank()
+      and not account.disabled)
 }
 
 fn State.may_keep_seat(self, member_id: Str) -> Bool {
