@@ -18,6 +18,9 @@ pub fn actor(tx: Tx) -> Member { member(tx.user_id, tx.role) }
 
 // Mail only goes to someone who could see the same things by signing in.
 pub fn recipient(account: members.Member) -> Member? {
+  claim (result is not none) == (account.role >= Role.member.rank() and not account.disabled)
+  claim if result is some(it) { it.id == account.id }
+
   if account.disabled { return none }
   member(account.id, account.role) catch _ { none }
 }
@@ -50,7 +53,14 @@ pub fn sign_up_refusal(db: State, member: Member, now: Moment, owner_id: Str) ->
 }
 
 pub fn permit_sign_up(db: State, tx: Tx, owner_id: Str) {
+  claim succeeds == may_sign_up(db, tx, owner_id)
+
   if sign_up_refusal(db, actor(tx), tx.now, owner_id) is some(why) { fail calls.forbidden(why) }
+}
+
+pub spec fn may_sign_up(db: State, tx: Tx, owner_id: Str) -> Bool {
+  tx.role >= Role.organizer.rank()
+    or (tx.role >= Role.member.rank() and tx.user_id == owner_id and not db.regatta.is_over(tx.now))
 }
 
 // An organizer signs people up by their id, which may come from a list that's out of date.

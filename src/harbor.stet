@@ -61,7 +61,7 @@ export query get(user: User, db: State, now: Now) -> Harbor {
     result.crewed.flat_map(boat => numbers(boat.flock)) == truth.afloat()
       and shows(db, truth, result.beach, truth.beach())
       and shows(db, truth, result.next_to_launch, truth.next_to_launch())
-      and result.places == truth.places()
+      and result.places == lineup.crews(db) * db.regatta.cover
   }
 
   // Each boat is there once, with its own crew.

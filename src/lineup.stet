@@ -77,6 +77,11 @@ pub fn Lineup.beach(self) -> [Int] {
   claim @afloat() + result == @queue
   claim result.is_empty() or @afloat().size == @crewed_boats * @cover
 
+  // No child waits while one who was entered later is afloat.
+  claim every waiting in result {
+    every racing in @afloat() { racing < waiting }
+  }
+
   @queue[@afloat().size..]
 }
 

@@ -24,6 +24,13 @@ pub fn launched_by(db: State, queue: Lineup, boat_id: Str, post: Post) -> List<I
 }
 
 export mutation take_seat(edit db: State, edit tx: Tx, boat_id: Text, post: Post) {
+  // The rules would all hold if every volunteer were refused, so this says just when one is.
+  claim succeeds
+    == (access.may_sign_up(old db, old tx, tx.user_id)
+      and (old db).seats.row(tx.user_id) is none
+      and is_open_to(old db, tx.user_id, boat_id, post))
+  claim if succeeds { is_seated(db, tx.user_id, boat_id, post) }
+
   spec was = Lineup.of(old db)
   claim if succeeds {
     Lineup.of(db).has_launched(was, launched_by(old db, was, boat_id, post))
@@ -41,6 +48,8 @@ export mutation assign(
   post: Post,
   member_id: Text,
 ) {
+  claim if succeeds { is_seated(db, member_id, boat_id, post) }
+
   spec was = Lineup.of(old db)
   claim if succeeds {
     Lineup.of(db).has_launched(was, launched_by(old db, was, boat_id, post))
@@ -52,6 +61,14 @@ export mutation assign(
 
 // Two half crews launch nobody, so one of them may cross over and make a whole one.
 export mutation move(edit db: State, edit tx: Tx, boat_id: Text, post: Post) {
+  claim succeeds
+    == (access.may_sign_up(old db, old tx, tx.user_id)
+      and (old db).seats.row(tx.user_id) is some(held)
+      and held.boat_id != boat_id
+      and not is_in_full_crew(old db, tx.user_id)
+      and is_open_to(old db, tx.user_id, boat_id, post))
+  claim if succeeds { is_seated(db, tx.user_id, boat_id, post) }
+
   // The seat keeps the promise that it made while they still sat in their old one.
   spec was = Lineup.of(old db)
   claim if succeeds and (old db).has_valid_seats() {
@@ -80,14 +97,19 @@ pub fn may_move(db: State, member_id: Str, boat_id: Str) -> Bool {
 }
 
 export mutation give_up(edit db: State, edit tx: Tx, seen: Seen<Holding>) {
+  spec id = seen.value.holder_id
+  claim succeeds
+    == (access.may_sign_up(old db, old tx, id)
+      and (old db).seats.row(id) is some(held)
+      and seen.value == holding(old db, Lineup.of(old db), id, held))
+
   // Just those whom the person was warned of go back to the beach.
   claim if succeeds and (old db).has_valid_seats() {
     Lineup.of(db).has_sent_back(Lineup.of(old db), seen.value.returning)
   }
 
   claim if succeeds {
-    db.seats.row(seen.value.holder_id) is none
-      and db.seats.differs_only_at(old db.seats, seen.value.holder_id)
+    db.seats.row(id) is none and db.seats.differs_only_at(old db.seats, id)
   }
 
   holder_id = seen.value.holder_id
@@ -144,13 +166,18 @@ pub fn seat(edit db: State, member_id: Str, boat_id: Str, post: Post) {
   }
 }
 
+spec fn is_seated(db: State, member_id: Str, boat_id: Str, post: Post) -> Bool {
+  db.seats.row(member_id) is some(held) and held.boat_id == boat_id and held.post == post
+}
+
+spec fn is_open_to(db: State, member_id: Str, boat_id: Str, post: Post) -> Bool {
+  db.boats.row(boat_id) is not none
+    and not db.is_filled(boat_id, post)
+    and (post is :helper or db.drivers.row(member_id) == :approved)
+}
+
 fn check_may_sit(db: State, member_id: Str, boat_id: Str, post: Post) {
-  // The rules would all hold if every volunteer were refused, so this says just when one is.
-  claim succeeds
-    == (db.boats.row(boat_id) is not none
-      and not db.is_filled(boat_id, post)
-      and db.seats.row(member_id) is none
-      and (post is :helper or db.drivers.row(member_id) == :approved))
+  claim succeeds == (db.seats.row(member_id) is none and is_open_to(db, member_id, boat_id, post))
 
   if not db.boats.has(boat_id) {
     fail calls.not_found("That boat is no longer on the roster.")
