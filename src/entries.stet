@@ -54,10 +54,7 @@ fn join_queue(edit db: State, tx: Tx, owner_id: Str, dinghy: Dinghy) -> Place {
   number = db.take_number()
   check_not_entered(db, tx, owner_id, Entry { number, dinghy })
   db.entries.insert(number, Private(owner_id, state.Entry { dinghy, entered_at: tx.now }))
-  proof if (old db).has_given_numbers() {
-    lineup.entering(old db, db, number)
-    lineup.an_entry_beaches_nobody(Lineup.of(old db), Lineup.of(db), number)
-  }
+  proof if (old db).has_given_numbers() { lineup.entering(old db, db, number) }
 
   Lineup.of(db).place_of(number) else panic("it has just been entered")
 }

@@ -111,6 +111,7 @@ fn Roster.crewed_boats(self) -> List<SafetyBoat> {
   var boats = List<SafetyBoat>()
   ids = lineup.crewed_boat_ids(@db)
   for i, id in ids {
+    // The boats so far are the first to be crewed, and their flocks are the front of the queue.
     invariant boats.map(boat => boat.id) == ids[..i]
     invariant every at, boat in boats { shows_boat(@db, @lineup, boat, @lineup.flock(at)) }
     invariant boats.flat_map(boat => numbers(boat.flock))

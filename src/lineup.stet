@@ -189,7 +189,6 @@ pub proof fn the_queue_is(db: State, numbers: [Int]) {
 
   spec queue = Lineup.of(db).queue
   prove every number in queue { numbers.has(number) }
-  prove every number in numbers { queue.has(number) }
   same_members_sorted(queue, numbers, (a, b) => a < b)
 }
 
@@ -200,7 +199,6 @@ pub proof fn entering(before: State, after: State, number: Int) {
   claim Lineup.of(after).queue == Lineup.of(before).queue + [number]
 
   spec was = Lineup.of(before).queue
-  prove every i in 0..was.size { was[i] < number } by { prove was.has(was[i]) }
   the_queue_is(after, was + [number])
 }
 
@@ -250,21 +248,11 @@ pub proof fn emptying_a_seat(before: State, after: State, member_id: Str) {
   claim crews(after) == crews(before) - Int(is_in_full_crew(before, member_id))
 
   if before.seats.row(member_id) is some(seat) {
-    prove not after.is_filled(seat.boat_id, seat.post)
-    prove every id: Text {
-      every post: Post {
-        (id == seat.boat_id and post == seat.post)
-          or after.is_filled(id, post) == before.is_filled(id, post)
-      }
-    }
-
     one_boat_changes(before, after, seat.boat_id)
   } else {
     prove every id: Text {
       every post: Post { after.is_filled(id, post) == before.is_filled(id, post) }
     }
-
-    count_same(boat_ids(before), id => has_full_crew(before, id), id => has_full_crew(after, id))
   }
 }
 
@@ -280,8 +268,6 @@ pub proof fn removing_a_boat(before: State, after: State, boat_id: Str) {
 
   prove boat_ids(after).count(id => has_full_crew(before, id))
     == crews(before) - Int(has_full_crew(before, boat_id))
-
-  count_same(boat_ids(after), id => has_full_crew(before, id), id => has_full_crew(after, id))
 }
 
 proof fn one_boat_changes(before: State, after: State, boat_id: Str) {

@@ -81,7 +81,6 @@ export mutation move(edit db: State, edit tx: Tx, boat_id: Text, post: Post) {
   }
 
   unseat(edit db, tx.user_id)
-  prove db.is_filled(boat_id, post.other()) == (old db).is_filled(boat_id, post.other())
   seat(edit db, tx.user_id, boat_id, post)
 
   proof if (old db).has_valid_seats() and (old db).is_filled(boat_id, post.other()) {
