@@ -75,7 +75,6 @@ export mutation load(_: Staff, edit db: State, edit tx: Tx) {
 
   if db.regatta.details == (Details {}) { db.regatta.details = details(tx.now) }
   add_parents(edit db)
-  prove every parent: Parent { db.names.row(parent.id()) is not none }
   add_boats(edit db, edit tx)
   add_children(edit db, tx.now)
 }
@@ -90,6 +89,9 @@ fn details(now: Moment) -> Details {
 }
 
 fn add_parents(edit db: State) {
+  // Their names make them members, who may then be given seats and entries.
+  claim every parent: Parent { db.names.row(parent.id()) is not none }
+
   for done, parent in Parent.all {
     invariant every i in 0..done { db.names.row(Parent.all[i].id()) is not none }
 
