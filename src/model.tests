@@ -299,6 +299,7 @@ fn Club.compare(self, viewer: Int) {
   flocks = shown.crewed.flat_map(boat => boat.flock)
   expect names(flocks) == @model.confirmed and names(shown.beach) == @model.queue
   expect shown.crewed.all(boat => boat.flock.size <= @model.cover)
+  expect shown.moored.all(boat => boat.flock.is_empty())
   for sailor in flocks + shown.beach {
     name: Text = sailor.entry.dinghy.sailor
     owner = @model.owner_of(name)
