@@ -22,6 +22,7 @@
 7. People change only their own sign-ups, though an organizer can change any.
 8. Only an organizer changes the regatta, its boats or who is approved.
 9. Only members can see the children's names.
+10. A newcomer, or someone who has been removed, holds no seat, entry or approval.
 
 ## Other rules
 - A crewed boat covers six dinghies, which is the sample club's rule. An organizer can set that from 1 to 12, and rule 3 applies when she lowers it.

@@ -12,25 +12,41 @@ Open http://127.0.0.1:8081, and sign in with those as the organizer. Press **Loa
 Organizers can make other organizers, and any of them can demote or remove another. NOTES.md has the rules, and who may see and do what.
 
 ## What's proved
-`stet prove --thorough` proves these, taking Stet's store on trust.
+`stet prove --thorough` proves these, of calls that don't panic. It takes Stet's store and accounts on trust, including who the caller is.
 
-For every mutation (src/state.stet):
+**For every mutation,** even one that's added later (src/state.stet):
 - Nobody but an organizer changes someone else's seat or entries, or changes their own once the regatta is over. Just when it's over is only tested.
 - Only an approved member is in a driver's seat, and only an organizer approves drivers or changes the regatta and its boats.
+- No seat holds two people, and every seat is in one of the club's boats. Nobody can hold two seats, since a seat is saved under its holder's id.
 - A new entry is numbered after every earlier one, which is its place in the queue, and never passes to another member.
+- An organizer can't give a seat, an entry or an approval to a newcomer, or to someone who has been removed.
 
-For the functions that decide (src/lineup.stet and src/seats.stet):
-- No more dinghies are confirmed than the boats with both seats filled cover, and nobody waits while there's a free place.
-- When there are fewer places, the last dinghies to be confirmed go to the front of the beach, in their order.
-- Filling a seat launches just the entries that were worked out for it while it was empty.
-- The check on a volunteer accepts them just when the boat exists, the seat is empty, they have no other, and they're approved if it's the driver's.
+**Of what people are told** (src/harbor.stet, src/entries.stet and src/notices.stet):
+- No more dinghies are confirmed than the boats with both seats filled cover. Nobody waits while there's a free place, or while a later entry is afloat.
+- The roster that the server sends for the picture and the start list has just those dinghies afloat, each behind a fully crewed boat that leads no more than its cover. The rest are on the beach, in order. Each has its saved name and its true place, and each boat is there once, with its own crew. Only a member is sent it. Drawing it, and which buttons it offers, are only tested.
+- The reply to an entry gives its true place.
+- Whoever has a child launched or beached is picked for a mail, and the places that are looked up for it are true ones, for all of their entries and no others. Queuing, wording and sending the mail are only tested.
 
-Nobody can hold two seats, since a seat is saved under its holder's id, and a unique index keeps two people out of one seat. The compiler checks that only one function can look inside an entry, and that takes a member who has been let in.
+**Of each way to gain or lose places** (on the mutations in src/seats.stet, drivers.stet, boats.stet, regatta.stet, entries.stet and people.stet):
+- Taking a seat, moving to it or being given it launches just the children whom it names at that moment. A screen that's out of date may have named others.
+- Giving up a seat sends back just the children whom the person was warned of. Removing a boat sends back as many as the organizer was warned of.
+- After either of those, taking away an approval, or lowering the cover, those who go back are the last who were confirmed. They're at the front of the beach, in their order, and nobody else changes places.
+- A new entry goes to the back and beaches nobody, and an edit moves nobody. After a withdrawal, or a higher cover, free places go to the front of the beach.
+- Removing a member leaves them no seat, entry or approval, and everyone else what they had. Their own dinghies go first, and then the rest close up or go back in the same way.
+- A seat can be taken, moved to or given up just when NOTES.md allows it. That the other mutations accept a fair request is only tested.
+
+A mutation that's added later needs its own claims of that last kind. Loading or removing the sample club, and starting the next regatta, have none.
+
+## What's checked, but not proved
+- At each change, the store checks all the rows to see that nobody who has been removed holds a seat, an entry or an approval. It refuses the change otherwise.
+- A build doesn't start on saved rows that have an unapproved driver, two people in a seat, a seat in no boat, or an entry whose number wasn't given out. The proofs about places rest on that.
+- The compiler checks that only one function can look inside an entry, and that takes a member who has been let in. It also checks that only `people.remove` disables or removes an account.
 
 ## What's only tested
-Everything else is, including the query that turns those answers into boats and names, all of the page, the emails, the accounts, and that outsiders learn nothing. `stet test --thorough --scripts` runs the tests, one of which needs Chromium.
-- src/model.tests plays long runs of sign-ups against the server and against a model that follows the brief word for word.
+Everything else is, including all of the page, the accounts, the refusal of a child or a hull that's entered twice, and that outsiders learn nothing. `stet test --thorough --scripts` runs the tests, one of which needs Chromium.
+- src/model.tests plays long runs against the server and against a model that follows the brief word for word. They have every kind of sign-up, by members and by the organizer, and remove boats and members. After each step it compares the roster and everyone's mail.
 - The scenes beside each feature use the real page as several people, with old screens, races, lost replies and crashes.
+- src/state.tests breaks the store's rules on purpose.
 - src/access.tests tries each route as a stranger, a newcomer and another member.
 - test/big_regatta.py gives the built server 500 entries, eight at a time, and restarts it.
 
