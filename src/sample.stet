@@ -101,10 +101,18 @@ fn add_parents(edit db: State) {
 }
 
 fn add_boats(edit db: State, edit tx: Tx) {
+  claim if (old db).has_one_to_a_seat() { db.has_one_to_a_seat() }
+
   for (name, crew) in crews {
+    invariant if (old db).has_one_to_a_seat() { db.has_one_to_a_seat() }
+
     boat_id = tx.new_id()
     db.boats.insert(boat_id, Boat { name })
-    for (post, parent) in crew { seats.seat(edit db, parent.id(), boat_id, post) }
+    for (post, parent) in crew {
+      invariant if (old db).has_one_to_a_seat() { db.has_one_to_a_seat() }
+
+      seats.seat(edit db, parent.id(), boat_id, post)
+    }
   }
 }
 

@@ -155,6 +155,8 @@ pub fn seat(edit db: State, member_id: Str, boat_id: Str, post: Post) {
     crews(db) == crews(old db) + Int((old db).is_filled(boat_id, post.other()))
   }
 
+  claim if (old db).has_one_to_a_seat() { db.has_one_to_a_seat() }
+
   check_may_sit(db, member_id, boat_id, post)
   number = db.take_number()
   db.seats.put(member_id, Seat { boat_id, post, number })

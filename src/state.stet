@@ -251,7 +251,7 @@ spec fn State.has_approved_drivers(self) -> Bool {
 
 pub spec fn State.has_valid_seats(self) -> Bool { @has_one_to_a_seat() and @has_seats_in_boats() }
 
-spec fn State.has_one_to_a_seat(self) -> Bool {
+pub spec fn State.has_one_to_a_seat(self) -> Bool {
   every id: Text {
     every other_id: Text {
       if id != other_id and @seats.row(id) is some(seat) and @seats.row(other_id) is some(other) {
