@@ -30,10 +30,10 @@ Organizers can make other organizers, and any of them can demote or remove anoth
 **Of each way to gain or lose places** (on the mutations in src/seats.stet, drivers.stet, boats.stet, regatta.stet, entries.stet and people.stet):
 - Taking a seat, moving to it or being given it launches just the children whom it names at that moment. A screen that's out of date may have named others.
 - Giving up a seat sends back just the children whom the person was warned of. Removing a boat sends back as many as the organizer was warned of.
-- After either of those, taking away an approval, or lowering the cover, those who go back are the last who were confirmed. They're at the front of the beach, in their order, and nobody else changes places.
+- After either of those, taking away an approval, or lowering the cover, those who go back are the last who were confirmed. They're at the front of the beach, in their order, and everyone else stays afloat or waiting.
 - A new entry goes to the back and beaches nobody, and an edit moves nobody. After a withdrawal, or a higher cover, free places go to the front of the beach.
 - Removing a member leaves them no seat, entry or approval, and everyone else what they had. Their own dinghies go first, and then the rest close up or go back in the same way.
-- A seat can be taken, moved to or given up just when NOTES.md allows it. That the other mutations accept a fair request is only tested.
+- A seat can be taken, moved to or given up just when NOTES.md allows it, except that it isn't given up on a warning that's out of date. That the other mutations accept a fair request is only tested.
 
 A mutation that's added later needs its own claims of that last kind. Loading or removing the sample club, and starting the next regatta, have none.
 

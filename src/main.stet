@@ -25,6 +25,7 @@ claim never uses private_rows.read_as except [access.entry]
 claim never uses members.disable except [people.remove]
 claim never uses members.withdraw_invitation except [people.remove]
 claim never uses members.remove_account except [people.remove]
+claim never uses members.delete_account
 
 fn main() {
   system.private_file_modes()  // so that this machine's other users can't read what it saves
