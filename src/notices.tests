@@ -86,3 +86,22 @@ test "the organizer sees how many are waiting on her, and each hears her answer"
       == ["The organizer has let you in, so you can enter a dinghy or crew a safety boat."]
   })
 }
+
+test "a mail that the relay holds up isn't overtaken by a newer one" {
+  play(() => {
+    ((_, bo), (cy, _)) = (crewed_boat("Puffin", "ann", "bo"), invited("cy"))
+    empty_seat(bo, "Puffin", :helper)
+    enter_all(cy, ["Mia"])
+    (puffin, since) = (copy boat(bo, "Puffin").id, checkpoint())
+    set_peer("smtp", :slow(4s))
+    bo.send(Server.seats.take_seat(puffin, :helper))
+    wait(1s)
+    set_peer("smtp", :ok)
+    empty_seat(bo, "Puffin", :helper)
+    wait(1m)
+
+    [held_up, newer] = since.outgoing_calls("MAIL cy@example.com") else panic("there are two")
+    expect held_up.contains("Mia has a racing place.") and newer.contains("Mia is 1st on the beach")
+    expect newer.at - held_up.at >= 4s.ms()
+  })
+}
