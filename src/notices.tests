@@ -1,5 +1,7 @@
 import test_tabs { css }
-import server/scenarios { Checkpoint, checkpoint, kill, last_as_reply, set_peer, start, wait }
+import server/scenarios {
+  Checkpoint, PeerResponse, checkpoint, kill, last_as_reply, set_peer, start, wait,
+}
 import ./account { joined, signed_in }
 import ./entries { enter_all }
 import ./harbor { boat }
@@ -103,5 +105,65 @@ test "a mail that the relay holds up isn't overtaken by a newer one" {
     [held_up, newer] = since.outgoing_calls("MAIL cy@example.com") else panic("there are two")
     expect held_up.contains("Mia has a racing place.") and newer.contains("Mia is 1st on the beach")
     expect newer.at - held_up.at >= 4s.ms()
+  })
+}
+
+// ## Whatever the relay does
+
+// `delay` is how long a mail takes to arrive.
+table Relay | response: PeerResponse | delay: Duration {
+  quick     | :ok                    | 0s
+  slow      | :slow(4s)              | 4s
+  very_slow | :slow(20s)             | 20s
+  down      | :down                  | 0s
+}
+
+data Arrival { at: Int, news: Text }
+
+// Launches Mia and beaches her by turns, a second apart, with the relay in each of these states.
+// Returns her parent's mail, in the order that it arrived.
+fn launch_and_beach(relays: [Relay]) -> List<Arrival> {
+  ((_, bo), (cy, _)) = (crewed_boat("Puffin", "ann", "bo"), invited("cy"))
+  empty_seat(bo, "Puffin", :helper)
+  enter_all(cy, ["Mia"])
+  puffin = copy boat(bo, "Puffin").id
+  var inbox = List<Arrival>()
+  for turn, relay in relays {
+    // A relay that goes down loses what it hasn't yet confirmed.
+    if relay is :down { inbox.retain(mail => mail.at <= scenarios.now()) }
+    inbox += arrivals(relay, () => {
+      if turn % 2 == 0 {
+        bo.send(Server.seats.take_seat(puffin, :helper))
+      } else {
+        empty_seat(bo, "Puffin", :helper)
+      }
+
+      wait(1s)
+    })
+  }
+
+  inbox += arrivals(:quick, () => wait(20m))
+  inbox.sorted_by(mail => mail.at)
+}
+
+fn arrivals(relay: Relay, steps: fn()) -> List<Arrival> {
+  set_peer("smtp", relay.response, optional: true)
+  since = checkpoint()
+  steps()
+  since.outgoing_calls("MAIL cy@example.com")
+    .map(mail => Arrival { at: mail.at + relay.delay.ms(), news: mail.body.lines()[0] })
+}
+
+type Turns = List<Relay> where 1 <= it.size <= 8
+
+test "the last mail to arrive says where a child is" (relays: Turns) {
+  play(() => {
+    truth = if relays.size % 2 == 1 {
+      "Mia has a racing place."
+    } else {
+      "Mia is 1st on the beach, waiting for a racing place."
+    }
+
+    expect launch_and_beach(relays).last()?.news == truth
   })
 }
