@@ -92,7 +92,10 @@ fn changed_sign_ups(before: State, after: State) -> Set<Text> {
 // Sends the notices until the server stops. account_mail.stet logs what's wrong with the settings.
 pub fn send_all() {
   (mailer, site_url) = (mail_settings.mailer(), mail_settings.site_url()) catch _ { return }
-  Notices {}.run_calls(database, :one_peer, job => send(mailer, site_url, job.value))
+
+  // Otherwise a mail that's held up could arrive after a newer one, and be taken for the latest.
+  options = jobs.Options { max_concurrent_per_owner: 1 }
+  Notices {}.run_calls(database, :one_peer, job => send(mailer, site_url, job.value), options)
 }
 
 fn send(mailer: Mailer, site_url: Href, notice: Notice) {
