@@ -167,3 +167,10 @@ test "the last mail to arrive says where a child is" (relays: Turns) {
     expect launch_and_beach(relays).last()?.news == truth
   })
 }
+
+test "the changes during an outage make one mail" {
+  play(() => {
+    inbox = launch_and_beach(List.filled(21, Relay.down))
+    expect inbox.map(mail => mail.news) == ["Mia has a racing place."]
+  })
+}
