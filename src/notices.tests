@@ -1,9 +1,9 @@
 import test_tabs { css }
 import server/scenarios {
-  Checkpoint, PeerResponse, checkpoint, kill, last_as_reply, set_peer, start, wait,
+  Checkpoint, PeerResponse, TestClient, checkpoint, kill, last_as_reply, set_peer, start, wait,
 }
 import ./account { joined, signed_in }
-import ./entries { enter_all }
+import ./entries { dinghy_of, enter_all }
 import ./harbor { boat }
 import ./main { play }
 import ./people { as_listed, id_of, invited }
@@ -173,4 +173,39 @@ test "the changes during an outage make one mail" {
     inbox = launch_and_beach(List.filled(21, Relay.down))
     expect inbox.map(mail => mail.news) == ["Mia has a racing place."]
   })
+}
+
+type Topics = List<Topic> where it.size <= 8
+
+test "after an outage, each member gets one mail on each topic that has news" (topics: Topics) {
+  play(() => {
+    (organizer, ids) = (signed_in("organizer"), [id_of(joined("ann")), id_of(joined("bo"))])
+    since = checkpoint()
+    set_peer("smtp", :down)
+    for id in ids {
+      organizer.send(Server.people.let_in(id))
+      for i, topic in topics { make_news(organizer, id, topic, "Sailor {i}") }
+    }
+
+    wait(1m)
+    set_peer("smtp", :ok)
+    wait(20m)
+    subjects = Topic.all.filter(it => it is :let_in or topics.has(it)).map(it => Text(it.subject))
+    for name in ["ann", "bo"] {
+      mails = since.outgoing_calls("MAIL {name}@example.com")
+      expect mails.map(mail => mail.header("subject")).sorted() == subjects.sorted()
+    }
+  })
+}
+
+fn make_news(organizer: TestClient, id: Str, topic: Topic, sailor: Str) {
+  match topic {
+    :sign_ups => _ = organizer.send(Server.entries.enter_for(dinghy_of(sailor), id))
+    :approved => {
+      organizer.send(Server.drivers.revoke(as_listed(organizer, id)))
+      signed_in(as_listed(organizer, id).value.name).send(Server.drivers.ask())
+      organizer.send(Server.drivers.approve(id))
+    }
+    :let_in => {}  // That can only happen once.
+  }
 }
