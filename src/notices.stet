@@ -32,10 +32,12 @@ Notices is jobs.Queue {
   Value = Notice
 }
 
+// It replaces a job on the same topic that's still waiting, which would send the same words.
 pub fn add(edit tx: Tx, member_id: Str, topic: Topic) {
-  if not sample.is_sample(member_id) {
-    Notices {}.add(edit tx, member_id, Notice { member_id, topic })
-  }
+  if sample.is_sample(member_id) { return }
+  owner = "{member_id} {topic.name}"
+  Notices {}.remove_for(edit tx, owner)
+  Notices {}.add(edit tx, owner, Notice { member_id, topic })
 }
 
 // This is part of every change, so no mutation can beach a child and leave the parent untold.
@@ -93,7 +95,7 @@ fn changed_sign_ups(before: State, after: State) -> Set<Text> {
 pub fn send_all() {
   (mailer, site_url) = (mail_settings.mailer(), mail_settings.site_url()) catch _ { return }
 
-  // Otherwise a mail that's held up could arrive after a newer one, and be taken for the latest.
+  // Otherwise a mail that's held up could arrive after the one that corrects it.
   options = jobs.Options { max_concurrent_per_owner: 1 }
   Notices {}.run_calls(database, :one_peer, job => send(mailer, site_url, job.value), options)
 }

@@ -147,8 +147,8 @@ fn launch_and_beach(relays: [Relay]) -> List<Arrival> {
 }
 
 fn arrivals(relay: Relay, steps: fn()) -> List<Arrival> {
-  set_peer("smtp", relay.response, optional: true)
   since = checkpoint()
+  set_peer("smtp", relay.response, optional: true)
   steps()
   since.outgoing_calls("MAIL cy@example.com")
     .map(mail => Arrival { at: mail.at + relay.delay.ms(), news: mail.body.lines()[0] })
