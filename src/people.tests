@@ -175,3 +175,23 @@ test "an invitation that's taken back takes its sign-ups with it" with scenarios
       and harbor.boat(organizer, "Puffin").berths.all(it => it.occupant is :vacancy(_))
   })
 }
+
+test "a second invitation to an address can't hand a driver's seat to someone else" with scenarios {
+  play(() => {
+    organizer = signed_in("organizer")
+    organizer.send(Server.people.invite("Ann Lee", "lees@example.com"))
+    ann_id = copy organizer.send(Server.people.list())[1].id
+    organizer.send(Server.drivers.approve(ann_id))
+    organizer.send(Server.seats.assign(add_boat(organizer, "Puffin"), :driver, ann_id))
+    expect organizer.send(Server.people.invite("Dan Lee", "Lees@example.com")) fails e
+      and e.message
+        == "Ann Lee is already invited at that address, and each member needs their own."
+
+    // Her own invitation can still be sent again.
+    since = checkpoint()
+    organizer.send(Server.people.invite("ann lee", "lees@example.com"))
+    anonymous().send(Server.reset.set_password(mailed_code("lees", since), "a-password"))
+    driver = harbor.crew(signed_in("lees"), "Puffin", :driver)
+    expect driver.is_me and driver.name == "Ann Lee"
+  })
+}
