@@ -126,6 +126,14 @@ pub State is saved_state.Stored {
       tx.keeps_rule("only an organizer can set someone else's name", only_own_name or is_organizer)
     proved require kept_names
 
+    // People know a driver or a family by name, so a new one would hand on what the member has.
+    names_stay = names.all_changes(before.names, (id, was, name) => {
+      id == tx.user_id or was is none or name is none or name == was
+    })
+
+    kept_names_stay = tx.keeps_rule("nobody renames someone else", names_stay)
+    proved require kept_names_stay
+
     same_setup = regatta == before.regatta and boats.all_changes(before.boats, (_, _, _) => false)
     kept_setup = tx.keeps_rule(
       "only an organizer sets up the regatta and its boats",

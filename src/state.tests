@@ -46,8 +46,12 @@ fn enter(edit db: State, owner: Str) {
 
 test "only an organizer can set someone else's name" {
   expect is_allowed(ann, db => db.names.put(ann, "Ann"))
-  expect not is_allowed(bo, db => db.names.put(ann, "Ann"))
-  expect is_allowed(bo, :organizer, db => db.names.put(ann, "Ann"))
+  expect not is_allowed(bo, db => db.names.put("di", "Di"))
+  expect is_allowed(bo, :organizer, db => db.names.put("di", "Di"))
+}
+
+test "nobody renames someone else" {
+  expect not is_allowed(bo, each(Role.member, Role.organizer), db => db.names.put(ann, "Ann"))
 }
 
 test "only an organizer sets up the regatta and its boats" {
