@@ -23,6 +23,7 @@
 8. Only an organizer changes the regatta, its boats or who is approved.
 9. Only members can see the children's names.
 10. A newcomer, or someone who has been removed, holds no seat, entry or approval.
+11. Nobody renames someone else, even an organizer.
 
 ## Other rules
 - A crewed boat covers six dinghies, which is the sample club's rule. An organizer can set that from 1 to 12, and rule 3 applies when she lowers it.
@@ -31,9 +32,11 @@
 - A member can't enter two sailors of the same name, and nobody can enter a class and sail number that's already entered.
 - Editing an entry keeps its place. Withdrawing it and entering again goes to the back.
 - Taking away a driver's approval empties their driver's seat. Removing a boat empties both of its seats.
+- Inviting an address again sends a new link, and is refused if the name differs. A misspelled name is for its owner to correct once they've joined.
 - Removing a member gives up their seat, their dinghies and their approval.
 - Once the regatta's day is over in every time zone, only an organizer can change a sign-up.
 - The regatta can't be moved to a day that has passed. Starting the next one clears the entries, the seats and the day, and keeps the rest.
 - A member is emailed when a dinghy of theirs is launched or beached, when an organizer changes a sign-up of theirs, when they're let in, and when their request to drive is approved. Changes to a regatta that's over send no mail about sign-ups.
+- A mail says how things stand when it's sent. Changes made while it waits for the relay share that one mail.
 - The sample club can only be loaded while there are no boats and no entries. Its members have no accounts, and removing them leaves its boats and its name.
 - The appeal that a member can copy names no child.

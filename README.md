@@ -20,6 +20,7 @@ Organizers can make other organizers, and any of them can demote or remove anoth
 - No seat holds two people, and every seat is in one of the club's boats. Nobody can hold two seats, since a seat is saved under its holder's id.
 - A new entry is numbered after every earlier one, which is its place in the queue, and never passes to another member.
 - An organizer can't give a seat, an entry or an approval to a newcomer, or to someone who has been removed.
+- Nobody renames someone else.
 
 **Of what people are told** (src/harbor.stet, src/entries.stet and src/notices.stet):
 - No more dinghies are confirmed than the boats with both seats filled cover. Nobody waits while there's a free place, or while a later entry is afloat.

@@ -5,6 +5,7 @@
 // People choose their own passwords, by a link that's mailed to them.
 import calls { Seen }
 import fields
+import unicode
 import server/backend { After, Staff, Tx }
 import server/members
 import server/password_reset
@@ -109,7 +110,16 @@ Invitation is backend.Change {
   fn save(self, staff: Staff, edit db: State, edit tx: Tx) {
     member = password_reset.invite(edit tx, @email, members.as_staff(staff), database)
     members.set_role(edit tx, member.id, Role.member.rank(), members.as_staff(staff), database)
-    db.names.put(member.id, @name)
+    match db.names.get(member.id) {
+      none => db.names.insert(member.id, @name)
+
+      // A couple may share an address, but the second mustn't inherit the first's seat or approval.
+      some(name) => if unicode.name_key(name) != unicode.name_key(@name) {
+        fail calls.invalid(
+          "{name} is already invited at that address, and each member needs their own."
+        )
+      }
+    }
   }
 }
 

@@ -95,7 +95,7 @@ fn add_parents(edit db: State) {
   for done, parent in Parent.all {
     invariant every i in 0..done { db.names.row(Parent.all[i].id()) is not none }
 
-    db.names.put(parent.id(), parent.full_name)
+    if not db.names.has(parent.id()) { db.names.insert(parent.id(), parent.full_name) }
     if parent.may_drive { db.drivers.put(parent.id(), :approved) }
   }
 }
