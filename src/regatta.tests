@@ -83,3 +83,17 @@ test "neither a boat nor the roster is cleared away if someone has signed up sin
       and e.message.contains("changed since you saw it")
   })
 }
+
+test "a question that was left open doesn't clear the next regatta's entries" {
+  play(() => {
+    (organizer, (ann, _)) = (signed_in("organizer"), invited("ann"))
+    enter_all(ann, ["Tom"])
+    (tab, other_tab) = (organizer.open_tab("/setup"), organizer.open_tab("/setup"))
+    tab.click("Start the next regatta")
+    other_tab.click("Start the next regatta")
+    other_tab.click("Clear the roster")
+    enter_all(ann, ["Mia"])
+    tab.click("Clear the roster")
+    expect beach(ann) == ["Mia"] and tab.has_text(css("body"), "changed since")
+  })
+}
