@@ -1,8 +1,9 @@
 import test_tabs { css }
-import server/scenarios { checkpoint, day, move_clock, wait }
+import server/scenarios { TestClient, checkpoint, day, move_clock, wait }
+import ../share/club { Post }
 import ./account { signed_in }
 import ./entries { dinghy_of, enter_all }
-import ./harbor { afloat, beach, entry_of, headline }
+import ./harbor { afloat, beach, boat, entry_of, headline }
 import ./main { play }
 import ./people { invited }
 import ./sample { sample_club }
@@ -96,4 +97,40 @@ test "a question that was left open doesn't clear the next regatta's entries" {
     tab.click("Clear the roster")
     expect beach(ann) == ["Mia"] and tab.has_text(css("body"), "changed since")
   })
+}
+
+// Each of these makes that sign-up if it isn't there, and otherwise takes it away.
+type Toggle = entry(Child) | seat(Post)
+type Child = mia | tom
+type Toggles = List<Toggle> where it.size <= 4
+
+test "the roster is cleared just if it has the sign-ups that she saw" (toggles: Toggles) {
+  play(() => {
+    ((ann, bo), organizer) = (crewed_boat("Puffin", "ann", "bo"), signed_in("organizer"))
+    enter_all(ann, ["mia"])
+    empty_seat(bo, "Puffin", :helper)
+    seen = Seen.of(organizer.send(Server.regatta.setup()).sign_ups)
+    at_first: List<Toggle> = [:entry(:mia), :seat(:driver)]
+    var present = copy at_first
+    for toggle in toggles {
+      is_there = present.has(toggle)
+      flip(if toggle == :seat(:helper) { bo } else { ann }, toggle, is_there)
+      if is_there { present.retain(it => it != toggle) } else { present.push(toggle) }
+    }
+
+    // One that was taken away and made again is a new sign-up.
+    is_as_seen = present == at_first and not toggles.any(it => at_first.has(it))
+    reply = organizer.post_call(Server.regatta.start_next(seen))
+    expect (reply.status() < 300) == is_as_seen and reply.status() < 500
+  })
+}
+
+fn flip(member: TestClient, toggle: Toggle, is_there: Bool) {
+  match toggle {
+    :entry(child) if is_there =>
+      member.send(Server.entries.withdraw(Seen.of(entry_of(member, child.name))))
+    :entry(child) => enter_all(member, [child.name])
+    :seat(post) if is_there => empty_seat(member, "Puffin", post)
+    :seat(post) => member.send(Server.seats.take_seat(boat(member, "Puffin").id, post))
+  }
 }
