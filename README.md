@@ -34,9 +34,10 @@ Organizers can make other organizers, and any of them can demote or remove anoth
 - After either of those, taking away an approval, or lowering the cover, those who go back are the last who were confirmed. They're at the front of the beach, in their order, and everyone else stays afloat or waiting.
 - A new entry goes to the back and beaches nobody, and an edit moves nobody. After a withdrawal, or a higher cover, free places go to the front of the beach.
 - Removing a member leaves them no seat, entry or approval, and everyone else what they had. Their own dinghies go first, and then the rest close up or go back in the same way.
+- Starting the next regatta leaves no entry or seat, and clears no entry that the organizer's screen didn't have.
 - A seat can be taken, moved to or given up just when NOTES.md allows it, except that it isn't given up on a warning that's out of date. That the other mutations accept a fair request is only tested.
 
-A mutation that's added later needs its own claims of that last kind. Loading or removing the sample club, and starting the next regatta, have none.
+A mutation that's added later needs its own claims of that last kind. Loading or removing the sample club has none.
 
 ## What's checked, but not proved
 - At each change, the store checks all the rows to see that nobody who has been removed holds a seat, an entry or an approval. It refuses the change otherwise.

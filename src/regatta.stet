@@ -9,8 +9,8 @@ import ./state { State }
 pub type Details = state.Details
 pub type Cover = state.Cover
 
-// What starting the next regatta would clear.
-pub data SignUps { entries: Int, seats: Int }
+// What starting the next regatta would clear, by their numbers. No number is given out twice.
+pub data SignUps { entries: List<Int>, seats: List<Int> }
 
 pub data Setup {
   details: Details,
@@ -33,7 +33,10 @@ export query setup(_: Staff, db: State) -> Setup {
 }
 
 fn sign_ups(db: State) -> SignUps {
-  SignUps { entries: db.entries.size(), seats: db.seats.size() }
+  SignUps {
+    entries: db.entries.all().keys(),
+    seats: db.seats.all().values().map(seat => seat.number),
+  }
 }
 
 export mutation update(_: Staff, edit db: State, edit tx: Tx, change: Edit<Details>) -> Details {
@@ -63,6 +66,18 @@ export mutation set_cover(_: Staff, edit db: State, change: Edit<Cover>) -> Cove
 
 // The members, the boats and the approvals carry over from one year to the next.
 export mutation start_next(_: Staff, edit db: State, seen: Seen<SignUps>) {
+  // No entry is lost that the organizer hadn't seen, and no sign-up is left for the next regatta.
+  claim if succeeds {
+    every number: Int {
+      (old db).entries.row(number) is none or seen.value.entries.has(number)
+    }
+  }
+
+  claim if succeeds {
+    (every number: Int { db.entries.row(number) is none })
+      and every id: Text { db.seats.row(id) is none }
+  }
+
   seen.check_unchanged(sign_ups(db))
   for number in db.entries.all().keys() { db.entries.remove(number) }
   for id in db.seats.all().keys() { db.seats.remove(id) }

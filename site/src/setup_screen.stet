@@ -81,7 +81,7 @@ fn cover_effect(setup: Setup, cover: Int) -> Text {
     return "If you lower this, the last dinghies to be confirmed go back to the beach."
   }
 
-  entries = setup.sign_ups.entries
+  entries = setup.sign_ups.entries.size
   gain = min(entries, setup.crewed_boats * cover) - min(entries, setup.crewed_boats * setup.cover)
   dinghies = gain.abs().with_noun("dinghy", "dinghies")
   if gain > 0 { return "That would launch {dinghies}." }
@@ -93,9 +93,9 @@ view StartOver(sign_ups: SignUps, has_sample: Bool) {
   fn start_next() {
     // allow(unchecked-edit): the cost keeps changing, and the question states it afresh.
     seen = Seen.of(sign_ups)
-    entries = sign_ups.entries.with_noun("entry", "entries")
-    detail =
-      "This clears {entries} and {sign_ups.seats.with_noun("seat", "seats")}, and can't be undone."
+    entries = sign_ups.entries.size.with_noun("entry", "entries")
+    seats = sign_ups.seats.size.with_noun("seat", "seats")
+    detail = "This clears {entries} and {seats}, and can't be undone."
     if await dialog.confirm(
       "Start the next regatta?",
       detail,
