@@ -59,3 +59,16 @@ test "the organizer seats a free driver, and enters a dinghy for a member" {
     expect ann.open_tab("/").texts(css(".my-sign-ups li p")) == ["Mia is 9th on the beach"]
   })
 }
+
+test "the organizer can tell two members of one name apart when she seats one" {
+  play(() => {
+    organizer = sample_club()
+    organizer.send(Server.people.invite("Sam Lee", "sam@example.com"))
+    organizer.send(Server.people.invite("Sam Lee", "samuel@example.com"))
+    tab = organizer.open_tab("/")
+    tab.click("Seat someone as Satsuma's helper")
+    tab.type("Who has offered?", "Sam Lee")
+    expect tab.texts(css("[role=option]"))
+      == ["Sam Lee (sam@example.com)", "Sam Lee (samuel@example.com)"]
+  })
+}
