@@ -1,6 +1,7 @@
 // The organizer's part, through the page.
-import test_tabs { css }
-import server/scenarios { wait }
+import test_tabs { BrowserTab, css }
+import server/scenarios { checkpoint, wait }
+import ./account { UserName }
 import ./harbor { afloat, entry_of, in_boat, vacancy }
 import ./main { play }
 import ./people { invited }
@@ -71,4 +72,36 @@ test "the organizer can tell two members of one name apart when she seats one" {
     expect tab.texts(css("[role=option]"))
       == ["Sam Lee (sam@example.com)", "Sam Lee (samuel@example.com)"]
   })
+}
+
+// The page draws two spaces as one, so comparing the names wouldn't be enough.
+test "a sign-up goes to the member whose address the organizer picks" {
+  (other_name, wanted) = (each("Sam Lee", "Sam  Lee"), each("sam@example.com", "lee@example.com"))
+  play(() => {
+    organizer = sample_club()
+    organizer.send(Server.people.invite("Sam Lee", "sam@example.com"))
+    organizer.send(Server.people.invite(UserName(other_name), "lee@example.com"))
+    (tab, since) = (organizer.open_tab("/"), checkpoint())
+    if each(true, false) {
+      tab.click("Seat someone as Satsuma's helper")
+      pick(tab, "Who has offered?", wanted)
+      tab.click("Give them the seat")
+    } else {
+      tab.click("Enter a dinghy")
+      tab.type("Sailor's name", "Mia")
+      tab.click("This is another member's entry")
+      pick(tab, "Whose?", wanted)
+      tab.click("Enter")
+    }
+
+    wait(20s)
+    told = since.outgoing_calls("MAIL").filter(mail => mail.contains("See the roster"))
+    expect told.size == 1 and told[0].text.starts_with("MAIL {wanted}")
+  })
+}
+
+fn pick(tab: BrowserTab, field: Str, email: Str) {
+  tab.type(field, "Sam")
+  expect tab.count(css("[role=option]"), showing: email) == 1
+  tab.click(css("[role=option]", showing: email))
 }
