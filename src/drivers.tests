@@ -55,7 +55,7 @@ test "the organizer seats a free driver, and enters a dinghy for a member" {
     tab.type("Sailor's name", "Mia")
     tab.click("This is another member's entry")
     tab.type("Whose?", "ann")
-    tab.click(css("[role=option]", text: "ann"))
+    tab.click(css("[role=option]", text: "ann (ann@example.com)"))
     tab.click("Enter")
     expect ann.open_tab("/").texts(css(".my-sign-ups li p")) == ["Mia is 9th on the beach"]
   })

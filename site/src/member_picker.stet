@@ -12,6 +12,11 @@ pub fn members(everyone: [Person]) -> List<Person> {
   everyone.filter(person => person.standing is not (:newcomer | :removed))
 }
 
+// Two members may have one name. The sample's have no address.
+fn name_and_address(person: Person) -> Text {
+  if person.standing is :sample { person.name } else { "{person.name} ({person.email})" }
+}
+
 // A field called member_id.
 pub view MemberPicker(
   label: Str,
@@ -20,9 +25,9 @@ pub view MemberPicker(
 ) {
   var search = ""
   live options = choices
-    .filter(person => text_search.contains(person.name, @search))
-    .sorted_by(person => person.name[..])
-    .map(person => Option { value: person.id, label: person.name })
+    .map(person => Option { value: person.id, label: name_and_address(person) })
+    .filter(option => text_search.contains(option.label, @search))
+    .sorted_by(option => option.label[..])
 
   <div>
     <label>
