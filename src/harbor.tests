@@ -182,3 +182,14 @@ test "a member's new name shows on their seat" {
     expect in_boat(bo.open_tab("/"), "Puffin", ".seat b") == ["Ann Lee", "You"]
   })
 }
+
+test "one family's long name doesn't push an empty boat's seats off a phone" {
+  play(() => {
+    (organizer, (ann, _)) = (signed_in("organizer"), invited("ann"))
+    _ = boats.add_boat(organizer, "Puffin")
+    enter_all(ann, ["W".repeat(60)])
+    tab = organizer.open_tab("/")
+    tab.resize(390, 800)
+    expect not tab.overflows_horizontally(css(".mooring"))
+  })
+}
