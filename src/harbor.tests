@@ -1,5 +1,5 @@
 // Helpers that read the harbor as a member would, and the tests of what its screen shows.
-import calls { Seen }
+import calls { Edit, Seen }
 import test_tabs { BrowserTab, css }
 import server/scenarios { TestClient, wait }
 import ./account { signed_in }
@@ -7,8 +7,10 @@ import ./boats
 import ./entries { enter_all }
 import ./main { play }
 import ./people { invited }
+import ./regatta
 import ./sample { sample_club }
 import ./seats { crewed_boat, empty_seat }
+import ./state { Notice, Title, UserName }
 
 with scenarios, test_tabs
 
@@ -191,5 +193,37 @@ test "one family's long name doesn't push an empty boat's seats off a phone" {
     tab = organizer.open_tab("/")
     tab.resize(390, 800)
     expect not tab.overflows_horizontally(css(".mooring"))
+  })
+}
+
+test "every screen has room for the longest names, on a phone, a desk or paper" {
+  set_time_limit(2m)
+  play(() => {
+    (organizer, long) = (signed_in("organizer"), "W".repeat(100))
+    _ = crewed_boat(long[..30], "ann", "bo")
+    _ = boats.add_boat(organizer, "M".repeat(30))
+    for (member, name) in [(signed_in("ann"), "ann"), (copy organizer, "The organizer")] {
+      _ = member.send(Server.account.rename(Edit.of(UserName(name), UserName(long))))
+      for i in 0..4 { enter_all(member, ["{long[..59]}{i}"]) }
+    }
+
+    details = Details { club: Title(long[..80]), title: Title(long[..80]), notice: Notice(long) }
+    _ = organizer.send(Server.regatta.update(Edit.of(Details {}, details)))
+    tab = organizer.open_tab("/")
+    var spills = List<Text>()
+    for address in ["/", "/start-list", "/people", "/setup", "/account"] {
+      tab.visit(address)
+      for (width, is_printing) in [(390, false), (1280, false), (720, true)] {
+        tab.resize(width, 800)
+        tab.set_printing(is_printing)
+        for box in ["html", ".picture", ".mooring", "div:has(> table)"] {
+          if tab.count(css(box)) > 0 and tab.overflows_horizontally(css(box)) {
+            spills.push("{box} at {address}, {width} wide")
+          }
+        }
+      }
+    }
+
+    expect spills == []
   })
 }
