@@ -24,7 +24,7 @@
   background: linear-gradient(var(--sky-top), var(--sky-bottom));
 }
 .sky .headland { position: absolute; z-index: -1; right: 0; bottom: 0; width: min(24rem, 42%) }
-.sky h1 { margin: 0; font-size: clamp(1.6rem, 4vw, 2.4rem); font-weight: 800; overflow-wrap: anywhere }
+.sky h1 { margin: 0; font-size: clamp(1.6rem, 4vw, 2.4rem); font-weight: 800 }
 
 /* Each stretch of the shore laps over the one above it, in a row of waves. */
 .sea, .jetty, .beach { position: relative; padding: 1rem var(--shore-margin) 2rem; background: var(--stretch) }
@@ -48,5 +48,10 @@
 .sign-in-again::backdrop { background: var(--background) }
 fieldset[name=code] { display: contents }
 
+/* For text that people type, which may be one long word. */
+.typed { overflow-wrap: anywhere }
+.people .typed { white-space: normal }
+
 .me { display: flex; align-items: center; gap: .5rem; color: inherit; text-decoration: none }
+.me .wide-only { max-width: 10rem; overflow: hidden; text-overflow: ellipsis; white-space: nowrap }
 .shell nav .badge { padding-inline: .4rem; border-radius: 1rem; background: var(--primary); color: var(--primary-foreground) }

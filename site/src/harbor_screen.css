@@ -1,7 +1,7 @@
 .harbor { display: grid; gap: 1rem; align-content: start; width: 100%; max-width: 80rem; margin-inline: auto; padding: 1.25rem }
 .picture { min-width: 0; overflow: clip; border-radius: 1.25rem }
 aside { --gap: 1rem }
-.notice { white-space: pre-line; overflow-wrap: anywhere }
+.notice { white-space: pre-line }
 
 @media (min-width: 72rem) {
   .harbor { grid-template-columns: 1fr 19rem; grid-template-rows: auto 1fr; align-items: start }

@@ -20,7 +20,7 @@ view HarborScreen() at "/" in Shell {
   live open_sailor = everyone(@harbor).first_where(it => it.entry.number == @open_number)
 
   <title>{@harbor.regatta.title}</title>
-  <main class="harbor">
+  <main class="harbor typed">
     <MySignUps harbor={@harbor} on.pick={@open_number = value}/>
     <div class="picture">
       <Sky harbor={@harbor} on.enter={@is_entering = true}/>

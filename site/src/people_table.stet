@@ -9,17 +9,17 @@ import ../../src/people { Person, Standing }
 
 pub view PeopleTable(everyone: List<Person>) {
   live columns = [
-    data_table.column("name", "Name"),
-    data_table.column("email", "Email"),
+    data_table.column("name", "Name", cell_class: "typed"),
+    data_table.column("email", "Email", cell_class: "typed"),
     data_table.column("standing", "Standing"),
     data_table.column("driving", "May drive"),
-    data_table.column("seat", "Seat"),
+    data_table.column("seat", "Seat", cell_class: "typed"),
     data_table.actions_column("Actions"),
   ]
   live table = data_table.table(everyone, person => person.id, @columns, default_sort: "name")
 
   <data_table.Search table={@table} label="Find a member"/>
-  <data_table.Table table={@table} label="People">
+  <data_table.Table table={@table} label="People" class="people">
     view cell(person, field) {
       match field {
         "standing" => <span class="badge">{standing_label(person.standing)}</span>

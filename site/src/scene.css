@@ -1,5 +1,5 @@
 h2 { margin: 0 0 .75rem; font-size: 1.15rem; font-weight: 750 }
-h3 { margin: 0; font-size: 1.2rem; font-weight: 800; overflow-wrap: anywhere }
+h3 { margin: 0; font-size: 1.2rem; font-weight: 800 }
 
 .flotilla { display: grid; grid-template-columns: 12.5rem 1fr; gap: 1rem; padding-block: .5rem 1.25rem }
 .flotilla + .flotilla { padding-top: 1.25rem; border-top: 2px dotted #ffffff40 }
@@ -18,7 +18,7 @@ h3 { margin: 0; font-size: 1.2rem; font-weight: 800; overflow-wrap: anywhere }
 .beach > p { margin: 0 0 1rem }
 
 .dinghies { display: grid; grid-template-columns: repeat(auto-fill, minmax(5.25rem, 1fr)); gap: 1rem .5rem; margin: 0; padding: 0; list-style: none }
-.dinghies li { position: relative; display: flex; flex-direction: column; align-items: center; text-align: center; line-height: 1.2; overflow-wrap: anywhere }
+.dinghies li { position: relative; display: flex; flex-direction: column; align-items: center; text-align: center; line-height: 1.2 }
 .dinghies :global(.sailboat) { width: 4rem; margin-bottom: .3rem }
 .dinghies small { color: inherit; font-size: .75rem }
 .dinghies button { position: absolute; inset: -.35rem -.15rem; width: auto; border-radius: .75rem; cursor: pointer }

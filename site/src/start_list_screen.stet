@@ -25,7 +25,7 @@ view StartListScreen() at "/start-list" in Shell {
   <title>"Start list"</title>
   <main class="flow">
     <header>
-      <hgroup>
+      <hgroup class="typed">
         <h1>"Start list"</h1>
         <p>
           {@harbor.regatta.title}
@@ -34,7 +34,7 @@ view StartListScreen() at "/start-list" in Shell {
       </hgroup>
       <button class="print" on.click={Window.print()}><Icon name={icons.printer}/>"Print"</button>
     </header>
-    <dl class="stats">
+    <dl class="stats typed">
       for boat in @harbor.crewed {
         <div>
           <dt>{boat.name}</dt>
@@ -73,15 +73,15 @@ fn crew_names(boat: SafetyBoat) -> Text {
 view Lines(sailors: List<Sailor>, boats: List<SafetyBoat>, label: Str, empty: Str) {
   live lines = List.filled_by(sailors.size, i => line(i + 1, sailors[i], boats))
   live columns = [
-    data_table.column("sailor", "Sailor"),
+    data_table.column("sailor", "Sailor", cell_class: "typed"),
     data_table.column("order", "Order", cell_class: "card-top"),
     data_table.column("class", "Class"),
     data_table.column("sail_number", "Sail number"),
-    data_table.column("family", "Family"),
+    data_table.column("family", "Family", cell_class: "typed"),
     if boats.is_empty() {
       data_table.column("entered_at", "Entered", cell_class: "wide-only")
     } else {
-      data_table.column("boat", "Safety boat")
+      data_table.column("boat", "Safety boat", cell_class: "typed")
     },
   ]
   live table =
