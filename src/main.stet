@@ -14,6 +14,7 @@ import server/members
 import server/private_rows
 import server/saved_state
 import ./access
+import ./notices
 import ./people
 import ./routes
 import ./state { database }
@@ -21,7 +22,13 @@ import ./state { database }
 // Nothing else can look inside an entry, and this takes a caller who has been let in.
 claim never uses private_rows.read_as except [access.entry]
 
-// Nothing else shuts a member out, and this is proved to leave them with no sign-ups.
+// This makes a Member of any account that it's given, so a query could pass for anyone.
+claim never uses access.recipient except [notices.send]
+
+// The rules trust the caller's role, and this would let a mutation give anyone any role.
+claim never uses members.allowed_by_app
+
+// Nothing else disables or removes an account, and this is proved to leave them with no sign-ups.
 claim never uses members.disable except [people.remove]
 claim never uses members.withdraw_invitation except [people.remove]
 claim never uses members.remove_account except [people.remove]
