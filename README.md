@@ -25,7 +25,7 @@ Organizers can make other organizers, and any of them can demote or remove anoth
 **Of what people are told** (src/harbor.stet, src/entries.stet and src/notices.stet):
 - No more dinghies are confirmed than the boats with both seats filled cover. Nobody waits while there's a free place, or while a later entry is afloat.
 - The roster that the server sends for the picture and the start list has just those dinghies afloat, each behind a fully crewed boat that leads no more than its cover. The rest are on the beach, in order. Each has its saved name and its true place, and each boat is there once, with its own crew. Only a member is sent it. Drawing it, and which buttons it offers, are only tested.
-- The reply to an entry gives its true place.
+- The reply to an entry gives its true place. Making or editing an entry saves that dinghy, for the right member, and touches no other.
 - Whoever has a child launched or beached is picked for a mail, and the places that are looked up for it are true ones, for all of their entries and no others. Queuing, wording and sending the mail are only tested.
 
 **Of each way to gain or lose places** (on the mutations in src/seats.stet, drivers.stet, boats.stet, regatta.stet, entries.stet and people.stet):
@@ -37,7 +37,7 @@ Organizers can make other organizers, and any of them can demote or remove anoth
 - Starting the next regatta leaves no entry or seat, and clears no entry that the organizer's screen didn't have.
 - A seat can be taken, moved to or given up just when NOTES.md allows it, except that it isn't given up on a warning that's out of date. That the other mutations accept a fair request is only tested.
 
-A mutation that's added later needs its own claims of that last kind. Loading or removing the sample club has none.
+A mutation that's added later needs its own claims of that last kind. Removing the sample's members is proved to leave each real member their name, seat, entries and approval, but who then moves is only tested, as is loading the sample.
 
 ## What's checked, but not proved
 - At each change, the store checks all the rows to see that nobody who has been removed holds a seat, an entry or an approval. It refuses the change otherwise.

@@ -14,6 +14,10 @@ pub type Dinghy = state.Dinghy
 pub data Entry { key number: Int, dinghy: Dinghy }
 
 export mutation enter(edit db: State, edit tx: Tx, dinghy: Dinghy) -> Place {
+  claim if succeeds {
+    has_saved(old db, db, old db.next_number, tx.user_id, dinghy)
+  }
+
   claim if succeeds and (old db).has_given_numbers() {
     has_joined(Lineup.of(old db), Lineup.of(db), old db.next_number, result)
   }
@@ -30,6 +34,7 @@ export mutation enter_for(
   dinghy: Dinghy,
   member_id: Text,
 ) -> Place {
+  claim if succeeds { has_saved(old db, db, old db.next_number, member_id, dinghy) }
   claim if succeeds and (old db).has_given_numbers() {
     has_joined(Lineup.of(old db), Lineup.of(db), old db.next_number, result)
   }
@@ -46,7 +51,16 @@ spec fn has_joined(was: Lineup, now: Lineup, number: Int, told: Place) -> Bool {
     and now.afloat()[..was.afloat().size] == was.afloat()
 }
 
+// The entry is that member's and has that dinghy, and no other has been touched.
+spec fn has_saved(before: State, after: State, number: Int, owner_id: Str, dinghy: Dinghy) -> Bool {
+  after.entries.differs_only_at(before.entries, number)
+    and after.entries.row(number) is some(saved)
+    and saved.owner == owner_id
+    and saved.read(private_rows.read_as(owner_id))?.dinghy == dinghy
+}
+
 fn join_queue(edit db: State, tx: Tx, owner_id: Str, dinghy: Dinghy) -> Place {
+  claim if succeeds { has_saved(old db, db, old db.next_number, owner_id, dinghy) }
   claim if succeeds and (old db).has_given_numbers() {
     has_joined(Lineup.of(old db), Lineup.of(db), old db.next_number, result)
   }
@@ -62,6 +76,9 @@ fn join_queue(edit db: State, tx: Tx, owner_id: Str, dinghy: Dinghy) -> Place {
 // The entry keeps its place in the queue.
 export mutation update(edit db: State, edit tx: Tx, number: Int, change: Edit<Dinghy>) -> Dinghy {
   claim if succeeds { Lineup.of(db) == Lineup.of(old db) }
+  claim if succeeds {
+    (old db).entries.row(number) is some(was) and has_saved(old db, db, number, was.owner, result)
+  }
 
   saved = entry_to_change(db, tx, number)
   entry = access.entry(access.actor(tx), saved)

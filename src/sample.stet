@@ -132,8 +132,26 @@ fn add_children(edit db: State, now: Moment) {
 
 // The boats stay, since real members may have taken seats in them.
 export mutation remove(_: Staff, edit db: State) {
+  claim spares_real_members(old db, db)
+
   for id in member_ids(db) {
+    invariant spares_real_members(old db, db)
+
     people.release_sign_ups(edit db, id)
     db.names.remove(id)
   }
+}
+
+spec fn spares_real_members(before: State, after: State) -> Bool {
+  (every id: Text {
+    is_sample(id)
+      or (after.names.row(id) == before.names.row(id)
+        and after.seats.row(id) == before.seats.row(id)
+        and after.drivers.row(id) == before.drivers.row(id))
+  })
+    and every number: Int {
+      if before.entries.row(number) is some(entry) and not is_sample(entry.owner) {
+        identical(after.entries.row(number), before.entries.row(number))
+      }
+    }
 }
