@@ -4,6 +4,13 @@
 - **Who is a member?** The brief doesn't say, and the roster names children. So anyone may make an account, but sees nothing until an organizer lets them in. She can invite people instead.
 - **What does a seat promise when the other seat is empty too?** Taking it launches nobody. So it says that, and names the children whom a full crew would launch.
 - **May the organizer reorder the queue?** The brief lets her change any sign-up, but also fixes the queue's order. Here she can enter, edit and withdraw anyone's dinghy, and can't move one up.
+- **May a place be handed to another child?** Editing an entry keeps its place, even with a new sailor and hull. So a member can enter made-up names early and give those places to friends, ahead of children who have waited. A new sailor could go to the back instead, or need the organizer, but so would a corrected spelling.
+- **Should one member be limited?** They can enter any number of dinghies, and so take every place, and each time they leave or rejoin a full crew it mails other parents. Removing them undoes the entries. A cap would also stop a coach who enters a whole squad.
+- **Should the sample's crews count for real children?** They do, so a parent can be mailed that a child has a place behind two people who don't exist. Removing the sample then beaches that child without asking. The sample could instead be refused once anyone else has joined.
+- **Should a seat be refused if its promise has changed?** If the other seat empties just as someone presses, they're seated and launch nobody. Giving up a seat is refused on old news, but doing that here would turn volunteers away.
+- **Is a new day for a regatta that's over a postponement?** It's taken as one, so the old crews and entries stand for that day. If she meant next spring, she has to start the next regatta first, since that clears the day. It could ask her which she means.
+- **Is a driver a person or an account?** An account. An approved driver can change its name to someone else's, and keep the approval and the seat. A new name could need approving again.
+- **Should a removed organizer come back as one?** Restoring them does that, though the list only says "Removed". They could come back as a member.
 
 ## Rules that always hold
 | Who | May see | May do |
@@ -29,7 +36,7 @@
 - A crewed boat covers six dinghies, which is the sample club's rule. An organizer can set that from 1 to 12, and rule 3 applies when she lowers it.
 - The first boat to be crewed leads the front of the queue, and so on. So a dinghy can change flocks when someone ahead withdraws or a boat loses its crew.
 - A volunteer who is alone in a boat may move straight to another boat. Anyone else has to give up their seat first.
-- A member can't enter two sailors of the same name, and nobody can enter a class and sail number that's already entered.
+- A member can't enter two sailors of the same name, and nobody can enter a class and sail number that's already entered. Only case and outer spaces are ignored, and two parents can each enter one child if they give no sail number.
 - Editing an entry keeps its place. Withdrawing it and entering again goes to the back.
 - Taking away a driver's approval empties their driver's seat. Removing a boat empties both of its seats.
 - Inviting an address again sends a new link, and is refused if the name differs. A misspelled name is for its owner to correct once they've joined.
@@ -38,5 +45,5 @@
 - The regatta can't be moved to a day that has passed. Starting the next one clears the entries, the seats and the day, and keeps the rest.
 - A member is emailed when a dinghy of theirs is launched or beached, when an organizer changes a sign-up of theirs, when they're let in, and when their request to drive is approved. Changes to a regatta that's over send no mail about sign-ups.
 - A mail says how things stand when it's sent. Changes made while it waits for the relay share that one mail.
-- The sample club can only be loaded while there are no boats and no entries. Its members have no accounts, and removing them leaves its boats and its name.
+- The sample club can only be loaded while there are no boats and no entries. Its members have no accounts, and removing them leaves its boats, its name, its notice and its day.
 - The appeal that a member can copy names no child.

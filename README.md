@@ -19,14 +19,14 @@ Organizers can make other organizers, and any of them can demote or remove anoth
 - Only an approved member is in a driver's seat, and only an organizer approves drivers or changes the regatta and its boats.
 - No seat holds two people, and every seat is in one of the club's boats. Nobody can hold two seats, since a seat is saved under its holder's id.
 - A new entry is numbered after every earlier one, which is its place in the queue, and never passes to another member.
-- An organizer can't give a seat, an entry or an approval to a newcomer, or to someone who has been removed.
+- An organizer can't give a seat, an entry or an approval to a newcomer, or to someone who has been removed. Those who are only invited count as members, and so do the sample's.
 - Nobody renames someone else.
 
 **Of what people are told** (src/harbor.stet, src/entries.stet and src/notices.stet):
 - No more dinghies are confirmed than the boats with both seats filled cover. Nobody waits while there's a free place, or while a later entry is afloat.
 - The roster that the server sends for the picture and the start list has just those dinghies afloat, each behind a fully crewed boat that leads no more than its cover. The rest are on the beach, in order. Each has its saved name and its true place, and each boat is there once, with its own crew. Only a member is sent it. Drawing it, and which buttons it offers, are only tested.
 - The reply to an entry gives its true place. Making or editing an entry saves that dinghy, for the right member, and touches no other.
-- Whoever has a child launched or beached is picked for a mail, and the places that are looked up for it are true ones, for all of their entries and no others. Queuing, wording and sending the mail are only tested.
+- The list of whom to mail about a change has everyone whose child it launched or beached. The places that are looked up for a mail are true ones, for all of that member's entries and no others. Whether that list is used, which it isn't once the regatta is over, is only tested, as are queuing, wording and sending the mail.
 
 **Of each way to gain or lose places** (on the mutations in src/seats.stet, drivers.stet, boats.stet, regatta.stet, entries.stet and people.stet):
 - Taking a seat, moving to it or being given it launches just the children whom it names at that moment. A screen that's out of date may have named others.
@@ -40,14 +40,15 @@ Organizers can make other organizers, and any of them can demote or remove anoth
 A mutation that's added later needs its own claims of that last kind. Removing the sample's members is proved to leave each real member their name, seat, entries and approval, but who then moves is only tested, as is loading the sample.
 
 ## What's checked, but not proved
-- At each change, the store checks all the rows to see that nobody who has been removed holds a seat, an entry or an approval. It refuses the change otherwise.
+- At each change, the store checks all the rows to see that nobody who has been removed holds a seat, an entry or an approval. It refuses the change otherwise, so a row like that which got in by hand would stop even a sign-in.
 - A build doesn't start on saved rows that have an unapproved driver, two people in a seat, a seat in no boat, or an entry whose number wasn't given out. The proofs about places rest on that.
 - The compiler checks that only one function can look inside an entry, and that takes a caller who has been let in, or the member whom a mail is for. It also checks that only `people.remove` disables or removes an account, and that nothing bypasses the library's check of who may give a role.
 
 ## What's only tested
-Everything else is, including all of the page, the accounts, the refusal of a child or a hull that's entered twice, and that outsiders learn nothing. `stet test --thorough --scripts` runs the tests, one of which needs Chromium.
+Everything else is, including all of the page, the accounts, the refusal of a child or a hull that's entered twice, and that outsiders learn nothing. `stet test --thorough --scripts` runs the tests, some of which need Chromium.
 - src/model.tests plays long runs against the server and against a model that follows the brief word for word. They have every kind of sign-up, by members and by the organizer, and remove boats and members. After each step it compares the roster and everyone's mail.
 - The scenes beside each feature use the real page as several people, with old screens, races, lost replies and crashes.
+- src/notices.tests makes the mail relay slow and takes it down. A parent's last mail to arrive is the true one, unless a relay still delivers one that it never confirmed.
 - src/state.tests breaks the store's rules on purpose.
 - src/access.tests tries each route as a stranger, a newcomer and another member.
 - test/big_regatta.py gives the built server 500 entries, eight at a time, and restarts it.

@@ -40,7 +40,7 @@ pub fn add(edit tx: Tx, member_id: Str, topic: Topic) {
   Notices {}.add(edit tx, owner, Notice { member_id, topic })
 }
 
-// This is part of every change, so no mutation can beach a child and leave the parent untold.
+// This is part of every change, so no mutation can forget to tell a beached child's parent.
 pub fn add_for_change(before: State, after: State, edit tx: Tx) {
   if before.regatta.is_over(tx.now) { return }
   for id in members_to_tell(before, after, tx.user_id) { add(edit tx, id, :sign_ups) }
