@@ -50,7 +50,7 @@ fieldset[name=code] { display: contents }
 
 /* For text that people type, which may be one long word. */
 .typed { overflow-wrap: anywhere }
-.people .typed { white-space: normal }
+.people .typed, [role=option] { white-space: normal }
 
 .me { display: flex; align-items: center; gap: .5rem; color: inherit; text-decoration: none }
 .me .wide-only { max-width: 10rem; overflow: hidden; text-overflow: ellipsis; white-space: nowrap }

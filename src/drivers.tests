@@ -105,3 +105,15 @@ fn pick(tab: BrowserTab, field: Str, email: Str) {
   expect tab.count(css("[role=option]"), showing: email) == 1
   tab.click(css("[role=option]", showing: email))
 }
+
+test "a long address can be read in full on a phone" {
+  play(() => {
+    organizer = sample_club()
+    organizer.send(Server.people.invite("Sam Lee", "{"w".repeat(60)}@example.com"))
+    tab = organizer.open_tab("/")
+    tab.resize(390, 800)
+    tab.click("Seat someone as Satsuma's helper")
+    tab.type("Who has offered?", "Sam Lee")
+    expect not tab.overflows_horizontally(css("[role=listbox], [role=option]"))
+  })
+}
