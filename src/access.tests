@@ -5,7 +5,7 @@ import server/scenarios { TestClient, anonymous }
 import server/two_worlds
 import ./account { joined, signed_in }
 import ./main { play }
-import ./boats { add_boat }
+import ./boats { BoatName, add_boat }
 import ./seats { empty_seat }
 import ./people { as_listed, id_of, invited }
 import ./state { Dinghy }
@@ -57,7 +57,7 @@ test "only members can tell who is entered" with scenarios {
 // This fails if any request that it makes up breaks a rule, panics or gets a 500.
 test "no request breaks a rule" (seed: request_search.Seed) with scenarios {
   set_time_limit(5m)
-  request_search.run(play, seed, set_up_users)
+  request_search.run(play, seed, set_up_search)
 }
 
 // What a newcomer may use comes after `except`, so that a route that's added later is refused too.
@@ -104,4 +104,19 @@ fn use_seats(organizer: TestClient, member: TestClient, name: Str) {
   organizer.send(Server.drivers.decline(id_of(member)))
   organizer.send(Server.drivers.approve(id_of(member)))
   organizer.send(Server.seats.assign(first, :driver, id_of(member)))
+}
+
+// The search seldom gets these routes to save a change unless it has seen them do so. They only
+// work once, so the test of access does better without them.
+fn set_up_search(name: Str) -> Customer {
+  customer = set_up_users(name)
+  (organizer, (_, id)) = (signed_in("organizer"), invited("brief-{name}"))
+  (was, now) = (BoatName("{name} 3"), BoatName("{name} 4"))
+  boat_id = add_boat(organizer, was)
+  _ = organizer.send(Server.boats.rename(boat_id, Edit.of(was, now)))
+  organizer.send(Server.drivers.approve(id))
+  organizer.send(Server.seats.assign(boat_id, :driver, id))
+  organizer.send(Server.drivers.revoke(as_listed(organizer, id)))
+  organizer.send(Server.people.remove(as_listed(organizer, id)))
+  customer
 }
