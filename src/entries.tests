@@ -1,10 +1,11 @@
 import test_tabs { css }
 import server/scenarios { TestClient, anonymous, kill, start, wait }
 import ./account { joined, signed_in }
-import ./harbor { beach, entry_of, shown_on_beach }
+import ./harbor { afloat, beach, entry_of, shown_on_beach }
 import ./sample { sample_club }
 import ./main { play }
 import ./people { id_of, invited }
+import ./regatta { Cover }
 import ./seats
 import ./state { SailorName }
 
@@ -27,6 +28,32 @@ test "an edit keeps a dinghy's place, and entering again goes to the back" {
     ann.send(Server.entries.withdraw(Seen.of(entry_of(ann, "Tom"))))
     expect ann.send(Server.entries.enter(dinghy_of("Tom"))) == :beach(3)
     expect beach(ann) == ["Amelia", "Zoe", "Tom"]
+  })
+}
+
+test "a parent can't hand a place to another child, though the organizer can rename one" {
+  play(() => {
+    _ = seats.crewed_boat("Tern", "cy", "di")
+    ((ann, _), (bo, _), organizer) = (invited("ann"), invited("bo"), signed_in("organizer"))
+    _ = organizer.send(Server.regatta.set_cover(Edit.of(Cover(6), Cover(1))))
+    mia = Dinghy { sailor: "Mia", class: :optimist, sail_number: "6412" }
+    _ = ann.send(Server.entries.enter(mia))
+    enter_all(bo, ["Leo"])
+
+    number = entry_of(ann, "Mia").number
+    zoe = Dinghy { sailor: "Zoe", class: :topper, sail_number: "900" }
+    expect ann.send(Server.entries.update(number, Edit.of(mia, zoe))) fails e
+      and e.message == "Only an organizer can change the sailor's name."
+    expect entry_of(ann, "Mia").dinghy == mia
+
+    in_capitals = Dinghy { ..zoe, sailor: "MIA" }
+    _ = ann.send(Server.entries.update(number, Edit.of(mia, in_capitals)))
+    expect entry_of(ann, "MIA").dinghy == in_capitals
+
+    maya = Dinghy { ..zoe, sailor: "Maya" }
+    _ = organizer.send(Server.entries.update(number, Edit.of(in_capitals, maya)))
+    expect afloat(ann) == ["Maya"] and beach(ann) == ["Leo"]
+    expect harbor.boat(ann, "Tern").flock[0].is_mine
   })
 }
 
