@@ -19,8 +19,9 @@ import ./people
 import ./routes
 import ./state { database }
 
-// Nothing else can look inside an entry, and this takes a caller who has been let in.
-claim never uses private_rows.read_as except [access.entry]
+// Nothing else can look inside an entry. The first takes a caller who has been let in, and the rules
+// only compare two names.
+claim never uses private_rows.read_as except [access.entry, state.State.rules]
 
 // This makes a Member of any account that it's given, so a query could pass for anyone.
 claim never uses access.recipient except [notices.send]

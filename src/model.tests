@@ -171,7 +171,8 @@ fn Club.queue_up(edit self, owner: Int, sailor: Str, told: Place) -> Bool {
 fn Club.edit_entry(edit self, person: Int, sailor: Str, new_name: Str) -> Bool {
   (entry, owner) = (entry_of(@people[0], sailor), @model.owner_of(sailor))
   call = Server.entries.update(entry.number, Edit.of(entry.dinghy, dinghy_of(new_name)))
-  if not agrees(@people[person].post_call(call), may_change(person, owner)) { return false }
+  is_allowed = person == 0 or (person == owner and new_name.equals_no_case_ascii(sailor))
+  if not agrees(@people[person].post_call(call), is_allowed) { return false }
   @model.owners[new_name] = owner
   if @model.confirmed.find(sailor) is some(at) { @model.confirmed[at] = new_name }
   if @model.queue.find(sailor) is some(at) { @model.queue[at] = new_name }
@@ -364,6 +365,7 @@ table Step      | weight: Size {
   enter         | 24
   enter_for     | 8
   edit_entry    | 6
+  change_case   | 6
   withdraw      | 10
   take_seat     | 70
   assign        | 35
@@ -381,7 +383,7 @@ table Step      | weight: Size {
 
 fn pick_actor(step: Step, edit dice: random.Rng) -> Int {
   match step {
-    :enter | :take_seat | :move => dice.below(people_count)
+    :enter | :change_case | :take_seat | :move => dice.below(people_count)
 
     // Half of these are the organizer's, so that enough of them are allowed.
     :enter_for | :edit_entry | :withdraw | :assign | :give_up => if dice.below(2) == 0 {
@@ -401,6 +403,7 @@ fn Club.take(edit self, step: Step, actor: Int, edit dice: random.Rng, new_sailo
     :enter => @enter(actor, new_sailor)
     :enter_for => @enter_for(actor, person, new_sailor)
     :edit_entry => sailor is some(name) and @edit_entry(actor, name, new_sailor)
+    :change_case => sailor is some(name) and @edit_entry(actor, name, name.upper_ascii())
     :withdraw => sailor is some(name) and @withdraw(actor, name)
     :take_seat => @take_seat(actor, boat, post)
     :assign => @assign(actor, person, boat, post)

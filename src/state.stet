@@ -3,6 +3,7 @@
 // Whether a dinghy is confirmed isn't saved. It follows from its place in the queue and the number
 // of crewed boats, so the two can never disagree.
 import time
+import unicode
 import server/members
 import server/private_rows { Private }
 import server/saved_state
@@ -176,6 +177,20 @@ pub State is saved_state.Stored {
     kept_joins_at_back =
       tx.keeps_rule("nobody jumps the queue, or takes over another's place in it", joins_at_back)
     proved require kept_joins_at_back
+
+    // A corrected spelling can't be told from another child, who would be ahead of those waiting.
+    same_sailors = entries.all_changes(before.entries, (_, old_entry, new_entry) => {
+      was = old_entry else return true
+      now = new_entry else return true
+      was.read(private_rows.read_as(was.owner)).map(it => unicode.name_key(it.dinghy.sailor))
+        == now.read(private_rows.read_as(now.owner)).map(it => unicode.name_key(it.dinghy.sailor))
+    })
+
+    kept_sailors = tx.keeps_rule(
+      "only an organizer puts a new name on a place in the queue",
+      same_sailors or is_organizer,
+    )
+    proved require kept_sailors
 
     seats_to_members = seats.all_changes(before.seats, (id, _, seat) => {
       seat is none or after.may_be_given_to(tx, id)

@@ -22,8 +22,8 @@ fn start() -> State {
 
 fn seat(boat_id: Str, post: Post) -> Seat { Seat { boat_id, post, number: 3 } }
 
-fn entry(owner: Str) -> Private<Entry> {
-  Private(owner, Entry { dinghy: Dinghy { sailor: "Mia" }, entered_at: Moment.epoch() })
+fn entry(owner: Str, dinghy: Dinghy = Dinghy { sailor: "Mia" }) -> Private<Entry> {
+  Private(owner, Entry { dinghy, entered_at: Moment.epoch() })
 }
 
 fn is_allowed(
@@ -96,6 +96,14 @@ test "once the day has ended everywhere, only an organizer changes a sign-up" {
 test "not even an organizer jumps the queue, or hands on a place in it" {
   expect not is_allowed(bo, :organizer, db => db.entries.put(each(1, 2, 9), entry(bo)))
   expect not is_allowed(bo, :organizer, db => { db.next_number = 1 })
+}
+
+test "only an organizer puts a new name on a place in the queue" {
+  role = each(Role.member, Role.organizer)
+  (sailor, is_new) = each(("Mia", false), (" MIA ", false), ("Mía", true), ("M ia", true))
+  dinghy = Dinghy { sailor: SailorName(sailor), class: :topper, sail_number: "900", color: :green }
+  expect is_allowed(ann, role, db => db.entries.put(2, entry(ann, dinghy)))
+    == (role is :organizer or not is_new)
 }
 
 type SignUp = seat | entry | approval | request
