@@ -4,7 +4,6 @@
 - **Who is a member?** The brief doesn't say, and the roster names children. So anyone may make an account, but sees nothing until an organizer lets them in. She can invite people instead.
 - **What does a seat promise when the other seat is empty too?** Taking it launches nobody. So it says that, and names the children whom a full crew would launch.
 - **May the organizer reorder the queue?** The brief lets her change any sign-up, but also fixes the queue's order. Here she can enter, edit and withdraw anyone's dinghy, and can't move one up.
-- **May a place be handed to another child?** Editing an entry keeps its place, even with a new sailor and hull. So a member can enter made-up names early and give those places to friends, ahead of children who have waited. A new sailor could go to the back instead, or need the organizer, but so would a corrected spelling.
 - **Should one member be limited?** They can enter any number of dinghies, and so take every place, and each time they leave or rejoin a full crew it mails other parents. Removing them undoes the entries. A cap would also stop a coach who enters a whole squad.
 - **Should the sample's crews count for real children?** They do, so a parent can be mailed that a child has a place behind two people who don't exist. Removing the sample then beaches that child without asking. The sample could instead be refused once anyone else has joined.
 - **Should a seat be refused if its promise has changed?** If the other seat empties just as someone presses, they're seated and launch nobody. Giving up a seat is refused on old news, but doing that here would turn volunteers away.
@@ -30,7 +29,8 @@
 8. Only an organizer changes the regatta, its boats or who is approved.
 9. Only members can see the children's names.
 10. A newcomer, or someone who has been removed, holds no seat, entry or approval.
-11. Nobody renames someone else, even an organizer.
+11. Nobody renames another member, even an organizer.
+12. Only an organizer can put a new name on a place in the queue.
 
 ## Other rules
 - A crewed boat covers six dinghies, which is the sample club's rule. An organizer can set that from 1 to 12, and rule 3 applies when she lowers it.

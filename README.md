@@ -9,6 +9,8 @@ It's written in Stet, and needs Node 22.15 or later to develop.
 
 Open http://127.0.0.1:8081, and sign in with those as the organizer. Press **Load the sample club** to try Puffin Bay Sailing Club, or add your own boats under **Set up**. To try it as a parent, create an account in another browser, and let them in under **People**. `stet run` prints each email in place of sending it, including the code for joining.
 
+Only an organizer changes an entry's sailor's name, which keeps its place. That goes for a spelling too, since it can't be told from another child. A member's edit with a new name is refused whole, though they can change its case or outer spaces, and the class, sail number and color.
+
 Organizers can make other organizers, and any of them can demote or remove another. NOTES.md has the rules, and who may see and do what.
 
 ## What's proved
@@ -19,8 +21,9 @@ Organizers can make other organizers, and any of them can demote or remove anoth
 - Only an approved member is in a driver's seat, and only an organizer approves drivers or changes the regatta and its boats.
 - No seat holds two people, and every seat is in one of the club's boats. Nobody can hold two seats, since a seat is saved under its holder's id.
 - A new entry is numbered after every earlier one, which is its place in the queue, and never passes to another member.
+- Nobody but an organizer changes the sailor's name on an entry, beyond its case and outer spaces.
 - An organizer can't give a seat, an entry or an approval to a newcomer, or to someone who has been removed. Those who are only invited count as members, and so do the sample's.
-- Nobody renames someone else.
+- Nobody renames another member.
 
 **Of what people are told** (src/harbor.stet, src/entries.stet and src/notices.stet):
 - No more dinghies are confirmed than the boats with both seats filled cover. Nobody waits while there's a free place, or while a later entry is afloat.
@@ -42,7 +45,7 @@ A mutation that's added later needs its own claims of that last kind. Removing t
 ## What's checked, but not proved
 - At each change, the store checks all the rows to see that nobody who has been removed holds a seat, an entry or an approval. It refuses the change otherwise, so a row like that which got in by hand would stop even a sign-in.
 - A build doesn't start on saved rows that have an unapproved driver, two people in a seat, a seat in no boat, or an entry whose number wasn't given out. The proofs about places rest on that.
-- The compiler checks that only one function can look inside an entry, and that takes a caller who has been let in, or the member whom a mail is for. It also checks that only `people.remove` disables or removes an account, and that no route uses the library's permission to give any role to anyone.
+- The compiler checks that only the store's rules and one function can look inside an entry, and that function takes a caller who has been let in, or the member whom a mail is for. It also checks that only `people.remove` disables or removes an account, and that no route uses the library's permission to give any role to anyone.
 
 ## What's only tested
 Everything else is, including all of the page, the accounts, the refusal of a child or a hull that's entered twice, and that outsiders learn nothing. `stet test --thorough --scripts` runs the tests, some of which need Chromium.

@@ -63,6 +63,13 @@ pub spec fn may_sign_up(db: State, tx: Tx, owner_id: Str) -> Bool {
     or (tx.role >= Role.member.rank() and tx.user_id == owner_id and not db.regatta.is_over(tx.now))
 }
 
+// A corrected spelling can't be told from another child, who would take over the place.
+pub fn permit_new_sailor(tx: Tx) {
+  if not actor(tx).is_organizer {
+    fail calls.forbidden("Only an organizer can change the sailor's name.")
+  }
+}
+
 // An organizer signs people up by their id, which may come from a list that's out of date.
 pub fn check_is_member(db: State, tx: Tx, id: Str) {
   is_member = match tx.members.get(id) {

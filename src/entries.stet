@@ -83,6 +83,7 @@ export mutation update(edit db: State, edit tx: Tx, number: Int, change: Edit<Di
   saved = entry_to_change(db, tx, number)
   entry = access.entry(access.actor(tx), saved)
   dinghy = change.over(entry.dinghy)
+  if not is_same_name(dinghy.sailor, entry.dinghy.sailor) { access.permit_new_sailor(tx) }
   check_not_entered(db, tx, saved.owner, Entry { number, dinghy })
   db.entries.put(number, Private(saved.owner, state.Entry { ..entry, dinghy }))
   proof lineup.the_queue_is(db, Lineup.of(old db).queue)

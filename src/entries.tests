@@ -24,7 +24,8 @@ test "an edit keeps a dinghy's place, and entering again goes to the back" {
     (ann, _) = invited("ann")
     enter_all(ann, ["Mia", "Tom", "Zoe"])
     mia = entry_of(ann, "Mia")
-    _ = ann.send(Server.entries.update(mia.number, Edit.of(mia.dinghy, dinghy_of("Amelia"))))
+    renaming = Server.entries.update(mia.number, Edit.of(mia.dinghy, dinghy_of("Amelia")))
+    _ = signed_in("organizer").send(renaming)
     ann.send(Server.entries.withdraw(Seen.of(entry_of(ann, "Tom"))))
     expect ann.send(Server.entries.enter(dinghy_of("Tom"))) == :beach(3)
     expect beach(ann) == ["Amelia", "Zoe", "Tom"]
@@ -64,6 +65,8 @@ test "an entry is changed only by its own member or an organizer" {
     mia = entry_of(bo, "Mia")
     renaming = Server.entries.update(mia.number, Edit.of(mia.dinghy, dinghy_of("Amelia")))
     withdrawing = Server.entries.withdraw(Seen.of(mia))
+    repainting = Edit.of(mia.dinghy, Dinghy { ..mia.dinghy, color: :blue })
+    expect bo.send(Server.entries.update(mia.number, repainting)) fails e and e.kind is :forbidden
     expect bo.send(renaming) fails e and e.kind is :forbidden
     expect bo.send(withdrawing) fails e
       and e.message == "Only the organizer can change someone else's sign-up."
@@ -105,8 +108,8 @@ test "neither a child nor a hull is entered twice" {
 
     enter_all(bo, ["Tom"])
     tom = entry_of(bo, "Tom")
-    expect bo.send(Server.entries.update(tom.number, Edit.of(tom.dinghy, dinghy_of("Mia")))) fails e
-      and e.message == "Mia is already entered."
+    renaming = Server.entries.update(tom.number, Edit.of(tom.dinghy, dinghy_of("Mia")))
+    expect signed_in("organizer").send(renaming) fails e and e.message == "Mia is already entered."
   })
 }
 
@@ -126,7 +129,7 @@ test "a dinghy is entered once, even if it's sent again after the server is kill
 
 test "a member enters a dinghy, edits it and withdraws it" {
   play(() => {
-    (_, (ann, _)) = (sample_club(), invited("ann"))
+    (organizer, (ann, _)) = (sample_club(), invited("ann"))
     tab = ann.open_tab("/")
     expect not tab.is_visible("Open Hana's entry")
     tab.click("Enter a dinghy")
@@ -144,11 +147,23 @@ test "a member enters a dinghy, edits it and withdraws it" {
       == Dinghy { sailor: "Mia", class: :topper, sail_number: "48734", color: :green }
 
     tab.click("Open Mia's entry")
+    expect tab.has_text(css("dialog .muted"), "Only an organizer can change the sailor's name.")
     tab.type("Sailor's name", " ")
     tab.click("Save")
     expect beach(ann).last() == "Mia"
     tab.type("Sailor's name", "Amelia")
     tab.click("Save")
+    expect tab.texts(css(".form-error")) == ["Only an organizer can change the sailor's name."]
+    tab.type("Sailor's name", "MIA")
+    tab.click("Save")
+    expect shown_on_beach(tab)[7..] == ["Zosia", "MIA"]
+
+    office = organizer.open_tab("/")
+    office.click("Open MIA's entry")
+    expect not office.has_text(css("dialog"), "Only an organizer")
+    office.type("Sailor's name", "Amelia")
+    office.click("Save")
+    wait(5s)
     expect shown_on_beach(tab)[7..] == ["Zosia", "Amelia"]
 
     tab.click("Change Amelia's entry")

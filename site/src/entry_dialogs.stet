@@ -67,7 +67,7 @@ view FamilyFields(edit is_for_another: Bool) {
   }
 }
 
-pub view EntryDialog(sailor: Sailor, on.close) {
+pub view EntryDialog(sailor: Sailor, is_organizer: Bool, on.close) {
   var draft = Draft.of(sailor.entry.dinghy)
   live name = sailor.entry.dinghy.sailor
 
@@ -82,7 +82,10 @@ pub view EntryDialog(sailor: Sailor, on.close) {
       }
     >
       <DinghyFields dinghy={edit @draft}/>
-      <p class="muted">"{@name} is {sailor.place.wording()}. Editing keeps that place."</p>
+      <p class="muted">
+        "{@name} is {sailor.place.wording()}. Editing keeps that place."
+        if not is_organizer { " Only an organizer can change the sailor's name." }
+      </p>
       <footer>
         <WithdrawButton entry={sailor.entry}/>
         <button type="button" on.click={on.close()}>"Cancel"</button>
