@@ -1,4 +1,4 @@
-import test_tabs { css }
+import test_tabs { BrowserTab, css }
 import server/scenarios { TestClient, checkpoint, day, move_clock, wait }
 import ../share/club { Post }
 import ./account { signed_in }
@@ -133,4 +133,46 @@ fn flip(member: TestClient, toggle: Toggle, is_there: Bool) {
     :seat(post) if is_there => empty_seat(member, "Puffin", post)
     :seat(post) => member.send(Server.seats.take_seat(boat(member, "Puffin").id, post))
   }
+}
+
+// ## A new day for a regatta that's over
+
+// Tern is crewed and Mia is afloat on March 6, and it's now March 8. Returns Set up, as the
+// organizer opened it before the day.
+fn finish_a_regatta() -> BrowserTab {
+  _ = crewed_boat("Tern", "cy", "di")
+  enter_all(invited("ann").0, ["Mia"])
+  office = signed_in("organizer").open_tab("/setup")
+  office.type("Day", "2027-03-06")
+  office.click("Save")
+  move_clock(day * 7)
+  office
+}
+
+fn saved_day(member: TestClient) -> Text? {
+  member.send(Server.harbor.get()).regatta.day.map(it => "{it}")
+}
+
+test "a finished regatta isn't moved until the organizer chooses to postpone it" {
+  play(() => {
+    (office, (bo, _)) = (finish_a_regatta(), invited("bo"))
+    office.type("Notice to members", "Thank you all.")
+    office.click("Save")
+    expect office.count(css("dialog")) == 0
+    expect bo.send(Server.harbor.get()).regatta.notice == "Thank you all."
+
+    office.type("Day", "2027-03-20")
+    office.click("Save")
+    expect saved_day(bo) == "2027-03-06"
+    expect office.has_text(css("dialog"), "This regatta is over, and has 1 entry and 2 seats.")
+    office.click("Cancel")
+    expect saved_day(bo) == "2027-03-06" and bo.send(Server.harbor.get()).is_over
+
+    office.click("Save")
+    office.click("Postpone it")
+    expect saved_day(bo) == "2027-03-20" and office.count(css("dialog")) == 0
+    expect afloat(bo) == ["Mia"]
+    expect Post.all.map(post => harbor.crew(bo, "Tern", post).name) == ["cy", "di"]
+    expect bo.send(Server.entries.enter(dinghy_of("Leo"))) == :afloat
+  })
 }
