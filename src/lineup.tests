@@ -1,4 +1,4 @@
-import ./state { Boat, Seat }
+import ./state { Boat, Seat, new_roster }
 
 fn five_entries(crewed_boats: Size) -> Lineup {
   Lineup { queue: [3, 4, 7, 8, 9], crewed_boats, cover: 2 }
@@ -23,7 +23,7 @@ test "a spare crew can leave without beaching anyone" {
 }
 
 test "only boats with both seats filled count, in the order that they were completed" {
-  var db = State {}
+  var db = new_roster()
   for id in ["a", "b", "c", "d"] { db.boats.insert(id, Boat { name: "A boat" }) }
   boardings: List<(Text, Post)> = [
     ("a", :driver), ("c", :helper), ("b", :driver), ("c", :driver), ("a", :helper),

@@ -167,7 +167,7 @@ export mutation remove(staff: Staff, edit db: State, edit tx: Tx, seen: Seen<Per
 // Someone who has left mustn't count as crew, or keep a place from another child.
 pub fn release_sign_ups(edit db: State, id: Str) {
   claim has_released(old db, db, id)
-  claim identical(db, State { ..old db, seats: db.seats, drivers: db.drivers, entries: db.entries })
+  claim db.differs_only_in_sign_ups(old db)
 
   db.seats.remove(id)
   db.drivers.remove(id)

@@ -49,7 +49,7 @@ export mutation update(_: Staff, edit db: State, edit tx: Tx, change: Edit<Detai
     fail calls.invalid("That day has already passed.")
   }
 
-  db.regatta.details = details
+  db.set_details(tx, details)
   details
 }
 
@@ -60,12 +60,12 @@ export mutation set_cover(_: Staff, edit db: State, change: Edit<Cover>) -> Cove
       and Lineup.of(db).has_settled(was.afloat(), was.beach(), was.crewed_boats * result)
   }
 
-  db.regatta.cover = change.over(db.regatta.cover)
+  db.set_cover(change.over(db.regatta.cover))
   db.regatta.cover
 }
 
 // The members, the boats and the approvals carry over from one year to the next.
-export mutation start_next(_: Staff, edit db: State, seen: Seen<SignUps>) {
+export mutation start_next(_: Staff, edit db: State, edit tx: Tx, seen: Seen<SignUps>) {
   // No entry is lost that the organizer hadn't seen, and no sign-up is left for the next regatta.
   claim if succeeds {
     every number: Int {
@@ -73,13 +73,10 @@ export mutation start_next(_: Staff, edit db: State, seen: Seen<SignUps>) {
     }
   }
 
-  claim if succeeds {
-    (every number: Int { db.entries.row(number) is none })
-      and every id: Text { db.seats.row(id) is none }
-  }
+  claim if succeeds { db.has_no_sign_ups() }
 
   seen.check_unchanged(sign_ups(db))
   for number in db.entries.all().keys() { db.entries.remove(number) }
   for id in db.seats.all().keys() { db.seats.remove(id) }
-  db.regatta.details.day = none
+  db.set_details(tx, Details { ..db.regatta.details, day: none })
 }

@@ -73,7 +73,7 @@ export mutation load(_: Staff, edit db: State, edit tx: Tx) {
     fail calls.invalid("The sample can only be loaded while there are no boats and no entries.")
   }
 
-  if db.regatta.details == (Details {}) { db.regatta.details = details(tx.now) }
+  if db.regatta.details == (Details {}) { db.set_details(tx, details(tx.now)) }
   add_parents(edit db)
   add_boats(edit db, edit tx)
   add_children(edit db, tx.now)

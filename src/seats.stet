@@ -121,7 +121,7 @@ export mutation give_up(edit db: State, edit tx: Tx, seen: Seen<Holding>) {
 // Empties a member's seat, if they have one.
 pub fn unseat(edit db: State, member_id: Str) {
   spec was = Lineup.of(old db)
-  claim identical(db, State { ..old db, seats: db.seats })
+  claim db.differs_only_in_seats(old db)
   claim db.seats.row(member_id) is none and db.seats.differs_only_at(old db.seats, member_id)
   claim if (old db).has_valid_seats() {
     crews(db) == crews(old db) - Int(is_in_full_crew(old db, member_id))

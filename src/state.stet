@@ -76,7 +76,8 @@ pub data Dinghy {
 pub data Entry { dinghy: Dinghy, entered_at: Moment }
 
 pub type State {
-  pub regatta: Regatta = Regatta {},
+  // Only the methods below change this, since its day says what the sign-ups are for.
+  pub readonly regatta: Regatta = Regatta {},
 
   // By member id. Show these to others, and not email addresses.
   pub names: store.Table<Text, UserName> = store.Table(),
@@ -341,4 +342,27 @@ pub spec fn State.is_filled(self, boat_id: Str, post: Post) -> Bool {
 pub fn State.take_number(edit self) -> Int {
   @next_number += 1
   @next_number - 1
+}
+
+pub fn State.set_cover(edit self, cover: Cover) { @regatta.cover = cover }
+
+pub fn State.set_details(edit self, tx: saved_state.Tx, details: Details) {
+  // Whoever signed up for a regatta that's over has promised nothing for another day.
+  proved require if @regatta.is_over(tx.now) and details.day != @regatta.details.day {
+    @has_no_sign_ups()
+  }
+
+  @regatta.details = details
+}
+
+pub spec fn State.has_no_sign_ups(self) -> Bool {
+  (every number: Int { @entries.row(number) is none }) and every id: Text { @seats.row(id) is none }
+}
+
+pub spec fn State.differs_only_in_seats(self, was: State) -> Bool {
+  identical(self, State { ..was, seats: @seats })
+}
+
+pub spec fn State.differs_only_in_sign_ups(self, was: State) -> Bool {
+  identical(self, State { ..was, seats: @seats, drivers: @drivers, entries: @entries })
 }

@@ -8,6 +8,8 @@ const ann = "sample-ann"
 const bo = "sample-bo"
 const cy = "sample-cy"
 
+pub fn new_roster() -> State { State {} }
+
 // Ann is approved, drives Puffin and has entry 2. Entry 1 has been withdrawn.
 fn start() -> State {
   var db = State { regatta: Regatta { details: Details { day: regatta_day } }, next_number: 4 }
