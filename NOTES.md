@@ -7,7 +7,6 @@
 - **Should one member be limited?** They can enter any number of dinghies, and so take every place, and each time they leave or rejoin a full crew it mails other parents. Removing them undoes the entries. A cap would also stop a coach who enters a whole squad.
 - **Should the sample's crews count for real children?** They do, so a parent can be mailed that a child has a place behind two people who don't exist. Removing the sample then beaches that child without asking. The sample could instead be refused once anyone else has joined.
 - **Should a seat be refused if its promise has changed?** If the other seat empties just as someone presses, they're seated and launch nobody. Giving up a seat is refused on old news, but doing that here would turn volunteers away.
-- **Is a new day for a regatta that's over a postponement?** It's taken as one, so the old crews and entries stand for that day. If she meant next spring, she has to start the next regatta first, since that clears the day. It could ask her which she means.
 - **Is a driver a person or an account?** An account. An approved driver can change its name to someone else's, and keep the approval and the seat. A new name could need approving again.
 - **Should a removed organizer come back as one?** Restoring them does that, though the list only says "Removed". They could come back as a member.
 
@@ -31,6 +30,7 @@
 10. A newcomer, or someone who has been removed, holds no seat, entry or approval.
 11. Nobody renames another member, even an organizer.
 12. Only an organizer can put a new name on a place in the queue.
+13. A finished regatta's sign-ups count for another day only if an organizer chose to postpone it.
 
 ## Other rules
 - A crewed boat covers six dinghies, which is the sample club's rule. An organizer can set that from 1 to 12, and rule 3 applies when she lowers it.
@@ -43,6 +43,7 @@
 - Removing a member gives up their seat, their dinghies and their approval.
 - Once the regatta's day is over in every time zone, only an organizer can change a sign-up.
 - The regatta can't be moved to a day that has passed. Starting the next one clears the entries, the seats and the day, and keeps the rest.
+- Changing or clearing the day of a regatta that's over, and has an entry or a seat, asks which she means, and gives the numbers of each. A postponement keeps them. The next regatta clears them and saves what she typed, all or nothing, and is refused if they aren't those that she was asked about. Neither sends mail, and cancelling saves nothing.
 - A member is emailed when a dinghy of theirs is launched or beached, when an organizer changes a sign-up of theirs, when they're let in, and when their request to drive is approved. Changes to a regatta that's over send no mail about sign-ups.
 - A mail says how things stand when it's sent. Changes made while it waits for the relay share that one mail.
 - The sample club can only be loaded while there are no boats and no entries. Its members have no accounts, and removing them leaves its boats, its name, its notice and its day.

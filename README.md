@@ -24,6 +24,7 @@ Organizers can make other organizers, and any of them can demote or remove anoth
 - Nobody but an organizer changes the sailor's name on an entry, beyond its case and outer spaces.
 - An organizer can't give a seat, an entry or an approval to a newcomer, or to someone who has been removed. Those who are only invited count as members, and so do the sample's.
 - Nobody renames another member.
+- The day of a regatta that's over isn't changed or cleared while it has an entry or a seat, except by the organizer's mutation for postponing it. That the page calls this only when she chooses to is only tested.
 
 **Of what people are told** (src/harbor.stet, src/entries.stet and src/notices.stet):
 - No more dinghies are confirmed than the boats with both seats filled cover. Nobody waits while there's a free place, or while a later entry is afloat.
@@ -37,7 +38,7 @@ Organizers can make other organizers, and any of them can demote or remove anoth
 - After either of those, taking away an approval, or lowering the cover, those who go back are the last who were confirmed. They're at the front of the beach, in their order, and everyone else stays afloat or waiting.
 - A new entry goes to the back and beaches nobody, and an edit moves nobody. After a withdrawal, or a higher cover, free places go to the front of the beach.
 - Removing a member leaves them no seat, entry or approval, and everyone else what they had. Their own dinghies go first, and then the rest close up or go back in the same way.
-- Starting the next regatta leaves no entry or seat, and clears no entry that the organizer's screen didn't have.
+- Starting the next regatta, by its button or by saving its day, leaves no entry or seat, and clears no entry that the organizer's screen didn't have. A postponement keeps them all.
 - A seat can be taken, moved to or given up just when NOTES.md allows it, except that it isn't given up on a warning that's out of date. That the other mutations accept a fair request is only tested.
 
 A mutation that's added later needs its own claims of that last kind. Removing the sample's members is proved to leave each real member their name, seat, entries and approval, but who then moves is only tested, as is loading the sample.

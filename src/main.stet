@@ -16,15 +16,19 @@ import server/saved_state
 import ./access
 import ./notices
 import ./people
+import ./regatta
 import ./routes
 import ./state { database }
 
-// Nothing else can look inside an entry. The first takes a caller who has been let in, and the rules
-// only compare two names.
+// Nothing else can look inside an entry. The first takes a caller who has been let in, and the
+// rules only compare two names.
 claim never uses private_rows.read_as except [access.entry, state.State.rules]
 
 // This makes a Member of any account that it's given, so a query could pass for anyone.
 claim never uses access.recipient except [notices.send]
+
+// Nothing but an organizer's choice carries a finished regatta's sign-ups over to another day.
+claim never uses state.State.postpone except [regatta.postpone]
 
 // The rules trust the caller's role, and this would let a mutation give anyone any role.
 claim never uses members.allowed_by_app

@@ -39,7 +39,48 @@ fn sign_ups(db: State) -> SignUps {
   }
 }
 
+// If this is refused with the code "finished", the page asks the organizer which of the next two
+// mutations she means.
 export mutation update(_: Staff, edit db: State, edit tx: Tx, change: Edit<Details>) -> Details {
+  details = edited_details(db, tx, change)
+  if db.regatta.is_over(tx.now) and details.day != db.regatta.details.day and has_sign_ups(db) {
+    fail calls.invalid("This regatta is over, so choose between postponing it and the next one.")
+      .with_code("finished")
+  }
+
+  db.set_details(tx, details)
+  details
+}
+
+export mutation postpone(_: Staff, edit db: State, edit tx: Tx, change: Edit<Details>) -> Details {
+  claim if succeeds { db.regatta.details == result }
+  claim identical(db.entries, old db.entries) and identical(db.seats, old db.seats)
+
+  db.postpone(edited_details(db, tx, change))
+  db.regatta.details
+}
+
+export mutation save_as_next(
+  _: Staff,
+  edit db: State,
+  edit tx: Tx,
+  seen: Seen<SignUps>,
+  change: Edit<Details>,
+) -> Details {
+  claim if succeeds {
+    has_cleared(old db, db, seen.value) and db.regatta.details == result
+  }
+
+  details = edited_details(db, tx, change)
+
+  // Clearing one that's still to come would mail everyone who had signed up.
+  if not db.regatta.is_over(tx.now) { fail calls.invalid("This regatta isn't over.") }
+  clear_sign_ups(edit db, seen)
+  db.set_details(tx, details)
+  details
+}
+
+fn edited_details(db: State, tx: Tx, change: Edit<Details>) -> Details {
   details = change.over(db.regatta.details)
 
   // A slip in the year would otherwise close the sign-ups.
@@ -49,8 +90,13 @@ export mutation update(_: Staff, edit db: State, edit tx: Tx, change: Edit<Detai
     fail calls.invalid("That day has already passed.")
   }
 
-  db.set_details(tx, details)
   details
+}
+
+fn has_sign_ups(db: State) -> Bool {
+  claim result == not db.has_no_sign_ups()
+
+  db.entries.size() > 0 or db.seats.size() > 0
 }
 
 export mutation set_cover(_: Staff, edit db: State, change: Edit<Cover>) -> Cover {
@@ -64,19 +110,23 @@ export mutation set_cover(_: Staff, edit db: State, change: Edit<Cover>) -> Cove
   db.regatta.cover
 }
 
-// The members, the boats and the approvals carry over from one year to the next.
 export mutation start_next(_: Staff, edit db: State, edit tx: Tx, seen: Seen<SignUps>) {
-  // No entry is lost that the organizer hadn't seen, and no sign-up is left for the next regatta.
-  claim if succeeds {
-    every number: Int {
-      (old db).entries.row(number) is none or seen.value.entries.has(number)
-    }
-  }
+  claim if succeeds { has_cleared(old db, db, seen.value) }
 
-  claim if succeeds { db.has_no_sign_ups() }
+  clear_sign_ups(edit db, seen)
+  db.set_details(tx, Details { ..db.regatta.details, day: none })
+}
 
+// The members, the boats and the approvals carry over from one year to the next.
+fn clear_sign_ups(edit db: State, seen: Seen<SignUps>) {
   seen.check_unchanged(sign_ups(db))
   for number in db.entries.all().keys() { db.entries.remove(number) }
   for id in db.seats.all().keys() { db.seats.remove(id) }
-  db.set_details(tx, Details { ..db.regatta.details, day: none })
+}
+
+// No entry is lost that the organizer hadn't seen, and no sign-up is left for the next regatta.
+spec fn has_cleared(before: State, after: State, seen: SignUps) -> Bool {
+  after.has_no_sign_ups() and every number: Int {
+    before.entries.row(number) is none or seen.entries.has(number)
+  }
 }

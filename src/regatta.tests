@@ -176,3 +176,107 @@ test "a finished regatta isn't moved until the organizer chooses to postpone it"
     expect bo.send(Server.entries.enter(dinghy_of("Leo"))) == :afloat
   })
 }
+
+fn ask_about_next_spring(office: BrowserTab) {
+  office.type("Title", "Spring 2028")
+  office.type("Day", "2028-03-04")
+  office.click("Save")
+}
+
+test "the next regatta has what she typed and no sign-ups, and nobody is mailed" {
+  play(() => {
+    (office, organizer) = (finish_a_regatta(), signed_in("organizer"))
+    since = checkpoint()
+    ask_about_next_spring(office)
+    office.set_network(each(:ok, :lost_reply(1)))
+    office.click("It's the next regatta")
+    wait(20s)
+    setup = organizer.send(Server.regatta.setup())
+    expect setup.sign_ups == (SignUps { entries: [], seats: [] })
+    expect saved_day(organizer) == "2028-03-04" and setup.details.title == "Spring 2028"
+    expect harbor.vacancy(signed_in("cy"), "Tern", :driver).offer is :take_seat
+    expect since.outgoing_calls("MAIL").is_empty()
+
+    // The form goes on from what was saved.
+    office.type("Day", "2028-03-11")
+    office.click("Save")
+    expect saved_day(organizer) == "2028-03-11"
+  })
+}
+
+test "the next regatta is refused whole if there's a sign-up that she hasn't seen" {
+  play(() => {
+    (office, (bo, bo_id)) = (finish_a_regatta(), invited("bo"))
+    signed_in("organizer").send(Server.people.set_organizer(bo_id, true))
+    ask_about_next_spring(office)
+    enter_all(bo, ["Leo"])
+    wait(5s)
+    office.click("It's the next regatta")
+    expect office.has_text(css("body"), "changed since")
+    setup = bo.send(Server.regatta.setup())
+    expect saved_day(bo) == "2027-03-06" and setup.details.title == "Spring Junior Regatta"
+    expect afloat(bo) == ["Mia", "Leo"]
+
+    office.click("Save")
+    expect office.has_text(css("dialog"), "2 entries and 2 seats")
+    office.click("It's the next regatta")
+    expect saved_day(bo) == "2028-03-04" and afloat(bo).is_empty()
+  })
+}
+
+test "an open question doesn't undo another organizer's postponement" {
+  play(() => {
+    (office, organizer) = (finish_a_regatta(), signed_in("organizer"))
+    ask_about_next_spring(office)
+    other_office = organizer.open_tab("/setup")
+    other_office.type("Day", "2027-03-20")
+    other_office.click("Save")
+    other_office.click("Postpone it")
+    wait(5s)
+    office.click(each("Postpone it", "It's the next regatta"))
+    expect office.has_text(css("body"), "changed since")
+    expect saved_day(organizer) == "2027-03-20" and afloat(organizer) == ["Mia"]
+  })
+}
+
+test "she's asked just when the regatta is over and has an entry or a seat" {
+  (is_over, new_day) = (each(false, true), each("", "2027-03-20"))
+  (has_entry, has_seat) = (each(false, true), each(false, true))
+  play(() => {
+    organizer = signed_in("organizer")
+    tern = boats.add_boat(organizer, "Tern")
+    office = organizer.open_tab("/setup")
+    office.type("Day", "2027-03-06")
+    office.click("Save")
+    if has_entry { enter_all(organizer, ["Mia"]) }
+    if has_seat { organizer.send(Server.seats.take_seat(tern, :helper)) }
+    move_clock(day * if is_over { 7 } else { 6 })
+
+    office.type("Day", new_day)
+    office.click("Save")
+    is_asked = is_over and (has_entry or has_seat)
+    expect office.is_visible("Postpone it") == is_asked
+    expect (saved_day(organizer) else "") == if is_asked { "2027-03-06" } else { new_day }
+  })
+}
+
+test "neither choice saves a day that has passed, and only a finished regatta has a next" {
+  play(() => {
+    (_, organizer) = (finish_a_regatta(), signed_in("organizer"))
+    setup = organizer.send(Server.regatta.setup())
+    (seen, was) = (Seen.of(setup.sign_ups), setup.details)
+    to_the_past = Edit.of(was, Details { ..was, day: was.day?.plus_days(-1) })
+    for call in [
+      Server.regatta.update(to_the_past),
+      Server.regatta.postpone(to_the_past),
+      Server.regatta.save_as_next(seen, to_the_past),
+    ] {
+      expect organizer.send(call) fails e and e.message == "That day has already passed."
+    }
+
+    undated = organizer.send(Server.regatta.postpone(Edit.of(was, Details { ..was, day: none })))
+    expect organizer.send(Server.regatta.save_as_next(seen, Edit.of(undated, undated))) fails e
+      and e.message == "This regatta isn't over."
+    expect afloat(organizer) == ["Mia"]
+  })
+}

@@ -355,6 +355,9 @@ pub fn State.set_details(edit self, tx: saved_state.Tx, details: Details) {
   @regatta.details = details
 }
 
+// The sign-ups stand for the new day. main.stet says who may call this.
+pub fn State.postpone(edit self, details: Details) { @regatta.details = details }
+
 pub spec fn State.has_no_sign_ups(self) -> Bool {
   (every number: Int { @entries.row(number) is none }) and every id: Text { @seats.row(id) is none }
 }

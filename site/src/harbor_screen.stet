@@ -46,7 +46,11 @@ view HarborScreen() at "/" in Shell {
     <NewEntryDialog harbor={@harbor} on.close={@is_entering = false}/>
   }
   if @open_sailor is some(sailor) {
-    <EntryDialog sailor={sailor} is_organizer={@harbor.is_organizer} on.close={@open_number = none}/>
+    <EntryDialog
+      sailor={sailor}
+      is_organizer={@harbor.is_organizer}
+      on.close={@open_number = none}
+    />
   }
 }
 

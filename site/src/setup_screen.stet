@@ -1,5 +1,5 @@
 // Where the organizer sets up the regatta. For anyone else the query is refused.
-import calls { Seen }
+import calls { Edit, Seen }
 import editing { Draft }
 import widgets/dialog
 import widgets/toasts
@@ -27,18 +27,40 @@ view SetupScreen() at "/setup" in Shell {
   </main>
 }
 
+// A save that would move a finished regatta, and the sign-ups that it had at that moment.
+data Move { change: Edit<Details>, sign_ups: SignUps }
+
 view DetailsForm(details: Details) {
   var draft = Draft.of(details)
+  var move: Move? = none
 
-  <form
-    class="card"
-    edits={edit @draft}
-    key={1}
-    on.submit={
-      await Server.regatta.update(form)
-      toasts.show("The regatta has been saved.", kind: :success)
+  // The server says when to ask, since the regatta may have ended while this screen was open.
+  fn save(change: Edit<Details>) {
+    await Server.regatta.update(change) catch e {
+      if e.code != "finished" { fail e }
+      setup = await Server.regatta.setup()
+      @move = Move { change, sign_ups: setup.sign_ups }
+      return
     }
-  >
+
+    show_saved()
+  }
+
+  fn postpone(chosen: Move) {
+    @move = none
+    await Server.regatta.postpone(chosen.change)
+    show_saved()
+  }
+
+  fn save_as_next(chosen: Move) {
+    @move = none
+
+    // allow(unchecked-edit): these are the sign-ups that the question stated.
+    await Server.regatta.save_as_next(Seen.of(chosen.sign_ups), chosen.change)
+    show_saved()
+  }
+
+  <form class="card" edits={edit @draft} key={1} on.submit={await save(form)}>
     <h2>"The regatta"</h2>
     <Field label="Club" value={edit @draft.club} required/>
     <Field label="Title" value={edit @draft.title} required/>
@@ -46,6 +68,34 @@ view DetailsForm(details: Details) {
     <div><label>"Notice to members" <textarea value={edit @draft.notice}></textarea></label></div>
     <footer><button class="primary">"Save"</button></footer>
   </form>
+  if @move is some(move) {
+    <MoveDialog
+      sign_ups={move.sign_ups}
+      on.postpone={await postpone(move)}
+      on.next={await save_as_next(move)}
+      on.close={@move = none}
+    />
+  }
+}
+
+fn show_saved() { toasts.show("The regatta has been saved.", kind: :success) }
+
+view MoveDialog(sign_ups: SignUps, on.postpone, on.next, on.close) {
+  <dialog.AlertDialog aria-label="A postponement, or the next regatta?" on.close={on.close()}>
+    <h2>"A postponement, or the next regatta?"</h2>
+    <p>"This regatta is over, and has {counts(sign_ups)}."</p>
+    <p>"A postponement keeps them. The next regatta clears them, which can't be undone."</p>
+    <footer>
+      <button on.click={on.close()}>"Cancel"</button>
+      <button on.click={await on.postpone()}>"Postpone it"</button>
+      <button class="danger" on.click={await on.next()}>"It's the next regatta"</button>
+    </footer>
+  </dialog.AlertDialog>
+}
+
+fn counts(sign_ups: SignUps) -> Text {
+  entries = sign_ups.entries.size.with_noun("entry", "entries")
+  "{entries} and {sign_ups.seats.size.with_noun("seat", "seats")}"
 }
 
 view CoverForm(setup: Setup) {
@@ -93,9 +143,7 @@ view StartOver(sign_ups: SignUps, has_sample: Bool) {
   fn start_next() {
     // allow(unchecked-edit): the cost keeps changing, and the question states it afresh.
     seen = Seen.of(sign_ups)
-    entries = sign_ups.entries.size.with_noun("entry", "entries")
-    seats = sign_ups.seats.size.with_noun("seat", "seats")
-    detail = "This clears {entries} and {seats}, and can't be undone."
+    detail = "This clears {counts(sign_ups)}, and can't be undone."
     if await dialog.confirm(
       "Start the next regatta?",
       detail,
