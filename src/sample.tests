@@ -1,12 +1,16 @@
-import server/scenarios { TestClient }
+import calls { Edit }
+import test_tabs
+import server/scenarios { TestClient, checkpoint, wait }
 import ./account { signed_in }
 import ./entries { enter_all }
 import ./harbor { afloat, beach, crew }
 import ./main { play }
+import ./notices { told }
 import ./people { invited }
+import ./regatta { Cover }
 import ./drivers
 
-with scenarios
+with scenarios, test_tabs
 
 // Loads the sample club, and returns its organizer.
 pub fn sample_club() -> TestClient {
@@ -33,5 +37,32 @@ test "removing the sample's members leaves a real member's sign-ups" {
     organizer.send(Server.sample.remove())
     expect afloat(ann).is_empty() and beach(ann) == ["Mia"] and crew(ann, "Satsuma", :helper).is_me
     expect organizer.send(Server.drivers.approve("sample-rosa")) fails e and e.kind is :invalid
+  })
+}
+
+const warning =
+  "This roster includes the sample club's made-up people, so no racing place is certain."
+
+fn set_cover(organizer: TestClient, cover: Cover) {
+  was = organizer.send(Server.regatta.setup()).cover
+  _ = organizer.send(Server.regatta.set_cover(Edit.of(was, cover)))
+}
+
+test "a parent is warned that a place behind the sample's crews isn't certain" {
+  play(() => {
+    (organizer, (ann, _)) = (sample_club(), invited("ann"))
+    enter_all(ann, ["Mia"])
+    expect beach(ann).find("Mia") == 8
+    since = checkpoint()
+    set_cover(organizer, 12)
+    wait(20s)
+    expect told("ann", since)
+      == [warning, "Mia has a racing place.", "You have no seat in a safety boat."]
+
+    tab = ann.open_tab("/")
+    expect tab.is_visible(warning)
+    tab.visit("/start-list")
+    tab.set_printing(true)
+    expect tab.is_visible(warning)
   })
 }
