@@ -1,14 +1,15 @@
-import calls { Edit }
+import calls { Edit, Seen }
 import test_tabs
-import server/scenarios { TestClient, checkpoint, wait }
+import server/scenarios { TestClient, checkpoint, set_peer, wait }
 import ./account { signed_in }
-import ./entries { enter_all }
+import ./entries { dinghy_of, enter_all }
 import ./harbor { afloat, beach, crew }
 import ./main { play }
 import ./notices { told }
 import ./people { invited }
 import ./regatta { Cover }
 import ./drivers
+import ./boats
 
 with scenarios, test_tabs
 
@@ -64,5 +65,43 @@ test "a parent is warned that a place behind the sample's crews isn't certain" {
     tab.visit("/start-list")
     tab.set_printing(true)
     expect tab.is_visible(warning)
+  })
+}
+
+type Step = load | remove | clear_roster
+
+// This leaves the sample's members in the club with no sign-ups, and lets it be loaded again.
+fn clear_roster(organizer: TestClient) {
+  organizer.send(
+    Server.regatta.start_next(Seen.of(organizer.send(Server.regatta.setup()).sign_ups))
+  )
+  for boat in organizer.send(Server.regatta.setup()).boats {
+    organizer.send(Server.boats.remove(Seen.of(boat)))
+  }
+}
+
+test "the screens and the mail warn just while the sample's members are there" {
+  set_time_limit(2m)
+  steps = [each(Step.all), each(Step.all)]
+  play(() => {
+    (organizer, (ann, ann_id)) = (sample_club(), invited("ann"))
+    tabs = [ann.open_tab("/"), ann.open_tab("/start-list"), organizer.open_tab("/")]
+    for i, step in steps {
+      // This mail is queued before the step, and sent after it.
+      since = checkpoint()
+      set_peer("smtp", :down)
+      _ = organizer.send(Server.entries.enter_for(dinghy_of("Sailor {i}"), ann_id))
+      if step is :load | :clear_roster { clear_roster(organizer) }
+      if step is :load { organizer.send(Server.sample.load()) }
+      if step is :remove { organizer.send(Server.sample.remove()) }
+      wait(5s)
+      set_peer("smtp", :ok)
+      wait(2m)
+
+      has_sample = organizer.send(Server.people.list()).any(it => it.standing is :sample)
+      news = told("ann", since) else panic("she's told of her entry")
+      expect news.find(warning) == if has_sample { some(0) } else { none }
+      for tab in tabs { expect tab.is_visible(warning) == has_sample }
+    }
   })
 }
