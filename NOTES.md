@@ -47,4 +47,5 @@
 - A member is emailed when a dinghy of theirs is launched or beached, when an organizer changes a sign-up of theirs, when they're let in, and when their request to drive is approved. Changes to a regatta that's over send no mail about sign-ups.
 - A mail says how things stand when it's sent. Changes made while it waits for the relay share that one mail.
 - The sample club can only be loaded while there are no boats and no entries. Its members have no accounts, and removing them leaves its boats, its name, its notice and its day.
+- The sample's crews count for real children too. So while its members are in the club, the harbor, the start list (on paper too) and the first line of each mail about sign-ups say that no racing place is certain.
 - The appeal that a member can copy names no child.

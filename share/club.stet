@@ -30,3 +30,7 @@ pub table SailColor | label: Str | paint: Literal {
   pink              | "Pink"     | "#ff7eb6"
   white             | "White"    | "#ffffff"
 }
+
+// This goes wherever people are told of racing places, while the sample's members are in the club.
+pub const sample_warning =
+  "This roster includes the sample club's made-up people, so no racing place is certain."

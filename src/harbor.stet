@@ -8,6 +8,7 @@ import ./account
 import ./entries { Entry }
 import ./lineup { Lineup, has_full_crew }
 import ./roles { Role }
+import ./sample
 import ./seats { Holding }
 import ./state { Cover, Details, State }
 
@@ -43,6 +44,7 @@ pub data Harbor {
   regatta: Details,
   cover: Cover,
   is_over: Bool,
+  has_sample: Bool,
   is_organizer: Bool,
   may_sign_up: Bool,
   places: Int,
@@ -80,12 +82,15 @@ export query get(user: User, db: State, now: Now) -> Harbor {
     every boat in result.moored { boat.flock.is_empty() }
   }
 
+  claim if succeeds { result.has_sample == sample.is_loaded(db) }
+
   viewer = access.viewer(user)
   roster = Roster { db, viewer, now, lineup: Lineup.of(db) }
   Harbor {
     regatta: db.regatta.details,
     cover: db.regatta.cover,
     is_over: db.regatta.is_over(now),
+    has_sample: sample.is_loaded(db),
     is_organizer: viewer.is_organizer,
     may_sign_up: roster.may_change(viewer.id),
     places: roster.lineup.places(),

@@ -6,6 +6,7 @@ import smtp
 import server/jobs
 import server/mail
 import server/saved_state { Tx }
+import ../share/club { sample_warning }
 import ../share/places { Place }
 import ./access { Member }
 import ./lineup { Lineup }
@@ -119,7 +120,10 @@ fn send(mailer: Mailer, site_url: Href, notice: Notice) {
 // Returns none if the news is no longer true.
 fn body(db: State, member: Member, topic: Topic) -> Text? {
   match topic {
-    :sign_ups => summary(db, member).join("\n")
+    :sign_ups => {
+      warning = if sample.is_loaded(db) { "{sample_warning}\n" } else { "" }
+      warning + summary(db, member).join("\n")
+    }
     :let_in => "The organizer has let you in, so you can enter a dinghy or crew a safety boat."
     :approved if db.drivers.get(member.id) == :approved => "You can now take a driver's seat."
     :approved => none

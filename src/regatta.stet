@@ -28,7 +28,7 @@ export query setup(_: Staff, db: State) -> Setup {
     boats: db.boats.all().keys().map(id => boats.shown(db, id)),
     crewed_boats: Lineup.of(db).crewed_boats,
     sign_ups: sign_ups(db),
-    has_sample: not sample.member_ids(db).is_empty(),
+    has_sample: sample.is_loaded(db),
   }
 }
 

@@ -15,6 +15,12 @@ pub fn is_sample(member_id: Str) -> Bool { member_id.starts_with(id_prefix) }
 
 pub fn member_ids(db: State) -> List<Text> { db.names.all().keys().filter(id => is_sample(id)) }
 
+pub fn is_loaded(db: State) -> Bool {
+  claim result == any id: Text { is_sample(id) and db.names.row(id) is not none }
+
+  db.names.all().keys().any(id => is_sample(id))
+}
+
 table Parent | full_name: UserName | may_drive: Bool {
   priya      | "Priya Nair"        | true
   tom        | "Tom Ashworth"      | false

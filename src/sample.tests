@@ -96,7 +96,7 @@ test "the screens and the mail warn just while the sample's members are there" {
       if step is :remove { organizer.send(Server.sample.remove()) }
       wait(5s)
       set_peer("smtp", :ok)
-      wait(2m)
+      wait(30s)
 
       has_sample = organizer.send(Server.people.list()).any(it => it.standing is :sample)
       news = told("ann", since) else panic("she's told of her entry")

@@ -6,6 +6,10 @@ aside { --gap: 1rem }
 @media (min-width: 72rem) {
   .harbor { grid-template-columns: 1fr 19rem; grid-template-rows: auto 1fr; align-items: start }
   .picture { grid-area: 1 / 1 / span 2 }
+
+  /* The warning has a row of its own, above both columns. */
+  .has-sample { grid-template-rows: auto auto 1fr }
+  .has-sample .picture { grid-row-start: 2 }
 }
 
 .sky hgroup p { margin: 0; color: inherit; font-weight: 600 }

@@ -8,6 +8,7 @@ import ./entry_dialogs { EntryDialog, NewEntryDialog }
 import ./layout { Shell }
 import ./my_sign_ups { MySignUps }
 import ./roster { afloat, everyone, my_seat }
+import ./sample_warning { SampleWarning }
 import ./scene { Beach, Jetty, Sea }
 import ./wording
 
@@ -20,7 +21,8 @@ view HarborScreen() at "/" in Shell {
   live open_sailor = everyone(@harbor).first_where(it => it.entry.number == @open_number)
 
   <title>{@harbor.regatta.title}</title>
-  <main class="harbor typed">
+  <main class="harbor typed" class.has-sample={@harbor.has_sample}>
+    <SampleWarning harbor={@harbor}/>
     <MySignUps harbor={@harbor} on.pick={@open_number = value}/>
     <div class="picture">
       <Sky harbor={@harbor} on.enter={@is_entering = true}/>

@@ -6,6 +6,7 @@ import extra/data_table
 import ../../src/harbor { SafetyBoat, Sailor }
 import ./layout { Shell }
 import ./roster { afloat }
+import ./sample_warning { SampleWarning }
 
 data Line {
   order: Int,
@@ -34,6 +35,7 @@ view StartListScreen() at "/start-list" in Shell {
       </hgroup>
       <button class="print" on.click={Window.print()}><Icon name={icons.printer}/>"Print"</button>
     </header>
+    <SampleWarning harbor={@harbor}/>
     <dl class="stats typed">
       for boat in @harbor.crewed {
         <div>

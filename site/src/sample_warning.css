@@ -1,0 +1,1 @@
+.alert { grid-column: 1 / -1 }
