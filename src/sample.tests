@@ -1,5 +1,5 @@
 import calls { Edit, Seen }
-import test_tabs
+import test_tabs { css }
 import server/scenarios { TestClient, checkpoint, set_peer, wait }
 import ./account { signed_in }
 import ./entries { dinghy_of, enter_all }
@@ -103,5 +103,37 @@ test "the screens and the mail warn just while the sample's members are there" {
       expect news.find(warning) == if has_sample { some(0) } else { none }
       for tab in tabs { expect tab.is_visible(warning) == has_sample }
     }
+  })
+}
+
+// ## Removing it
+
+test "removing the sample asks first, and leaves nothing made up but its boats" {
+  play(() => {
+    (organizer, (ann, _), (bo, _)) = (sample_club(), invited("ann"), invited("bo"))
+    enter_all(ann, ["Mia"])
+    set_cover(organizer, 12)
+    office = organizer.open_tab("/setup")
+    office.type("Club", "Heron Water")
+    office.click("Save")
+    office.click("Remove the sample's members")
+    expect afloat(ann).has("Mia")
+    expect office.is_visible("Mia will go back to the beach.")
+    enter_all(bo, ["Leo"])
+    wait(5s)
+    office.click("Remove them")
+    expect office.has_text(css("body"), "changed since") and afloat(ann).size == 22
+
+    office.click("Remove the sample's members")
+    expect office.is_visible("Mia and Leo will go back to the beach.")
+    since = checkpoint()
+    office.click("Remove them")
+    wait(20s)
+    shown = ann.send(Server.harbor.get())
+    expect beach(ann) == ["Mia", "Leo"] and shown.moored.size == 4
+    expect shown.regatta == (Details { club: "Heron Water", day: none, notice: "" })
+    expect told("ann", since)?.first() == "Mia is 1st on the beach, waiting for a racing place."
+    expect told("bo", since)?.first() == "Leo is 2nd on the beach, waiting for a racing place."
+    expect not ann.open_tab("/").is_visible(warning)
   })
 }
