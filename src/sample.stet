@@ -6,7 +6,9 @@ import server/private_rows { Private }
 import ../share/club { DinghyClass, Post, SailColor }
 import ./people
 import ./seats
-import ./state { Boat, BoatName, Details, Dinghy, Entry, SailNumber, SailorName, State, UserName }
+import ./state {
+  Boat, BoatName, Details, Dinghy, Entry, Notice, SailNumber, SailorName, State, Title, UserName,
+}
 
 // No account's id begins with this.
 const id_prefix = "sample-"
@@ -20,6 +22,9 @@ pub fn is_loaded(db: State) -> Bool {
 
   db.names.all().keys().any(id => is_sample(id))
 }
+
+const club_name: Title = "Puffin Bay Sailing Club"
+const notice: Notice = "Safety crews meet on the slipway at 9:00. The first start is at 10:30."
 
 table Parent | full_name: UserName | may_drive: Bool {
   priya      | "Priya Nair"        | true
@@ -75,6 +80,9 @@ table Child | sailor: SailorName | parent: Parent | class: DinghyClass | sail: S
 }
 
 export mutation load(_: Staff, edit db: State, edit tx: Tx) {
+  // Nobody is told of a day that an organizer didn't choose.
+  claim db.regatta.details.day == old db.regatta.details.day
+
   if db.boats.size() > 0 or db.entries.size() > 0 {
     fail calls.invalid("The sample can only be loaded while there are no boats and no entries.")
   }
@@ -87,11 +95,7 @@ export mutation load(_: Staff, edit db: State, edit tx: Tx) {
 
 // The regatta is on a Saturday, about six weeks away.
 fn details(now: Moment) -> Details {
-  Details {
-    club: "Puffin Bay Sailing Club",
-    day: time.date(now).monday().plus_days(6 * 7 + 5),
-    notice: "Safety crews meet on the slipway at 9:00. The first start is at 10:30.",
-  }
+  Details { club: club_name, day: time.date(now).monday().plus_days(6 * 7 + 5), notice }
 }
 
 fn add_parents(edit db: State) {
@@ -139,6 +143,9 @@ fn add_children(edit db: State, now: Moment) {
 // The boats stay, since real members may have taken seats in them.
 export mutation remove(_: Staff, edit db: State) {
   claim spares_real_members(old db, db)
+  claim if succeeds {
+    has_only_real_details(old db.regatta.details, db.regatta.details)
+  }
 
   for id in member_ids(db) {
     invariant spares_real_members(old db, db)
@@ -160,4 +167,14 @@ spec fn spares_real_members(before: State, after: State) -> Bool {
         identical(after.entries.row(number), before.entries.row(number))
       }
     }
+}
+
+// The sample's words have gone, and whatever an organizer set is as she left it.
+spec fn has_only_real_details(was: Details, now: Details) -> Bool {
+  now.club != club_name
+    and now.notice != notice
+    and (now.club == was.club or was.club == club_name)
+    and (now.notice == was.notice or was.notice == notice)
+    and now.title == was.title
+    and now.day == was.day
 }

@@ -1,9 +1,10 @@
 import calls { Edit, Seen }
+import locale
 import test_tabs { css }
 import server/scenarios { TestClient, checkpoint, set_peer, wait }
 import ./account { signed_in }
 import ./entries { dinghy_of, enter_all }
-import ./harbor { afloat, beach, crew }
+import ./harbor { afloat, beach, crew, entry_of }
 import ./main { play }
 import ./notices { told }
 import ./people { invited }
@@ -135,5 +136,40 @@ test "removing the sample asks first, and leaves nothing made up but its boats" 
     expect told("ann", since)?.first() == "Mia is 1st on the beach, waiting for a racing place."
     expect told("bo", since)?.first() == "Leo is 2nd on the beach, waiting for a racing place."
     expect not ann.open_tab("/").is_visible(warning)
+  })
+}
+
+// Real volunteers can complete a made-up driver's crew, or make one of their own.
+type RealCrews = Int where 0 <= it <= 2
+type RealChildren = Int where 0 <= it <= 8
+type Withdrawals = Int where 0 <= it <= 20
+
+test "the question names just the children who then go back" (
+  cover: Cover,
+  crews: RealCrews,
+  children: RealChildren,
+  withdrawals: Withdrawals,
+) {
+  play(() => {
+    (organizer, (ann, _)) = (sample_club(), invited("ann"))
+    set_cover(organizer, cover)
+    if crews >= 1 { _ = seats.crewed_boat("Tern", "bo", "cy") }
+    if crews >= 2 {
+      ann.send(Server.seats.take_seat(harbor.boat(ann, "Clementine").id, :helper))
+    }
+
+    for child in Child.all[..withdrawals] {
+      organizer.send(Server.entries.withdraw(Seen.of(entry_of(ann, child.sailor))))
+    }
+
+    for i in 0..children { enter_all(ann, ["Sailor {i}"]) }
+    (office, was_afloat) = (organizer.open_tab("/setup"), afloat(ann))
+    office.click("Remove the sample's members")
+    asked = office.texts(css("dialog p"))
+    office.click("Remove them")
+    beached = beach(ann).filter(sailor => was_afloat.has(sailor))
+    who = if beached.is_empty() { "No real child" } else { locale.list(beached) }
+    expect asked == ["{who} will go back to the beach."]
+    expect not ann.send(Server.harbor.get()).has_sample
   })
 }
