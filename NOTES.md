@@ -5,7 +5,6 @@
 - **What does a seat promise when the other seat is empty too?** Taking it launches nobody. So it says that, and names the children whom a full crew would launch.
 - **May the organizer reorder the queue?** The brief lets her change any sign-up, but also fixes the queue's order. Here she can enter, edit and withdraw anyone's dinghy, and can't move one up.
 - **Should one member be limited?** They can enter any number of dinghies, and so take every place, and each time they leave or rejoin a full crew it mails other parents. Removing them undoes the entries. A cap would also stop a coach who enters a whole squad.
-- **Should the sample's crews count for real children?** They do, so a parent can be mailed that a child has a place behind two people who don't exist. Removing the sample then beaches that child without asking. The sample could instead be refused once anyone else has joined.
 - **Should a seat be refused if its promise has changed?** If the other seat empties just as someone presses, they're seated and launch nobody. Giving up a seat is refused on old news, but doing that here would turn volunteers away.
 - **Is a driver a person or an account?** An account. An approved driver can change its name to someone else's, and keep the approval and the seat. A new name could need approving again.
 - **Should a removed organizer come back as one?** Restoring them does that, though the list only says "Removed". They could come back as a member.
@@ -46,6 +45,7 @@
 - Changing or clearing the day of a regatta that's over, and has an entry or a seat, asks which she means, and gives the numbers of each. A postponement keeps them. The next regatta clears them and saves what she typed, all or nothing, and is refused if they aren't those that she was asked about. Neither sends mail, and cancelling saves nothing.
 - A member is emailed when a dinghy of theirs is launched or beached, when an organizer changes a sign-up of theirs, when they're let in, and when their request to drive is approved. Changes to a regatta that's over send no mail about sign-ups.
 - A mail says how things stand when it's sent. Changes made while it waits for the relay share that one mail.
-- The sample club can only be loaded while there are no boats and no entries. Its members have no accounts, and removing them leaves its boats, its name, its notice and its day.
+- The sample club can only be loaded while there are no boats and no entries. It sets no day, and its members have no accounts.
+- Removing the sample's members asks first. It names just the real children who would go back to the beach, or says that none would, and is refused if those have changed. The club's name and the notice return to a new roster's, each only if it's still the sample's. The boats and any day stay.
 - The sample's crews count for real children too. So while its members are in the club, the harbor, the start list (on paper too) and the first line of each mail about sign-ups say that no racing place is certain.
 - The appeal that a member can copy names no child.

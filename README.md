@@ -28,7 +28,7 @@ Organizers can make other organizers, and any of them can demote or remove anoth
 
 **Of what people are told** (src/harbor.stet, src/entries.stet and src/notices.stet):
 - No more dinghies are confirmed than the boats with both seats filled cover. Nobody waits while there's a free place, or while a later entry is afloat.
-- The roster that the server sends for the picture and the start list has just those dinghies afloat, each behind a fully crewed boat that leads no more than its cover. The rest are on the beach, in order. Each has its saved name and its true place, and each boat is there once, with its own crew. Only a member is sent it. Drawing it, and which buttons it offers, are only tested.
+- The roster that the server sends for the picture and the start list has just those dinghies afloat, each behind a fully crewed boat that leads no more than its cover. The rest are on the beach, in order. Each has its saved name and its true place, and each boat is there once, with its own crew. It says whether the sample's members are in the club. Only a member is sent it. Drawing it, and which buttons it offers, are only tested.
 - The reply to an entry gives its true place. Making or editing an entry saves that dinghy, for the right member, and touches no other.
 - The list of whom to mail about a change has everyone whose child it launched or beached. The places that are looked up for a mail are true ones, for all of that member's entries and no others. Whether that list is used, which it isn't once the regatta is over, is only tested, as are queuing, wording and sending the mail.
 
@@ -41,10 +41,11 @@ Organizers can make other organizers, and any of them can demote or remove anoth
 - Starting the next regatta, by its button or by saving its day, leaves no entry or seat, and clears no entry that the organizer's screen didn't have. A postponement keeps them all.
 - A seat can be taken, moved to or given up just when NOTES.md allows it, except that it isn't given up on a warning that's out of date. That the other mutations accept a fair request is only tested.
 
-A mutation that's added later needs its own claims of that last kind. Removing the sample's members is proved to leave each real member their name, seat, entries and approval, but who then moves is only tested, as is loading the sample.
+A mutation that's added later needs its own claims of that last kind. Removing the sample's members is proved to leave each real member their name, seat, entries and approval, and to take away the sample's club name and notice but no other detail. Loading the sample is proved to set no day, and the rest of it is only tested.
 
 ## What's checked, but not proved
 - At each change, the store checks all the rows to see that nobody who has been removed holds a seat, an entry or an approval. It refuses the change otherwise, so a row like that which got in by hand would stop even a sign-in.
+- Each removal of the sample checks that the children whom it sends back are just those whom the organizer was asked about, and is refused otherwise.
 - A build doesn't start on saved rows that have an unapproved driver, two people in a seat, a seat in no boat, or an entry whose number wasn't given out. The proofs about places rest on that.
 - The compiler checks that only the store's rules and one function can look inside an entry, and that function takes a caller who has been let in, or the member whom a mail is for. It also checks that only `people.remove` disables or removes an account, and that no route uses the library's permission to give any role to anyone.
 

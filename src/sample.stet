@@ -1,9 +1,10 @@
 // A sample club, which an organizer can load to try the roster. Its members have no accounts.
-import calls
-import time
-import server/backend { Staff, Tx }
+import calls { Seen }
+import server/backend { Staff, Tx, User }
 import server/private_rows { Private }
 import ../share/club { DinghyClass, Post, SailColor }
+import ./access { Member }
+import ./lineup { Lineup }
 import ./people
 import ./seats
 import ./state {
@@ -87,15 +88,10 @@ export mutation load(_: Staff, edit db: State, edit tx: Tx) {
     fail calls.invalid("The sample can only be loaded while there are no boats and no entries.")
   }
 
-  if db.regatta.details == (Details {}) { db.set_details(tx, details(tx.now)) }
+  if db.regatta.details == (Details {}) { db.set_details(tx, Details { club: club_name, notice }) }
   add_parents(edit db)
   add_boats(edit db, edit tx)
   add_children(edit db, tx.now)
-}
-
-// The regatta is on a Saturday, about six weeks away.
-fn details(now: Moment) -> Details {
-  Details { club: club_name, day: time.date(now).monday().plus_days(6 * 7 + 5), notice }
 }
 
 fn add_parents(edit db: State) {
@@ -140,12 +136,41 @@ fn add_children(edit db: State, now: Moment) {
   }
 }
 
+// A real child who would go back to the beach if the sample's members were removed.
+pub data Returning { number: Int, sailor: Text }
+
+// This tries the removal on a copy, so the question can't differ from what then happens.
+export query returning(staff: Staff, db: State) -> List<Returning> {
+  var trial = copy db
+
+  // allow(lost-edit): it's a dry run.
+  remove_members(edit trial)
+  sent_back(access.viewer(User.of_staff(staff)), Lineup.of(db), trial)
+}
+
 // The boats stay, since real members may have taken seats in them.
-export mutation remove(_: Staff, edit db: State) {
+export mutation remove(_: Staff, edit db: State, edit tx: Tx, seen: Seen<List<Returning>>) {
   claim spares_real_members(old db, db)
   claim if succeeds {
     has_only_real_details(old db.regatta.details, db.regatta.details)
   }
+
+  // Just those whom the organizer was warned of go back to the beach.
+  claim if succeeds { are_sent_back(seen.value, Lineup.of(old db), Lineup.of(db)) }
+
+  was = Lineup.of(db)
+  remove_members(edit db)
+  var details = copy db.regatta.details
+  if details.club == club_name { details.club = Details {}.club }
+  if details.notice == notice { details.notice = Details {}.notice }
+  db.set_details(tx, details)
+
+  // A refusal undoes all of that.
+  seen.check_unchanged(sent_back(access.actor(tx), was, db))
+}
+
+fn remove_members(edit db: State) {
+  claim spares_real_members(old db, db)
 
   for id in member_ids(db) {
     invariant spares_real_members(old db, db)
@@ -153,6 +178,20 @@ export mutation remove(_: Staff, edit db: State) {
     people.release_sign_ups(edit db, id)
     db.names.remove(id)
   }
+}
+
+fn sent_back(viewer: Member, was: Lineup, db: State) -> List<Returning> {
+  claim are_sent_back(result, was, Lineup.of(db))
+
+  was_afloat = Set.of(was.afloat())
+  Lineup.of(db).beach().filter(number => was_afloat.has(number)).map(number => {
+    saved = db.entries.get(number) else panic("its number came from this table")
+    Returning { number, sailor: access.entry(viewer, saved).dinghy.sailor }
+  })
+}
+
+spec fn are_sent_back(children: [Returning], was: Lineup, now: Lineup) -> Bool {
+  children.map(child => child.number) == now.beach().filter(it => was.afloat().has(it))
 }
 
 spec fn spares_real_members(before: State, after: State) -> Bool {

@@ -21,11 +21,15 @@ pub fn sample_club() -> TestClient {
   organizer
 }
 
+pub fn remove_sample(organizer: TestClient) {
+  organizer.send(Server.sample.remove(Seen.of(organizer.send(Server.sample.returning()))))
+}
+
 test "the sample has twelve afloat and eight waiting, and is loaded only once" {
   play(() => {
     organizer = sample_club()
     expect afloat(organizer).size == 12 and beach(organizer).size == 8
-    expect "{organizer.send(Server.harbor.get()).regatta.day else panic("no day")}" == "2027-04-17"
+    expect organizer.send(Server.harbor.get()).regatta.day is none
     expect organizer.send(Server.sample.load()) fails e and e.kind is :invalid
   })
 }
@@ -36,7 +40,7 @@ test "removing the sample's members leaves a real member's sign-ups" {
     satsuma = copy harbor.boat(ann, "Satsuma").id
     ann.send(Server.seats.take_seat(satsuma, :helper))
     enter_all(ann, ["Mia"])
-    organizer.send(Server.sample.remove())
+    remove_sample(organizer)
     expect afloat(ann).is_empty() and beach(ann) == ["Mia"] and crew(ann, "Satsuma", :helper).is_me
     expect organizer.send(Server.drivers.approve("sample-rosa")) fails e and e.kind is :invalid
   })
@@ -94,7 +98,7 @@ test "the screens and the mail warn just while the sample's members are there" {
       _ = organizer.send(Server.entries.enter_for(dinghy_of("Sailor {i}"), ann_id))
       if step is :load | :clear_roster { clear_roster(organizer) }
       if step is :load { organizer.send(Server.sample.load()) }
-      if step is :remove { organizer.send(Server.sample.remove()) }
+      if step is :remove { remove_sample(organizer) }
       wait(5s)
       set_peer("smtp", :ok)
       wait(30s)
@@ -136,6 +140,44 @@ test "removing the sample asks first, and leaves nothing made up but its boats" 
     expect told("ann", since)?.first() == "Mia is 1st on the beach, waiting for a racing place."
     expect told("bo", since)?.first() == "Leo is 2nd on the beach, waiting for a racing place."
     expect not ann.open_tab("/").is_visible(warning)
+  })
+}
+
+test "the club's name and notice go only if they're still the sample's, and a day stays" {
+  (own_name, own_notice) = (each(false, true), each(false, true))
+  play(() => {
+    office = sample_club().open_tab("/setup")
+    if own_name { office.type("Club", "Heron Water") }
+    if own_notice { office.type("Notice to members", "Bring a flask.") }
+    office.type("Day", "2027-05-01")
+    office.click("Save")
+    office.click("Remove the sample's members")
+    office.click("Cancel")
+    office.click("Remove the sample's members")
+    office.click("Remove them")
+    expect office.value("Club") == if own_name { "Heron Water" } else { "Our sailing club" }
+    expect office.value("Notice to members") == if own_notice { "Bring a flask." } else { "" }
+    expect office.value("Day") == "2027-05-01"
+  })
+}
+
+test "the removal is refused only if other children would go back" {
+  play(() => {
+    (organizer, (ann, _)) = (sample_club(), invited("ann"))
+    enter_all(ann, ["Mia"])
+    set_cover(organizer, 10)
+    organizer.send(Server.entries.withdraw(Seen.of(entry_of(ann, "Ada"))))
+    removing = Server.sample.remove(Seen.of(organizer.send(Server.sample.returning())))
+    mia = entry_of(ann, "Mia")
+    (zoe, in_blue) = (dinghy_of("Zoe"), Dinghy { ..mia.dinghy, color: :blue })
+    _ = organizer.send(Server.entries.update(mia.number, Edit.of(mia.dinghy, zoe)))
+    expect organizer.send(removing) fails e and e.message.contains("changed since you saw it")
+
+    // Tom is already on the beach.
+    _ = organizer.send(Server.entries.update(mia.number, Edit.of(zoe, in_blue)))
+    enter_all(organizer, ["Tom"])
+    organizer.send(removing)
+    expect beach(ann) == ["Mia", "Tom"]
   })
 }
 

@@ -3,5 +3,7 @@ import ../../share/club { sample_warning }
 import ../../src/harbor { Harbor }
 
 pub view SampleWarning(harbor: Harbor) {
-  if harbor.has_sample { <div class="alert warning" role="status">{sample_warning}</div> }
+  if harbor.has_sample {
+    <div class="alert warning" role="status">{sample_warning}</div>
+  }
 }

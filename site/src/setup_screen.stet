@@ -1,6 +1,7 @@
 // Where the organizer sets up the regatta. For anyone else the query is refused.
 import calls { Edit, Seen }
 import editing { Draft }
+import locale
 import widgets/dialog
 import widgets/toasts
 import ../../src/regatta { Details, Setup, SignUps }
@@ -154,6 +155,22 @@ view StartOver(sign_ups: SignUps, has_sample: Bool) {
     }
   }
 
+  fn remove_sample() {
+    children = await Server.sample.returning()
+    who = if children.is_empty() {
+      "No real child"
+    } else {
+      locale.list(children.map(it => it.sailor))
+    }
+
+    question = "Remove the sample's members?"
+    detail = "{who} will go back to the beach."
+    if await dialog.confirm(question, detail, "Remove them", is_destructive: true) {
+      // allow(unchecked-edit): these are the children whom the question named.
+      await Server.sample.remove(Seen.of(children))
+    }
+  }
+
   <div class="card stack">
     <h2>"Next spring"</h2>
     <p class="muted">
@@ -162,7 +179,7 @@ view StartOver(sign_ups: SignUps, has_sample: Bool) {
     <div class="row">
       <button on.click={await start_next()}>"Start the next regatta"</button>
       if has_sample {
-        <button on.click={await Server.sample.remove()}>"Remove the sample's members"</button>
+        <button on.click={await remove_sample()}>"Remove the sample's members"</button>
       }
     </div>
   </div>
