@@ -1,11 +1,12 @@
 // The organizer's part, through the page.
 import test_tabs { BrowserTab, css }
 import server/scenarios { checkpoint, wait }
-import ./account { UserName }
-import ./harbor { afloat, entry_of, in_boat, vacancy }
+import ./account { UserName, signed_in }
+import ./harbor { afloat, boat, crew, entry_of, in_boat, vacancy }
 import ./main { play }
-import ./people { invited }
+import ./people { as_listed, id_of, invited }
 import ./sample { sample_club }
+import ./seats { crewed_boat, empty_seat }
 
 with scenarios, test_tabs
 
@@ -115,5 +116,52 @@ test "a long address can be read in full on a phone" {
     tab.click("Seat someone as Satsuma's helper")
     tab.type("Who has offered?", "Sam Lee")
     expect not tab.overflows_horizontally(css("[role=listbox], [role=option]"))
+  })
+}
+
+// ## A driver's name
+
+const rename_warning = "A new name turns your approval to drive into a request."
+
+fn rename(tab: BrowserTab, name: Str) {
+  tab.type("Your name on the roster", name)
+  tab.click("Change name")
+}
+
+test "a driver's new name waits until they've left the wheel, and has to be approved" {
+  play(() => {
+    ((cy, di), organizer) = (crewed_boat("Tern", "Cy", "Di"), signed_in("organizer"))
+    (tern, tab) = (copy boat(cy, "Tern").id, cy.open_tab("/account"))
+    rename(tab, "CY")
+    expect crew(di, "Tern", :driver).name == "CY"
+    rename(tab, "Dan")
+    expect crew(di, "Tern", :driver).name == "CY"
+    expect tab.has_text(css(".form-error"), "Give up your driver's seat first")
+    expect tab.has_text(css("main"), rename_warning)
+
+    empty_seat(cy, "Tern", :driver)
+    empty_seat(di, "Tern", :helper)
+    cy.send(Server.seats.take_seat(tern, :helper))
+    rename(tab, "Dan")
+    expect crew(di, "Tern", :helper).name == "Dan" and not tab.has_text(css("main"), rename_warning)
+    empty_seat(cy, "Tern", :helper)
+    expect cy.send(Server.seats.take_seat(tern, :driver)) fails e
+      and e.message == "Dan hasn't been approved to drive."
+    organizer.open_tab("/people").click("Approve Dan")
+    cy.send(Server.seats.take_seat(tern, :driver))
+  })
+}
+
+test "an organizer who renames herself keeps her driver's seat and her approval" {
+  play(() => {
+    organizer = sample_club()
+    tab = organizer.open_tab("/people")
+    tab.click("The organizer may drive")
+    organizer.send(Server.seats.take_seat(boat(organizer, "Satsuma").id, :driver))
+    tab.visit("/account")
+    expect not tab.has_text(css("main"), rename_warning)
+    rename(tab, "Olga")
+    expect crew(organizer, "Satsuma", :driver).name == "Olga"
+    expect as_listed(organizer, id_of(organizer)).value.driving == :approved
   })
 }
