@@ -150,6 +150,19 @@ pub State is saved_state.Stored {
     kept_approvals = tx.keeps_rule("only an organizer approves drivers", only_asks or is_organizer)
     proved require kept_approvals
 
+    // An organizer approves a person, whom she knows by name.
+    approved_names_stay = names.all_changes(before.names, (id, was, name) => {
+      old_name = was else return true
+      drivers.get(id) != :approved
+        or name.map(it => unicode.name_key(it)) == unicode.name_key(old_name)
+    })
+
+    kept_approved_names = tx.keeps_rule(
+      "only an organizer keeps an approval under a new name",
+      approved_names_stay or is_organizer,
+    )
+    proved require kept_approved_names
+
     may_sign_up = tx.role >= Role.member.rank() and not before.regatta.is_over(tx.now)
     only_own_seat = seats.all_changes(before.seats, (id, _, _) => may_sign_up and id == tx.user_id)
     kept_seats =

@@ -47,7 +47,7 @@ fn enter(edit db: State, owner: Str) {
 }
 
 test "only an organizer can set someone else's name" {
-  expect is_allowed(ann, db => db.names.put(ann, "Ann"))
+  expect is_allowed(bo, db => db.names.put(bo, "Bo"))
   expect not is_allowed(bo, db => db.names.put("di", "Di"))
   expect is_allowed(bo, :organizer, db => db.names.put("di", "Di"))
 }
@@ -67,6 +67,17 @@ test "only an organizer approves drivers" {
   expect not is_allowed(bo, db => db.drivers.put(bo, :approved))
   expect not is_allowed(bo, db => db.drivers.put(cy, :asked))
   expect is_allowed(cy, :organizer, db => db.drivers.put(bo, :approved))
+}
+
+test "only an organizer keeps an approval under a new name" {
+  expect is_allowed(ann, db => db.names.put(ann, " a MEMBER "))
+  expect not is_allowed(ann, db => db.names.put(ann, "Dan"))
+  expect is_allowed(ann, :organizer, db => db.names.put(ann, "Dan"))
+  expect is_allowed(ann, db => {
+    db.seats.remove(ann)
+    db.drivers.put(ann, :asked)
+    db.names.put(ann, "Dan")
+  })
 }
 
 test "a member changes only their own seat" {
