@@ -6,7 +6,6 @@
 - **May the organizer reorder the queue?** The brief lets her change any sign-up, but also fixes the queue's order. Here she can enter, edit and withdraw anyone's dinghy, and can't move one up.
 - **Should one member be limited?** They can enter any number of dinghies, and so take every place, and each time they leave or rejoin a full crew it mails other parents. Removing them undoes the entries. A cap would also stop a coach who enters a whole squad.
 - **Should a seat be refused if its promise has changed?** If the other seat empties just as someone presses, they're seated and launch nobody. Giving up a seat is refused on old news, but doing that here would turn volunteers away.
-- **Is a driver a person or an account?** An account. An approved driver can change its name to someone else's, and keep the approval and the seat. A new name could need approving again.
 - **Should a removed organizer come back as one?** Restoring them does that, though the list only says "Removed". They could come back as a member.
 
 ## Rules that always hold
@@ -30,6 +29,7 @@
 11. Nobody renames another member, even an organizer.
 12. Only an organizer can put a new name on a place in the queue.
 13. A finished regatta's sign-ups count for another day only if an organizer chose to postpone it.
+14. A member is approved to drive only under the name that an organizer approved.
 
 ## Other rules
 - A crewed boat covers six dinghies, which is the sample club's rule. An organizer can set that from 1 to 12, and rule 3 applies when she lowers it.
@@ -38,6 +38,7 @@
 - A member can't enter two sailors of the same name, and nobody can enter a class and sail number that's already entered. Only case and outer spaces are ignored, and two parents can each enter one child if they give no sail number.
 - Editing an entry keeps its place. Withdrawing it and entering again goes to the back.
 - Taking away a driver's approval empties their driver's seat. Removing a boat empties both of its seats.
+- An approved driver's new name turns their approval into a request to drive, and the form warns of that. It's refused while they hold a driver's seat. An organizer keeps her approval and her seat. Changing only case or outer spaces isn't a new name.
 - Inviting an address again sends a new link, and is refused if the name differs. A misspelled name is for its owner to correct once they've joined.
 - Removing a member gives up their seat, their dinghies and their approval.
 - Once the regatta's day is over in every time zone, only an organizer can change a sign-up.

@@ -23,7 +23,7 @@ Organizers can make other organizers, and any of them can demote or remove anoth
 - A new entry is numbered after every earlier one, which is its place in the queue, and never passes to another member.
 - Nobody but an organizer changes the sailor's name on an entry, beyond its case and outer spaces.
 - An organizer can't give a seat, an entry or an approval to a newcomer, or to someone who has been removed. Those who are only invited count as members, and so do the sample's.
-- Nobody renames another member.
+- Nobody renames another member, and nobody but an organizer stays approved to drive when their name changes, beyond its case and outer spaces.
 - The day of a regatta that's over isn't changed or cleared while it has an entry or a seat, except by the organizer's mutation for postponing it. That the page calls this only when she chooses to is only tested.
 
 **Of what people are told** (src/harbor.stet, src/entries.stet and src/notices.stet):

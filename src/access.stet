@@ -82,6 +82,11 @@ pub fn check_is_member(db: State, tx: Tx, id: Str) {
   }
 }
 
+// Whether a new name would need approving. An organizer could approve her own.
+pub fn is_approved_by_name(db: State, id: Str, rank: Int) -> Bool {
+  rank < Role.organizer.rank() and db.drivers.get(id) == :approved
+}
+
 // Every member may read every entry, and nobody else may.
 pub fn entry(_member: Member, saved: Private<Entry>) -> Entry {
   saved.read(private_rows.read_as(saved.owner)) else panic("it's read as its owner")

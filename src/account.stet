@@ -1,7 +1,9 @@
 // Joining, signing in, and a user's own account.
 import calls { Edit }
+import unicode
 import server/backend { Password, Session, Tx, User }
 import ../share/joining { anyone_may_join }
+import ./access
 import ./account_mail
 import ./roles { Role }
 import ./state { database, State }
@@ -10,16 +12,25 @@ pub type UserName = state.UserName
 
 pub fn name_of(db: State, user_id: Str) -> Text { db.names.get(user_id) else "" }
 
-pub data Me { id: Text, name: UserName, role: Role }
+pub data Me { id: Text, name: UserName, role: Role, is_approved_by_name: Bool }
 
 export query me(user: User, db: State) -> Me {
   name = db.names.get(user.id) else panic("every account is given a name")
-  Me { id: user.id, name, role: roles.with_rank(user.role) }
+  Me { id: user.id, name, role: roles.with_rank(user.role), is_approved_by_name: access.is_approved_by_name(db, user.id, user.role) }
 }
 
 export mutation rename(edit db: State, edit tx: Tx, name: Edit<UserName>) -> UserName {
   saved = db.names.get(tx.user_id) else panic("every account is given a name")
   new_name = name.over(saved)
+  is_new = unicode.name_key(new_name) != unicode.name_key(saved)
+  if is_new and access.is_approved_by_name(db, tx.user_id, tx.role) {
+    if db.seats.get(tx.user_id)?.post == :driver {
+      fail calls.invalid("Give up your driver's seat first, since a new name has to be approved.")
+    }
+
+    db.drivers.put(tx.user_id, :asked)
+  }
+
   db.names.put(tx.user_id, new_name)
   new_name
 }

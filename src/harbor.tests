@@ -11,6 +11,7 @@ import ./regatta
 import ./sample { sample_club }
 import ./seats { crewed_boat, empty_seat }
 import ./state { Notice, Title, UserName }
+import ./drivers
 
 with scenarios, test_tabs
 
@@ -178,10 +179,10 @@ test "an empty boat promises only places while nobody is waiting" {
 test "a member's new name shows on their seat" {
   play(() => {
     (ann, bo) = crewed_boat("Puffin", "ann", "bo")
-    tab = ann.open_tab("/account")
-    tab.type("Your name on the roster", "Ann Lee")
+    tab = bo.open_tab("/account")
+    tab.type("Your name on the roster", "Bo Lee")
     tab.click("Change name")
-    expect in_boat(bo.open_tab("/"), "Puffin", ".seat b") == ["Ann Lee", "You"]
+    expect in_boat(ann.open_tab("/"), "Puffin", ".seat b") == ["You", "Bo Lee"]
   })
 }
 
@@ -200,13 +201,16 @@ test "every screen has room for the longest names, on a phone, a desk or paper" 
   set_time_limit(2m)
   play(() => {
     (organizer, long) = (signed_in("organizer"), "W".repeat(100))
-    _ = crewed_boat(long[..30], "ann", "bo")
+    (ann, _) = crewed_boat(long[..30], "ann", "bo")
+    empty_seat(ann, long[..30], :driver)
     _ = boats.add_boat(organizer, "M".repeat(30))
-    for (member, name) in [(signed_in("ann"), "ann"), (copy organizer, "The organizer")] {
+    for (member, name) in [(copy ann, "ann"), (copy organizer, "The organizer")] {
       _ = member.send(Server.account.rename(Edit.of(UserName(name), UserName(long))))
       for i in 0..4 { enter_all(member, ["{long[..59]}{i}"]) }
     }
 
+    organizer.send(Server.drivers.approve(people.id_of(ann)))
+    ann.send(Server.seats.take_seat(boat(ann, long[..30]).id, :driver))
     details = Details { club: Title(long[..80]), title: Title(long[..80]), notice: Notice(long) }
     _ = organizer.send(Server.regatta.update(Edit.of(Details {}, details)))
     tab = organizer.open_tab("/")

@@ -5,7 +5,7 @@ import random
 import server/scenarios { Checkpoint, Reply, TestClient, checkpoint, kill, start, wait }
 import ../share/club { Post }
 import ../share/places { Place }
-import ./account { signed_in }
+import ./account { UserName, signed_in }
 import ./boats { add_boat }
 import ./drivers
 import ./entries { dinghy_of }
@@ -24,6 +24,8 @@ const people_count = 9
 data Model {
   cover: Int = 6,
   approved: Set<Int> = Set(),
+  asking: Set<Int> = Set(),
+  new_names: Map<Int, Text> = Map(),
   removed_people: Set<Int> = Set(),
   removed_boats: Set<Int> = Set(),
   seats: Map<(Int, Post), Int> = Map(),
@@ -50,6 +52,8 @@ fn Model.settle(edit self) {
 }
 
 fn Model.is_member(self, person: Int) -> Bool { not @removed_people.has(person) }
+
+fn Model.name_of(self, person: Int) -> Text { @new_names.get(person) else shown_name(person) }
 
 fn Model.owner_of(self, sailor: Str) -> Int { @owners.get(sailor) else panic("not entered") }
 
@@ -227,12 +231,31 @@ fn Club.approve(edit self, person: Int) -> Bool {
   reply = @people[0].post_call(Server.drivers.approve(@ids[person]))
   if not agrees(reply, @model.is_member(person)) { return false }
   @model.approved.add(person)
+  _ = @model.asking.swap_remove(person)
+  true
+}
+
+fn Club.rename(edit self, person: Int, name: Str) -> Bool {
+  was = @model.name_of(person)
+  loses_approval =
+    person != 0 and @model.approved.has(person) and not name.equals_no_case_ascii(was)
+  is_driving = @model.seat_of(person)?.1 == :driver
+  reply = @people[person].post_call(Server.account.rename(Edit.of(UserName(was), UserName(name))))
+  is_allowed = @model.is_member(person) and not (loses_approval and is_driving)
+  if not agrees(reply, is_allowed) { return false }
+  @model.new_names[person] = name
+  if loses_approval {
+    _ = @model.approved.swap_remove(person)
+    @model.asking.add(person)
+  }
+
   true
 }
 
 fn Club.revoke(edit self, person: Int) -> Bool {
   @people[0].send(Server.drivers.revoke(as_listed(@people[0], @ids[person])))
   _ = @model.approved.swap_remove(person)
+  _ = @model.asking.swap_remove(person)
   @model.seats.retain((seat, holder) => holder != person or seat.1 is :helper)
   true
 }
@@ -267,6 +290,7 @@ fn Club.remove_member(edit self, person: Int) -> Bool {
   @model.removed_people.add(person)
   @model.unseat(person)
   _ = @model.approved.swap_remove(person)
+  _ = @model.asking.swap_remove(person)
   theirs = @model.sailors_of(person)
   @model.confirmed.retain(sailor => not theirs.has(sailor))
   @model.queue.retain(sailor => not theirs.has(sailor))
@@ -304,7 +328,7 @@ fn Club.compare(self, viewer: Int) {
   for sailor in flocks + shown.beach {
     name: Text = sailor.entry.dinghy.sailor
     owner = @model.owner_of(name)
-    expect sailor.place == @model.place_of(name) and sailor.family == shown_name(owner)
+    expect sailor.place == @model.place_of(name) and sailor.family == @model.name_of(owner)
     expect sailor.is_mine == (owner == viewer) and sailor.may_change == may_change(viewer, owner)
   }
 
@@ -334,7 +358,14 @@ fn Club.compare_berth(self, viewer: Int, boat: Int, berth: Berth) {
 fn Club.compare_mail(self, was: Model, actor: Int, since: Checkpoint) {
   wait(5s)
   for person in 0..people_count {
-    news = if @model.has_news(was, actor, person) { some(@model.news(person)) } else { none }
+    news: List<Text>? = if was.asking.has(person) and @model.approved.has(person) {
+      ["You can now take a driver's seat."]
+    } else if @model.has_news(was, actor, person) {
+      @model.news(person)
+    } else {
+      none
+    }
+
     expect told(if person == 0 { "organizer" } else { shown_name(person) }, since) == news
   }
 }
@@ -373,6 +404,8 @@ table Step      | weight: Size {
   give_up       | 8
   approve       | 25
   revoke        | 6
+  rename        | 6
+  capitalize    | 3
   set_cover     | 6
   remove_boat   | 2
   replace_boat  | 20
@@ -383,7 +416,7 @@ table Step      | weight: Size {
 
 fn pick_actor(step: Step, edit dice: random.Rng) -> Int {
   match step {
-    :enter | :change_case | :take_seat | :move => dice.below(people_count)
+    :enter | :change_case | :take_seat | :move | :rename | :capitalize => dice.below(people_count)
 
     // Half of these are the organizer's, so that enough of them are allowed.
     :enter_for | :edit_entry | :withdraw | :assign | :give_up => if dice.below(2) == 0 {
@@ -411,6 +444,8 @@ fn Club.take(edit self, step: Step, actor: Int, edit dice: random.Rng, new_sailo
     :give_up => @give_up(actor, boat, post)
     :approve => @approve(person)
     :revoke => @revoke(person)
+    :rename => @rename(actor, "Parent of {new_sailor}")
+    :capitalize => @rename(actor, @model.name_of(actor).upper_ascii())
     :set_cover => @set_cover(dice.below(4) + 1)
     :remove_boat => @remove_boat(boat)
     :replace_boat => @replace_boat(boat)

@@ -13,12 +13,12 @@ view AccountScreen() at "/account" in Shell {
       <h1>"Your account"</h1>
       <button on.click={Server.sign_out("/")}>"Sign out"</button>
     </header>
-    <NameForm name={@me.name}/>
+    <NameForm name={@me.name} is_approved_by_name={@me.is_approved_by_name}/>
     <PasswordForm/>
   </main>
 }
 
-view NameForm(name: UserName) {
+view NameForm(name: UserName, is_approved_by_name: Bool) {
   var draft = Draft.of(name)
 
   <form
@@ -31,6 +31,11 @@ view NameForm(name: UserName) {
     }
   >
     <Field label="Your name on the roster" value={edit @draft} required autocomplete="name"/>
+    if is_approved_by_name {
+      <p class="alert warning">
+        "A new name turns your approval to drive into a request. You can't take a driver's seat until the organizer approves you again."
+      </p>
+    }
     <button>"Change name"</button>
   </form>
 }
