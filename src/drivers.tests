@@ -1,4 +1,5 @@
 // The organizer's part, through the page.
+import calls { Edit }
 import test_tabs { BrowserTab, css }
 import server/scenarios { checkpoint, wait }
 import ./account { UserName, signed_in }
@@ -163,5 +164,18 @@ test "an organizer who renames herself keeps her driver's seat and her approval"
     rename(tab, "Olga")
     expect crew(organizer, "Satsuma", :driver).name == "Olga"
     expect as_listed(organizer, id_of(organizer)).value.driving == :approved
+  })
+}
+
+test "an organizer who presses Approve Cy doesn't approve Dan" {
+  play(() => {
+    (organizer, (cy, id)) = (signed_in("organizer"), invited("Cy"))
+    cy.send(Server.drivers.ask())
+    office = organizer.open_tab("/people")
+    office.set_network(:late_request(5s))
+    office.click("Approve Cy")
+    _ = cy.send(Server.account.rename(Edit.of(UserName("Cy"), UserName("Dan"))))
+    wait(20s)
+    expect as_listed(organizer, id).value.driving == :asked
   })
 }
