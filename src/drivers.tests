@@ -179,3 +179,19 @@ test "an organizer who presses Approve Cy doesn't approve Dan" {
     expect as_listed(organizer, id).value.driving == :asked
   })
 }
+
+test "however she approves someone, it's only under the name that she saw" {
+  (control, has_asked) = each(("Approve Cy", true), ("Cy may drive", true), ("Cy may drive", false))
+  (name, is_new) = each((" CY ", false), ("Dan", true), ("Cy Lee", true))
+  play(() => {
+    (organizer, (cy, id)) = (signed_in("organizer"), invited("Cy"))
+    if has_asked { cy.send(Server.drivers.ask()) }
+    office = organizer.open_tab("/people")
+    office.set_network(:late_request(5s))
+    office.click(control)
+    _ = cy.send(Server.account.rename(Edit.of(UserName("Cy"), UserName(name))))
+    wait(20s)
+    expect (as_listed(organizer, id).value.driving == :approved) == not is_new
+    expect office.is_checked("{name.trim()} may drive") == not is_new
+  })
+}
