@@ -39,6 +39,7 @@
 - Editing an entry keeps its place. Withdrawing it and entering again goes to the back.
 - Taking away a driver's approval empties their driver's seat. Removing a boat empties both of its seats.
 - An approved driver's new name turns their approval into a request to drive, and the form warns of that. It's refused while they hold a driver's seat. An organizer keeps her approval and her seat. Changing only case or outer spaces isn't a new name.
+- An approval is refused if the member has a new name since the organizer's screen showed them.
 - Inviting an address again sends a new link, and is refused if the name differs. A misspelled name is for its owner to correct once they've joined.
 - Removing a member gives up their seat, their dinghies and their approval.
 - Once the regatta's day is over in every time zone, only an organizer can change a sign-up.

@@ -41,7 +41,9 @@ Organizers can make other organizers, and any of them can demote or remove anoth
 - Starting the next regatta, by its button or by saving its day, leaves no entry or seat, and clears no entry that the organizer's screen didn't have. A postponement keeps them all.
 - A seat can be taken, moved to or given up just when NOTES.md allows it, except that it isn't given up on a warning that's out of date. That the other mutations accept a fair request is only tested.
 
-A mutation that's added later needs its own claims of that last kind. Removing the sample's members is proved to leave each real member their name, seat, entries and approval, and to take away the sample's club name and notice but no other detail. Loading the sample is proved to set no day, and the rest of it is only tested.
+Approving a driver is proved to approve just that member, and only under the name that the organizer's screen sent.
+
+A mutation that's added later needs its own claims of those last two kinds. Removing the sample's members is proved to leave each real member their name, seat, entries and approval, and to take away the sample's club name and notice but no other detail. Loading the sample is proved to set no day, and the rest of it is only tested.
 
 ## What's checked, but not proved
 - At each change, the store checks all the rows to see that nobody who has been removed holds a seat, an entry or an approval. It refuses the change otherwise, so a row like that which got in by hand would stop even a sign-in.

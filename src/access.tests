@@ -7,7 +7,7 @@ import ./account { joined, signed_in }
 import ./main { play }
 import ./boats { BoatName, add_boat }
 import ./seats { empty_seat }
-import ./people { as_listed, id_of, invited }
+import ./people { as_candidate, as_listed, id_of, invited }
 import ./state { Dinghy }
 import ./entries { enter_all }
 import ./harbor { entry_of }
@@ -102,7 +102,7 @@ fn use_seats(organizer: TestClient, member: TestClient, name: Str) {
   empty_seat(member, "{name} 2", :helper)
   member.send(Server.drivers.ask())
   organizer.send(Server.drivers.decline(id_of(member)))
-  organizer.send(Server.drivers.approve(id_of(member)))
+  organizer.send(Server.drivers.approve(as_candidate(organizer, id_of(member))))
   organizer.send(Server.seats.assign(first, :driver, id_of(member)))
 }
 
@@ -114,7 +114,7 @@ fn set_up_search(name: Str) -> Customer {
   (was, now) = (BoatName("{name} 3"), BoatName("{name} 4"))
   boat_id = add_boat(organizer, was)
   _ = organizer.send(Server.boats.rename(boat_id, Edit.of(was, now)))
-  organizer.send(Server.drivers.approve(id))
+  organizer.send(Server.drivers.approve(as_candidate(organizer, id)))
   organizer.send(Server.seats.assign(boat_id, :driver, id))
   organizer.send(Server.drivers.revoke(as_listed(organizer, id)))
   organizer.send(Server.people.remove(as_listed(organizer, id)))

@@ -16,7 +16,12 @@ pub data Me { id: Text, name: UserName, role: Role, is_approved_by_name: Bool }
 
 export query me(user: User, db: State) -> Me {
   name = db.names.get(user.id) else panic("every account is given a name")
-  Me { id: user.id, name, role: roles.with_rank(user.role), is_approved_by_name: access.is_approved_by_name(db, user.id, user.role) }
+  Me {
+    id: user.id,
+    name,
+    role: roles.with_rank(user.role),
+    is_approved_by_name: access.is_approved_by_name(db, user.id, user.role),
+  }
 }
 
 export mutation rename(edit db: State, edit tx: Tx, name: Edit<UserName>) -> UserName {

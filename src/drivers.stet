@@ -1,7 +1,9 @@
 // Who is approved to drive a safety boat.
 import calls { Seen }
+import unicode
 import server/backend { Staff, Tx }
 import ./access
+import ./account
 import ./lineup { Lineup }
 import ./notices
 import ./people { Person }
@@ -13,8 +15,24 @@ export mutation ask(edit db: State, edit tx: Tx) {
   if not db.drivers.has(id) { db.drivers.put(id, :asked) }
 }
 
-export mutation approve(_: Staff, edit db: State, edit tx: Tx, member_id: Text) {
+// A member as the organizer saw them when she chose to approve them.
+pub data Candidate { id: Text, name: Text }
+
+export mutation approve(_: Staff, edit db: State, edit tx: Tx, seen: Seen<Candidate>) {
+  // She approves that member and no other, and only under the name that she saw.
+  claim if succeeds {
+    db.drivers.row(seen.value.id) == :approved
+      and db.drivers.differs_only_at(old db.drivers, seen.value.id)
+      and unicode.name_key(account.name_of(db, seen.value.id)) == unicode.name_key(seen.value.name)
+  }
+
+  member_id = seen.value.id
   access.check_is_member(db, tx, member_id)
+  name = account.name_of(db, member_id)
+  if unicode.name_key(name) != unicode.name_key(seen.value.name) {
+    fail calls.invalid("{seen.value.name} is now called {name}, so wasn't approved.")
+  }
+
   if db.drivers.get(member_id) == :asked { notices.add(edit tx, member_id, :approved) }
   db.drivers.put(member_id, :approved)
 }

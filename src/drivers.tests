@@ -1,13 +1,15 @@
 // The organizer's part, through the page.
 import calls { Edit }
+import tasks
 import test_tabs { BrowserTab, css }
 import server/scenarios { checkpoint, wait }
 import ./account { UserName, signed_in }
 import ./harbor { afloat, boat, crew, entry_of, in_boat, vacancy }
 import ./main { play }
-import ./people { as_listed, id_of, invited }
+import ./people { as_candidate, as_listed, id_of, invited }
 import ./sample { sample_club }
 import ./seats { crewed_boat, empty_seat }
+import ./boats
 
 with scenarios, test_tabs
 
@@ -193,5 +195,39 @@ test "however she approves someone, it's only under the name that she saw" {
     wait(20s)
     expect (as_listed(organizer, id).value.driving == :approved) == not is_new
     expect office.is_checked("{name.trim()} may drive") == not is_new
+  })
+}
+
+test "a name that changes under her hand isn't approved until she presses again" {
+  control = each("Approve Dan", "Dan may drive")
+  play(() => {
+    (organizer, (cy, id)) = (signed_in("organizer"), invited("Cy"))
+    cy.send(Server.drivers.ask())
+    office = organizer.open_tab("/people")
+    _ = cy.send(Server.account.rename(Edit.of(UserName("Cy"), UserName("Dan"))))
+    wait(5s)
+    office.click(control)
+    expect as_listed(organizer, id).value.driving == :asked
+    office.click(control)
+    expect as_listed(organizer, id).value.driving == :approved
+  })
+}
+
+test "a driver who renames as they're approved and seated never drives under the new name" {
+  play(() => {
+    (organizer, (cy, id)) = (signed_in("organizer"), invited("Cy"))
+    (tern, seen) = (boats.add_boat(organizer, "Tern"), as_candidate(organizer, id))
+    renaming = Server.account.rename(Edit.of(UserName("Cy"), UserName("Dan")))
+    simulate(only: [], () => {
+      statuses = tasks.map_index(3, i => match i {
+        0 => organizer.post_call(Server.drivers.approve(seen)).status()
+        1 => cy.post_call(Server.seats.take_seat(tern, :driver)).status()
+        else => cy.post_call(renaming).status()
+      })
+
+      person = as_listed(organizer, id).value
+      expect statuses.all(it => it < 500) and person.is_driving == (person.name == "Cy")
+      expect (person.driving == :approved) == (person.name == "Cy")
+    })
   })
 }

@@ -6,7 +6,7 @@ import ./account { signed_in }
 import ./boats
 import ./entries { enter_all }
 import ./main { play }
-import ./people { invited }
+import ./people { as_candidate, invited }
 import ./regatta
 import ./sample { sample_club }
 import ./seats { crewed_boat, empty_seat }
@@ -209,7 +209,7 @@ test "every screen has room for the longest names, on a phone, a desk or paper" 
       for i in 0..4 { enter_all(member, ["{long[..59]}{i}"]) }
     }
 
-    organizer.send(Server.drivers.approve(people.id_of(ann)))
+    organizer.send(Server.drivers.approve(as_candidate(organizer, people.id_of(ann))))
     ann.send(Server.seats.take_seat(boat(ann, long[..30]).id, :driver))
     details = Details { club: Title(long[..80]), title: Title(long[..80]), notice: Notice(long) }
     _ = organizer.send(Server.regatta.update(Edit.of(Details {}, details)))

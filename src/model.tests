@@ -12,7 +12,7 @@ import ./entries { dinghy_of }
 import ./harbor { Berth, afloat, crew, entry_of, names }
 import ./main { play }
 import ./notices { told }
-import ./people { as_listed, id_of, invited }
+import ./people { as_candidate, as_listed, id_of, invited }
 import ./regatta { Cover }
 import ./seats
 
@@ -228,7 +228,7 @@ fn Club.give_up(edit self, person: Int, boat: Int, post: Post) -> Bool {
 }
 
 fn Club.approve(edit self, person: Int) -> Bool {
-  reply = @people[0].post_call(Server.drivers.approve(@ids[person]))
+  reply = @people[0].post_call(Server.drivers.approve(as_candidate(@people[0], @ids[person])))
   if not agrees(reply, @model.is_member(person)) { return false }
   @model.approved.add(person)
   _ = @model.asking.swap_remove(person)

@@ -6,7 +6,7 @@ import ./account { joined, signed_in }
 import ./entries { dinghy_of, enter_all }
 import ./harbor { boat }
 import ./main { play }
-import ./people { as_listed, id_of, invited }
+import ./people { as_candidate, as_listed, id_of, invited }
 import ./seats { crewed_boat, empty_seat }
 import ./drivers
 
@@ -204,7 +204,7 @@ fn make_news(organizer: TestClient, id: Str, topic: Topic, sailor: Str) {
     :approved => {
       organizer.send(Server.drivers.revoke(as_listed(organizer, id)))
       signed_in(as_listed(organizer, id).value.name).send(Server.drivers.ask())
-      organizer.send(Server.drivers.approve(id))
+      organizer.send(Server.drivers.approve(as_candidate(organizer, id)))
     }
     :let_in => {}  // That can only happen once.
   }

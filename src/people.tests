@@ -11,7 +11,7 @@ import ./entries { dinghy_of, enter_all }
 import ./harbor { afloat, beach, vacancy }
 import ./seats { approved, crewed_boat }
 import ./boats { add_boat }
-import ./drivers
+import ./drivers { Candidate }
 
 // Returns a member whom the organizer has invited, and their account's id.
 pub fn invited(name: Str) -> (TestClient, Text) {
@@ -28,6 +28,10 @@ pub fn id_of(person: TestClient) -> Text { copy person.send(Server.account.me())
 pub fn as_listed(organizer: TestClient, id: Str) -> Seen<Person> {
   everyone = organizer.send(Server.people.list())
   Seen.of(everyone.first_where(person => person.id == id) else panic("not listed"))
+}
+
+pub fn as_candidate(organizer: TestClient, id: Str) -> Seen<Candidate> {
+  Seen.of(Candidate { id, name: as_listed(organizer, id).value.name })
 }
 
 test "a newcomer sees the roster only once they've been let in" with scenarios, test_tabs {
@@ -162,7 +166,7 @@ test "an invitation that's taken back takes its sign-ups with it" with scenarios
     organizer = signed_in("organizer")
     organizer.send(Server.people.invite("Ann", "ann@example.com"))
     ann_id = copy organizer.send(Server.people.list())[1].id
-    organizer.send(Server.drivers.approve(ann_id))
+    organizer.send(Server.drivers.approve(as_candidate(organizer, ann_id)))
     organizer.send(Server.seats.assign(add_boat(organizer, "Puffin"), :driver, ann_id))
     _ = organizer.send(Server.entries.enter_for(dinghy_of("Mia"), ann_id))
 
@@ -181,7 +185,7 @@ test "a second invitation to an address can't hand a driver's seat to someone el
     organizer = signed_in("organizer")
     organizer.send(Server.people.invite("Ann Lee", "lees@example.com"))
     ann_id = copy organizer.send(Server.people.list())[1].id
-    organizer.send(Server.drivers.approve(ann_id))
+    organizer.send(Server.drivers.approve(as_candidate(organizer, ann_id)))
     organizer.send(Server.seats.assign(add_boat(organizer, "Puffin"), :driver, ann_id))
     expect organizer.send(Server.people.invite("Dan Lee", "Lees@example.com")) fails e
       and e.message

@@ -7,7 +7,7 @@ import ./entries { dinghy_of, enter_all }
 import ./harbor { afloat, beach, crew, entry_of }
 import ./main { play }
 import ./notices { told }
-import ./people { invited }
+import ./people { as_candidate, invited }
 import ./regatta { Cover }
 import ./drivers
 import ./boats
@@ -40,9 +40,11 @@ test "removing the sample's members leaves a real member's sign-ups" {
     satsuma = copy harbor.boat(ann, "Satsuma").id
     ann.send(Server.seats.take_seat(satsuma, :helper))
     enter_all(ann, ["Mia"])
+    rosa = as_candidate(organizer, "sample-rosa")
     remove_sample(organizer)
     expect afloat(ann).is_empty() and beach(ann) == ["Mia"] and crew(ann, "Satsuma", :helper).is_me
-    expect organizer.send(Server.drivers.approve("sample-rosa")) fails e and e.kind is :invalid
+    expect organizer.send(Server.drivers.approve(rosa)) fails e
+      and e.message == "That person isn't a member of the club."
   })
 }
 

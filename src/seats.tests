@@ -8,7 +8,7 @@ import ./entries { enter_all }
 import ./harbor { afloat, beach, crew, entry_of, in_boat, names, shown_on_beach, vacancy }
 import ./sample { sample_club }
 import ./main { play }
-import ./people { as_listed, invited }
+import ./people { as_candidate, as_listed, invited }
 
 with scenarios, test_tabs
 
@@ -18,7 +18,8 @@ pub fn empty_seat(member: TestClient, boat_name: Str, post: Post) {
 
 pub fn approved(name: Str) -> (TestClient, Text) {
   (driver, id) = invited(name)
-  signed_in("organizer").send(Server.drivers.approve(id))
+  organizer = signed_in("organizer")
+  organizer.send(Server.drivers.approve(as_candidate(organizer, id)))
   (driver, id)
 }
 
@@ -79,13 +80,14 @@ test "a member drives only between being approved and having that taken away" {
     puffin = add_boat(organizer, "Puffin")
     driving = Server.seats.take_seat(puffin, :driver)
     ann.send(Server.drivers.ask())
-    expect ann.send(Server.drivers.approve(ann_id)) fails e and e.kind is :forbidden
+    expect ann.send(Server.drivers.approve(as_candidate(organizer, ann_id))) fails e
+      and e.kind is :forbidden
     expect ann.send(driving) fails e and e.message == "ann hasn't been approved to drive."
     expect organizer.send(driving) fails e and e.kind is :forbidden
     expect organizer.send(Server.seats.assign(puffin, :driver, ann_id)) fails e
       and e.kind is :forbidden
 
-    organizer.send(Server.drivers.approve(ann_id))
+    organizer.send(Server.drivers.approve(as_candidate(organizer, ann_id)))
     ann.send(Server.drivers.ask())
     expect organizer.send(Server.drivers.decline(ann_id)) fails e and e.kind is :invalid
     ann.send(driving)

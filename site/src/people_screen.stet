@@ -2,7 +2,7 @@
 import calls
 import widgets/dialog
 import widgets/toasts
-import ../../src/drivers
+import ../../src/drivers { Candidate }
 import ../../src/people { Person, Standing }
 import ./layout { Field, Shell }
 import ./people_table { PeopleTable }
@@ -60,9 +60,14 @@ view NewcomerRow(person: Person) {
 }
 
 view ApplicantRow(person: Person) {
+  live decision = calls.deciding_on(Candidate { id: person.id, name: person.name })
+
   <li tabindex="-1">
     <div>{person.name} <small>{person.email}</small></div>
-    <button aria-label="Approve {person.name}" on.click={await Server.drivers.approve(person.id)}>
+    <button
+      aria-label="Approve {person.name}"
+      on.click={await Server.drivers.approve(@decision.seen)}
+    >
       "Approve"
     </button>
     <button

@@ -4,7 +4,7 @@ import icons { Icon }
 import extra/data_table
 import widgets/dialog
 import widgets/menus
-import ../../src/drivers
+import ../../src/drivers { Candidate }
 import ../../src/people { Person, Standing }
 
 pub view PeopleTable(everyone: List<Person>) {
@@ -44,6 +44,8 @@ table standing_label(standing: Standing) -> Str {
 }
 
 view DrivingSwitch(person: Person) {
+  live decision = calls.deciding_on(Candidate { id: person.id, name: person.name })
+
   fn revoke() {
     // allow(unchecked-edit): what matters is how they're listed now, which the server checks.
     seen = Seen.of(person)
@@ -56,7 +58,7 @@ view DrivingSwitch(person: Person) {
     role="switch"
     aria-label="{person.name} may drive"
     checked={person.driving == :approved}
-    on.change={if checked { await Server.drivers.approve(person.id) } else { await revoke() }}
+    on.change={if checked { await Server.drivers.approve(@decision.seen) } else { await revoke() }}
   />
 }
 
