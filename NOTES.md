@@ -6,7 +6,6 @@
 - **May the organizer reorder the queue?** The brief lets her change any sign-up, but also fixes the queue's order. Here she can enter, edit and withdraw anyone's dinghy, and can't move one up.
 - **Should one member be limited?** They can enter any number of dinghies, and so take every place, and each time they leave or rejoin a full crew it mails other parents. Removing them undoes the entries. A cap would also stop a coach who enters a whole squad.
 - **Should a seat be refused if its promise has changed?** If the other seat empties just as someone presses, they're seated and launch nobody. Giving up a seat is refused on old news, but doing that here would turn volunteers away.
-- **Should a removed organizer come back as one?** Restoring them does that, though the list only says "Removed". They could come back as a member.
 
 ## Rules that always hold
 | Who | May see | May do |
@@ -42,6 +41,7 @@
 - An approval is refused if the member has a new name since the organizer's screen showed them.
 - Inviting an address again sends a new link, and is refused if the name differs. A misspelled name is for its owner to correct once they've joined.
 - Removing a member gives up their seat, their dinghies and their approval.
+- A removed organizer is restored as an ordinary member, whenever they were removed. A member or a newcomer comes back as they were.
 - Once the regatta's day is over in every time zone, only an organizer can change a sign-up.
 - The regatta can't be moved to a day that has passed. Starting the next one clears the entries, the seats and the day, and keeps the rest.
 - Changing or clearing the day of a regatta that's over, and has an entry or a seat, asks which she means, and gives the numbers of each. A postponement keeps them. The next regatta clears them and saves what she typed, all or nothing, and is refused if they aren't those that she was asked about. Neither sends mail, and cancelling saves nothing.

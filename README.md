@@ -49,7 +49,7 @@ A mutation that's added later needs its own claims of those last two kinds. Remo
 - At each change, the store checks all the rows to see that nobody who has been removed holds a seat, an entry or an approval. It refuses the change otherwise, so a row like that which got in by hand would stop even a sign-in.
 - Each removal of the sample checks that the children whom it sends back are just those whom the organizer was asked about, and is refused otherwise.
 - A build doesn't start on saved rows that have an unapproved driver, two people in a seat, a seat in no boat, or an entry whose number wasn't given out. The proofs about places rest on that.
-- The compiler checks that only the store's rules and one function can look inside an entry, and that function takes a caller who has been let in, or the member whom a mail is for. It also checks that only `people.remove` disables or removes an account, and that no route uses the library's permission to give any role to anyone.
+- The compiler checks that only the store's rules and one function can look inside an entry, and that function takes a caller who has been let in, or the member whom a mail is for. It also checks that only `people.remove` disables or removes an account, that only `people.restore` brings one back, and that no route uses the library's permission to give any role to anyone.
 
 ## What's only tested
 Everything else is, including all of the page, the accounts, the refusal of a child or a hull that's entered twice, and that outsiders learn nothing. `stet test --thorough --scripts` runs the tests, some of which need Chromium.

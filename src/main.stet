@@ -39,6 +39,9 @@ claim never uses members.withdraw_invitation except [people.remove]
 claim never uses members.remove_account except [people.remove]
 claim never uses members.delete_account
 
+// Nothing else lets a removed account back in, and this takes away an organizer's role.
+claim never uses members.enable except [people.restore]
+
 fn main() {
   system.private_file_modes()  // so that this machine's other users can't read what it saves
   host = settings.host("HOST") else "127.0.0.1"

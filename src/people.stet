@@ -212,6 +212,12 @@ spec fn has_closed_up(before: State, was: Lineup, now: Lineup, id: Str) -> Bool 
   )
 }
 
+// A removed organizer comes back as an ordinary member. That's done here and not as they're
+// removed, since there are removed accounts that still have the role.
 export mutation restore(staff: Staff, edit _db: State, edit tx: Tx, id: Text) {
+  if tx.members.get(id) is some(it) and it.disabled and it.role >= Role.organizer.rank() {
+    members.set_role(edit tx, id, Role.member.rank(), members.as_staff(staff), database)
+  }
+
   members.enable(edit tx, id, members.as_staff(staff), database)
 }

@@ -71,7 +71,32 @@ test "an organizer invites someone, promotes them, and removes them" with scenar
     expect ann.send(Server.people.list()) fails e and e.kind is :signed_out
     office.click("More for ann")
     office.click("Restore")
-    expect signed_in("ann").send(Server.account.me()).role is :organizer
+    expect signed_in("ann").send(Server.account.me()).role is :member
+  })
+}
+
+test "a removed organizer is restored as a member, and a newcomer as a newcomer"
+    with scenarios, test_tabs {
+  play(() => {
+    (organizer, (_, bo_id), cy_id) = (signed_in("organizer"), invited("bo"), id_of(joined("cy")))
+    organizer.send(Server.people.set_organizer(bo_id, true))
+    for id in [bo_id, cy_id] {
+      organizer.send(Server.people.remove(as_listed(organizer, id)))
+      organizer.send(Server.people.restore(id))
+    }
+
+    expect as_listed(organizer, bo_id).value.standing is :member
+    expect as_listed(organizer, cy_id).value.standing is :newcomer
+    expect signed_in("cy").open_tab("/").is_visible("You're nearly aboard")
+    bo = signed_in("bo")
+    expect bo.open_tab("/").is_visible("Enter a dinghy")
+    expect bo.send(Server.people.list()) fails e and e.kind is :forbidden
+    expect bo.send(Server.regatta.setup()) fails e and e.kind is :forbidden
+
+    // An old screen's Restore doesn't demote someone who has been made an organizer again.
+    organizer.send(Server.people.set_organizer(bo_id, true))
+    organizer.send(Server.people.restore(bo_id))
+    expect as_listed(organizer, bo_id).value.standing is :organizer
   })
 }
 
