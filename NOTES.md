@@ -1,18 +1,14 @@
 # Notes
 
 ## Open questions
-- **Who is a member?** The brief doesn't say, and the roster names children. So anyone may make an account, but sees nothing until an organizer lets them in. She can invite people instead.
-- **What does a seat promise when the other seat is empty too?** Taking it launches nobody. So it says that, and names the children whom a full crew would launch.
-- **May the organizer reorder the queue?** The brief lets her change any sign-up, but also fixes the queue's order. Here she can enter, edit and withdraw anyone's dinghy, and can't move one up.
-- **Should one member be limited?** They can enter any number of dinghies, and so take every place, and each time they leave or rejoin a full crew it mails other parents. Removing them undoes the entries. A cap would also stop a coach who enters a whole squad.
-- **Should a seat be refused if its promise has changed?** If the other seat empties just as someone presses, they're seated and launch nobody. Giving up a seat is refused on old news, but doing that here would turn volunteers away.
+- **Should a driver be able to rename once the regatta is over?** They're told to give up their seat first, but by then only an organizer can empty it. So they wait for her, or for the next regatta. The rename could empty the seat instead, which would change the record of who drove.
 
 ## Rules that always hold
 | Who | May see | May do |
 |-|-|-|
 | A visitor | The sign-in form | Make an account |
 | A newcomer | Their own name | Change their name and password |
-| A member | The whole roster, but nobody's email address | Enter, edit and withdraw their own dinghies. Take and give up one seat. Ask to be approved as a driver |
+| A member | The whole roster, but nobody's email address | Enter, edit and withdraw their own dinghies, but not rename a sailor. Take and give up one seat. Ask to be approved as a driver |
 | An organizer | That, and everyone's email address | The same for any member. Approve drivers, let people in and remove them, and set up the regatta and its boats |
 
 1. No more dinghies are confirmed than the crewed boats cover. A boat is crewed when it has both a driver and a helper.
@@ -22,7 +18,7 @@
 5. Nobody holds two seats, and no seat holds two people.
 6. Only a member whom an organizer has approved sits in a driver's seat. That goes for organizers too.
 7. People change only their own sign-ups, though an organizer can change any.
-8. Only an organizer changes the regatta, its boats or who is approved.
+8. Only an organizer changes the regatta, its boats or who is approved, though a driver's new name ends their own approval.
 9. Only members can see the children's names.
 10. A newcomer, or someone who has been removed, holds no seat, entry or approval.
 11. Nobody renames another member, even an organizer.
@@ -31,11 +27,15 @@
 14. A member is approved to drive only under the name that an organizer approved.
 
 ## Other rules
+- Anyone may make an account, but sees nothing until an organizer lets them in. She can invite people instead.
 - A crewed boat covers six dinghies, which is the sample club's rule. An organizer can set that from 1 to 12, and rule 3 applies when she lowers it.
 - The first boat to be crewed leads the front of the queue, and so on. So a dinghy can change flocks when someone ahead withdraws or a boat loses its crew.
+- A seat in an empty boat launches nobody alone. It says so, and names the children whom a full crew would launch.
+- A volunteer is seated even if the other seat has just emptied, and then launches nobody.
+- There's no cap on a member's entries, or on their changes of seat.
 - A volunteer who is alone in a boat may move straight to another boat. Anyone else has to give up their seat first.
 - A member can't enter two sailors of the same name, and nobody can enter a class and sail number that's already entered. Only case and outer spaces are ignored, and two parents can each enter one child if they give no sail number.
-- Editing an entry keeps its place. Withdrawing it and entering again goes to the back.
+- Editing an entry keeps its place. Withdrawing it and entering again goes to the back. Nobody reorders the queue, even an organizer.
 - Taking away a driver's approval empties their driver's seat. Removing a boat empties both of its seats.
 - An approved driver's new name turns their approval into a request to drive, and the form warns of that. It's refused while they hold a driver's seat. An organizer keeps her approval and her seat. Changing only case or outer spaces isn't a new name.
 - An approval is refused if the member has a new name since the organizer's screen showed them.

@@ -43,7 +43,7 @@ Organizers can make other organizers, and any of them can demote or remove anoth
 
 Approving a driver is proved to approve just that member, and only under the name that the organizer's screen sent.
 
-A mutation that's added later needs its own claims of those last two kinds. Removing the sample's members is proved to leave each real member their name, seat, entries and approval, and to take away the sample's club name and notice but no other detail. Loading the sample is proved to set no day, and the rest of it is only tested.
+A mutation that's added later needs its own claims of those last two kinds. Removing the sample's members is proved to leave each real member their name, seat, entries and approval, and to take away the sample's club name and notice but no other detail. That they return to a new roster's is only tested. Loading the sample is proved to set no day, and the rest of it is only tested.
 
 ## What's checked, but not proved
 - At each change, the store checks all the rows to see that nobody who has been removed holds a seat, an entry or an approval. It refuses the change otherwise, so a row like that which got in by hand would stop even a sign-in.
@@ -53,9 +53,10 @@ A mutation that's added later needs its own claims of those last two kinds. Remo
 
 ## What's only tested
 Everything else is, including all of the page, the accounts, the refusal of a child or a hull that's entered twice, and that outsiders learn nothing. `stet test --thorough --scripts` runs the tests, some of which need Chromium.
-- src/model.tests plays long runs against the server and against a model that follows the brief word for word. They have every kind of sign-up, by members and by the organizer, and remove boats and members. After each step it compares the roster and everyone's mail.
+- src/model.tests plays long runs against the server and against a model that follows the brief word for word. They have every kind of sign-up, by members and by the organizer, and rename drivers and remove boats and members. After each step it compares the roster and everyone's mail.
 - The scenes beside each feature use the real page as several people, with old screens, races, lost replies and crashes.
 - src/notices.tests makes the mail relay slow and takes it down. A parent's last mail to arrive is the true one, unless a relay still delivers one that it never confirmed.
+- src/sample.tests checks where the warning about made-up people appears, and draws rosters to see that removing the sample names just those who go back.
 - src/state.tests breaks the store's rules on purpose.
 - src/access.tests tries each route as a stranger, a newcomer and another member.
 - test/big_regatta.py gives the built server 500 entries, eight at a time, and restarts it.
