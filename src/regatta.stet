@@ -67,9 +67,8 @@ export mutation save_as_next(
   seen: Seen<SignUps>,
   change: Edit<Details>,
 ) -> Details {
-  claim if succeeds {
-    has_cleared(old db, db, seen.value) and db.regatta.details == result
-  }
+  claim if succeeds { has_only_seen_entries(old db, seen.value) }
+  claim if succeeds { db.has_no_sign_ups() and db.regatta.details == result }
 
   details = edited_details(db, tx, change)
 
@@ -111,7 +110,9 @@ export mutation set_cover(_: Staff, edit db: State, change: Edit<Cover>) -> Cove
 }
 
 export mutation start_next(_: Staff, edit db: State, edit tx: Tx, seen: Seen<SignUps>) {
-  claim if succeeds { has_cleared(old db, db, seen.value) }
+  // No entry is lost that the organizer hadn't seen, and no sign-up is left for the next regatta.
+  claim if succeeds { has_only_seen_entries(old db, seen.value) }
+  claim if succeeds { db.has_no_sign_ups() }
 
   clear_sign_ups(edit db, seen)
   db.set_details(tx, Details { ..db.regatta.details, day: none })
@@ -124,9 +125,6 @@ fn clear_sign_ups(edit db: State, seen: Seen<SignUps>) {
   for id in db.seats.all().keys() { db.seats.remove(id) }
 }
 
-// No entry is lost that the organizer hadn't seen, and no sign-up is left for the next regatta.
-spec fn has_cleared(before: State, after: State, seen: SignUps) -> Bool {
-  after.has_no_sign_ups() and every number: Int {
-    before.entries.row(number) is none or seen.entries.has(number)
-  }
+spec fn has_only_seen_entries(db: State, seen: SignUps) -> Bool {
+  every number: Int { db.entries.row(number) is none or seen.entries.has(number) }
 }
