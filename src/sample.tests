@@ -217,3 +217,15 @@ test "the question names just the children who then go back" (
     expect not ann.send(Server.harbor.get()).has_sample
   })
 }
+
+test "the question has room for a long name on a phone" {
+  play(() => {
+    organizer = sample_club()
+    enter_all(organizer, ["W".repeat(60)])
+    set_cover(organizer, 12)
+    office = organizer.open_tab("/setup")
+    office.resize(390, 800)
+    office.click("Remove the sample's members")
+    expect not office.overflows_horizontally(css("dialog"))
+  })
+}
