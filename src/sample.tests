@@ -1,5 +1,6 @@
 import calls { Edit, Seen }
 import locale
+import messages
 import test_tabs { css }
 import server/scenarios { TestClient, checkpoint, set_peer, wait }
 import ./account { signed_in }
@@ -212,7 +213,8 @@ test "the question names just the children who then go back" (
     asked = office.texts(css("dialog p"))
     office.click("Remove them")
     beached = beach(ann).filter(sailor => was_afloat.has(sailor))
-    who = if beached.is_empty() { "No real child" } else { locale.list(beached) }
+    names = with Intl = messages.English {} { locale.list(beached) }
+    who = if beached.is_empty() { "No real child" } else { names }
     expect asked == ["{who} will go back to the beach."]
     expect not ann.send(Server.harbor.get()).has_sample
   })
