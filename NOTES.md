@@ -1,53 +1,67 @@
 # Notes
 
 ## Open questions
-- **Should a driver be able to rename once the regatta is over?** They're told to give up their seat first, but by then only an organizer can empty it. So they wait for her, or for the next regatta. The rename could empty the seat instead, which would change the record of who drove.
+- **Should an organizer be able to pair two members of her choice while others stand by?** Today she can't. A standby steps in as soon as she seats the first, or empties one seat of a crew. She can stand the list down first, but that costs them their places.
 
 ## Rules that always hold
 | Who | May see | May do |
 |-|-|-|
 | A visitor | The sign-in form | Make an account |
 | A newcomer | Their own name | Change their name and password |
-| A member | The whole roster, but nobody's email address | Enter, edit and withdraw their own dinghies, but not rename a sailor. Take and give up one seat. Ask to be approved as a driver |
+| A member | The whole roster, but nobody's email address | Enter, edit and withdraw their own dinghies, but not rename a sailor. Take and give up one seat, or stand by. Ask to be approved as a driver |
 | An organizer | That, and everyone's email address | The same for any member. Approve drivers, let people in and remove them, and set up the regatta and its boats |
 
 1. No more dinghies are confirmed than the crewed boats cover. A boat is crewed when it has both a driver and a helper.
 2. Nobody waits while there's a free place, and places go in the order of entry. Nobody jumps the queue.
 3. When places are lost, the most recently confirmed dinghies go back to the front of the queue, in their original order.
-4. An empty seat names exactly the children who would get afloat if someone took it.
+4. An empty seat, and the question on giving one up, name exactly the children who would move. The reader never counts as their own standby.
 5. Nobody holds two seats, and no seat holds two people.
 6. Only a member whom an organizer has approved sits in a driver's seat. That goes for organizers too.
-7. People change only their own sign-ups, though an organizer can change any.
+7. People change only their own sign-ups, though an organizer can change any. Stepping in is the only way that a member's change seats someone else.
 8. Only an organizer changes the regatta, its boats or who is approved, though a driver's new name ends their own approval.
-9. Only members can see the children's names.
-10. A newcomer, or someone who has been removed, holds no seat, entry or approval.
+9. Only members can see the children's names, or who stands by.
+10. A newcomer, or someone who has been removed, holds no seat, entry or approval, and doesn't stand by.
 11. Nobody renames another member, even an organizer.
 12. Only an organizer can put a new name on a place in the queue.
 13. A finished regatta's sign-ups count for another day only if an organizer chose to postpone it.
 14. A member is approved to drive only under the name that an organizer approved.
+15. Until the regatta is over, no boat is one person short while a suitable member stands by.
+16. Only the standby whose turn it is steps in, to a post that they offered and may fill.
+17. Nobody is both seated and standing by.
 
 ## Other rules
 - Anyone may make an account, but sees nothing until an organizer lets them in. She can invite people instead.
 - A crewed boat covers six dinghies, which is the sample club's rule. An organizer can set that from 1 to 12, and rule 3 applies when she lowers it.
 - The first boat to be crewed leads the front of the queue, and so on. So a dinghy can change flocks when someone ahead withdraws or a boat loses its crew.
-- A seat in an empty boat launches nobody alone. It says so, and names the children whom a full crew would launch.
-- A volunteer is seated even if the other seat has just emptied, and then launches nobody.
+- A seat in an empty boat names the standby who would step in beside the reader, and the children whom they'd launch. With no such standby it says that it launches nobody alone, and whose children a full crew would launch.
+- A seat that an organizer gives to someone does what it says to that member, which differs from her screen if either of them is the standby in question.
+- A volunteer is seated even if the other seat has just emptied or its standby has just gone, and may then launch nobody.
 - There's no cap on a member's entries, or on their changes of seat.
 - A volunteer who is alone in a boat may move straight to another boat. Anyone else has to give up their seat first.
 - A member can't enter two sailors of the same name, and nobody can enter a class and sail number that's already entered. Only case and outer spaces are ignored, and two parents can each enter one child if they give no sail number.
 - Editing an entry keeps its place. Withdrawing it and entering again goes to the back. Nobody reorders the queue, even an organizer.
 - Taking away a driver's approval empties their driver's seat. Removing a boat empties both of its seats.
-- An approved driver's new name turns their approval into a request to drive, and the form warns of that. It's refused while they hold a driver's seat. An organizer keeps her approval and her seat. Changing only case or outer spaces isn't a new name.
+- An approved driver's new name turns their approval into a request to drive, and the form warns of that. It's refused while they hold a driver's seat, and once the regatta is over the refusal says to ask an organizer. An organizer keeps her approval and her seat. Changing only case or outer spaces isn't a new name.
 - An approval is refused if the member has a new name since the organizer's screen showed them.
 - Inviting an address again sends a new link, and is refused if the name differs. A misspelled name is for its owner to correct once they've joined.
-- Removing a member gives up their seat, their dinghies and their approval.
+- Removing a member gives up their seat or their place on the standby list, their dinghies and their approval.
 - A removed organizer is restored as an ordinary member, whenever they were removed. A member or a newcomer comes back as they were.
-- Once the regatta's day is over in every time zone, only an organizer can change a sign-up.
-- The regatta can't be moved to a day that has passed. Starting the next one clears the entries, the seats and the day, and keeps the rest.
-- Changing or clearing the day of a regatta that's over, and has an entry or a seat, asks which she means, and gives the numbers of each. A postponement keeps them. The next regatta clears them and saves what she typed, all or nothing, and is refused if they aren't those that she was asked about. Neither sends mail, and cancelling saves nothing.
-- A member is emailed when a dinghy of theirs is launched or beached, when an organizer changes a sign-up of theirs, when they're let in, and when their request to drive is approved. Changes to a regatta that's over send no mail about sign-ups.
+- Once the regatta's day is over in every time zone, only an organizer can change a sign-up, and nobody steps in. A new name still ends an offer to drive.
+- The regatta can't be moved to a day that has passed. Starting the next one clears the entries, the seats, the standbys and the day, and keeps the rest.
+- Changing or clearing the day of a regatta that's over, and has an entry, a seat or a standby, asks which she means, and gives the numbers of each, leaving out standbys if there are none. A postponement keeps them, and stepping in resumes at once, with its usual mail. The next regatta clears them and saves what she typed, all or nothing, and is refused if they aren't those that she was asked about. Neither sends any other mail, and cancelling saves nothing.
+- A member is emailed when a dinghy of theirs is launched or beached, when an organizer changes a sign-up of theirs, when they step in through someone else's change, when they're let in, and when their request to drive is approved. Changes to a regatta that's over send no mail about sign-ups. A mail about sign-ups says if they're standing by.
 - A mail says how things stand when it's sent. Changes made while it waits for the relay share that one mail.
-- The sample club can only be loaded while there are no boats and no entries. It sets no day, and its members have no accounts.
-- Removing the sample's members asks first. It names just the real children who would go back to the beach, or says that none would, and is refused if those have changed. The club's name and the notice return to a new roster's, each only if it's still the sample's. The boats and any day stay.
+- The sample club can only be loaded while there are no boats and no entries. It sets no day, puts nobody on the standby list, and its members have no accounts. A real standby steps into its half-crewed boat.
+- Removing the sample's members asks first. It names just the real children who would go back to the beach once any standbys have stepped in, or says that none would, and is refused if those have changed. The club's name and the notice return to a new roster's, each only if it's still the sample's. The boats and any day stay.
 - The sample's crews count for real children too. So while its members are in the club, the harbor, the start list (on paper too) and the first line of each mail about sign-ups say that no racing place is certain.
 - The appeal that a member can copy names no child.
+
+### Standing by
+- A member with no seat can stand by to help or, if approved, to drive or help. The form says that they may be seated without being asked again. It's a sign-up like any other, so an organizer can make, change or end it for any member.
+- There's one list, in order of joining, which is on the harbor's jetty and the start list. Changing an offer keeps its place. Getting a seat takes a member off the list, and losing one puts nobody on it.
+- Losing approval, by a new name too, turns an offer into one to help, in the same place. Being approved changes no offer.
+- Whenever a boat has just one seat filled, a suitable standby takes the other in the same change. Nobody steps into an empty boat.
+- A driver's seat goes to the first who offered to drive. A helper's goes to the first who offered only to help, or else to the first on the list. With several such seats, drivers' are filled first and then helpers', each in the order that the boats were added.
+- A boat in which a standby replaces someone keeps its flock, so no child moves and no parent is mailed.
+- Giving up a seat first names who would step in, or else who would go back to the beach, and is refused if either has changed. Taking away a seated driver's approval, or removing a seated member, also names who would step in, and is refused if that has changed.
+- Someone who has just stepped in can't stand down or change their offer. They're told which seat they have.
