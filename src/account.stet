@@ -30,7 +30,13 @@ export mutation rename(edit db: State, edit tx: Tx, name: Edit<UserName>) -> Use
   is_new = unicode.name_key(new_name) != unicode.name_key(saved)
   if is_new and access.is_approved_by_name(db, tx.user_id, tx.role) {
     if db.seats.get(tx.user_id)?.post == :driver {
-      fail calls.invalid("Give up your driver's seat first, since a new name has to be approved.")
+      remedy = if db.regatta.is_over(tx.now) {
+        "Ask an organizer to empty your driver's seat"
+      } else {
+        "Give up your driver's seat"
+      }
+
+      fail calls.invalid("{remedy} first, since a new name has to be approved.")
     }
 
     db.drivers.put(tx.user_id, :asked)

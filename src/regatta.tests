@@ -1,7 +1,7 @@
 import test_tabs { BrowserTab, css }
 import server/scenarios { TestClient, checkpoint, day, move_clock, wait }
 import ../share/club { Post }
-import ./account { signed_in }
+import ./account { UserName, signed_in }
 import ./entries { dinghy_of, enter_all }
 import ./harbor { afloat, beach, boat, entry_of, headline }
 import ./main { play }
@@ -174,6 +174,17 @@ test "a finished regatta isn't moved until the organizer chooses to postpone it"
     expect afloat(bo) == ["Mia"]
     expect Post.all.map(post => harbor.crew(bo, "Tern", post).name) == ["cy", "di"]
     expect bo.send(Server.entries.enter(dinghy_of("Leo"))) == :afloat
+  })
+}
+
+test "after the day, a seated driver who wants a new name is told to ask an organizer" {
+  play(() => {
+    (_, cy) = (finish_a_regatta(), signed_in("cy"))
+    renaming = Server.account.rename(Edit.of(UserName("cy"), UserName("Dan")))
+    expect cy.send(renaming) fails e
+      and e.message.starts_with("Ask an organizer to empty your driver's seat first")
+    empty_seat(signed_in("organizer"), "Tern", :driver)
+    expect cy.send(renaming) == "Dan"
   })
 }
 
