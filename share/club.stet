@@ -10,6 +10,12 @@ pub table Post.other(self) -> Post {
   :helper => :driver
 }
 
+// `wording` finishes a sentence such as "Flo is standing by …".
+pub table StandbyOffer | wording: Str {
+  help                 | "to help"
+  drive                | "to drive or help"
+}
+
 pub table DinghyClass | label: Str {
   optimist            | "Optimist"
   topper              | "Topper"

@@ -12,6 +12,7 @@ import ./state { Dinghy }
 import ./entries { enter_all }
 import ./harbor { entry_of }
 import ./drivers
+import ./standbys { stand_by }
 
 // This fails if a member can see or change what's another's, or use what's only for organizers, or
 // if a newcomer can use anything but their own account. It finds each export by itself.
@@ -54,6 +55,18 @@ test "only members can tell who is entered" with scenarios {
   })
 }
 
+test "only members can tell who stands by" with scenarios {
+  set_time_limit(5m)
+  two_worlds.run(play, worlds => {
+    ((ann, _), newcomer) = (invited("ann"), joined("bo"))
+    _ = worlds.secretly(
+      owner: ann,
+      outsiders: [newcomer, anonymous()],
+      () => ann.post_call(Server.standbys.join(:help)),
+    )
+  })
+}
+
 // This fails if any request that it makes up breaks a rule, panics or gets a 500.
 test "no request breaks a rule" (seed: request_search.Seed) with scenarios {
   set_time_limit(5m)
@@ -72,6 +85,7 @@ fn set_up_users(name: Str) -> Customer {
   expect signed_out.post("/_calls/sign_out", "").status() == 204
   (leaver, leaver_id) = invited("left-{name}")
   use_entries(member, name)
+  use_standbys(organizer, member)
   use_seats(organizer, member, name)
   enter_all(leaver, ["Cousin {name}"])
   Customer {
@@ -80,7 +94,7 @@ fn set_up_users(name: Str) -> Customer {
     staff_only: [
       "/_calls/people/*", "/_calls/boats/*", "/_calls/regatta/*", "/_calls/sample/*",
       "/_calls/entries/enter_for", "/_calls/seats/assign", "/_calls/drivers/approve",
-      "/_calls/drivers/decline", "/_calls/drivers/revoke",
+      "/_calls/drivers/decline", "/_calls/drivers/revoke", "/_calls/standbys/join_for",
     ],
     refused: [(signed_out, "/_calls/account/me"), (newcomer, only_for_members)],
     leavers: [(leaver, organizer.new_call(Server.people.remove(as_listed(organizer, leaver_id))))],
@@ -93,6 +107,14 @@ fn use_entries(member: TestClient, name: Str) {
   entry = entry_of(member, "Young {name}")
   _ = member.send(Server.entries.update(entry.number, Edit.of(entry.dinghy, entry.dinghy)))
   member.send(Server.entries.withdraw(Seen.of(entry_of(member, "Little {name}"))))
+}
+
+fn use_standbys(organizer: TestClient, member: TestClient) {
+  id = id_of(member)
+  stand_by(member, :help)
+  member.send(Server.standbys.change_offer(id, :help))
+  member.send(Server.standbys.stand_down(id))
+  organizer.send(Server.standbys.join_for(id, :help))
 }
 
 fn use_seats(organizer: TestClient, member: TestClient, name: Str) {

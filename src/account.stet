@@ -6,6 +6,7 @@ import ../share/joining { anyone_may_join }
 import ./access
 import ./account_mail
 import ./roles { Role }
+import ./standbys
 import ./state { database, State }
 
 pub type UserName = state.UserName
@@ -40,6 +41,7 @@ export mutation rename(edit db: State, edit tx: Tx, name: Edit<UserName>) -> Use
     }
 
     db.drivers.put(tx.user_id, :asked)
+    standbys.end_offer_to_drive(edit db, tx.user_id)
   }
 
   db.names.put(tx.user_id, new_name)

@@ -8,6 +8,7 @@ import ./lineup { Lineup }
 import ./notices
 import ./people { Person }
 import ./seats
+import ./standbys
 import ./state { State }
 
 export mutation ask(edit db: State, edit tx: Tx) {
@@ -56,4 +57,5 @@ export mutation revoke(staff: Staff, edit db: State, edit tx: Tx, seen: Seen<Per
   member_id = people.check_unchanged(db, tx, staff, seen)
   if db.seats.get(member_id)?.post == :driver { seats.unseat(edit db, member_id) }
   db.drivers.remove(member_id)
+  standbys.end_offer_to_drive(edit db, member_id)
 }

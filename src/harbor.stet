@@ -1,7 +1,7 @@
 // The whole roster, as one member sees it.
 import server/backend { Now, User }
 import server/private_rows
-import ../share/club { Post }
+import ../share/club { Post, StandbyOffer }
 import ../share/places { Place }
 import ./access { Member }
 import ./account
@@ -10,6 +10,7 @@ import ./lineup { Lineup, has_full_crew }
 import ./roles { Role }
 import ./sample
 import ./seats { Holding }
+import ./standbys
 import ./state { Cover, Details, State }
 
 // `family` is the name of the member whose entry it is.
@@ -40,6 +41,16 @@ pub type Occupant = crew(Crew) | vacancy(Vacancy)
 pub data Berth { key post: Post, occupant: Occupant }
 pub data SafetyBoat { key id: Text, name: Text, berths: List<Berth>, flock: List<Sailor> }
 
+// `may_drive` says whether they could offer to.
+pub data Standby {
+  key id: Text,
+  name: Text,
+  offer: StandbyOffer,
+  may_drive: Bool,
+  is_me: Bool,
+  may_change: Bool,
+}
+
 pub data Harbor {
   regatta: Details,
   cover: Cover,
@@ -50,6 +61,7 @@ pub data Harbor {
   places: Int,
   crewed: List<SafetyBoat>,
   moored: List<SafetyBoat>,
+  standbys: List<Standby>,
   beach: List<Sailor>,
   next_to_launch: List<Sailor>,
 }
@@ -96,6 +108,7 @@ export query get(user: User, db: State, now: Now) -> Harbor {
     places: roster.lineup.places(),
     crewed: roster.crewed_boats(),
     moored: roster.moored_boats(),
+    standbys: roster.standbys(),
     beach: roster.sailors(roster.lineup.beach()),
     next_to_launch: roster.sailors(roster.lineup.next_to_launch()),
   }
@@ -173,6 +186,17 @@ fn Roster.offer(self, boat_id: Str, post: Post) -> Offer {
     (:driver, some(:asked)) => :await_approval
     else => if is_seated { :move } else { :take_seat }
   }
+}
+
+fn Roster.standbys(self) -> List<Standby> {
+  standbys.in_order(@db).map(((id, standby)) => Standby {
+    id,
+    name: account.name_of(@db, id),
+    offer: standby.offer,
+    may_drive: @db.drivers.get(id) == :approved,
+    is_me: id == @viewer.id,
+    may_change: @may_change(id),
+  })
 }
 
 fn Roster.sailors(self, entries: [Int]) -> List<Sailor> {

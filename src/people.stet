@@ -170,6 +170,7 @@ pub fn release_sign_ups(edit db: State, id: Str) {
   claim db.differs_only_in_sign_ups(old db)
 
   db.seats.remove(id)
+  db.standbys.remove(id)
   db.drivers.remove(id)
   numbers = db.entries.all().keys()
   for done, number in numbers {
@@ -192,6 +193,8 @@ pub fn release_sign_ups(edit db: State, id: Str) {
 spec fn has_released(before: State, after: State, id: Str) -> Bool {
   after.seats.row(id) is none
     and after.seats.differs_only_at(before.seats, id)
+    and after.standbys.row(id) is none
+    and after.standbys.differs_only_at(before.standbys, id)
     and after.drivers.row(id) is none
     and after.drivers.differs_only_at(before.drivers, id)
     and every number: Int {

@@ -13,6 +13,7 @@ import ./regatta
 import ./reset
 import ./sample
 import ./seats
+import ./standbys
 import ./state { database }
 
 // To keep one user from filling the server, add `calls_per_tenant` (`stet doc OVERLOAD`).
@@ -34,6 +35,7 @@ pub fn add(edit router: backend.Router) {
   reset.add_routes(edit router)
   sample.add_routes(edit router)
   seats.add_routes(edit router)
+  standbys.add_routes(edit router)
   backend.add_sign_out(edit router, database)
   router.background(() => account_mail.send_codes(database))
   router.background(() => account_mail.send_links(database))

@@ -160,6 +160,7 @@ pub fn seat(edit db: State, member_id: Str, boat_id: Str, post: Post) {
   check_may_sit(db, member_id, boat_id, post)
   number = db.take_number()
   db.seats.put(member_id, Seat { boat_id, post, number })
+  db.standbys.remove(member_id)
 
   proof lineup.filling_a_seat(old db, db, member_id, Seat { boat_id, post, number })
   proof if (old db).is_filled(boat_id, post.other()) {

@@ -8,7 +8,7 @@ import server/members
 import server/private_rows { Private }
 import server/saved_state
 import server/store
-import ../share/club { DinghyClass, Post, SailColor }
+import ../share/club { DinghyClass, Post, SailColor, StandbyOffer }
 import ./notices
 import ./roles { Role }
 import ./sample
@@ -66,6 +66,9 @@ pub SeatIndexes is store.Indexes<Text, Seat> {
   }
 }
 
+// `number` says who joined the standby list first.
+pub data Standby { offer: StandbyOffer, number: Int }
+
 pub data Dinghy {
   sailor: SailorName,
   class: DinghyClass = :optimist,
@@ -87,11 +90,14 @@ pub type State {
   // The key is the holder's id, so nobody can hold two seats.
   pub seats: store.Table<Text, Seat, store.InMemory, SeatIndexes> = store.Table(),
 
+  // The key is the member's id, so nobody is on the list twice.
+  pub standbys: store.Table<Text, Standby> = store.Table(),
+
   // The queue, by number. An entry names a child, so it's private. Its owner is the member whose
   // sign-up it is.
   pub entries: store.Table<Int, Private<Entry>> = store.Table(),
 
-  // Each entry and seat is given the next number, as at a shop's counter.
+  // Each entry, seat and standby is given the next number, as at a shop's counter.
   pub next_number: Int = 1,
 }
 
@@ -120,7 +126,7 @@ pub State is saved_state.Stored {
 
   // Who may change what. Each `keeps_rule` is proved for every mutation, and tested at each change.
   fn rules(before: State, after: State, edit tx: saved_state.Tx) {
-    State { regatta, names, drivers, boats, seats, entries, next_number } = after
+    State { regatta, names, drivers, boats, seats, standbys, entries, next_number } = after
     is_organizer = tx.role >= Role.organizer.rank()
 
     only_own_name = names.all_changes(before.names, (id, _, _) => id == tx.user_id)
@@ -168,6 +174,26 @@ pub State is saved_state.Stored {
     kept_seats =
       tx.keeps_rule("a member changes only their own seat", only_own_seat or is_organizer)
     proved require kept_seats
+
+    // A new name ends an offer to drive, even once the regatta is over.
+    only_own_offer = standbys.all_changes(before.standbys, (id, was, standby) => {
+      id == tx.user_id and (may_sign_up or (was is not none and standby?.offer == :help))
+    })
+
+    kept_offers = tx.keeps_rule(
+      "a member changes only their own place on the standby list",
+      only_own_offer or is_organizer,
+    )
+    proved require kept_offers
+
+    list_in_order = standbys.all_changes(before.standbys, (_, was, standby) => {
+      number = standby?.number else return true
+      if was is some(it) { number == it.number } else { before.next_number <= number < next_number }
+    })
+
+    kept_list_in_order =
+      tx.keeps_rule("a standby joins at the back of the list, and keeps their place", list_in_order)
+    proved require kept_list_in_order
 
     only_own_entries = entries.all_changes(before.entries, (_, old_entry, new_entry) => {
       may_sign_up
@@ -222,9 +248,20 @@ pub State is saved_state.Stored {
     )
     proved require kept_to_members
 
+    only_members_join = standbys.all_changes(before.standbys, (id, was, standby) => {
+      was is not none or standby is none or after.may_be_given_to(tx, id)
+    })
+
+    kept_members_join = tx.keeps_rule("only a member joins the standby list", only_members_join)
+    proved require kept_members_join
+
     // A removal needn't touch these tables, and a rule can't see whose account changed. So this
     // tests every row, and can't be proved.
     tx.guard_rule("a removed member holds no seat, entry or approval", after.has_only_members(tx))
+    tx.guard_rule(
+      "a removed member doesn't stand by",
+      standbys.all().keys().all(id => after.is_in_club(tx, id)),
+    )
 
     // The seats' unique index guards this, both here and at a start.
     if not tx.skips_proof {
@@ -234,7 +271,7 @@ pub State is saved_state.Stored {
 
   // What's true of the rows themselves. Each can be broken from either side, so has two tests.
   fn invariants(before: State, after: State, edit checks: saved_state.Checks) {
-    State { drivers, boats, seats, entries, next_number, .. } = after
+    State { drivers, boats, seats, standbys, entries, next_number, .. } = after
 
     drivers_approved = seats.all_changes(before.seats, (id, _, _) => after.may_keep_seat(id))
       and drivers.all_changes(
@@ -252,6 +289,15 @@ pub State is saved_state.Stored {
     kept_boats_exist = checks.keeps_rule("every seat is in one of the club's boats", boats_exist)
     proved require kept_boats_exist
 
+    standbys_free = standbys.all_changes(before.standbys, (id, _, _) => after.may_stay_on_list(id))
+      and seats.all_changes(before.seats, (id, _, _) => after.may_stay_on_list(id))
+      and drivers.all_changes(before.drivers, (id, _, _) => after.may_stay_on_list(id))
+    kept_standbys_free = checks.keeps_rule(
+      "a standby has no seat, and offers to drive only if they're approved",
+      standbys_free,
+    )
+    proved require kept_standbys_free
+
     // Otherwise a new entry could be given a number that's ahead of an older one's.
     new_ones_given = entries.all_changes(before.entries, (number, was, _) => {
       was is not none or number < next_number
@@ -264,13 +310,20 @@ pub State is saved_state.Stored {
     proved require kept_numbers_given
 
     // Those only test the rows that changed, and this proves that they're enough for all the rest.
-    prove if checks.have_passed() { drivers_approved and boats_exist and numbers_given }
+    prove if checks.have_passed() {
+      drivers_approved and boats_exist and standbys_free and numbers_given
+    }
+
     proved require if checks.have_passed() and before.has_approved_drivers() {
       after.has_approved_drivers()
     }
 
     proved require if checks.have_passed() and before.has_seats_in_boats() {
       after.has_seats_in_boats()
+    }
+
+    proved require if checks.have_passed() and before.has_valid_standbys() {
+      after.has_valid_standbys()
     }
 
     proved require if checks.have_passed() and before.has_given_numbers() {
@@ -304,6 +357,14 @@ spec fn State.has_seats_in_boats(self) -> Bool {
   }
 }
 
+pub spec fn State.has_valid_standbys(self) -> Bool {
+  every id: Text {
+    if @standbys.row(id) is some(standby) {
+      @seats.row(id) is none and (standby.offer is :help or @drivers.row(id) == :approved)
+    }
+  }
+}
+
 pub spec fn State.has_given_numbers(self) -> Bool {
   every number: Int { @entries.row(number) is none or number < @next_number }
 }
@@ -311,6 +372,7 @@ pub spec fn State.has_given_numbers(self) -> Bool {
 pub proof fn a_new_state_is_valid() {
   spec db = State {}
   claim db.has_approved_drivers() and db.has_valid_seats() and db.has_given_numbers()
+  claim db.has_valid_standbys()
 }
 
 // The store refuses a change by someone who has been removed, but a proof doesn't know that.
@@ -334,6 +396,11 @@ fn State.is_in_club(self, tx: saved_state.Tx, id: Str) -> Bool {
 
 fn State.may_keep_seat(self, member_id: Str) -> Bool {
   @seats.get(member_id)?.post != :driver or @drivers.get(member_id) == :approved
+}
+
+fn State.may_stay_on_list(self, member_id: Str) -> Bool {
+  standby = @standbys.get(member_id) else return true
+  not @seats.has(member_id) and (standby.offer is :help or @drivers.get(member_id) == :approved)
 }
 
 // Returns the id of the member in a seat, if there is one.
@@ -380,5 +447,11 @@ pub spec fn State.differs_only_in_seats(self, was: State) -> Bool {
 }
 
 pub spec fn State.differs_only_in_sign_ups(self, was: State) -> Bool {
-  identical(self, State { ..was, seats: @seats, drivers: @drivers, entries: @entries })
+  identical(self, State {
+    ..was,
+    seats: @seats,
+    standbys: @standbys,
+    drivers: @drivers,
+    entries: @entries,
+  })
 }

@@ -8,12 +8,14 @@ const ann = "sample-ann"
 const bo = "sample-bo"
 const cy = "sample-cy"
 
+const di = "sample-di"
+
 pub fn new_roster() -> State { State {} }
 
 // Ann is approved, drives Puffin and has entry 2. Entry 1 has been withdrawn.
 fn start() -> State {
   var db = State { regatta: Regatta { details: Details { day: regatta_day } }, next_number: 4 }
-  for id in [ann, bo, cy] { db.names.insert(id, "A member") }
+  for id in [ann, bo, cy, di] { db.names.insert(id, "A member") }
   db.boats.insert("puffin", Boat { name: "Puffin" })
   db.boats.insert("tern", Boat { name: "Tern" })
   db.drivers.insert(ann, :approved)
@@ -32,9 +34,9 @@ fn is_allowed(
   user_id: Str,
   role: Role = :member,
   now: Moment = Moment.epoch(),
+  before: State = start(),
   make_edit: fn(edit State),
 ) -> Bool {
-  before = start()
   var after = copy before, tx = saved_state.fake_tx(user_id, now, role.rank())
   make_edit(edit after)
   saved_state.run_rules(before, after, edit tx)
@@ -183,4 +185,67 @@ test "every seat is in one of the club's boats" {
 test "no seat holds two people" {
   expect start().seats.has_conflict(bo, seat("puffin", :driver))
   expect not start().seats.has_conflict(bo, seat("puffin", :helper))
+}
+
+// ## Standing by
+
+fn stand_by(edit db: State, id: Str, offer: StandbyOffer) {
+  number = db.take_number()
+  db.standbys.put(id, Standby { offer, number })
+}
+
+// Ann and Cy crew Puffin. Di, who is approved, stands by to drive.
+fn with_standby() -> State {
+  var db = start()
+  db.seats.insert(cy, seat("puffin", :helper))
+  db.drivers.insert(di, :approved)
+  stand_by(edit db, di, :drive)
+  db
+}
+
+test "a member changes only their own place on the standby list" {
+  before = with_standby()
+  expect is_allowed(bo, before: before, db => stand_by(edit db, bo, :help))
+  expect not is_allowed(bo, :newcomer, before: before, db => stand_by(edit db, bo, :help))
+  expect not is_allowed(ann, before: before, db => stand_by(edit db, bo, :help))
+  (id, role) = (each(bo, di), each(Role.member, Role.organizer))
+  is_permitted = id == di or role is :organizer
+  expect is_allowed(id, role, before: before, db => db.standbys.remove(di)) == is_permitted
+  expect is_allowed(id, role, before: before, db => offer_only_help(edit db, di)) == is_permitted
+}
+
+fn offer_only_help(edit db: State, id: Str) {
+  _ = db.standbys.update(id, standby => { standby.offer = :help })
+}
+
+test "once the day has ended, a member can only end their offer to drive" {
+  (before, end) = (with_standby(), regatta_day.start_of_day() + 36h)
+  expect is_allowed(di, now: end, before: before, db => offer_only_help(edit db, di))
+  expect not is_allowed(di, now: end, before: before, db => db.standbys.remove(di))
+  expect not is_allowed(bo, now: end, before: before, db => stand_by(edit db, bo, :help))
+}
+
+test "not even an organizer reorders the standby list" {
+  (before, early) = (with_standby(), Standby { offer: :help, number: 1 })
+  expect not is_allowed(cy, :organizer, before: before, db => db.standbys.put(each(bo, di), early))
+  expect not is_allowed(cy, :organizer, before: before, db => stand_by(edit db, di, :drive))
+}
+
+test "a standby is a member with no seat, who offers to drive only if they're approved" {
+  before = with_standby()
+  expect not is_allowed(bo, :organizer, before: before, db => stand_by(edit db, "stranger", :help))
+  expect not is_allowed(bo, :organizer, before: before, db => stand_by(edit db, cy, :help))
+  expect not is_allowed(bo, :organizer, before: before, db => stand_by(edit db, bo, :drive))
+  expect not is_allowed(bo, :organizer, before: before, db => db.drivers.remove(di))
+  expect not is_allowed(
+    bo,
+    :organizer,
+    before: before,
+    db => db.seats.put(di, seat("tern", :helper)),
+  )
+  expect not is_allowed(bo, :organizer, before: before, db => {
+    offer_only_help(edit db, di)
+    db.drivers.remove(di)
+    db.names.remove(di)
+  })
 }

@@ -1,0 +1,140 @@
+// The ticket's cases, and the rest of standing by.
+import calls { Edit }
+import test_tabs
+import server/scenarios { TestClient, kill, start }
+import ./account { UserName, signed_in }
+import ./boats { add_boat }
+import ./drivers
+import ./entries { enter_all }
+import ./harbor { boat }
+import ./main { play }
+import ./people { as_candidate, as_listed, id_of, invited }
+import ./regatta { Cover }
+import ./seats { approved, crewed_boat, empty_seat }
+
+with scenarios, test_tabs
+
+pub data Club {
+  organizer: TestClient,
+  ann: TestClient,
+  bo: TestClient,
+  cy: TestClient,
+  di: TestClient,
+  ed: TestClient,
+  flo: TestClient,
+}
+
+// Cy drives Tern with Bo, Gull is empty, and Di and Ed are approved too. The cover is 2, so Ann's
+// Mia and Leo are afloat, and her Zoe, Sam and Kit wait.
+pub fn new_club() -> Club {
+  ((cy, bo), organizer, (ann, _)) =
+    (crewed_boat("Tern", "Cy", "Bo"), signed_in("organizer"), invited("Ann"))
+  _ = add_boat(organizer, "Gull")
+  _ = organizer.send(Server.regatta.set_cover(Edit.of(Cover(6), Cover(2))))
+  enter_all(ann, ["Mia", "Leo", "Zoe", "Sam", "Kit"])
+  Club { organizer, ann, bo, cy, di: approved("Di").0, ed: approved("Ed").0, flo: invited("Flo").0 }
+}
+
+pub fn stand_by(member: TestClient, offer: StandbyOffer) {
+  member.send(Server.standbys.join(offer))
+}
+
+pub fn Club.standing_by(self) -> List<Text> {
+  @ann.send(Server.harbor.get()).standbys.map(it => "{it.name} {it.offer.wording}")
+}
+
+pub fn rename(member: TestClient, was: Str, name: Str) {
+  _ = member.send(Server.account.rename(Edit.of(UserName(was), UserName(name))))
+}
+
+test "the list is in order of joining, which a new offer and a restart both keep" {
+  play(() => {
+    club = new_club()
+    stand_by(club.flo, :help)
+    stand_by(club.di, :help)
+    stand_by(club.ed, :drive)
+    club.di.send(Server.standbys.change_offer(id_of(club.di), :drive))
+    club.flo.send(Server.standbys.stand_down(id_of(club.flo)))
+    stand_by(club.flo, :help)
+    kill()
+    start([])
+    expect club.standing_by() == ["Di to drive or help", "Ed to drive or help", "Flo to help"]
+  })
+}
+
+test "only a member with no seat stands by, once, and to drive only if they're approved" {
+  play(() => {
+    club = new_club()
+    (flo_id, unapproved) = (id_of(club.flo), "Flo hasn't been approved to drive.")
+    club.flo.send(Server.drivers.ask())
+    expect stand_by(club.flo, :drive) fails e and e.message == unapproved
+    expect club.organizer.send(Server.standbys.join_for(flo_id, :drive)) fails e
+      and e.message == unapproved
+    expect stand_by(club.bo, :help) fails e
+      and e.message == "Bo already has a seat, so can't stand by."
+    expect club.flo.send(Server.standbys.change_offer(flo_id, :help)) fails e
+      and e.message == "That person is no longer standing by."
+
+    stand_by(club.flo, :help)
+    expect stand_by(club.flo, :help) fails e and e.message == "Flo is already standing by."
+    expect club.flo.send(Server.standbys.change_offer(flo_id, :drive)) fails e
+      and e.message == unapproved
+    expect club.standing_by() == ["Flo to help"]
+  })
+}
+
+test "only an organizer changes the list for someone else, and only for a member" {
+  play(() => {
+    club = new_club()
+    (di_id, newcomer_id) = (id_of(club.di), id_of(account.joined("gus")))
+    for (call, list) in [
+      (Server.standbys.join_for(di_id, :help), "Di to help"),
+      (Server.standbys.change_offer(di_id, :drive), "Di to drive or help"),
+      (Server.standbys.stand_down(di_id), ""),
+    ] {
+      expect club.ann.send(call) fails e and e.kind is :forbidden
+      club.organizer.send(call)
+      expect club.standing_by().join(", ") == list
+    }
+
+    expect club.organizer.send(Server.standbys.join_for(newcomer_id, :help)) fails e
+      and e.message == "That person isn't a member of the club."
+  })
+}
+
+test "getting a seat takes a member off the list, and losing it doesn't put them back" {
+  play(() => {
+    club = new_club()
+    (flo_id, gull) = (id_of(club.flo), copy boat(club.ann, "Gull").id)
+    stand_by(club.flo, :help)
+    if each(true, false) {
+      club.flo.send(Server.seats.take_seat(gull, :helper))
+    } else {
+      club.organizer.send(Server.seats.assign(gull, :helper, flo_id))
+    }
+
+    expect club.flo.send(Server.standbys.stand_down(flo_id)) fails e
+      and e.message == "Flo is now Gull's helper, and is no longer standing by."
+    empty_seat(club.flo, "Gull", :helper)
+    expect club.standing_by().is_empty()
+  })
+}
+
+test "losing approval turns an offer into one to help, in the same place" {
+  play(() => {
+    club = new_club()
+    (organizer, ed_id) = (club.organizer, id_of(club.ed))
+    organizer.send(Server.drivers.approve(as_candidate(organizer, id_of(organizer))))
+    for member in [copy club.di, copy club.ed, copy organizer] { stand_by(member, :drive) }
+    rename(club.di, "Di", "DI")
+    rename(organizer, "The organizer", "Olga")
+    organizer.send(Server.drivers.revoke(as_listed(organizer, ed_id)))
+    expect club.standing_by() == ["DI to drive or help", "Ed to help", "Olga to drive or help"]
+
+    rename(club.di, "DI", "Dee")
+    organizer.send(Server.drivers.approve(as_candidate(organizer, id_of(club.di))))
+    organizer.send(Server.people.remove(as_listed(organizer, ed_id)))
+    organizer.send(Server.people.restore(ed_id))
+    expect club.standing_by() == ["Dee to help", "Olga to drive or help"]
+  })
+}
