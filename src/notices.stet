@@ -78,11 +78,15 @@ fn members_to_tell(before: State, after: State, actor_id: Str) -> Set<Text> {
   ids
 }
 
-// Returns the members who have a seat or an entry that was added, edited or removed.
+// Returns the members who have a seat, an offer or an entry that was added, edited or removed.
 fn changed_sign_ups(before: State, after: State) -> Set<Text> {
   var ids = Set<Text>()
   for id in before.seats.all().keys() + after.seats.all().keys() {
     if before.seats.get(id) != after.seats.get(id) { ids.add(id) }
+  }
+
+  for id in before.standbys.all().keys() + after.standbys.all().keys() {
+    if before.standbys.get(id) != after.standbys.get(id) { ids.add(id) }
   }
 
   for (number, entry) in before.entries.all().to_list() + after.entries.all().to_list() {
@@ -146,6 +150,10 @@ fn summary(db: State, member: Member) -> List<Text> {
     some(seat) => "You're {seat}."
     none => "You have no seat in a safety boat."
   })
+
+  if db.standbys.get(member.id) is some(standby) {
+    lines.push("You're standing by {standby.offer.wording}.")
+  }
 
   lines
 }

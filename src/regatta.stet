@@ -10,7 +10,7 @@ pub type Details = state.Details
 pub type Cover = state.Cover
 
 // What starting the next regatta would clear, by their numbers. No number is given out twice.
-pub data SignUps { entries: List<Int>, seats: List<Int> }
+pub data SignUps { entries: List<Int>, seats: List<Int>, standbys: List<Int> }
 
 pub data Setup {
   details: Details,
@@ -36,6 +36,7 @@ fn sign_ups(db: State) -> SignUps {
   SignUps {
     entries: db.entries.all().keys(),
     seats: db.seats.all().values().map(seat => seat.number),
+    standbys: db.standbys.all().values().map(standby => standby.number),
   }
 }
 
@@ -95,7 +96,7 @@ fn edited_details(db: State, tx: Tx, change: Edit<Details>) -> Details {
 fn has_sign_ups(db: State) -> Bool {
   claim result == not db.has_no_sign_ups()
 
-  db.entries.size() > 0 or db.seats.size() > 0
+  db.entries.size() > 0 or db.seats.size() > 0 or db.standbys.size() > 0
 }
 
 export mutation set_cover(_: Staff, edit db: State, change: Edit<Cover>) -> Cover {
@@ -123,6 +124,7 @@ fn clear_sign_ups(edit db: State, seen: Seen<SignUps>) {
   seen.check_unchanged(sign_ups(db))
   for number in db.entries.all().keys() { db.entries.remove(number) }
   for id in db.seats.all().keys() { db.seats.remove(id) }
+  for id in db.standbys.all().keys() { db.standbys.remove(id) }
 }
 
 spec fn has_only_seen_entries(db: State, seen: SignUps) -> Bool {

@@ -8,6 +8,7 @@ import ./main { play }
 import ./people { invited }
 import ./sample { sample_club }
 import ./seats { crewed_boat, empty_seat }
+import ./standbys { stand_by }
 
 with scenarios, test_tabs
 
@@ -203,7 +204,7 @@ test "the next regatta has what she typed and no sign-ups, and nobody is mailed"
     office.click("It's the next regatta")
     wait(20s)
     setup = organizer.send(Server.regatta.setup())
-    expect setup.sign_ups == (SignUps { entries: [], seats: [] })
+    expect setup.sign_ups == (SignUps { entries: [], seats: [], standbys: [] })
     expect saved_day(organizer) == "2028-03-04" and setup.details.title == "Spring 2028"
     expect harbor.vacancy(signed_in("cy"), "Tern", :driver).offer is :take_seat
     expect since.outgoing_calls("MAIL").is_empty()
@@ -250,9 +251,9 @@ test "an open question doesn't undo another organizer's postponement" {
   })
 }
 
-test "she's asked just when the regatta is over and has an entry or a seat" {
+test "she's asked just when the regatta is over and has an entry, a seat or a standby" {
   (is_over, new_day) = (each(false, true), each("", "2027-03-20"))
-  (has_entry, has_seat) = (each(false, true), each(false, true))
+  (has_entry, has_seat, has_standby) = (each(false, true), each(false, true), each(false, true))
   play(() => {
     organizer = signed_in("organizer")
     tern = boats.add_boat(organizer, "Tern")
@@ -261,11 +262,12 @@ test "she's asked just when the regatta is over and has an entry or a seat" {
     office.click("Save")
     if has_entry { enter_all(organizer, ["Mia"]) }
     if has_seat { organizer.send(Server.seats.take_seat(tern, :helper)) }
+    if has_standby { stand_by(invited("flo").0, :help) }
     move_clock(day * if is_over { 7 } else { 6 })
 
     office.type("Day", new_day)
     office.click("Save")
-    is_asked = is_over and (has_entry or has_seat)
+    is_asked = is_over and (has_entry or has_seat or has_standby)
     expect office.is_visible("Postpone it") == is_asked
     expect (saved_day(organizer) else "") == if is_asked { "2027-03-06" } else { new_day }
   })

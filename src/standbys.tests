@@ -1,13 +1,14 @@
 // The ticket's cases, and the rest of standing by.
-import calls { Edit }
-import test_tabs
-import server/scenarios { TestClient, kill, start }
+import calls { Edit, Seen }
+import test_tabs { BrowserTab, css }
+import server/scenarios { Checkpoint, TestClient, checkpoint, day, kill, move_clock, start, wait }
 import ./account { UserName, signed_in }
 import ./boats { add_boat }
 import ./drivers
 import ./entries { enter_all }
 import ./harbor { boat }
 import ./main { play }
+import ./notices { told }
 import ./people { as_candidate, as_listed, id_of, invited }
 import ./regatta { Cover }
 import ./seats { approved, crewed_boat, empty_seat }
@@ -136,5 +137,86 @@ test "losing approval turns an offer into one to help, in the same place" {
     organizer.send(Server.people.remove(as_listed(organizer, ed_id)))
     organizer.send(Server.people.restore(ed_id))
     expect club.standing_by() == ["Dee to help", "Olga to drive or help"]
+  })
+}
+
+// Waits for the mail, and returns who has had any.
+pub fn mailed(since: Checkpoint) -> List<Text> {
+  wait(20s)
+  everyone: List<Text> = ["Ann", "Bo", "Cy", "Di", "Ed", "Flo"]
+  everyone.filter(name => told(name.lower_ascii(), since) is not none)
+}
+
+test "a mail says if you're standing by, and there's one when an organizer changes that" {
+  play(() => {
+    club = new_club()
+    var since = checkpoint()
+    stand_by(club.flo, :help)
+    club.organizer.send(Server.standbys.join_for(id_of(club.di), :drive))
+    expect mailed(since) == ["Di"]
+    expect told("di", since) == [
+      "You have no dinghy entered.",
+      "You have no seat in a safety boat.",
+      "You're standing by to drive or help.",
+    ]
+
+    since = checkpoint()
+    club.organizer.send(Server.drivers.revoke(as_listed(club.organizer, id_of(club.di))))
+    club.organizer.send(Server.standbys.stand_down(id_of(club.flo)))
+    expect mailed(since) == ["Di", "Flo"]
+    expect told("di", since)?.last() == "You're standing by to help."
+    expect told("flo", since)?.last() == "You have no seat in a safety boat."
+  })
+}
+
+// ## After the day
+
+// Sets the day to March 6, and goes on to March 8. Returns the organizer's Set up.
+pub fn Club.finish(self) -> BrowserTab {
+  office = @organizer.open_tab("/setup")
+  office.type("Day", "2027-03-06")
+  office.click("Save")
+  move_clock(day * 7)
+  office
+}
+
+test "after the day only an organizer changes the list, but a new name ends an offer to drive" {
+  play(() => {
+    club = new_club()
+    stand_by(club.flo, :help)
+    stand_by(club.ed, :drive)
+    (_, since) = (club.finish(), checkpoint())
+    for (member, call) in [
+      (copy club.flo, Server.standbys.stand_down(id_of(club.flo))),
+      (copy club.ed, Server.standbys.change_offer(id_of(club.ed), :help)),
+      (copy club.di, Server.standbys.join(:drive)),
+    ] {
+      expect member.send(call) fails e
+        and e.message == "This regatta is over, so its sign-ups have closed."
+    }
+
+    rename(club.ed, "Ed", "Ted")
+    club.organizer.send(Server.standbys.stand_down(id_of(club.flo)))
+    club.organizer.send(Server.standbys.join_for(id_of(club.di), :drive))
+    expect club.standing_by() == ["Ted to help", "Di to drive or help"] and mailed(since).is_empty()
+  })
+}
+
+test "starting the next regatta counts the standbys, and clears just those that she saw" {
+  play(() => {
+    club = new_club()
+    stand_by(club.flo, :help)
+    office = club.organizer.open_tab("/setup")
+    office.click("Start the next regatta")
+    expect office.is_visible("This clears 5 entries, 2 seats and 1 standby, and can't be undone.")
+    stand_by(club.di, :drive)
+    wait(5s)
+    office.click("Clear the roster")
+    expect office.has_text(css("body"), "changed since") and club.standing_by().size == 2
+
+    office.click("Start the next regatta")
+    expect office.has_text(css("dialog"), "2 seats and 2 standbys")
+    office.click("Clear the roster")
+    expect club.standing_by().is_empty()
   })
 }

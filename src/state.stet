@@ -439,7 +439,8 @@ pub fn State.set_details(edit self, tx: saved_state.Tx, details: Details) {
 pub fn State.postpone(edit self, details: Details) { @regatta.details = details }
 
 pub spec fn State.has_no_sign_ups(self) -> Bool {
-  (every number: Int { @entries.row(number) is none }) and every id: Text { @seats.row(id) is none }
+  (every number: Int { @entries.row(number) is none })
+    and every id: Text { @seats.row(id) is none and @standbys.row(id) is none }
 }
 
 pub spec fn State.differs_only_in_seats(self, was: State) -> Bool {

@@ -96,7 +96,9 @@ view MoveDialog(sign_ups: SignUps, on.postpone, on.next, on.close) {
 
 fn counts(sign_ups: SignUps) -> Text {
   entries = sign_ups.entries.size.with_noun("entry", "entries")
-  "{entries} and {sign_ups.seats.size.with_noun("seat", "seats")}"
+  seats = sign_ups.seats.size.with_noun("seat", "seats")
+  if sign_ups.standbys.is_empty() { return "{entries} and {seats}" }
+  "{entries}, {seats} and {sign_ups.standbys.size.with_noun("standby", "standbys")}"
 }
 
 view CoverForm(setup: Setup) {
@@ -174,7 +176,7 @@ view StartOver(sign_ups: SignUps, has_sample: Bool) {
   <div class="card stack">
     <h2>"Next spring"</h2>
     <p class="muted">
-      "A new regatta starts with no entries and empty seats. The members, boats and approved drivers stay."
+      "A new regatta starts with no entries, no standbys and empty seats. The members, boats and approved drivers stay."
     </p>
     <div class="row">
       <button on.click={await start_next()}>"Start the next regatta"</button>
