@@ -16,6 +16,8 @@ pub table StandbyOffer | wording: Str {
   drive                | "to drive or help"
 }
 
+pub fn StandbyOffer.covers(self, post: Post) -> Bool { self is :drive or post is :helper }
+
 pub table DinghyClass | label: Str {
   optimist            | "Optimist"
   topper              | "Topper"

@@ -83,13 +83,13 @@ fn set_up_users(name: Str) -> Customer {
   ((member, _), organizer) = (invited(name), signed_in("organizer"))
   (newcomer, signed_out) = (joined("new-{name}"), joined("old-{name}"))
   expect signed_out.post("/_calls/sign_out", "").status() == 204
-  (leaver, leaver_id) = invited("left-{name}")
+  ((leaver, leaver_id), (spare, _)) = (invited("left-{name}"), invited("spare-{name}"))
   use_entries(member, name)
-  use_standbys(organizer, member)
   use_seats(organizer, member, name)
   enter_all(leaver, ["Cousin {name}"])
+  use_standbys(organizer, spare)
   Customer {
-    people: [member],
+    people: [member, spare],
     staff: [copy organizer],
     staff_only: [
       "/_calls/people/*", "/_calls/boats/*", "/_calls/regatta/*", "/_calls/sample/*",
@@ -112,11 +112,12 @@ fn use_entries(member: TestClient, name: Str) {
 fn use_standbys(organizer: TestClient, member: TestClient) {
   id = id_of(member)
   stand_by(member, :help)
-  member.send(Server.standbys.change_offer(id, :help))
+  _ = member.send(Server.standbys.change_offer(id, :help))
   member.send(Server.standbys.stand_down(id))
-  organizer.send(Server.standbys.join_for(id, :help))
+  _ = organizer.send(Server.standbys.join_for(id, :help))
 }
 
+// It ends in a helper's seat, since a standby would step in beside a driver, and leave the list.
 fn use_seats(organizer: TestClient, member: TestClient, name: Str) {
   (first, second) = (add_boat(organizer, "{name} 1"), add_boat(organizer, "{name} 2"))
   member.send(Server.seats.take_seat(first, :helper))
@@ -125,7 +126,7 @@ fn use_seats(organizer: TestClient, member: TestClient, name: Str) {
   member.send(Server.drivers.ask())
   organizer.send(Server.drivers.decline(id_of(member)))
   organizer.send(Server.drivers.approve(as_candidate(organizer, id_of(member))))
-  organizer.send(Server.seats.assign(first, :driver, id_of(member)))
+  organizer.send(Server.seats.assign(first, :helper, id_of(member)))
 }
 
 // The search seldom gets these routes to save a change unless it has seen them do so. They only

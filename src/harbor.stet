@@ -34,8 +34,9 @@ pub data Crew {
   may_change: Bool,
 }
 
-// `launches` is who would get afloat if someone took the seat.
-pub data Vacancy { launches: List<Sailor>, offer: Offer }
+// If the viewer took the seat, `launches` would get afloat, and `standby` would step in beside
+// them.
+pub data Vacancy { launches: List<Sailor>, standby: Text?, offer: Offer }
 
 pub type Occupant = crew(Crew) | vacancy(Vacancy)
 pub data Berth { key post: Post, occupant: Occupant }
@@ -68,6 +69,7 @@ pub data Harbor {
 
 export query get(user: User, db: State, now: Now) -> Harbor {
   spec truth = Lineup.of(db)
+  spec reader = Reader { id: user.id, now }
   claim succeeds == (user.role >= Role.member.rank())
 
   // The picture and the start list have just the confirmed dinghies, and the rest are on the beach.
@@ -80,7 +82,8 @@ export query get(user: User, db: State, now: Now) -> Harbor {
 
   // Each boat is there once, with its own crew.
   claim if succeeds {
-    shows_crewed(db, truth, result.crewed) and shows_moored(db, truth, result.moored)
+    shows_crewed(db, truth, reader, result.crewed)
+      and shows_moored(db, truth, reader, result.moored)
   }
 
   // No child is shown on the water without two people in a boat that has room to look after them.
@@ -122,7 +125,7 @@ fn Roster.may_change(self, owner_id: Str) -> Bool {
 }
 
 fn Roster.crewed_boats(self) -> List<SafetyBoat> {
-  claim shows_crewed(@db, @lineup, result)
+  claim shows_crewed(@db, @lineup, @reader(), result)
   claim result.flat_map(boat => numbers(boat.flock))
     == @lineup.queue[..min(result.size * @lineup.cover, @lineup.queue.size)]
 
@@ -131,7 +134,10 @@ fn Roster.crewed_boats(self) -> List<SafetyBoat> {
   for i, id in ids {
     // The boats so far are the first to be crewed, and their flocks are the front of the queue.
     invariant boats.map(boat => boat.id) == ids[..i]
-    invariant every at, boat in boats { shows_boat(@db, @lineup, boat, @lineup.flock(at)) }
+    invariant every at, boat in boats {
+      shows_boat(@db, @lineup, @reader(), boat, @lineup.flock(at))
+    }
+
     invariant boats.flat_map(boat => numbers(boat.flock))
       == @lineup.queue[..min(i * @lineup.cover, @lineup.queue.size)]
 
@@ -142,7 +148,7 @@ fn Roster.crewed_boats(self) -> List<SafetyBoat> {
 }
 
 fn Roster.moored_boats(self) -> List<SafetyBoat> {
-  claim shows_moored(@db, @lineup, result)
+  claim shows_moored(@db, @lineup, @reader(), result)
 
   ids = @db.boats.all().keys()
   prove identical(ids, lineup.boat_ids(@db))
@@ -150,7 +156,7 @@ fn Roster.moored_boats(self) -> List<SafetyBoat> {
 }
 
 fn Roster.boat(self, id: Str, flock: [Int]) -> SafetyBoat {
-  claim result.id == id and shows_boat(@db, @lineup, result, flock)
+  claim result.id == id and shows_boat(@db, @lineup, @reader(), result, flock)
 
   boat = @db.boats.get(id) else panic("its id came from this table")
   berths = Post.all.map(post => Berth { post, occupant: @occupant(id, post) })
@@ -158,11 +164,15 @@ fn Roster.boat(self, id: Str, flock: [Int]) -> SafetyBoat {
 }
 
 fn Roster.occupant(self, boat_id: Str, post: Post) -> Occupant {
-  claim shows_seat(@db, @lineup, result, boat_id, post)
+  claim shows_seat(@db, @lineup, @reader(), result, boat_id, post)
 
   if @db.holder(boat_id, post) is some(holder_id) { return :crew(@crew(holder_id)) }
-  launches = @sailors(seats.launched_by(@db, @lineup, boat_id, post))
-  :vacancy(Vacancy { launches, offer: @offer(boat_id, post) })
+  promise = seats.promise(@db, @now, @lineup, @viewer.id, boat_id, post)
+  :vacancy(Vacancy {
+    launches: @sailors(promise.launched),
+    standby: promise.standby_id.map(id => account.name_of(@db, id)),
+    offer: @offer(boat_id, post),
+  })
 }
 
 fn Roster.crew(self, holder_id: Str) -> Crew {
@@ -222,6 +232,11 @@ fn Roster.sailor(self, number: Int) -> Sailor {
 
 // ## What it means for the harbor to be true
 
+// Who would step in depends on who is asking, and when.
+spec data Reader { id: Text, now: Moment }
+
+spec fn Roster.reader(self) -> Reader { Reader { id: @viewer.id, now: @now } }
+
 spec fn numbers(sailors: [Sailor]) -> List<Int> { sailors.map(sailor => sailor.entry.number) }
 
 spec fn shows(db: State, truth: Lineup, sailors: [Sailor], wanted: [Int]) -> Bool {
@@ -235,30 +250,49 @@ spec fn shows_sailor(db: State, truth: Lineup, sailor: Sailor) -> Bool {
     and truth.has_at(sailor.place, sailor.entry.number)
 }
 
-spec fn shows_crewed(db: State, truth: Lineup, boats: [SafetyBoat]) -> Bool {
+spec fn shows_crewed(db: State, truth: Lineup, reader: Reader, boats: [SafetyBoat]) -> Bool {
   is_permutation(
     boats.map(boat => boat.id),
     lineup.boat_ids(db).filter(id => has_full_crew(db, id)),
-  ) and every at, boat in boats { shows_boat(db, truth, boat, truth.flock(at)) }
+  ) and every at, boat in boats { shows_boat(db, truth, reader, boat, truth.flock(at)) }
 }
 
-spec fn shows_moored(db: State, truth: Lineup, boats: [SafetyBoat]) -> Bool {
+spec fn shows_moored(db: State, truth: Lineup, reader: Reader, boats: [SafetyBoat]) -> Bool {
   boats.map(boat => boat.id) == lineup.boat_ids(db).filter(id => not has_full_crew(db, id))
-    and every boat in boats { shows_boat(db, truth, boat, []) }
+    and every boat in boats { shows_boat(db, truth, reader, boat, []) }
 }
 
-spec fn shows_boat(db: State, truth: Lineup, boat: SafetyBoat, flock: [Int]) -> Bool {
+spec fn shows_boat(
+  db: State,
+  truth: Lineup,
+  reader: Reader,
+  boat: SafetyBoat,
+  flock: [Int],
+) -> Bool {
   db.boats.row(boat.id)?.name == boat.name
     and shows(db, truth, boat.flock, flock)
     and boat.berths.map(berth => berth.post) == Post.all
-    and every berth in boat.berths { shows_seat(db, truth, berth.occupant, boat.id, berth.post) }
+    and every berth in boat.berths {
+      shows_seat(db, truth, reader, berth.occupant, boat.id, berth.post)
+    }
 }
 
-// seats.stet proves that what `launched_by` and `holding` say is what would happen.
-spec fn shows_seat(db: State, truth: Lineup, shown: Occupant, boat_id: Str, post: Post) -> Bool {
+// seats.stet proves that what `promise` and `holding` say is what would happen.
+spec fn shows_seat(
+  db: State,
+  truth: Lineup,
+  reader: Reader,
+  shown: Occupant,
+  boat_id: Str,
+  post: Post,
+) -> Bool {
   match shown {
-    :vacancy(vacancy) => not db.is_filled(boat_id, post)
-      and shows(db, truth, vacancy.launches, seats.launched_by(db, truth, boat_id, post))
+    :vacancy(vacancy) => {
+      promise = seats.promise(db, reader.now, truth, reader.id, boat_id, post)
+      not db.is_filled(boat_id, post)
+        and shows(db, truth, vacancy.launches, promise.launched)
+        and vacancy.standby == promise.standby_id.map(id => account.name_of(db, id))
+    }
     :crew(crew) => db.seats.row(crew.holding.holder_id) is some(seat)
       and seat.boat_id == boat_id
       and seat.post == post

@@ -10,6 +10,7 @@ import ./seats
 import ./state {
   Boat, BoatName, Details, Dinghy, Entry, Notice, SailNumber, SailorName, State, Title, UserName,
 }
+import ./stepping_in
 
 // No account's id begins with this.
 const id_prefix = "sample-"
@@ -92,6 +93,7 @@ export mutation load(_: Staff, edit db: State, edit tx: Tx) {
   add_parents(edit db)
   add_boats(edit db, edit tx)
   add_children(edit db, tx.now)
+  stepping_in.fill_all(edit db, tx.now)
 }
 
 fn add_parents(edit db: State) {

@@ -6,6 +6,7 @@ import ./access
 import ./account
 import ./lineup { Lineup, crews, is_in_full_crew }
 import ./state { Seat, State }
+import ./stepping_in
 
 // A filled seat as someone saw it when they chose to empty it. `returning` has the entries that
 // this would send back to the beach, so nobody does that to a child unawares.
@@ -16,11 +17,40 @@ pub fn holding(db: State, queue: Lineup, holder_id: Str, seat: Seat) -> Holding 
   Holding { holder_id, boat_id: seat.boat_id, post: seat.post, returning }
 }
 
-// The entries that would get afloat if someone took an empty seat.
-pub fn launched_by(db: State, queue: Lineup, boat_id: Str, post: Post) -> List<Int> {
-  claim result == if db.is_filled(boat_id, post.other()) { queue.next_to_launch() } else { [] }
+// What would happen if a member took an empty seat: who would step in beside them, and the entries
+// that would get afloat.
+pub data Promise { standby_id: Text?, launched: List<Int> }
 
-  if db.holder(boat_id, post.other()) is none { [] } else { queue.next_to_launch() }
+pub fn promise(
+  db: State,
+  now: Moment,
+  queue: Lineup,
+  member_id: Str,
+  boat_id: Str,
+  post: Post,
+) -> Promise {
+  is_alone = db.holder(boat_id, post.other()) is none
+  standby_id = if is_alone { stepping_in.next_for(db, now, post.other(), member_id) } else { none }
+  launched = if is_alone and standby_id is none { [] } else { queue.next_to_launch() }
+  Promise { standby_id, launched }
+}
+
+// They have the seat, and it has done just what it said that it would.
+spec fn has_boarded(
+  before: State,
+  after: State,
+  now: Moment,
+  member_id: Str,
+  boat_id: Str,
+  post: Post,
+) -> Bool {
+  promised = promise(before, now, Lineup.of(before), member_id, boat_id, post)
+  Lineup.of(after).has_launched(Lineup.of(before), promised.launched)
+    and if promised.standby_id is some(id) {
+      is_seated(after, id, boat_id, post.other())
+    } else {
+      true
+    }
 }
 
 export mutation take_seat(edit db: State, edit tx: Tx, boat_id: Text, post: Post) {
@@ -30,14 +60,10 @@ export mutation take_seat(edit db: State, edit tx: Tx, boat_id: Text, post: Post
       and (old db).seats.row(tx.user_id) is none
       and is_open_to(old db, tx.user_id, boat_id, post))
   claim if succeeds { is_seated(db, tx.user_id, boat_id, post) }
-
-  spec was = Lineup.of(old db)
-  claim if succeeds {
-    Lineup.of(db).has_launched(was, launched_by(old db, was, boat_id, post))
-  }
+  claim if succeeds { has_boarded(old db, db, tx.now, tx.user_id, boat_id, post) }
 
   access.permit_sign_up(db, tx, tx.user_id)
-  seat(edit db, tx.user_id, boat_id, post)
+  board(edit db, tx.now, tx.user_id, boat_id, post)
 }
 
 export mutation assign(
@@ -49,14 +75,10 @@ export mutation assign(
   member_id: Text,
 ) {
   claim if succeeds { is_seated(db, member_id, boat_id, post) }
-
-  spec was = Lineup.of(old db)
-  claim if succeeds {
-    Lineup.of(db).has_launched(was, launched_by(old db, was, boat_id, post))
-  }
+  claim if succeeds { has_boarded(old db, db, tx.now, member_id, boat_id, post) }
 
   access.check_is_member(db, tx, member_id)
-  seat(edit db, member_id, boat_id, post)
+  board(edit db, tx.now, member_id, boat_id, post)
 }
 
 // Two half crews launch nobody, so one of them may cross over and make a whole one.
@@ -70,9 +92,8 @@ export mutation move(edit db: State, edit tx: Tx, boat_id: Text, post: Post) {
   claim if succeeds { is_seated(db, tx.user_id, boat_id, post) }
 
   // The seat keeps the promise that it made while they still sat in their old one.
-  spec was = Lineup.of(old db)
   claim if succeeds and (old db).has_valid_seats() {
-    Lineup.of(db).has_launched(was, launched_by(old db, was, boat_id, post))
+    has_boarded(old db, db, tx.now, tx.user_id, boat_id, post)
   }
 
   access.permit_sign_up(db, tx, tx.user_id)
@@ -81,11 +102,7 @@ export mutation move(edit db: State, edit tx: Tx, boat_id: Text, post: Post) {
   }
 
   unseat(edit db, tx.user_id)
-  seat(edit db, tx.user_id, boat_id, post)
-
-  proof if (old db).has_valid_seats() and (old db).is_filled(boat_id, post.other()) {
-    lineup.a_crew_makes_the_promised_difference(was, Lineup.of(db))
-  }
+  board(edit db, tx.now, tx.user_id, boat_id, post)
 }
 
 // Leaving a whole crew, or changing seats in one boat, wouldn't launch those whom the seat names.
@@ -144,13 +161,15 @@ pub fn unseat(edit db: State, member_id: Str) {
   }
 }
 
-pub fn seat(edit db: State, member_id: Str, boat_id: Str, post: Post) {
-  // Just those whom the empty seat named get afloat.
-  spec was = Lineup.of(old db)
-  claim if succeeds {
-    Lineup.of(db).has_launched(was, launched_by(old db, was, boat_id, post))
-  }
+fn board(edit db: State, now: Moment, member_id: Str, boat_id: Str, post: Post) {
+  claim if succeeds { has_boarded(old db, db, now, member_id, boat_id, post) }
 
+  seat(edit db, member_id, boat_id, post)
+  stepping_in.fill(edit db, now, boat_id, post.other())
+}
+
+// Fills that seat and no other.
+pub fn seat(edit db: State, member_id: Str, boat_id: Str, post: Post) {
   claim if succeeds {
     crews(db) == crews(old db) + Int((old db).is_filled(boat_id, post.other()))
   }
@@ -163,12 +182,9 @@ pub fn seat(edit db: State, member_id: Str, boat_id: Str, post: Post) {
   db.standbys.remove(member_id)
 
   proof lineup.filling_a_seat(old db, db, member_id, Seat { boat_id, post, number })
-  proof if (old db).is_filled(boat_id, post.other()) {
-    lineup.a_crew_makes_the_promised_difference(was, Lineup.of(db))
-  }
 }
 
-spec fn is_seated(db: State, member_id: Str, boat_id: Str, post: Post) -> Bool {
+pub spec fn is_seated(db: State, member_id: Str, boat_id: Str, post: Post) -> Bool {
   db.seats.row(member_id) is some(held) and held.boat_id == boat_id and held.post == post
 }
 

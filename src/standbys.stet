@@ -6,10 +6,12 @@ import ./access
 import ./account
 import ./people
 import ./state { Standby, State }
+import ./stepping_in
 
-export mutation join(edit db: State, edit tx: Tx, offer: StandbyOffer) {
+// This and the next two return the member's seat if they've stepped into one at once.
+export mutation join(edit db: State, edit tx: Tx, offer: StandbyOffer) -> Text? {
   access.permit_sign_up(db, tx, tx.user_id)
-  add(edit db, tx.user_id, offer)
+  add(edit db, tx.now, tx.user_id, offer)
 }
 
 export mutation join_for(
@@ -18,16 +20,20 @@ export mutation join_for(
   edit tx: Tx,
   member_id: Text,
   offer: StandbyOffer,
-) {
+) -> Text? {
   access.check_is_member(db, tx, member_id)
-  add(edit db, member_id, offer)
+  add(edit db, tx.now, member_id, offer)
 }
 
-export mutation change_offer(edit db: State, edit tx: Tx, member_id: Text, offer: StandbyOffer) {
+export mutation change_offer(
+  edit db: State,
+  edit tx: Tx,
+  member_id: Text,
+  offer: StandbyOffer,
+) -> Text? {
   access.permit_sign_up(db, tx, member_id)
   standby = find(db, member_id)
-  check_may_offer(db, member_id, offer)
-  db.standbys.put(member_id, Standby { ..standby, offer })
+  save(edit db, tx.now, member_id, Standby { ..standby, offer })
 }
 
 export mutation stand_down(edit db: State, edit tx: Tx, member_id: Text) {
@@ -36,16 +42,25 @@ export mutation stand_down(edit db: State, edit tx: Tx, member_id: Text) {
   db.standbys.remove(member_id)
 }
 
-fn add(edit db: State, member_id: Str, offer: StandbyOffer) {
+fn add(edit db: State, now: Moment, member_id: Str, offer: StandbyOffer) -> Text? {
   name = account.name_of(db, member_id)
   if db.seats.has(member_id) {
     fail calls.invalid("{name} already has a seat, so can't stand by.")
   }
 
   if db.standbys.has(member_id) { fail calls.invalid("{name} is already standing by.") }
-  check_may_offer(db, member_id, offer)
   number = db.take_number()
-  db.standbys.insert(member_id, Standby { offer, number })
+  save(edit db, now, member_id, Standby { offer, number })
+}
+
+fn save(edit db: State, now: Moment, member_id: Str, standby: Standby) -> Text? {
+  if standby.offer is :drive and db.drivers.get(member_id) != :approved {
+    fail calls.forbidden("{account.name_of(db, member_id)} hasn't been approved to drive.")
+  }
+
+  db.standbys.put(member_id, standby)
+  stepping_in.fill_all(edit db, now)
+  people.seat_name(db, member_id)
 }
 
 // Someone who has just been seated mustn't think that they've stood down.
@@ -56,12 +71,6 @@ fn find(db: State, member_id: Str) -> Standby {
     some(seat) => "{name} is now {seat}, and is no longer standing by."
     none => "That person is no longer standing by."
   })
-}
-
-fn check_may_offer(db: State, member_id: Str, offer: StandbyOffer) {
-  if offer is :drive and db.drivers.get(member_id) != :approved {
-    fail calls.forbidden("{account.name_of(db, member_id)} hasn't been approved to drive.")
-  }
 }
 
 // This goes with losing approval. They keep their place.

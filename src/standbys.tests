@@ -37,7 +37,7 @@ pub fn new_club() -> Club {
 }
 
 pub fn stand_by(member: TestClient, offer: StandbyOffer) {
-  member.send(Server.standbys.join(offer))
+  _ = member.send(Server.standbys.join(offer))
 }
 
 pub fn Club.standing_by(self) -> List<Text> {
@@ -54,7 +54,7 @@ test "the list is in order of joining, which a new offer and a restart both keep
     stand_by(club.flo, :help)
     stand_by(club.di, :help)
     stand_by(club.ed, :drive)
-    club.di.send(Server.standbys.change_offer(id_of(club.di), :drive))
+    _ = club.di.send(Server.standbys.change_offer(id_of(club.di), :drive))
     club.flo.send(Server.standbys.stand_down(id_of(club.flo)))
     stand_by(club.flo, :help)
     kill()
@@ -87,18 +87,20 @@ test "only a member with no seat stands by, once, and to drive only if they're a
 test "only an organizer changes the list for someone else, and only for a member" {
   play(() => {
     club = new_club()
-    (di_id, newcomer_id) = (id_of(club.di), id_of(account.joined("gus")))
+    (di_id, newcomer) = (id_of(club.di), account.joined("gus"))
     for (call, list) in [
       (Server.standbys.join_for(di_id, :help), "Di to help"),
       (Server.standbys.change_offer(di_id, :drive), "Di to drive or help"),
-      (Server.standbys.stand_down(di_id), ""),
     ] {
       expect club.ann.send(call) fails e and e.kind is :forbidden
-      club.organizer.send(call)
-      expect club.standing_by().join(", ") == list
+      expect club.organizer.send(call) is none and club.standing_by() == [list]
     }
 
-    expect club.organizer.send(Server.standbys.join_for(newcomer_id, :help)) fails e
+    expect club.ann.send(Server.standbys.stand_down(di_id)) fails e and e.kind is :forbidden
+    club.organizer.send(Server.standbys.stand_down(di_id))
+    expect club.standing_by().is_empty()
+    expect stand_by(newcomer, :help) fails e and e.kind is :forbidden
+    expect club.organizer.send(Server.standbys.join_for(id_of(newcomer), :help)) fails e
       and e.message == "That person isn't a member of the club."
   })
 }
@@ -152,7 +154,7 @@ test "a mail says if you're standing by, and there's one when an organizer chang
     club = new_club()
     var since = checkpoint()
     stand_by(club.flo, :help)
-    club.organizer.send(Server.standbys.join_for(id_of(club.di), :drive))
+    _ = club.organizer.send(Server.standbys.join_for(id_of(club.di), :drive))
     expect mailed(since) == ["Di"]
     expect told("di", since) == [
       "You have no dinghy entered.",
@@ -186,18 +188,16 @@ test "after the day only an organizer changes the list, but a new name ends an o
     stand_by(club.flo, :help)
     stand_by(club.ed, :drive)
     (_, since) = (club.finish(), checkpoint())
-    for (member, call) in [
-      (copy club.flo, Server.standbys.stand_down(id_of(club.flo))),
-      (copy club.ed, Server.standbys.change_offer(id_of(club.ed), :help)),
-      (copy club.di, Server.standbys.join(:drive)),
-    ] {
-      expect member.send(call) fails e
-        and e.message == "This regatta is over, so its sign-ups have closed."
-    }
+    closed = "This regatta is over, so its sign-ups have closed."
+    expect club.flo.send(Server.standbys.stand_down(id_of(club.flo))) fails e
+      and e.message == closed
+    expect club.ed.send(Server.standbys.change_offer(id_of(club.ed), :help)) fails e
+      and e.message == closed
+    expect stand_by(club.di, :drive) fails e and e.message == closed
 
     rename(club.ed, "Ed", "Ted")
     club.organizer.send(Server.standbys.stand_down(id_of(club.flo)))
-    club.organizer.send(Server.standbys.join_for(id_of(club.di), :drive))
+    _ = club.organizer.send(Server.standbys.join_for(id_of(club.di), :drive))
     expect club.standing_by() == ["Ted to help", "Di to drive or help"] and mailed(since).is_empty()
   })
 }

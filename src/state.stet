@@ -170,14 +170,20 @@ pub State is saved_state.Stored {
     proved require kept_approved_names
 
     may_sign_up = tx.role >= Role.member.rank() and not before.regatta.is_over(tx.now)
-    only_own_seat = seats.all_changes(before.seats, (id, _, _) => may_sign_up and id == tx.user_id)
-    kept_seats =
-      tx.keeps_rule("a member changes only their own seat", only_own_seat or is_organizer)
+    only_own_seat = seats.all_changes(before.seats, (id, _, _) => {
+      may_sign_up and (id == tx.user_id or after.has_stepped_in(before, id))
+    })
+
+    kept_seats = tx.keeps_rule(
+      "a member changes only their own seat, though a standby may step in",
+      only_own_seat or is_organizer,
+    )
     proved require kept_seats
 
     // A new name ends an offer to drive, even once the regatta is over.
     only_own_offer = standbys.all_changes(before.standbys, (id, was, standby) => {
-      id == tx.user_id and (may_sign_up or (was is not none and standby?.offer == :help))
+      if id != tx.user_id { return may_sign_up and after.has_stepped_in(before, id) }
+      may_sign_up or (was is not none and standby?.offer == :help)
     })
 
     kept_offers = tx.keeps_rule(
@@ -232,8 +238,9 @@ pub State is saved_state.Stored {
     )
     proved require kept_sailors
 
+    // The rules below see to it that a standby is a member.
     seats_to_members = seats.all_changes(before.seats, (id, _, seat) => {
-      seat is none or after.may_be_given_to(tx, id)
+      seat is none or before.standbys.has(id) or after.may_be_given_to(tx, id)
     })
 
     approvals_to_members = drivers.all_changes(before.drivers, (id, _, driving) => {
@@ -394,6 +401,25 @@ fn State.is_in_club(self, tx: saved_state.Tx, id: Str) -> Bool {
       and not account.disabled)
 }
 
+// Whether a standby has left the list to complete a crew, in a post that they offered, and without
+// passing anyone whose turn came first. This shares no code with stepping_in.stet, which it checks.
+fn State.has_stepped_in(self, before: State, id: Str) -> Bool {
+  standby = before.standbys.get(id) else return false
+  seat = @seats.get(id) else return false
+  not @standbys.has(id)
+    and @holder(seat.boat_id, seat.post.other()) is not none
+    and (seat.post is :helper or standby.offer is :drive)
+    and @standbys.all().values().all(other => not other.goes_before(standby, seat.post))
+}
+
+pub fn Standby.goes_before(self, other: Standby, post: Post) -> Bool {
+  match (post, @offer, other.offer) {
+    (:driver, :help, _) | (:helper, :drive, :help) => false
+    (:helper, :help, :drive) => true
+    else => @number < other.number
+  }
+}
+
 fn State.may_keep_seat(self, member_id: Str) -> Bool {
   @seats.get(member_id)?.post != :driver or @drivers.get(member_id) == :approved
 }
@@ -411,6 +437,11 @@ pub fn State.holder(self, boat_id: Str, post: Post) -> Text? {
   }
 
   @seats.find(it => it.position, (boat_id, post.name))?.0
+}
+
+// Whether that seat is empty and the boat's other one is filled.
+pub fn State.is_short_of(self, boat_id: Str, post: Post) -> Bool {
+  @holder(boat_id, post) is none and @holder(boat_id, post.other()) is not none
 }
 
 pub spec fn State.is_filled(self, boat_id: Str, post: Post) -> Bool {

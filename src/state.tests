@@ -249,3 +249,31 @@ test "a standby is a member with no seat, who offers to drive only if they're ap
     db.names.remove(di)
   })
 }
+
+fn step_in(edit db: State, id: Str, boat_id: Str, post: Post) {
+  db.standbys.remove(id)
+  db.seats.put(id, seat(boat_id, post))
+}
+
+test "a member's change seats only the standby whose turn it is" {
+  (id, post, bos_offer) = (each(bo, di), each(Post.all), each(StandbyOffer.all))
+  var before = with_standby()
+  before.drivers.insert(bo, :approved)
+  stand_by(edit before, bo, bos_offer)
+  leaver = if post is :driver { ann } else { cy }
+  next = if post is :helper and bos_offer is :help { bo } else { di }
+  expect (id == next) == is_allowed(leaver, before: before, db => {
+    db.seats.remove(leaver)
+    step_in(edit db, id, "puffin", post)
+  })
+}
+
+test "nobody steps into an empty boat, or into a post that they didn't offer" {
+  var before = with_standby()
+  offer_only_help(edit before, di)
+  expect not is_allowed(bo, before: before, db => step_in(edit db, di, "tern", :helper))
+  expect not is_allowed(ann, before: before, db => {
+    db.seats.remove(ann)
+    step_in(edit db, di, "puffin", :driver)
+  })
+}
