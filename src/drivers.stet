@@ -48,14 +48,14 @@ export mutation revoke(staff: Staff, edit db: State, edit tx: Tx, seen: Seen<Per
   spec was = Lineup.of(old db)
   spec id = seen.value.id
   spec breaks_a_crew =
-    (old db).seats.row(id)?.post == :driver and lineup.is_in_full_crew(old db, id)
+    (old db).seats.row(id)?.post == :driver and seats.is_irreplaceable(old db, (old tx).now, id)
   claim if succeeds { db.drivers.row(id) is none }
-  claim if succeeds and (old db).has_valid_seats() {
+  claim if succeeds and (old db).is_valid() {
     Lineup.of(db).has_sent_back(was, if breaks_a_crew { was.first_to_return() } else { [] })
   }
 
   member_id = people.check_unchanged(db, tx, staff, seen)
-  if db.seats.get(member_id)?.post == :driver { seats.unseat(edit db, member_id) }
+  if db.seats.get(member_id)?.post == :driver { seats.vacate(edit db, tx.now, member_id) }
   db.drivers.remove(member_id)
   standbys.end_offer_to_drive(edit db, member_id)
 }

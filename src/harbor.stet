@@ -26,9 +26,11 @@ pub data Sailor {
 // What the viewer can do about an empty seat.
 pub type Offer = take_seat | move | ask_to_drive | await_approval | nothing
 
+// `standby` is the name of whoever would step in for them.
 pub data Crew {
   name: Text,
   holding: Holding,
+  standby: Text?,
   returning: List<Sailor>,
   is_me: Bool,
   may_change: Bool,
@@ -177,9 +179,10 @@ fn Roster.occupant(self, boat_id: Str, post: Post) -> Occupant {
 
 fn Roster.crew(self, holder_id: Str) -> Crew {
   seat = @db.seats.get(holder_id) else panic("its holder came from this table")
-  holding = seats.holding(@db, @lineup, holder_id, seat)
+  holding = seats.holding(@db, @now, @lineup, holder_id, seat)
   Crew {
     name: account.name_of(@db, holder_id),
+    standby: holding.standby_id.map(id => account.name_of(@db, id)),
     returning: @sailors(holding.returning),
     holding,
     is_me: holder_id == @viewer.id,
@@ -297,7 +300,8 @@ spec fn shows_seat(
       and seat.boat_id == boat_id
       and seat.post == post
       and crew.name == account.name_of(db, crew.holding.holder_id)
-      and crew.holding == seats.holding(db, truth, crew.holding.holder_id, seat)
+      and crew.holding == seats.holding(db, reader.now, truth, crew.holding.holder_id, seat)
+      and crew.standby == crew.holding.standby_id.map(id => account.name_of(db, id))
       and shows(db, truth, crew.returning, crew.holding.returning)
   }
 }

@@ -60,7 +60,7 @@ pub fn crewed_boat_ids(db: State) -> List<Text> {
 }
 
 fn last_boarded(db: State, boat_id: Str) -> Int {
-  Post.all.filter_map(post => db.seats.get(try db.holder(boat_id, post))?.number).max() else 0
+  Post.all.filter_map(post => db.seats.get(try db.holder(boat_id, post))?.boarded()).max() else 0
 }
 
 pub fn Lineup.places(self) -> Int { @crewed_boats * @cover }

@@ -6,7 +6,7 @@
 import calls { Seen }
 import fields
 import unicode
-import server/backend { After, Staff, Tx }
+import server/backend { After, Now, Staff, Tx }
 import server/members
 import server/password_reset
 import ./account { UserName }
@@ -15,7 +15,9 @@ import ./lineup { Lineup }
 import ./notices
 import ./roles { Role }
 import ./sample
+import ./seats
 import ./state { database, Driving, State }
+import ./stepping_in
 
 // If the role went to whoever joined first, a stranger could take over a new server. If no
 // organizer can sign in, a new ADMIN_EMAIL adds another, who can then remove the old ones.
@@ -31,7 +33,8 @@ pub fn add_first_organizer() {
 
 pub type Standing = newcomer | invited | member | organizer | removed | sample
 
-// `seat` is worded as in "Puffin's driver".
+// `seat` is worded as in "Puffin's driver", and `standby` is the name of whoever would step into
+// it.
 pub data Person {
   key id: Text,
   name: Text,
@@ -39,20 +42,28 @@ pub data Person {
   standing: Standing,
   driving: Driving?,
   seat: Text?,
+  standby: Text?,
   is_driving: Bool,
   is_me: Bool,
 }
 
 pub Person is fields.Fields
 
-export query list(staff: Staff) -> List<Person> {
+export query list(staff: Staff, now: Now) -> List<Person> {
   db = database.state()
   accounts = database.members().list().items
-  accounts.map(member => person(db, staff, member.id, member.name, standing(member)))
-    + sample.member_ids(db).map(id => person(db, staff, id, "", :sample))
+  accounts.map(member => person(db, now, staff, member.id, member.name, standing(member)))
+    + sample.member_ids(db).map(id => person(db, now, staff, id, "", :sample))
 }
 
-fn person(db: State, viewer: Staff, id: Str, email: Str, standing: Standing) -> Person {
+fn person(
+  db: State,
+  now: Moment,
+  viewer: Staff,
+  id: Str,
+  email: Str,
+  standing: Standing,
+) -> Person {
   Person {
     id,
     name: account.name_of(db, id),
@@ -60,6 +71,7 @@ fn person(db: State, viewer: Staff, id: Str, email: Str, standing: Standing) -> 
     standing,
     driving: db.drivers.get(id),
     seat: seat_name(db, id),
+    standby: stepping_in.replacement(db, now, id).map(it => account.name_of(db, it)),
     is_driving: db.seats.get(id)?.post == :driver,
     is_me: id == viewer.id,
   }
@@ -87,7 +99,7 @@ pub fn check_unchanged(db: State, tx: Tx, staff: Staff, seen: Seen<Person>) -> T
 
   id = seen.value.id
   email = tx.members.get(id)?.name else ""
-  seen.check_unchanged(person(db, staff, id, email, standing_of(tx, id)))
+  seen.check_unchanged(person(db, tx.now, staff, id, email, standing_of(tx, id)))
   id
 }
 
@@ -144,12 +156,15 @@ export mutation set_organizer(staff: Staff, edit _db: State, edit tx: Tx, id: Te
 // They're signed out, and can't sign in. Someone who was only invited is forgotten altogether,
 // which ends their link and frees their address.
 export mutation remove(staff: Staff, edit db: State, edit tx: Tx, seen: Seen<Person>) {
+  spec standby_id = stepping_in.replacement(old db, (old tx).now, seen.value.id)
   claim if succeeds { has_released(old db, db, seen.value.id) }
-  claim if succeeds and (old db).has_valid_seats() {
-    has_closed_up(old db, Lineup.of(old db), Lineup.of(db), seen.value.id)
+  claim if succeeds and (old db).is_valid() {
+    seats.has_left(old db, db, seen.value.id, standby_id)
+      and has_closed_up(old db, Lineup.of(old db), Lineup.of(db), tx.now, seen.value.id)
   }
 
   id = check_unchanged(db, tx, staff, seen)
+  seats.vacate(edit db, tx.now, id)
   release_sign_ups(edit db, id)
   if standing_of(tx, id) is :invited {
     members.withdraw_invitation(edit tx, id, members.as_staff(staff), database)
@@ -167,6 +182,8 @@ export mutation remove(staff: Staff, edit db: State, edit tx: Tx, seen: Seen<Per
 // Someone who has left mustn't count as crew, or keep a place from another child.
 pub fn release_sign_ups(edit db: State, id: Str) {
   claim has_released(old db, db, id)
+  claim db.seats.differs_only_at(old db.seats, id)
+    and db.standbys.differs_only_at(old db.standbys, id)
   claim db.differs_only_in_sign_ups(old db)
 
   db.seats.remove(id)
@@ -189,12 +206,11 @@ pub fn release_sign_ups(edit db: State, id: Str) {
   }
 }
 
-// They're left with nothing, and everyone else is left with just what they had.
+// They're left with nothing, and everyone else is left with just the approval and the entries that
+// they had.
 spec fn has_released(before: State, after: State, id: Str) -> Bool {
   after.seats.row(id) is none
-    and after.seats.differs_only_at(before.seats, id)
     and after.standbys.row(id) is none
-    and after.standbys.differs_only_at(before.standbys, id)
     and after.drivers.row(id) is none
     and after.drivers.differs_only_at(before.drivers, id)
     and every number: Int {
@@ -207,11 +223,11 @@ spec fn has_released(before: State, after: State, id: Str) -> Bool {
 
 // Their own dinghies go first, so another child is only beached if that still leaves too few
 // places.
-spec fn has_closed_up(before: State, was: Lineup, now: Lineup, id: Str) -> Bool {
-  now.has_settled(
+spec fn has_closed_up(before: State, was: Lineup, after: Lineup, now: Moment, id: Str) -> Bool {
+  after.has_settled(
     was.afloat().filter(number => before.entries.row(number)?.owner != id),
     was.beach().filter(number => before.entries.row(number)?.owner != id),
-    (was.crewed_boats - Int(lineup.is_in_full_crew(before, id))) * was.cover,
+    (was.crewed_boats - Int(seats.is_irreplaceable(before, now, id))) * was.cover,
   )
 }
 

@@ -1,6 +1,6 @@
 // A sample club, which an organizer can load to try the roster. Its members have no accounts.
 import calls { Seen }
-import server/backend { Staff, Tx, User }
+import server/backend { Now, Staff, Tx, User }
 import server/private_rows { Private }
 import ../share/club { DinghyClass, Post, SailColor }
 import ./access { Member }
@@ -142,11 +142,11 @@ fn add_children(edit db: State, now: Moment) {
 pub data Returning { number: Int, sailor: Text }
 
 // This tries the removal on a copy, so the question can't differ from what then happens.
-export query returning(staff: Staff, db: State) -> List<Returning> {
+export query returning(staff: Staff, db: State, now: Now) -> List<Returning> {
   var trial = copy db
 
   // allow(lost-edit): it's a dry run.
-  remove_members(edit trial)
+  remove_members(edit trial, now)
   sent_back(access.viewer(User.of_staff(staff)), Lineup.of(db), trial)
 }
 
@@ -161,7 +161,7 @@ export mutation remove(_: Staff, edit db: State, edit tx: Tx, seen: Seen<List<Re
   claim if succeeds { are_sent_back(seen.value, Lineup.of(old db), Lineup.of(db)) }
 
   was = Lineup.of(db)
-  remove_members(edit db)
+  remove_members(edit db, tx.now)
   var details = copy db.regatta.details
   if details.club == club_name { details.club = Details {}.club }
   if details.notice == notice { details.notice = Details {}.notice }
@@ -171,15 +171,19 @@ export mutation remove(_: Staff, edit db: State, edit tx: Tx, seen: Seen<List<Re
   seen.check_unchanged(sent_back(access.actor(tx), was, db))
 }
 
-fn remove_members(edit db: State) {
+// Nobody steps in until they've all gone, since that may leave a boat empty.
+fn remove_members(edit db: State, now: Moment) {
   claim spares_real_members(old db, db)
 
+  vacated = member_ids(db).filter_map(id => db.seats.get(id))
   for id in member_ids(db) {
     invariant spares_real_members(old db, db)
 
     people.release_sign_ups(edit db, id)
     db.names.remove(id)
   }
+
+  stepping_in.fill_all(edit db, now, vacated)
 }
 
 fn sent_back(viewer: Member, was: Lineup, db: State) -> List<Returning> {
@@ -200,7 +204,7 @@ spec fn spares_real_members(before: State, after: State) -> Bool {
   (every id: Text {
     is_sample(id)
       or (after.names.row(id) == before.names.row(id)
-        and after.seats.row(id) == before.seats.row(id)
+        and stepping_in.has_stayed_or_stepped_in(before, after, id)
         and after.drivers.row(id) == before.drivers.row(id))
   })
     and every number: Int {

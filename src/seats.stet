@@ -8,13 +8,21 @@ import ./lineup { Lineup, crews, is_in_full_crew }
 import ./state { Seat, State }
 import ./stepping_in
 
-// A filled seat as someone saw it when they chose to empty it. `returning` has the entries that
-// this would send back to the beach, so nobody does that to a child unawares.
-pub data Holding { holder_id: Text, boat_id: Text, post: Post, returning: List<Int> }
+// A filled seat as someone saw it when they chose to empty it. It has who would step in, or else
+// the entries that this would send back to the beach, so nobody does that to a child unawares.
+pub data Holding {
+  holder_id: Text,
+  boat_id: Text,
+  post: Post,
+  standby_id: Text?,
+  returning: List<Int>,
+}
 
-pub fn holding(db: State, queue: Lineup, holder_id: Str, seat: Seat) -> Holding {
-  returning = if lineup.is_crewed(db, seat.boat_id) { queue.first_to_return() } else { [] }
-  Holding { holder_id, boat_id: seat.boat_id, post: seat.post, returning }
+pub fn holding(db: State, now: Moment, queue: Lineup, holder_id: Str, seat: Seat) -> Holding {
+  standby_id = stepping_in.replacement(db, now, holder_id)
+  breaks_a_crew = lineup.is_crewed(db, seat.boat_id) and standby_id is none
+  returning = if breaks_a_crew { queue.first_to_return() } else { [] }
+  Holding { holder_id, boat_id: seat.boat_id, post: seat.post, standby_id, returning }
 }
 
 // What would happen if a member took an empty seat: who would step in beside them, and the entries
@@ -117,26 +125,52 @@ export mutation give_up(edit db: State, edit tx: Tx, seen: Seen<Holding>) {
   claim succeeds
     == (access.may_sign_up(old db, old tx, id)
       and (old db).seats.row(id) is some(held)
-      and seen.value == holding(old db, Lineup.of(old db), id, held))
+      and seen.value == holding(old db, tx.now, Lineup.of(old db), id, held))
 
   // Just those whom the person was warned of go back to the beach.
-  claim if succeeds and (old db).has_valid_seats() {
+  claim if succeeds and (old db).is_valid() {
     Lineup.of(db).has_sent_back(Lineup.of(old db), seen.value.returning)
   }
 
-  claim if succeeds {
-    db.seats.row(id) is none and db.seats.differs_only_at(old db.seats, id)
-  }
+  claim if succeeds and (old db).is_valid() { has_left(old db, db, id, seen.value.standby_id) }
 
   holder_id = seen.value.holder_id
   access.permit_sign_up(db, tx, holder_id)
   held = db.seats.get(holder_id) else fail calls.not_found("That seat has already been given up.")
-  seen.check_unchanged(holding(db, Lineup.of(db), holder_id, held))
-  unseat(edit db, holder_id)
+  seen.check_unchanged(holding(db, tx.now, Lineup.of(db), holder_id, held))
+  vacate(edit db, tx.now, holder_id)
 }
 
-// Empties a member's seat, if they have one.
-pub fn unseat(edit db: State, member_id: Str) {
+// Takes a member out of their seat, if they have one, and lets a standby step into it.
+pub fn vacate(edit db: State, now: Moment, member_id: Str) {
+  held = db.seats.get(member_id) else return
+  unseat(edit db, member_id)
+  stepping_in.fill(edit db, now, held.boat_id, held.post, [held])
+}
+
+// They have no seat. That standby has gone from the list to the one that they had, and everyone
+// else is where they were.
+pub spec fn has_left(before: State, after: State, member_id: Str, standby_id: Text?) -> Bool {
+  after.seats.row(member_id) is none and every id: Text {
+    if id == standby_id {
+      before.seats.row(member_id) is some(held)
+        and is_seated(after, id, held.boat_id, held.post)
+        and after.standbys.row(id) is none
+    } else {
+      id == member_id
+        or (after.seats.row(id) == before.seats.row(id)
+          and after.standbys.row(id) == before.standbys.row(id))
+    }
+  }
+}
+
+// Whether a boat would be left without a full crew if this member lost their seat.
+pub spec fn is_irreplaceable(db: State, now: Moment, member_id: Str) -> Bool {
+  is_in_full_crew(db, member_id) and stepping_in.replacement(db, now, member_id) is none
+}
+
+// Empties a member's seat, if they have one, and leaves it empty.
+fn unseat(edit db: State, member_id: Str) {
   spec was = Lineup.of(old db)
   claim db.differs_only_in_seats(old db)
   claim db.seats.row(member_id) is none and db.seats.differs_only_at(old db.seats, member_id)
@@ -169,7 +203,7 @@ fn board(edit db: State, now: Moment, member_id: Str, boat_id: Str, post: Post) 
 }
 
 // Fills that seat and no other.
-pub fn seat(edit db: State, member_id: Str, boat_id: Str, post: Post) {
+pub fn seat(edit db: State, member_id: Str, boat_id: Str, post: Post, inherited: Int? = none) {
   claim if succeeds {
     crews(db) == crews(old db) + Int((old db).is_filled(boat_id, post.other()))
   }
@@ -178,10 +212,10 @@ pub fn seat(edit db: State, member_id: Str, boat_id: Str, post: Post) {
 
   check_may_sit(db, member_id, boat_id, post)
   number = db.take_number()
-  db.seats.put(member_id, Seat { boat_id, post, number })
+  db.seats.put(member_id, Seat { boat_id, post, number, inherited })
   db.standbys.remove(member_id)
 
-  proof lineup.filling_a_seat(old db, db, member_id, Seat { boat_id, post, number })
+  proof lineup.filling_a_seat(old db, db, member_id, Seat { boat_id, post, number, inherited })
 }
 
 pub spec fn is_seated(db: State, member_id: Str, boat_id: Str, post: Post) -> Bool {

@@ -54,8 +54,11 @@ pub data Boat { name: BoatName }
 
 pub type Driving = asked | approved
 
-// `number` says which seats were taken first.
-pub data Seat { boat_id: Text, post: Post, number: Int }
+// `number` says which seats were taken first. A standby who replaced someone in a crewed boat
+// counts as having boarded when they did, which is `inherited`, so the boat keeps its flock.
+pub data Seat { boat_id: Text, post: Post, number: Int, inherited: Int? = none }
+
+pub fn Seat.boarded(self) -> Int { @inherited else @number }
 
 pub data SeatIndexes { position: store.Index<(Text, Text)> }
 
@@ -345,6 +348,8 @@ spec fn State.has_approved_drivers(self) -> Bool {
     if @seats.row(id)?.post == :driver { @drivers.row(id) == :approved }
   }
 }
+
+pub spec fn State.is_valid(self) -> Bool { @has_valid_seats() and @has_valid_standbys() }
 
 pub spec fn State.has_valid_seats(self) -> Bool { @has_one_to_a_seat() and @has_seats_in_boats() }
 

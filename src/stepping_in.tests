@@ -1,22 +1,27 @@
 // The ticket's cases on stepping in, as the server answers them.
-import test_tabs
-import server/scenarios { TestClient, checkpoint }
+import calls { Edit, Seen }
+import tasks
+import test_tabs { BrowserTab, css }
+import server/scenarios { TestClient, checkpoint, kill, start, wait }
 import ./boats { add_boat }
-import ./harbor { afloat, beach, boat, names, vacancy }
+import ./harbor { afloat, beach, boat, crew, names, vacancy }
 import ./main { play }
 import ./notices { told }
-import ./people { id_of, invited }
+import ./people { as_candidate, as_listed, id_of, invited }
+import ./regatta { Cover }
 import ./seats { empty_seat }
-import ./standbys { Club, mailed, new_club, stand_by }
+import ./standbys { Club, mailed, new_club, rename, stand_by }
 import ./sample
+import ./drivers
+import ./entries
 
 with scenarios, test_tabs
 
 // Its driver and its helper, with "-" for an empty seat, and then its flock.
 fn aboard(club: Club, boat_name: Str) -> Text {
   shown = boat(club.ann, boat_name)
-  crew = shown.berths.map(it => if it.occupant is :crew(crew) { crew.name } else { "-" })
-  (crew + names(shown.flock)).join(" ")
+  people = shown.berths.map(it => if it.occupant is :crew(one) { one.name } else { "-" })
+  (people + names(shown.flock)).join(" ")
 }
 
 fn take_seat(member: TestClient, boat_name: Str, post: Post) {
@@ -109,7 +114,157 @@ test "a standby steps into the sample's half-crewed boat, and into no other" {
     ((ann, _), (bo, _)) = (invited("ann"), invited("bo"))
     for member in [copy ann, copy bo] { stand_by(member, :help) }
     _ = sample.sample_club()
-    expect harbor.crew(ann, "Clementine", :helper).is_me and afloat(ann).size == 18
+    expect crew(ann, "Clementine", :helper).is_me and afloat(ann).size == 18
     expect ann.send(Server.harbor.get()).standbys.map(it => it.name) == ["bo"]
+  })
+}
+
+// ## Replacing someone
+
+fn ask_to_give_up(member: TestClient, boat_name: Str) -> BrowserTab {
+  tab = member.open_tab("/")
+  tab.click(css(".my-sign-ups [aria-label='Give up your seat in {boat_name}']"))
+  tab
+}
+
+const mia_and_leo_go_back = "Mia and Leo will go back to the beach, at the front of the queue."
+
+test "a standby replaces a helper, as the question said, and no child moves" {
+  play(() => {
+    club = new_club()
+    stand_by(club.di, :drive)
+    stand_by(club.flo, :help)
+    (tab, since) = (ask_to_give_up(club.bo, "Tern"), checkpoint())
+    expect tab.texts(css("dialog p")) == ["Flo will step in, so nobody will lose a racing place."]
+    tab.click("Give it up")
+    expect aboard(club, "Tern") == "Cy Flo Mia Leo" and aboard(club, "Gull") == "- -"
+    expect club.standing_by() == ["Di to drive or help"] and mailed(since) == ["Flo"]
+
+    empty_seat(club.flo, "Tern", :helper)
+    expect aboard(club, "Tern") == "Cy Di Mia Leo"
+    expect ask_to_give_up(club.di, "Tern").texts(css("dialog p")) == [mia_and_leo_go_back]
+  })
+}
+
+test "a seat isn't given up if the standby whom the question named has stood down" {
+  has_another = each(false, true)
+  play(() => {
+    club = new_club()
+    stand_by(club.flo, :help)
+    if has_another { stand_by(club.di, :help) }
+    tab = ask_to_give_up(club.bo, "Tern")
+    expect tab.has_text(css("dialog"), "Flo will step in")
+    club.flo.send(Server.standbys.stand_down(id_of(club.flo)))
+    wait(5s)
+    tab.click("Give it up")
+    expect tab.has_text(css("body"), "changed since") and aboard(club, "Tern") == "Cy Bo Mia Leo"
+    tab.click(css(".my-sign-ups button"))
+    expect tab.has_text(
+      css("dialog"),
+      if has_another { "Di will step in" } else { mia_and_leo_go_back },
+    )
+  })
+}
+
+test "the first boat keeps its flock when the organizer unseats its driver, and she's told so" {
+  is_removal = each(false, true)
+  play(() => {
+    club = new_club()
+    stand_by(club.flo, :help)
+    take_seat(club.di, "Gull", :driver)
+    stand_by(club.ed, :drive)
+    wait(20s)
+    (office, since) = (club.organizer.open_tab("/people"), checkpoint())
+    if is_removal {
+      office.click("More for Cy")
+      office.click("Remove from the club")
+      expect office.has_text(css("dialog"), "given up. Ed will step in.")
+      office.click("Remove")
+    } else {
+      office.click("Cy may drive")
+      expect office.is_visible(
+        "They're Tern's driver. Ed will step in, so nobody will lose a racing place."
+      )
+      office.click("Take away approval")
+    }
+
+    expect aboard(club, "Tern") == "Ed Bo Mia Leo" and aboard(club, "Gull") == "Di Flo Zoe Sam"
+    expect club.standing_by().is_empty()
+    expect mailed(since).join(" ") == if is_removal { "Ed" } else { "Cy Ed" }
+
+    // It still does when a replacement is replaced.
+    stand_by(club.ann, :help)
+    empty_seat(club.bo, "Tern", :helper)
+    stand_by(club.bo, :help)
+    empty_seat(club.ann, "Tern", :helper)
+    expect aboard(club, "Tern") == "Ed Bo Mia Leo"
+  })
+}
+
+test "an approval isn't taken away if the standby whom she was promised has gone" {
+  play(() => {
+    club = new_club()
+    stand_by(club.ed, :drive)
+    revoking = Server.drivers.revoke(as_listed(club.organizer, id_of(club.cy)))
+    rename(club.ed, "Ed", "Ted")
+    expect club.organizer.send(revoking) fails e and e.message.contains("changed since you saw it")
+  })
+}
+
+test "nobody drives on an offer to help, until they change it" {
+  play(() => {
+    club = new_club()
+    (organizer, di_id, ed_id) = (club.organizer, id_of(club.di), id_of(club.ed))
+    stand_by(club.di, :drive)
+    stand_by(club.ed, :drive)
+    stand_by(club.flo, :help)
+    rename(club.di, "Di", "Dee")
+    organizer.send(Server.drivers.approve(as_candidate(organizer, di_id)))
+    organizer.send(Server.people.remove(as_listed(organizer, ed_id)))
+    organizer.send(Server.people.restore(ed_id))
+    empty_seat(club.cy, "Tern", :driver)
+    expect aboard(club, "Tern") == "- Bo" and beach(club.ann)[..3] == ["Mia", "Leo", "Zoe"]
+
+    expect club.di.send(Server.standbys.change_offer(di_id, :drive)) == "Tern's driver"
+    expect aboard(club, "Tern") == "Dee Bo Mia Leo" and club.standing_by() == ["Flo to help"]
+  })
+}
+
+test "when both of a crew count on one standby at once, one is replaced and the other stays" {
+  play(() => {
+    club = new_club()
+    stand_by(club.di, :drive)
+    kill()
+    start([])
+    (members, seen) = ([copy club.cy, copy club.bo], Post.all.map(it => crew(club.ann, "Tern", it)))
+    expect seen.all(it => it.standby == "Di")
+    simulate(only: [], () => {
+      since = checkpoint()
+      statuses = tasks.map_index(2, i => {
+        members[i].post_call(Server.seats.give_up(Seen.of(seen[i].holding))).status()
+      })
+
+      expect statuses.count(it => it < 300) == 1 and statuses.all(it => it < 500)
+      expect aboard(club, "Tern")
+        == if statuses[0] < 300 { "Di Bo Mia Leo" } else { "Cy Di Mia Leo" }
+      expect mailed(since) == ["Di"]
+    })
+  })
+}
+
+test "removing the sample allows for a standby, who steps in only beside a real volunteer" {
+  play(() => {
+    (organizer, (ann, _), (di, _)) = (sample.sample_club(), invited("ann"), seats.approved("di"))
+    take_seat(ann, "Clementine", :helper)
+    _ = seats.crewed_boat("Tern", "cy", "bo")
+    for i in 0..13 { entries.enter_all(ann, ["Sailor {i}"]) }
+    _ = organizer.send(Server.regatta.set_cover(Edit.of(Cover(6), Cover(12))))
+    expect organizer.send(Server.standbys.join_for("sample-kate", :drive)) is none
+    stand_by(di, :drive)
+    expect organizer.send(Server.sample.returning()).is_empty()
+    sample.remove_sample(organizer)
+    shown = ann.send(Server.harbor.get())
+    expect shown.crewed.map(it => "{it.name} {it.flock.size}") == ["Clementine 12", "Tern 1"]
+    expect crew(di, "Clementine", :driver).is_me and shown.standbys.is_empty()
   })
 }

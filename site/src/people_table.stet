@@ -6,6 +6,7 @@ import widgets/dialog
 import widgets/menus
 import ../../src/drivers { Candidate }
 import ../../src/people { Person, Standing }
+import ./wording
 
 pub view PeopleTable(everyone: List<Person>) {
   live columns = [
@@ -64,9 +65,15 @@ view DrivingSwitch(person: Person) {
 
 fn agrees_to_unseat(driver: Person) -> Bool {
   seat = driver.seat else panic("a driver has a seat")
-  detail = "They're {seat}. That seat will be emptied, which may send dinghies back to the beach."
+  cost = driver.standby.map(wording.replaced_by)
+    else "That seat will be emptied, which may send dinghies back to the beach."
   question = "Stop {driver.name} driving?"
-  await dialog.confirm(question, detail, "Take away approval", is_destructive: true)
+  await dialog.confirm(
+    question,
+    "They're {seat}. {cost}",
+    "Take away approval",
+    is_destructive: true,
+  )
 }
 
 view PersonMenu(person: Person) {
@@ -75,7 +82,9 @@ view PersonMenu(person: Person) {
 
     // allow(unchecked-edit): what matters is how they're listed now, which the server checks.
     seen = Seen.of(person)
-    detail = "They won't be able to sign in, and any seat or entries of theirs will be given up."
+    var detail =
+      "They won't be able to sign in, and any seat or entries of theirs will be given up."
+    if person.standby is some(name) { detail.add(" {name} will step in.") }
     if await dialog.confirm("Remove {person.name}?", detail, "Remove", is_destructive: true) {
       await Server.people.remove(seen)
     }

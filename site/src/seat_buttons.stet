@@ -65,6 +65,7 @@ pub view GiveUpButton(crew: Crew, boat_name: Str, children: view(), ...button) {
 }
 
 fn cost(crew: Crew) -> Text {
+  if crew.standby is some(name) { return wording.replaced_by(name) }
   if crew.returning.is_empty() { return "Nobody will lose a racing place." }
   "{wording.first_names(crew.returning)} will go back to the beach, at the front of the queue."
 }

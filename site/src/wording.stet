@@ -46,3 +46,7 @@ fn room_left(harbor: Harbor) -> Text {
 }
 
 pub fn places(count: Int) -> Text { count.with_noun("racing place", "racing places") }
+
+pub fn replaced_by(standby: Str) -> Text {
+  "{standby} will step in, so nobody will lose a racing place."
+}
