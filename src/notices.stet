@@ -43,7 +43,9 @@ pub fn add(edit tx: Tx, member_id: Str, topic: Topic) {
 
 // This is part of every change, so no mutation can forget to tell a beached child's parent.
 pub fn add_for_change(before: State, after: State, edit tx: Tx) {
-  if before.regatta.is_over(tx.now) { return }
+  // Once it's over, the only news is whom a postponement seats and launches.
+  is_postponed = not after.regatta.is_over(tx.now) and after.has_sign_ups()
+  if before.regatta.is_over(tx.now) and not is_postponed { return }
   for id in members_to_tell(before, after, tx.user_id) { add(edit tx, id, :sign_ups) }
 }
 

@@ -5,6 +5,7 @@ import ./boats { Boat }
 import ./lineup { Lineup }
 import ./sample
 import ./state { State }
+import ./stepping_in
 
 pub type Details = state.Details
 pub type Cover = state.Cover
@@ -44,7 +45,7 @@ fn sign_ups(db: State) -> SignUps {
 // mutations she means.
 export mutation update(_: Staff, edit db: State, edit tx: Tx, change: Edit<Details>) -> Details {
   details = edited_details(db, tx, change)
-  if db.regatta.is_over(tx.now) and details.day != db.regatta.details.day and has_sign_ups(db) {
+  if db.regatta.is_over(tx.now) and details.day != db.regatta.details.day and db.has_sign_ups() {
     fail calls.invalid("This regatta is over, so choose between postponing it and the next one.")
       .with_code("finished")
   }
@@ -55,9 +56,11 @@ export mutation update(_: Staff, edit db: State, edit tx: Tx, change: Edit<Detai
 
 export mutation postpone(_: Staff, edit db: State, edit tx: Tx, change: Edit<Details>) -> Details {
   claim if succeeds { db.regatta.details == result }
-  claim identical(db.entries, old db.entries) and identical(db.seats, old db.seats)
+  claim identical(db.entries, old db.entries)
+  claim every id: Text { stepping_in.has_stayed_or_stepped_in(old db, db, id) }
 
   db.postpone(edited_details(db, tx, change))
+  stepping_in.fill_all(edit db, tx.now)
   db.regatta.details
 }
 
@@ -91,12 +94,6 @@ fn edited_details(db: State, tx: Tx, change: Edit<Details>) -> Details {
   }
 
   details
-}
-
-fn has_sign_ups(db: State) -> Bool {
-  claim result == not db.has_no_sign_ups()
-
-  db.entries.size() > 0 or db.seats.size() > 0 or db.standbys.size() > 0
 }
 
 export mutation set_cover(_: Staff, edit db: State, change: Edit<Cover>) -> Cover {

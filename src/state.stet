@@ -474,6 +474,12 @@ pub fn State.set_details(edit self, tx: saved_state.Tx, details: Details) {
 // The sign-ups stand for the new day. main.stet says who may call this.
 pub fn State.postpone(edit self, details: Details) { @regatta.details = details }
 
+pub fn State.has_sign_ups(self) -> Bool {
+  claim result == not @has_no_sign_ups()
+
+  @entries.size() > 0 or @seats.size() > 0 or @standbys.size() > 0
+}
+
 pub spec fn State.has_no_sign_ups(self) -> Bool {
   (every number: Int { @entries.row(number) is none })
     and every id: Text { @seats.row(id) is none and @standbys.row(id) is none }

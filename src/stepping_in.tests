@@ -268,3 +268,54 @@ test "removing the sample allows for a standby, who steps in only beside a real 
     expect crew(di, "Clementine", :driver).is_me and shown.standbys.is_empty()
   })
 }
+
+// ## After the day
+
+test "nobody steps in once the regatta is over, until it's postponed" {
+  is_postponed = each(true, false)
+  play(() => {
+    club = new_club()
+    stand_by(club.flo, :help)
+    (office, since) = (club.finish(), checkpoint())
+    bo = crew(club.organizer, "Tern", :helper)
+    expect bo.standby is none and names(bo.returning) == ["Mia", "Leo"]
+    expect promise(club.organizer, "Gull", :driver) == "nobody"
+    empty_seat(club.organizer, "Tern", :helper)
+    expect aboard(club, "Tern") == "Cy -" and mailed(since).is_empty()
+
+    office.type("Day", "2027-03-20")
+    office.click("Save")
+    expect office.is_visible("This regatta is over, and has 5 entries, 1 seat and 1 standby.")
+    office.click(if is_postponed { "Postpone it" } else { "It's the next regatta" })
+    expect club.standing_by().is_empty()
+    if is_postponed {
+      expect aboard(club, "Tern") == "Cy Flo Mia Leo" and mailed(since) == ["Ann", "Flo"]
+      expect told("ann", since)?.first() == "Mia has a racing place."
+    } else {
+      expect aboard(club, "Tern") == "- -"
+        and beach(club.ann).is_empty()
+        and mailed(since).is_empty()
+    }
+  })
+}
+
+test "a postponement fills drivers' seats and then helpers', each in the order of the boats" {
+  play(() => {
+    club = new_club()
+    (organizer, office) = (club.organizer, club.finish())
+    empty_seat(organizer, "Tern", :helper)
+    (skua, auk) = (add_boat(organizer, "Skua"), add_boat(organizer, "Auk"))
+    organizer.send(Server.seats.assign(auk, :helper, id_of(club.bo)))
+    organizer.send(Server.seats.assign(skua, :helper, id_of(club.ann)))
+    organizer.send(Server.seats.assign(boat(organizer, "Gull").id, :driver, id_of(club.ed)))
+    _ = organizer.send(Server.standbys.join_for(id_of(club.flo), :help))
+    _ = organizer.send(Server.standbys.join_for(id_of(club.di), :drive))
+    expect afloat(club.ann).is_empty()
+
+    office.type("Day", "2027-03-20")
+    office.click("Save")
+    office.click("Postpone it")
+    expect ["Tern", "Gull", "Skua", "Auk"].map(it => aboard(club, it))
+      == ["Cy Flo Zoe Sam", "Ed -", "Di Ann Mia Leo", "- Bo"]
+  })
+}
