@@ -61,6 +61,7 @@ pub data Harbor {
   has_sample: Bool,
   is_organizer: Bool,
   may_sign_up: Bool,
+  may_drive: Bool,
   places: Int,
   crewed: List<SafetyBoat>,
   moored: List<SafetyBoat>,
@@ -110,6 +111,7 @@ export query get(user: User, db: State, now: Now) -> Harbor {
     has_sample: sample.is_loaded(db),
     is_organizer: viewer.is_organizer,
     may_sign_up: roster.may_change(viewer.id),
+    may_drive: db.drivers.get(viewer.id) == :approved,
     places: roster.lineup.places(),
     crewed: roster.crewed_boats(),
     moored: roster.moored_boats(),

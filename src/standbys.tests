@@ -220,3 +220,88 @@ test "starting the next regatta counts the standbys, and clears just those that 
     expect club.standing_by().is_empty()
   })
 }
+
+// ## Through the page
+
+pub fn on_jetty(tab: BrowserTab) -> List<Text> {
+  tab.texts(css(".standbys li > :is(.turn, b, small)")).chunks(3).map(it => it.join(" "))
+}
+
+test "a member stands by, changes their offer and stands down, and everyone sees it" {
+  play(() => {
+    club = new_club()
+    (tab, anns) = (club.di.open_tab("/"), club.ann.open_tab("/"))
+    expect tab.is_visible("Nobody is standing by.")
+    tab.click("Stand by")
+    expect tab.has_text(css("dialog"), "You may be seated without being asked again")
+    tab.type("Standing by", "to drive or help")
+    tab.click("Join the list")
+    stand_by(club.flo, :help)
+    wait(5s)
+    expect on_jetty(anns) == ["1 Di to drive or help", "2 Flo to help"]
+    expect anns.texts(css(".standbys button")) == ["Stand by"]
+    expect tab.texts(css(".my-sign-ups li p")) == ["You're standing by to drive or help"]
+    expect tab.count(css(".has-none")) == 0 and not tab.is_visible("Stand by")
+
+    tab.click(css(".my-sign-ups button"))
+    expect tab.has_text(css("dialog"), "You may be seated without being asked again")
+    tab.click("Offer only to help")
+    expect on_jetty(tab) == ["1 You to help", "2 Flo to help"] and tab.count(css("dialog")) == 0
+    tab.click(css(".standbys li button"))
+    tab.click("Stand down")
+    expect on_jetty(tab) == ["1 Flo to help"] and tab.count(css("dialog")) == 0
+    expect tab.is_visible("You haven't taken a seat in a safety boat.")
+  })
+}
+
+test "the page offers only what a member may do, and says if they step in at once" {
+  play(() => {
+    club = new_club()
+    expect club.bo.open_tab("/").count(css(".standbys button")) == 0
+    empty_seat(club.bo, "Tern", :helper)
+    tab = club.flo.open_tab("/")
+    tab.click("Stand by")
+    expect tab.texts(css("dialog option")) == ["to help"]
+    tab.click("Join the list")
+    expect tab.is_visible("You're Tern's helper. Thank you!") and on_jetty(tab).is_empty()
+
+    stand_by(club.bo, :help)
+    _ = club.finish()
+    expect club.bo.open_tab("/").count(css("main button")) == 0
+  })
+}
+
+test "the organizer adds a standby, changes their offer and stands them down" {
+  play(() => {
+    club = new_club()
+    stand_by(club.flo, :help)
+    tab = club.organizer.open_tab("/")
+    tab.click("Add a standby")
+    tab.type("Who has offered?", "@")
+    expect tab.texts(css("[role=option]")).map(it => Text(it.cut(' ').0))
+      == ["Ann", "Di", "Ed", "The"]
+    tab.click("Di (di@example.com)")
+    tab.click("Add to the list")
+    tab.click("Change Di's offer")
+    tab.click("Offer to drive or help")
+    tab.click("Change Flo's offer")
+    expect tab.texts(css("dialog footer button")) == ["Stand down", "Cancel"]
+    tab.click("Stand down")
+    expect on_jetty(tab) == ["1 Di to drive or help"]
+  })
+}
+
+test "someone who is seated while they're standing down is told so" {
+  play(() => {
+    club = new_club()
+    stand_by(club.flo, :help)
+    tab = club.flo.open_tab("/")
+    tab.click(css(".my-sign-ups button"))
+    tab.set_network(:late_request(5s))
+    tab.click("Stand down")
+    empty_seat(club.bo, "Tern", :helper)
+    expect test_tabs.becomes_true(20s, () => tab.has_text(css("body"), "Flo is now Tern's helper"))
+    wait(20s)
+    expect harbor.crew(club.flo, "Tern", :helper).is_me
+  })
+}

@@ -33,7 +33,7 @@ view NameForm(name: UserName, is_approved_by_name: Bool) {
     <Field label="Your name on the roster" value={edit @draft} required autocomplete="name"/>
     if is_approved_by_name {
       <p class="alert warning">
-        "A new name turns your approval to drive into a request. You can't take a driver's seat until the organizer approves you again."
+        "A new name turns your approval to drive into a request. You can't take a driver's seat until the organizer approves you again, and if you're standing by, it will be only to help."
       </p>
     }
     <button>"Change name"</button>

@@ -9,6 +9,7 @@ svg { --ink: #17324d; display: block; overflow: visible; stroke-linecap: round; 
 .driver .aboard .jacket { fill: #e5484d }
 .driver .aboard .head { fill: #a9714b }
 .engine, .cap { fill: light-dark(#17324d, #9fb3c4) }
+.legs { stroke: light-dark(#17324d, #9fb3c4); stroke-width: 7 }
 .pupil { fill: var(--ink) }
 .windshield { fill: #cdeeff }
 .console, .keel { fill: #e6edf3 }

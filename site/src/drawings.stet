@@ -37,6 +37,14 @@ view CrewFigure(is_aboard: Bool) {
   </g>
 }
 
+// Someone on the jetty. One who has offered to drive wears a driver's jacket.
+pub view Volunteer(may_drive: Bool) {
+  <svg class="volunteer" class.driver={may_drive} viewBox="-20 -12 40 72" aria-hidden="true">
+    <path class="legs" d="M-6 44v13M6 44v13"/>
+    <CrewFigure is_aboard={true}/>
+  </svg>
+}
+
 pub view Sailboat(class: DinghyClass, color: SailColor) {
   <svg class="sailboat" viewBox="0 0 72 88" aria-hidden="true">
     if class is :feva | :mirror { <path class="jib" d="M23 16 6 64h17z"/> }

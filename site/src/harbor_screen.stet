@@ -7,9 +7,10 @@ import ./drawings { Headland }
 import ./entry_dialogs { EntryDialog, NewEntryDialog }
 import ./layout { Shell }
 import ./my_sign_ups { MySignUps }
-import ./roster { afloat, everyone, my_seat }
+import ./roster { afloat, everyone, may_stand_by, my_seat }
 import ./sample_warning { SampleWarning }
 import ./scene { Beach, Jetty, Sea }
+import ./standby_jetty { StandbyJetty }
 import ./wording
 
 view HarborScreen() at "/" in Shell {
@@ -32,6 +33,7 @@ view HarborScreen() at "/" in Shell {
         <Sea harbor={@harbor} on.pick={@open_number = value}/>
       }
       if not @harbor.moored.is_empty() { <Jetty harbor={@harbor}/> }
+      <StandbyJetty harbor={@harbor}/>
       <Beach harbor={@harbor} on.pick={@open_number = value}/>
     </div>
     <aside class="stack">
@@ -79,6 +81,8 @@ view Sky(harbor: Harbor, on.enter) {
         <button class="primary" on.click={on.enter()}>"Enter a dinghy"</button>
         if not harbor.moored.is_empty() and my_seat(harbor) is none {
           <a class="button" href="#jetty">"Crew a safety boat"</a>
+        } else if may_stand_by(harbor) {
+          <a class="button" href="#standbys">"Offer to crew"</a>
         }
       </div>
     }

@@ -1,15 +1,19 @@
-// A member's own dinghies and seat, so that they needn't search the picture for them.
-import ../../src/harbor { Crew, Harbor, SafetyBoat, Sailor }
-import ./drawings { Motorboat, Sailboat }
+// A member's own dinghies, and their seat or offer, so that they needn't search the picture for
+// them.
+import ../../src/harbor { Crew, Harbor, SafetyBoat, Sailor, Standby }
+import ./drawings { Motorboat, Sailboat, Volunteer }
 import ./roster
 import ./seat_buttons { GiveUpButton }
+import ./standby_buttons { ChangeOfferButton }
 import ./wording
 
 pub view MySignUps(harbor: Harbor, on.pick: Int) {
   live sailors = roster.everyone(harbor).filter(sailor => sailor.is_mine)
   live seat = roster.my_seat(harbor)
+  live standby = roster.my_standby(harbor)
+  live has_no_post = @seat is none and @standby is none
 
-  <div class="card stack my-sign-ups" class.has-none={@sailors.is_empty() and @seat is none}>
+  <div class="card stack my-sign-ups" class.has-none={@sailors.is_empty() and @has_no_post}>
     <h2>"Your sign-ups"</h2>
     if @sailors.is_empty() { <p class="muted">"You haven't entered a dinghy."</p> }
     <ul>
@@ -17,8 +21,9 @@ pub view MySignUps(harbor: Harbor, on.pick: Int) {
         <MyDinghy sailor={sailor} on.pick={on.pick(sailor.entry.number)}/>
       }
       if @seat is some((boat, crew)) { <MySeat boat={boat} crew={crew}/> }
+      if @standby is some(standby) { <MyOffer standby={standby}/> }
     </ul>
-    if @seat is none {
+    if @has_no_post {
       <p class="muted">"You haven't taken a seat in a safety boat."</p>
     }
   </div>
@@ -59,5 +64,13 @@ view MySeat(boat: SafetyBoat, crew: Crew) {
     if crew.may_change {
       <GiveUpButton crew={crew} boat_name={boat.name} class="small">"Give up"</GiveUpButton>
     }
+  </li>
+}
+
+view MyOffer(standby: Standby) {
+  <li>
+    <Volunteer may_drive={standby.offer is :drive}/>
+    <p><b>"You're standing by"</b> " " <small class="muted">{standby.offer.wording}</small></p>
+    if standby.may_change { <ChangeOfferButton standby={standby}/> }
   </li>
 }

@@ -1,6 +1,6 @@
 // Ways to read the harbor that the server sends.
 import ../../share/club { Post }
-import ../../src/harbor { Crew, Harbor, SafetyBoat, Sailor }
+import ../../src/harbor { Crew, Harbor, SafetyBoat, Sailor, Standby }
 
 pub fn afloat(harbor: Harbor) -> List<Sailor> { harbor.crewed.flat_map(boat => boat.flock) }
 
@@ -20,4 +20,10 @@ pub fn my_seat(harbor: Harbor) -> (SafetyBoat, Crew)? {
   }
 
   none
+}
+
+pub fn my_standby(harbor: Harbor) -> read Standby? { harbor.standbys.first_where(it => it.is_me) }
+
+pub fn may_stand_by(harbor: Harbor) -> Bool {
+  harbor.may_sign_up and my_seat(harbor) is none and my_standby(harbor) is none
 }
