@@ -12,6 +12,7 @@ import ./sample { sample_club }
 import ./seats { crewed_boat, empty_seat }
 import ./state { Notice, Title, UserName }
 import ./drivers
+import ./standbys
 
 with scenarios, test_tabs
 
@@ -91,7 +92,9 @@ test "an empty seat says whose children it would get afloat, and follows the que
       "Nobody gets afloat until there's a helper too.",
       "Nobody gets afloat until there's a driver too.",
     ]
-    expect tab.is_visible("A full crew would launch Hana, Alfie, Callum, Layla, Ethan, and Poppy.")
+    expect tab.is_visible(
+      "A full crew would launch Yuki Tanaka's Hana, Joe Pritchard's Alfie and Poppy, Fiona MacLeod's Callum, Samir Haddad's Layla, and David Chen's Ethan."
+    )
 
     for sailor in ["Ada", "Alfie", "Layla", "Finn"] {
       organizer.send(Server.entries.withdraw(Seen.of(entry_of(ann, sailor))))
@@ -211,6 +214,7 @@ test "every screen has room for the longest names, on a phone, a desk or paper" 
 
     organizer.send(Server.drivers.approve(as_candidate(organizer, people.id_of(ann))))
     ann.send(Server.seats.take_seat(boat(ann, long[..30]).id, :driver))
+    _ = organizer.send(Server.standbys.join(:help))
     details = Details { club: Title(long[..80]), title: Title(long[..80]), notice: Notice(long) }
     _ = organizer.send(Server.regatta.update(Edit.of(Details {}, details)))
     tab = organizer.open_tab("/")
@@ -220,7 +224,7 @@ test "every screen has room for the longest names, on a phone, a desk or paper" 
       for (width, is_printing) in [(390, false), (1280, false), (720, true)] {
         tab.resize(width, 800)
         tab.set_printing(is_printing)
-        for box in ["html", ".picture", ".mooring", "div:has(> table)"] {
+        for box in ["html", ".picture", ".mooring", ".standbys", "div:has(> table)"] {
           if tab.count(css(box)) > 0 and tab.overflows_horizontally(css(box)) {
             spills.push("{box} at {address}, {width} wide")
           }

@@ -6,7 +6,7 @@ import ./account { UserName, signed_in }
 import ./boats { add_boat }
 import ./drivers
 import ./entries { enter_all }
-import ./harbor { boat }
+import ./harbor { boat, in_boat }
 import ./main { play }
 import ./notices { told }
 import ./people { as_candidate, as_listed, id_of, invited }
@@ -303,5 +303,56 @@ test "someone who is seated while they're standing down is told so" {
     expect test_tabs.becomes_true(20s, () => tab.has_text(css("body"), "Flo is now Tern's helper"))
     wait(20s)
     expect harbor.crew(club.flo, "Tern", :helper).is_me
+  })
+}
+
+test "the start list has the standbys in order, on paper too" {
+  play(() => {
+    club = new_club()
+    stand_by(club.flo, :help)
+    stand_by(club.di, :drive)
+    tab = club.ann.open_tab("/start-list")
+    tab.set_printing(true)
+    expect tab.is_visible("Standing by (2)")
+    expect tab.texts(css(".standing-by tbody tr")) == ["Flo 1 to help", "Di 2 to drive or help"]
+  })
+}
+
+// What each of Gull's seats says, and then what's said of a full crew.
+fn gull_as_read_by(member: TestClient) -> List<Text> {
+  in_boat(member.open_tab("/"), "Gull", ":is(.vacant p, .launches b, .full-crew)")
+}
+
+test "a seat in an empty boat names its standby and the children, or else a full crew's" {
+  play(() => {
+    club = new_club()
+    stand_by(club.flo, :help)
+    expect gull_as_read_by(club.di) == [
+      "This seat gets 2 children afloat:",
+      "Zoe",
+      "Sam",
+      "Flo would step in as helper.",
+      "Nobody gets afloat until there's a driver too.",
+      "A full crew would launch Ann's Zoe and Sam.",
+    ]
+    expect gull_as_read_by(club.ann).last() == "A full crew would launch your Zoe and Sam."
+
+    club.flo.send(Server.standbys.stand_down(id_of(club.flo)))
+    stand_by(club.di, :drive)
+    expect gull_as_read_by(club.ed) == [
+      "This seat gets 2 children afloat:", "Zoe", "Sam", "Di would step in as helper.",
+      "This seat gets 2 children afloat:", "Zoe", "Sam", "Di would step in as driver.",
+    ]
+    expect gull_as_read_by(club.di) == [
+      "Nobody gets afloat until there's a helper too.",
+      "Nobody gets afloat until there's a driver too.",
+      "A full crew would launch Ann's Zoe and Sam.",
+    ]
+
+    _ = club.organizer.send(Server.regatta.set_cover(Edit.of(Cover(2), Cover(6))))
+    expect gull_as_read_by(club.ed)[..2] == [
+      "Nobody is waiting. This seat opens 6 racing places for later entries.",
+      "Di would step in as helper.",
+    ]
   })
 }

@@ -50,6 +50,8 @@ pub view Jetty(harbor: Harbor) {
 
 view Mooring(boat: SafetyBoat, harbor: Harbor) {
   live empty = empty_posts(boat)
+  live lacks_a_standby =
+    boat.berths.any(it => it.occupant is :vacancy(seat) and seat.standby is none)
 
   <article class="mooring" aria-label={boat.name}>
     <header>
@@ -57,9 +59,9 @@ view Mooring(boat: SafetyBoat, harbor: Harbor) {
       <hgroup><h3>{boat.name}</h3><p>"Needs {wording.crew_needed(boat)}"</p></hgroup>
     </header>
     for berth in boat.berths { <SeatView boat={boat} berth={berth} harbor={harbor}/> }
-    if @empty.size == 2 and not harbor.next_to_launch.is_empty() {
+    if @empty.size == 2 and @lacks_a_standby and not harbor.next_to_launch.is_empty() {
       <p class="full-crew">
-        "A full crew would launch {wording.first_names(harbor.next_to_launch)}."
+        "A full crew would launch {wording.by_family(harbor.next_to_launch)}."
       </p>
     }
   </article>

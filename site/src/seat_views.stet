@@ -45,7 +45,7 @@ view FilledSeat(boat: SafetyBoat, crew: Crew) {
 view EmptySeat(boat: SafetyBoat, post: Post, vacancy: Vacancy, harbor: Harbor) {
   <div class="seat vacant" class.decisive={not vacancy.launches.is_empty()}>
     <h4>"{post.label} wanted"</h4>
-    is_alone = empty_posts(boat).has(post.other())
+    is_alone = empty_posts(boat).has(post.other()) and vacancy.standby is none
     if is_alone and harbor.beach.is_empty() {
       <p>
         "Nobody is waiting. With a {post.other().noun} too, it opens {wording.places(harbor.cover)}."
@@ -65,6 +65,9 @@ view EmptySeat(boat: SafetyBoat, post: Post, vacancy: Vacancy, harbor: Harbor) {
           </li>
         }
       </ul>
+    }
+    if vacancy.standby is some(name) {
+      <p>"{name} would step in as {post.other().noun}."</p>
     }
     <div class="row">
       <VolunteerButton boat={boat} post={post} vacancy={vacancy}/>

@@ -117,7 +117,7 @@ view OfferDialog(standby: Standby, on.close) {
       <button class="danger" on.click={await Server.standbys.stand_down(standby.id)}>
         "Stand down"
       </button>
-      <button on.click={on.close()}>"Cancel"</button>
+      <button on.click={on.close()} autofocus>"Cancel"</button>
       if standby.offer is :drive {
         <button on.click={await change_to(:help)}>"Offer only to help"</button>
       } else if standby.may_drive {

@@ -3,7 +3,7 @@ import fields
 import icons { Icon }
 import locale
 import extra/data_table
-import ../../src/harbor { SafetyBoat, Sailor }
+import ../../src/harbor { SafetyBoat, Sailor, Standby }
 import ./layout { Shell }
 import ./roster { afloat }
 import ./sample_warning { SampleWarning }
@@ -19,6 +19,9 @@ data Line {
 }
 
 Line is fields.Fields
+
+data StandbyLine { order: Int, name: Text, offer: Text }
+StandbyLine is fields.Fields
 
 view StartListScreen() at "/start-list" in Shell {
   live harbor = await Server.harbor.get()
@@ -58,6 +61,12 @@ view StartListScreen() at "/start-list" in Shell {
       <h2>"Waiting on the beach ({@harbor.beach.size})"</h2>
       <Lines sailors={@harbor.beach} boats={[]} label="Waiting" empty="Nobody is waiting."/>
     </section>
+    if not @harbor.standbys.is_empty() {
+      <section class="standing-by">
+        <h2>"Standing by ({@harbor.standbys.size})"</h2>
+        <StandbyLines standbys={@harbor.standbys}/>
+      </section>
+    }
   </main>
 }
 
@@ -103,4 +112,20 @@ fn line(order: Int, sailor: Sailor, boats: [SafetyBoat]) -> Line {
     entered_at: sailor.entered_at,
     boat: boats.first_where(boat => boat.flock.has(sailor))?.name else "",
   }
+}
+
+view StandbyLines(standbys: List<Standby>) {
+  live lines = List.filled_by(standbys.size, i => {
+    StandbyLine { order: i + 1, name: standbys[i].name, offer: standbys[i].offer.wording }
+  })
+
+  live columns = [
+    data_table.column("name", "Member", cell_class: "typed"),
+    data_table.column("order", "Order", cell_class: "card-top"),
+    data_table.column("offer", "Standing by"),
+  ]
+  live table =
+    data_table.table(@lines, it => "{it.order}", @columns, default_sort: "order", is_paged: false)
+
+  <data_table.Table table={@table} label="Standing by"/>
 }

@@ -13,6 +13,16 @@ pub fn whose(sailor: Sailor) -> Text {
   if sailor.is_mine { "yours" } else { "{sailor.family}'s" }
 }
 
+// As in "Ann's Zoe and Sam".
+pub fn by_family(sailors: [Sailor]) -> Text {
+  var families = Map<Text, List<Sailor>>()
+  for sailor in sailors {
+    families.get_or_insert(if sailor.is_mine { "your" } else { whose(sailor) }, []).push(sailor)
+  }
+
+  locale.list(families.map((owner, theirs) => "{owner} {first_names(theirs)}"))
+}
+
 pub fn crew_needed(boat: SafetyBoat) -> Text {
   locale.list(empty_posts(boat).map(post => "a {post.noun}"))
 }
