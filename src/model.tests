@@ -1,9 +1,13 @@
-// The server is compared with a model that follows the brief word for word. It keeps a pile of
-// confirmed entries and a queue, and moves entries between them, which the server never does.
+// The server is compared with a model that follows the brief and the tickets word for word. It
+// keeps a pile of confirmed entries and a queue, and moves entries between them, which the server
+// never does.
 import calls { Edit, Seen }
 import random
-import server/scenarios { Checkpoint, Reply, TestClient, checkpoint, kill, start, wait }
-import ../share/club { Post }
+import time
+import server/scenarios {
+  Checkpoint, Reply, TestClient, checkpoint, day, kill, move_clock, start, wait,
+}
+import ../share/club { Post, StandbyOffer }
 import ../share/places { Place }
 import ./account { UserName, signed_in }
 import ./boats { add_boat }
@@ -13,8 +17,9 @@ import ./harbor { Berth, afloat, crew, entry_of, names }
 import ./main { play }
 import ./notices { told }
 import ./people { as_candidate, as_listed, id_of, invited }
-import ./regatta { Cover }
+import ./regatta { Cover, Details }
 import ./seats
+import ./standbys
 
 const boat_names: [Str] = ["Puffin", "Tern", "Skua"]
 
@@ -27,25 +32,58 @@ data Model {
   asking: Set<Int> = Set(),
   new_names: Map<Int, Text> = Map(),
   removed_people: Set<Int> = Set(),
-  removed_boats: Set<Int> = Set(),
+  is_over: Bool = false,
+  boats: List<Int> = [0, 1, 2],  // in the order that they were added
+  crewed: List<Int> = [],        // in the order of their flocks
   seats: Map<(Int, Post), Int> = Map(),
+  standbys: List<(Int, StandbyOffer)> = [],
   owners: Map<Text, Int> = Map(),
   confirmed: List<Text> = [],
   queue: List<Text> = [],
 }
 
-fn Model.places(self) -> Int {
-  var places = 0
-  for boat in 0..boat_names.size {
-    if @seats.has((boat, :driver)) and @seats.has((boat, :helper)) { places += @cover }
-  }
-
-  places
-}
+fn Model.places(self) -> Int { @boats.count(boat => @is_crewed(boat)) * @cover }
 
 fn Model.entered(self) -> List<Text> { @confirmed + @queue }
 
+fn Model.is_crewed(self, boat: Int) -> Bool {
+  @seats.has((boat, :driver)) and @seats.has((boat, :helper))
+}
+
+fn Model.offer_of(self, person: Int) -> StandbyOffer? {
+  @standbys.first_where(it => it.0 == person)?.1
+}
+
+fn Model.leave_list(edit self, person: Int) { @standbys.retain(it => it.0 != person) }
+
+fn Model.set_offer(edit self, person: Int, offer: StandbyOffer) {
+  if @standbys.find_where(it => it.0 == person) is some(at) { @standbys[at] = (person, offer) }
+}
+
+fn Model.whose_turn(self, post: Post) -> Int? {
+  if post is :driver { return @standbys.first_where(it => it.1 is :drive)?.0 }
+  if @standbys.first_where(it => it.1 is :help) is some((person, _)) { return person }
+  @standbys.first()?.0
+}
+
+// A boat that is crewed again within one change keeps its flock.
+fn Model.step_in(edit self) {
+  @crewed += @boats.filter(boat => @is_crewed(boat) and not @crewed.has(boat))
+  for post in [Post.driver, Post.helper] {
+    for boat in copy @boats {
+      if @is_over or @seats.has((boat, post)) or not @seats.has((boat, post.other())) { continue }
+      person = @whose_turn(post) else continue
+      @leave_list(person)
+      @seats[(boat, post)] = person
+      if not @crewed.has(boat) { @crewed.push(boat) }
+    }
+  }
+
+  @crewed = @crewed.filter(boat => @is_crewed(boat))
+}
+
 fn Model.settle(edit self) {
+  @step_in()
   places = @places()
   while @confirmed.size > places { @queue.insert(0, @confirmed.remove(@confirmed.size - 1)) }
   while @confirmed.size < places and not @queue.is_empty() { @confirmed.push(@queue.remove(0)) }
@@ -69,7 +107,7 @@ fn Model.unseat(edit self, person: Int) { @seats.retain((_, holder) => holder !=
 
 fn Model.may_sit(self, person: Int, boat: Int, post: Post) -> Bool {
   @is_member(person)
-    and not @removed_boats.has(boat)
+    and @boats.has(boat)
     and not @seats.has((boat, post))
     and (post is :helper or @approved.has(person))
 }
@@ -81,6 +119,7 @@ fn Model.may_take(self, person: Int, boat: Int, post: Post) -> Bool {
 fn Model.may_move(self, person: Int, boat: Int, post: Post) -> Bool {
   (from_boat, from_post) = @seat_of(person) else return false
   @may_sit(person, boat, post)
+    and @may_change(person, person)
     and from_boat != boat
     and not @seats.has((from_boat, from_post.other()))
 }
@@ -90,20 +129,27 @@ fn Model.place_of(self, sailor: Text) -> Place {
   :beach((@queue.find(sailor) else panic("not entered")) + 1)
 }
 
-// Tries filling a seat, to see who gets afloat.
-fn Model.launched_by(self, boat: Int, post: Post) -> List<Text> {
+// Tries filling a seat, to see who steps in and who gets afloat. It's never the reader.
+fn Model.after_taking(self, reader: Int, boat: Int, post: Post) -> Model {
   var trial = copy self
+  trial.leave_list(reader)
   trial.seats[(boat, post)] = people_count
   trial.settle()
-  trial.confirmed.filter(sailor => not @confirmed.has(sailor))
+  trial
 }
 
-// Tries emptying a seat, to see who goes back.
-fn Model.beached_by(self, boat: Int, post: Post) -> List<Text> {
+// Tries emptying a seat, to see who steps in or who goes back.
+fn Model.after_emptying(self, boat: Int, post: Post) -> Model {
   var trial = copy self
   _ = trial.seats.swap_remove((boat, post))
   trial.settle()
-  @confirmed.filter(sailor => not trial.confirmed.has(sailor))
+  trial
+}
+
+// Returns the name of whoever is in that seat, if they were on the list in `was`.
+fn Model.standby_in(self, was: Model, boat: Int, post: Post) -> Text? {
+  person = try @seats.get((boat, post))
+  if was.offer_of(person) is none { none } else { @name_of(person) }
 }
 
 fn Model.sailors_of(self, person: Int) -> List<Text> {
@@ -115,7 +161,9 @@ fn Model.has_news(self, was: Model, actor: Int, person: Int) -> Bool {
   sailors = @sailors_of(person)
   has_moved =
     sailors.any(it => was.entered().has(it) and was.confirmed.has(it) != @confirmed.has(it))
-  has_changed = sailors != was.sailors_of(person) or @seat_of(person) != was.seat_of(person)
+  has_changed = sailors != was.sailors_of(person)
+    or @seat_of(person) != was.seat_of(person)
+    or @offer_of(person) != was.offer_of(person)
   @is_member(person) and (has_moved or (has_changed and actor != person))
 }
 
@@ -131,10 +179,14 @@ fn Model.news(self, person: Int) -> List<Text> {
     none => "You have no seat in a safety boat."
   })
 
+  if @offer_of(person) == :help { lines.push("You're standing by to help.") }
+  if @offer_of(person) == :drive { lines.push("You're standing by to drive or help.") }
   lines
 }
 
-fn may_change(person: Int, owner: Int) -> Bool { person == 0 or person == owner }
+fn Model.may_change(self, person: Int, owner: Int) -> Bool {
+  person == 0 or (person == owner and @is_member(person) and not @is_over)
+}
 
 // ## The steps
 // Each is sent whether or not the model allows it, and returns whether it was done.
@@ -151,7 +203,7 @@ fn agrees(reply: Reply, is_allowed: Bool) -> Bool {
 
 fn Club.enter(edit self, person: Int, sailor: Str) -> Bool {
   call = Server.entries.enter(dinghy_of(sailor))
-  if not @model.is_member(person) { return agrees(@people[person].post_call(call), false) }
+  if not @model.may_change(person, person) { return agrees(@people[person].post_call(call), false) }
   @queue_up(person, sailor, @people[person].send(call))
 }
 
@@ -175,7 +227,8 @@ fn Club.queue_up(edit self, owner: Int, sailor: Str, told: Place) -> Bool {
 fn Club.edit_entry(edit self, person: Int, sailor: Str, new_name: Str) -> Bool {
   (entry, owner) = (entry_of(@people[0], sailor), @model.owner_of(sailor))
   call = Server.entries.update(entry.number, Edit.of(entry.dinghy, dinghy_of(new_name)))
-  is_allowed = person == 0 or (person == owner and new_name.equals_no_case_ascii(sailor))
+  is_allowed =
+    person == 0 or (@model.may_change(person, owner) and new_name.equals_no_case_ascii(sailor))
   if not agrees(@people[person].post_call(call), is_allowed) { return false }
   @model.owners[new_name] = owner
   if @model.confirmed.find(sailor) is some(at) { @model.confirmed[at] = new_name }
@@ -184,7 +237,7 @@ fn Club.edit_entry(edit self, person: Int, sailor: Str, new_name: Str) -> Bool {
 }
 
 fn Club.withdraw(edit self, person: Int, sailor: Str) -> Bool {
-  is_allowed = may_change(person, @model.owner_of(sailor))
+  is_allowed = @model.may_change(person, @model.owner_of(sailor))
   call = Server.entries.withdraw(Seen.of(entry_of(@people[0], sailor)))
   if not agrees(@people[person].post_call(call), is_allowed) { return false }
   @model.confirmed.retain(other => other != sailor)
@@ -194,7 +247,8 @@ fn Club.withdraw(edit self, person: Int, sailor: Str) -> Bool {
 
 fn Club.take_seat(edit self, person: Int, boat: Int, post: Post) -> Bool {
   reply = @people[person].post_call(Server.seats.take_seat(@boat_ids[boat], post))
-  if not agrees(reply, @model.may_take(person, boat, post)) { return false }
+  is_allowed = @model.may_change(person, person) and @model.may_take(person, boat, post)
+  if not agrees(reply, is_allowed) { return false }
   @board(person, boat, post)
 }
 
@@ -212,8 +266,9 @@ fn Club.move(edit self, person: Int, boat: Int, post: Post) -> Bool {
 
 // However the seat is filled, it launches just those whom it named.
 fn Club.board(edit self, person: Int, boat: Int, post: Post) -> Bool {
-  promised = @model.confirmed + @model.launched_by(boat, post)
+  promised = @model.after_taking(person, boat, post).confirmed
   @model.unseat(person)
+  @model.leave_list(person)
   @model.seats[(boat, post)] = person
   expect afloat(@people[0]) == promised
   true
@@ -222,7 +277,7 @@ fn Club.board(edit self, person: Int, boat: Int, post: Post) -> Bool {
 fn Club.give_up(edit self, person: Int, boat: Int, post: Post) -> Bool {
   holder = copy (@model.seats.get((boat, post)) else return false)
   call = Server.seats.give_up(Seen.of(crew(@people[0], boat_names[boat], post).holding))
-  if not agrees(@people[person].post_call(call), may_change(person, holder)) { return false }
+  if not agrees(@people[person].post_call(call), @model.may_change(person, holder)) { return false }
   @model.unseat(holder)
   true
 }
@@ -247,6 +302,7 @@ fn Club.rename(edit self, person: Int, name: Str) -> Bool {
   if loses_approval {
     _ = @model.approved.swap_remove(person)
     @model.asking.add(person)
+    @model.set_offer(person, :help)
   }
 
   true
@@ -256,6 +312,7 @@ fn Club.revoke(edit self, person: Int) -> Bool {
   @people[0].send(Server.drivers.revoke(as_listed(@people[0], @ids[person])))
   _ = @model.approved.swap_remove(person)
   _ = @model.asking.swap_remove(person)
+  @model.set_offer(person, :help)
   @model.seats.retain((seat, holder) => holder != person or seat.1 is :helper)
   true
 }
@@ -268,17 +325,20 @@ fn Club.set_cover(edit self, cover: Int) -> Bool {
 
 fn Club.remove_boat(edit self, boat: Int) -> Bool {
   listed = @people[0].send(Server.regatta.setup()).boats.first_where(it => it.id == @boat_ids[boat])
-  expect (listed is none) == @model.removed_boats.has(boat)
+  expect (listed is not none) == @model.boats.has(boat)
   seen = listed else return false
-  expect seen.returning == @model.beached_by(boat, :driver).size
   @people[0].send(Server.boats.remove(Seen.of(seen)))
-  @model.removed_boats.add(boat)
+  was_afloat = @model.confirmed.size
+  @model.boats.retain(other => other != boat)
   @model.seats.retain((seat, _) => seat.0 != boat)
+  @model.settle()
+  expect seen.returning == was_afloat - @model.confirmed.size
   true
 }
 
 fn Club.replace_boat(edit self, boat: Int) -> Bool {
-  if not @model.removed_boats.swap_remove(boat) { return false }
+  if @model.boats.has(boat) { return false }
+  @model.boats.push(boat)
   @boat_ids[boat] = add_boat(@people[0], boat_names[boat])
   true
 }
@@ -288,6 +348,7 @@ fn Club.remove_member(edit self, person: Int) -> Bool {
   reply = @people[0].post_call(Server.people.remove(as_listed(@people[0], @ids[person])))
   if not agrees(reply, person != 0) { return false }
   @model.removed_people.add(person)
+  @model.leave_list(person)
   @model.unseat(person)
   _ = @model.approved.swap_remove(person)
   _ = @model.asking.swap_remove(person)
@@ -307,7 +368,63 @@ fn Club.restore(edit self, person: Int) -> Bool {
 fn Club.start_next(edit self) -> Bool {
   sign_ups = @people[0].send(Server.regatta.setup()).sign_ups
   @people[0].send(Server.regatta.start_next(Seen.of(sign_ups)))
-  @model = Model { ..@model, seats: Map(), confirmed: [], queue: [] }
+  @model = Model { ..@model, is_over: false, seats: Map(), standbys: [], confirmed: [], queue: [] }
+  true
+}
+
+fn Club.stand_by(edit self, person: Int, member: Int, offer: StandbyOffer) -> Bool {
+  call = if person == member {
+    Server.standbys.join(offer)
+  } else {
+    Server.standbys.join_for(@ids[member], offer)
+  }
+
+  is_allowed = @model.may_change(person, member)
+    and @model.is_member(member)
+    and @model.seat_of(member) is none
+    and @model.offer_of(member) is none
+    and (offer is :help or @model.approved.has(member))
+  if not agrees(@people[person].post_call(call), is_allowed) { return false }
+  @model.standbys.push((member, offer))
+  true
+}
+
+fn Club.change_offer(edit self, person: Int, member: Int, offer: StandbyOffer) -> Bool {
+  reply = @people[person].post_call(Server.standbys.change_offer(@ids[member], offer))
+  is_allowed = @model.may_change(person, member)
+    and @model.offer_of(member) is not none
+    and (offer is :help or @model.approved.has(member))
+  if not agrees(reply, is_allowed) { return false }
+  @model.set_offer(member, offer)
+  true
+}
+
+fn Club.stand_down(edit self, person: Int, member: Int) -> Bool {
+  reply = @people[person].post_call(Server.standbys.stand_down(@ids[member]))
+  is_allowed = @model.may_change(person, member) and @model.offer_of(member) is not none
+  if not agrees(reply, is_allowed) { return false }
+  @model.leave_list(member)
+  true
+}
+
+fn Club.new_day(self, new_day: time.Date?) -> Edit<Details> {
+  was = @people[0].send(Server.regatta.setup()).details
+  Edit.of(was, Details { ..was, day: new_day })
+}
+
+fn Club.finish(edit self) -> Bool {
+  if @model.is_over { return false }
+  today = time.date(Moment.epoch() + Duration.from_ms(checkpoint().at))
+  _ = @people[0].send(Server.regatta.update(@new_day(today)))
+  move_clock(day * 2)
+  @model.is_over = true
+  true
+}
+
+fn Club.postpone(edit self) -> Bool {
+  if not @model.is_over { return false }
+  _ = @people[0].send(Server.regatta.postpone(@new_day(none)))
+  @model.is_over = false
   true
 }
 
@@ -320,7 +437,13 @@ fn Club.compare(self, viewer: Int) {
   }
 
   shown = @people[viewer].send(Server.harbor.get())
-  expect shown.crewed.size + shown.moored.size == boat_names.size - @model.removed_boats.size
+  expect shown.crewed.size + shown.moored.size == @model.boats.size
+  expect shown.crewed.map(boat => boat.id) == @model.crewed.map(boat => @boat_ids[boat])
+  expect shown.standbys.map(it => (it.name, it.offer, it.is_me, it.may_change))
+    == @model.standbys.map(((person, offer)) => {
+      (@model.name_of(person), offer, person == viewer, @model.may_change(viewer, person))
+    })
+
   flocks = shown.crewed.flat_map(boat => boat.flock)
   expect names(flocks) == @model.confirmed and names(shown.beach) == @model.queue
   expect shown.crewed.all(boat => boat.flock.size <= @model.cover)
@@ -329,7 +452,8 @@ fn Club.compare(self, viewer: Int) {
     name: Text = sailor.entry.dinghy.sailor
     owner = @model.owner_of(name)
     expect sailor.place == @model.place_of(name) and sailor.family == @model.name_of(owner)
-    expect sailor.is_mine == (owner == viewer) and sailor.may_change == may_change(viewer, owner)
+    expect sailor.is_mine == (owner == viewer)
+      and sailor.may_change == @model.may_change(viewer, owner)
   }
 
   for boat in shown.crewed + shown.moored {
@@ -343,24 +467,29 @@ fn Club.compare_berth(self, viewer: Int, boat: Int, berth: Berth) {
     :crew(it) => {
       holder = @ids.find(it.holding.holder_id) else panic("no such person")
       expect @model.seats.get((boat, berth.post)) == holder
-      expect names(it.returning) == @model.beached_by(boat, berth.post)
-      expect it.may_change == may_change(viewer, holder)
+      trial = @model.after_emptying(boat, berth.post)
+      expect names(it.returning) == @model.confirmed.filter(one => not trial.confirmed.has(one))
+      expect it.standby == trial.standby_in(@model, boat, berth.post)
+      expect it.may_change == @model.may_change(viewer, holder)
     }
     :vacancy(it) => {
       expect not @model.seats.has((boat, berth.post))
-      expect names(it.launches) == @model.launched_by(boat, berth.post)
-      expect (it.offer is :take_seat) == @model.may_take(viewer, boat, berth.post)
+      trial = @model.after_taking(viewer, boat, berth.post)
+      expect names(it.launches) == trial.confirmed.filter(one => not @model.confirmed.has(one))
+      expect it.standby == trial.standby_in(@model, boat, berth.post.other())
+      expect (it.offer is :take_seat)
+        == (@model.may_change(viewer, viewer) and @model.may_take(viewer, boat, berth.post))
       expect (it.offer is :move) == @model.may_move(viewer, boat, berth.post)
     }
   }
 }
 
-fn Club.compare_mail(self, was: Model, actor: Int, since: Checkpoint) {
+fn Club.compare_mail(self, step: Step, was: Model, actor: Int, since: Checkpoint) {
   wait(5s)
   for person in 0..people_count {
     news: List<Text>? = if was.asking.has(person) and @model.approved.has(person) {
       ["You can now take a driver's seat."]
-    } else if @model.has_news(was, actor, person) {
+    } else if (step is :postpone or not was.is_over) and @model.has_news(was, actor, person) {
       @model.news(person)
     } else {
       none
@@ -400,7 +529,7 @@ table Step      | weight: Size {
   withdraw      | 10
   take_seat     | 70
   assign        | 35
-  move          | 35
+  move          | 70
   give_up       | 8
   approve       | 25
   revoke        | 6
@@ -412,18 +541,23 @@ table Step      | weight: Size {
   remove_member | 6
   restore       | 40
   start_next    | 1
+  stand_by      | 30
+  change_offer  | 50
+  stand_down    | 15
+  finish        | 3
+  postpone      | 20
 }
 
-fn pick_actor(step: Step, edit dice: random.Rng) -> Int {
+fn pick_actor(step: Step, model: Model, edit dice: random.Rng) -> Int {
+  // Standbys leave few people alone in a boat, so those who are get most of the moves.
+  alone = model.seats.filter((seat, _) => not model.is_crewed(seat.0)).values()
   match step {
+    :move if not alone.is_empty() and dice.below(4) > 0 => alone[dice.below(alone.size)]
     :enter | :change_case | :take_seat | :move | :rename | :capitalize => dice.below(people_count)
 
     // Half of these are the organizer's, so that enough of them are allowed.
-    :enter_for | :edit_entry | :withdraw | :assign | :give_up => if dice.below(2) == 0 {
-      0
-    } else {
-      dice.below(people_count)
-    }
+    :enter_for | :edit_entry | :withdraw | :assign | :give_up | :stand_by | :change_offer
+      | :stand_down => if dice.below(2) == 0 { 0 } else { dice.below(people_count) }
     else => 0
   }
 }
@@ -432,6 +566,8 @@ fn Club.take(edit self, step: Step, actor: Int, edit dice: random.Rng, new_sailo
   (person, boat, post) = (dice.below(people_count), dice.below(3), Post.all[dice.below(2)])
   entered = @model.entered()
   sailor = entered.get(dice.below(max(entered.size, 1)))
+  (member, offer) =
+    (if actor == 0 or dice.below(4) == 0 { person } else { actor }, StandbyOffer.all[dice.below(2)])
   match step {
     :enter => @enter(actor, new_sailor)
     :enter_for => @enter_for(actor, person, new_sailor)
@@ -452,14 +588,21 @@ fn Club.take(edit self, step: Step, actor: Int, edit dice: random.Rng, new_sailo
     :remove_member => @remove_member(person)
     :restore => @restore(person)
     :start_next => @start_next()
+    :stand_by => @stand_by(actor, member, offer)
+    :change_offer => @change_offer(actor, member, offer)
+    :stand_down => @stand_down(actor, member)
+    :finish => @finish()
+    :postpone => @postpone()
   }
 }
 
-// The kinds of step that a run has done, and that have launched or beached someone.
+// The kinds of step that a run has done, that have launched or beached someone, and that have had a
+// standby step in.
 data Reach {
   done: Set<Step> = Set(),
   launching: Set<Step> = Set(),
   beaching: Set<Step> = Set(),
+  stepping_in: Set<Step> = Set(),
   most_flocks: Int = 0,
   has_lost_crew_with_entries: Bool = false,
 }
@@ -479,10 +622,12 @@ fn long_run(seed: Int, length: Int, edit reach: Reach) {
   steps = Step.all.flat_map(step => List.filled(step.weight, step))
   for count in 0..length {
     (step, was) = (steps[dice.below(steps.size)], copy club.model)
-    (actor, since) = (pick_actor(step, edit dice), checkpoint())
+    (actor, since) = (pick_actor(step, was, edit dice), checkpoint())
     if club.take(step, actor, edit dice, "Sailor {count}") { reach.done.add(step) }
+    unsettled = club.model.standbys.size
     club.model.settle()
-    club.compare_mail(was, actor, since)
+    if club.model.standbys.size < unsettled { reach.stepping_in.add(step) }
+    club.compare_mail(step, was, actor, since)
     if count == length / 2 {
       kill()
       start([])
@@ -496,14 +641,20 @@ fn long_run(seed: Int, length: Int, edit reach: Reach) {
 fn in_order(steps: Set<Step>) -> List<Step> { Step.all.filter(step => steps.has(step)) }
 
 test "the server agrees with the model through long runs of sign-ups" with scenarios {
-  set_time_limit(3m)
+  set_time_limit(5m)
   var reach = Reach {}
-  for seed in 0..6 { play(() => long_run(seed, 600, edit reach)) }
+  for seed in 0..10 { play(() => long_run(seed, 800, edit reach)) }
 
   // Runs that never did these things would agree with the model, and show nothing.
   expect in_order(reach.done) == Step.all
-  expect in_order(reach.launching)
-    == [:withdraw, :take_seat, :assign, :move, :set_cover, :remove_member]
+  expect in_order(reach.launching) == [
+    :withdraw, :take_seat, :assign, :move, :set_cover, :remove_member, :stand_by, :change_offer,
+    :postpone,
+  ]
+  expect in_order(reach.stepping_in) == [
+    :take_seat, :assign, :move, :give_up, :revoke, :remove_member, :stand_by, :change_offer,
+    :postpone,
+  ]
   expect in_order(reach.beaching) == [:give_up, :revoke, :set_cover, :remove_boat, :remove_member]
   expect reach.has_lost_crew_with_entries
   expect reach.most_flocks == boat_names.size
