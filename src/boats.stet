@@ -58,6 +58,10 @@ export mutation remove(_: Staff, edit db: State, seen: Seen<Boat>) {
   if db.holder(id, :helper) is some(helper_id) { db.seats.remove(helper_id) }
   db.boats.remove(id)
 
+  prove if (old db).has_valid_seats() {
+    every member_id: Text { db.seats.row(member_id)?.boat_id != id }
+  }
+
   proof if (old db).has_valid_seats() {
     lineup.removing_a_boat(old db, db, id)
     if lineup.has_full_crew(old db, id) {

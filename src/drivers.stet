@@ -55,7 +55,7 @@ export mutation revoke(staff: Staff, edit db: State, edit tx: Tx, seen: Seen<Per
   }
 
   member_id = people.check_unchanged(db, tx, staff, seen)
+  standbys.end_offer_to_drive(edit db, member_id)
   if db.seats.get(member_id)?.post == :driver { seats.vacate(edit db, tx.now, member_id) }
   db.drivers.remove(member_id)
-  standbys.end_offer_to_drive(edit db, member_id)
 }

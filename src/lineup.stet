@@ -256,6 +256,15 @@ pub proof fn emptying_a_seat(before: State, after: State, member_id: Str) {
   }
 }
 
+pub proof fn keeping_the_seats(before: State, after: State) {
+  require identical(after.boats, before.boats)
+  require every id: Text { after.seats.row(id) == before.seats.row(id) }
+  claim crews(after) == crews(before)
+  claim every id: Text {
+    every post: Post { after.is_filled(id, post) == before.is_filled(id, post) }
+  }
+}
+
 // Removing a boat costs a crewed one if it was crewed, and otherwise costs none.
 pub proof fn removing_a_boat(before: State, after: State, boat_id: Str) {
   require before.boats.row(boat_id) is not none, after.boats.row(boat_id) is none

@@ -165,6 +165,7 @@ export mutation remove(staff: Staff, edit db: State, edit tx: Tx, seen: Seen<Per
 
   id = check_unchanged(db, tx, staff, seen)
   seats.vacate(edit db, tx.now, id)
+  spec vacated = db
   release_sign_ups(edit db, id)
   if standing_of(tx, id) is :invited {
     members.withdraw_invitation(edit tx, id, members.as_staff(staff), database)
@@ -173,8 +174,9 @@ export mutation remove(staff: Staff, edit db: State, edit tx: Tx, seen: Seen<Per
     members.disable(edit tx, id, members.as_staff(staff), database)
   }
 
-  proof if (old db).has_valid_seats() {
-    lineup.emptying_a_seat(old db, db, id)
+  proof if (old db).is_valid() {
+    lineup.keeping_the_seats(vacated, db)
+    prove db.has_no_new_gap(vacated)
     lineup.leaving(old db, db, number => (old db).entries.row(number)?.owner != id)
   }
 }

@@ -84,6 +84,9 @@ table Child | sailor: SailorName | parent: Parent | class: DinghyClass | sail: S
 export mutation load(_: Staff, edit db: State, edit tx: Tx) {
   // Nobody is told of a day that an organizer didn't choose.
   claim db.regatta.details.day == old db.regatta.details.day
+  claim if succeeds { has_only_added(old db, db) }
+  claim if succeeds { db.regatta.is_over(tx.now) or not db.has_fillable_seat() }
+  claim if succeeds and (old db).has_one_to_a_seat() { db.has_one_to_a_seat() }
 
   if db.boats.size() > 0 or db.entries.size() > 0 {
     fail calls.invalid("The sample can only be loaded while there are no boats and no entries.")
@@ -92,16 +95,20 @@ export mutation load(_: Staff, edit db: State, edit tx: Tx) {
   if db.regatta.details == (Details {}) { db.set_details(tx, Details { club: club_name, notice }) }
   add_parents(edit db)
   add_boats(edit db, edit tx)
+  prove has_only_added(old db, db)
   add_children(edit db, tx.now)
+  prove has_only_added(old db, db)
   stepping_in.fill_all(edit db, tx.now)
 }
 
 fn add_parents(edit db: State) {
   // Their names make them members, who may then be given seats and entries.
-  claim every parent: Parent { db.names.row(parent.id()) is not none }
+  claim has_parents(db)
+  claim has_only_added(old db, db)
 
   for done, parent in Parent.all {
     invariant every i in 0..done { db.names.row(Parent.all[i].id()) is not none }
+    invariant has_only_added(old db, db)
 
     if not db.names.has(parent.id()) { db.names.insert(parent.id(), parent.full_name) }
     if parent.may_drive { db.drivers.put(parent.id(), :approved) }
@@ -109,14 +116,18 @@ fn add_parents(edit db: State) {
 }
 
 fn add_boats(edit db: State, edit tx: Tx) {
+  proved require has_parents(db)
+  claim has_only_added(old db, db)
   claim if (old db).has_one_to_a_seat() { db.has_one_to_a_seat() }
 
   for (name, crew) in crews {
+    invariant has_only_added(old db, db)
     invariant if (old db).has_one_to_a_seat() { db.has_one_to_a_seat() }
 
     boat_id = tx.new_id()
     db.boats.insert(boat_id, Boat { name })
     for (post, parent) in crew {
+      invariant has_only_added(old db, db)
       invariant if (old db).has_one_to_a_seat() { db.has_one_to_a_seat() }
 
       seats.seat(edit db, parent.id(), boat_id, post)
@@ -125,7 +136,12 @@ fn add_boats(edit db: State, edit tx: Tx) {
 }
 
 fn add_children(edit db: State, now: Moment) {
+  proved require has_parents(db)
+  claim has_only_added(old db, db)
+
   for child in Child.all {
+    invariant has_only_added(old db, db)
+
     dinghy = Dinghy {
       sailor: child.sailor,
       class: child.class,
@@ -136,6 +152,47 @@ fn add_children(edit db: State, now: Moment) {
     number = db.take_number()
     db.entries.insert(number, Private(child.parent.id(), Entry { dinghy, entered_at: now }))
   }
+}
+
+spec fn has_parents(db: State) -> Bool {
+  every parent: Parent { db.names.row(parent.id()) is not none }
+}
+
+spec fn is_made_up(db: State, id: Str) -> Bool { is_sample(id) and db.names.row(id) is not none }
+
+// There are new boats, and made-up people with their sign-ups. A standby may have been seated, but
+// nobody has joined the list, and nothing else has changed for a real member.
+spec fn has_only_added(before: State, after: State) -> Bool {
+  after.next_number >= before.next_number
+    and (every id: Text {
+      before.boats.row(id) is none or after.boats.row(id) is not none
+    })
+    and (every id: Text {
+      after.names.row(id) == before.names.row(id)
+        or (before.names.row(id) is none and is_sample(id))
+    })
+    and (every id: Text {
+      after.drivers.row(id) == before.drivers.row(id)
+        or (is_made_up(after, id) and after.drivers.row(id) == :approved)
+    })
+    and (every id: Text {
+      stepping_in.has_stayed(before, after, id) or has_been_seated(before, after, id)
+    })
+    and every number: Int {
+      identical(after.entries.row(number), before.entries.row(number))
+        or (before.entries.row(number) is none
+          and before.next_number <= number < after.next_number
+          and after.entries.row(number) is some(entry)
+          and is_made_up(after, entry.owner))
+    }
+}
+
+spec fn has_been_seated(before: State, after: State, id: Str) -> Bool {
+  (is_made_up(after, id) or before.standbys.row(id) is not none)
+    and after.standbys.row(id) is none
+    and after.seats.row(id) is some(seat)
+    and after.boats.row(seat.boat_id) is not none
+    and (seat.post is :helper or after.drivers.row(id) == :approved)
 }
 
 // A real child who would go back to the beach if the sample's members were removed.
@@ -178,6 +235,7 @@ fn remove_members(edit db: State, now: Moment) {
   vacated = member_ids(db).filter_map(id => db.seats.get(id))
   for id in member_ids(db) {
     invariant spares_real_members(old db, db)
+    invariant has_only_released(old db, db)
 
     people.release_sign_ups(edit db, id)
     db.names.remove(id)
@@ -198,6 +256,25 @@ fn sent_back(viewer: Member, was: Lineup, db: State) -> List<Returning> {
 
 spec fn are_sent_back(children: [Returning], was: Lineup, now: Lineup) -> Bool {
   children.map(child => child.number) == now.beach().filter(it => was.afloat().has(it))
+}
+
+// Each member has what they had or else nothing, and no sign-up is new.
+spec fn has_only_released(before: State, after: State) -> Bool {
+  identical(
+    (after.regatta, after.boats, after.next_number),
+    (before.regatta, before.boats, before.next_number),
+  )
+    and (every id: Text {
+      (stepping_in.has_stayed(before, after, id)
+          and after.drivers.row(id) == before.drivers.row(id))
+        or (after.seats.row(id) is none
+          and after.standbys.row(id) is none
+          and after.drivers.row(id) is none)
+    })
+    and every number: Int {
+      after.entries.row(number) is none
+        or identical(after.entries.row(number), before.entries.row(number))
+    }
 }
 
 spec fn spares_real_members(before: State, after: State) -> Bool {

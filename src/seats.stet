@@ -37,28 +37,37 @@ pub fn promise(
   boat_id: Str,
   post: Post,
 ) -> Promise {
+  claim result.standby_id
+    == if db.is_filled(boat_id, post.other()) {
+      none
+    } else {
+      stepping_in.next_for(db, now, post.other(), member_id)
+    }
+
+  claim result.launched
+    == if db.is_filled(boat_id, post.other()) or result.standby_id is not none {
+      queue.next_to_launch()
+    } else {
+      []
+    }
+
   is_alone = db.holder(boat_id, post.other()) is none
   standby_id = if is_alone { stepping_in.next_for(db, now, post.other(), member_id) } else { none }
   launched = if is_alone and standby_id is none { [] } else { queue.next_to_launch() }
   Promise { standby_id, launched }
 }
 
-// They have the seat, and it has done just what it said that it would.
-spec fn has_boarded(
-  before: State,
-  after: State,
-  now: Moment,
-  member_id: Str,
+// Just those children have been launched, and that standby has the boat's other seat.
+spec fn Promise.is_kept(
+  self,
+  db: State,
+  was: Lineup,
+  now: Lineup,
   boat_id: Str,
   post: Post,
 ) -> Bool {
-  promised = promise(before, now, Lineup.of(before), member_id, boat_id, post)
-  Lineup.of(after).has_launched(Lineup.of(before), promised.launched)
-    and if promised.standby_id is some(id) {
-      is_seated(after, id, boat_id, post.other())
-    } else {
-      true
-    }
+  now.has_launched(was, @launched)
+    and if @standby_id is some(id) { is_seated(db, id, boat_id, post.other()) } else { true }
 }
 
 export mutation take_seat(edit db: State, edit tx: Tx, boat_id: Text, post: Post) {
@@ -68,10 +77,17 @@ export mutation take_seat(edit db: State, edit tx: Tx, boat_id: Text, post: Post
       and (old db).seats.row(tx.user_id) is none
       and is_open_to(old db, tx.user_id, boat_id, post))
   claim if succeeds { is_seated(db, tx.user_id, boat_id, post) }
-  claim if succeeds { has_boarded(old db, db, tx.now, tx.user_id, boat_id, post) }
+
+  spec was = Lineup.of(old db)
+  spec promised = promise(old db, (old tx).now, was, (old tx).user_id, boat_id, post)
+  claim if succeeds { promised.is_kept(db, was, Lineup.of(db), boat_id, post) }
 
   access.permit_sign_up(db, tx, tx.user_id)
   board(edit db, tx.now, tx.user_id, boat_id, post)
+
+  proof if crews(db) == crews(old db) + 1 {
+    lineup.a_crew_makes_the_promised_difference(was, Lineup.of(db))
+  }
 }
 
 export mutation assign(
@@ -83,10 +99,17 @@ export mutation assign(
   member_id: Text,
 ) {
   claim if succeeds { is_seated(db, member_id, boat_id, post) }
-  claim if succeeds { has_boarded(old db, db, tx.now, member_id, boat_id, post) }
+
+  spec was = Lineup.of(old db)
+  spec promised = promise(old db, (old tx).now, was, member_id, boat_id, post)
+  claim if succeeds { promised.is_kept(db, was, Lineup.of(db), boat_id, post) }
 
   access.check_is_member(db, tx, member_id)
   board(edit db, tx.now, member_id, boat_id, post)
+
+  proof if crews(db) == crews(old db) + 1 {
+    lineup.a_crew_makes_the_promised_difference(was, Lineup.of(db))
+  }
 }
 
 // Two half crews launch nobody, so one of them may cross over and make a whole one.
@@ -100,8 +123,10 @@ export mutation move(edit db: State, edit tx: Tx, boat_id: Text, post: Post) {
   claim if succeeds { is_seated(db, tx.user_id, boat_id, post) }
 
   // The seat keeps the promise that it made while they still sat in their old one.
+  spec was = Lineup.of(old db)
+  spec promised = promise(old db, (old tx).now, was, (old tx).user_id, boat_id, post)
   claim if succeeds and (old db).has_valid_seats() {
-    has_boarded(old db, db, tx.now, tx.user_id, boat_id, post)
+    promised.is_kept(db, was, Lineup.of(db), boat_id, post)
   }
 
   access.permit_sign_up(db, tx, tx.user_id)
@@ -110,7 +135,19 @@ export mutation move(edit db: State, edit tx: Tx, boat_id: Text, post: Post) {
   }
 
   unseat(edit db, tx.user_id)
+  prove if (old db).has_valid_seats() {
+    db.has_no_new_gap(old db)
+      and crews(db) == crews(old db)
+      and db.is_filled(boat_id, post.other()) == (old db).is_filled(boat_id, post.other())
+      and stepping_in.next_for(db, tx.now, post.other(), tx.user_id)
+        == stepping_in.next_for(old db, tx.now, post.other(), tx.user_id)
+  }
+
   board(edit db, tx.now, tx.user_id, boat_id, post)
+
+  proof if crews(db) == crews(old db) + 1 {
+    lineup.a_crew_makes_the_promised_difference(was, Lineup.of(db))
+  }
 }
 
 // Leaving a whole crew, or changing seats in one boat, wouldn't launch those whom the seat names.
@@ -143,9 +180,31 @@ export mutation give_up(edit db: State, edit tx: Tx, seen: Seen<Holding>) {
 
 // Takes a member out of their seat, if they have one, and lets a standby step into it.
 pub fn vacate(edit db: State, now: Moment, member_id: Str) {
+  spec was = Lineup.of(old db)
+  spec costs_a_crew = is_irreplaceable(old db, now, member_id)
+  claim db.differs_only_in_crews(old db)
+  claim every id: Text {
+    id == member_id or stepping_in.has_stayed(old db, db, id) or db.has_stepped_in(old db, id)
+  }
+
+  claim if (old db).is_valid() {
+    has_left(old db, db, member_id, stepping_in.replacement(old db, now, member_id))
+  }
+
+  claim if (old db).is_valid() { db.regatta.is_over(now) or db.has_no_new_gap(old db) }
+  claim if (old db).is_valid() { crews(db) == crews(old db) - Int(costs_a_crew) }
+  claim if (old db).is_valid() {
+    Lineup.of(db).has_sent_back(was, if costs_a_crew { was.first_to_return() } else { [] })
+  }
+
   held = db.seats.get(member_id) else return
   unseat(edit db, member_id)
+  prove stepping_in.next_for(db, now, held.post) == stepping_in.next_for(old db, now, held.post)
   stepping_in.fill(edit db, now, held.boat_id, held.post, [held])
+
+  proof if (old db).is_valid() and costs_a_crew {
+    lineup.a_crew_makes_the_promised_difference(Lineup.of(db), was)
+  }
 }
 
 // They have no seat. That standby has gone from the list to the one that they had, and everyone
@@ -171,7 +230,6 @@ pub spec fn is_irreplaceable(db: State, now: Moment, member_id: Str) -> Bool {
 
 // Empties a member's seat, if they have one, and leaves it empty.
 fn unseat(edit db: State, member_id: Str) {
-  spec was = Lineup.of(old db)
   claim db.differs_only_in_seats(old db)
   claim db.seats.row(member_id) is none and db.seats.differs_only_at(old db.seats, member_id)
   claim if (old db).has_valid_seats() {
@@ -179,31 +237,59 @@ fn unseat(edit db: State, member_id: Str) {
   }
 
   claim if (old db).has_valid_seats() {
-    Lineup.of(db).has_sent_back(
-      was,
-      if is_in_full_crew(old db, member_id) { was.first_to_return() } else { [] },
-    )
+    every id: Text {
+      every post: Post {
+        db.is_filled(id, post)
+          == ((old db).is_filled(id, post) and not is_seated(old db, member_id, id, post))
+      }
+    }
   }
 
   db.seats.remove(member_id)
 
-  proof if (old db).has_valid_seats() {
-    lineup.emptying_a_seat(old db, db, member_id)
-    if is_in_full_crew(old db, member_id) {
-      lineup.a_crew_makes_the_promised_difference(Lineup.of(db), was)
-    }
-  }
+  proof if (old db).has_valid_seats() { lineup.emptying_a_seat(old db, db, member_id) }
 }
 
 fn board(edit db: State, now: Moment, member_id: Str, boat_id: Str, post: Post) {
-  claim if succeeds { has_boarded(old db, db, now, member_id, boat_id, post) }
+  claim if succeeds {
+    is_seated(db, member_id, boat_id, post) and db.differs_only_in_crews(old db)
+  }
+
+  spec is_alone = not (old db).is_filled(boat_id, post.other())
+  spec has_standby = not (old db).regatta.is_over(now)
+    and any id: Text { id != member_id and (old db).has_offered(id, post.other()) }
+  claim if succeeds {
+    crews(db) == crews(old db) + Int(has_standby or not is_alone)
+  }
+
+  claim if succeeds
+      and is_alone
+      and stepping_in.next_for(old db, now, post.other(), member_id) is some(id) {
+    is_seated(db, id, boat_id, post.other())
+  }
+
+  claim if succeeds { db.regatta.is_over(now) or db.has_no_new_gap(old db) }
+  claim if succeeds {
+    every id: Text {
+      id == member_id or stepping_in.has_stayed(old db, db, id) or db.has_stepped_in(old db, id)
+    }
+  }
 
   seat(edit db, member_id, boat_id, post)
+  proof stepping_in.leaving_the_list(old db, db, now, post.other(), member_id)
   stepping_in.fill(edit db, now, boat_id, post.other())
 }
 
 // Fills that seat and no other.
 pub fn seat(edit db: State, member_id: Str, boat_id: Str, post: Post, inherited: Int? = none) {
+  claim succeeds
+    == ((old db).seats.row(member_id) is none and is_open_to(old db, member_id, boat_id, post))
+  claim if succeeds {
+    has_seated(old db, db, member_id, boat_id, post)
+  } else {
+    identical(db, old db)
+  }
+
   claim if succeeds {
     crews(db) == crews(old db) + Int((old db).is_filled(boat_id, post.other()))
   }
@@ -216,6 +302,29 @@ pub fn seat(edit db: State, member_id: Str, boat_id: Str, post: Post, inherited:
   db.standbys.remove(member_id)
 
   proof lineup.filling_a_seat(old db, db, member_id, Seat { boat_id, post, number, inherited })
+}
+
+// They've gone to that seat, and off the list if they were on it. Nothing else has changed.
+pub spec fn has_seated(
+  before: State,
+  after: State,
+  member_id: Str,
+  boat_id: Str,
+  post: Post,
+) -> Bool {
+  after.differs_only_in_crews(before)
+    and before.seats.row(member_id) is none
+    and is_open_to(before, member_id, boat_id, post)
+    and is_seated(after, member_id, boat_id, post)
+    and after.seats.differs_only_at(before.seats, member_id)
+    and after.standbys.row(member_id) is none
+    and after.standbys.differs_only_at(before.standbys, member_id)
+    and every id: Text {
+      every other: Post {
+        after.is_filled(id, other)
+          == (before.is_filled(id, other) or (id == boat_id and other == post))
+      }
+    }
 }
 
 pub spec fn is_seated(db: State, member_id: Str, boat_id: Str, post: Post) -> Bool {

@@ -204,6 +204,15 @@ pub State is saved_state.Stored {
       tx.keeps_rule("a standby joins at the back of the list, and keeps their place", list_in_order)
     proved require kept_list_in_order
 
+    // Only a clock that was set back could leave one from before, and that mustn't stop a sign-in.
+    none_left_short = regatta.is_over(tx.now)
+      or not after.has_seat_to_fill()
+      or (before.has_seat_to_fill() and not before.regatta.is_over(tx.now))
+    tx.guard_rule("no boat is left one short while a suitable member stands by", none_left_short)
+    if not tx.skips_proof {
+      proved require if before.is_valid() { none_left_short }
+    }
+
     only_own_entries = entries.all_changes(before.entries, (_, old_entry, new_entry) => {
       may_sign_up
         and (old_entry is none or old_entry?.owner == tx.user_id)
@@ -302,11 +311,10 @@ pub State is saved_state.Stored {
     standbys_free = standbys.all_changes(before.standbys, (id, _, _) => after.may_stay_on_list(id))
       and seats.all_changes(before.seats, (id, _, _) => after.may_stay_on_list(id))
       and drivers.all_changes(before.drivers, (id, _, _) => after.may_stay_on_list(id))
-    kept_standbys_free = checks.keeps_rule(
+    checks.guard_rule(
       "a standby has no seat, and offers to drive only if they're approved",
       standbys_free,
     )
-    proved require kept_standbys_free
 
     // Otherwise a new entry could be given a number that's ahead of an older one's.
     new_ones_given = entries.all_changes(before.entries, (number, was, _) => {
@@ -320,10 +328,7 @@ pub State is saved_state.Stored {
     proved require kept_numbers_given
 
     // Those only test the rows that changed, and this proves that they're enough for all the rest.
-    prove if checks.have_passed() {
-      drivers_approved and boats_exist and standbys_free and numbers_given
-    }
-
+    prove if checks.have_passed() { drivers_approved and boats_exist and numbers_given }
     proved require if checks.have_passed() and before.has_approved_drivers() {
       after.has_approved_drivers()
     }
@@ -408,13 +413,27 @@ fn State.is_in_club(self, tx: saved_state.Tx, id: Str) -> Bool {
 
 // Whether a standby has left the list to complete a crew, in a post that they offered, and without
 // passing anyone whose turn came first. This shares no code with stepping_in.stet, which it checks.
-fn State.has_stepped_in(self, before: State, id: Str) -> Bool {
+pub fn State.has_stepped_in(self, before: State, id: Str) -> Bool {
+  claim result
+    == (before.standbys.row(id) is some(was)
+      and @seats.row(id) is some(held)
+      and @standbys.row(id) is none
+      and @is_filled(held.boat_id, held.post.other())
+      and before.has_offered(id, held.post)
+      and @has_nobody_before(was, held.post))
+
   standby = before.standbys.get(id) else return false
   seat = @seats.get(id) else return false
   not @standbys.has(id)
     and @holder(seat.boat_id, seat.post.other()) is not none
     and (seat.post is :helper or standby.offer is :drive)
     and @standbys.all().values().all(other => not other.goes_before(standby, seat.post))
+}
+
+pub spec fn State.has_nobody_before(self, standby: Standby, post: Post) -> Bool {
+  every id: Text {
+    if @standbys.row(id) is some(other) { not other.goes_before(standby, post) }
+  }
 }
 
 pub fn Standby.goes_before(self, other: Standby, post: Post) -> Bool {
@@ -446,7 +465,45 @@ pub fn State.holder(self, boat_id: Str, post: Post) -> Text? {
 
 // Whether that seat is empty and the boat's other one is filled.
 pub fn State.is_short_of(self, boat_id: Str, post: Post) -> Bool {
+  claim result == (not @is_filled(boat_id, post) and @is_filled(boat_id, post.other()))
+
   @holder(boat_id, post) is none and @holder(boat_id, post.other()) is not none
+}
+
+fn State.has_seat_to_fill(self) -> Bool {
+  claim result == @has_fillable_seat()
+
+  offers = @standbys.all().values().map(standby => standby.offer)
+  Post.all.any(post => {
+    offers.any(offer => offer.covers(post))
+      and @boats.all().keys().any(id => @is_short_of(id, post))
+  })
+}
+
+pub spec fn State.has_fillable_seat(self) -> Bool {
+  any boat_id: Text {
+    any post: Post { @is_fillable(boat_id, post) }
+  }
+}
+
+pub spec fn State.has_no_new_gap(self, was: State) -> Bool {
+  every boat_id: Text {
+    every post: Post {
+      if @is_fillable(boat_id, post) { was.is_fillable(boat_id, post) }
+    }
+  }
+}
+
+// That seat is all that its boat lacks, and someone suitable stands by.
+pub spec fn State.is_fillable(self, boat_id: Str, post: Post) -> Bool {
+  @boats.row(boat_id) is not none
+    and not @is_filled(boat_id, post)
+    and @is_filled(boat_id, post.other())
+    and any id: Text { @has_offered(id, post) }
+}
+
+pub spec fn State.has_offered(self, id: Str, post: Post) -> Bool {
+  @standbys.row(id) is some(standby) and (post is :helper or standby.offer is :drive)
 }
 
 pub spec fn State.is_filled(self, boat_id: Str, post: Post) -> Bool {
@@ -487,6 +544,11 @@ pub spec fn State.has_no_sign_ups(self) -> Bool {
 
 pub spec fn State.differs_only_in_seats(self, was: State) -> Bool {
   identical(self, State { ..was, seats: @seats })
+}
+
+pub spec fn State.differs_only_in_crews(self, was: State) -> Bool {
+  identical(self, State { ..was, seats: @seats, standbys: @standbys, next_number: @next_number })
+    and @next_number >= was.next_number
 }
 
 pub spec fn State.differs_only_in_sign_ups(self, was: State) -> Bool {

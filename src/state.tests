@@ -277,3 +277,20 @@ test "nobody steps into an empty boat, or into a post that they didn't offer" {
     step_in(edit db, di, "puffin", :driver)
   })
 }
+
+test "until the regatta is over, no change leaves a boat one short while a suitable member stands by" {
+  (before, end) = (with_standby(), regatta_day.start_of_day() + 36h)
+  expect not is_allowed(cy, before: before, db => db.seats.remove(cy))
+  expect not is_allowed(bo, before: before, db => db.seats.put(bo, seat("tern", :helper)))
+  expect not is_allowed(bo, db => stand_by(edit db, bo, :help))
+  expect is_allowed(bo, :organizer, now: end, before: before, db => db.seats.remove(cy))
+  expect not is_allowed(bo, :organizer, now: end, before: before, db => {
+    db.seats.remove(cy)
+    db.postpone(Details {})
+  })
+
+  expect is_allowed(bo, :organizer, before: before, db => {
+    offer_only_help(edit db, di)
+    db.seats.remove(ann)
+  })
+}

@@ -14,6 +14,7 @@ pub view StandByButton(may_drive: Bool) {
   if @is_open {
     <dialog.Dialog aria-label="Stand by" on.close={@is_open = false}>
       <h2>"Stand by"</h2>
+      // allow(unchecked-edit): it replaces nothing, since someone who is on the list is refused.
       <form
         on.submit={
           announce("You're", await Server.standbys.join(form))
@@ -49,6 +50,7 @@ view AddStandbyDialog(harbor: Harbor, on.close) {
 
   <dialog.Dialog aria-label="Add a standby" on.close={on.close()}>
     <h2>"Add a standby"</h2>
+    // allow(unchecked-edit): it replaces nothing, since someone who is on the list is refused.
     <form
       on.submit={
         announce("They're", await Server.standbys.join_for(form))
