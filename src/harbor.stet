@@ -100,6 +100,7 @@ export query get(user: User, db: State, now: Now) -> Harbor {
     every boat in result.moored { boat.flock.is_empty() }
   }
 
+  claim if succeeds { shows_standbys(db, result.standbys, standbys.in_order(db)) }
   claim if succeeds { result.has_sample == sample.is_loaded(db) }
 
   viewer = access.viewer(user)
@@ -204,6 +205,8 @@ fn Roster.offer(self, boat_id: Str, post: Post) -> Offer {
 }
 
 fn Roster.standbys(self) -> List<Standby> {
+  claim shows_standbys(@db, result, standbys.in_order(@db))
+
   standbys.in_order(@db).map(((id, standby)) => Standby {
     id,
     name: account.name_of(@db, id),
@@ -253,6 +256,14 @@ spec fn shows_sailor(db: State, truth: Lineup, sailor: Sailor) -> Bool {
     and saved.read(private_rows.read_as(saved.owner))?.dinghy == sailor.entry.dinghy
     and sailor.family == account.name_of(db, saved.owner)
     and truth.has_at(sailor.place, sailor.entry.number)
+}
+
+spec fn shows_standbys(db: State, shown: [Standby], list: [(Text, state.Standby)]) -> Bool {
+  shown.size == list.size and every at, (id, saved) in list {
+    shown[at].id == id
+      and shown[at].name == account.name_of(db, id)
+      and shown[at].offer == saved.offer
+  }
 }
 
 spec fn shows_crewed(db: State, truth: Lineup, reader: Reader, boats: [SafetyBoat]) -> Bool {

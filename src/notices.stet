@@ -58,6 +58,11 @@ fn members_to_tell(before: State, after: State, actor_id: Str) -> Set<Text> {
     }
   }
 
+  // So is whoever is seated by someone else's change, as a standby is who steps in.
+  claim every id: Text {
+    id == actor_id or before.seats.row(id) == after.seats.row(id) or result.has(id)
+  }
+
   var ids = changed_sign_ups(before, after)
   _ = ids.swap_remove(actor_id)
 
@@ -82,11 +87,12 @@ fn members_to_tell(before: State, after: State, actor_id: Str) -> Set<Text> {
 
 // Returns the members who have a seat, an offer or an entry that was added, edited or removed.
 fn changed_sign_ups(before: State, after: State) -> Set<Text> {
-  var ids = Set<Text>()
-  for id in before.seats.all().keys() + after.seats.all().keys() {
-    if before.seats.get(id) != after.seats.get(id) { ids.add(id) }
+  claim every id: Text {
+    before.seats.row(id) == after.seats.row(id) or result.has(id)
   }
 
+  holders = before.seats.all().keys() + after.seats.all().keys()
+  var ids = Set.of(holders.filter(id => before.seats.get(id) != after.seats.get(id)))
   for id in before.standbys.all().keys() + after.standbys.all().keys() {
     if before.standbys.get(id) != after.standbys.get(id) { ids.add(id) }
   }

@@ -331,7 +331,7 @@ pub spec fn is_seated(db: State, member_id: Str, boat_id: Str, post: Post) -> Bo
   db.seats.row(member_id) is some(held) and held.boat_id == boat_id and held.post == post
 }
 
-spec fn is_open_to(db: State, member_id: Str, boat_id: Str, post: Post) -> Bool {
+pub spec fn is_open_to(db: State, member_id: Str, boat_id: Str, post: Post) -> Bool {
   db.boats.row(boat_id) is not none
     and not db.is_filled(boat_id, post)
     and (post is :helper or db.drivers.row(member_id) == :approved)

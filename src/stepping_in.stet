@@ -47,6 +47,10 @@ pub fn fill(edit db: State, now: Moment, boat_id: Str, post: Post, vacated: [Sea
 
   if not db.is_short_of(boat_id, post) { return }
   id = next_for(db, now, post) else return
+  prove if db.is_valid() {
+    db.seats.row(id) is none and seats.is_open_to(db, id, boat_id, post)
+  }
+
   replaced = vacated.first_where(it => it.boat_id == boat_id and it.post == post)
   seats.seat(edit db, id, boat_id, post, replaced?.boarded()) catch _ {
     panic("a standby has no seat, and offers only what they may do")
