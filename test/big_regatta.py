@@ -1,5 +1,5 @@
 #!/usr/bin/env python3
-"""Runs the built server with far more entries than a club has, sent at once, and restarts it."""
+"""Runs the built server with far more entries and standbys than a club has, and restarts it."""
 import contextlib
 import http.cookiejar
 import json
@@ -11,11 +11,13 @@ import uuid
 from concurrent.futures import ThreadPoolExecutor
 
 ENTRIES = 500
+STANDBYS = 200
+MAIL = {"SMTP": "127.0.0.1:9", "MAIL_FROM": "app@example.com", "SITE_URL": "https://app.example"}
 ORGANIZER = {"email": "organizer@example.com", "password": "a-long-password"}
 browser = urllib.request.build_opener(urllib.request.HTTPCookieProcessor(http.cookiejar.CookieJar()))
 
 
-def call(name, **arguments):
+def call(name, /, **arguments):
     headers = {"Content-Type": "application/json", "Idempotency-Key": str(uuid.uuid4())}
     request = urllib.request.Request(
         f"{os.environ['URL']}/_calls/{name}", json.dumps(arguments).encode(), headers
@@ -48,6 +50,14 @@ def enter(number):
     return call("entries/enter", dinghy=dinghy)["beach"]
 
 
+def stand_by(member_id):
+    return call("standbys/join_for", member_id=member_id, offer="help")
+
+
+def helper_of(boat):
+    return boat["berths"][1]["occupant"]["crew"]["holding"]
+
+
 with server():
     pass  # It starts with no settings and no data.
 
@@ -65,3 +75,24 @@ beach = [sailor["entry"]["dinghy"]["sailor"] for sailor in harbor["beach"]]
 assert [len(boat["flock"]) for boat in harbor["crewed"]] == [6, 6]
 assert len(beach) == 8 + ENTRIES
 assert all(beach[position - 1] == f"Sailor {n}" for n, position in enumerate(positions))
+
+# Inviting needs the mail settings, though nothing listens at that port.
+with server(**MAIL):
+    for number in range(STANDBYS):
+        call("people/invite", name=f"Member {number}", email=f"member{number}@example.com")
+    invited = [person["id"] for person in call("people/list") if person["standing"] == "invited"]
+    with ThreadPoolExecutor(8) as pool:
+        seats = [seat for seat in pool.map(stand_by, invited) if seat]
+    before = call("harbor/get")
+
+with server():
+    call("seats/give_up", seen=helper_of(before["crewed"][0]))
+    after = call("harbor/get")
+
+# Just one stepped into the sample's half-crewed boat. The next replaced a helper, and no child moved.
+assert seats == ["Clementine's helper"] and len(before["standbys"]) == STANDBYS - 1
+assert helper_of(after["crewed"][0])["holder_id"] == before["standbys"][0]["id"]
+assert after["standbys"] == before["standbys"][1:]
+assert [(boat["id"], boat["flock"]) for boat in after["crewed"]] == [
+    (boat["id"], boat["flock"]) for boat in before["crewed"]
+]
