@@ -52,15 +52,14 @@ export mutation remove(_: Staff, edit db: State, seen: Seen<Boat>) {
     Lineup.of(db).has_sent_back(was, returning) and returning.size == seen.value.returning
   }
 
+  claim if succeeds and (old db).has_seats_in_boats() { db.has_seats_in_boats() }
+
   id = seen.value.id
   seen.check_unchanged(shown(db, id))
   if db.holder(id, :driver) is some(driver_id) { db.seats.remove(driver_id) }
   if db.holder(id, :helper) is some(helper_id) { db.seats.remove(helper_id) }
+  prove not db.is_filled(id, :driver) and not db.is_filled(id, :helper)
   db.boats.remove(id)
-
-  prove if (old db).has_valid_seats() {
-    every member_id: Text { db.seats.row(member_id)?.boat_id != id }
-  }
 
   proof if (old db).has_valid_seats() {
     lineup.removing_a_boat(old db, db, id)

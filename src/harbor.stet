@@ -157,7 +157,11 @@ fn Roster.moored_boats(self) -> List<SafetyBoat> {
 
   ids = @db.boats.all().keys()
   prove identical(ids, lineup.boat_ids(@db))
-  ids.filter(id => not lineup.is_crewed(@db, id)).map(id => @boat(id, []))
+  moored = ids.filter(id => not lineup.is_crewed(@db, id))
+  prove moored == ids.filter(id => not has_full_crew(@db, id))
+  boats = moored.map(id => @boat(id, []))
+  prove boats.map(boat => boat.id) == moored
+  boats
 }
 
 fn Roster.boat(self, id: Str, flock: [Int]) -> SafetyBoat {

@@ -368,7 +368,7 @@ pub spec fn State.has_one_to_a_seat(self) -> Bool {
   }
 }
 
-spec fn State.has_seats_in_boats(self) -> Bool {
+pub spec fn State.has_seats_in_boats(self) -> Bool {
   every id: Text {
     if @seats.row(id) is some(seat) { @boats.row(seat.boat_id) is not none }
   }
