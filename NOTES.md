@@ -1,7 +1,7 @@
 # Notes
 
 ## Open questions
-- **Should an organizer be able to pair two members of her choice while others stand by?** Today she can't. A standby steps in as soon as she seats the first, or empties one seat of a crew. She can stand the list down first, but that costs them their places.
+- **May a swap put someone who isn't approved in a driver's seat?** The ticket has two members trade "whichever posts they hold", but the brief lets only approved members drive. Rule 6 is kept, so that swap is refused, and says who isn't approved. The organizer can approve them first.
 
 ## Rules that always hold
 | Who | May see | May do |
@@ -9,7 +9,7 @@
 | A visitor | The sign-in form | Make an account |
 | A newcomer | Their own name | Change their name and password |
 | A member | The whole roster, but nobody's email address | Enter, edit and withdraw their own dinghies, but not rename a sailor. Take and give up one seat, or stand by. Ask to be approved as a driver |
-| An organizer | That, and everyone's email address | The same for any member. Approve drivers, let people in and remove them, and set up the regatta and its boats |
+| An organizer | That, and everyone's email address | The same for any member. Swap two members. Approve drivers, let people in and remove them, and set up the regatta and its boats |
 
 1. No more dinghies are confirmed than the crewed boats cover. A boat is crewed when it has both a driver and a helper.
 2. Nobody waits while there's a free place, and places go in the order of entry. Nobody jumps the queue.
@@ -28,16 +28,19 @@
 15. Until the regatta is over, no boat is one person short while a suitable member stands by.
 16. Only the standby whose turn it is steps in, to a post that they offered and may fill.
 17. Nobody is both seated and standing by.
+18. A swap happens whole or not at all, and changes nobody else's sign-up.
+19. After a swap, the same children are afloat, each behind the same boat.
 
 ## Other rules
 - Anyone may make an account, but sees nothing until an organizer lets them in. She can invite people instead.
 - A crewed boat covers six dinghies, which is the sample club's rule. An organizer can set that from 1 to 12, and rule 3 applies when she lowers it.
 - The first boat to be crewed leads the front of the queue, and so on. So a dinghy can change flocks when someone ahead withdraws or a boat loses its crew.
 - A seat in an empty boat names the standby who would step in beside the reader, and the children whom they'd launch. With no such standby it says that it launches nobody alone, and whose children a full crew would launch.
+- When the headline names an empty boat, it asks for what that boat's seats tell the reader is enough: "a driver" or "a driver or a helper" if a standby would step in beside them, and otherwise "a driver and a helper". The boat's own caption and the appeal list its empty seats.
 - A seat that an organizer gives to someone does what it says to that member, which differs from her screen if either of them is the standby in question.
 - A volunteer is seated even if the other seat has just emptied or its standby has just gone, and may then launch nobody.
 - There's no cap on a member's entries, or on their changes of seat.
-- A volunteer who is alone in a boat may move straight to another boat. Anyone else has to give up their seat first.
+- A volunteer who is alone in a boat may move straight to another boat. Anyone else has to give up their seat first, or be swapped by an organizer.
 - A member can't enter two sailors of the same name, and nobody can enter a class and sail number that's already entered. Only case and outer spaces are ignored, and two parents can each enter one child if they give no sail number.
 - Editing an entry keeps its place. Withdrawing it and entering again goes to the back. Nobody reorders the queue, even an organizer.
 - Taking away a driver's approval empties their driver's seat. Removing a boat empties both of its seats.
@@ -65,3 +68,10 @@
 - A boat in which a standby replaces someone keeps its flock, so no child moves and no parent is mailed.
 - Giving up a seat first names who would step in, or else who would go back to the beach, and is refused if either has changed. Taking away a seated driver's approval, or removing a seated member, also names who would step in, and is refused if that has changed.
 - Someone who has just stepped in can't stand down or change their offer. They're told which seat they have.
+
+### Swapping
+- An organizer can swap a seat's holder with any other member, even once the regatta is over. She's first shown where each would be. If both have seats they trade them, in one boat or two. Otherwise the other member takes the seat, and its holder is left with none.
+- Nobody steps in. A standby who is swapped in leaves the list, whatever their turn or offer, and whoever is swapped out isn't put on it, even if they had stepped in.
+- It's refused, and says why, if either one's seat has changed since she was shown it, even if they have the same seat again. So is a swap of someone with themselves, with someone who isn't a member, or that would have an unapproved member drive.
+- Each of the two is mailed, as for any change that an organizer makes to their seat, so she isn't mailed about her own.
+- A swapped seat is a new sign-up, so a question about clearing the regatta that was asked before the swap is out of date.
