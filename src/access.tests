@@ -13,6 +13,7 @@ import ./entries { enter_all }
 import ./harbor { entry_of }
 import ./drivers
 import ./standbys { stand_by }
+import ./swaps { swap }
 
 // This fails if a member can see or change what's another's, or use what's only for organizers, or
 // if a newcomer can use anything but their own account. It finds each export by itself.
@@ -52,6 +53,7 @@ test "only members can tell who is entered" with scenarios {
       () => ann.post_call(Server.entries.enter(Dinghy { sailor: "Mia" })),
     )
     expect newcomer.send(Server.seats.move(puffin, :helper)) fails e and e.kind is :forbidden
+    expect newcomer.send(Server.seats.take_seat(puffin, :helper)) fails e and e.kind is :forbidden
   })
 }
 
@@ -87,12 +89,15 @@ fn set_up_users(name: Str) -> Customer {
   use_entries(member, name)
   use_seats(organizer, member, name)
   enter_all(leaver, ["Cousin {name}"])
+  swap(organizer, member, spare)
+  swap(organizer, spare, member)
   use_standbys(organizer, spare)
   Customer {
     people: [member, spare],
     staff: [copy organizer],
     staff_only: [
       "/_calls/people/*", "/_calls/boats/*", "/_calls/regatta/*", "/_calls/sample/*",
+      "/_calls/swaps/*",
       "/_calls/entries/enter_for", "/_calls/seats/assign", "/_calls/drivers/approve",
       "/_calls/drivers/decline", "/_calls/drivers/revoke", "/_calls/standbys/join_for",
     ],

@@ -15,6 +15,7 @@ import ./sample
 import ./seats
 import ./standbys
 import ./state { database }
+import ./swaps
 
 // To keep one user from filling the server, add `calls_per_tenant` (`stet doc OVERLOAD`).
 pub fn config() -> http.Config {
@@ -36,6 +37,7 @@ pub fn add(edit router: backend.Router) {
   sample.add_routes(edit router)
   seats.add_routes(edit router)
   standbys.add_routes(edit router)
+  swaps.add_routes(edit router)
   backend.add_sign_out(edit router, database)
   router.background(() => account_mail.send_codes(database))
   router.background(() => account_mail.send_links(database))

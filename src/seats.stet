@@ -353,7 +353,11 @@ fn check_may_sit(db: State, member_id: Str, boat_id: Str, post: Post) {
     fail calls.invalid("Someone has just taken that seat.")
   }
 
-  if post is :driver and db.drivers.get(member_id) != :approved {
-    fail calls.forbidden("{name} hasn't been approved to drive.")
+  if post is :driver { check_is_approved(db, member_id) }
+}
+
+pub fn check_is_approved(db: State, member_id: Str) {
+  if db.drivers.get(member_id) != :approved {
+    fail calls.forbidden("{account.name_of(db, member_id)} hasn't been approved to drive.")
   }
 }

@@ -145,7 +145,7 @@ test "losing approval turns an offer into one to help, in the same place" {
 // Waits for the mail, and returns who has had any.
 pub fn mailed(since: Checkpoint) -> List<Text> {
   wait(20s)
-  everyone: List<Text> = ["Ann", "Bo", "Cy", "Di", "Ed", "Flo"]
+  everyone: List<Text> = ["Ann", "Bo", "Cy", "Di", "Ed", "Flo", "Gus"]
   everyone.filter(name => told(name.lower_ascii(), since) is not none)
 }
 

@@ -54,7 +54,7 @@ pub data Boat { name: BoatName }
 
 pub type Driving = asked | approved
 
-// `number` says which seats were taken first. A standby who replaced someone in a crewed boat
+// `number` says which seats were taken first. Whoever replaced someone, as a standby or in a swap,
 // counts as having boarded when they did, which is `inherited`, so the boat keeps its flock.
 pub data Seat { boat_id: Text, post: Post, number: Int, inherited: Int? = none }
 

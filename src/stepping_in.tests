@@ -18,13 +18,13 @@ import ./entries
 with scenarios, test_tabs
 
 // Its driver and its helper, with "-" for an empty seat, and then its flock.
-fn aboard(club: Club, boat_name: Str) -> Text {
+pub fn aboard(club: Club, boat_name: Str) -> Text {
   shown = boat(club.ann, boat_name)
   people = shown.berths.map(it => if it.occupant is :crew(one) { one.name } else { "-" })
   (people + names(shown.flock)).join(" ")
 }
 
-fn take_seat(member: TestClient, boat_name: Str, post: Post) {
+pub fn take_seat(member: TestClient, boat_name: Str, post: Post) {
   member.send(Server.seats.take_seat(boat(member, boat_name).id, post))
 }
 
