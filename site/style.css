@@ -49,7 +49,7 @@
 fieldset[name=code] { display: contents }
 
 /* For text that people type, which may be one long word. */
-.typed, dialog p { overflow-wrap: anywhere }
+.typed, dialog :is(h2, p) { overflow-wrap: anywhere }
 .people .typed, [role=option] { white-space: normal }
 
 .me { display: flex; align-items: center; gap: .5rem; color: inherit; text-decoration: none }

@@ -1,12 +1,13 @@
 // The ticket's cases on swapping two volunteers.
 import tasks
-import test_tabs
+import test_tabs { BrowserTab, css }
 import server/scenarios { TestClient, checkpoint, kill, start, wait }
 import ./account { joined }
 import ./boats { add_boat }
 import ./drivers
-import ./harbor { beach }
+import ./harbor { beach, in_boat }
 import ./main { play }
+import ./notices { told }
 import ./people { as_listed, id_of, invited }
 import ./regatta
 import ./seats { approved, empty_seat }
@@ -215,5 +216,144 @@ test "the next regatta doesn't clear a seat that was swapped after she was asked
     expect club.organizer.send(Server.regatta.start_next(Seen.of(asked))) fails e
       and e.message.contains("changed since you saw it")
     expect crews(club) == ["Cy Bo", "Di Flo", "- -"]
+  })
+}
+
+// ## Through the page
+
+fn choose(tab: BrowserTab, name: Str) {
+  tab.type("With whom?", name)
+  tab.click("{name} ({name.lower_ascii()}@example.com)")
+  tab.click("Next")
+}
+
+fn ask_to_swap_bo(tab: BrowserTab, name: Str) {
+  tab.click("Swap Bo, Tern's helper")
+  choose(tab, name)
+}
+
+test "she's shown where two helpers would be, and they trade seats only once she agrees" {
+  play(() => {
+    (club, _) = two_crews()
+    stand_by(club.flo, :help)
+    wait(20s)
+    (tab, since) = (club.organizer.open_tab("/"), checkpoint())
+    ask_to_swap_bo(tab, "Ed")
+    expect tab.texts(css("dialog :is(h2, p)"))
+      == ["Swap Bo and Ed?", "Ed would be Tern's helper, and Bo would be Gull's helper."]
+    tab.click("Cancel")
+    expect tab.count(css("dialog")) == 0 and crews(club) == at_first and mailed(since).is_empty()
+
+    ask_to_swap_bo(tab, "Ed")
+    tab.click("Swap them")
+    expect tab.is_visible("They've changed places.")
+    expect in_boat(tab, "Tern", ".seat b") == ["Cy", "Ed"]
+    expect mailed(since) == ["Bo", "Ed"]
+    expect told("bo", since) == ["You have no dinghy entered.", "You're Gull's helper."]
+    expect told("ed", since) == ["You have no dinghy entered.", "You're Tern's helper."]
+    kill()
+    start([])
+    expect crews(club) == ["Cy Ed", "Di Bo", "- -"] and club.standing_by() == ["Flo to help"]
+  })
+}
+
+test "someone with no seat takes the holder's, and no standby steps in" {
+  play(() => {
+    (club, _) = two_crews()
+    stand_by(club.flo, :help)
+    wait(20s)
+    (tab, since) = (club.organizer.open_tab("/"), checkpoint())
+    ask_to_swap_bo(tab, "Ann")
+    expect tab.texts(css("dialog p")) == ["Ann would be Tern's helper, and Bo would have no seat."]
+    tab.click("Swap them")
+    expect crews(club) == ["Cy Ann", "Di Ed", "- -"] and club.standing_by() == ["Flo to help"]
+    expect mailed(since) == ["Ann", "Bo"]
+    expect told("ann", since)?.last() == "You're Tern's helper."
+    expect told("bo", since)?.last() == "You have no seat in a safety boat."
+  })
+}
+
+test "each filled seat has a Swap button for an organizer, even after the day, and for nobody else" {
+  play(() => {
+    (club, _) = two_crews()
+    take_seat(club.flo, "Skua", :helper)
+    swap_buttons = css("button", text: "Swap")
+    expect club.bo.open_tab("/").count(swap_buttons) == 0
+    expect club.organizer.open_tab("/").count(swap_buttons) == 5
+    _ = club.finish()
+    expect club.organizer.open_tab("/").count(swap_buttons) == 5
+  })
+}
+
+test "she chooses among the other members, and is told at once if one may not drive" {
+  play(() => {
+    ((club, _), _) = (two_crews(), joined("hal"))
+    tab = club.organizer.open_tab("/")
+    tab.click("Swap Cy, Tern's driver")
+    tab.type("With whom?", "@")
+    expect tab.texts(css("[role=option]")).map(it => Text(it.cut(' ').0))
+      == ["Ann", "Bo", "Di", "Ed", "Flo", "Gus", "The"]
+    choose(tab, "Bo")
+    expect tab.has_text(css("dialog"), "Bo hasn't been approved to drive.")
+    choose(tab, "Gus")
+    tab.click("Swap them")
+    expect crews(club) == ["Gus Bo", "Di Ed", "- -"]
+  })
+}
+
+test "she's told why if the seat changes while the question is open, and nobody is swapped back" {
+  is_swapped = each(true, false)
+  play(() => {
+    (club, _) = two_crews()
+    (tab, olga) = (club.organizer.open_tab("/"), another_organizer(club))
+    ask_to_swap_bo(tab, "Ed")
+    if is_swapped { swap(olga, club.bo, club.ed) } else { empty_seat(club.bo, "Tern", :helper) }
+    wait(20s)
+    before = olga.send(Server.harbor.get())
+    tab.click("Swap them")
+    expect tab.has_text(
+      css("body"),
+      "Bo's seat has changed since you saw it, so nobody was swapped.",
+    )
+    expect olga.send(Server.harbor.get()) == before
+  })
+}
+
+test "a standby who steps in while she's choosing isn't swapped in the holder's place" {
+  play(() => {
+    (club, _) = two_crews()
+    stand_by(club.flo, :help)
+    tab = club.organizer.open_tab("/")
+    tab.click("Swap Bo, Tern's helper")
+    empty_seat(club.bo, "Tern", :helper)
+    wait(20s)
+    choose(tab, "Ed")
+    expect tab.has_text(css("dialog"), "Bo no longer has a seat.")
+    expect crews(club) == ["Cy Flo", "Di Ed", "- -"]
+  })
+}
+
+test "the longest names fit in both dialogs on a phone" {
+  play(() => {
+    ((club, _), long) = (two_crews(), "W".repeat(100))
+    rename(club.bo, "Bo", long)
+    tab = club.organizer.open_tab("/")
+    tab.resize(390, 800)
+    tab.click("Swap {long}, Tern's helper")
+    expect not tab.overflows_horizontally(css("dialog"))
+    choose(tab, "Ed")
+    expect tab.has_text(css("dialog"), "would be") and not tab.overflows_horizontally(css("dialog"))
+  })
+}
+
+test "a swap whose reply is lost is made once" {
+  play(() => {
+    (club, _) = two_crews()
+    tab = club.organizer.open_tab("/")
+    ask_to_swap_bo(tab, "Ed")
+    tab.set_network(:lost_reply(1))
+    tab.click("Swap them")
+    expect test_tabs.becomes_true(30s, () => tab.is_visible("They've changed places."))
+    expect crews(club) == ["Cy Ed", "Di Bo", "- -"]
   })
 }

@@ -43,3 +43,8 @@ h3 { margin: 0; font-size: 1.2rem; font-weight: 800 }
   .flotilla h3 { width: auto }
   .dinghies.flock { grid-column: 1 / -1; grid-template-columns: repeat(3, 1fr) }
 }
+
+/* Beside the boat, a seat's two buttons would leave no room for the name. */
+@media (max-width: 30rem) {
+  .flotilla.has-swaps header { grid-column: 1 / -1 }
+}

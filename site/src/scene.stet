@@ -19,7 +19,7 @@ pub view Sea(harbor: Harbor, on.pick: Int) {
 }
 
 view Flotilla(boat: SafetyBoat, harbor: Harbor, on.pick: Int) {
-  <article class="flotilla" aria-label={boat.name}>
+  <article class="flotilla" class.has-swaps={harbor.is_organizer} aria-label={boat.name}>
     <header>
       <h3>{boat.name}</h3>
       for berth in boat.berths { <SeatView boat={boat} berth={berth} harbor={harbor}/> }

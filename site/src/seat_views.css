@@ -1,7 +1,9 @@
 .seat p, .seat h4 { margin: 0 }
 
 .filled { display: flex; align-items: center; gap: .5rem; min-width: 0; padding: .3rem .9rem .3rem .4rem; border-radius: 2rem; background: var(--muted); color: var(--foreground) }
-.filled :global(button) { margin-inline-end: -.5rem; border-radius: 50% }
+.filled > :global(button) { flex: none; border-radius: 2rem }
+.filled > :global(button:not(.icon)) { border: 1px solid var(--muted-foreground) }
+.filled > :global(button.icon) { margin-inline: -.25rem -.5rem }
 .filled p { display: grid; flex: 1; line-height: 1.15 }
 
 .vacant { display: grid; gap: .4rem; padding: .75rem; border: 2px dashed var(--border); border-radius: .9rem }

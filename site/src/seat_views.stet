@@ -7,11 +7,12 @@ import ./drawings { Sailboat }
 import ./member_picker { AssignButton }
 import ./roster { empty_posts }
 import ./seat_buttons { GiveUpButton, VolunteerButton }
+import ./swap_button { SwapButton }
 import ./wording
 
 pub view SeatView(boat: SafetyBoat, berth: Berth, harbor: Harbor) {
   match berth.occupant {
-    :crew(crew) => <FilledSeat boat={boat} crew={crew}/>
+    :crew(crew) => <FilledSeat boat={boat} crew={crew} harbor={harbor}/>
     :vacancy(vacancy) => <EmptySeat
       boat={boat}
       post={berth.post}
@@ -21,7 +22,7 @@ pub view SeatView(boat: SafetyBoat, berth: Berth, harbor: Harbor) {
   }
 }
 
-view FilledSeat(boat: SafetyBoat, crew: Crew) {
+view FilledSeat(boat: SafetyBoat, crew: Crew, harbor: Harbor) {
   <div class="seat filled">
     <Avatar name={crew.name}/>
     <p>
@@ -29,6 +30,7 @@ view FilledSeat(boat: SafetyBoat, crew: Crew) {
         {if crew.is_me { "You" } else { crew.name }}
       </b>
     </p>
+    if harbor.is_organizer { <SwapButton crew={crew} boat_name={boat.name}/> }
     if crew.may_change {
       <GiveUpButton
         crew={crew}
