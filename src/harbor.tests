@@ -13,6 +13,7 @@ import ./seats { crewed_boat, empty_seat }
 import ./state { Notice, Title, UserName }
 import ./drivers
 import ./standbys
+import ./swaps
 
 with scenarios, test_tabs
 
@@ -130,6 +131,28 @@ test "free places are drawn, and the headline says what's needed next" {
     expect headline(tab)
       == "1 child is waiting on the beach. It will take another safety boat to launch them."
   })
+}
+
+test "the headline asks for one volunteer if a standby would step in beside the reader" {
+  play(() => {
+    (club, gus) = swaps.two_crews()
+    tabs = [club.ann.open_tab("/"), club.flo.open_tab("/"), gus.open_tab("/")]
+    expect_asked_for(tabs, [
+      "a driver and a helper",
+      "a driver and a helper",
+      "a driver and a helper",
+    ])
+    standbys.stand_by(club.flo, :help)
+    expect_asked_for(tabs, ["a driver", "a driver and a helper", "a driver"])
+    standbys.stand_by(gus, :drive)
+    expect_asked_for(tabs, ["a driver or a helper", "a driver or a helper", "a driver"])
+  })
+}
+
+fn expect_asked_for(tabs: [BrowserTab], needed: [Str]) {
+  wait(5s)
+  expect tabs.map(headline)
+    == needed.map(it => "1 child is waiting on the beach. With {it} for Skua, 1 would get afloat.")
 }
 
 test "the start list has each crew, who races with which boat, and who waits" {

@@ -38,8 +38,15 @@ pub fn headline(harbor: Harbor) -> Text {
   waiting = "{harbor.beach.size.with_noun("child is", "children are")} waiting on the beach."
   nearest = harbor.moored.min_by(boat => empty_posts(boat).size)
     else return "{waiting} It will take another safety boat to launch them."
-  needed = crew_needed(nearest)
+  needed = volunteers_needed(nearest)
   "{waiting} With {needed} for {nearest.name}, {harbor.next_to_launch.size} would get afloat."
+}
+
+// One volunteer is enough in a seat that names a standby to step in beside them.
+fn volunteers_needed(boat: SafetyBoat) -> Text {
+  enough = boat.berths.filter(it => it.occupant is :vacancy(seat) and seat.standby is not none)
+  if enough.is_empty() { return crew_needed(boat) }
+  enough.map(berth => "a {berth.post.noun}").join(" or ")
 }
 
 fn room_left(harbor: Harbor) -> Text {
