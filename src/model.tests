@@ -20,6 +20,7 @@ import ./people { as_candidate, as_listed, id_of, invited }
 import ./regatta { Cover, Details }
 import ./seats
 import ./standbys
+import ./swaps
 
 const boat_names: [Str] = ["Puffin", "Tern", "Skua"]
 
@@ -124,6 +125,15 @@ fn Model.may_move(self, person: Int, boat: Int, post: Post) -> Bool {
     and not @seats.has((from_boat, from_post.other()))
 }
 
+fn Model.may_hold(self, person: Int, seat: (Int, Post)?) -> Bool {
+  seat?.1 != :driver or @approved.has(person)
+}
+
+fn Model.seat_name(self, person: Int) -> Text? {
+  (boat, post) = try @seat_of(person)
+  "{boat_names[boat]}'s {post.noun}"
+}
+
 fn Model.place_of(self, sailor: Text) -> Place {
   if @confirmed.has(sailor) { return :afloat }
   :beach((@queue.find(sailor) else panic("not entered")) + 1)
@@ -174,8 +184,8 @@ fn Model.news(self, person: Int) -> List<Text> {
   })
 
   if lines.is_empty() { lines.push("You have no dinghy entered.") }
-  lines.push(match @seat_of(person) {
-    some((boat, post)) => "You're {boat_names[boat]}'s {post.noun}."
+  lines.push(match @seat_name(person) {
+    some(seat) => "You're {seat}."
     none => "You have no seat in a safety boat."
   })
 
@@ -279,6 +289,25 @@ fn Club.give_up(edit self, person: Int, boat: Int, post: Post) -> Bool {
   call = Server.seats.give_up(Seen.of(crew(@people[0], boat_names[boat], post).holding))
   if not agrees(@people[person].post_call(call), @model.may_change(person, holder)) { return false }
   @model.unseat(holder)
+  true
+}
+
+// The organizer is shown the swap, and `person` agrees to it.
+fn Club.swap(edit self, person: Int, boat: Int, post: Post, chosen: Int) -> Bool {
+  holder = copy (@model.seats.get((boat, post)) else return false)
+  theirs = @model.seat_of(chosen)
+  asking = Server.swaps.preview(@ids[holder], @ids[chosen])
+  is_fair =
+    chosen != holder and @model.may_hold(chosen, (boat, post)) and @model.may_hold(holder, theirs)
+  if not is_fair { return agrees(@people[0].post_call(asking), false) }
+  shown = @people[0].send(asking)
+  reply = @people[person].post_call(Server.swaps.agree(Seen.of(shown.swap)))
+  if not agrees(reply, person == 0 and @model.is_member(chosen)) { return false }
+  @model.seats[(boat, post)] = chosen
+  if theirs is some(seat) { @model.seats[seat] = holder }
+  @model.leave_list(chosen)
+  expect [shown.holder, shown.chosen].map(it => (it.name, it.seat))
+    == [holder, chosen].map(it => (@model.name_of(it), @model.seat_name(it)))
   true
 }
 
@@ -531,6 +560,7 @@ table Step      | weight: Size {
   assign        | 35
   move          | 70
   give_up       | 8
+  swap          | 30
   approve       | 25
   revoke        | 6
   rename        | 6
@@ -557,7 +587,7 @@ fn pick_actor(step: Step, model: Model, edit dice: random.Rng) -> Int {
 
     // Half of these are the organizer's, so that enough of them are allowed.
     :enter_for | :edit_entry | :withdraw | :assign | :give_up | :stand_by | :change_offer
-      | :stand_down => if dice.below(2) == 0 { 0 } else { dice.below(people_count) }
+      | :stand_down | :swap => if dice.below(2) == 0 { 0 } else { dice.below(people_count) }
     else => 0
   }
 }
@@ -578,8 +608,12 @@ fn Club.take(edit self, step: Step, actor: Int, edit dice: random.Rng, new_sailo
     :assign => @assign(actor, person, boat, post)
     :move => @move(actor, boat, post)
     :give_up => @give_up(actor, boat, post)
+    :swap => @swap(actor, boat, post, person)
     :approve => @approve(person)
-    :revoke => @revoke(person)
+
+    // Up to half are of a seated driver, or few would have a standby step in.
+    :revoke =>
+      @revoke(if post is :driver { @model.seats.get((boat, post)) else person } else { person })
     :rename => @rename(actor, "Parent of {new_sailor}")
     :capitalize => @rename(actor, @model.name_of(actor).upper_ascii())
     :set_cover => @set_cover(dice.below(4) + 1)
