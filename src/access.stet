@@ -72,6 +72,8 @@ pub fn permit_new_sailor(tx: Tx) {
 
 // An organizer signs people up by their id, which may come from a list that's out of date.
 pub fn check_is_member(db: State, tx: Tx, id: Str) {
+  claim succeeds == is_in_club(db, tx, id)
+
   is_member = match tx.members.get(id) {
     some(account) => account.role >= Role.member.rank() and not account.disabled
     none => sample.is_sample(id) and db.names.has(id)
@@ -80,6 +82,14 @@ pub fn check_is_member(db: State, tx: Tx, id: Str) {
   if not is_member {
     fail calls.invalid("That person isn't a member of the club.")
   }
+}
+
+pub spec fn is_in_club(db: State, tx: Tx, id: Str) -> Bool {
+  if tx.members.get(id) is some(account) {
+    return account.role >= Role.member.rank() and not account.disabled
+  }
+
+  sample.is_sample(id) and db.names.row(id) is not none
 }
 
 // Whether a new name would need approving. An organizer could approve her own.

@@ -83,6 +83,11 @@ export query get(user: User, db: State, now: Now) -> Harbor {
       and result.places == lineup.crews(db) * db.regatta.cover
   }
 
+  // The flocks go to the boats in this order, which a swap is proved to keep.
+  claim if succeeds {
+    result.crewed.map(boat => boat.id) == lineup.crewed_boat_ids(db)
+  }
+
   // Each boat is there once, with its own crew.
   claim if succeeds {
     shows_crewed(db, truth, reader, result.crewed)
@@ -131,6 +136,7 @@ fn Roster.may_change(self, owner_id: Str) -> Bool {
 
 fn Roster.crewed_boats(self) -> List<SafetyBoat> {
   claim shows_crewed(@db, @lineup, @reader(), result)
+  claim result.map(boat => boat.id) == lineup.crewed_boat_ids(@db)
   claim result.flat_map(boat => numbers(boat.flock))
     == @lineup.queue[..min(result.size * @lineup.cover, @lineup.queue.size)]
 

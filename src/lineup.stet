@@ -54,13 +54,42 @@ pub fn is_crewed(db: State, boat_id: Str) -> Bool {
 pub fn crewed_boat_ids(db: State) -> List<Text> {
   claim is_permutation(result, boat_ids(db).filter(id => has_full_crew(db, id)))
 
-  ids = db.boats.all().keys()
-  prove identical(ids, boat_ids(db))
-  ids.filter(id => is_crewed(db, id)).sorted_by(id => last_boarded(db, id))
+  earliest_first(crewings(db))
 }
 
-fn last_boarded(db: State, boat_id: Str) -> Int {
-  Post.all.filter_map(post => db.seats.get(try db.holder(boat_id, post))?.boarded()).max() else 0
+// A crewed boat, and when each of its crew boarded.
+data Crewing { boat_id: Text, driver: Int, helper: Int }
+
+fn crewings(db: State) -> List<Crewing> {
+  claim result.map(it => it.boat_id) == boat_ids(db).filter(id => has_full_crew(db, id))
+  claim every it in result {
+    is_boarded_at(db, it.boat_id, :driver, it.driver)
+      and is_boarded_at(db, it.boat_id, :helper, it.helper)
+  }
+
+  ids = db.boats.all().keys()
+  prove identical(ids, boat_ids(db))
+  crewed = ids.filter(id => is_crewed(db, id))
+  prove crewed == ids.filter(id => has_full_crew(db, id))
+  boats = crewed.map(id => {
+    Crewing { boat_id: id, driver: boarded(db, id, :driver), helper: boarded(db, id, :helper) }
+  })
+
+  prove boats.map(it => it.boat_id) == crewed
+  boats
+}
+
+fn earliest_first(boats: [Crewing]) -> List<Text> {
+  claim is_permutation(result, boats.map(it => it.boat_id))
+
+  boats.sorted_by(it => max(it.driver, it.helper)).map(it => it.boat_id)
+}
+
+fn boarded(db: State, boat_id: Str, post: Post) -> Int {
+  claim is_boarded_at(db, boat_id, post, result)
+
+  holder_id = db.holder(boat_id, post) else panic("its boat is crewed")
+  db.seats.get(holder_id)?.boarded() else panic("its holder came from this table")
 }
 
 pub fn Lineup.places(self) -> Int { @crewed_boats * @cover }
@@ -262,6 +291,49 @@ pub proof fn keeping_the_seats(before: State, after: State) {
   claim crews(after) == crews(before)
   claim every id: Text {
     every post: Post { after.is_filled(id, post) == before.is_filled(id, post) }
+  }
+}
+
+// The flocks depend on when each seat was boarded, and not on who is in it.
+pub proof fn keeping_the_boarding_order(before: State, after: State) {
+  require identical(after.boats, before.boats),
+    before.has_one_to_a_seat(),
+    after.has_one_to_a_seat()
+  require has_boardings_of(after, before), has_boardings_of(before, after)
+  claim crews(after) == crews(before)
+  claim crewed_boat_ids(after) == crewed_boat_ids(before)
+
+  prove every id: Text {
+    every post: Post { after.is_filled(id, post) == before.is_filled(id, post) }
+  }
+
+  prove every id: Text { has_full_crew(after, id) == has_full_crew(before, id) }
+
+  spec ids = boat_ids(before)
+  prove identical(boat_ids(after), ids)
+  filter_same(ids, id => has_full_crew(after, id), id => has_full_crew(before, id))
+  if crewings(before) returns was and crewings(after) returns now {
+    prove now.map(it => it.boat_id) == was.map(it => it.boat_id)
+    prove every i in 0..was.size { now[i].boat_id == was[i].boat_id }
+    prove every i in 0..was.size { now[i] == was[i] }
+    prove identical(now, was)
+  }
+}
+
+pub spec fn has_boardings_of(db: State, other: State) -> Bool {
+  every id: Text {
+    if other.seats.row(id) is some(seat) {
+      is_boarded_at(db, seat.boat_id, seat.post, seat.boarded())
+    }
+  }
+}
+
+spec fn is_boarded_at(db: State, boat_id: Str, post: Post, number: Int) -> Bool {
+  any id: Text {
+    db.seats.row(id) is some(seat)
+      and seat.boat_id == boat_id
+      and seat.post == post
+      and seat.boarded() == number
   }
 }
 

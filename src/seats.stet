@@ -295,6 +295,7 @@ pub fn seat(edit db: State, member_id: Str, boat_id: Str, post: Post, inherited:
   }
 
   claim if (old db).has_one_to_a_seat() { db.has_one_to_a_seat() }
+  claim if succeeds { db.seats.row(member_id)?.inherited == inherited }
 
   check_may_sit(db, member_id, boat_id, post)
   number = db.take_number()

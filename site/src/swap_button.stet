@@ -27,6 +27,7 @@ view SwapDialog(holder: Crew, on.close) {
 
   <dialog.Dialog aria-label="Swap {holder.name}" on.close={on.close()}>
     <h2>"Swap {holder.name}"</h2>
+    // allow(unchecked-edit): the field starts blank, and sending it saves nothing.
     <form
       on.submit={
         preview = await Server.swaps.preview(holder.holding.holder_id, form)
@@ -50,6 +51,7 @@ fn ask(preview: Preview) {
   question = "Swap {preview.holder.name} and {preview.chosen.name}?"
   places = "{outcome(preview.chosen)}, and {outcome(preview.holder)}."
   if await dialog.confirm(question, places, "Swap them") {
+    // allow(unchecked-edit): it's the very preview that she read, which no refresh changes.
     await Server.swaps.agree(Seen.of(preview.swap))
     toasts.show("They've changed places.", kind: :success)
   }
