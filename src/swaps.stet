@@ -96,7 +96,7 @@ fn check_may_swap(db: State, holder_id: Str, chosen_id: Str) {
 
   if holder_id == chosen_id { fail calls.invalid("Choose another member to swap with.") }
   if not db.seats.has(holder_id) {
-    fail calls.invalid("{account.name_of(db, holder_id)} no longer has a seat.")
+    fail calls.invalid("Whoever had that seat no longer has one.")
   }
 
   if db.seats.get(holder_id)?.post == :driver { seats.check_is_approved(db, chosen_id) }

@@ -114,7 +114,8 @@ test "only an organizer swaps, and only two different members" {
     expect as_shown(organizer, club.bo, club.bo) fails e and e.message == another
     expect organizer.send(Server.swaps.agree(Seen.of(Swap { holder: bo, chosen: bo }))) fails e
       and e.message == another
-    expect swap(organizer, club.flo, club.bo) fails e and e.message == "Flo no longer has a seat."
+    expect swap(organizer, club.flo, club.bo) fails e
+      and e.message == "Whoever had that seat no longer has one."
 
     with_flo = as_shown(organizer, club.bo, club.flo)
     organizer.send(Server.people.remove(as_listed(organizer, id_of(club.flo))))
@@ -328,7 +329,7 @@ test "a standby who steps in while she's choosing isn't swapped in the holder's 
     empty_seat(club.bo, "Tern", :helper)
     wait(20s)
     choose(tab, "Ed")
-    expect tab.has_text(css("dialog"), "Bo no longer has a seat.")
+    expect tab.has_text(css("dialog"), "Whoever had that seat no longer has one.")
     expect crews(club) == ["Cy Flo", "Di Ed", "- -"]
   })
 }
