@@ -6,6 +6,7 @@ import json
 import os
 import subprocess
 import time
+import urllib.error
 import urllib.request
 import uuid
 from concurrent.futures import ThreadPoolExecutor
@@ -58,6 +59,19 @@ def helper_of(boat):
     return boat["berths"][1]["occupant"]["crew"]["holding"]
 
 
+def flocks(harbor):
+    return [(boat["id"], boat["flock"]) for boat in harbor["crewed"]]
+
+
+def agrees(swap):
+    try:
+        call("swaps/agree", seen=swap)
+    except urllib.error.HTTPError as refusal:
+        assert b"seat has changed" in refusal.read()
+        return False
+    return True
+
+
 with server():
     pass  # It starts with no settings and no data.
 
@@ -93,6 +107,22 @@ with server():
 assert seats == ["Clementine's helper"] and len(before["standbys"]) == STANDBYS - 1
 assert helper_of(after["crewed"][0])["holder_id"] == before["standbys"][0]["id"]
 assert after["standbys"] == before["standbys"][1:]
-assert [(boat["id"], boat["flock"]) for boat in after["crewed"]] == [
-    (boat["id"], boat["flock"]) for boat in before["crewed"]
-]
+assert flocks(after) == flocks(before)
+
+with server():
+    holder_id = helper_of(after["crewed"][0])["holder_id"]
+    swaps = [
+        call("swaps/preview", holder_id=holder_id, member_id=standby["id"])["swap"]
+        for standby in after["standbys"]
+    ]
+    with ThreadPoolExecutor(8) as pool:
+        made = [swap for swap, is_made in zip(swaps, pool.map(agrees, swaps)) if is_made]
+
+with server():
+    swapped = call("harbor/get")
+
+# Every standby was to be swapped into one seat. Just one was, and nobody else moved.
+[chosen_id] = [swap["chosen"]["id"] for swap in made]
+assert helper_of(swapped["crewed"][0])["holder_id"] == chosen_id
+assert swapped["standbys"] == [it for it in after["standbys"] if it["id"] != chosen_id]
+assert flocks(swapped) == flocks(after)
