@@ -1,6 +1,6 @@
 # Safety Boat Roster
 
-A sign-up for a club's junior regatta, where racing places depend on safety crews. Members enter a dinghy, or take a seat as a safety boat's driver or helper. Each boat with both seats filled launches six more dinghies from the beach, and each empty seat says whose children it would get afloat. A member with no seat can stand by, and steps in as soon as a boat is one person short. Parents are emailed when a child is launched or sent back, and there's a start list to print for the day.
+A sign-up for a club's junior regatta, where racing places depend on safety crews. Members enter a dinghy, or take a seat as a safety boat's driver or helper. Each boat with both seats filled launches six more dinghies from the beach, and each empty seat says whose children it would get afloat. A member with no seat can stand by, and steps in as soon as a boat is one person short. An organizer can swap a seat's holder with any other member, and no child moves. Parents are emailed when a child is launched or sent back, and there's a start list to print for the day.
 
 ## Starting it
 It's written in Stet, and needs Node 22.15 or later to develop.
@@ -46,6 +46,12 @@ Organizers can make other organizers, and any of them can demote or remove anoth
 
 Stepping in (src/stepping_in.stet) is proved to choose the standby whose turn it is, whoever made the change, and to fill only a seat that's all that its boat lacks. The order in which several such seats are filled is only tested. A replacement is proved to cost no racing place, but that the boat keeps its own flock is only tested.
 
+**Of swapping two members** (src/swaps.stet):
+- A swap puts each where the other was, with a seat or with none, and leaves neither standing by. It changes nobody else's seat or place on the list, and no entry or approval. A refused one changes nothing.
+- Afterwards the same children are afloat, each behind the same boat.
+- It's made just when they're two different members, the first has a seat, both sit as the organizer's screen sent, and neither would drive unapproved.
+- The preview has their names, how they sit now, and each one's new seat. Wording a seat's name is only tested, and so is that the page sends back the preview that she read.
+
 Approving a driver is proved to approve just that member, and only under the name that the organizer's screen sent.
 
 A mutation that's added later needs its own claims of what people are told, and of who gains or loses places. Removing the sample's members is proved to leave each real member their name, seat, entries and approval, and their place on the list unless they step in, and to take away the sample's club name and notice but no other detail. That they return to a new roster's is only tested. Loading the sample is proved to set no day and to put nobody on the standby list, and the rest of it is only tested.
@@ -58,16 +64,16 @@ A mutation that's added later needs its own claims of what people are told, and 
 
 ## What's only tested
 Everything else is, including all of the page, the accounts, the refusal of a child or a hull that's entered twice, and that outsiders learn nothing. `stet test --thorough --scripts` runs the tests, some of which need Chromium.
-- src/model.tests plays long runs against the server and against a model that follows the brief and the tickets word for word. They have every kind of sign-up, by members and by the organizer, and rename drivers, remove boats and members, and finish and postpone the regatta. After each step it compares the roster, each boat's flock, the standbys and everyone's mail.
+- src/model.tests plays long runs against the server and against a model that follows the brief and the tickets word for word. They have every kind of sign-up, by members and by the organizer, and swap members, rename drivers, remove boats and members, and finish and postpone the regatta. After each step it compares the roster, each boat's flock, the standbys and everyone's mail.
 - The scenes beside each feature use the real page as several people, with old screens, races, lost replies and crashes.
 - src/notices.tests makes the mail relay slow and takes it down. A parent's last mail to arrive is the true one, unless a relay still delivers one that it never confirmed.
 - src/sample.tests checks where the warning about made-up people appears, and draws rosters to see that removing the sample names just those who go back.
 - src/state.tests breaks the store's rules on purpose.
 - src/access.tests tries each route as a stranger, a newcomer and another member.
-- test/big_regatta.py gives the built server 500 entries and 200 standbys, eight at a time, and restarts it.
+- test/big_regatta.py gives the built server 500 entries, 200 standbys and a swap for each of those into one seat, eight at a time, and restarts it.
 
 ## Finding your way
-Start at src/state.stet for the data and its rules, src/lineup.stet for who is afloat, src/stepping_in.stet for which standby fills a seat, and src/access.stet for who may do what. src/harbor.stet is the query behind the picture, which is drawn from site/src/harbor_screen.stet.
+Start at src/state.stet for the data and its rules, src/lineup.stet for who is afloat, src/stepping_in.stet for which standby fills a seat, src/swaps.stet for swapping two members, and src/access.stet for who may do what. src/harbor.stet is the query behind the picture, which is drawn from site/src/harbor_screen.stet.
 
 The page uses Stet's look, data table, dialogs, toasts, menus, tooltips, combobox, avatars and icons. It leaves out extra/sortable, because nobody may reorder the queue or the standby list, and tabs, because each screen has an address of its own. The boats and the jetty are drawn by hand, since no icon shows who is aboard.
 
