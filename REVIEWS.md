@@ -19,3 +19,29 @@ I saw each of these, and the likeliest to hurt is first. None breaks the brief, 
 5. **"Seat someone" may not do what its seat says.** Gus stands by to drive. Skua's driver's seat tells her that it gets Kit afloat, and that "Gus would step in as helper". She gives it to Gus, and Kit still waits.
 6. **One child can hold two places in the queue.** Ann and Bo each enter Mia with no sail number, and both are accepted. So are two entries of "Another class" with one sail number, which NOTES.md doesn't mention.
 7. **An organizer who stands by can be seated with no message.** She stands by to help, empties Ed's seat after the day, and postpones. She's now Gull's helper, and Zoe and Sam are afloat on that. She gets no mail, and is told only "The regatta has been saved.", though Set up lists her in Gull.
+
+## 2027-01-09, of d73c483
+**I found one bug.** I looked where the review above didn't.
+
+### The bug: the start list's Print button leaves most of a long list off the paper
+- **Input.** Crew eight boats with a cover of 12, and enter 90 dinghies. Open the start list in Chromium, in a window of 1280 by 800, and press **Print**.
+- **The right answer** is all 90 children, each with their safety boat. README.md promises "a start list to print for the day", and it's how the race officer knows who is on the water.
+- **What it did.** Under "Racing (90)", the print preview has the first 10 children, then "[… +80]", and then pages with no names on them.
+- **A shorter way to see it.** Load the sample, enter 77 more dinghies, and press **Print**. "Waiting on the beach (85)" has only Hana, and then "[… +84]". With 81 waiting, the list isn't cut.
+- It takes the page's own button, in a browser with a real print preview. With no display, start Chromium with `--ozone-platform=headless` in place of `--headless`. The whole list is printed by a `print()` from outside that button, by DevTools' `Page.printToPDF`, and by a scene's `set_printing(true)`.
+
+### What else I tried
+- Mail, on the built server with a relay of my own: ten kinds of refusal, 20 bad addresses among good ones, addresses with capitals, accents and quotes, a SITE_URL with a path, and 1,200 invitations.
+- Accounts: an invitation that expired while its member had a seat; old links and sessions after a removal, a restore and a new password; and restarts with ADMIN_EMAIL naming someone who was demoted, removed, invited or already a member.
+- On the page: saving again after a postponement, a cancelled question and a lost reply; two people editing one entry; dialogs left open while the roster changed; a demotion or the end of a session with a screen open; three hours with no server; and dark mode.
+- In Chromium: the harbor with 3,000 entries, which took 2.5 s to open, and scrolling a start list of 220 on a phone.
+- I couldn't try `stet deploy docker` or out/backup, since Stet's extra tools weren't installed.
+
+### For the owner to decide
+I saw each of these, and the likeliest to hurt is first. They start from the same roster as those above.
+
+1. **One refusal by the relay can drop a mail for good.** Ann's last mail says that Zoe and Sam have racing places. Ed gives up his seat while the relay is answering "550 Sender quota exceeded" or "552 5.2.2 Mailbox full". Three seconds later it works again, but her mail isn't tried again, even after a restart. Only the log says so, and README.md speaks only of dropping a mail after three days. Should a refused mail be tried again?
+2. **A regatta with no day is never over, so its crews count for next year.** The day is optional, and "Start the next regatta" clears it. She leaves it blank, and eleven months later saves March 4, 2028. She's asked nothing, and last spring's crews and entries stand. Should a day be required before anyone signs up?
+3. **Removing a parent loses their children's places for good, and the question doesn't name them.** For Ann it says only "any seat or entries of theirs will be given up". Her five entries go, and so does a sixth that she makes while the question is open. "Restore" brings none back. Should it name the children, as giving up a seat does?
+4. **Many members have no way to ask to drive.** The only button for that is on an empty driver's seat that the reader could take. Bo, who helps in a full crew, has none on any screen. Once Gus drives Skua, neither has Flo, who might want to stand by to drive. The organizer can still approve them unasked.
+5. **An organizer who stands by can seat herself with "Seat someone".** She stands by to help. Skua's driver's seat tells her "Nobody gets afloat until there's a helper too", and she gives it to Gus. She's now Skua's helper and Kit is afloat on that, with no question, message or mail for her, though the harbor shows it. This is case 7 above, on an ordinary day.
