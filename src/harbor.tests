@@ -179,6 +179,23 @@ test "the start list has each crew, who races with which boat, and who waits" {
   })
 }
 
+type Entered = Int where 0 <= it <= 250
+type Scrolled = Int where 0 <= it <= 10_000
+
+// A browser may print the page just as it stands, so no row can wait to be drawn until it's needed.
+test "the start list always has each child once, in order" (count: Entered, scrolled: Scrolled) {
+  set_time_limit(2m)
+  play(() => {
+    organizer = sample_club()
+    for i in 0..count { enter_all(organizer, ["Child {i}"]) }
+    tab = organizer.open_tab("/start-list")
+    tab.resize(1280, 800)
+    tab.scroll_by(css("html"), 0.0, F64(scrolled))
+    expect tab.texts(css(".racing tbody tr > :first-child")) == afloat(organizer)
+    expect tab.texts(css(".waiting tbody tr > :first-child")) == beach(organizer)
+  })
+}
+
 test "the appeal says which seats are empty, and names no child" {
   play(() => {
     tab = sample_club().open_tab("/")
