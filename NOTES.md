@@ -30,6 +30,7 @@
 17. Nobody is both seated and standing by.
 18. A swap happens whole or not at all, and changes nobody else's sign-up.
 19. After a swap, the same children are afloat, each behind the same boat.
+20. The printed start list has every child and every standby exactly once, however many there are.
 
 ## Other rules
 - Anyone may make an account, but sees nothing until an organizer lets them in. She can invite people instead.

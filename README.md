@@ -79,12 +79,13 @@ Everything else is, including all of the page, the accounts, the refusal of a ch
 - src/sample.tests checks where the warning about made-up people appears, and draws rosters to see that removing the sample names just those who go back.
 - src/state.tests breaks the store's rules on purpose.
 - src/access.tests tries each route as a stranger, a newcomer and another member.
+- test/print_preview.py presses the start list's Print button in Chromium, with 190 entries and 100 standbys, and reads every sheet.
 - test/big_regatta.py gives the built server 500 entries, 200 standbys and a swap for each of those into one seat, eight at a time, and restarts it.
 
 ## Finding your way
 Start at src/state.stet for the data and its rules, src/lineup.stet for who is afloat, src/stepping_in.stet for which standby fills a seat, src/swaps.stet for swapping two members, and src/access.stet for who may do what. src/harbor.stet is the query behind the picture, which is drawn from site/src/harbor_screen.stet.
 
-The page uses Stet's look, data table, dialogs, toasts, menus, tooltips, combobox, avatars and icons. It leaves out extra/sortable, because nobody may reorder the queue or the standby list, and tabs, because each screen has an address of its own. The boats and the jetty are drawn by hand, since no icon shows who is aboard.
+The page uses Stet's look, data table, dialogs, toasts, menus, tooltips, combobox, avatars and icons. It leaves out extra/sortable, because nobody may reorder the queue or the standby list, and tabs, because each screen has an address of its own. The start list draws all of its tables' rows itself, so that they're all printed. The boats and the jetty are drawn by hand, since no icon shows who is aboard.
 
 ## Putting it online
 A release from before the standby list won't open data that this one has saved, so back it up before you upgrade.

@@ -192,14 +192,12 @@ if not shutil.which("chromium"):
     pathlib.Path(os.environ["SKIP_FILE"]).write_text("it needs Chromium")
     raise SystemExit
 
-expected = [f"Racing({BOATS * COVER})"]
-for number in range(BOATS * COVER):
-    expected += [f"Child{number:03}", f"Boat{number // COVER}"]
-expected += [f"Waitingonthebeach({ENTRIES - BOATS * COVER})"]
-expected += [f"Child{number:03}" for number in range(BOATS * COVER, ENTRIES)]
-expected += [f"Standingby({STANDBYS})"] + [f"Standby{number:03}" for number in range(STANDBYS)]
+racing = BOATS * COVER
+headings = [f"Racing({racing})", f"Waitingonthebeach({ENTRIES - racing})", f"Standingby({STANDBYS})"]
+rows = [it for n in range(racing) for it in [f"Child{n:03}", f"Boat{n // COVER}"]]
+rows += [f"Child{n:03}" for n in range(racing, ENTRIES)]
+rows += [f"Standby{n:03}" for n in range(STANDBYS)]
 name = r"Child\d{3}|Standby\d{3}"
-heading = r"(?:Racing|Waitingonthebeach|Standingby)\(\d+\)"
 
 with running([os.environ["PROGRAM"]], env={**os.environ, **SETTINGS}):
     wait_for("the server", lambda: client.open(f"{URL}/healthz", timeout=5).status)
@@ -208,8 +206,8 @@ with running([os.environ["PROGRAM"]], env={**os.environ, **SETTINGS}):
         sheets = print_start_list(scrolled)
         text = "".join(sheets)
         assert "[…" not in text, re.findall(r"\[….*?\]", text)
-
-        # The boats and their crews are listed first.
-        lists = text[text.index("Racing("):]
-        assert re.findall(rf"{heading}|{name}|Boat\d", lists) == expected, lists
         assert all(re.search(name, sheet) for sheet in sheets), sheets
+
+        # A sheet's headings are saved before its rows, wherever they are on it.
+        assert re.findall("|".join(map(re.escape, headings)), text) == headings, text
+        assert re.findall(rf"{name}|Boat\d", text[text.index("Child"):]) == rows, text

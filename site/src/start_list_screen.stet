@@ -80,6 +80,22 @@ fn crew_names(boat: SafetyBoat) -> Text {
     .join(", ")
 }
 
+// A long data table usually draws just the rows that are in view, and a printout then lacks the
+// rest. This draws them all.
+view WholeTable<T: fields.Fields + Owned + Copy>(
+  table: data_table.table<T>,
+  label: Str,
+  empty: Str = "",
+) {
+  <data_table.Table table={table} label={label} empty={empty}>
+    view body() {
+      for index, row in table.page key row.id {
+        <data_table.TableRow table={table} index={index} row={row}/>
+      }
+    }
+  </data_table.Table>
+}
+
 // It isn't in pages, since a printout has to have every child on it.
 view Lines(sailors: List<Sailor>, boats: List<SafetyBoat>, label: Str, empty: Str) {
   live lines = List.filled_by(sailors.size, i => line(i + 1, sailors[i], boats))
@@ -98,7 +114,7 @@ view Lines(sailors: List<Sailor>, boats: List<SafetyBoat>, label: Str, empty: St
   live table =
     data_table.table(@lines, it => "{it.order}", @columns, default_sort: "order", is_paged: false)
 
-  <data_table.Table table={@table} label={label} empty={empty}/>
+  <WholeTable table={@table} label={label} empty={empty}/>
 }
 
 fn line(order: Int, sailor: Sailor, boats: [SafetyBoat]) -> Line {
@@ -127,5 +143,5 @@ view StandbyLines(standbys: List<Standby>) {
   live table =
     data_table.table(@lines, it => "{it.order}", @columns, default_sort: "order", is_paged: false)
 
-  <data_table.Table table={@table} label="Standing by"/>
+  <WholeTable table={@table} label="Standing by"/>
 }
