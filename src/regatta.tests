@@ -1,4 +1,5 @@
 import test_tabs { BrowserTab, css }
+import time
 import server/scenarios { TestClient, checkpoint, day, move_clock, wait }
 import ../share/club { Post }
 import ./account { UserName, signed_in }
@@ -8,7 +9,8 @@ import ./main { play }
 import ./people { invited }
 import ./sample { sample_club }
 import ./seats { crewed_boat, empty_seat }
-import ./standbys { stand_by }
+import ./standbys { Club, mailed, stand_by }
+import ./swaps { two_crews }
 
 with scenarios, test_tabs
 
@@ -291,5 +293,51 @@ test "neither choice saves a day that has passed, and only a finished regatta ha
     expect organizer.send(Server.regatta.save_as_next(seen, Edit.of(undated, undated))) fails e
       and e.message == "This regatta isn't over."
     expect afloat(organizer) == ["Mia"]
+  })
+}
+
+// ## A new day for any regatta
+
+// Saves a day, or "" for none, and keeps any sign-ups. It returns once the mail has gone.
+pub fn set_day(organizer: TestClient, new_day: Str) {
+  was = organizer.send(Server.regatta.setup()).details
+  change = Edit.of(was, Details { ..was, day: time.Date.parse(new_day) })
+  _ = organizer.send(Server.regatta.postpone(change))
+  wait(20s)
+}
+
+// Tern and Gull are crewed, Ann has five entries, and all the mail has gone.
+pub fn club_racing_on(first_day: Str) -> Club {
+  (club, _) = two_crews()
+  set_day(club.organizer, first_day)
+  club
+}
+
+test "she's asked on the morning after, with no day, and later, and the next regatta starts empty" {
+  (first_day, days_later) = each(("2027-03-06", 6), ("", 6), ("2027-03-06", 7))
+  play(() => {
+    club = club_racing_on(first_day)
+    move_clock(day * days_later)
+    (office, since) = (club.organizer.open_tab("/setup"), checkpoint())
+    ask_about_next_spring(office)
+    expect (saved_day(club.ann) else "") == first_day
+    expect office.texts(css("dialog :is(h2, p, button)")) == [
+      "The same regatta, or the next one?",
+      "This regatta has 5 entries and 4 seats.",
+      "If it's the same one, you can keep them. The next regatta clears them, which can't be undone.",
+      "Cancel",
+      "Keep the sign-ups",
+      "It's the next regatta",
+    ]
+    office.click("Cancel")
+    expect (saved_day(club.ann) else "") == first_day and mailed(since).is_empty()
+
+    office.click("Save")
+    office.click("It's the next regatta")
+    expect saved_day(club.ann) == "2028-03-04"
+    expect club.organizer.send(Server.regatta.setup()).sign_ups
+      == (SignUps { entries: [], seats: [], standbys: [] })
+    signed_up: List<Text> = ["Ann", "Bo", "Cy", "Di", "Ed"]
+    expect mailed(since) == if days_later == 7 { [] } else { signed_up }
   })
 }
