@@ -27,7 +27,7 @@ claim never uses private_rows.read_as except [access.entry, state.State.rules]
 // This makes a Member of any account that it's given, so a query could pass for anyone.
 claim never uses access.recipient except [notices.send]
 
-// Nothing but an organizer's choice carries a finished regatta's sign-ups over to another day.
+// Nothing but an organizer's choice carries the sign-ups over to another day.
 claim never uses state.State.postpone except [regatta.postpone]
 
 // The rules trust the caller's role, and this would let a mutation give anyone any role.

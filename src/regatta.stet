@@ -50,7 +50,7 @@ export mutation update(_: Staff, edit db: State, edit tx: Tx, change: Edit<Detai
       .with_code("finished")
   }
 
-  db.set_details(tx, details)
+  db.set_details(details)
   details
 }
 
@@ -79,7 +79,7 @@ export mutation save_as_next(
   // Clearing one that's still to come would mail everyone who had signed up.
   if not db.regatta.is_over(tx.now) { fail calls.invalid("This regatta isn't over.") }
   clear_sign_ups(edit db, seen)
-  db.set_details(tx, details)
+  db.set_details(details)
   details
 }
 
@@ -107,13 +107,13 @@ export mutation set_cover(_: Staff, edit db: State, change: Edit<Cover>) -> Cove
   db.regatta.cover
 }
 
-export mutation start_next(_: Staff, edit db: State, edit tx: Tx, seen: Seen<SignUps>) {
+export mutation start_next(_: Staff, edit db: State, seen: Seen<SignUps>) {
   // No entry is lost that the organizer hadn't seen, and no sign-up is left for the next regatta.
   claim if succeeds { has_only_seen_entries(old db, seen.value) }
   claim if succeeds { db.has_no_sign_ups() }
 
   clear_sign_ups(edit db, seen)
-  db.set_details(tx, Details { ..db.regatta.details, day: none })
+  db.set_details(Details { ..db.regatta.details, day: none })
 }
 
 // The members, the boats and the approvals carry over from one year to the next.

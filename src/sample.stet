@@ -92,7 +92,7 @@ export mutation load(_: Staff, edit db: State, edit tx: Tx) {
     fail calls.invalid("The sample can only be loaded while there are no boats and no entries.")
   }
 
-  if db.regatta.details == (Details {}) { db.set_details(tx, Details { club: club_name, notice }) }
+  if db.regatta.details == (Details {}) { db.set_details(Details { club: club_name, notice }) }
   add_parents(edit db)
   add_boats(edit db, edit tx)
   prove has_only_added(old db, db)
@@ -222,7 +222,7 @@ export mutation remove(_: Staff, edit db: State, edit tx: Tx, seen: Seen<List<Re
   var details = copy db.regatta.details
   if details.club == club_name { details.club = Details {}.club }
   if details.notice == notice { details.notice = Details {}.notice }
-  db.set_details(tx, details)
+  db.set_details(details)
 
   // A refusal undoes all of that.
   seen.check_unchanged(sent_back(access.actor(tx), was, db))

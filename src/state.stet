@@ -519,11 +519,9 @@ pub fn State.take_number(edit self) -> Int {
 
 pub fn State.set_cover(edit self, cover: Cover) { @regatta.cover = cover }
 
-pub fn State.set_details(edit self, tx: saved_state.Tx, details: Details) {
-  // Whoever signed up for a regatta that's over has promised nothing for another day.
-  proved require if @regatta.is_over(tx.now) and details.day != @regatta.details.day {
-    @has_no_sign_ups()
-  }
+pub fn State.set_details(edit self, details: Details) {
+  // Whoever signed up has promised nothing for another day.
+  proved require details.day == @regatta.details.day or @has_no_sign_ups()
 
   @regatta.details = details
 }
