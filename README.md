@@ -25,7 +25,7 @@ Organizers can make other organizers, and any of them can demote or remove anoth
 - A new entry joins the back of the queue, and never passes to another member. A standby joins the back of the list, and keeps that place.
 - Only an organizer renames an entry's sailor, and nobody renames another member. A change of case or outer spaces isn't a new name for a sailor or a driver.
 - An organizer can't sign up or approve a newcomer, or someone who has been removed. Invited people and the sample's count as members.
-- While a finished regatta has sign-ups, only postponing it changes its day.
+- While there are sign-ups, the day changes only by an organizer's choice to keep them. That the page asks her first is only tested.
 
 The rest are proved of today's features, so a new one needs claims of its own.
 
@@ -37,7 +37,7 @@ The rest are proved of today's features, so a new one needs claims of its own.
 - Giving up a seat brings in the standby whom the person was told of, or else sends back just the children whom they were warned of. Removing a boat sends back as many as the organizer was warned of.
 - When a seat is given up, a boat or a member is removed, an approval is taken away or the cover is lowered, any who go back are the last who were confirmed. They go to the front of the beach, in their order.
 - Removing a member takes away their seat, entries, approval and place on the standby list. Everyone else keeps theirs, though a standby may step in.
-- Starting the next regatta leaves no entry, seat or standby, and clears no entry that the organizer's screen didn't have. A postponement keeps them all, though standbys may step in.
+- Starting the next regatta leaves no entry, seat or standby, and clears no entry that the organizer's screen didn't have. Keeping them for a new day keeps them all, though standbys may step in.
 - A member can take a seat, move, give it up, stand by, change their offer or stand down just when NOTES.md allows it.
 
 **Stepping in** (src/stepping_in.stet):

@@ -444,7 +444,7 @@ fn Club.new_day(self, new_day: time.Date?) -> Edit<Details> {
 fn Club.finish(edit self) -> Bool {
   if @model.is_over { return false }
   today = time.date(Moment.epoch() + Duration.from_ms(checkpoint().at))
-  _ = @people[0].send(Server.regatta.update(@new_day(today)))
+  _ = @people[0].send(Server.regatta.postpone(@new_day(today)))
   move_clock(day * 2)
   @model.is_over = true
   true

@@ -41,19 +41,20 @@ fn sign_ups(db: State) -> SignUps {
   }
 }
 
-// If this is refused with the code "finished", the page asks the organizer which of the next two
-// mutations she means.
+// If this is refused with the code "has_sign_ups", the page asks the organizer which of the next
+// two mutations she means.
 export mutation update(_: Staff, edit db: State, edit tx: Tx, change: Edit<Details>) -> Details {
   details = edited_details(db, tx, change)
-  if db.regatta.is_over(tx.now) and details.day != db.regatta.details.day and db.has_sign_ups() {
-    fail calls.invalid("This regatta is over, so choose between postponing it and the next one.")
-      .with_code("finished")
+  if details.day != db.regatta.details.day and db.has_sign_ups() {
+    fail calls.invalid("Choose between keeping the sign-ups and starting the next regatta.")
+      .with_code("has_sign_ups")
   }
 
   db.set_details(details)
   details
 }
 
+// Keeps the sign-ups, whether the day is put back, brought forward, set or cleared.
 export mutation postpone(_: Staff, edit db: State, edit tx: Tx, change: Edit<Details>) -> Details {
   claim if succeeds { db.regatta.details == result }
   claim identical(db.entries, old db.entries)
@@ -76,8 +77,11 @@ export mutation save_as_next(
 
   details = edited_details(db, tx, change)
 
-  // Clearing one that's still to come would mail everyone who had signed up.
-  if not db.regatta.is_over(tx.now) { fail calls.invalid("This regatta isn't over.") }
+  // Only a new day tells the next regatta from one that's still to come.
+  if details.day == db.regatta.details.day and not db.regatta.is_over(tx.now) {
+    fail calls.invalid("This regatta isn't over.")
+  }
+
   clear_sign_ups(edit db, seen)
   db.set_details(details)
   details

@@ -53,6 +53,7 @@ test "sign-ups close after the day, and open again for the next regatta" {
     office = signed_in("organizer").open_tab("/setup")
     office.type("Day", "2027-03-06")
     office.click("Save")
+    office.click("Keep the sign-ups")
     move_clock(day * 7)
 
     tab = ann.open_tab("/")
@@ -148,6 +149,7 @@ fn finish_a_regatta() -> BrowserTab {
   office = signed_in("organizer").open_tab("/setup")
   office.type("Day", "2027-03-06")
   office.click("Save")
+  office.click("Keep the sign-ups")
   move_clock(day * 7)
   office
 }
@@ -167,12 +169,12 @@ test "a finished regatta isn't moved until the organizer chooses to postpone it"
     office.type("Day", "2027-03-20")
     office.click("Save")
     expect saved_day(bo) == "2027-03-06"
-    expect office.has_text(css("dialog"), "This regatta is over, and has 1 entry and 2 seats.")
+    expect office.has_text(css("dialog"), "This regatta has 1 entry and 2 seats.")
     office.click("Cancel")
     expect saved_day(bo) == "2027-03-06" and bo.send(Server.harbor.get()).is_over
 
     office.click("Save")
-    office.click("Postpone it")
+    office.click("Keep the sign-ups")
     expect saved_day(bo) == "2027-03-20" and office.count(css("dialog")) == 0
     expect afloat(bo) == ["Mia"]
     expect Post.all.map(post => harbor.crew(bo, "Tern", post).name) == ["cy", "di"]
@@ -245,37 +247,38 @@ test "an open question doesn't undo another organizer's postponement" {
     other_office = organizer.open_tab("/setup")
     other_office.type("Day", "2027-03-20")
     other_office.click("Save")
-    other_office.click("Postpone it")
+    other_office.click("Keep the sign-ups")
     wait(5s)
-    office.click(each("Postpone it", "It's the next regatta"))
+    office.click(each("Keep the sign-ups", "It's the next regatta"))
     expect office.has_text(css("body"), "changed since")
     expect saved_day(organizer) == "2027-03-20" and afloat(organizer) == ["Mia"]
   })
 }
 
-test "she's asked just when the regatta is over and has an entry, a seat or a standby" {
-  (is_over, new_day) = (each(false, true), each("", "2027-03-20"))
+test "she's asked just when the day changes and there's an entry, a seat or a standby" {
+  (first_day, days_later) = each(("", 0), ("2027-03-06", 0), ("2027-03-06", 6), ("2027-03-06", 7))
+  new_day = each("", "2027-03-20")
   (has_entry, has_seat, has_standby) = (each(false, true), each(false, true), each(false, true))
   play(() => {
     organizer = signed_in("organizer")
     tern = boats.add_boat(organizer, "Tern")
     office = organizer.open_tab("/setup")
-    office.type("Day", "2027-03-06")
+    office.type("Day", first_day)
     office.click("Save")
     if has_entry { enter_all(organizer, ["Mia"]) }
     if has_seat { organizer.send(Server.seats.take_seat(tern, :helper)) }
     if has_standby { stand_by(invited("flo").0, :help) }
-    move_clock(day * if is_over { 7 } else { 6 })
+    move_clock(day * days_later)
 
     office.type("Day", new_day)
     office.click("Save")
-    is_asked = is_over and (has_entry or has_seat or has_standby)
-    expect office.is_visible("Postpone it") == is_asked
-    expect (saved_day(organizer) else "") == if is_asked { "2027-03-06" } else { new_day }
+    is_asked = new_day != first_day and (has_entry or has_seat or has_standby)
+    expect office.is_visible("Keep the sign-ups") == is_asked
+    expect (saved_day(organizer) else "") == if is_asked { first_day } else { new_day }
   })
 }
 
-test "neither choice saves a day that has passed, and only a finished regatta has a next" {
+test "neither choice saves a day that has passed, and one that's to come has no next on its day" {
   play(() => {
     (_, organizer) = (finish_a_regatta(), signed_in("organizer"))
     setup = organizer.send(Server.regatta.setup())
@@ -339,5 +342,18 @@ test "she's asked on the morning after, with no day, and later, and the next reg
       == (SignUps { entries: [], seats: [], standbys: [] })
     signed_up: List<Text> = ["Ann", "Bo", "Cy", "Di", "Ed"]
     expect mailed(since) == if days_later == 7 { [] } else { signed_up }
+  })
+}
+
+test "a regatta that's to come isn't cleared if there's a sign-up that she hasn't seen" {
+  play(() => {
+    club = club_racing_on(each("", "2027-03-06"))
+    (office, before) = (club.organizer.open_tab("/setup"), saved_day(club.ann))
+    ask_about_next_spring(office)
+    stand_by(club.flo, :help)
+    since = checkpoint()
+    office.click("It's the next regatta")
+    expect office.has_text(css("body"), "changed since")
+    expect saved_day(club.ann) == before and afloat(club.ann).size == 4 and mailed(since).is_empty()
   })
 }

@@ -154,6 +154,7 @@ test "the club's name and notice go only if they're still the sample's, and a da
     if own_notice { office.type("Notice to members", "Bring a flask.") }
     office.type("Day", "2027-05-01")
     office.click("Save")
+    office.click("Keep the sign-ups")
     office.click("Remove the sample's members")
     office.click("Cancel")
     office.click("Remove the sample's members")

@@ -178,6 +178,7 @@ pub fn Club.finish(self) -> BrowserTab {
   office = @organizer.open_tab("/setup")
   office.type("Day", "2027-03-06")
   office.click("Save")
+  office.click("Keep the sign-ups")
   move_clock(day * 7)
   office
 }

@@ -285,8 +285,8 @@ test "nobody steps in once the regatta is over, until it's postponed" {
 
     office.type("Day", "2027-03-20")
     office.click("Save")
-    expect office.is_visible("This regatta is over, and has 5 entries, 1 seat and 1 standby.")
-    office.click(if is_postponed { "Postpone it" } else { "It's the next regatta" })
+    expect office.is_visible("This regatta has 5 entries, 1 seat and 1 standby.")
+    office.click(if is_postponed { "Keep the sign-ups" } else { "It's the next regatta" })
     expect club.standing_by().is_empty()
     if is_postponed {
       expect aboard(club, "Tern") == "Cy Flo Mia Leo" and mailed(since) == ["Ann", "Flo"]
@@ -314,7 +314,7 @@ test "a postponement fills drivers' seats and then helpers', each in the order o
 
     office.type("Day", "2027-03-20")
     office.click("Save")
-    office.click("Postpone it")
+    office.click("Keep the sign-ups")
     expect ["Tern", "Gull", "Skua", "Auk"].map(it => aboard(club, it))
       == ["Cy Flo Zoe Sam", "Ed -", "Di Ann Mia Leo", "- Bo"]
   })

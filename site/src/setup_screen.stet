@@ -28,17 +28,17 @@ view SetupScreen() at "/setup" in Shell {
   </main>
 }
 
-// A save that would move a finished regatta, and the sign-ups that it had at that moment.
+// A save that would change the day, and the sign-ups that there were at that moment.
 data Move { change: Edit<Details>, sign_ups: SignUps }
 
 view DetailsForm(details: Details) {
   var draft = Draft.of(details)
   var move: Move? = none
 
-  // The server says when to ask, since the regatta may have ended while this screen was open.
+  // The server says when to ask, since someone may have signed up while this screen was open.
   fn save(change: Edit<Details>) {
     await Server.regatta.update(change) catch e {
-      if e.code != "finished" { fail e }
+      if e.code != "has_sign_ups" { fail e }
       setup = await Server.regatta.setup()
       @move = Move { change, sign_ups: setup.sign_ups }
       return
@@ -82,13 +82,13 @@ view DetailsForm(details: Details) {
 fn show_saved() { toasts.show("The regatta has been saved.", kind: :success) }
 
 view MoveDialog(sign_ups: SignUps, on.postpone, on.next, on.close) {
-  <dialog.AlertDialog aria-label="A postponement, or the next regatta?" on.close={on.close()}>
-    <h2>"A postponement, or the next regatta?"</h2>
-    <p>"This regatta is over, and has {counts(sign_ups)}."</p>
-    <p>"A postponement keeps them. The next regatta clears them, which can't be undone."</p>
+  <dialog.AlertDialog aria-label="The same regatta, or the next one?" on.close={on.close()}>
+    <h2>"The same regatta, or the next one?"</h2>
+    <p>"This regatta has {counts(sign_ups)}."</p>
+    <p>"If it's the same one, you can keep them. The next regatta clears them, which can't be undone."</p>
     <footer>
       <button on.click={on.close()}>"Cancel"</button>
-      <button on.click={await on.postpone()}>"Postpone it"</button>
+      <button on.click={await on.postpone()}>"Keep the sign-ups"</button>
       <button class="danger" on.click={await on.next()}>"It's the next regatta"</button>
     </footer>
   </dialog.AlertDialog>
