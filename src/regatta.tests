@@ -1,11 +1,12 @@
 import test_tabs { BrowserTab, css }
 import time
-import server/scenarios { TestClient, checkpoint, day, move_clock, wait }
+import server/scenarios { Checkpoint, TestClient, checkpoint, day, move_clock, wait }
 import ../share/club { Post }
 import ./account { UserName, signed_in }
 import ./entries { dinghy_of, enter_all }
 import ./harbor { afloat, beach, boat, entry_of, headline }
 import ./main { play }
+import ./notices { told }
 import ./people { invited }
 import ./sample { sample_club }
 import ./seats { crewed_boat, empty_seat }
@@ -355,5 +356,92 @@ test "a regatta that's to come isn't cleared if there's a sign-up that she hasn'
     office.click("It's the next regatta")
     expect office.has_text(css("body"), "changed since")
     expect saved_day(club.ann) == before and afloat(club.ann).size == 4 and mailed(since).is_empty()
+  })
+}
+
+// ## Telling people of a new day
+
+fn keep_sign_ups_for(office: BrowserTab, new_day: Str) {
+  office.type("Day", new_day)
+  office.click("Save")
+  office.click("Keep the sign-ups")
+}
+
+test "a first day is mailed once to each who is signed up, and a new notice to nobody" {
+  play(() => {
+    club = club_racing_on("")
+    stand_by(club.flo, :help)
+    (office, was) = (club.organizer.open_tab("/setup"), club.ann.send(Server.harbor.get()))
+    var since = checkpoint()
+    keep_sign_ups_for(office, "2027-03-06")
+    now = club.ann.send(Server.harbor.get())
+    expect (now.crewed, now.beach, now.standbys) == (was.crewed, was.beach, was.standbys)
+    expect mailed(since) == ["Ann", "Bo", "Cy", "Di", "Ed", "Flo"]
+    expect told("organizer", since) is none
+    for name in ["ann", "bo", "cy", "di", "ed", "flo"] {
+      expect told(name, since)?.first() == "The regatta is on Saturday, March 6, 2027."
+    }
+
+    expect told("flo", since)?.last() == "You're standing by to help."
+
+    since = checkpoint()
+    office.type("Notice to members", "Bring a flask.")
+    office.click("Save")
+    expect office.count(css("dialog")) == 0 and mailed(since).is_empty()
+    expect club.ann.send(Server.harbor.get()).regatta.notice == "Bring a flask."
+  })
+}
+
+test "with no sign-ups, a new day asks nothing and mails nobody" {
+  play(() => {
+    (ann, _) = invited("Ann")
+    (office, since) = (signed_in("organizer").open_tab("/setup"), checkpoint())
+    office.type("Day", "2027-03-06")
+    office.click("Save")
+    wait(20s)
+    expect saved_day(ann) == "2027-03-06" and since.outgoing_calls("MAIL").is_empty()
+  })
+}
+
+// On March 8 the organizer empties Ed's seat, and postpones. Returns the moment before.
+fn lose_ed_and_postpone(club: Club) -> Checkpoint {
+  move_clock(day * 7)
+  since = checkpoint()
+  empty_seat(club.organizer, "Gull", :helper)
+  wait(20s)
+  expect since.outgoing_calls("MAIL").is_empty()
+  keep_sign_ups_for(club.organizer.open_tab("/setup"), "2027-03-20")
+  since
+}
+
+const march_20 = "The regatta is on Saturday, March 20, 2027."
+
+test "a postponement tells each who is still signed up how things now stand" {
+  play(() => {
+    since = lose_ed_and_postpone(club_racing_on("2027-03-06"))
+    expect mailed(since) == ["Ann", "Bo", "Cy", "Di"] and since.outgoing_calls("MAIL").size == 4
+    expect told("di", since) == [march_20, "You have no dinghy entered.", "You're Gull's driver."]
+    expect told("ann", since) == [
+      march_20,
+      "Mia has a racing place.",
+      "Leo has a racing place.",
+      "Zoe is 1st on the beach, waiting for a racing place.",
+      "Sam is 2nd on the beach, waiting for a racing place.",
+      "Kit is 3rd on the beach, waiting for a racing place.",
+      "You have no seat in a safety boat.",
+    ]
+  })
+}
+
+test "an organizer who steps in as she postpones is told too" {
+  play(() => {
+    club = club_racing_on("2027-03-06")
+    stand_by(club.organizer, :help)
+    since = lose_ed_and_postpone(club)
+    expect mailed(since) == ["Ann", "Bo", "Cy", "Di"] and since.outgoing_calls("MAIL").size == 5
+    expect told("organizer", since)
+      == [march_20, "You have no dinghy entered.", "You're Gull's helper."]
+    expect told("ann", since) is some(lines)
+      and lines[3..5] == ["Zoe has a racing place.", "Sam has a racing place."]
   })
 }
