@@ -63,6 +63,11 @@ fn members_to_tell(before: State, after: State, actor_id: Str) -> Set<Text> {
     id == actor_id or before.seats.row(id) == after.seats.row(id) or result.has(id)
   }
 
+  // Nobody is left signed up for another day without being told, even whoever chose it.
+  claim if after.regatta.details.day != before.regatta.details.day {
+    every id: Text { not is_signed_up(after, id) or result.has(id) }
+  }
+
   var ids = changed_sign_ups(before, after)
   _ = ids.swap_remove(actor_id)
 
@@ -83,6 +88,12 @@ fn members_to_tell(before: State, after: State, actor_id: Str) -> Set<Text> {
   }
 
   ids
+}
+
+spec fn is_signed_up(db: State, id: Str) -> Bool {
+  db.seats.row(id) is not none
+    or db.standbys.row(id) is not none
+    or any number: Int { db.entries.row(number)?.owner == id }
 }
 
 // Returns the members who have a seat, an offer or an entry that was added, edited or removed.

@@ -85,7 +85,9 @@ view MoveDialog(sign_ups: SignUps, on.postpone, on.next, on.close) {
   <dialog.AlertDialog aria-label="The same regatta, or the next one?" on.close={on.close()}>
     <h2>"The same regatta, or the next one?"</h2>
     <p>"This regatta has {counts(sign_ups)}."</p>
-    <p>"If it's the same one, you can keep them. The next regatta clears them, which can't be undone."</p>
+    <p>
+      "If it's the same one, you can keep them. The next regatta clears them, which can't be undone."
+    </p>
     <footer>
       <button on.click={on.close()}>"Cancel"</button>
       <button on.click={await on.postpone()}>"Keep the sign-ups"</button>
