@@ -23,7 +23,7 @@
 10. A newcomer, or someone who has been removed, holds no seat, entry or approval, and doesn't stand by.
 11. Nobody renames another member, even an organizer.
 12. Only an organizer can put a new name on a place in the queue.
-13. Sign-ups count for another day only if an organizer chose to keep them.
+13. Sign-ups count for another day only if an organizer chose to keep them, and everyone who holds one is told.
 14. A member is approved to drive only under the name that an organizer approved.
 15. Until the regatta is over, no boat is one person short while a suitable member stands by.
 16. Only the standby whose turn it is steps in, to a post that they offered and may fill.
@@ -54,7 +54,8 @@
 - The regatta can't be moved to a day that has passed. Starting the next one clears the entries, the seats, the standbys and the day, and keeps the rest.
 - Setting, changing or clearing the day while there's an entry, a seat or a standby asks which she means, whether or not the regatta is over. It gives the numbers of each, leaving out standbys if there are none. If she keeps the sign-ups, stepping in resumes at once. The next regatta clears them and saves what she typed, all or nothing, and is refused if they aren't those that she was asked about. It mails the others who were signed up, unless the regatta was over. Cancelling saves nothing.
 - A member is emailed when a dinghy of theirs is launched or beached, when an organizer changes a sign-up of theirs, when they step in through someone else's change, when they're let in, and when their request to drive is approved. Changes to a regatta that's over send no mail about sign-ups. A mail about sign-ups says if they're standing by.
-- A mail says how things stand when it's sent. Changes made while it waits for the relay share that one mail.
+- When sign-ups are kept for a new day, or for none, everyone who then has an entry or a seat, or stands by, gets one mail about their sign-ups. That includes the organizer who did it. It gives the day, or says that there's none, which other mails don't.
+- A mail says how things stand when it's sent. Changes made while it waits for the relay share that one mail, which gives the day if any of them would have.
 - The sample club can only be loaded while there are no boats and no entries. It sets no day, puts nobody on the standby list, and its members have no accounts. A real standby steps into its half-crewed boat.
 - Removing the sample's members asks first. It names just the real children who would go back to the beach once any standbys have stepped in, or says that none would, and is refused if those have changed. The club's name and the notice return to a new roster's, each only if it's still the sample's. The boats and any day stay.
 - The sample's crews count for real children too. So while its members are in the club, the harbor, the start list (on paper too) and the first line of each mail about sign-ups say that no racing place is certain.

@@ -1,6 +1,6 @@
 # Safety Boat Roster
 
-A sign-up for a club's junior regatta, where racing places depend on safety crews. Members enter a dinghy, or take a seat as a safety boat's driver or helper. Each boat with both seats filled launches six more dinghies from the beach, and each empty seat says whose children it would get afloat. A member with no seat can stand by, and steps in as soon as a boat is one person short. An organizer can swap a seat's holder with any other member, and no child moves. Parents are emailed when a child is launched or sent back, and there's a start list to print for the day.
+A sign-up for a club's junior regatta, where racing places depend on safety crews. Members enter a dinghy, or take a seat as a safety boat's driver or helper. Each boat with both seats filled launches six more dinghies from the beach, and each empty seat says whose children it would get afloat. A member with no seat can stand by, and steps in as soon as a boat is one person short. An organizer can swap a seat's holder with any other member, and no child moves. Parents are emailed when a child is launched or sent back, and everyone who is signed up hears of a new day. There's a start list to print for the day.
 
 ## Starting it
 It's written in Stet, and needs Node 22.15 or later to develop.
@@ -57,7 +57,7 @@ The rest are proved of today's features, so a new one needs claims of its own.
 - It has just the confirmed dinghies afloat, each behind a fully crewed boat that leads no more than its cover. The rest are on the beach, in order.
 - It has each boat once with its own crew, and each standby once with their offer, in order of joining. It says whether the sample's members are in the club.
 - The place that's given for a dinghy is its true one: on the roster, in the reply to an entry, and when it's looked up for a mail.
-- The list of whom to mail has every parent whose child was launched or beached, and everyone whose seat was changed by someone else. The rest of the mail is only tested: who else gets one, its wording, and that it's sent.
+- The list of whom to mail has every parent whose child was launched or beached, and everyone whose seat was changed by someone else. When the day changes, it has everyone who is still signed up. The rest of the mail is only tested: who else is on that list, that a mail is queued for each, its wording, and that it's sent.
 
 **Approving, and the sample club** (src/drivers.stet and src/sample.stet):
 - Approving a driver approves just that member, under the name that the organizer saw.

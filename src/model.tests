@@ -33,6 +33,7 @@ data Model {
   asking: Set<Int> = Set(),
   new_names: Map<Int, Text> = Map(),
   removed_people: Set<Int> = Set(),
+  day: time.Date? = none,
   is_over: Bool = false,
   boats: List<Int> = [0, 1, 2],  // in the order that they were added
   crewed: List<Int> = [],        // in the order of their flocks
@@ -164,6 +165,19 @@ fn Model.standby_in(self, was: Model, boat: Int, post: Post) -> Text? {
 
 fn Model.sailors_of(self, person: Int) -> List<Text> {
   @entered().filter(sailor => @owner_of(sailor) == person)
+}
+
+fn Model.is_signed_up(self, person: Int) -> Bool {
+  not @sailors_of(person).is_empty()
+    or @seat_of(person) is not none
+    or @offer_of(person) is not none
+}
+
+fn Model.day_line(self) -> Text {
+  date = @day else return "No day is set for the regatta."
+  weekdays = ["Monday", "Tuesday", "Wednesday", "Thursday", "Friday", "Saturday", "Sunday"]
+  (weekday, month) = (weekdays[date.weekday() - 1], time.month_names[date.month - 1])
+  "The regatta is on {weekday}, {month} {date.day}, {date.year}."
 }
 
 // Whether a step by `actor`, which led here from `was`, is worth a mail to `person`.
@@ -397,7 +411,16 @@ fn Club.restore(edit self, person: Int) -> Bool {
 fn Club.start_next(edit self) -> Bool {
   sign_ups = @people[0].send(Server.regatta.setup()).sign_ups
   @people[0].send(Server.regatta.start_next(Seen.of(sign_ups)))
-  @model = Model { ..@model, is_over: false, seats: Map(), standbys: [], confirmed: [], queue: [] }
+  @model = Model {
+    ..@model,
+    day: none,
+    is_over: false,
+    seats: Map(),
+    standbys: [],
+    confirmed: [],
+    queue: [],
+  }
+
   true
 }
 
@@ -445,7 +468,9 @@ fn Club.finish(edit self) -> Bool {
   if @model.is_over { return false }
   today = time.date(Moment.epoch() + Duration.from_ms(checkpoint().at))
   _ = @people[0].send(Server.regatta.postpone(@new_day(today)))
+  wait(5s)
   move_clock(day * 2)
+  @model.day = today
   @model.is_over = true
   true
 }
@@ -453,6 +478,7 @@ fn Club.finish(edit self) -> Bool {
 fn Club.postpone(edit self) -> Bool {
   if not @model.is_over { return false }
   _ = @people[0].send(Server.regatta.postpone(@new_day(none)))
+  @model.day = none
   @model.is_over = false
   true
 }
@@ -513,12 +539,14 @@ fn Club.compare_berth(self, viewer: Int, boat: Int, berth: Berth) {
   }
 }
 
-fn Club.compare_mail(self, step: Step, was: Model, actor: Int, since: Checkpoint) {
+fn Club.compare_mail(self, was: Model, actor: Int, since: Checkpoint) {
   wait(5s)
   for person in 0..people_count {
     news: List<Text>? = if was.asking.has(person) and @model.approved.has(person) {
       ["You can now take a driver's seat."]
-    } else if (step is :postpone or not was.is_over) and @model.has_news(was, actor, person) {
+    } else if @model.day != was.day and @model.is_signed_up(person) {
+      [@model.day_line()] + @model.news(person)
+    } else if not was.is_over and @model.has_news(was, actor, person) {
       @model.news(person)
     } else {
       none
@@ -661,7 +689,7 @@ fn long_run(seed: Int, length: Int, edit reach: Reach) {
     unsettled = club.model.standbys.size
     club.model.settle()
     if club.model.standbys.size < unsettled { reach.stepping_in.add(step) }
-    club.compare_mail(step, was, actor, since)
+    club.compare_mail(was, actor, since)
     if count == length / 2 {
       kill()
       start([])

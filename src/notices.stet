@@ -3,6 +3,7 @@
 import error
 import json { Json }
 import smtp
+import zone
 import server/jobs
 import server/mail
 import server/saved_state { Tx }
@@ -23,7 +24,7 @@ pub table Topic | subject: Str {
 
 Topic is Json { is_saved = true }
 
-data Notice { member_id: Text, topic: Topic }
+data Notice { member_id: Text, topic: Topic, gives_day: Bool = false }
 Notice is Json { is_saved = true }
 
 data Notices {}
@@ -33,20 +34,27 @@ Notices is jobs.Queue {
   Value = Notice
 }
 
-// It replaces a job on the same topic that's still waiting, which would send the same words.
-pub fn add(edit tx: Tx, member_id: Str, topic: Topic) {
+// It replaces a job on the same topic that's still waiting, which would send the same words. If
+// that one was to give the day, so is this.
+pub fn add(edit tx: Tx, member_id: Str, topic: Topic, gives_day: Bool = false) {
   if sample.is_sample(member_id) { return }
   owner = "{member_id} {topic.name}"
+
+  // Only a later release's job can't be read, and the day does no harm.
+  owes_day = (Notices {}.first_for(tx, owner)?.value.gives_day == true) catch _ { true }
   Notices {}.remove_for(edit tx, owner)
-  Notices {}.add(edit tx, owner, Notice { member_id, topic })
+  Notices {}.add(edit tx, owner, Notice { member_id, topic, gives_day: gives_day or owes_day })
 }
 
 // This is part of every change, so no mutation can forget to tell a beached child's parent.
 pub fn add_for_change(before: State, after: State, edit tx: Tx) {
-  // Once it's over, the only news is whom a postponement seats and launches.
-  is_postponed = not after.regatta.is_over(tx.now) and after.has_sign_ups()
-  if before.regatta.is_over(tx.now) and not is_postponed { return }
-  for id in members_to_tell(before, after, tx.user_id) { add(edit tx, id, :sign_ups) }
+  is_moved = after.regatta.details.day != before.regatta.details.day and after.has_sign_ups()
+
+  // Once it's over, the only news is a postponement.
+  if before.regatta.is_over(tx.now) and not is_moved { return }
+  for id in members_to_tell(before, after, tx.user_id) {
+    add(edit tx, id, :sign_ups, gives_day: is_moved)
+  }
 }
 
 fn members_to_tell(before: State, after: State, actor_id: Str) -> Set<Text> {
@@ -85,6 +93,11 @@ fn members_to_tell(before: State, after: State, actor_id: Str) -> Set<Text> {
     if before.entries.has(number) and was_afloat.has(number) != is_afloat.has(number) {
       ids.add(row.value().owner)
     }
+  }
+
+  if after.regatta.details.day != before.regatta.details.day {
+    owners = after.entries.all().values().map(entry => entry.owner)
+    for id in owners + after.seats.all().keys() + after.standbys.all().keys() { ids.add(id) }
   }
 
   ids
@@ -129,7 +142,7 @@ fn send(mailer: Mailer, site_url: Href, notice: Notice) {
   member = access.recipient(account) else return
   address = smtp.Address.parse_international(account.name)
     else fail jobs.give_up(error.other("bad address"))
-  news = body(database.state(), member, notice.topic) else return
+  news = body(database.state(), member, notice) else return
   message = smtp.Mail {
     sender: smtp.Mailbox { name: "", address: mailer.sender },
     to: [smtp.Mailbox { name: "", address }],
@@ -141,16 +154,22 @@ fn send(mailer: Mailer, site_url: Href, notice: Notice) {
 }
 
 // Returns none if the news is no longer true.
-fn body(db: State, member: Member, topic: Topic) -> Text? {
-  match topic {
+fn body(db: State, member: Member, notice: Notice) -> Text? {
+  match notice.topic {
     :sign_ups => {
       warning = if sample.is_loaded(db) { "{sample_warning}\n" } else { "" }
-      warning + summary(db, member).join("\n")
+      day = if notice.gives_day { "{day_line(db)}\n" } else { "" }
+      warning + day + summary(db, member).join("\n")
     }
     :let_in => "The organizer has let you in, so you can enter a dinghy or crew a safety boat."
     :approved if db.drivers.get(member.id) == :approved => "You can now take a driver's seat."
     :approved => none
   }
+}
+
+fn day_line(db: State) -> Text {
+  day = db.regatta.details.day else return "No day is set for the regatta."
+  "The regatta is on {zone.format("%A, %B %-d, %Y", day.start_of_day())}."
 }
 
 fn summary(db: State, member: Member) -> List<Text> {

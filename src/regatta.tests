@@ -1,7 +1,9 @@
 import test_tabs { BrowserTab, css }
 import time
-import server/scenarios { Checkpoint, TestClient, checkpoint, day, move_clock, wait }
-import ../share/club { Post }
+import server/scenarios {
+  Checkpoint, TestClient, checkpoint, day, kill, move_clock, set_peer, start, wait,
+}
+import ../share/club { Post, sample_warning }
 import ./account { UserName, signed_in }
 import ./entries { dinghy_of, enter_all }
 import ./harbor { afloat, beach, boat, entry_of, headline }
@@ -443,5 +445,37 @@ test "an organizer who steps in as she postpones is told too" {
       == [march_20, "You have no dinghy entered.", "You're Gull's helper."]
     expect told("ann", since) is some(lines)
       and lines[3..5] == ["Zoe has a racing place.", "Sam has a racing place."]
+  })
+}
+
+test "a mail that waits for the relay still gives the day after a later change" {
+  (new_day, line) = each(("2027-03-20", march_20), ("", "No day is set for the regatta."))
+  play(() => {
+    club = club_racing_on("2027-03-06")
+    since = checkpoint()
+    set_peer("smtp", :down)
+    set_day(club.organizer, "2027-03-13")
+    set_day(club.organizer, new_day)
+    empty_seat(club.organizer, "Gull", :helper)
+    kill()
+    start([])
+    set_peer("smtp", :ok)
+    wait(20m)
+    expect told("ed", since)
+      == [line, "You have no dinghy entered.", "You have no seat in a safety boat."]
+    expect told("ann", since) is some(lines)
+      and lines[0] == line
+      and lines[3].starts_with("Zoe is 1st on the beach")
+  })
+}
+
+test "the sample's warning comes before the day" {
+  play(() => {
+    (organizer, (ann, _)) = (sample_club(), invited("Ann"))
+    enter_all(ann, ["Mia"])
+    since = checkpoint()
+    set_day(organizer, "2027-03-20")
+    expect told("ann", since) is some(lines) and lines[..2] == [sample_warning, march_20]
+    expect since.outgoing_calls("MAIL").size == 1
   })
 }

@@ -10,7 +10,7 @@ import ./harbor { boat, in_boat }
 import ./main { play }
 import ./notices { told }
 import ./people { as_candidate, as_listed, id_of, invited }
-import ./regatta { Cover }
+import ./regatta { Cover, set_day }
 import ./seats { approved, crewed_boat, empty_seat }
 
 with scenarios, test_tabs
@@ -175,10 +175,8 @@ test "a mail says if you're standing by, and there's one when an organizer chang
 
 // Sets the day to March 6, and goes on to March 8. Returns the organizer's Set up.
 pub fn Club.finish(self) -> BrowserTab {
+  set_day(@organizer, "2027-03-06")
   office = @organizer.open_tab("/setup")
-  office.type("Day", "2027-03-06")
-  office.click("Save")
-  office.click("Keep the sign-ups")
   move_clock(day * 7)
   office
 }

@@ -289,8 +289,8 @@ test "nobody steps in once the regatta is over, until it's postponed" {
     office.click(if is_postponed { "Keep the sign-ups" } else { "It's the next regatta" })
     expect club.standing_by().is_empty()
     if is_postponed {
-      expect aboard(club, "Tern") == "Cy Flo Mia Leo" and mailed(since) == ["Ann", "Flo"]
-      expect told("ann", since)?.first() == "Mia has a racing place."
+      expect aboard(club, "Tern") == "Cy Flo Mia Leo" and mailed(since) == ["Ann", "Cy", "Flo"]
+      expect told("ann", since)?.get(1) == "Mia has a racing place."
     } else {
       expect aboard(club, "Tern") == "- -"
         and beach(club.ann).is_empty()
