@@ -91,6 +91,16 @@ fn Model.settle(edit self) {
   while @confirmed.size < places and not @queue.is_empty() { @confirmed.push(@queue.remove(0)) }
 }
 
+fn Model.move_to(edit self, new_day: time.Date?) { (@day, @is_over) = (new_day, false) }
+
+fn Model.start_next(edit self, new_day: time.Date?) {
+  @move_to(new_day)
+  @seats = Map()
+  @standbys = []
+  @confirmed = []
+  @queue = []
+}
+
 fn Model.is_member(self, person: Int) -> Bool { not @removed_people.has(person) }
 
 fn Model.name_of(self, person: Int) -> Text { @new_names.get(person) else shown_name(person) }
@@ -411,16 +421,7 @@ fn Club.restore(edit self, person: Int) -> Bool {
 fn Club.start_next(edit self) -> Bool {
   sign_ups = @people[0].send(Server.regatta.setup()).sign_ups
   @people[0].send(Server.regatta.start_next(Seen.of(sign_ups)))
-  @model = Model {
-    ..@model,
-    day: none,
-    is_over: false,
-    seats: Map(),
-    standbys: [],
-    confirmed: [],
-    queue: [],
-  }
-
+  @model.start_next(none)
   true
 }
 
@@ -464,6 +465,28 @@ fn Club.new_day(self, new_day: time.Date?) -> Edit<Details> {
   Edit.of(was, Details { ..was, day: new_day })
 }
 
+// None, or one of two days that are to come.
+fn pick_day(edit dice: random.Rng) -> time.Date? {
+  if dice.below(3) == 0 { none } else { time.Date.of(2030, 5, dice.below(2) + 1) }
+}
+
+// She hasn't been asked, so this is refused if it would carry a sign-up over to another day.
+fn Club.save_day(edit self, new_day: time.Date?) -> Bool {
+  is_empty = @model.entered().is_empty() and @model.seats.is_empty() and @model.standbys.is_empty()
+  reply = @people[0].post_call(Server.regatta.update(@new_day(new_day)))
+  if not agrees(reply, is_empty or new_day == @model.day) { return false }
+  @model.move_to(new_day)
+  true
+}
+
+fn Club.save_as_next(edit self, new_day: time.Date?) -> Bool {
+  seen = Seen.of(@people[0].send(Server.regatta.setup()).sign_ups)
+  reply = @people[0].post_call(Server.regatta.save_as_next(seen, @new_day(new_day)))
+  if not agrees(reply, new_day != @model.day) { return false }
+  @model.start_next(new_day)
+  true
+}
+
 fn Club.finish(edit self) -> Bool {
   if @model.is_over { return false }
   today = time.date(Moment.epoch() + Duration.from_ms(checkpoint().at))
@@ -475,11 +498,9 @@ fn Club.finish(edit self) -> Bool {
   true
 }
 
-fn Club.postpone(edit self) -> Bool {
-  if not @model.is_over { return false }
-  _ = @people[0].send(Server.regatta.postpone(@new_day(none)))
-  @model.day = none
-  @model.is_over = false
+fn Club.postpone(edit self, new_day: time.Date?) -> Bool {
+  _ = @people[0].send(Server.regatta.postpone(@new_day(new_day)))
+  @model.move_to(new_day)
   true
 }
 
@@ -604,6 +625,8 @@ table Step      | weight: Size {
   stand_down    | 15
   finish        | 3
   postpone      | 20
+  save_day      | 6
+  save_as_next  | 1
 }
 
 fn pick_actor(step: Step, model: Model, edit dice: random.Rng) -> Int {
@@ -654,7 +677,9 @@ fn Club.take(edit self, step: Step, actor: Int, edit dice: random.Rng, new_sailo
     :change_offer => @change_offer(actor, member, offer)
     :stand_down => @stand_down(actor, member)
     :finish => @finish()
-    :postpone => @postpone()
+    :postpone => @postpone(pick_day(edit dice))
+    :save_day => @save_day(pick_day(edit dice))
+    :save_as_next => @save_as_next(pick_day(edit dice))
   }
 }
 
