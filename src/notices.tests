@@ -1,12 +1,14 @@
 import test_tabs { css }
 import server/scenarios {
-  Checkpoint, PeerResponse, TestClient, checkpoint, kill, last_as_reply, set_peer, start, wait,
+  Behavior, Checkpoint, PeerResponse, becomes_true, day, move_clock, set_peer_behavior, TestClient,
+  checkpoint, kill, last_as_reply, set_peer, start, wait,
 }
 import ./account { joined, signed_in }
 import ./entries { dinghy_of, enter_all }
 import ./harbor { boat }
 import ./main { play }
 import ./people { as_candidate, as_listed, id_of, invited }
+import ./regatta { club_racing_on }
 import ./seats { crewed_boat, empty_seat }
 import ./drivers
 
@@ -208,4 +210,68 @@ fn make_news(organizer: TestClient, id: Str, topic: Topic, sailor: Str) {
     }
     :let_in => {}  // That can only happen once.
   }
+}
+
+// ## Until the regatta is over
+
+fn answer(name: Str, response: PeerResponse) {
+  set_peer_behavior("smtp", Behavior { response, path: "{name}@example.com" }, optional: true)
+}
+
+fn tries(name: Str, since: Checkpoint) -> Int {
+  since.outgoing_calls("RCPT {name}@example.com").size
+}
+
+// Within an hour Ann has one mail, which says that Gull's children have gone back.
+fn expect_ann_to_hear(since: Checkpoint) {
+  wait(1h)
+  expect told("ann", since) is some(lines)
+    and lines[2..4] == [
+      "Zoe is 1st on the beach, waiting for a racing place.",
+      "Sam is 2nd on the beach, waiting for a racing place.",
+    ]
+}
+
+test "a mail to a full mailbox holds up no other, and goes after a restart" {
+  play(() => {
+    (club, since) = (club_racing_on("2027-03-06"), checkpoint())
+    answer("ann", :status(552))
+    empty_seat(club.ed, "Gull", :helper)
+    empty_seat(club.organizer, "Gull", :driver)
+    wait(20s)
+    expect told("di", since) is not none and told("ann", since) is none and tries("ann", since) > 0
+
+    start([])
+    answer("ann", :ok)
+    expect_ann_to_hear(since)
+  })
+}
+
+test "a mail goes after the relay has been down for 80 hours" {
+  play(() => {
+    (club, since) = (club_racing_on("2027-03-06"), checkpoint())
+    set_peer("smtp", :down)
+    empty_seat(club.ed, "Gull", :helper)
+    wait(80h)
+    set_peer("smtp", :ok)
+    expect_ann_to_hear(since)
+  })
+}
+
+test "an address that's refused for good is tried until the regatta is over" {
+  play(() => {
+    club = club_racing_on("2027-03-06")
+    answer("ann", :status(550))
+    empty_seat(club.ed, "Gull", :helper)
+    wait(day * 6)
+    var since = checkpoint()
+    wait(1h)
+    expect tries("ann", since) > 0
+
+    // It's now past noon UTC on March 7.
+    wait(2h)
+    since = checkpoint()
+    wait(day)
+    expect tries("ann", since) == 0
+  })
 }
