@@ -275,3 +275,67 @@ test "an address that's refused for good is tried until the regatta is over" {
     expect tries("ann", since) == 0
   })
 }
+
+type ReplyCode = Int where 400 <= it <= 599
+type Trouble = down | stalls | hangs_up | refuses_all(ReplyCode) | refuses_ann(ReplyCode)
+
+// Four of these end before the regatta does.
+type Hours = Int where 0 <= it <= 30
+data Spell { trouble: Trouble, hours: Hours, has_restart: Bool }
+type Spells = List<Spell> where 1 <= it.size <= 4
+
+fn start_trouble(trouble: Trouble) {
+  response: PeerResponse = match trouble {
+    :down => :down
+    :stalls => :stall
+    :hangs_up => :drop
+    :refuses_all(code) => :status(code)
+    :refuses_ann(_) => :ok
+  }
+
+  set_peer("smtp", response, optional: true)
+  if trouble is :refuses_ann(code) { answer("ann", :status(code)) }
+}
+
+test "whatever the relay does, a parent hears within an hour of its working" (spells: Spells) {
+  set_time_limit(2m)
+  play(() => {
+    club = club_racing_on("2027-03-06")
+    for i, spell in spells {
+      start_trouble(spell.trouble)
+      if i == 0 { empty_seat(club.ed, "Gull", :helper) }
+      wait(2m)
+      move_clock(1h * spell.hours)
+      wait(2m)
+      if spell.has_restart {
+        kill()
+        start([])
+      }
+    }
+
+    // A relay that stalls or hangs up has had a copy, but didn't accept it.
+    since = checkpoint()
+    set_peer("smtp", :ok)
+    expect_ann_to_hear(since)
+  })
+}
+
+test "however other addresses are refused, a member's mail goes at once" (code: ReplyCode) {
+  set_time_limit(2m)
+  play(() => {
+    (organizer, (_, bo_id)) = (signed_in("organizer"), invited("bo"))
+    for i in 0..12 {
+      (_, id) = invited("gone{i}")
+      answer("gone{i}", :status(code))
+      make_news(organizer, id, :sign_ups, "Mia")
+    }
+
+    for i in 0..4 {
+      since = checkpoint()
+      make_news(organizer, bo_id, :sign_ups, "Sailor {i}")
+      wait(5s)
+      expect told("bo", since) is not none
+      wait(100s)
+    }
+  })
+}
