@@ -31,6 +31,7 @@
 18. A swap happens whole or not at all, and changes nobody else's sign-up.
 19. After a swap, the same children are afloat, each behind the same boat.
 20. The printed start list has every child and every standby exactly once, however many there are.
+21. Until the regatta is over, no mail about sign-ups is given up.
 
 ## Other rules
 - Anyone may make an account, but sees nothing until an organizer lets them in. She can invite people instead.
@@ -56,6 +57,8 @@
 - A member is emailed when a dinghy of theirs is launched or beached, when an organizer changes a sign-up of theirs, when they step in through someone else's change, when they're let in, and when their request to drive is approved. Changes to a regatta that's over send no mail about sign-ups. A mail about sign-ups says if they're standing by.
 - When sign-ups are kept for a new day, or for none, everyone who then has an entry or a seat, or stands by, gets one mail about their sign-ups. That includes the organizer who did it. It gives the day, or says that there's none, which other mails don't.
 - A mail says how things stand when it's sent. Changes made while it waits for the relay share that one mail, which gives the day if any of them would have.
+- A mail about sign-ups is tried again, across restarts, until the relay accepts it or the regatta is over. One with no day is never over. It goes within an hour of the relay working again, and a refused address holds up nobody else's mail.
+- A mail that someone has been let in or approved is given up if the relay refuses it, or after three days.
 - The sample club can only be loaded while there are no boats and no entries. It sets no day, puts nobody on the standby list, and its members have no accounts. A real standby steps into its half-crewed boat.
 - Removing the sample's members asks first. It names just the real children who would go back to the beach once any standbys have stepped in, or says that none would, and is refused if those have changed. The club's name and the notice return to a new roster's, each only if it's still the sample's. The boats and any day stay.
 - The sample's crews count for real children too. So while its members are in the club, the harbor, the start list (on paper too) and the first line of each mail about sign-ups say that no racing place is certain.

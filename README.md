@@ -75,7 +75,7 @@ The rest are proved of today's features, so a new one needs claims of its own.
 Everything else is, including all of the page, the accounts, the refusal of a child or a hull that's entered twice, and that outsiders learn nothing. `stet test --thorough --scripts` runs the tests, some of which need Chromium.
 - src/model.tests plays long runs against the server and against a model that follows the brief and the tickets word for word. They have every kind of sign-up, by members and by the organizer, and swap members, rename drivers, remove boats and members, finish the regatta, change its day and start the next. After each step it compares the roster, each boat's flock, the standbys and everyone's mail.
 - The scenes beside each feature use the real page as several people, with old screens, races, lost replies and crashes.
-- src/notices.tests makes the mail relay slow and takes it down. A parent's last mail to arrive is the true one, unless a relay still delivers one that it never confirmed. A mail that can't be sent for three days is dropped.
+- src/notices.tests makes the mail relay slow, takes it down for days, and has it refuse one address or all of them. A mail about sign-ups is tried until the regatta is over, and holds up no other. A parent's last mail to arrive is the true one, unless a relay still delivers one that it never confirmed.
 - src/sample.tests checks where the warning about made-up people appears, and draws rosters to see that removing the sample names just those who go back.
 - src/state.tests breaks the store's rules on purpose.
 - src/access.tests tries each route as a stranger, a newcomer and another member.

@@ -34,11 +34,13 @@ Notices is jobs.Queue {
   Value = Notice
 }
 
+fn job_owner(member_id: Str, topic: Topic) -> Text { "{member_id} {topic.name}" }
+
 // It replaces a job on the same topic that's still waiting, which would send the same words. If
 // that one was to give the day, so is this.
 pub fn add(edit tx: Tx, member_id: Str, topic: Topic, gives_day: Bool = false) {
   if sample.is_sample(member_id) { return }
-  owner = "{member_id} {topic.name}"
+  owner = job_owner(member_id, topic)
 
   // Only a later release's job can't be read, and the day does no harm.
   owes_day = (Notices {}.first_for(tx, owner)?.value.gives_day == true) catch _ { true }
@@ -48,10 +50,17 @@ pub fn add(edit tx: Tx, member_id: Str, topic: Topic, gives_day: Bool = false) {
 
 // This is part of every change, so no mutation can forget to tell a beached child's parent.
 pub fn add_for_change(before: State, after: State, edit tx: Tx) {
+  was_over = before.regatta.is_over(tx.now)
+
+  // A mail ends with its regatta, even if there's a new day before its next try.
+  if was_over and not after.regatta.is_over(tx.now) {
+    for id in after.names.all().keys() { Notices {}.remove_for(edit tx, job_owner(id, :sign_ups)) }
+  }
+
   is_moved = after.regatta.details.day != before.regatta.details.day and after.has_sign_ups()
 
   // Once it's over, the only news is a postponement.
-  if before.regatta.is_over(tx.now) and not is_moved { return }
+  if was_over and not is_moved { return }
   for id in members_to_tell(before, after, tx.user_id) {
     add(edit tx, id, :sign_ups, gives_day: is_moved)
   }
@@ -132,17 +141,46 @@ fn changed_sign_ups(before: State, after: State) -> Set<Text> {
 pub fn send_all() {
   (mailer, site_url) = (mail_settings.mailer(), mail_settings.site_url()) catch _ { return }
 
-  // Otherwise a mail that's held up could arrive after the one that corrects it.
-  options = jobs.Options { max_concurrent_per_owner: 1 }
-  Notices {}.run_calls(database, :one_peer, job => send(mailer, site_url, job.value), options)
+  options = jobs.Options {
+    give_up: :not_ever,  // `try_to_send` decides.
+    max_concurrent: 8,
+
+    // Otherwise a mail that's held up could arrive after the one that corrects it.
+    max_concurrent_per_owner: 1,
+  }
+
+  // There's one relay, but `:one_peer` would have everyone wait when it refuses some address.
+  Notices {}.run_calls(
+    database,
+    :peer_per_owner,
+    job => try_to_send(mailer, site_url, job),
+    options,
+  )
 }
 
-fn send(mailer: Mailer, site_url: Href, notice: Notice) {
-  account = database.members().get(notice.member_id) else return
-  member = access.recipient(account) else return
+// A mail about sign-ups is never given up. Any other is, once it's refused or three days old.
+fn try_to_send(mailer: Mailer, site_url: Href, job: jobs.Job<Notice>) {
+  verdict = send(mailer, site_url, job.value) else return
+  may_give_up = job.value.topic is not :sign_ups
+
+  // `require_sent` gives up on some of these, whatever the queue's options say.
+  if verdict is :give_up(reason, _) {
+    refusal = error.other("{reason}")
+    fail if may_give_up { jobs.give_up(refusal) } else { refusal }
+  }
+
+  jobs.require_sent(verdict) catch e {
+    fail if may_give_up and Clock.now() >= job.added_at + 72h { jobs.give_up(e) } else { e }
+  }
+}
+
+// Returns none if there's no longer anything to send.
+fn send(mailer: Mailer, site_url: Href, notice: Notice) -> error.Verdict<Text>? {
+  account = try database.members().get(notice.member_id)
+  member = try access.recipient(account)
+  news = try body(database.state(), Clock.now(), member, notice)
   address = smtp.Address.parse_international(account.name)
-    else fail jobs.give_up(error.other("bad address"))
-  news = body(database.state(), member, notice) else return
+    else return :give_up(error.other("bad address"), none)
   message = smtp.Mail {
     sender: smtp.Mailbox { name: "", address: mailer.sender },
     to: [smtp.Mailbox { name: "", address }],
@@ -150,12 +188,13 @@ fn send(mailer: Mailer, site_url: Href, notice: Notice) {
     text: "{news}\n\nSee the roster at {site_url}\n",
   }
 
-  with mail.Transport = mailer.relay { jobs.require_sent(mail.try_send("", message)) }
+  with mail.Transport = mailer.relay { mail.try_send("", message) }
 }
 
-// Returns none if the news is no longer true.
-fn body(db: State, member: Member, notice: Notice) -> Text? {
+// Returns none if the news is no longer true, or has come too late.
+fn body(db: State, now: Moment, member: Member, notice: Notice) -> Text? {
   match notice.topic {
+    :sign_ups if db.regatta.is_over(now) => none
     :sign_ups => {
       warning = if sample.is_loaded(db) { "{sample_warning}\n" } else { "" }
       day = if notice.gives_day { "{day_line(db)}\n" } else { "" }

@@ -1,3 +1,4 @@
+import calls { Seen }
 import test_tabs { css }
 import server/scenarios {
   Behavior, Checkpoint, PeerResponse, becomes_true, day, move_clock, set_peer_behavior, TestClient,
@@ -10,6 +11,7 @@ import ./main { play }
 import ./people { as_candidate, as_listed, id_of, invited }
 import ./regatta { club_racing_on }
 import ./seats { crewed_boat, empty_seat }
+import ./state { SailorName }
 import ./drivers
 
 with scenarios, test_tabs
@@ -337,5 +339,49 @@ test "however other addresses are refused, a member's mail goes at once" (code: 
       expect told("bo", since) is not none
       wait(100s)
     }
+  })
+}
+
+test "a finished regatta's mail isn't sent for the next one" {
+  play(() => {
+    club = club_racing_on("2027-03-06")
+    answer("ann", :status(550))
+    empty_seat(club.ed, "Gull", :helper)
+    wait(1h)
+
+    // The regatta ends, and she starts the next, between two tries.
+    seen = Seen.of(club.organizer.send(Server.regatta.setup()).sign_ups)
+    move_clock(day * 7)
+    club.organizer.send(Server.regatta.start_next(seen))
+    since = checkpoint()
+    answer("ann", :ok)
+    wait(1h)
+    expect since.outgoing_calls("").is_empty()
+  })
+}
+
+test "a welcome is given up once it's refused, or after three days" {
+  (trouble, outage, is_sent) = each(
+    (Trouble.refuses_ann(550), 1m, false),
+    (Trouble.down, 70h, true),
+    (Trouble.down, 80h, false),
+  )
+  play(() => {
+    (organizer, id, since) = (signed_in("organizer"), id_of(joined("ann")), checkpoint())
+    start_trouble(trouble)
+    organizer.send(Server.people.let_in(id))
+    wait(outage)
+    set_peer("smtp", :ok)
+    wait(1h)
+    expect (told("ann", since) is not none) == is_sent
+  })
+}
+
+test "no sailor's name makes a mail that can't be sent" (sailor: SailorName) {
+  play(() => {
+    ((_, id), since) = (invited("ann"), checkpoint())
+    make_news(signed_in("organizer"), id, :sign_ups, sailor)
+    wait(20s)
+    expect since.outgoing_calls("MAIL ann@example.com").size == 1
   })
 }
