@@ -320,6 +320,37 @@ test "she's told why if the seat changes while the question is open, and nobody 
   })
 }
 
+const not_a_member = "That person isn't a member of the club."
+
+test "she's told at once if the member whom she chose has been removed" {
+  play(() => {
+    (club, _) = two_crews()
+    (tab, olga) = (club.organizer.open_tab("/"), another_organizer(club))
+    tab.click("Swap Bo, Tern's helper")
+    tab.type("With whom?", "Flo")
+    tab.click("Flo (flo@example.com)")
+    olga.send(Server.people.remove(as_listed(olga, id_of(club.flo))))
+    wait(each(0s, 20s))
+    tab.click("Next")
+    expect tab.has_text(css("dialog"), not_a_member) and not tab.is_visible("Swap them")
+    expect crews(club) == at_first
+  })
+}
+
+test "she isn't shown a swap with a newcomer or with nobody, and the refusal names no one" {
+  play(() => {
+    ((club, _), hal) = (two_crews(), joined("hal"))
+    (seated, outsider) =
+      (id_of(each(club.bo, club.cy)), each(id_of(hal), "nobody", "sample-nobody"))
+    for (holder_id, chosen_id) in [(copy seated, copy outsider), (copy outsider, copy seated)] {
+      expect club.organizer.send(Server.swaps.preview(holder_id, chosen_id)) fails e
+        and e.message == not_a_member
+    }
+
+    expect crews(club) == at_first
+  })
+}
+
 test "a standby who steps in while she's choosing isn't swapped in the holder's place" {
   play(() => {
     (club, _) = two_crews()
