@@ -2,7 +2,7 @@
 // themselves.
 import calls
 import server/backend { Tx, User }
-import server/members
+import server/members { Members }
 import server/private_rows { Private }
 import ./roles { Role }
 import ./sample
@@ -71,10 +71,10 @@ pub fn permit_new_sailor(tx: Tx) {
 }
 
 // An organizer signs people up by their id, which may come from a list that's out of date.
-pub fn check_is_member(db: State, tx: Tx, id: Str) {
-  claim succeeds == is_in_club(db, tx, id)
+pub fn check_is_member(db: State, accounts: Members, id: Str) {
+  claim succeeds == is_in_club(db, accounts, id)
 
-  is_member = match tx.members.get(id) {
+  is_member = match accounts.get(id) {
     some(account) => account.role >= Role.member.rank() and not account.disabled
     none => sample.is_sample(id) and db.names.has(id)
   }
@@ -84,8 +84,8 @@ pub fn check_is_member(db: State, tx: Tx, id: Str) {
   }
 }
 
-pub spec fn is_in_club(db: State, tx: Tx, id: Str) -> Bool {
-  if tx.members.get(id) is some(account) {
+pub spec fn is_in_club(db: State, accounts: Members, id: Str) -> Bool {
+  if accounts.get(id) is some(account) {
     return account.role >= Role.member.rank() and not account.disabled
   }
 

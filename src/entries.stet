@@ -39,7 +39,7 @@ export mutation enter_for(
     has_joined(Lineup.of(old db), Lineup.of(db), old db.next_number, result)
   }
 
-  access.check_is_member(db, tx, member_id)
+  access.check_is_member(db, tx.members, member_id)
   join_queue(edit db, tx, member_id, dinghy)
 }
 

@@ -104,7 +104,7 @@ export mutation assign(
   spec promised = promise(old db, (old tx).now, was, member_id, boat_id, post)
   claim if succeeds { promised.is_kept(db, was, Lineup.of(db), boat_id, post) }
 
-  access.check_is_member(db, tx, member_id)
+  access.check_is_member(db, tx.members, member_id)
   board(edit db, tx.now, member_id, boat_id, post)
 
   proof if crews(db) == crews(old db) + 1 {

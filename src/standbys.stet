@@ -28,7 +28,7 @@ export mutation join_for(
 ) -> Text? {
   claim if succeeds { has_saved(old db, db, member_id, offer) }
 
-  access.check_is_member(db, tx, member_id)
+  access.check_is_member(db, tx.members, member_id)
   add(edit db, tx.now, member_id, offer)
 }
 

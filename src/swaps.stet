@@ -4,13 +4,14 @@
 // child moves.
 import calls { Seen }
 import server/backend { Staff, Tx }
+import server/members { Members }
 import ../share/club { Post }
 import ./access
 import ./account
 import ./lineup { Lineup }
 import ./people
 import ./seats
-import ./state { State }
+import ./state { State, database }
 import ./stepping_in
 
 // A member's seat. Its `number` is new each time that someone is seated.
@@ -27,8 +28,13 @@ pub data Outcome { name: Text, seat: Text? }
 
 pub data Preview { swap: Swap, holder: Outcome, chosen: Outcome }
 
-export query preview(_: Staff, db: State, holder_id: Text, member_id: Text) -> Preview {
-  claim succeeds == may_swap(db, holder_id, member_id)
+export query preview(_: Staff, holder_id: Text, member_id: Text) -> Preview {
+  preview_of(database.state(), database.members(), holder_id, member_id)
+}
+
+fn preview_of(db: State, accounts: Members, holder_id: Str, member_id: Str) -> Preview {
+  // She's shown a swap just when agreeing to it would make it.
+  claim succeeds == can_be_made(db, accounts, holder_id, member_id)
   claim if succeeds {
     result.swap.holder.id == holder_id
       and result.swap.chosen.id == member_id
@@ -51,11 +57,9 @@ export mutation agree(_: Staff, edit db: State, edit tx: Tx, seen: Seen<Swap>) {
   spec chosen = seen.value.chosen
   claim if (old db).is_valid() {
     succeeds
-      == (access.is_in_club(old db, old tx, holder.id)
-        and access.is_in_club(old db, old tx, chosen.id)
+      == (can_be_made(old db, (old tx).members, holder.id, chosen.id)
         and is_current(old db, holder)
-        and is_current(old db, chosen)
-        and may_swap(old db, holder.id, chosen.id))
+        and is_current(old db, chosen))
   }
 
   claim if (old db).is_valid() {
@@ -69,8 +73,8 @@ export mutation agree(_: Staff, edit db: State, edit tx: Tx, seen: Seen<Swap>) {
   }
 
   (holder_id, chosen_id) = (seen.value.holder.id, seen.value.chosen.id)
-  access.check_is_member(db, tx, holder_id)
-  access.check_is_member(db, tx, chosen_id)
+  access.check_is_member(db, tx.members, holder_id)
+  access.check_is_member(db, tx.members, chosen_id)
   current = Swap { holder: party(db, holder_id), chosen: party(db, chosen_id) }
   moved_id = if current.holder == seen.value.holder { chosen_id } else { holder_id }
   why =
@@ -121,6 +125,12 @@ fn exchange(edit db: State, holder_id: Str, chosen_id: Str) {
 }
 
 // ## What it means to swap
+
+spec fn can_be_made(db: State, accounts: Members, holder_id: Str, chosen_id: Str) -> Bool {
+  access.is_in_club(db, accounts, holder_id)
+    and access.is_in_club(db, accounts, chosen_id)
+    and may_swap(db, holder_id, chosen_id)
+}
 
 spec fn may_swap(db: State, holder_id: Str, chosen_id: Str) -> Bool {
   holder_id != chosen_id
