@@ -1,8 +1,5 @@
 # Notes
 
-## Open questions
-- **May a swap put someone who isn't approved in a driver's seat?** The ticket has two members trade "whichever posts they hold", but the brief lets only approved members drive. Rule 6 is kept, so that swap is refused, and says who isn't approved. The organizer can approve them first.
-
 ## Rules that always hold
 | Who | May see | May do |
 |-|-|-|
@@ -77,6 +74,6 @@
 ### Swapping
 - An organizer can swap a seat's holder with any other member, even once the regatta is over. She's first shown where each would be. If both have seats they trade them, in one boat or two. Otherwise the other member takes the seat, and its holder is left with none.
 - Nobody steps in. A standby who is swapped in leaves the list, whatever their turn or offer, and whoever is swapped out isn't put on it, even if they had stepped in.
-- It's refused, and says why, if either one's seat has changed since she was shown it, even if they have the same seat again. So is a swap of someone with themselves, with someone who isn't a member, or that would have an unapproved member drive.
+- It's refused, and says why, if either one's seat has changed since she was shown it, even if they have the same seat again. So is a swap of someone with themselves, with someone who isn't a member, or that would have an unapproved member drive. She's told of those as soon as she asks to be shown it, and someone who isn't a member isn't named.
 - Each of the two is mailed, as for any change that an organizer makes to their seat, so she isn't mailed about her own.
 - A swapped seat is a new sign-up, so a question about clearing the regatta that was asked before the swap is out of date.

@@ -321,12 +321,14 @@ fn Club.swap(edit self, person: Int, boat: Int, post: Post, chosen: Int) -> Bool
   holder = copy (@model.seats.get((boat, post)) else return false)
   theirs = @model.seat_of(chosen)
   asking = Server.swaps.preview(@ids[holder], @ids[chosen])
-  is_fair =
-    chosen != holder and @model.may_hold(chosen, (boat, post)) and @model.may_hold(holder, theirs)
+  is_fair = chosen != holder
+    and @model.is_member(chosen)
+    and @model.may_hold(chosen, (boat, post))
+    and @model.may_hold(holder, theirs)
   if not is_fair { return agrees(@people[0].post_call(asking), false) }
   shown = @people[0].send(asking)
   reply = @people[person].post_call(Server.swaps.agree(Seen.of(shown.swap)))
-  if not agrees(reply, person == 0 and @model.is_member(chosen)) { return false }
+  if not agrees(reply, person == 0) { return false }
   @model.seats[(boat, post)] = chosen
   if theirs is some(seat) { @model.seats[seat] = holder }
   @model.leave_list(chosen)

@@ -44,6 +44,8 @@ fn preview_of(db: State, accounts: Members, holder_id: Str, member_id: Str) -> P
       and shows(db, result.chosen, member_id, holder_id)
   }
 
+  access.check_is_member(db, accounts, holder_id)
+  access.check_is_member(db, accounts, member_id)
   check_may_swap(db, holder_id, member_id)
   Preview {
     swap: Swap { holder: party(db, holder_id), chosen: party(db, member_id) },

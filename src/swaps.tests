@@ -103,6 +103,8 @@ test "a swap still works once the regatta is over, and mails nobody" {
 
 // ## Refusals
 
+const not_a_member = "That person isn't a member of the club."
+
 test "only an organizer swaps, and only two different members" {
   play(() => {
     (club, _) = two_crews()
@@ -119,9 +121,8 @@ test "only an organizer swaps, and only two different members" {
 
     with_flo = as_shown(organizer, club.bo, club.flo)
     organizer.send(Server.people.remove(as_listed(organizer, id_of(club.flo))))
-    outsider = "That person isn't a member of the club."
-    expect organizer.send(Server.swaps.agree(with_flo)) fails e and e.message == outsider
-    expect swap(organizer, club.bo, joined("hal")) fails e and e.message == outsider
+    expect organizer.send(Server.swaps.agree(with_flo)) fails e and e.message == not_a_member
+    expect swap(organizer, club.bo, joined("hal")) fails e and e.message == not_a_member
     expect crews(club) == at_first
   })
 }
@@ -319,8 +320,6 @@ test "she's told why if the seat changes while the question is open, and nobody 
     expect olga.send(Server.harbor.get()) == before
   })
 }
-
-const not_a_member = "That person isn't a member of the club."
 
 test "she's told at once if the member whom she chose has been removed" {
   play(() => {
