@@ -80,7 +80,7 @@ Everything else is, including all of the page, the accounts, the refusal of a ch
 - src/state.tests breaks the store's rules on purpose.
 - src/access.tests tries each route as a stranger, a newcomer and another member.
 - test/print_preview.py presses the start list's Print button in Chromium, with 190 entries and 100 standbys, and reads every sheet.
-- test/big_regatta.py gives the built server 500 entries, 200 standbys and a swap for each of those into one seat, eight at a time, and restarts it.
+- test/big_regatta.py gives the built server 500 entries, 200 standbys and a swap for each of those into one seat, eight at a time, and restarts it. Then it mails them all a new day, through a relay that refuses half of them at first.
 
 ## Finding your way
 Start at src/state.stet for the data and its rules, src/lineup.stet for who is afloat, src/stepping_in.stet for which standby fills a seat, src/swaps.stet for swapping two members, and src/access.stet for who may do what. src/harbor.stet is the query behind the picture, which is drawn from site/src/harbor_screen.stet.

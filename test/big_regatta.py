@@ -4,7 +4,9 @@ import contextlib
 import http.cookiejar
 import json
 import os
+import socketserver
 import subprocess
+import threading
 import time
 import urllib.error
 import urllib.request
@@ -25,6 +27,36 @@ def call(name, /, **arguments):
     )
     with browser.open(request, timeout=30) as reply:
         return json.loads(reply.read() or "null")
+
+
+class Relay(socketserver.StreamRequestHandler):
+    """Keeps each mail in `accepted`, unless its address is in `full`."""
+
+    accepted, full, refused = [], set(), set()
+
+    def handle(self):
+        self.wfile.write(b"220 relay\r\n")
+        for line in self.rfile:
+            reply = b"250 OK"
+            if line.startswith(b"RCPT"):
+                address = line.decode().split("<")[1].split(">")[0]
+                if address in self.full:
+                    self.refused.add(address)
+                    reply = b"552 5.2.2 Mailbox full"
+            elif line.startswith(b"DATA"):
+                self.wfile.write(b"354 Go on\r\n")
+                self.accepted.append((address, b"".join(iter(self.read_line, b".\r\n"))))
+            self.wfile.write(reply + b"\r\n")
+
+    def read_line(self):
+        return self.rfile.readline() or exit()
+
+
+def wait_until(is_done):
+    deadline = time.monotonic() + 120
+    while not is_done():
+        assert time.monotonic() < deadline
+        time.sleep(0.1)
 
 
 def wait_until_serving():
@@ -126,3 +158,26 @@ with server():
 assert helper_of(swapped["crewed"][0])["holder_id"] == chosen_id
 assert swapped["standbys"] == [it for it in after["standbys"] if it["id"] != chosen_id]
 assert flocks(swapped) == flocks(after)
+
+
+def told_of_the_day():
+    return sorted(to for to, mail in Relay.accepted if b"is on Saturday, May 2, 2099." in mail)
+
+
+# Everyone is told of a new day, though half of their mailboxes are full at first.
+with server():
+    names = [person["name"] for person in call("people/list") if person["standing"] == "invited"]
+    was = call("regatta/setup")["details"]
+    call("regatta/postpone", change={"was": was, "now": {**was, "day": "2099-05-02"}})
+
+# The standby who stepped in and was swapped out has no sign-up. The organizer has the entries.
+names.remove(before["standbys"][0]["name"])
+signed_up = sorted([ORGANIZER["email"]] + [f"member{name.split()[1]}@example.com" for name in names])
+Relay.full = set(signed_up[::2])
+socketserver.TCPServer.request_queue_size = 64
+relay = socketserver.ThreadingTCPServer(("127.0.0.1", 0), Relay)
+threading.Thread(target=relay.serve_forever, daemon=True).start()
+with server(**{**MAIL, "SMTP": f"127.0.0.1:{relay.server_address[1]}"}):
+    wait_until(lambda: Relay.refused == Relay.full and told_of_the_day() == signed_up[1::2])
+    Relay.full = set()
+    wait_until(lambda: told_of_the_day() == signed_up)
