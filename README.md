@@ -50,7 +50,7 @@ The rest are proved of today's features, so a new one needs claims of its own.
 - A swap puts each where the other was, with a seat or with none, and leaves neither standing by. It changes nobody else's sign-up, and a refused one changes nothing.
 - Afterwards the same children are afloat, each behind the same boat.
 - It's made just when they're two different members, the first has a seat, neither one's seat has changed since the preview, and neither would drive unapproved.
-- She's shown a swap just when it could then be made. The preview is of those two, as they sit now. That it names the right new seat for each is only tested.
+- She's shown a swap just when it could then be made. The preview is of those two, as they sit now. That the route asks about the two whom she chose, and names the right new seat for each, is only tested.
 
 **What people are told** (src/harbor.stet, src/entries.stet and src/notices.stet):
 - Only a member is sent the roster, from which the harbor and the start list are drawn.
