@@ -3,17 +3,18 @@ import server/access_test { Customer }
 import server/request_search
 import server/scenarios { TestClient, anonymous }
 import server/two_worlds
-import ./account { joined, signed_in }
-import ./main { play }
-import ./boats { BoatName, add_boat }
-import ./seats { empty_seat }
-import ./people { as_candidate, as_listed, id_of, invited }
-import ./state { Dinghy }
-import ./entries { enter_all }
-import ./harbor { entry_of }
+import ./boats { BoatName }
 import ./drivers
-import ./standbys { stand_by }
-import ./swaps { swap }
+import ./entries
+import ./main { play }
+import ./people
+import ./scenes {
+  add_boat, as_candidate, as_listed, empty_seat, enter_all, entry_of, id_of, invited, joined,
+  signed_in, stand_by, swap,
+}
+import ./seats
+import ./standbys
+import ./state { Dinghy }
 
 // This fails if a member can see or change what's another's, or use what's only for organizers, or
 // if a newcomer can use anything but their own account. It finds each export by itself.

@@ -1,16 +1,8 @@
 import test_tabs { css }
-import server/scenarios { TestClient }
-import ./account { signed_in }
-import ./people { invited }
-import ./sample { sample_club }
-import ./main { play }
+import server/scenarios
 import ./harbor
-
-// Returns the new boat's id.
-pub fn add_boat(organizer: TestClient, name: Str) -> Text {
-  organizer.send(Server.boats.add(BoatName.of(Text(name)) else panic("that isn't a name")))
-  copy harbor.boat(organizer, name).id
-}
+import ./main { play }
+import ./scenes { beach, invited, sample_club, signed_in }
 
 test "only the organizer adds boats, and no two share a name" with scenarios {
   play(() => {
@@ -42,6 +34,6 @@ test "the organizer adds, renames and removes boats, and is told the cost"
       == ["Grace Okafor and Henrik Lund", "Rosa Delgado", "No crew yet", "No crew yet"]
     expect organizer.send(Server.harbor.get()).moored.map(it => it.name)
       == ["Clementine", "Mandarin", "Kumquat"]
-    expect harbor.beach(organizer)[..2] == ["Rohan", "Isla"]
+    expect beach(organizer)[..2] == ["Rohan", "Isla"]
   })
 }

@@ -3,13 +3,12 @@ import calls { Edit }
 import tasks
 import test_tabs { BrowserTab, css }
 import server/scenarios { checkpoint, wait }
-import ./account { UserName, signed_in }
-import ./harbor { afloat, boat, crew, entry_of, in_boat, vacancy }
+import ./account { UserName }
 import ./main { play }
-import ./people { as_candidate, as_listed, id_of, invited }
-import ./sample { sample_club }
-import ./seats { crewed_boat, empty_seat }
-import ./boats
+import ./scenes {
+  add_boat, afloat, as_candidate, as_listed, boat, crew, crewed_boat, empty_seat, id_of, in_boat,
+  invited, sample_club, signed_in, vacancy,
+}
 
 with scenarios, test_tabs
 
@@ -126,7 +125,7 @@ test "a long address can be read in full on a phone" {
 
 const rename_warning = "A new name turns your approval to drive into a request."
 
-fn rename(tab: BrowserTab, name: Str) {
+fn rename_by_form(tab: BrowserTab, name: Str) {
   tab.type("Your name on the roster", name)
   tab.click("Change name")
 }
@@ -135,9 +134,9 @@ test "a driver's new name waits until they've left the wheel, and has to be appr
   play(() => {
     ((cy, di), organizer) = (crewed_boat("Tern", "Cy", "Di"), signed_in("organizer"))
     (tern, tab) = (copy boat(cy, "Tern").id, cy.open_tab("/account"))
-    rename(tab, "CY")
+    rename_by_form(tab, "CY")
     expect crew(di, "Tern", :driver).name == "CY"
-    rename(tab, "Dan")
+    rename_by_form(tab, "Dan")
     expect crew(di, "Tern", :driver).name == "CY"
     expect tab.has_text(css(".form-error"), "Give up your driver's seat first")
     expect tab.has_text(css("main"), rename_warning)
@@ -145,7 +144,7 @@ test "a driver's new name waits until they've left the wheel, and has to be appr
     empty_seat(cy, "Tern", :driver)
     empty_seat(di, "Tern", :helper)
     cy.send(Server.seats.take_seat(tern, :helper))
-    rename(tab, "Dan")
+    rename_by_form(tab, "Dan")
     expect crew(di, "Tern", :helper).name == "Dan" and not tab.has_text(css("main"), rename_warning)
     empty_seat(cy, "Tern", :helper)
     expect cy.send(Server.seats.take_seat(tern, :driver)) fails e
@@ -163,7 +162,7 @@ test "an organizer who renames herself keeps her driver's seat and her approval"
     organizer.send(Server.seats.take_seat(boat(organizer, "Satsuma").id, :driver))
     tab.visit("/account")
     expect not tab.has_text(css("main"), rename_warning)
-    rename(tab, "Olga")
+    rename_by_form(tab, "Olga")
     expect crew(organizer, "Satsuma", :driver).name == "Olga"
     expect as_listed(organizer, id_of(organizer)).value.driving == :approved
   })
@@ -216,7 +215,7 @@ test "a name that changes under her hand isn't approved until she presses again"
 test "a driver who renames as they're approved and seated never drives under the new name" {
   play(() => {
     (organizer, (cy, id)) = (signed_in("organizer"), invited("Cy"))
-    (tern, seen) = (boats.add_boat(organizer, "Tern"), as_candidate(organizer, id))
+    (tern, seen) = (add_boat(organizer, "Tern"), as_candidate(organizer, id))
     renaming = Server.account.rename(Edit.of(UserName("Cy"), UserName("Dan")))
     simulate(only: [], () => {
       statuses = tasks.map_index(3, i => match i {

@@ -1,23 +1,13 @@
 import test_tabs { css }
-import server/scenarios { TestClient, anonymous, kill, start, wait }
-import ./account { joined, signed_in }
-import ./harbor { afloat, beach, entry_of, shown_on_beach }
-import ./sample { sample_club }
+import server/scenarios { anonymous, kill, start, wait }
 import ./main { play }
-import ./people { id_of, invited }
 import ./regatta { Cover }
-import ./seats
-import ./state { SailorName }
+import ./scenes {
+  afloat, beach, boat, crewed_boat, dinghy_of, enter_all, entry_of, id_of, invited, joined,
+  sample_club, shown_on_beach, signed_in,
+}
 
 with scenarios, test_tabs
-
-pub fn enter_all(member: TestClient, sailors: [Str]) {
-  for sailor in sailors { _ = member.send(Server.entries.enter(dinghy_of(sailor))) }
-}
-
-pub fn dinghy_of(sailor: Str) -> Dinghy {
-  Dinghy { sailor: SailorName.of(Text(sailor)) else panic("that isn't a name") }
-}
 
 test "an edit keeps a dinghy's place, and entering again goes to the back" {
   play(() => {
@@ -34,7 +24,7 @@ test "an edit keeps a dinghy's place, and entering again goes to the back" {
 
 test "a parent can't hand a place to another child, though the organizer can rename one" {
   play(() => {
-    _ = seats.crewed_boat("Tern", "cy", "di")
+    _ = crewed_boat("Tern", "cy", "di")
     ((ann, _), (bo, _), organizer) = (invited("ann"), invited("bo"), signed_in("organizer"))
     _ = organizer.send(Server.regatta.set_cover(Edit.of(Cover(6), Cover(1))))
     mia = Dinghy { sailor: "Mia", class: :optimist, sail_number: "6412" }
@@ -54,7 +44,7 @@ test "a parent can't hand a place to another child, though the organizer can ren
     maya = Dinghy { ..zoe, sailor: "Maya" }
     _ = organizer.send(Server.entries.update(number, Edit.of(in_capitals, maya)))
     expect afloat(ann) == ["Maya"] and beach(ann) == ["Leo"]
-    expect harbor.boat(ann, "Tern").flock[0].is_mine
+    expect boat(ann, "Tern").flock[0].is_mine
   })
 }
 
@@ -188,7 +178,7 @@ test "an entry whose reply is lost is made once" {
 
 test "the last free place is offered, and then listed among the member's own" {
   play(() => {
-    (ann, bo) = seats.crewed_boat("Puffin", "ann", "bo")
+    (ann, bo) = crewed_boat("Puffin", "ann", "bo")
     enter_all(bo, ["A", "B", "C", "D", "E"])
     tab = ann.open_tab("/")
     tab.click("Enter a dinghy")

@@ -1,60 +1,17 @@
-// Helpers that read the harbor as a member would, and the tests of what its screen shows.
 import calls { Edit, Seen }
 import test_tabs { BrowserTab, css }
-import server/scenarios { TestClient, wait }
-import ./account { signed_in }
-import ./boats
-import ./entries { enter_all }
-import ./main { play }
-import ./people { as_candidate, invited }
-import ./regatta
-import ./sample { sample_club }
-import ./seats { crewed_boat, empty_seat }
-import ./state { Notice, Title, UserName }
+import server/scenarios { wait }
 import ./drivers
-import ./standbys
+import ./main { play }
+import ./regatta
+import ./scenes {
+  add_boat, afloat, as_candidate, beach, boat, crewed_boat, empty_seat, enter_all, entry_of,
+  headline, id_of, in_boat, invited, sample_club, shown_on_beach, signed_in, stand_by,
+}
+import ./state { Notice, Title, UserName }
 import ./swaps
 
 with scenarios, test_tabs
-
-pub fn names(sailors: [Sailor]) -> List<Text> { sailors.map(it => Text(it.entry.dinghy.sailor)) }
-
-pub fn afloat(member: TestClient) -> List<Text> {
-  member.send(Server.harbor.get()).crewed.flat_map(boat => names(boat.flock))
-}
-
-pub fn beach(member: TestClient) -> List<Text> { names(member.send(Server.harbor.get()).beach) }
-
-pub fn entry_of(member: TestClient, sailor: Str) -> Entry {
-  harbor = member.send(Server.harbor.get())
-  everyone = harbor.crewed.flat_map(boat => boat.flock) + harbor.beach
-  copy (everyone.first_where(it => it.entry.dinghy.sailor == sailor)
-    else panic("not entered")).entry
-}
-
-pub fn boat(member: TestClient, name: Str) -> SafetyBoat {
-  harbor = member.send(Server.harbor.get())
-  copy ((harbor.crewed + harbor.moored).first_where(it => it.name == name) else panic("no boat"))
-}
-
-pub fn crew(member: TestClient, boat_name: Str, post: Post) -> Crew {
-  :crew(crew) = boat(member, boat_name).berths[Int(post)].occupant else panic("that seat is empty")
-  crew
-}
-
-pub fn vacancy(member: TestClient, boat_name: Str, post: Post) -> Vacancy {
-  :vacancy(vacancy) =
-    boat(member, boat_name).berths[Int(post)].occupant else panic("that seat is filled")
-  vacancy
-}
-
-// The whole text of each match for `selector` in a boat's part of the picture.
-pub fn in_boat(tab: BrowserTab, boat_name: Str, selector: Str) -> List<Text> {
-  tab.texts(css("article[aria-label={boat_name}] {selector}"))
-}
-
-pub fn shown_on_beach(tab: BrowserTab) -> List<Text> { tab.texts(css(".beach li b")) }
-pub fn headline(tab: BrowserTab) -> Text { tab.texts(css(".headline")).join("") }
 
 test "each crewed boat leads its flock, and the rest line up on the beach" {
   play(() => {
@@ -142,9 +99,9 @@ test "the headline asks for one volunteer if a standby would step in beside the 
       "a driver and a helper",
       "a driver and a helper",
     ])
-    standbys.stand_by(club.flo, :help)
+    stand_by(club.flo, :help)
     expect_asked_for(tabs, ["a driver", "a driver and a helper", "a driver"])
-    standbys.stand_by(gus, :drive)
+    stand_by(gus, :drive)
     expect_asked_for(tabs, ["a driver or a helper", "a driver or a helper", "a driver"])
   })
 }
@@ -211,7 +168,7 @@ test "the appeal says which seats are empty, and names no child" {
 test "an empty boat promises only places while nobody is waiting" {
   play(() => {
     organizer = signed_in("organizer")
-    _ = boats.add_boat(organizer, "Puffin")
+    _ = add_boat(organizer, "Puffin")
     expect in_boat(organizer.open_tab("/"), "Puffin", ".vacant p") == [
       "Nobody is waiting. With a helper too, it opens 6 racing places.",
       "Nobody is waiting. With a driver too, it opens 6 racing places.",
@@ -232,7 +189,7 @@ test "a member's new name shows on their seat" {
 test "one family's long name doesn't push an empty boat's seats off a phone" {
   play(() => {
     (organizer, (ann, _)) = (signed_in("organizer"), invited("ann"))
-    _ = boats.add_boat(organizer, "Puffin")
+    _ = add_boat(organizer, "Puffin")
     enter_all(ann, ["W".repeat(60)])
     tab = organizer.open_tab("/")
     tab.resize(390, 800)
@@ -246,13 +203,13 @@ test "every screen has room for the longest names, on a phone, a desk or paper" 
     (organizer, long) = (signed_in("organizer"), "W".repeat(100))
     (ann, _) = crewed_boat(long[..30], "ann", "bo")
     empty_seat(ann, long[..30], :driver)
-    _ = boats.add_boat(organizer, "M".repeat(30))
+    _ = add_boat(organizer, "M".repeat(30))
     for (member, name) in [(copy ann, "ann"), (copy organizer, "The organizer")] {
       _ = member.send(Server.account.rename(Edit.of(UserName(name), UserName(long))))
       for i in 0..4 { enter_all(member, ["{long[..59]}{i}"]) }
     }
 
-    organizer.send(Server.drivers.approve(as_candidate(organizer, people.id_of(ann))))
+    organizer.send(Server.drivers.approve(as_candidate(organizer, id_of(ann))))
     ann.send(Server.seats.take_seat(boat(ann, long[..30]).id, :driver))
     _ = organizer.send(Server.standbys.join(:help))
     details = Details { club: Title(long[..80]), title: Title(long[..80]), notice: Notice(long) }

@@ -9,15 +9,18 @@ import server/scenarios {
 }
 import ../share/club { Post, StandbyOffer }
 import ../share/places { Place }
-import ./account { UserName, signed_in }
-import ./boats { add_boat }
+import ./account { UserName }
+import ./boats
 import ./drivers
-import ./entries { dinghy_of }
-import ./harbor { Berth, afloat, crew, entry_of, names }
+import ./entries
+import ./harbor { Berth }
 import ./main { play }
-import ./notices { told }
-import ./people { as_candidate, as_listed, id_of, invited }
+import ./people
 import ./regatta { Cover, Details }
+import ./scenes {
+  add_boat, afloat, as_candidate, as_listed, crew, dinghy_of, entry_of, id_of, invited, names,
+  signed_in, told,
+}
 import ./seats
 import ./standbys
 import ./swaps

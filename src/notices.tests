@@ -1,29 +1,21 @@
 import calls { Seen }
 import test_tabs { css }
 import server/scenarios {
-  Behavior, Checkpoint, PeerResponse, becomes_true, day, move_clock, set_peer_behavior, TestClient,
-  checkpoint, kill, last_as_reply, set_peer, start, wait,
+  Behavior, Checkpoint, PeerResponse, TestClient, checkpoint, day, kill, move_clock, set_peer,
+  set_peer_behavior, start, wait,
 }
-import ./account { joined, signed_in }
-import ./entries { dinghy_of, enter_all }
-import ./harbor { boat }
-import ./main { play }
-import ./people { as_candidate, as_listed, id_of, invited }
-import ./regatta { club_racing_on }
-import ./seats { crewed_boat, empty_seat }
-import ./state { SailorName }
 import ./drivers
+import ./entries
+import ./main { play }
+import ./regatta { club_racing_on }
+import ./scenes {
+  as_candidate, as_listed, boat, crewed_boat, dinghy_of, empty_seat, enter_all, id_of, invited,
+  joined, signed_in, told,
+}
+import ./seats
+import ./state { SailorName }
 
 with scenarios, test_tabs
-
-// Returns the news in the one mail that they've had, or none if they've had none.
-pub fn told(name: Str, since: Checkpoint) -> List<Text>? {
-  mails = since.outgoing_calls("MAIL {name}@example.com")
-  if mails.is_empty() { return none }
-  expect mails.size == 1
-  body = copy last_as_reply(mails).body
-  body.cut_text("See the roster at").0.trim().lines().map(line => Text(line))
-}
 
 test "a parent is told once when their children are beached, and again when they're launched" {
   play(() => {

@@ -1,37 +1,17 @@
 import calls { Edit }
 import tasks
-import test_tabs { css, open_tab }
-import server/scenarios { TestClient, anonymous, checkpoint, day, move_clock, wait }
-import ./account { joined, mailed_code, signed_in }
+import test_tabs { css }
+import server/scenarios { anonymous, checkpoint, day, move_clock, wait }
+import ./drivers
+import ./entries
+import ./harbor
 import ./main { play }
 import ./people
 import ./regatta { Cover }
 import ./reset
-import ./entries { dinghy_of, enter_all }
-import ./harbor { afloat, beach, vacancy }
-import ./seats { approved, crewed_boat }
-import ./boats { add_boat }
-import ./drivers { Candidate }
-
-// Returns a member whom the organizer has invited, and their account's id.
-pub fn invited(name: Str) -> (TestClient, Text) {
-  since = checkpoint()
-  signed_in("organizer").send(Server.people.invite(name, "{name.lower_ascii()}@example.com"))
-  anonymous().send(Server.reset.set_password(mailed_code(name, since), "a-password"))
-  member = signed_in(name)
-  (copy member, id_of(member))
-}
-
-pub fn id_of(person: TestClient) -> Text { copy person.send(Server.account.me()).id }
-
-// Someone as an organizer's screen shows them now.
-pub fn as_listed(organizer: TestClient, id: Str) -> Seen<Person> {
-  everyone = organizer.send(Server.people.list())
-  Seen.of(everyone.first_where(person => person.id == id) else panic("not listed"))
-}
-
-pub fn as_candidate(organizer: TestClient, id: Str) -> Seen<Candidate> {
-  Seen.of(Candidate { id, name: as_listed(organizer, id).value.name })
+import ./scenes {
+  add_boat, afloat, approved, as_candidate, as_listed, beach, boat, crew, crewed_boat, dinghy_of,
+  enter_all, id_of, invited, joined, mailed_code, signed_in, vacancy,
 }
 
 test "a newcomer sees the roster only once they've been let in" with scenarios, test_tabs {
@@ -115,7 +95,7 @@ test "an organizer can remove another, even the first, but not themselves" with 
 test "a removed member loses their seat, their approval and their entries" with scenarios {
   play(() => {
     ((ann, bo), organizer) = (crewed_boat("Puffin", "ann", "bo"), signed_in("organizer"))
-    (ann_id, puffin) = (id_of(ann), copy harbor.boat(bo, "Puffin").id)
+    (ann_id, puffin) = (id_of(ann), copy boat(bo, "Puffin").id)
     enter_all(ann, ["Mia"])
     enter_all(bo, ["Tom"])
     organizer.send(Server.people.remove(as_listed(organizer, ann_id)))
@@ -201,7 +181,7 @@ test "an invitation that's taken back takes its sign-ups with it" with scenarios
     enter_all(organizer, ["Tom"])
     organizer.send(Server.people.remove(as_listed(organizer, ann_id)))
     expect beach(organizer) == ["Tom"]
-      and harbor.boat(organizer, "Puffin").berths.all(it => it.occupant is :vacancy(_))
+      and boat(organizer, "Puffin").berths.all(it => it.occupant is :vacancy(_))
   })
 }
 
@@ -220,7 +200,7 @@ test "a second invitation to an address can't hand a driver's seat to someone el
     since = checkpoint()
     organizer.send(Server.people.invite("ann lee", "lees@example.com"))
     anonymous().send(Server.reset.set_password(mailed_code("lees", since), "a-password"))
-    driver = harbor.crew(signed_in("lees"), "Puffin", :driver)
+    driver = crew(signed_in("lees"), "Puffin", :driver)
     expect driver.is_me and driver.name == "Ann Lee"
   })
 }

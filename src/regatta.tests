@@ -1,18 +1,20 @@
 import test_tabs { BrowserTab, css }
-import time
 import server/scenarios {
   Checkpoint, TestClient, checkpoint, day, kill, move_clock, set_peer, start, wait,
 }
 import ../share/club { Post, sample_warning }
-import ./account { UserName, signed_in }
-import ./entries { dinghy_of, enter_all }
-import ./harbor { afloat, beach, boat, entry_of, headline }
+import ./account { UserName }
+import ./entries
+import ./harbor
 import ./main { play }
-import ./notices { told }
-import ./people { invited }
-import ./sample { sample_club }
-import ./seats { crewed_boat, empty_seat }
-import ./standbys { Club, mailed, stand_by }
+import ./people
+import ./scenes {
+  add_boat, afloat, beach, boat, crew, crewed_boat, dinghy_of, empty_seat, enter_all, entry_of,
+  headline, invited, keep_sign_ups_for, mailed, sample_club, set_day, signed_in, stand_by, told,
+  vacancy,
+}
+import ./seats
+import ./standbys { Club }
 import ./swaps { two_crews }
 
 with scenarios, test_tabs
@@ -180,7 +182,7 @@ test "a finished regatta isn't moved until the organizer chooses to postpone it"
     office.click("Keep the sign-ups")
     expect saved_day(bo) == "2027-03-20" and office.count(css("dialog")) == 0
     expect afloat(bo) == ["Mia"]
-    expect Post.all.map(post => harbor.crew(bo, "Tern", post).name) == ["cy", "di"]
+    expect Post.all.map(post => crew(bo, "Tern", post).name) == ["cy", "di"]
     expect bo.send(Server.entries.enter(dinghy_of("Leo"))) == :afloat
   })
 }
@@ -213,7 +215,7 @@ test "the next regatta has what she typed and no sign-ups, and nobody is mailed"
     setup = organizer.send(Server.regatta.setup())
     expect setup.sign_ups == (SignUps { entries: [], seats: [], standbys: [] })
     expect saved_day(organizer) == "2028-03-04" and setup.details.title == "Spring 2028"
-    expect harbor.vacancy(signed_in("cy"), "Tern", :driver).offer is :take_seat
+    expect vacancy(signed_in("cy"), "Tern", :driver).offer is :take_seat
     expect since.outgoing_calls("MAIL").is_empty()
 
     // The form goes on from what was saved.
@@ -264,7 +266,7 @@ test "she's asked just when the day changes and there's an entry, a seat or a st
   (has_entry, has_seat, has_standby) = (each(false, true), each(false, true), each(false, true))
   play(() => {
     organizer = signed_in("organizer")
-    tern = boats.add_boat(organizer, "Tern")
+    tern = add_boat(organizer, "Tern")
     office = organizer.open_tab("/setup")
     office.type("Day", first_day)
     office.click("Save")
@@ -303,14 +305,6 @@ test "neither choice saves a day that has passed, and one that's to come has no 
 }
 
 // ## A new day for any regatta
-
-// Saves a day, or "" for none, and keeps any sign-ups. It returns once the mail has gone.
-pub fn set_day(organizer: TestClient, new_day: Str) {
-  was = organizer.send(Server.regatta.setup()).details
-  change = Edit.of(was, Details { ..was, day: time.Date.parse(new_day) })
-  _ = organizer.send(Server.regatta.postpone(change))
-  wait(20s)
-}
 
 // Tern and Gull are crewed, Ann has five entries, and all the mail has gone.
 pub fn club_racing_on(first_day: Str) -> Club {
@@ -362,12 +356,6 @@ test "a regatta that's to come isn't cleared if there's a sign-up that she hasn'
 }
 
 // ## Telling people of a new day
-
-fn keep_sign_ups_for(office: BrowserTab, new_day: Str) {
-  office.type("Day", new_day)
-  office.click("Save")
-  office.click("Keep the sign-ups")
-}
 
 test "a first day is mailed once to each who is signed up, and a new notice to nobody" {
   play(() => {

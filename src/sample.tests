@@ -3,28 +3,18 @@ import locale
 import messages
 import test_tabs { css }
 import server/scenarios { TestClient, checkpoint, set_peer, wait }
-import ./account { signed_in }
-import ./entries { dinghy_of, enter_all }
-import ./harbor { afloat, beach, crew, entry_of }
-import ./main { play }
-import ./notices { told }
-import ./people { as_candidate, invited }
-import ./regatta { Cover }
-import ./drivers
 import ./boats
+import ./drivers
+import ./entries
+import ./harbor
+import ./main { play }
+import ./regatta { Cover }
+import ./scenes {
+  afloat, as_candidate, beach, boat, crew, crewed_boat, dinghy_of, enter_all, entry_of, invited,
+  remove_sample, sample_club, set_cover, told,
+}
 
 with scenarios, test_tabs
-
-// Loads the sample club, and returns its organizer.
-pub fn sample_club() -> TestClient {
-  organizer = signed_in("organizer")
-  organizer.send(Server.sample.load())
-  organizer
-}
-
-pub fn remove_sample(organizer: TestClient) {
-  organizer.send(Server.sample.remove(Seen.of(organizer.send(Server.sample.returning()))))
-}
 
 test "the sample has twelve afloat and eight waiting, and is loaded only once" {
   play(() => {
@@ -38,7 +28,7 @@ test "the sample has twelve afloat and eight waiting, and is loaded only once" {
 test "removing the sample's members leaves a real member's sign-ups" {
   play(() => {
     (organizer, (ann, _)) = (sample_club(), invited("ann"))
-    satsuma = copy harbor.boat(ann, "Satsuma").id
+    satsuma = copy boat(ann, "Satsuma").id
     ann.send(Server.seats.take_seat(satsuma, :helper))
     enter_all(ann, ["Mia"])
     rosa = as_candidate(organizer, "sample-rosa")
@@ -51,11 +41,6 @@ test "removing the sample's members leaves a real member's sign-ups" {
 
 const warning =
   "This roster includes the sample club's made-up people, so no racing place is certain."
-
-fn set_cover(organizer: TestClient, cover: Cover) {
-  was = organizer.send(Server.regatta.setup()).cover
-  _ = organizer.send(Server.regatta.set_cover(Edit.of(was, cover)))
-}
 
 test "a parent is warned that a place behind the sample's crews isn't certain" {
   play(() => {
@@ -199,9 +184,9 @@ test "the question names just the children who then go back" (
   play(() => {
     (organizer, (ann, _)) = (sample_club(), invited("ann"))
     set_cover(organizer, cover)
-    if crews >= 1 { _ = seats.crewed_boat("Tern", "bo", "cy") }
+    if crews >= 1 { _ = crewed_boat("Tern", "bo", "cy") }
     if crews >= 2 {
-      ann.send(Server.seats.take_seat(harbor.boat(ann, "Clementine").id, :helper))
+      ann.send(Server.seats.take_seat(boat(ann, "Clementine").id, :helper))
     }
 
     for child in Child.all[..withdrawals] {

@@ -1,36 +1,14 @@
 import tasks
 import test_tabs { css }
-import server/scenarios { TestClient, power_loss, start, wait }
-import ./account { signed_in }
-import ./boats { add_boat }
+import server/scenarios { power_loss, start, wait }
 import ./drivers
-import ./entries { enter_all }
-import ./harbor { afloat, beach, crew, entry_of, in_boat, names, shown_on_beach, vacancy }
-import ./sample { sample_club }
 import ./main { play }
-import ./people { as_candidate, as_listed, invited }
+import ./scenes {
+  add_boat, afloat, approved, as_candidate, as_listed, beach, boat, crew, crewed_boat, empty_seat,
+  enter_all, in_boat, invited, names, sample_club, shown_on_beach, signed_in, vacancy,
+}
 
 with scenarios, test_tabs
-
-pub fn empty_seat(member: TestClient, boat_name: Str, post: Post) {
-  member.send(Server.seats.give_up(Seen.of(crew(member, boat_name, post).holding)))
-}
-
-pub fn approved(name: Str) -> (TestClient, Text) {
-  (driver, id) = invited(name)
-  organizer = signed_in("organizer")
-  organizer.send(Server.drivers.approve(as_candidate(organizer, id)))
-  (driver, id)
-}
-
-// Adds a boat with two new members in it, and returns its driver and its helper.
-pub fn crewed_boat(name: Str, driver_name: Str, helper_name: Str) -> (TestClient, TestClient) {
-  id = add_boat(signed_in("organizer"), name)
-  ((driver, _), (helper, _)) = (approved(driver_name), invited(helper_name))
-  driver.send(Server.seats.take_seat(id, :driver))
-  helper.send(Server.seats.take_seat(id, :helper))
-  (driver, helper)
-}
 
 const alphabet: [Str] = ["A", "B", "C", "D", "E", "F", "G", "H", "I", "J", "K", "L", "M", "N"]
 
@@ -179,7 +157,7 @@ test "a volunteer who is alone in a boat is offered a move, and must ask before 
 test "someone whose screen is out of date is told that the seat has gone" {
   play(() => {
     (_, (ann, _), (bo, _)) = (sample_club(), invited("ann"), invited("bo"))
-    (tab, clementine) = (ann.open_tab("/"), copy harbor.boat(bo, "Clementine").id)
+    (tab, clementine) = (ann.open_tab("/"), copy boat(bo, "Clementine").id)
     tab.set_network(:late_request(5s))
     tab.click("Take this seat, as Clementine's helper")
     bo.send(Server.seats.take_seat(clementine, :helper))

@@ -1,17 +1,16 @@
 // The ticket's cases, and the rest of standing by.
-import calls { Edit, Seen }
+import calls { Edit }
 import test_tabs { BrowserTab, css }
-import server/scenarios { Checkpoint, TestClient, checkpoint, day, kill, move_clock, start, wait }
-import ./account { UserName, signed_in }
-import ./boats { add_boat }
+import server/scenarios { TestClient, checkpoint, day, kill, move_clock, start, wait }
 import ./drivers
-import ./entries { enter_all }
-import ./harbor { boat, in_boat }
+import ./harbor
 import ./main { play }
-import ./notices { told }
-import ./people { as_candidate, as_listed, id_of, invited }
-import ./regatta { Cover, set_day }
-import ./seats { approved, crewed_boat, empty_seat }
+import ./regatta { Cover }
+import ./scenes {
+  add_boat, approved, as_candidate, as_listed, boat, crew, crewed_boat, empty_seat, enter_all,
+  id_of, in_boat, invited, joined, mailed, rename, set_day, signed_in, stand_by, told,
+}
+import ./seats
 
 with scenarios, test_tabs
 
@@ -36,16 +35,8 @@ pub fn new_club() -> Club {
   Club { organizer, ann, bo, cy, di: approved("Di").0, ed: approved("Ed").0, flo: invited("Flo").0 }
 }
 
-pub fn stand_by(member: TestClient, offer: StandbyOffer) {
-  _ = member.send(Server.standbys.join(offer))
-}
-
 pub fn Club.standing_by(self) -> List<Text> {
   @ann.send(Server.harbor.get()).standbys.map(it => "{it.name} {it.offer.wording}")
-}
-
-pub fn rename(member: TestClient, was: Str, name: Str) {
-  _ = member.send(Server.account.rename(Edit.of(UserName(was), UserName(name))))
 }
 
 test "the list is in order of joining, which a new offer and a restart both keep" {
@@ -87,7 +78,7 @@ test "only a member with no seat stands by, once, and to drive only if they're a
 test "only an organizer changes the list for someone else, and only for a member" {
   play(() => {
     club = new_club()
-    (di_id, newcomer) = (id_of(club.di), account.joined("gus"))
+    (di_id, newcomer) = (id_of(club.di), joined("gus"))
     for (call, list) in [
       (Server.standbys.join_for(di_id, :help), "Di to help"),
       (Server.standbys.change_offer(di_id, :drive), "Di to drive or help"),
@@ -140,13 +131,6 @@ test "losing approval turns an offer into one to help, in the same place" {
     organizer.send(Server.people.restore(ed_id))
     expect club.standing_by() == ["Dee to help", "Olga to drive or help"]
   })
-}
-
-// Waits for the mail, and returns who has had any.
-pub fn mailed(since: Checkpoint) -> List<Text> {
-  wait(20s)
-  everyone: List<Text> = ["Ann", "Bo", "Cy", "Di", "Ed", "Flo", "Gus"]
-  everyone.filter(name => told(name.lower_ascii(), since) is not none)
 }
 
 test "a mail says if you're standing by, and there's one when an organizer changes that" {
@@ -222,7 +206,7 @@ test "starting the next regatta counts the standbys, and clears just those that 
 
 // ## Through the page
 
-pub fn on_jetty(tab: BrowserTab) -> List<Text> {
+fn on_jetty(tab: BrowserTab) -> List<Text> {
   tab.texts(css(".standbys li > :is(.turn, b, small)")).chunks(3).map(it => it.join(" "))
 }
 
@@ -301,7 +285,7 @@ test "someone who is seated while they're standing down is told so" {
     empty_seat(club.bo, "Tern", :helper)
     expect test_tabs.becomes_true(20s, () => tab.has_text(css("body"), "Flo is now Tern's helper"))
     wait(20s)
-    expect harbor.crew(club.flo, "Tern", :helper).is_me
+    expect crew(club.flo, "Tern", :helper).is_me
   })
 }
 

@@ -3,17 +3,18 @@ import calls { Edit, Seen }
 import tasks
 import test_tabs { BrowserTab, css }
 import server/scenarios { TestClient, checkpoint, kill, start, wait }
-import ./boats { add_boat }
-import ./harbor { afloat, beach, boat, crew, names, vacancy }
-import ./main { play }
-import ./notices { told }
-import ./people { as_candidate, as_listed, id_of, invited }
-import ./regatta { Cover }
-import ./seats { empty_seat }
-import ./standbys { Club, mailed, new_club, rename, stand_by }
-import ./sample
 import ./drivers
-import ./entries
+import ./harbor
+import ./main { play }
+import ./people
+import ./regatta { Cover }
+import ./sample
+import ./scenes {
+  add_boat, afloat, approved, as_candidate, as_listed, beach, boat, crew, crewed_boat, empty_seat,
+  enter_all, id_of, invited, mailed, names, remove_sample, rename, sample_club, stand_by, take_seat,
+  told, vacancy,
+}
+import ./standbys { Club, new_club }
 
 with scenarios, test_tabs
 
@@ -22,10 +23,6 @@ pub fn aboard(club: Club, boat_name: Str) -> Text {
   shown = boat(club.ann, boat_name)
   people = shown.berths.map(it => if it.occupant is :crew(one) { one.name } else { "-" })
   (people + names(shown.flock)).join(" ")
-}
-
-pub fn take_seat(member: TestClient, boat_name: Str, post: Post) {
-  member.send(Server.seats.take_seat(boat(member, boat_name).id, post))
 }
 
 // What an empty seat tells this reader: who would step in beside them, and who would get afloat.
@@ -102,9 +99,7 @@ test "a helper's seat goes to the first who offered only to help, or else to the
       stand_by(club.ann, :help)
     }
 
-    club.organizer.send(
-      Server.seats.assign(boat(club.ann, "Gull").id, :driver, seats.approved("Gus").1)
-    )
+    club.organizer.send(Server.seats.assign(boat(club.ann, "Gull").id, :driver, approved("Gus").1))
     expect aboard(club, "Gull") == if has_helpers { "Gus Flo Zoe Sam" } else { "Gus Ed Zoe Sam" }
   })
 }
@@ -113,7 +108,7 @@ test "a standby steps into the sample's half-crewed boat, and into no other" {
   play(() => {
     ((ann, _), (bo, _)) = (invited("ann"), invited("bo"))
     for member in [copy ann, copy bo] { stand_by(member, :help) }
-    _ = sample.sample_club()
+    _ = sample_club()
     expect crew(ann, "Clementine", :helper).is_me and afloat(ann).size == 18
     expect ann.send(Server.harbor.get()).standbys.map(it => it.name) == ["bo"]
   })
@@ -254,15 +249,15 @@ test "when both of a crew count on one standby at once, one is replaced and the 
 
 test "removing the sample allows for a standby, who steps in only beside a real volunteer" {
   play(() => {
-    (organizer, (ann, _), (di, _)) = (sample.sample_club(), invited("ann"), seats.approved("di"))
+    (organizer, (ann, _), (di, _)) = (sample_club(), invited("ann"), approved("di"))
     take_seat(ann, "Clementine", :helper)
-    _ = seats.crewed_boat("Tern", "cy", "bo")
-    for i in 0..13 { entries.enter_all(ann, ["Sailor {i}"]) }
+    _ = crewed_boat("Tern", "cy", "bo")
+    for i in 0..13 { enter_all(ann, ["Sailor {i}"]) }
     _ = organizer.send(Server.regatta.set_cover(Edit.of(Cover(6), Cover(12))))
     expect organizer.send(Server.standbys.join_for("sample-kate", :drive)) is none
     stand_by(di, :drive)
     expect organizer.send(Server.sample.returning()).is_empty()
-    sample.remove_sample(organizer)
+    remove_sample(organizer)
     shown = ann.send(Server.harbor.get())
     expect shown.crewed.map(it => "{it.name} {it.flock.size}") == ["Clementine 12", "Tern 1"]
     expect crew(di, "Clementine", :driver).is_me and shown.standbys.is_empty()

@@ -2,17 +2,16 @@
 import tasks
 import test_tabs { BrowserTab, css }
 import server/scenarios { TestClient, checkpoint, kill, start, wait }
-import ./account { joined }
-import ./boats { add_boat }
 import ./drivers
-import ./harbor { beach, in_boat }
+import ./harbor
 import ./main { play }
-import ./notices { told }
-import ./people { as_listed, id_of, invited }
 import ./regatta
-import ./seats { approved, empty_seat }
-import ./standbys { Club, mailed, new_club, rename, stand_by }
-import ./stepping_in { aboard, take_seat }
+import ./scenes {
+  add_boat, approved, as_listed, as_shown, beach, empty_seat, id_of, in_boat, invited, joined,
+  mailed, rename, stand_by, swap, take_seat, told,
+}
+import ./standbys { Club, new_club }
+import ./stepping_in { aboard }
 
 with scenarios, test_tabs
 
@@ -34,14 +33,6 @@ fn crews(club: Club) -> List<Text> {
 }
 
 const at_first: List<Text> = ["Cy Bo", "Di Ed", "- -"]
-
-fn as_shown(organizer: TestClient, holder: TestClient, chosen: TestClient) -> Seen<Swap> {
-  Seen.of(organizer.send(Server.swaps.preview(id_of(holder), id_of(chosen))).swap)
-}
-
-pub fn swap(organizer: TestClient, holder: TestClient, chosen: TestClient) {
-  organizer.send(Server.swaps.agree(as_shown(organizer, holder, chosen)))
-}
 
 fn another_organizer(club: Club) -> TestClient {
   (olga, id) = invited("Olga")
