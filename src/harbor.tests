@@ -1,6 +1,7 @@
 import calls { Edit, Seen }
 import test_tabs { BrowserTab, css }
 import server/scenarios { wait }
+import ./anns_club { two_crews }
 import ./drivers
 import ./main { play }
 import ./regatta
@@ -9,7 +10,6 @@ import ./scenes {
   headline, id_of, in_boat, invited, sample_club, shown_on_beach, signed_in, stand_by,
 }
 import ./state { Notice, Title, UserName }
-import ./swaps
 
 with scenarios, test_tabs
 
@@ -92,8 +92,8 @@ test "free places are drawn, and the headline says what's needed next" {
 
 test "the headline asks for one volunteer if a standby would step in beside the reader" {
   play(() => {
-    (club, gus) = swaps.two_crews()
-    tabs = [club.ann.open_tab("/"), club.flo.open_tab("/"), gus.open_tab("/")]
+    club = two_crews()
+    tabs = [club.ann.open_tab("/"), club.flo.open_tab("/"), club.gus.open_tab("/")]
     expect_asked_for(tabs, [
       "a driver and a helper",
       "a driver and a helper",
@@ -101,7 +101,7 @@ test "the headline asks for one volunteer if a standby would step in beside the 
     ])
     stand_by(club.flo, :help)
     expect_asked_for(tabs, ["a driver", "a driver and a helper", "a driver"])
-    stand_by(gus, :drive)
+    stand_by(club.gus, :drive)
     expect_asked_for(tabs, ["a driver or a helper", "a driver or a helper", "a driver"])
   })
 }

@@ -4,10 +4,11 @@ import server/scenarios {
   Behavior, Checkpoint, PeerResponse, TestClient, checkpoint, day, kill, move_clock, set_peer,
   set_peer_behavior, start, wait,
 }
+import ./anns_club { two_crews }
 import ./drivers
 import ./entries
 import ./main { play }
-import ./regatta { club_racing_on }
+import ./regatta
 import ./scenes {
   as_candidate, as_listed, boat, crewed_boat, dinghy_of, empty_seat, enter_all, id_of, invited,
   joined, signed_in, told,
@@ -228,7 +229,7 @@ fn expect_ann_to_hear(since: Checkpoint) {
 
 test "a mail to a full mailbox holds up no other, and goes after a restart" {
   play(() => {
-    (club, since) = (club_racing_on("2027-03-06"), checkpoint())
+    (club, since) = (two_crews(racing_on: "2027-03-06"), checkpoint())
     answer("ann", :status(552))
     empty_seat(club.ed, "Gull", :helper)
     empty_seat(club.organizer, "Gull", :driver)
@@ -243,7 +244,7 @@ test "a mail to a full mailbox holds up no other, and goes after a restart" {
 
 test "a mail goes after the relay has been down for 80 hours" {
   play(() => {
-    (club, since) = (club_racing_on("2027-03-06"), checkpoint())
+    (club, since) = (two_crews(racing_on: "2027-03-06"), checkpoint())
     set_peer("smtp", :down)
     empty_seat(club.ed, "Gull", :helper)
     wait(80h)
@@ -254,7 +255,7 @@ test "a mail goes after the relay has been down for 80 hours" {
 
 test "an address that's refused for good is tried until the regatta is over" {
   play(() => {
-    club = club_racing_on("2027-03-06")
+    club = two_crews(racing_on: "2027-03-06")
     answer("ann", :status(550))
     empty_seat(club.ed, "Gull", :helper)
     wait(day * 6)
@@ -294,7 +295,7 @@ fn start_trouble(trouble: Trouble) {
 test "whatever the relay does, a parent hears within an hour of its working" (spells: Spells) {
   set_time_limit(2m)
   play(() => {
-    club = club_racing_on("2027-03-06")
+    club = two_crews(racing_on: "2027-03-06")
     for i, spell in spells {
       start_trouble(spell.trouble)
       if i == 0 { empty_seat(club.ed, "Gull", :helper) }
@@ -336,7 +337,7 @@ test "however other addresses are refused, a member's mail goes at once" (code: 
 
 test "a finished regatta's mail isn't sent for the next one" {
   play(() => {
-    club = club_racing_on("2027-03-06")
+    club = two_crews(racing_on: "2027-03-06")
     answer("ann", :status(550))
     empty_seat(club.ed, "Gull", :helper)
     wait(1h)

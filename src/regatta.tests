@@ -4,18 +4,17 @@ import server/scenarios {
 }
 import ../share/club { Post, sample_warning }
 import ./account { UserName }
+import ./anns_club { Club, one_crew, two_crews }
 import ./entries
 import ./harbor
 import ./main { play }
 import ./people
 import ./scenes {
-  add_boat, afloat, beach, boat, crew, crewed_boat, dinghy_of, empty_seat, enter_all, entry_of,
-  headline, invited, keep_sign_ups_for, mailed, sample_club, set_day, signed_in, stand_by, told,
+  add_boat, afloat, beach, boat, crewed_boat, dinghy_of, empty_seat, enter_all, entry_of, headline,
+  id_of, invited, keep_sign_ups_for, mailed, sample_club, set_day, signed_in, stand_by, told,
   vacancy,
 }
 import ./seats
-import ./standbys { Club }
-import ./swaps { two_crews }
 
 with scenarios, test_tabs
 
@@ -146,26 +145,14 @@ fn flip(member: TestClient, toggle: Toggle, is_there: Bool) {
 
 // ## A new day for a regatta that's over
 
-// Tern is crewed and Mia is afloat on March 6, and it's now March 8. Returns Set up, as the
-// organizer opened it before the day.
-fn finish_a_regatta() -> BrowserTab {
-  _ = crewed_boat("Tern", "cy", "di")
-  enter_all(invited("ann").0, ["Mia"])
-  office = signed_in("organizer").open_tab("/setup")
-  office.type("Day", "2027-03-06")
-  office.click("Save")
-  office.click("Keep the sign-ups")
-  move_clock(day * 7)
-  office
-}
-
 fn saved_day(member: TestClient) -> Text? {
   member.send(Server.harbor.get()).regatta.day.map(it => "{it}")
 }
 
 test "a finished regatta isn't moved until the organizer chooses to postpone it" {
   play(() => {
-    (office, (bo, _)) = (finish_a_regatta(), invited("bo"))
+    club = one_crew()
+    (office, bo) = (club.finish(), club.bo)
     office.type("Notice to members", "Thank you all.")
     office.click("Save")
     expect office.count(css("dialog")) == 0
@@ -174,27 +161,27 @@ test "a finished regatta isn't moved until the organizer chooses to postpone it"
     office.type("Day", "2027-03-20")
     office.click("Save")
     expect saved_day(bo) == "2027-03-06"
-    expect office.has_text(css("dialog"), "This regatta has 1 entry and 2 seats.")
+    expect office.has_text(css("dialog"), "This regatta has 5 entries and 2 seats.")
     office.click("Cancel")
     expect saved_day(bo) == "2027-03-06" and bo.send(Server.harbor.get()).is_over
 
     office.click("Save")
     office.click("Keep the sign-ups")
     expect saved_day(bo) == "2027-03-20" and office.count(css("dialog")) == 0
-    expect afloat(bo) == ["Mia"]
-    expect Post.all.map(post => crew(bo, "Tern", post).name) == ["cy", "di"]
-    expect bo.send(Server.entries.enter(dinghy_of("Leo"))) == :afloat
+    expect club.aboard("Tern") == "Cy Bo Mia Leo"
+    expect bo.send(Server.entries.enter(dinghy_of("Pip"))) == :beach(4)
   })
 }
 
 test "after the day, a seated driver who wants a new name is told to ask an organizer" {
   play(() => {
-    (_, cy) = (finish_a_regatta(), signed_in("cy"))
-    renaming = Server.account.rename(Edit.of(UserName("cy"), UserName("Dan")))
-    expect cy.send(renaming) fails e
+    club = one_crew()
+    _ = club.finish()
+    renaming = Server.account.rename(Edit.of(UserName("Cy"), UserName("Dan")))
+    expect club.cy.send(renaming) fails e
       and e.message.starts_with("Ask an organizer to empty your driver's seat first")
-    empty_seat(signed_in("organizer"), "Tern", :driver)
-    expect cy.send(renaming) == "Dan"
+    empty_seat(club.organizer, "Tern", :driver)
+    expect club.cy.send(renaming) == "Dan"
   })
 }
 
@@ -206,7 +193,8 @@ fn ask_about_next_spring(office: BrowserTab) {
 
 test "the next regatta has what she typed and no sign-ups, and nobody is mailed" {
   play(() => {
-    (office, organizer) = (finish_a_regatta(), signed_in("organizer"))
+    club = one_crew()
+    (office, organizer) = (club.finish(), club.organizer)
     since = checkpoint()
     ask_about_next_spring(office)
     office.set_network(each(:ok, :lost_reply(1)))
@@ -215,7 +203,7 @@ test "the next regatta has what she typed and no sign-ups, and nobody is mailed"
     setup = organizer.send(Server.regatta.setup())
     expect setup.sign_ups == (SignUps { entries: [], seats: [], standbys: [] })
     expect saved_day(organizer) == "2028-03-04" and setup.details.title == "Spring 2028"
-    expect vacancy(signed_in("cy"), "Tern", :driver).offer is :take_seat
+    expect vacancy(club.cy, "Tern", :driver).offer is :take_seat
     expect since.outgoing_calls("MAIL").is_empty()
 
     // The form goes on from what was saved.
@@ -227,27 +215,29 @@ test "the next regatta has what she typed and no sign-ups, and nobody is mailed"
 
 test "the next regatta is refused whole if there's a sign-up that she hasn't seen" {
   play(() => {
-    (office, (bo, bo_id)) = (finish_a_regatta(), invited("bo"))
-    signed_in("organizer").send(Server.people.set_organizer(bo_id, true))
+    club = one_crew()
+    (office, bo) = (club.finish(), club.bo)
+    club.organizer.send(Server.people.set_organizer(id_of(bo), true))
     ask_about_next_spring(office)
-    enter_all(bo, ["Leo"])
+    enter_all(bo, ["Pip"])
     wait(5s)
     office.click("It's the next regatta")
     expect office.has_text(css("body"), "changed since")
     setup = bo.send(Server.regatta.setup())
     expect saved_day(bo) == "2027-03-06" and setup.details.title == "Spring Junior Regatta"
-    expect afloat(bo) == ["Mia", "Leo"]
+    expect afloat(bo) == ["Mia", "Leo"] and beach(bo) == ["Zoe", "Sam", "Kit", "Pip"]
 
     office.click("Save")
-    expect office.has_text(css("dialog"), "2 entries and 2 seats")
+    expect office.has_text(css("dialog"), "6 entries and 2 seats")
     office.click("It's the next regatta")
-    expect saved_day(bo) == "2028-03-04" and afloat(bo).is_empty()
+    expect saved_day(bo) == "2028-03-04" and afloat(bo).is_empty() and beach(bo).is_empty()
   })
 }
 
 test "an open question doesn't undo another organizer's postponement" {
   play(() => {
-    (office, organizer) = (finish_a_regatta(), signed_in("organizer"))
+    club = one_crew()
+    (office, organizer) = (club.finish(), club.organizer)
     ask_about_next_spring(office)
     other_office = organizer.open_tab("/setup")
     other_office.type("Day", "2027-03-20")
@@ -256,7 +246,7 @@ test "an open question doesn't undo another organizer's postponement" {
     wait(5s)
     office.click(each("Keep the sign-ups", "It's the next regatta"))
     expect office.has_text(css("body"), "changed since")
-    expect saved_day(organizer) == "2027-03-20" and afloat(organizer) == ["Mia"]
+    expect saved_day(organizer) == "2027-03-20" and afloat(organizer) == ["Mia", "Leo"]
   })
 }
 
@@ -285,7 +275,8 @@ test "she's asked just when the day changes and there's an entry, a seat or a st
 
 test "neither choice saves a day that has passed, and one that's to come has no next on its day" {
   play(() => {
-    (_, organizer) = (finish_a_regatta(), signed_in("organizer"))
+    club = one_crew()
+    (_, organizer) = (club.finish(), club.organizer)
     setup = organizer.send(Server.regatta.setup())
     (seen, was) = (Seen.of(setup.sign_ups), setup.details)
     to_the_past = Edit.of(was, Details { ..was, day: was.day?.plus_days(-1) })
@@ -300,23 +291,16 @@ test "neither choice saves a day that has passed, and one that's to come has no 
     undated = organizer.send(Server.regatta.postpone(Edit.of(was, Details { ..was, day: none })))
     expect organizer.send(Server.regatta.save_as_next(seen, Edit.of(undated, undated))) fails e
       and e.message == "This regatta isn't over."
-    expect afloat(organizer) == ["Mia"]
+    expect afloat(organizer) == ["Mia", "Leo"]
   })
 }
 
 // ## A new day for any regatta
 
-// Tern and Gull are crewed, Ann has five entries, and all the mail has gone.
-pub fn club_racing_on(first_day: Str) -> Club {
-  (club, _) = two_crews()
-  set_day(club.organizer, first_day)
-  club
-}
-
 test "she's asked on the morning after, with no day, and later, and the next regatta starts empty" {
   (first_day, days_later) = each(("2027-03-06", 6), ("", 6), ("2027-03-06", 7))
   play(() => {
-    club = club_racing_on(first_day)
+    club = two_crews(racing_on: first_day)
     move_clock(day * days_later)
     (office, since) = (club.organizer.open_tab("/setup"), checkpoint())
     ask_about_next_spring(office)
@@ -344,7 +328,7 @@ test "she's asked on the morning after, with no day, and later, and the next reg
 
 test "a regatta that's to come isn't cleared if there's a sign-up that she hasn't seen" {
   play(() => {
-    club = club_racing_on(each("", "2027-03-06"))
+    club = two_crews(racing_on: each("", "2027-03-06"))
     (office, before) = (club.organizer.open_tab("/setup"), saved_day(club.ann))
     ask_about_next_spring(office)
     stand_by(club.flo, :help)
@@ -359,7 +343,7 @@ test "a regatta that's to come isn't cleared if there's a sign-up that she hasn'
 
 test "a first day is mailed once to each who is signed up, and a new notice to nobody" {
   play(() => {
-    club = club_racing_on("")
+    club = two_crews()
     stand_by(club.flo, :help)
     (office, was) = (club.organizer.open_tab("/setup"), club.ann.send(Server.harbor.get()))
     var since = checkpoint()
@@ -408,7 +392,7 @@ const march_20 = "The regatta is on Saturday, March 20, 2027."
 
 test "a postponement tells each who is still signed up how things now stand" {
   play(() => {
-    since = lose_ed_and_postpone(club_racing_on("2027-03-06"))
+    since = lose_ed_and_postpone(two_crews(racing_on: "2027-03-06"))
     expect mailed(since) == ["Ann", "Bo", "Cy", "Di"] and since.outgoing_calls("MAIL").size == 4
     expect told("di", since) == [march_20, "You have no dinghy entered.", "You're Gull's driver."]
     expect told("ann", since) == [
@@ -425,7 +409,7 @@ test "a postponement tells each who is still signed up how things now stand" {
 
 test "an organizer who steps in as she postpones is told too" {
   play(() => {
-    club = club_racing_on("2027-03-06")
+    club = two_crews(racing_on: "2027-03-06")
     stand_by(club.organizer, :help)
     since = lose_ed_and_postpone(club)
     expect mailed(since) == ["Ann", "Bo", "Cy", "Di"] and since.outgoing_calls("MAIL").size == 5
@@ -439,7 +423,7 @@ test "an organizer who steps in as she postpones is told too" {
 test "a mail that waits for the relay still gives the day after a later change" {
   (new_day, line) = each(("2027-03-20", march_20), ("", "No day is set for the regatta."))
   play(() => {
-    club = club_racing_on("2027-03-06")
+    club = two_crews(racing_on: "2027-03-06")
     since = checkpoint()
     set_peer("smtp", :down)
     set_day(club.organizer, "2027-03-13")

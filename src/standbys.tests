@@ -1,47 +1,22 @@
 // The ticket's cases, and the rest of standing by.
 import calls { Edit }
 import test_tabs { BrowserTab, css }
-import server/scenarios { TestClient, checkpoint, day, kill, move_clock, start, wait }
+import server/scenarios { TestClient, checkpoint, kill, start, wait }
+import ./anns_club { one_crew }
 import ./drivers
-import ./harbor
 import ./main { play }
 import ./regatta { Cover }
 import ./scenes {
-  add_boat, approved, as_candidate, as_listed, boat, crew, crewed_boat, empty_seat, enter_all,
-  id_of, in_boat, invited, joined, mailed, rename, set_day, signed_in, stand_by, told,
+  as_candidate, as_listed, boat, crew, empty_seat, id_of, in_boat, joined, mailed, rename, stand_by,
+  told,
 }
 import ./seats
 
 with scenarios, test_tabs
 
-pub data Club {
-  organizer: TestClient,
-  ann: TestClient,
-  bo: TestClient,
-  cy: TestClient,
-  di: TestClient,
-  ed: TestClient,
-  flo: TestClient,
-}
-
-// Cy drives Tern with Bo, Gull is empty, and Di and Ed are approved too. The cover is 2, so Ann's
-// Mia and Leo are afloat, and her Zoe, Sam and Kit wait.
-pub fn new_club() -> Club {
-  ((cy, bo), organizer, (ann, _)) =
-    (crewed_boat("Tern", "Cy", "Bo"), signed_in("organizer"), invited("Ann"))
-  _ = add_boat(organizer, "Gull")
-  _ = organizer.send(Server.regatta.set_cover(Edit.of(Cover(6), Cover(2))))
-  enter_all(ann, ["Mia", "Leo", "Zoe", "Sam", "Kit"])
-  Club { organizer, ann, bo, cy, di: approved("Di").0, ed: approved("Ed").0, flo: invited("Flo").0 }
-}
-
-pub fn Club.standing_by(self) -> List<Text> {
-  @ann.send(Server.harbor.get()).standbys.map(it => "{it.name} {it.offer.wording}")
-}
-
 test "the list is in order of joining, which a new offer and a restart both keep" {
   play(() => {
-    club = new_club()
+    club = one_crew()
     stand_by(club.flo, :help)
     stand_by(club.di, :help)
     stand_by(club.ed, :drive)
@@ -56,7 +31,7 @@ test "the list is in order of joining, which a new offer and a restart both keep
 
 test "only a member with no seat stands by, once, and to drive only if they're approved" {
   play(() => {
-    club = new_club()
+    club = one_crew()
     (flo_id, unapproved) = (id_of(club.flo), "Flo hasn't been approved to drive.")
     club.flo.send(Server.drivers.ask())
     expect stand_by(club.flo, :drive) fails e and e.message == unapproved
@@ -77,8 +52,8 @@ test "only a member with no seat stands by, once, and to drive only if they're a
 
 test "only an organizer changes the list for someone else, and only for a member" {
   play(() => {
-    club = new_club()
-    (di_id, newcomer) = (id_of(club.di), joined("gus"))
+    club = one_crew()
+    (di_id, newcomer) = (id_of(club.di), joined("hal"))
     for (call, list) in [
       (Server.standbys.join_for(di_id, :help), "Di to help"),
       (Server.standbys.change_offer(di_id, :drive), "Di to drive or help"),
@@ -98,7 +73,7 @@ test "only an organizer changes the list for someone else, and only for a member
 
 test "getting a seat takes a member off the list, and losing it doesn't put them back" {
   play(() => {
-    club = new_club()
+    club = one_crew()
     (flo_id, gull) = (id_of(club.flo), copy boat(club.ann, "Gull").id)
     stand_by(club.flo, :help)
     if each(true, false) {
@@ -116,7 +91,7 @@ test "getting a seat takes a member off the list, and losing it doesn't put them
 
 test "losing approval turns an offer into one to help, in the same place" {
   play(() => {
-    club = new_club()
+    club = one_crew()
     (organizer, ed_id) = (club.organizer, id_of(club.ed))
     organizer.send(Server.drivers.approve(as_candidate(organizer, id_of(organizer))))
     for member in [copy club.di, copy club.ed, copy organizer] { stand_by(member, :drive) }
@@ -135,7 +110,7 @@ test "losing approval turns an offer into one to help, in the same place" {
 
 test "a mail says if you're standing by, and there's one when an organizer changes that" {
   play(() => {
-    club = new_club()
+    club = one_crew()
     var since = checkpoint()
     stand_by(club.flo, :help)
     _ = club.organizer.send(Server.standbys.join_for(id_of(club.di), :drive))
@@ -157,17 +132,9 @@ test "a mail says if you're standing by, and there's one when an organizer chang
 
 // ## After the day
 
-// Sets the day to March 6, and goes on to March 8. Returns the organizer's Set up.
-pub fn Club.finish(self) -> BrowserTab {
-  set_day(@organizer, "2027-03-06")
-  office = @organizer.open_tab("/setup")
-  move_clock(day * 7)
-  office
-}
-
 test "after the day only an organizer changes the list, but a new name ends an offer to drive" {
   play(() => {
-    club = new_club()
+    club = one_crew()
     stand_by(club.flo, :help)
     stand_by(club.ed, :drive)
     (_, since) = (club.finish(), checkpoint())
@@ -187,7 +154,7 @@ test "after the day only an organizer changes the list, but a new name ends an o
 
 test "starting the next regatta counts the standbys, and clears just those that she saw" {
   play(() => {
-    club = new_club()
+    club = one_crew()
     stand_by(club.flo, :help)
     office = club.organizer.open_tab("/setup")
     office.click("Start the next regatta")
@@ -212,7 +179,7 @@ fn on_jetty(tab: BrowserTab) -> List<Text> {
 
 test "a member stands by, changes their offer and stands down, and everyone sees it" {
   play(() => {
-    club = new_club()
+    club = one_crew()
     (tab, anns) = (club.di.open_tab("/"), club.ann.open_tab("/"))
     expect tab.is_visible("Nobody is standing by.")
     tab.click("Stand by")
@@ -239,7 +206,7 @@ test "a member stands by, changes their offer and stands down, and everyone sees
 
 test "the page offers only what a member may do, and says if they step in at once" {
   play(() => {
-    club = new_club()
+    club = one_crew()
     expect club.bo.open_tab("/").count(css(".standbys button")) == 0
     empty_seat(club.bo, "Tern", :helper)
     tab = club.flo.open_tab("/")
@@ -256,13 +223,13 @@ test "the page offers only what a member may do, and says if they step in at onc
 
 test "the organizer adds a standby, changes their offer and stands them down" {
   play(() => {
-    club = new_club()
+    club = one_crew()
     stand_by(club.flo, :help)
     tab = club.organizer.open_tab("/")
     tab.click("Add a standby")
     tab.type("Who has offered?", "@")
     expect tab.texts(css("[role=option]")).map(it => Text(it.cut(' ').0))
-      == ["Ann", "Di", "Ed", "The"]
+      == ["Ann", "Di", "Ed", "Gus", "The"]
     tab.click("Di (di@example.com)")
     tab.click("Add to the list")
     tab.click("Change Di's offer")
@@ -276,7 +243,7 @@ test "the organizer adds a standby, changes their offer and stands them down" {
 
 test "someone who is seated while they're standing down is told so" {
   play(() => {
-    club = new_club()
+    club = one_crew()
     stand_by(club.flo, :help)
     tab = club.flo.open_tab("/")
     tab.click(css(".my-sign-ups button"))
@@ -291,7 +258,7 @@ test "someone who is seated while they're standing down is told so" {
 
 test "the start list has the standbys in order, on paper too" {
   play(() => {
-    club = new_club()
+    club = one_crew()
     stand_by(club.flo, :help)
     stand_by(club.di, :drive)
     tab = club.ann.open_tab("/start-list")
@@ -308,7 +275,7 @@ fn gull_as_read_by(member: TestClient) -> List<Text> {
 
 test "a seat in an empty boat names its standby and the children, or else a full crew's" {
   play(() => {
-    club = new_club()
+    club = one_crew()
     stand_by(club.flo, :help)
     expect gull_as_read_by(club.di) == [
       "This seat gets 2 children afloat:",

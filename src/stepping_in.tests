@@ -3,6 +3,7 @@ import calls { Edit, Seen }
 import tasks
 import test_tabs { BrowserTab, css }
 import server/scenarios { TestClient, checkpoint, kill, start, wait }
+import ./anns_club { one_crew }
 import ./drivers
 import ./harbor
 import ./main { play }
@@ -14,16 +15,9 @@ import ./scenes {
   enter_all, id_of, invited, mailed, names, remove_sample, rename, sample_club, stand_by, take_seat,
   told, vacancy,
 }
-import ./standbys { Club, new_club }
+import ./standbys
 
 with scenarios, test_tabs
-
-// Its driver and its helper, with "-" for an empty seat, and then its flock.
-pub fn aboard(club: Club, boat_name: Str) -> Text {
-  shown = boat(club.ann, boat_name)
-  people = shown.berths.map(it => if it.occupant is :crew(one) { one.name } else { "-" })
-  (people + names(shown.flock)).join(" ")
-}
 
 // What an empty seat tells this reader: who would step in beside them, and who would get afloat.
 fn promise(reader: TestClient, boat_name: Str, post: Post) -> Text {
@@ -34,14 +28,14 @@ fn promise(reader: TestClient, boat_name: Str, post: Post) -> Text {
 test "a standby steps in beside the first to board an empty boat, as its seat said" {
   how = each("take", "assign", "move")
   play(() => {
-    club = new_club()
+    club = one_crew()
     gull = copy boat(club.ann, "Gull").id
     if how == "move" {
       club.di.send(Server.seats.take_seat(add_boat(club.organizer, "Skua"), :helper))
     }
 
     stand_by(club.flo, :help)
-    expect aboard(club, "Gull") == "- -"
+    expect club.aboard("Gull") == "- -"
     expect promise(club.di, "Gull", :driver) == "Flo Zoe Sam"
     expect promise(club.di, "Gull", :helper) == "nobody"
 
@@ -52,7 +46,7 @@ test "a standby steps in beside the first to board an empty boat, as its seat sa
       else => club.di.send(Server.seats.move(gull, :driver))
     }
 
-    expect aboard(club, "Gull") == "Di Flo Zoe Sam" and club.standing_by().is_empty()
+    expect club.aboard("Gull") == "Di Flo Zoe Sam" and club.standing_by().is_empty()
     expect mailed(since).join(" ") == if how == "assign" { "Ann Di Flo" } else { "Ann Flo" }
     expect told("flo", since) == ["You have no dinghy entered.", "You're Gull's helper."]
   })
@@ -60,7 +54,7 @@ test "a standby steps in beside the first to board an empty boat, as its seat sa
 
 test "the reader isn't their own standby, and someone who joins the list steps in at once" {
   play(() => {
-    club = new_club()
+    club = one_crew()
     stand_by(club.di, :drive)
     for post in Post.all {
       expect promise(club.ed, "Gull", post) == "Di Zoe Sam"
@@ -71,27 +65,27 @@ test "the reader isn't their own standby, and someone who joins the list steps i
     expect club.standing_by().is_empty() and afloat(club.ann) == ["Mia", "Leo"]
     since = checkpoint()
     expect club.flo.send(Server.standbys.join(:help)) == "Gull's helper"
-    expect aboard(club, "Gull") == "Di Flo Zoe Sam" and mailed(since) == ["Ann"]
+    expect club.aboard("Gull") == "Di Flo Zoe Sam" and mailed(since) == ["Ann"]
   })
 }
 
 test "a driver's seat is filled before a helper's in an earlier boat" {
   play(() => {
-    club = new_club()
+    club = one_crew()
     empty_seat(club.bo, "Tern", :helper)
     take_seat(club.flo, "Gull", :helper)
     expect afloat(club.ann).is_empty()
     stand_by(club.di, :drive)
-    expect aboard(club, "Gull") == "Di Flo Mia Leo" and aboard(club, "Tern") == "Cy -"
+    expect club.aboard("Gull") == "Di Flo Mia Leo" and club.aboard("Tern") == "Cy -"
     stand_by(club.ed, :drive)
-    expect aboard(club, "Tern") == "Cy Ed Zoe Sam" and beach(club.ann) == ["Kit"]
+    expect club.aboard("Tern") == "Cy Ed Zoe Sam" and beach(club.ann) == ["Kit"]
   })
 }
 
 test "a helper's seat goes to the first who offered only to help, or else to the first" {
   has_helpers = each(true, false)
   play(() => {
-    club = new_club()
+    club = one_crew()
     stand_by(club.ed, :drive)
     stand_by(club.di, :drive)
     if has_helpers {
@@ -99,8 +93,8 @@ test "a helper's seat goes to the first who offered only to help, or else to the
       stand_by(club.ann, :help)
     }
 
-    club.organizer.send(Server.seats.assign(boat(club.ann, "Gull").id, :driver, approved("Gus").1))
-    expect aboard(club, "Gull") == if has_helpers { "Gus Flo Zoe Sam" } else { "Gus Ed Zoe Sam" }
+    club.organizer.send(Server.seats.assign(boat(club.ann, "Gull").id, :driver, id_of(club.gus)))
+    expect club.aboard("Gull") == if has_helpers { "Gus Flo Zoe Sam" } else { "Gus Ed Zoe Sam" }
   })
 }
 
@@ -126,17 +120,17 @@ const mia_and_leo_go_back = "Mia and Leo will go back to the beach, at the front
 
 test "a standby replaces a helper, as the question said, and no child moves" {
   play(() => {
-    club = new_club()
+    club = one_crew()
     stand_by(club.di, :drive)
     stand_by(club.flo, :help)
     (tab, since) = (ask_to_give_up(club.bo, "Tern"), checkpoint())
     expect tab.texts(css("dialog p")) == ["Flo will step in, so nobody will lose a racing place."]
     tab.click("Give it up")
-    expect aboard(club, "Tern") == "Cy Flo Mia Leo" and aboard(club, "Gull") == "- -"
+    expect club.aboard("Tern") == "Cy Flo Mia Leo" and club.aboard("Gull") == "- -"
     expect club.standing_by() == ["Di to drive or help"] and mailed(since) == ["Flo"]
 
     empty_seat(club.flo, "Tern", :helper)
-    expect aboard(club, "Tern") == "Cy Di Mia Leo"
+    expect club.aboard("Tern") == "Cy Di Mia Leo"
     expect ask_to_give_up(club.di, "Tern").texts(css("dialog p")) == [mia_and_leo_go_back]
   })
 }
@@ -144,7 +138,7 @@ test "a standby replaces a helper, as the question said, and no child moves" {
 test "a seat isn't given up if the standby whom the question named has stood down" {
   has_another = each(false, true)
   play(() => {
-    club = new_club()
+    club = one_crew()
     stand_by(club.flo, :help)
     if has_another { stand_by(club.di, :help) }
     tab = ask_to_give_up(club.bo, "Tern")
@@ -152,7 +146,7 @@ test "a seat isn't given up if the standby whom the question named has stood dow
     club.flo.send(Server.standbys.stand_down(id_of(club.flo)))
     wait(5s)
     tab.click("Give it up")
-    expect tab.has_text(css("body"), "changed since") and aboard(club, "Tern") == "Cy Bo Mia Leo"
+    expect tab.has_text(css("body"), "changed since") and club.aboard("Tern") == "Cy Bo Mia Leo"
     tab.click(css(".my-sign-ups button"))
     expect tab.has_text(
       css("dialog"),
@@ -164,7 +158,7 @@ test "a seat isn't given up if the standby whom the question named has stood dow
 test "the first boat keeps its flock when the organizer unseats its driver, and she's told so" {
   is_removal = each(false, true)
   play(() => {
-    club = new_club()
+    club = one_crew()
     stand_by(club.flo, :help)
     take_seat(club.di, "Gull", :driver)
     stand_by(club.ed, :drive)
@@ -183,7 +177,7 @@ test "the first boat keeps its flock when the organizer unseats its driver, and 
       office.click("Take away approval")
     }
 
-    expect aboard(club, "Tern") == "Ed Bo Mia Leo" and aboard(club, "Gull") == "Di Flo Zoe Sam"
+    expect club.aboard("Tern") == "Ed Bo Mia Leo" and club.aboard("Gull") == "Di Flo Zoe Sam"
     expect club.standing_by().is_empty()
     expect mailed(since).join(" ") == if is_removal { "Ed" } else { "Cy Ed" }
 
@@ -192,13 +186,13 @@ test "the first boat keeps its flock when the organizer unseats its driver, and 
     empty_seat(club.bo, "Tern", :helper)
     stand_by(club.bo, :help)
     empty_seat(club.ann, "Tern", :helper)
-    expect aboard(club, "Tern") == "Ed Bo Mia Leo"
+    expect club.aboard("Tern") == "Ed Bo Mia Leo"
   })
 }
 
 test "an approval isn't taken away if the standby whom she was promised has gone" {
   play(() => {
-    club = new_club()
+    club = one_crew()
     stand_by(club.ed, :drive)
     revoking = Server.drivers.revoke(as_listed(club.organizer, id_of(club.cy)))
     rename(club.ed, "Ed", "Ted")
@@ -208,7 +202,7 @@ test "an approval isn't taken away if the standby whom she was promised has gone
 
 test "nobody drives on an offer to help, until they change it" {
   play(() => {
-    club = new_club()
+    club = one_crew()
     (organizer, di_id, ed_id) = (club.organizer, id_of(club.di), id_of(club.ed))
     stand_by(club.di, :drive)
     stand_by(club.ed, :drive)
@@ -218,16 +212,16 @@ test "nobody drives on an offer to help, until they change it" {
     organizer.send(Server.people.remove(as_listed(organizer, ed_id)))
     organizer.send(Server.people.restore(ed_id))
     empty_seat(club.cy, "Tern", :driver)
-    expect aboard(club, "Tern") == "- Bo" and beach(club.ann)[..3] == ["Mia", "Leo", "Zoe"]
+    expect club.aboard("Tern") == "- Bo" and beach(club.ann)[..3] == ["Mia", "Leo", "Zoe"]
 
     expect club.di.send(Server.standbys.change_offer(di_id, :drive)) == "Tern's driver"
-    expect aboard(club, "Tern") == "Dee Bo Mia Leo" and club.standing_by() == ["Flo to help"]
+    expect club.aboard("Tern") == "Dee Bo Mia Leo" and club.standing_by() == ["Flo to help"]
   })
 }
 
 test "when both of a crew count on one standby at once, one is replaced and the other stays" {
   play(() => {
-    club = new_club()
+    club = one_crew()
     stand_by(club.di, :drive)
     kill()
     start([])
@@ -240,7 +234,7 @@ test "when both of a crew count on one standby at once, one is replaced and the 
       })
 
       expect statuses.count(it => it < 300) == 1 and statuses.all(it => it < 500)
-      expect aboard(club, "Tern")
+      expect club.aboard("Tern")
         == if statuses[0] < 300 { "Di Bo Mia Leo" } else { "Cy Di Mia Leo" }
       expect mailed(since) == ["Di"]
     })
@@ -269,14 +263,14 @@ test "removing the sample allows for a standby, who steps in only beside a real 
 test "nobody steps in once the regatta is over, until it's postponed" {
   is_postponed = each(true, false)
   play(() => {
-    club = new_club()
+    club = one_crew()
     stand_by(club.flo, :help)
     (office, since) = (club.finish(), checkpoint())
     bo = crew(club.organizer, "Tern", :helper)
     expect bo.standby is none and names(bo.returning) == ["Mia", "Leo"]
     expect promise(club.organizer, "Gull", :driver) == "nobody"
     empty_seat(club.organizer, "Tern", :helper)
-    expect aboard(club, "Tern") == "Cy -" and mailed(since).is_empty()
+    expect club.aboard("Tern") == "Cy -" and mailed(since).is_empty()
 
     office.type("Day", "2027-03-20")
     office.click("Save")
@@ -284,10 +278,10 @@ test "nobody steps in once the regatta is over, until it's postponed" {
     office.click(if is_postponed { "Keep the sign-ups" } else { "It's the next regatta" })
     expect club.standing_by().is_empty()
     if is_postponed {
-      expect aboard(club, "Tern") == "Cy Flo Mia Leo" and mailed(since) == ["Ann", "Cy", "Flo"]
+      expect club.aboard("Tern") == "Cy Flo Mia Leo" and mailed(since) == ["Ann", "Cy", "Flo"]
       expect told("ann", since)?.get(1) == "Mia has a racing place."
     } else {
-      expect aboard(club, "Tern") == "- -"
+      expect club.aboard("Tern") == "- -"
         and beach(club.ann).is_empty()
         and mailed(since).is_empty()
     }
@@ -296,7 +290,7 @@ test "nobody steps in once the regatta is over, until it's postponed" {
 
 test "a postponement fills drivers' seats and then helpers', each in the order of the boats" {
   play(() => {
-    club = new_club()
+    club = one_crew()
     (organizer, office) = (club.organizer, club.finish())
     empty_seat(organizer, "Tern", :helper)
     (skua, auk) = (add_boat(organizer, "Skua"), add_boat(organizer, "Auk"))
@@ -310,7 +304,7 @@ test "a postponement fills drivers' seats and then helpers', each in the order o
     office.type("Day", "2027-03-20")
     office.click("Save")
     office.click("Keep the sign-ups")
-    expect ["Tern", "Gull", "Skua", "Auk"].map(it => aboard(club, it))
+    expect ["Tern", "Gull", "Skua", "Auk"].map(it => club.aboard(it))
       == ["Cy Flo Zoe Sam", "Ed -", "Di Ann Mia Leo", "- Bo"]
   })
 }

@@ -2,32 +2,21 @@
 import tasks
 import test_tabs { BrowserTab, css }
 import server/scenarios { TestClient, checkpoint, kill, start, wait }
+import ./anns_club { Club, two_crews }
 import ./drivers
 import ./harbor
 import ./main { play }
 import ./regatta
 import ./scenes {
-  add_boat, approved, as_listed, as_shown, beach, empty_seat, id_of, in_boat, invited, joined,
-  mailed, rename, stand_by, swap, take_seat, told,
+  as_listed, as_shown, beach, empty_seat, id_of, in_boat, invited, joined, mailed, rename, stand_by,
+  swap, take_seat, told,
 }
-import ./standbys { Club, new_club }
-import ./stepping_in { aboard }
 
 with scenarios, test_tabs
 
-// Cy drives Tern with Bo, Di drives Gull with Ed, and Skua is empty. Returns Gus too, who is
-// approved and has no seat.
-pub fn two_crews() -> (Club, TestClient) {
-  club = new_club()
-  _ = add_boat(club.organizer, "Skua")
-  take_seat(club.di, "Gull", :driver)
-  take_seat(club.ed, "Gull", :helper)
-  (club, approved("Gus").0)
-}
-
 // Each boat's driver and helper. It checks that no child has moved.
 fn crews(club: Club) -> List<Text> {
-  (tern, gull, skua) = (aboard(club, "Tern"), aboard(club, "Gull"), aboard(club, "Skua"))
+  (tern, gull, skua) = (club.aboard("Tern"), club.aboard("Gull"), club.aboard("Skua"))
   expect tern.ends_with(" Mia Leo") and gull.ends_with(" Zoe Sam") and beach(club.ann) == ["Kit"]
   [tern.replace(" Mia Leo", ""), gull.replace(" Zoe Sam", ""), skua]
 }
@@ -42,8 +31,7 @@ fn another_organizer(club: Club) -> TestClient {
 
 test "two trade posts in one boat, and then across two" {
   play(() => {
-    (club, _) = two_crews()
-    wait(20s)
+    club = two_crews()
     var since = checkpoint()
     swap(club.organizer, club.di, club.ed)
     expect crews(club) == ["Cy Bo", "Ed Di", "- -"] and mailed(since) == ["Di", "Ed"]
@@ -56,7 +44,7 @@ test "two trade posts in one boat, and then across two" {
 
 test "someone who is alone in a boat trades with one of a crew" {
   play(() => {
-    (club, _) = two_crews()
+    club = two_crews()
     take_seat(club.flo, "Skua", :helper)
     swap(club.organizer, club.bo, club.flo)
     expect crews(club) == ["Cy Flo", "Di Ed", "- Bo"]
@@ -65,15 +53,15 @@ test "someone who is alone in a boat trades with one of a crew" {
 
 test "a standby who is swapped in leaves the list, and nobody who is swapped out goes on it" {
   play(() => {
-    (club, gus) = two_crews()
+    club = two_crews()
     stand_by(club.flo, :help)
     stand_by(club.ann, :help)
-    stand_by(gus, :help)
+    stand_by(club.gus, :help)
     empty_seat(club.bo, "Tern", :helper)
     swap(club.organizer, club.flo, club.bo)
     expect crews(club) == at_first and club.standing_by() == ["Ann to help", "Gus to help"]
 
-    swap(club.organizer, club.cy, gus)
+    swap(club.organizer, club.cy, club.gus)
     expect crews(club) == ["Gus Bo", "Di Ed", "- -"] and club.standing_by() == ["Ann to help"]
 
     // Tern still keeps its flock when one of them is replaced.
@@ -84,8 +72,7 @@ test "a standby who is swapped in leaves the list, and nobody who is swapped out
 
 test "a swap still works once the regatta is over, and mails nobody" {
   play(() => {
-    (club, _) = two_crews()
-    wait(20s)
+    club = two_crews()
     (_, since) = (club.finish(), checkpoint())
     swap(club.organizer, club.cy, club.di)
     expect crews(club) == ["Di Bo", "Cy Ed", "- -"] and mailed(since).is_empty()
@@ -98,7 +85,7 @@ const not_a_member = "That person isn't a member of the club."
 
 test "only an organizer swaps, and only two different members" {
   play(() => {
-    (club, _) = two_crews()
+    club = two_crews()
     (organizer, seen) = (club.organizer, as_shown(club.organizer, club.bo, club.ed))
     expect as_shown(club.bo, club.bo, club.ed) fails e and e.kind is :forbidden
     expect club.bo.send(Server.swaps.agree(seen)) fails e and e.kind is :forbidden
@@ -120,11 +107,12 @@ test "only an organizer swaps, and only two different members" {
 
 test "a swap doesn't have anyone drive unapproved, whichever of the two it is" {
   play(() => {
-    (club, gus) = two_crews()
+    club = two_crews()
     organizer = club.organizer
-    (with_ed, with_gus) = (as_shown(organizer, club.ed, club.cy), as_shown(organizer, club.cy, gus))
+    (with_ed, with_gus) =
+      (as_shown(organizer, club.ed, club.cy), as_shown(organizer, club.cy, club.gus))
     rename(club.ed, "Ed", "Ted")
-    organizer.send(Server.drivers.revoke(as_listed(organizer, id_of(gus))))
+    organizer.send(Server.drivers.revoke(as_listed(organizer, id_of(club.gus))))
     wait(20s)
     since = checkpoint()
     for (holder, chosen) in [(copy club.bo, copy club.di), (copy club.cy, copy club.bo)] {
@@ -143,7 +131,7 @@ test "a swap doesn't have anyone drive unapproved, whichever of the two it is" {
 test "a swap is refused if either one's seat has changed since she was shown it" {
   change = each("holder left", "chosen left", "chosen sat down", "swapped back")
   play(() => {
-    (club, _) = two_crews()
+    club = two_crews()
     organizer = club.organizer
     seen =
       as_shown(organizer, club.bo, if change == "chosen sat down" { club.flo } else { club.ed })
@@ -176,9 +164,9 @@ test "a swap is refused if either one's seat has changed since she was shown it"
 
 test "a swap isn't refused for a change to someone else's seat" {
   play(() => {
-    (club, gus) = two_crews()
+    club = two_crews()
     seen = as_shown(club.organizer, club.bo, club.ed)
-    stand_by(gus, :drive)
+    stand_by(club.gus, :drive)
     empty_seat(club.cy, "Tern", :driver)
     club.organizer.send(Server.swaps.agree(seen))
     expect crews(club) == ["Gus Ed", "Di Bo", "- -"]
@@ -187,7 +175,7 @@ test "a swap isn't refused for a change to someone else's seat" {
 
 test "when two organizers agree to one swap at the same moment, one is refused" {
   play(() => {
-    (club, _) = two_crews()
+    club = two_crews()
     organizers = [copy club.organizer, another_organizer(club)]
     seen = organizers.map(it => as_shown(it, club.bo, club.ed))
     wait(20s)
@@ -203,7 +191,7 @@ test "when two organizers agree to one swap at the same moment, one is refused" 
 
 test "the next regatta doesn't clear a seat that was swapped after she was asked" {
   play(() => {
-    (club, _) = two_crews()
+    club = two_crews()
     asked = club.organizer.send(Server.regatta.setup()).sign_ups
     swap(club.organizer, club.ed, club.flo)
     expect club.organizer.send(Server.regatta.start_next(Seen.of(asked))) fails e
@@ -227,7 +215,7 @@ fn ask_to_swap_bo(tab: BrowserTab, name: Str) {
 
 test "she's shown where two helpers would be, and they trade seats only once she agrees" {
   play(() => {
-    (club, _) = two_crews()
+    club = two_crews()
     stand_by(club.flo, :help)
     wait(20s)
     (tab, since) = (club.organizer.open_tab("/"), checkpoint())
@@ -252,7 +240,7 @@ test "she's shown where two helpers would be, and they trade seats only once she
 
 test "someone with no seat takes the holder's, and no standby steps in" {
   play(() => {
-    (club, _) = two_crews()
+    club = two_crews()
     stand_by(club.flo, :help)
     wait(20s)
     (tab, since) = (club.organizer.open_tab("/"), checkpoint())
@@ -268,7 +256,7 @@ test "someone with no seat takes the holder's, and no standby steps in" {
 
 test "each filled seat has a Swap button for an organizer, even after the day, and for nobody else" {
   play(() => {
-    (club, _) = two_crews()
+    club = two_crews()
     take_seat(club.flo, "Skua", :helper)
     swap_buttons = css("button", text: "Swap")
     expect club.bo.open_tab("/").count(swap_buttons) == 0
@@ -280,7 +268,7 @@ test "each filled seat has a Swap button for an organizer, even after the day, a
 
 test "she chooses among the other members, and is told at once if one may not drive" {
   play(() => {
-    ((club, _), _) = (two_crews(), joined("hal"))
+    (club, _) = (two_crews(), joined("hal"))
     tab = club.organizer.open_tab("/")
     tab.click("Swap Cy, Tern's driver")
     tab.type("With whom?", "@")
@@ -297,7 +285,7 @@ test "she chooses among the other members, and is told at once if one may not dr
 test "she's told why if the seat changes while the question is open, and nobody is swapped back" {
   is_swapped = each(true, false)
   play(() => {
-    (club, _) = two_crews()
+    club = two_crews()
     (tab, olga) = (club.organizer.open_tab("/"), another_organizer(club))
     ask_to_swap_bo(tab, "Ed")
     if is_swapped { swap(olga, club.bo, club.ed) } else { empty_seat(club.bo, "Tern", :helper) }
@@ -314,7 +302,7 @@ test "she's told why if the seat changes while the question is open, and nobody 
 
 test "she's told at once if the member whom she chose has been removed" {
   play(() => {
-    (club, _) = two_crews()
+    club = two_crews()
     (tab, olga) = (club.organizer.open_tab("/"), another_organizer(club))
     tab.click("Swap Bo, Tern's helper")
     tab.type("With whom?", "Flo")
@@ -329,7 +317,7 @@ test "she's told at once if the member whom she chose has been removed" {
 
 test "she isn't shown a swap with a newcomer or with nobody, and the refusal names no one" {
   play(() => {
-    ((club, _), hal) = (two_crews(), joined("hal"))
+    (club, hal) = (two_crews(), joined("hal"))
     (seated, outsider) =
       (id_of(each(club.bo, club.cy)), each(id_of(hal), "nobody", "sample-nobody"))
     for (holder_id, chosen_id) in [(copy seated, copy outsider), (copy outsider, copy seated)] {
@@ -343,7 +331,7 @@ test "she isn't shown a swap with a newcomer or with nobody, and the refusal nam
 
 test "a standby who steps in while she's choosing isn't swapped in the holder's place" {
   play(() => {
-    (club, _) = two_crews()
+    club = two_crews()
     stand_by(club.flo, :help)
     tab = club.organizer.open_tab("/")
     tab.click("Swap Bo, Tern's helper")
@@ -357,7 +345,7 @@ test "a standby who steps in while she's choosing isn't swapped in the holder's 
 
 test "the longest names fit in both dialogs on a phone" {
   play(() => {
-    ((club, _), long) = (two_crews(), "W".repeat(100))
+    (club, long) = (two_crews(), "W".repeat(100))
     rename(club.bo, "Bo", long)
     tab = club.organizer.open_tab("/")
     tab.resize(390, 800)
@@ -370,7 +358,7 @@ test "the longest names fit in both dialogs on a phone" {
 
 test "a swap whose reply is lost is made once" {
   play(() => {
-    (club, _) = two_crews()
+    club = two_crews()
     tab = club.organizer.open_tab("/")
     ask_to_swap_bo(tab, "Ed")
     tab.set_network(:lost_reply(1))
