@@ -7,7 +7,7 @@ import ./account { UserName }
 import ./main { play }
 import ./scenes {
   add_boat, afloat, as_candidate, as_listed, boat, crew, crewed_boat, empty_seat, id_of, in_boat,
-  invited, sample_club, signed_in, vacancy,
+  invited, rename, sample_club, signed_in, take_seat, vacancy,
 }
 
 with scenarios, test_tabs
@@ -159,7 +159,7 @@ test "an organizer who renames herself keeps her driver's seat and her approval"
     organizer = sample_club()
     tab = organizer.open_tab("/people")
     tab.click("The organizer may drive")
-    organizer.send(Server.seats.take_seat(boat(organizer, "Satsuma").id, :driver))
+    take_seat(organizer, "Satsuma", :driver)
     tab.visit("/account")
     expect not tab.has_text(css("main"), rename_warning)
     rename_by_form(tab, "Olga")
@@ -175,7 +175,7 @@ test "an organizer who presses Approve Cy doesn't approve Dan" {
     office = organizer.open_tab("/people")
     office.set_network(:late_request(5s))
     office.click("Approve Cy")
-    _ = cy.send(Server.account.rename(Edit.of(UserName("Cy"), UserName("Dan"))))
+    rename(cy, "Cy", "Dan")
     wait(20s)
     expect as_listed(organizer, id).value.driving == :asked
   })
@@ -190,7 +190,7 @@ test "however she approves someone, it's only under the name that she saw" {
     office = organizer.open_tab("/people")
     office.set_network(:late_request(5s))
     office.click(control)
-    _ = cy.send(Server.account.rename(Edit.of(UserName("Cy"), UserName(name))))
+    rename(cy, "Cy", name)
     wait(20s)
     expect (as_listed(organizer, id).value.driving == :approved) == not is_new
     expect office.is_checked("{name.trim()} may drive") == not is_new
@@ -203,7 +203,7 @@ test "a name that changes under her hand isn't approved until she presses again"
     (organizer, (cy, id)) = (signed_in("organizer"), invited("Cy"))
     cy.send(Server.drivers.ask())
     office = organizer.open_tab("/people")
-    _ = cy.send(Server.account.rename(Edit.of(UserName("Cy"), UserName("Dan"))))
+    rename(cy, "Cy", "Dan")
     wait(5s)
     office.click(control)
     expect as_listed(organizer, id).value.driving == :asked

@@ -1,10 +1,9 @@
 import test_tabs { css }
 import server/scenarios { anonymous, kill, start, wait }
 import ./main { play }
-import ./regatta { Cover }
 import ./scenes {
   afloat, beach, boat, crewed_boat, dinghy_of, enter_all, entry_of, id_of, invited, joined,
-  sample_club, shown_on_beach, signed_in,
+  sample_club, set_cover, shown_on_beach, signed_in,
 }
 
 with scenarios, test_tabs
@@ -26,7 +25,7 @@ test "a parent can't hand a place to another child, though the organizer can ren
   play(() => {
     _ = crewed_boat("Tern", "cy", "di")
     ((ann, _), (bo, _), organizer) = (invited("ann"), invited("bo"), signed_in("organizer"))
-    _ = organizer.send(Server.regatta.set_cover(Edit.of(Cover(6), Cover(1))))
+    set_cover(organizer, 1)
     mia = Dinghy { sailor: "Mia", class: :optimist, sail_number: "6412" }
     _ = ann.send(Server.entries.enter(mia))
     enter_all(bo, ["Leo"])

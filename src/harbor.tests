@@ -7,9 +7,10 @@ import ./main { play }
 import ./regatta
 import ./scenes {
   add_boat, afloat, as_candidate, beach, boat, crewed_boat, empty_seat, enter_all, entry_of,
-  headline, id_of, in_boat, invited, sample_club, shown_on_beach, signed_in, stand_by,
+  headline, id_of, in_boat, invited, rename, sample_club, shown_on_beach, signed_in, stand_by,
+  take_seat,
 }
-import ./state { Notice, Title, UserName }
+import ./state { Notice, Title }
 
 with scenarios, test_tabs
 
@@ -205,12 +206,12 @@ test "every screen has room for the longest names, on a phone, a desk or paper" 
     empty_seat(ann, long[..30], :driver)
     _ = add_boat(organizer, "M".repeat(30))
     for (member, name) in [(copy ann, "ann"), (copy organizer, "The organizer")] {
-      _ = member.send(Server.account.rename(Edit.of(UserName(name), UserName(long))))
+      rename(member, name, long)
       for i in 0..4 { enter_all(member, ["{long[..59]}{i}"]) }
     }
 
     organizer.send(Server.drivers.approve(as_candidate(organizer, id_of(ann))))
-    ann.send(Server.seats.take_seat(boat(ann, long[..30]).id, :driver))
+    take_seat(ann, long[..30], :driver)
     _ = organizer.send(Server.standbys.join(:help))
     details = Details { club: Title(long[..80]), title: Title(long[..80]), notice: Notice(long) }
     _ = organizer.send(Server.regatta.update(Edit.of(Details {}, details)))

@@ -1,4 +1,3 @@
-import calls { Edit }
 import tasks
 import test_tabs { css }
 import server/scenarios { anonymous, checkpoint, day, move_clock, wait }
@@ -7,11 +6,11 @@ import ./entries
 import ./harbor
 import ./main { play }
 import ./people
-import ./regatta { Cover }
+import ./regatta
 import ./reset
 import ./scenes {
   add_boat, afloat, approved, as_candidate, as_listed, beach, boat, crew, crewed_boat, dinghy_of,
-  enter_all, id_of, invited, joined, mailed_code, signed_in, vacancy,
+  enter_all, id_of, invited, joined, mailed_code, set_cover, signed_in, vacancy,
 }
 
 test "a newcomer sees the roster only once they've been let in" with scenarios, test_tabs {
@@ -134,7 +133,7 @@ test "a removed volunteer's own children make room before anyone else's go back"
   play(() => {
     ((ann, bo), organizer) = (crewed_boat("Puffin", "ann", "bo"), signed_in("organizer"))
     _ = crewed_boat("Tern", "cy", "di")
-    _ = organizer.send(Server.regatta.set_cover(Edit.of(Cover(6), Cover(3))))
+    set_cover(organizer, 3)
     for sailor in ["A", "b", "c", "d", "E", "f", "G", "h"] {
       enter_all(if sailor == sailor.upper_ascii() { ann } else { bo }, [sailor])
     }

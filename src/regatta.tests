@@ -10,8 +10,8 @@ import ./harbor
 import ./main { play }
 import ./people
 import ./scenes {
-  add_boat, afloat, beach, boat, crewed_boat, dinghy_of, empty_seat, enter_all, entry_of, headline,
-  id_of, invited, keep_sign_ups_for, mailed, sample_club, set_day, signed_in, stand_by, told,
+  add_boat, afloat, beach, crewed_boat, dinghy_of, empty_seat, enter_all, entry_of, headline, id_of,
+  invited, keep_sign_ups_for, mailed, sample_club, set_day, signed_in, stand_by, take_seat, told,
   vacancy,
 }
 import ./seats
@@ -55,9 +55,7 @@ test "sign-ups close after the day, and open again for the next regatta" {
     (ann, _) = crewed_boat("Puffin", "ann", "bo")
     enter_all(ann, ["Mia"])
     office = signed_in("organizer").open_tab("/setup")
-    office.type("Day", "2027-03-06")
-    office.click("Save")
-    office.click("Keep the sign-ups")
+    keep_sign_ups_for(office, "2027-03-06")
     move_clock(day * 7)
 
     tab = ann.open_tab("/")
@@ -139,7 +137,7 @@ fn flip(member: TestClient, toggle: Toggle, is_there: Bool) {
       member.send(Server.entries.withdraw(Seen.of(entry_of(member, child.name))))
     :entry(child) => enter_all(member, [child.name])
     :seat(post) if is_there => empty_seat(member, "Puffin", post)
-    :seat(post) => member.send(Server.seats.take_seat(boat(member, "Puffin").id, post))
+    :seat(post) => take_seat(member, "Puffin", post)
   }
 }
 
@@ -240,9 +238,7 @@ test "an open question doesn't undo another organizer's postponement" {
     (office, organizer) = (club.finish(), club.organizer)
     ask_about_next_spring(office)
     other_office = organizer.open_tab("/setup")
-    other_office.type("Day", "2027-03-20")
-    other_office.click("Save")
-    other_office.click("Keep the sign-ups")
+    keep_sign_ups_for(other_office, "2027-03-20")
     wait(5s)
     office.click(each("Keep the sign-ups", "It's the next regatta"))
     expect office.has_text(css("body"), "changed since")

@@ -11,7 +11,7 @@ import ./main { play }
 import ./regatta { Cover }
 import ./scenes {
   afloat, as_candidate, beach, boat, crew, crewed_boat, dinghy_of, enter_all, entry_of, invited,
-  remove_sample, sample_club, set_cover, told,
+  keep_sign_ups_for, remove_sample, sample_club, set_cover, take_seat, told,
 }
 
 with scenarios, test_tabs
@@ -137,9 +137,7 @@ test "the club's name and notice go only if they're still the sample's, and a da
     office = sample_club().open_tab("/setup")
     if own_name { office.type("Club", "Heron Water") }
     if own_notice { office.type("Notice to members", "Bring a flask.") }
-    office.type("Day", "2027-05-01")
-    office.click("Save")
-    office.click("Keep the sign-ups")
+    keep_sign_ups_for(office, "2027-05-01")
     office.click("Remove the sample's members")
     office.click("Cancel")
     office.click("Remove the sample's members")
@@ -185,9 +183,7 @@ test "the question names just the children who then go back" (
     (organizer, (ann, _)) = (sample_club(), invited("ann"))
     set_cover(organizer, cover)
     if crews >= 1 { _ = crewed_boat("Tern", "bo", "cy") }
-    if crews >= 2 {
-      ann.send(Server.seats.take_seat(boat(ann, "Clementine").id, :helper))
-    }
+    if crews >= 2 { take_seat(ann, "Clementine", :helper) }
 
     for child in Child.all[..withdrawals] {
       organizer.send(Server.entries.withdraw(Seen.of(entry_of(ann, child.sailor))))

@@ -1,14 +1,12 @@
 // The ticket's cases, and the rest of standing by.
-import calls { Edit }
 import test_tabs { BrowserTab, css }
 import server/scenarios { TestClient, checkpoint, kill, start, wait }
 import ./anns_club { one_crew }
 import ./drivers
 import ./main { play }
-import ./regatta { Cover }
 import ./scenes {
-  as_candidate, as_listed, boat, crew, empty_seat, id_of, in_boat, joined, mailed, rename, stand_by,
-  told,
+  as_candidate, as_listed, boat, crew, empty_seat, id_of, in_boat, joined, mailed, rename,
+  set_cover, stand_by, told,
 }
 import ./seats
 
@@ -299,7 +297,7 @@ test "a seat in an empty boat names its standby and the children, or else a full
       "A full crew would launch Ann's Zoe and Sam.",
     ]
 
-    _ = club.organizer.send(Server.regatta.set_cover(Edit.of(Cover(2), Cover(6))))
+    set_cover(club.organizer, 6)
     expect gull_as_read_by(club.ed)[..2] == [
       "Nobody is waiting. This seat opens 6 racing places for later entries.",
       "Di would step in as helper.",

@@ -1,5 +1,5 @@
 // The ticket's cases on stepping in, as the server answers them.
-import calls { Edit, Seen }
+import calls { Seen }
 import tasks
 import test_tabs { BrowserTab, css }
 import server/scenarios { TestClient, checkpoint, kill, start, wait }
@@ -8,12 +8,11 @@ import ./drivers
 import ./harbor
 import ./main { play }
 import ./people
-import ./regatta { Cover }
 import ./sample
 import ./scenes {
   add_boat, afloat, approved, as_candidate, as_listed, beach, boat, crew, crewed_boat, empty_seat,
-  enter_all, id_of, invited, mailed, names, remove_sample, rename, sample_club, stand_by, take_seat,
-  told, vacancy,
+  enter_all, id_of, invited, keep_sign_ups_for, mailed, names, remove_sample, rename, sample_club,
+  set_cover, stand_by, take_seat, told, vacancy,
 }
 import ./standbys
 
@@ -247,7 +246,7 @@ test "removing the sample allows for a standby, who steps in only beside a real 
     take_seat(ann, "Clementine", :helper)
     _ = crewed_boat("Tern", "cy", "bo")
     for i in 0..13 { enter_all(ann, ["Sailor {i}"]) }
-    _ = organizer.send(Server.regatta.set_cover(Edit.of(Cover(6), Cover(12))))
+    set_cover(organizer, 12)
     expect organizer.send(Server.standbys.join_for("sample-kate", :drive)) is none
     stand_by(di, :drive)
     expect organizer.send(Server.sample.returning()).is_empty()
@@ -301,9 +300,7 @@ test "a postponement fills drivers' seats and then helpers', each in the order o
     _ = organizer.send(Server.standbys.join_for(id_of(club.di), :drive))
     expect afloat(club.ann).is_empty()
 
-    office.type("Day", "2027-03-20")
-    office.click("Save")
-    office.click("Keep the sign-ups")
+    keep_sign_ups_for(office, "2027-03-20")
     expect ["Tern", "Gull", "Skua", "Auk"].map(it => club.aboard(it))
       == ["Cy Flo Zoe Sam", "Ed -", "Di Ann Mia Leo", "- Bo"]
   })

@@ -217,7 +217,6 @@ test "she's shown where two helpers would be, and they trade seats only once she
   play(() => {
     club = two_crews()
     stand_by(club.flo, :help)
-    wait(20s)
     (tab, since) = (club.organizer.open_tab("/"), checkpoint())
     ask_to_swap_bo(tab, "Ed")
     expect tab.texts(css("dialog :is(h2, p)"))
@@ -242,7 +241,6 @@ test "someone with no seat takes the holder's, and no standby steps in" {
   play(() => {
     club = two_crews()
     stand_by(club.flo, :help)
-    wait(20s)
     (tab, since) = (club.organizer.open_tab("/"), checkpoint())
     ask_to_swap_bo(tab, "Ann")
     expect tab.texts(css("dialog p")) == ["Ann would be Tern's helper, and Bo would have no seat."]
