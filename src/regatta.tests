@@ -70,8 +70,7 @@ test "sign-ups close after the day, and open again for the next regatta" {
     expect office.is_visible("This clears 1 entry and 2 seats, and can't be undone.")
     since = checkpoint()
     office.click("Clear the roster")
-    wait(20s)
-    expect since.outgoing_calls("MAIL").is_empty()
+    expect mailed(since).is_empty()
     tab.reload()
     tab.click("Take this seat, as Puffin's driver")
     enter_all(ann, ["Mia"])
@@ -202,7 +201,7 @@ test "the next regatta has what she typed and no sign-ups, and nobody is mailed"
     expect setup.sign_ups == (SignUps { entries: [], seats: [], standbys: [] })
     expect saved_day(organizer) == "2028-03-04" and setup.details.title == "Spring 2028"
     expect vacancy(club.cy, "Tern", :driver).offer is :take_seat
-    expect since.outgoing_calls("MAIL").is_empty()
+    expect mailed(since).is_empty()
 
     // The form goes on from what was saved.
     office.type("Day", "2028-03-11")
@@ -317,7 +316,7 @@ test "she's asked on the morning after, with no day, and later, and the next reg
     expect saved_day(club.ann) == "2028-03-04"
     expect club.organizer.send(Server.regatta.setup()).sign_ups
       == (SignUps { entries: [], seats: [], standbys: [] })
-    signed_up: List<Text> = ["Ann", "Bo", "Cy", "Di", "Ed"]
+    signed_up: List<Text> = ["ann", "bo", "cy", "di", "ed"]
     expect mailed(since) == if days_later == 7 { [] } else { signed_up }
   })
 }
@@ -346,8 +345,7 @@ test "a first day is mailed once to each who is signed up, and a new notice to n
     keep_sign_ups_for(office, "2027-03-06")
     now = club.ann.send(Server.harbor.get())
     expect (now.crewed, now.beach, now.standbys) == (was.crewed, was.beach, was.standbys)
-    expect mailed(since) == ["Ann", "Bo", "Cy", "Di", "Ed", "Flo"]
-    expect told("organizer", since) is none
+    expect mailed(since) == ["ann", "bo", "cy", "di", "ed", "flo"]
     for name in ["ann", "bo", "cy", "di", "ed", "flo"] {
       expect told(name, since)?.first() == "The regatta is on Saturday, March 6, 2027."
     }
@@ -368,8 +366,7 @@ test "with no sign-ups, a new day asks nothing and mails nobody" {
     (office, since) = (signed_in("organizer").open_tab("/setup"), checkpoint())
     office.type("Day", "2027-03-06")
     office.click("Save")
-    wait(20s)
-    expect saved_day(ann) == "2027-03-06" and since.outgoing_calls("MAIL").is_empty()
+    expect mailed(since).is_empty() and saved_day(ann) == "2027-03-06"
   })
 }
 
@@ -378,8 +375,7 @@ fn lose_ed_and_postpone(club: Club) -> Checkpoint {
   move_clock(day * 7)
   since = checkpoint()
   empty_seat(club.organizer, "Gull", :helper)
-  wait(20s)
-  expect since.outgoing_calls("MAIL").is_empty()
+  expect mailed(since).is_empty()
   keep_sign_ups_for(club.organizer.open_tab("/setup"), "2027-03-20")
   since
 }
@@ -389,7 +385,7 @@ const march_20 = "The regatta is on Saturday, March 20, 2027."
 test "a postponement tells each who is still signed up how things now stand" {
   play(() => {
     since = lose_ed_and_postpone(two_crews(racing_on: "2027-03-06"))
-    expect mailed(since) == ["Ann", "Bo", "Cy", "Di"] and since.outgoing_calls("MAIL").size == 4
+    expect mailed(since) == ["ann", "bo", "cy", "di"]
     expect told("di", since) == [march_20, "You have no dinghy entered.", "You're Gull's driver."]
     expect told("ann", since) == [
       march_20,
@@ -408,7 +404,7 @@ test "an organizer who steps in as she postpones is told too" {
     club = two_crews(racing_on: "2027-03-06")
     stand_by(club.organizer, :help)
     since = lose_ed_and_postpone(club)
-    expect mailed(since) == ["Ann", "Bo", "Cy", "Di"] and since.outgoing_calls("MAIL").size == 5
+    expect mailed(since) == ["ann", "bo", "cy", "di", "organizer"]
     expect told("organizer", since)
       == [march_20, "You have no dinghy entered.", "You're Gull's helper."]
     expect told("ann", since) is some(lines)
@@ -444,6 +440,6 @@ test "the sample's warning comes before the day" {
     since = checkpoint()
     set_day(organizer, "2027-03-20")
     expect told("ann", since) is some(lines) and lines[..2] == [sample_warning, march_20]
-    expect since.outgoing_calls("MAIL").size == 1
+    expect mailed(since) == ["ann"]
   })
 }

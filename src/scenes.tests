@@ -219,9 +219,9 @@ pub fn told(name: Str, since: Checkpoint) -> List<Text>? {
   body.cut_text("See the roster at").0.trim().lines().map(line => Text(line))
 }
 
-// Waits for the mail, and returns who has had any.
+// Waits for the mail, and returns whom each went to, by the name in their address. They're sorted,
+// and someone who has had two is there twice.
 pub fn mailed(since: Checkpoint) -> List<Text> {
   wait(20s)
-  everyone: List<Text> = ["Ann", "Bo", "Cy", "Di", "Ed", "Flo", "Gus"]
-  everyone.filter(name => told(name.lower_ascii(), since) is not none)
+  since.outgoing_calls("MAIL").map(mail => Text(mail.text["MAIL ".size..].cut('@').0)).sorted()
 }

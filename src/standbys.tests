@@ -112,7 +112,7 @@ test "a mail says if you're standing by, and there's one when an organizer chang
     var since = checkpoint()
     stand_by(club.flo, :help)
     _ = club.organizer.send(Server.standbys.join_for(id_of(club.di), :drive))
-    expect mailed(since) == ["Di"]
+    expect mailed(since) == ["di"]
     expect told("di", since) == [
       "You have no dinghy entered.",
       "You have no seat in a safety boat.",
@@ -122,7 +122,7 @@ test "a mail says if you're standing by, and there's one when an organizer chang
     since = checkpoint()
     club.organizer.send(Server.drivers.revoke(as_listed(club.organizer, id_of(club.di))))
     club.organizer.send(Server.standbys.stand_down(id_of(club.flo)))
-    expect mailed(since) == ["Di", "Flo"]
+    expect mailed(since) == ["di", "flo"]
     expect told("di", since)?.last() == "You're standing by to help."
     expect told("flo", since)?.last() == "You have no seat in a safety boat."
   })

@@ -46,7 +46,7 @@ test "a standby steps in beside the first to board an empty boat, as its seat sa
     }
 
     expect club.aboard("Gull") == "Di Flo Zoe Sam" and club.standing_by().is_empty()
-    expect mailed(since).join(" ") == if how == "assign" { "Ann Di Flo" } else { "Ann Flo" }
+    expect mailed(since).join(" ") == if how == "assign" { "ann di flo" } else { "ann flo" }
     expect told("flo", since) == ["You have no dinghy entered.", "You're Gull's helper."]
   })
 }
@@ -64,7 +64,7 @@ test "the reader isn't their own standby, and someone who joins the list steps i
     expect club.standing_by().is_empty() and afloat(club.ann) == ["Mia", "Leo"]
     since = checkpoint()
     expect club.flo.send(Server.standbys.join(:help)) == "Gull's helper"
-    expect club.aboard("Gull") == "Di Flo Zoe Sam" and mailed(since) == ["Ann"]
+    expect club.aboard("Gull") == "Di Flo Zoe Sam" and mailed(since) == ["ann"]
   })
 }
 
@@ -126,7 +126,7 @@ test "a standby replaces a helper, as the question said, and no child moves" {
     expect tab.texts(css("dialog p")) == ["Flo will step in, so nobody will lose a racing place."]
     tab.click("Give it up")
     expect club.aboard("Tern") == "Cy Flo Mia Leo" and club.aboard("Gull") == "- -"
-    expect club.standing_by() == ["Di to drive or help"] and mailed(since) == ["Flo"]
+    expect club.standing_by() == ["Di to drive or help"] and mailed(since) == ["flo"]
 
     empty_seat(club.flo, "Tern", :helper)
     expect club.aboard("Tern") == "Cy Di Mia Leo"
@@ -178,7 +178,7 @@ test "the first boat keeps its flock when the organizer unseats its driver, and 
 
     expect club.aboard("Tern") == "Ed Bo Mia Leo" and club.aboard("Gull") == "Di Flo Zoe Sam"
     expect club.standing_by().is_empty()
-    expect mailed(since).join(" ") == if is_removal { "Ed" } else { "Cy Ed" }
+    expect mailed(since).join(" ") == if is_removal { "ed" } else { "cy ed" }
 
     // It still does when a replacement is replaced.
     stand_by(club.ann, :help)
@@ -235,7 +235,7 @@ test "when both of a crew count on one standby at once, one is replaced and the 
       expect statuses.count(it => it < 300) == 1 and statuses.all(it => it < 500)
       expect club.aboard("Tern")
         == if statuses[0] < 300 { "Di Bo Mia Leo" } else { "Cy Di Mia Leo" }
-      expect mailed(since) == ["Di"]
+      expect mailed(since) == ["di"]
     })
   })
 }
@@ -277,7 +277,7 @@ test "nobody steps in once the regatta is over, until it's postponed" {
     office.click(if is_postponed { "Keep the sign-ups" } else { "It's the next regatta" })
     expect club.standing_by().is_empty()
     if is_postponed {
-      expect club.aboard("Tern") == "Cy Flo Mia Leo" and mailed(since) == ["Ann", "Cy", "Flo"]
+      expect club.aboard("Tern") == "Cy Flo Mia Leo" and mailed(since) == ["ann", "cy", "flo"]
       expect told("ann", since)?.get(1) == "Mia has a racing place."
     } else {
       expect club.aboard("Tern") == "- -"

@@ -34,11 +34,11 @@ test "two trade posts in one boat, and then across two" {
     club = two_crews()
     var since = checkpoint()
     swap(club.organizer, club.di, club.ed)
-    expect crews(club) == ["Cy Bo", "Ed Di", "- -"] and mailed(since) == ["Di", "Ed"]
+    expect crews(club) == ["Cy Bo", "Ed Di", "- -"] and mailed(since) == ["di", "ed"]
 
     since = checkpoint()
     swap(club.organizer, club.cy, club.di)
-    expect crews(club) == ["Di Bo", "Ed Cy", "- -"] and mailed(since) == ["Cy", "Di"]
+    expect crews(club) == ["Di Bo", "Ed Cy", "- -"] and mailed(since) == ["cy", "di"]
   })
 }
 
@@ -184,7 +184,7 @@ test "when two organizers agree to one swap at the same moment, one is refused" 
       statuses =
         tasks.map_index(2, i => organizers[i].post_call(Server.swaps.agree(seen[i])).status())
       expect statuses.count(it => it < 300) == 1 and statuses.all(it => it < 500)
-      expect crews(club) == ["Cy Ed", "Di Bo", "- -"] and mailed(since) == ["Bo", "Ed"]
+      expect crews(club) == ["Cy Ed", "Di Bo", "- -"] and mailed(since) == ["bo", "ed"]
     })
   })
 }
@@ -228,7 +228,7 @@ test "she's shown where two helpers would be, and they trade seats only once she
     tab.click("Swap them")
     expect tab.is_visible("They've changed places.")
     expect in_boat(tab, "Tern", ".seat b") == ["Cy", "Ed"]
-    expect mailed(since) == ["Bo", "Ed"]
+    expect mailed(since) == ["bo", "ed"]
     expect told("bo", since) == ["You have no dinghy entered.", "You're Gull's helper."]
     expect told("ed", since) == ["You have no dinghy entered.", "You're Tern's helper."]
     kill()
@@ -246,7 +246,7 @@ test "someone with no seat takes the holder's, and no standby steps in" {
     expect tab.texts(css("dialog p")) == ["Ann would be Tern's helper, and Bo would have no seat."]
     tab.click("Swap them")
     expect crews(club) == ["Cy Ann", "Di Ed", "- -"] and club.standing_by() == ["Flo to help"]
-    expect mailed(since) == ["Ann", "Bo"]
+    expect mailed(since) == ["ann", "bo"]
     expect told("ann", since)?.last() == "You're Tern's helper."
     expect told("bo", since)?.last() == "You have no seat in a safety boat."
   })
