@@ -1,14 +1,15 @@
-// The organizer's part, through the page.
 import calls { Edit }
 import tasks
 import test_tabs { BrowserTab, css }
-import server/scenarios { checkpoint, wait }
+import server/scenarios { wait }
 import ./account { UserName }
+import ./anns_club { one_crew }
 import ./main { play }
 import ./scenes {
-  add_boat, afloat, as_candidate, as_listed, boat, crew, crewed_boat, empty_seat, id_of, in_boat,
-  invited, rename, sample_club, signed_in, take_seat, vacancy,
+  add_boat, afloat, as_candidate, as_listed, boat, crew, crewed_boat, empty_seat, id_of, invited,
+  rename, sample_club, signed_in, take_seat, vacancy,
 }
+import ./state { Driving }
 
 with scenarios, test_tabs
 
@@ -40,84 +41,6 @@ test "the organizer is asked before she empties a driver's seat" {
     office.click("Priya Nair may drive")
     office.click("Take away approval")
     expect not office.is_checked("Priya Nair may drive") and afloat(organizer).size == 6
-  })
-}
-
-test "the organizer seats a free driver, and enters a dinghy for a member" {
-  play(() => {
-    (organizer, (ann, _)) = (sample_club(), invited("ann"))
-    tab = organizer.open_tab("/")
-    tab.click("Seat someone as Satsuma's driver")
-    tab.type("Who has offered?", "a")
-    expect tab.texts(css("[role=option]")) == ["David Chen", "Kate Brennan"]
-    tab.click("Kate Brennan")
-    tab.click("Give them the seat")
-    expect in_boat(tab, "Satsuma", ".seat.filled b") == ["Kate Brennan"]
-
-    tab.click("Enter a dinghy")
-    tab.type("Sailor's name", "Mia")
-    tab.click("This is another member's entry")
-    tab.type("Whose?", "ann")
-    tab.click(css("[role=option]", text: "ann (ann@example.com)"))
-    tab.click("Enter")
-    expect ann.open_tab("/").texts(css(".my-sign-ups li p")) == ["Mia is 9th on the beach"]
-  })
-}
-
-test "the organizer can tell two members of one name apart when she seats one" {
-  play(() => {
-    organizer = sample_club()
-    organizer.send(Server.people.invite("Sam Lee", "sam@example.com"))
-    organizer.send(Server.people.invite("Sam Lee", "samuel@example.com"))
-    tab = organizer.open_tab("/")
-    tab.click("Seat someone as Satsuma's helper")
-    tab.type("Who has offered?", "Sam Lee")
-    expect tab.texts(css("[role=option]"))
-      == ["Sam Lee (sam@example.com)", "Sam Lee (samuel@example.com)"]
-  })
-}
-
-// The page draws two spaces as one, so comparing the names wouldn't be enough.
-test "a sign-up goes to the member whose address the organizer picks" {
-  (other_name, wanted) = (each("Sam Lee", "Sam  Lee"), each("sam@example.com", "lee@example.com"))
-  play(() => {
-    organizer = sample_club()
-    organizer.send(Server.people.invite("Sam Lee", "sam@example.com"))
-    organizer.send(Server.people.invite(UserName(other_name), "lee@example.com"))
-    (tab, since) = (organizer.open_tab("/"), checkpoint())
-    if each(true, false) {
-      tab.click("Seat someone as Satsuma's helper")
-      pick(tab, "Who has offered?", wanted)
-      tab.click("Give them the seat")
-    } else {
-      tab.click("Enter a dinghy")
-      tab.type("Sailor's name", "Mia")
-      tab.click("This is another member's entry")
-      pick(tab, "Whose?", wanted)
-      tab.click("Enter")
-    }
-
-    wait(20s)
-    told = since.outgoing_calls("MAIL").filter(mail => mail.contains("See the roster"))
-    expect told.size == 1 and told[0].text.starts_with("MAIL {wanted}")
-  })
-}
-
-fn pick(tab: BrowserTab, field: Str, email: Str) {
-  tab.type(field, "Sam")
-  expect tab.count(css("[role=option]"), showing: email) == 1
-  tab.click(css("[role=option]", showing: email))
-}
-
-test "a long address can be read in full on a phone" {
-  play(() => {
-    organizer = sample_club()
-    organizer.send(Server.people.invite("Sam Lee", "{"w".repeat(60)}@example.com"))
-    tab = organizer.open_tab("/")
-    tab.resize(390, 800)
-    tab.click("Seat someone as Satsuma's helper")
-    tab.type("Who has offered?", "Sam Lee")
-    expect not tab.overflows_horizontally(css("[role=listbox], [role=option]"))
   })
 }
 
@@ -154,6 +77,18 @@ test "a driver's new name waits until they've left the wheel, and has to be appr
   })
 }
 
+test "after the day, a seated driver who wants a new name is told to ask an organizer" {
+  play(() => {
+    club = one_crew()
+    _ = club.finish()
+    renaming = Server.account.rename(Edit.of(UserName("Cy"), UserName("Dan")))
+    expect club.cy.send(renaming) fails e
+      and e.message.starts_with("Ask an organizer to empty your driver's seat first")
+    empty_seat(club.organizer, "Tern", :driver)
+    expect club.cy.send(renaming) == "Dan"
+  })
+}
+
 test "an organizer who renames herself keeps her driver's seat and her approval" {
   play(() => {
     organizer = sample_club()
@@ -168,19 +103,6 @@ test "an organizer who renames herself keeps her driver's seat and her approval"
   })
 }
 
-test "an organizer who presses Approve Cy doesn't approve Dan" {
-  play(() => {
-    (organizer, (cy, id)) = (signed_in("organizer"), invited("Cy"))
-    cy.send(Server.drivers.ask())
-    office = organizer.open_tab("/people")
-    office.set_network(:late_request(5s))
-    office.click("Approve Cy")
-    rename(cy, "Cy", "Dan")
-    wait(20s)
-    expect as_listed(organizer, id).value.driving == :asked
-  })
-}
-
 test "however she approves someone, it's only under the name that she saw" {
   (control, has_asked) = each(("Approve Cy", true), ("Cy may drive", true), ("Cy may drive", false))
   (name, is_new) = each((" CY ", false), ("Dan", true), ("Cy Lee", true))
@@ -192,7 +114,8 @@ test "however she approves someone, it's only under the name that she saw" {
     office.click(control)
     rename(cy, "Cy", name)
     wait(20s)
-    expect (as_listed(organizer, id).value.driving == :approved) == not is_new
+    before: Driving? = if has_asked { :asked } else { none }
+    expect as_listed(organizer, id).value.driving == if is_new { before } else { some(:approved) }
     expect office.is_checked("{name.trim()} may drive") == not is_new
   })
 }

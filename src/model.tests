@@ -1,6 +1,6 @@
-// The server is compared with a model that follows the brief and the tickets word for word. It
-// keeps a pile of confirmed entries and a queue, and moves entries between them, which the server
-// never does.
+// The server is compared with a model that follows SPEC.md and NOTES.md word for word. It keeps a
+// pile of confirmed entries and a queue, and moves entries between them, which the server never
+// does.
 import calls { Edit, Seen }
 import random
 import time

@@ -3,7 +3,6 @@ import server/scenarios {
   Checkpoint, TestClient, checkpoint, day, kill, move_clock, set_peer, start, wait,
 }
 import ../share/club { Post, sample_warning }
-import ./account { UserName }
 import ./anns_club { Club, one_crew, two_crews }
 import ./entries
 import ./harbor
@@ -49,6 +48,8 @@ test "changing the cover says who it would move, and then moves them" {
     expect afloat(organizer).size == 10 and beach(organizer)[..3] == ["Kuba", "Emeka", "Hana"]
   })
 }
+
+// ## Starting the next regatta
 
 test "sign-ups close after the day, and open again for the next regatta" {
   play(() => {
@@ -140,10 +141,68 @@ fn flip(member: TestClient, toggle: Toggle, is_there: Bool) {
   }
 }
 
-// ## A new day for a regatta that's over
+// ## A new day
 
 fn saved_day(member: TestClient) -> Text? {
   member.send(Server.harbor.get()).regatta.day.map(it => "{it}")
+}
+
+fn ask_about_next_spring(office: BrowserTab) {
+  office.type("Title", "Spring 2028")
+  office.type("Day", "2028-03-04")
+  office.click("Save")
+}
+
+test "she's asked just when the day changes and there's an entry, a seat or a standby" {
+  (first_day, days_later) = each(("", 0), ("2027-03-06", 0), ("2027-03-06", 6), ("2027-03-06", 7))
+  new_day = each("", "2027-03-20")
+  (has_entry, has_seat, has_standby) = (each(false, true), each(false, true), each(false, true))
+  play(() => {
+    organizer = signed_in("organizer")
+    tern = add_boat(organizer, "Tern")
+    office = organizer.open_tab("/setup")
+    office.type("Day", first_day)
+    office.click("Save")
+    if has_entry { enter_all(organizer, ["Mia"]) }
+    if has_seat { organizer.send(Server.seats.take_seat(tern, :helper)) }
+    if has_standby { stand_by(invited("flo").0, :help) }
+    move_clock(day * days_later)
+
+    office.type("Day", new_day)
+    office.click("Save")
+    is_asked = new_day != first_day and (has_entry or has_seat or has_standby)
+    expect office.is_visible("Keep the sign-ups") == is_asked
+    expect (saved_day(organizer) else "") == if is_asked { first_day } else { new_day }
+  })
+}
+
+test "she's asked on the morning after, with no day, and later, and the next regatta starts empty" {
+  (first_day, days_later) = each(("2027-03-06", 6), ("", 6), ("2027-03-06", 7))
+  play(() => {
+    club = two_crews(racing_on: first_day)
+    move_clock(day * days_later)
+    (office, since) = (club.organizer.open_tab("/setup"), checkpoint())
+    ask_about_next_spring(office)
+    expect (saved_day(club.ann) else "") == first_day
+    expect office.texts(css("dialog :is(h2, p, button)")) == [
+      "The same regatta, or the next one?",
+      "This regatta has 5 entries and 4 seats.",
+      "If it's the same one, you can keep them. The next regatta clears them, which can't be undone.",
+      "Cancel",
+      "Keep the sign-ups",
+      "It's the next regatta",
+    ]
+    office.click("Cancel")
+    expect (saved_day(club.ann) else "") == first_day and mailed(since).is_empty()
+
+    office.click("Save")
+    office.click("It's the next regatta")
+    expect saved_day(club.ann) == "2028-03-04"
+    expect club.organizer.send(Server.regatta.setup()).sign_ups
+      == (SignUps { entries: [], seats: [], standbys: [] })
+    signed_up: List<Text> = ["ann", "bo", "cy", "di", "ed"]
+    expect mailed(since) == if days_later == 7 { [] } else { signed_up }
+  })
 }
 
 test "a finished regatta isn't moved until the organizer chooses to postpone it" {
@@ -170,22 +229,40 @@ test "a finished regatta isn't moved until the organizer chooses to postpone it"
   })
 }
 
-test "after the day, a seated driver who wants a new name is told to ask an organizer" {
+test "neither choice saves a day that has passed, and one that's to come has no next on its day" {
   play(() => {
     club = one_crew()
-    _ = club.finish()
-    renaming = Server.account.rename(Edit.of(UserName("Cy"), UserName("Dan")))
-    expect club.cy.send(renaming) fails e
-      and e.message.starts_with("Ask an organizer to empty your driver's seat first")
-    empty_seat(club.organizer, "Tern", :driver)
-    expect club.cy.send(renaming) == "Dan"
+    (_, organizer) = (club.finish(), club.organizer)
+    setup = organizer.send(Server.regatta.setup())
+    (seen, was) = (Seen.of(setup.sign_ups), setup.details)
+    to_the_past = Edit.of(was, Details { ..was, day: was.day?.plus_days(-1) })
+    for call in [
+      Server.regatta.update(to_the_past),
+      Server.regatta.postpone(to_the_past),
+      Server.regatta.save_as_next(seen, to_the_past),
+    ] {
+      expect organizer.send(call) fails e and e.message == "That day has already passed."
+    }
+
+    undated = organizer.send(Server.regatta.postpone(Edit.of(was, Details { ..was, day: none })))
+    expect organizer.send(Server.regatta.save_as_next(seen, Edit.of(undated, undated))) fails e
+      and e.message == "This regatta isn't over."
+    expect afloat(organizer) == ["Mia", "Leo"]
   })
 }
 
-fn ask_about_next_spring(office: BrowserTab) {
-  office.type("Title", "Spring 2028")
-  office.type("Day", "2028-03-04")
-  office.click("Save")
+test "an open question doesn't undo another organizer's postponement" {
+  play(() => {
+    club = one_crew()
+    (office, organizer) = (club.finish(), club.organizer)
+    ask_about_next_spring(office)
+    other_office = organizer.open_tab("/setup")
+    keep_sign_ups_for(other_office, "2027-03-20")
+    wait(5s)
+    office.click(each("Keep the sign-ups", "It's the next regatta"))
+    expect office.has_text(css("body"), "changed since")
+    expect saved_day(organizer) == "2027-03-20" and afloat(organizer) == ["Mia", "Leo"]
+  })
 }
 
 test "the next regatta has what she typed and no sign-ups, and nobody is mailed" {
@@ -228,96 +305,6 @@ test "the next regatta is refused whole if there's a sign-up that she hasn't see
     expect office.has_text(css("dialog"), "6 entries and 2 seats")
     office.click("It's the next regatta")
     expect saved_day(bo) == "2028-03-04" and afloat(bo).is_empty() and beach(bo).is_empty()
-  })
-}
-
-test "an open question doesn't undo another organizer's postponement" {
-  play(() => {
-    club = one_crew()
-    (office, organizer) = (club.finish(), club.organizer)
-    ask_about_next_spring(office)
-    other_office = organizer.open_tab("/setup")
-    keep_sign_ups_for(other_office, "2027-03-20")
-    wait(5s)
-    office.click(each("Keep the sign-ups", "It's the next regatta"))
-    expect office.has_text(css("body"), "changed since")
-    expect saved_day(organizer) == "2027-03-20" and afloat(organizer) == ["Mia", "Leo"]
-  })
-}
-
-test "she's asked just when the day changes and there's an entry, a seat or a standby" {
-  (first_day, days_later) = each(("", 0), ("2027-03-06", 0), ("2027-03-06", 6), ("2027-03-06", 7))
-  new_day = each("", "2027-03-20")
-  (has_entry, has_seat, has_standby) = (each(false, true), each(false, true), each(false, true))
-  play(() => {
-    organizer = signed_in("organizer")
-    tern = add_boat(organizer, "Tern")
-    office = organizer.open_tab("/setup")
-    office.type("Day", first_day)
-    office.click("Save")
-    if has_entry { enter_all(organizer, ["Mia"]) }
-    if has_seat { organizer.send(Server.seats.take_seat(tern, :helper)) }
-    if has_standby { stand_by(invited("flo").0, :help) }
-    move_clock(day * days_later)
-
-    office.type("Day", new_day)
-    office.click("Save")
-    is_asked = new_day != first_day and (has_entry or has_seat or has_standby)
-    expect office.is_visible("Keep the sign-ups") == is_asked
-    expect (saved_day(organizer) else "") == if is_asked { first_day } else { new_day }
-  })
-}
-
-test "neither choice saves a day that has passed, and one that's to come has no next on its day" {
-  play(() => {
-    club = one_crew()
-    (_, organizer) = (club.finish(), club.organizer)
-    setup = organizer.send(Server.regatta.setup())
-    (seen, was) = (Seen.of(setup.sign_ups), setup.details)
-    to_the_past = Edit.of(was, Details { ..was, day: was.day?.plus_days(-1) })
-    for call in [
-      Server.regatta.update(to_the_past),
-      Server.regatta.postpone(to_the_past),
-      Server.regatta.save_as_next(seen, to_the_past),
-    ] {
-      expect organizer.send(call) fails e and e.message == "That day has already passed."
-    }
-
-    undated = organizer.send(Server.regatta.postpone(Edit.of(was, Details { ..was, day: none })))
-    expect organizer.send(Server.regatta.save_as_next(seen, Edit.of(undated, undated))) fails e
-      and e.message == "This regatta isn't over."
-    expect afloat(organizer) == ["Mia", "Leo"]
-  })
-}
-
-// ## A new day for any regatta
-
-test "she's asked on the morning after, with no day, and later, and the next regatta starts empty" {
-  (first_day, days_later) = each(("2027-03-06", 6), ("", 6), ("2027-03-06", 7))
-  play(() => {
-    club = two_crews(racing_on: first_day)
-    move_clock(day * days_later)
-    (office, since) = (club.organizer.open_tab("/setup"), checkpoint())
-    ask_about_next_spring(office)
-    expect (saved_day(club.ann) else "") == first_day
-    expect office.texts(css("dialog :is(h2, p, button)")) == [
-      "The same regatta, or the next one?",
-      "This regatta has 5 entries and 4 seats.",
-      "If it's the same one, you can keep them. The next regatta clears them, which can't be undone.",
-      "Cancel",
-      "Keep the sign-ups",
-      "It's the next regatta",
-    ]
-    office.click("Cancel")
-    expect (saved_day(club.ann) else "") == first_day and mailed(since).is_empty()
-
-    office.click("Save")
-    office.click("It's the next regatta")
-    expect saved_day(club.ann) == "2028-03-04"
-    expect club.organizer.send(Server.regatta.setup()).sign_ups
-      == (SignUps { entries: [], seats: [], standbys: [] })
-    signed_up: List<Text> = ["ann", "bo", "cy", "di", "ed"]
-    expect mailed(since) == if days_later == 7 { [] } else { signed_up }
   })
 }
 

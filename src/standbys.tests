@@ -1,4 +1,3 @@
-// The ticket's cases, and the rest of standing by.
 import test_tabs { BrowserTab, css }
 import server/scenarios { TestClient, checkpoint, kill, start, wait }
 import ./anns_club { one_crew }

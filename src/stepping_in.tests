@@ -1,4 +1,3 @@
-// The ticket's cases on stepping in, as the server answers them.
 import calls { Seen }
 import tasks
 import test_tabs { BrowserTab, css }

@@ -1,4 +1,3 @@
-// The ticket's cases on swapping two volunteers.
 import tasks
 import test_tabs { BrowserTab, css }
 import server/scenarios { TestClient, checkpoint, kill, start, wait }
