@@ -1,8 +1,9 @@
 import test_tabs { css }
-import server/scenarios
+import server/scenarios { checkpoint }
+import ./anns_club { two_crews }
 import ./harbor
 import ./main { play }
-import ./scenes { beach, invited, sample_club, signed_in }
+import ./scenes { beach, invited, mailed, sample_club, signed_in, stand_by }
 
 test "only the organizer adds boats, and no two share a name" with scenarios {
   play(() => {
@@ -35,5 +36,36 @@ test "the organizer adds, renames and removes boats, and is told the cost"
     expect organizer.send(Server.harbor.get()).moored.map(it => it.name)
       == ["Clementine", "Mandarin", "Kumquat"]
     expect beach(organizer)[..2] == ["Rohan", "Isla"]
+  })
+}
+
+test "a boat can't take another's name, and a new one moves and mails nobody"
+    with scenarios, test_tabs {
+  play(() => {
+    club = two_crews(racing_on: "2027-03-06")
+    (office, since) = (club.organizer.open_tab("/setup"), checkpoint())
+    office.click("Rename Tern")
+    office.type("Boat's name", " gull")
+    office.click("Rename")
+    expect office.is_visible("There's already a boat called Gull.")
+    office.type("Boat's name", "Petrel")
+    office.click("Rename")
+    expect club.aboard("Petrel") == "Cy Bo Mia Leo" and mailed(since).is_empty()
+  })
+}
+
+test "removing a crewed boat mails its crew and the parent, and no standby steps in"
+    with scenarios, test_tabs {
+  play(() => {
+    club = two_crews(racing_on: "2027-03-06")
+    stand_by(club.flo, :help)
+    (office, since) = (club.organizer.open_tab("/setup"), checkpoint())
+    office.click("Remove Tern")
+    expect office.is_visible(
+      "Cy and Bo will be left with no seat, and 2 dinghies will go back to the beach."
+    )
+    office.click("Remove")
+    expect club.aboard("Gull") == "Di Ed Mia Leo" and beach(club.ann) == ["Zoe", "Sam", "Kit"]
+    expect club.standing_by() == ["Flo to help"] and mailed(since) == ["ann", "bo", "cy"]
   })
 }

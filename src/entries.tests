@@ -1,5 +1,6 @@
 import test_tabs { css }
 import server/scenarios { anonymous, kill, start, wait }
+import ./anns_club { two_crews }
 import ./main { play }
 import ./scenes {
   afloat, beach, boat, crewed_boat, dinghy_of, enter_all, entry_of, id_of, invited, joined,
@@ -99,6 +100,22 @@ test "neither a child nor a hull is entered twice" {
     tom = entry_of(bo, "Tom")
     renaming = Server.entries.update(tom.number, Edit.of(tom.dinghy, dinghy_of("Mia")))
     expect signed_in("organizer").send(renaming) fails e and e.message == "Mia is already entered."
+  })
+}
+
+test "dinghies of another class may share a sail number, but a Topper's is its own in any case" {
+  play(() => {
+    club = two_crews(racing_on: "2027-03-06")
+    pip = Dinghy { sailor: "Pip", class: :other, sail_number: "77" }
+    expect club.bo.send(Server.entries.enter(pip)) == :beach(2)
+    expect club.flo.send(Server.entries.enter(Dinghy { ..pip, sailor: "Una" })) == :beach(3)
+
+    rex = Dinghy { sailor: "Rex", class: :topper, sail_number: "GBR 12" }
+    val = Dinghy { sailor: "Val", class: :topper, sail_number: " gbr 12" }
+    expect club.bo.send(Server.entries.enter(rex)) == :beach(4)
+    expect club.flo.send(Server.entries.enter(val)) fails e
+      and e.message == "Topper GBR 12 is already entered, for Rex."
+    expect beach(club.ann) == ["Kit", "Pip", "Una", "Rex"]
   })
 }
 

@@ -11,7 +11,7 @@ import ./main { play }
 import ./regatta
 import ./scenes {
   as_candidate, as_listed, boat, crewed_boat, dinghy_of, empty_seat, enter_all, id_of, invited,
-  joined, signed_in, told,
+  joined, mailed, signed_in, told,
 }
 import ./seats
 import ./state { SailorName }
@@ -207,7 +207,7 @@ fn make_news(organizer: TestClient, id: Str, topic: Topic, sailor: Str) {
   }
 }
 
-// ## Until the regatta is over
+// ## When a mail ends
 
 fn answer(name: Str, response: PeerResponse) {
   set_peer_behavior("smtp", Behavior { response, path: "{name}@example.com" }, optional: true)
@@ -268,6 +268,17 @@ test "an address that's refused for good is tried until the regatta is over" {
     since = checkpoint()
     wait(day)
     expect tries("ann", since) == 0
+  })
+}
+
+test "with no day, an address that's refused is still tried ten days later" {
+  play(() => {
+    (club, since) = (two_crews(), checkpoint())
+    answer("ann", :status(550))
+    empty_seat(club.ed, "Gull", :helper)
+    wait(day * 10)
+    answer("ann", :ok)
+    expect_ann_to_hear(since)
   })
 }
 
@@ -367,6 +378,21 @@ test "a welcome is given up once it's refused, or after three days" {
     set_peer("smtp", :ok)
     wait(1h)
     expect (told("ann", since) is not none) == is_sent
+  })
+}
+
+test "an approval that's taken away while its mail waits isn't mailed" {
+  play(() => {
+    club = two_crews(racing_on: "2027-03-06")
+    (organizer, flo_id, since) = (club.organizer, id_of(club.flo), checkpoint())
+    club.flo.send(Server.drivers.ask())
+    set_peer("smtp", :down)
+    organizer.send(Server.drivers.approve(as_candidate(organizer, flo_id)))
+    wait(5s)
+    organizer.send(Server.drivers.revoke(as_listed(organizer, flo_id)))
+    set_peer("smtp", :ok)
+    wait(1h)
+    expect mailed(since).is_empty()
   })
 }
 

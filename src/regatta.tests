@@ -79,6 +79,22 @@ test "sign-ups close after the day, and open again for the next regatta" {
   })
 }
 
+test "clearing a regatta that's to come mails the others who were signed up, and gives no day" {
+  play(() => {
+    club = two_crews(racing_on: "2027-03-06")
+    enter_all(club.organizer, ["Pip"])
+    stand_by(club.flo, :help)
+    (office, since) = (club.organizer.open_tab("/setup"), checkpoint())
+    office.click("Start the next regatta")
+    expect office.is_visible("This clears 6 entries, 4 seats and 1 standby, and can't be undone.")
+    office.click("Clear the roster")
+    expect saved_day(club.ann) is none
+    expect mailed(since) == ["ann", "bo", "cy", "di", "ed", "flo"]
+    expect told("flo", since)
+      == ["You have no dinghy entered.", "You have no seat in a safety boat."]
+  })
+}
+
 test "neither a boat nor the roster is cleared away if someone has signed up since" {
   play(() => {
     (organizer, (ann, _)) = (sample_club(), invited("ann"))
@@ -344,6 +360,19 @@ test "a first day is mailed once to each who is signed up, and a new notice to n
     office.click("Save")
     expect office.count(css("dialog")) == 0 and mailed(since).is_empty()
     expect club.ann.send(Server.harbor.get()).regatta.notice == "Bring a flask."
+  })
+}
+
+test "an earlier day is asked about and mailed, as a later one is" {
+  play(() => {
+    club = two_crews(racing_on: "2027-03-20")
+    since = checkpoint()
+    keep_sign_ups_for(club.organizer.open_tab("/setup"), "2027-03-13")
+    signed_up: List<Text> = ["ann", "bo", "cy", "di", "ed"]
+    expect mailed(since) == signed_up
+    for name in signed_up {
+      expect told(name, since)?.first() == "The regatta is on Saturday, March 13, 2027."
+    }
   })
 }
 

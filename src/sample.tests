@@ -10,8 +10,9 @@ import ./harbor
 import ./main { play }
 import ./regatta { Cover }
 import ./scenes {
-  afloat, as_candidate, beach, boat, crew, crewed_boat, dinghy_of, enter_all, entry_of, invited,
-  keep_sign_ups_for, remove_sample, sample_club, set_cover, take_seat, told,
+  afloat, as_candidate, beach, boat, crew, crewed_boat, dinghy_of, enter_all, entry_of, in_boat,
+  invited, keep_sign_ups_for, remove_sample, sample_club, set_cover, shown_on_beach, signed_in,
+  take_seat, told,
 }
 
 with scenarios, test_tabs
@@ -22,6 +23,19 @@ test "the sample has twelve afloat and eight waiting, and is loaded only once" {
     expect afloat(organizer).size == 12 and beach(organizer).size == 8
     expect organizer.send(Server.harbor.get()).regatta.day is none
     expect organizer.send(Server.sample.load()) fails e and e.kind is :invalid
+  })
+}
+
+// This is README.md's example.
+test "a new organizer loads the sample, and launches six more by taking a seat herself" {
+  play(() => {
+    tab = signed_in("organizer").open_tab("/")
+    tab.click("Load the sample club")
+    expect tab.is_visible("This seat gets 6 children afloat:")
+    tab.click("Take this seat, as Clementine's helper")
+    expect in_boat(tab, "Clementine", ".flock b")
+      == ["Hana", "Alfie", "Callum", "Layla", "Ethan", "Poppy"]
+    expect shown_on_beach(tab) == ["Finn", "Zosia"]
   })
 }
 
