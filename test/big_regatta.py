@@ -1,32 +1,99 @@
 #!/usr/bin/env python3
-"""Runs the built server with far more entries and standbys than a club has, and restarts it."""
-import contextlib
-import http.cookiejar
-import json
-import os
+"""Gives the built server far more entries, standbys, swaps and mail than a club has.
+
+Each of the four checks restarts it, and goes on from the roster that the last one left.
+"""
 import socketserver
-import subprocess
 import threading
-import time
 import urllib.error
-import urllib.request
-import uuid
 from concurrent.futures import ThreadPoolExecutor
 
-ENTRIES = 500
-STANDBYS = 200
-MAIL = {"SMTP": "127.0.0.1:9", "MAIL_FROM": "app@example.com", "SITE_URL": "https://app.example"}
-ORGANIZER = {"email": "organizer@example.com", "password": "a-long-password"}
-browser = urllib.request.build_opener(urllib.request.HTTPCookieProcessor(http.cookiejar.CookieJar()))
+from built_server import ADMIN, MAIL, ORGANIZER, call, enter, invite, server, stand_by, wait_for
+
+SAILORS = [f"Sailor {number}" for number in range(500)]
+MEMBERS = [f"Member{number}" for number in range(200)]
 
 
-def call(name, /, **arguments):
-    headers = {"Content-Type": "application/json", "Idempotency-Key": str(uuid.uuid4())}
-    request = urllib.request.Request(
-        f"{os.environ['URL']}/_calls/{name}", json.dumps(arguments).encode(), headers
-    )
-    with browser.open(request, timeout=30) as reply:
-        return json.loads(reply.read() or "null")
+def eight_at_a_time(work, items):
+    with ThreadPoolExecutor(8) as pool:
+        return list(pool.map(work, items))
+
+
+def first_helper(harbor):
+    return harbor["crewed"][0]["berths"][1]["occupant"]["crew"]["holding"]
+
+
+def flocks(harbor):
+    return [(boat["id"], boat["flock"]) for boat in harbor["crewed"]]
+
+
+def load_the_sample():
+    with server():
+        pass  # It starts with no settings and no data.
+
+    with server(**ADMIN):
+        call("account/sign_in", **ORGANIZER)
+        call("sample/load")
+
+
+def check_each_sailor_stays_where_their_reply_said():
+    with server():
+        places = eight_at_a_time(enter, SAILORS)
+
+    with server():
+        harbor = call("harbor/get")
+
+    # The sample has eight on the beach.
+    beach = [sailor["entry"]["dinghy"]["sailor"] for sailor in harbor["beach"]]
+    assert [len(boat["flock"]) for boat in harbor["crewed"]] == [6, 6]
+    assert len(beach) == 8 + len(SAILORS)
+    assert [beach[place["beach"] - 1] for place in places] == SAILORS
+
+
+def check_standbys_step_in_one_at_a_time():
+    """Returns the name of the standby who replaced the first boat's helper, and the harbor then."""
+    with server(**MAIL):
+        seats = [seat for seat in eight_at_a_time(stand_by, invite(MEMBERS)) if seat]
+        before = call("harbor/get")
+
+    with server():
+        call("seats/give_up", seen=first_helper(before))
+        after = call("harbor/get")
+
+    # Just one stepped into the sample's half-crewed boat. The next replaced a helper, and no child
+    # moved.
+    assert seats == ["Clementine's helper"] and len(before["standbys"]) == len(MEMBERS) - 1
+    assert first_helper(after)["holder_id"] == before["standbys"][0]["id"]
+    assert after["standbys"] == before["standbys"][1:]
+    assert flocks(after) == flocks(before)
+    return before["standbys"][0]["name"], after
+
+
+def agrees(swap):
+    try:
+        call("swaps/agree", seen=swap)
+    except urllib.error.HTTPError as refusal:
+        assert b"seat has changed" in refusal.read()
+        return False
+    return True
+
+
+def check_just_one_of_many_swaps_into_a_seat_is_made(before):
+    with server():
+        holder_id = first_helper(before)["holder_id"]
+        swaps = [
+            call("swaps/preview", holder_id=holder_id, member_id=standby["id"])["swap"]
+            for standby in before["standbys"]
+        ]
+        made = [swap for swap, is_made in zip(swaps, eight_at_a_time(agrees, swaps)) if is_made]
+
+    with server():
+        after = call("harbor/get")
+
+    [chosen_id] = [swap["chosen"]["id"] for swap in made]
+    assert first_helper(after)["holder_id"] == chosen_id
+    assert after["standbys"] == [it for it in before["standbys"] if it["id"] != chosen_id]
+    assert flocks(after) == flocks(before)
 
 
 class Relay(socketserver.StreamRequestHandler):
@@ -52,132 +119,38 @@ class Relay(socketserver.StreamRequestHandler):
         return self.rfile.readline() or exit()
 
 
-def wait_until(is_done):
-    deadline = time.monotonic() + 120
-    while not is_done():
-        assert time.monotonic() < deadline
-        time.sleep(0.1)
-
-
-def wait_until_serving():
-    for _ in range(300):
-        with contextlib.suppress(OSError):
-            return browser.open(f"{os.environ['URL']}/healthz", timeout=5).close()
-        time.sleep(0.1)
-    raise SystemExit("the server didn't start")
-
-
-@contextlib.contextmanager
-def server(**settings):
-    process = subprocess.Popen([os.environ["PROGRAM"]], env={**os.environ, **settings})
-    try:
-        wait_until_serving()
-        yield
-    finally:
-        process.kill()
-        process.wait()
-
-
-def enter(number):
-    dinghy = {"sailor": f"Sailor {number}", "class": "topper", "sail_number": "", "color": "red"}
-    return call("entries/enter", dinghy=dinghy)["beach"]
-
-
-def stand_by(member_id):
-    return call("standbys/join_for", member_id=member_id, offer="help")
-
-
-def helper_of(boat):
-    return boat["berths"][1]["occupant"]["crew"]["holding"]
-
-
-def flocks(harbor):
-    return [(boat["id"], boat["flock"]) for boat in harbor["crewed"]]
-
-
-def agrees(swap):
-    try:
-        call("swaps/agree", seen=swap)
-    except urllib.error.HTTPError as refusal:
-        assert b"seat has changed" in refusal.read()
-        return False
-    return True
-
-
-with server():
-    pass  # It starts with no settings and no data.
-
-with server(ADMIN_EMAIL=ORGANIZER["email"], ADMIN_PASSWORD=ORGANIZER["password"]):
-    call("account/sign_in", **ORGANIZER)
-    call("sample/load")
-    with ThreadPoolExecutor(8) as pool:
-        positions = list(pool.map(enter, range(ENTRIES)))
-
-with server():
-    harbor = call("harbor/get")
-
-# The sample has eight on the beach. Each sailor is still where their reply said.
-beach = [sailor["entry"]["dinghy"]["sailor"] for sailor in harbor["beach"]]
-assert [len(boat["flock"]) for boat in harbor["crewed"]] == [6, 6]
-assert len(beach) == 8 + ENTRIES
-assert all(beach[position - 1] == f"Sailor {n}" for n, position in enumerate(positions))
-
-# Inviting needs the mail settings, though nothing listens at that port.
-with server(**MAIL):
-    for number in range(STANDBYS):
-        call("people/invite", name=f"Member {number}", email=f"member{number}@example.com")
-    invited = [person["id"] for person in call("people/list") if person["standing"] == "invited"]
-    with ThreadPoolExecutor(8) as pool:
-        seats = [seat for seat in pool.map(stand_by, invited) if seat]
-    before = call("harbor/get")
-
-with server():
-    call("seats/give_up", seen=helper_of(before["crewed"][0]))
-    after = call("harbor/get")
-
-# Just one stepped into the sample's half-crewed boat. The next replaced a helper, and no child moved.
-assert seats == ["Clementine's helper"] and len(before["standbys"]) == STANDBYS - 1
-assert helper_of(after["crewed"][0])["holder_id"] == before["standbys"][0]["id"]
-assert after["standbys"] == before["standbys"][1:]
-assert flocks(after) == flocks(before)
-
-with server():
-    holder_id = helper_of(after["crewed"][0])["holder_id"]
-    swaps = [
-        call("swaps/preview", holder_id=holder_id, member_id=standby["id"])["swap"]
-        for standby in after["standbys"]
-    ]
-    with ThreadPoolExecutor(8) as pool:
-        made = [swap for swap, is_made in zip(swaps, pool.map(agrees, swaps)) if is_made]
-
-with server():
-    swapped = call("harbor/get")
-
-# Every standby was to be swapped into one seat. Just one was, and nobody else moved.
-[chosen_id] = [swap["chosen"]["id"] for swap in made]
-assert helper_of(swapped["crewed"][0])["holder_id"] == chosen_id
-assert swapped["standbys"] == [it for it in after["standbys"] if it["id"] != chosen_id]
-assert flocks(swapped) == flocks(after)
+def start_relay():
+    """Returns its HOST:PORT."""
+    socketserver.TCPServer.request_queue_size = 64
+    relay = socketserver.ThreadingTCPServer(("127.0.0.1", 0), Relay)
+    threading.Thread(target=relay.serve_forever, daemon=True).start()
+    return f"127.0.0.1:{relay.server_address[1]}"
 
 
 def told_of_the_day():
     return sorted(to for to, mail in Relay.accepted if b"is on Saturday, May 2, 2099." in mail)
 
 
-# Everyone is told of a new day, though half of their mailboxes are full at first.
-with server():
-    names = [person["name"] for person in call("people/list") if person["standing"] == "invited"]
-    was = call("regatta/setup")["details"]
-    call("regatta/postpone", change={"was": was, "now": {**was, "day": "2099-05-02"}})
+def check_everyone_hears_of_a_new_day_though_half_are_refused(swapped_out):
+    with server():
+        was = call("regatta/setup")["details"]
+        call("regatta/postpone", change={"was": was, "now": {**was, "day": "2099-05-02"}})
 
-# The standby who stepped in and was swapped out has no sign-up. The organizer has the entries.
-names.remove(before["standbys"][0]["name"])
-signed_up = sorted([ORGANIZER["email"]] + [f"member{name.split()[1]}@example.com" for name in names])
-Relay.full = set(signed_up[::2])
-socketserver.TCPServer.request_queue_size = 64
-relay = socketserver.ThreadingTCPServer(("127.0.0.1", 0), Relay)
-threading.Thread(target=relay.serve_forever, daemon=True).start()
-with server(**{**MAIL, "SMTP": f"127.0.0.1:{relay.server_address[1]}"}):
-    wait_until(lambda: Relay.refused == Relay.full and told_of_the_day() == signed_up[1::2])
-    Relay.full = set()
-    wait_until(lambda: told_of_the_day() == signed_up)
+    # The organizer has the entries, and whoever was swapped out has no sign-up.
+    members = [f"{name.lower()}@example.com" for name in MEMBERS if name != swapped_out]
+    signed_up = sorted([ORGANIZER["email"]] + members)
+    Relay.full = set(signed_up[::2])
+    with server(**{**MAIL, "SMTP": start_relay()}):
+        wait_for(
+            "the mail that isn't refused",
+            lambda: Relay.refused == Relay.full and told_of_the_day() == signed_up[1::2],
+        )
+        Relay.full = set()
+        wait_for("the rest of the mail", lambda: told_of_the_day() == signed_up)
+
+
+load_the_sample()
+check_each_sailor_stays_where_their_reply_said()
+stepped_in, harbor = check_standbys_step_in_one_at_a_time()
+check_just_one_of_many_swaps_into_a_seat_is_made(before=harbor)
+check_everyone_hears_of_a_new_day_though_half_are_refused(swapped_out=stepped_in)

@@ -5,69 +5,22 @@ A scene's `set_printing` and DevTools' printToPDF both prepare the page in anoth
 have rows that this doesn't.
 """
 import contextlib
-import http.cookiejar
 import json
 import os
 import pathlib
 import re
 import shutil
 import subprocess
-import time
-import urllib.request
-import uuid
 import zlib
 
+from built_server import (
+    ADMIN, MAIL, ORGANIZER, URL, call, cookies, enter, invite, running, server, stand_by, wait_for,
+)
+
 BOATS, COVER, ENTRIES, STANDBYS = 8, 12, 190, 100
-URL = os.environ["URL"]
-ORGANIZER = {"email": "organizer@example.com", "password": "a-long-password"}
-
-# Inviting needs the mail settings, though nothing listens at that port.
-SETTINGS = {
-    "ADMIN_EMAIL": ORGANIZER["email"],
-    "ADMIN_PASSWORD": ORGANIZER["password"],
-    "SMTP": "127.0.0.1:9",
-    "MAIL_FROM": "app@example.com",
-    "SITE_URL": "https://app.example",
-}
-cookies = http.cookiejar.CookieJar()
-client = urllib.request.build_opener(urllib.request.HTTPCookieProcessor(cookies))
-
-
-def wait_for(what, attempt):
-    deadline = time.monotonic() + 120
-    while time.monotonic() < deadline:
-        with contextlib.suppress(OSError):
-            if result := attempt():
-                return result
-        time.sleep(0.1)
-    raise SystemExit(f"timed out waiting for {what}")
-
-
-@contextlib.contextmanager
-def running(command, **options):
-    process = subprocess.Popen(command, **options)
-    try:
-        yield process
-    finally:
-        process.kill()
-        process.wait()
 
 
 # The roster
-
-
-def call(name, /, **arguments):
-    headers = {"Content-Type": "application/json", "Idempotency-Key": str(uuid.uuid4())}
-    request = urllib.request.Request(f"{URL}/_calls/{name}", json.dumps(arguments).encode(), headers)
-    with client.open(request, timeout=30) as reply:
-        return json.loads(reply.read() or "null")
-
-
-def invite(names):
-    for name in names:
-        call("people/invite", name=name, email=f"{name.lower()}@example.com")
-    ids = {person["name"]: person["id"] for person in call("people/list")}
-    return [ids[name] for name in names]
 
 
 def fill_roster():
@@ -81,10 +34,9 @@ def fill_roster():
         call("seats/assign", boat_id=boat["id"], post="driver", member_id=driver)
         call("seats/assign", boat_id=boat["id"], post="helper", member_id=helper)
     for number in range(ENTRIES):
-        dinghy = {"sailor": f"Child{number:03}", "class": "topper", "sail_number": "", "color": "red"}
-        call("entries/enter", dinghy=dinghy)
+        enter(f"Child{number:03}")
     for member_id in invite([f"Standby{number:03}" for number in range(STANDBYS)]):
-        call("standbys/join_for", member_id=member_id, offer="help")
+        stand_by(member_id)
 
 
 # Chromium
@@ -199,8 +151,7 @@ rows += [f"Child{n:03}" for n in range(racing, ENTRIES)]
 rows += [f"Standby{n:03}" for n in range(STANDBYS)]
 name = r"Child\d{3}|Standby\d{3}"
 
-with running([os.environ["PROGRAM"]], env={**os.environ, **SETTINGS}):
-    wait_for("the server", lambda: client.open(f"{URL}/healthz", timeout=5).status)
+with server(**ADMIN, **MAIL):
     fill_roster()
     for scrolled in [0, 0.5, 1]:
         sheets = print_start_list(scrolled)
