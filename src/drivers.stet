@@ -34,7 +34,7 @@ export mutation approve(_: Staff, edit db: State, edit tx: Tx, seen: Seen<Candid
     fail calls.invalid("{seen.value.name} is now called {name}, so wasn't approved.")
   }
 
-  if db.drivers.get(member_id) == :asked { notices.add(edit tx, member_id, :approved) }
+  if db.drivers.get(member_id) == :asked { notices.add_approved(edit tx, member_id) }
   db.drivers.put(member_id, :approved)
 }
 

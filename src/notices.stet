@@ -24,6 +24,7 @@ pub table Topic | subject: Str {
 
 Topic is Json { is_saved = true }
 
+// Only a notice about sign-ups may give the day.
 data Notice { member_id: Text, topic: Topic, gives_day: Bool = false }
 Notice is Json { is_saved = true }
 
@@ -36,34 +37,45 @@ Notices is jobs.Queue {
 
 fn job_owner(member_id: Str, topic: Topic) -> Text { "{member_id} {topic.name}" }
 
-// It replaces a job on the same topic that's still waiting, which would send the same words. If
-// that one was to give the day, so is this.
-pub fn add(edit tx: Tx, member_id: Str, topic: Topic, gives_day: Bool = false) {
-  if sample.is_sample(member_id) { return }
-  owner = job_owner(member_id, topic)
+// ## Who is mailed
+
+pub fn add_let_in(edit tx: Tx, member_id: Str) {
+  add(edit tx, Notice { member_id, topic: :let_in })
+}
+
+pub fn add_approved(edit tx: Tx, member_id: Str) {
+  add(edit tx, Notice { member_id, topic: :approved })
+}
+
+// If the mail that this replaces was to give the day, so is this one.
+fn add_sign_ups(edit tx: Tx, member_id: Str, has_new_day: Bool) {
+  owner = job_owner(member_id, :sign_ups)
 
   // Only a later release's job can't be read, and the day does no harm.
   owes_day = (Notices {}.first_for(tx, owner)?.value.gives_day == true) catch _ { true }
+  add(edit tx, Notice { member_id, topic: :sign_ups, gives_day: has_new_day or owes_day })
+}
+
+// It replaces a job on the same topic that's still waiting, which would send the same words.
+fn add(edit tx: Tx, notice: Notice) {
+  if sample.is_sample(notice.member_id) { return }
+  owner = job_owner(notice.member_id, notice.topic)
   Notices {}.remove_for(edit tx, owner)
-  Notices {}.add(edit tx, owner, Notice { member_id, topic, gives_day: gives_day or owes_day })
+  Notices {}.add(edit tx, owner, notice)
 }
 
 // This is part of every change, so no mutation can forget to tell a beached child's parent.
 pub fn add_for_change(before: State, after: State, edit tx: Tx) {
-  was_over = before.regatta.is_over(tx.now)
+  end_finished_regattas_mail(before, after, edit tx)
+  has_new_day = keeps_sign_ups_for_new_day(before, after)
 
-  // A mail ends with its regatta, even if there's a new day before its next try.
-  if was_over and not after.regatta.is_over(tx.now) {
-    for id in after.names.all().keys() { Notices {}.remove_for(edit tx, job_owner(id, :sign_ups)) }
-  }
+  // Once it's over, that's the only news.
+  if before.regatta.is_over(tx.now) and not has_new_day { return }
+  for id in members_to_tell(before, after, tx.user_id) { add_sign_ups(edit tx, id, has_new_day) }
+}
 
-  is_moved = after.regatta.details.day != before.regatta.details.day and after.has_sign_ups()
-
-  // Once it's over, the only news is a postponement.
-  if was_over and not is_moved { return }
-  for id in members_to_tell(before, after, tx.user_id) {
-    add(edit tx, id, :sign_ups, gives_day: is_moved)
-  }
+fn keeps_sign_ups_for_new_day(before: State, after: State) -> Bool {
+  after.regatta.details.day != before.regatta.details.day and after.has_sign_ups()
 }
 
 fn members_to_tell(before: State, after: State, actor_id: Str) -> Set<Text> {
@@ -104,7 +116,7 @@ fn members_to_tell(before: State, after: State, actor_id: Str) -> Set<Text> {
     }
   }
 
-  if after.regatta.details.day != before.regatta.details.day {
+  if keeps_sign_ups_for_new_day(before, after) {
     owners = after.entries.all().values().map(entry => entry.owner)
     for id in owners + after.seats.all().keys() + after.standbys.all().keys() { ids.add(id) }
   }
@@ -137,12 +149,39 @@ fn changed_sign_ups(before: State, after: State) -> Set<Text> {
   ids
 }
 
+// ## When a mail ends
+//
+// A job is tried until the relay accepts its mail, it's no longer news, or it's given up.
+
+fn is_still_news(db: State, now: Moment, notice: Notice) -> Bool {
+  match notice.topic {
+    :sign_ups => not db.regatta.is_over(now)
+    :let_in => true
+    :approved => db.drivers.get(notice.member_id) == :approved
+  }
+}
+
+// `is_still_news` is asked at each try, so it would miss a regatta that ends and is given a new day
+// between two of them.
+fn end_finished_regattas_mail(before: State, after: State, edit tx: Tx) {
+  if before.regatta.is_over(tx.now) and not after.regatta.is_over(tx.now) {
+    for id in after.names.all().keys() { Notices {}.remove_for(edit tx, job_owner(id, :sign_ups)) }
+  }
+}
+
+// This is asked after a try has failed.
+fn is_given_up(topic: Topic, was_refused: Bool, age: Duration) -> Bool {
+  topic is not :sign_ups and (was_refused or age >= 72h)
+}
+
+// ## Sending it
+
 // Sends the notices until the server stops. account_mail.stet logs what's wrong with the settings.
 pub fn send_all() {
   (mailer, site_url) = (mail_settings.mailer(), mail_settings.site_url()) catch _ { return }
 
   options = jobs.Options {
-    give_up: :not_ever,  // `try_to_send` decides.
+    give_up: :not_ever,  // `is_given_up` decides.
     max_concurrent: 8,
 
     // Otherwise a mail that's held up could arrive after the one that corrects it.
@@ -158,27 +197,25 @@ pub fn send_all() {
   )
 }
 
-// A mail about sign-ups is never given up. Any other is, once it's refused or three days old.
 fn try_to_send(mailer: Mailer, site_url: Href, job: jobs.Job<Notice>) {
   verdict = send(mailer, site_url, job.value) else return
-  may_give_up = job.value.topic is not :sign_ups
+  check_sent(verdict) catch e {
+    (was_refused, age) = (verdict is :give_up(_, _), Clock.now() - job.added_at)
+    fail if is_given_up(job.value.topic, was_refused, age) { jobs.give_up(e) } else { e }
+  }
+}
 
+fn check_sent(verdict: error.Verdict<Text>) {
   // `require_sent` gives up on some of these, whatever the queue's options say.
-  if verdict is :give_up(reason, _) {
-    refusal = error.other("{reason}")
-    fail if may_give_up { jobs.give_up(refusal) } else { refusal }
-  }
-
-  jobs.require_sent(verdict) catch e {
-    fail if may_give_up and Clock.now() >= job.added_at + 72h { jobs.give_up(e) } else { e }
-  }
+  if verdict is :give_up(reason, _) { fail error.other("{reason}") }
+  jobs.require_sent(verdict)
 }
 
 // Returns none if there's no longer anything to send.
 fn send(mailer: Mailer, site_url: Href, notice: Notice) -> error.Verdict<Text>? {
   account = try database.members().get(notice.member_id)
   member = try access.recipient(account)
-  news = try body(database.state(), Clock.now(), member, notice)
+  news = try current_news(database.state(), member, notice)
   address = smtp.Address.parse_international(account.name)
     else return :give_up(error.other("bad address"), none)
   message = smtp.Mail {
@@ -191,18 +228,21 @@ fn send(mailer: Mailer, site_url: Href, notice: Notice) -> error.Verdict<Text>? 
   with mail.Transport = mailer.relay { mail.try_send("", message) }
 }
 
-// Returns none if the news is no longer true, or has come too late.
-fn body(db: State, now: Moment, member: Member, notice: Notice) -> Text? {
+fn current_news(db: State, member: Member, notice: Notice) -> Text? {
+  if is_still_news(db, Clock.now(), notice) { body(db, member, notice) } else { none }
+}
+
+// ## What it says
+
+fn body(db: State, member: Member, notice: Notice) -> Text {
   match notice.topic {
-    :sign_ups if db.regatta.is_over(now) => none
     :sign_ups => {
       warning = if sample.is_loaded(db) { "{sample_warning}\n" } else { "" }
       day = if notice.gives_day { "{day_line(db)}\n" } else { "" }
       warning + day + summary(db, member).join("\n")
     }
     :let_in => "The organizer has let you in, so you can enter a dinghy or crew a safety boat."
-    :approved if db.drivers.get(member.id) == :approved => "You can now take a driver's seat."
-    :approved => none
+    :approved => "You can now take a driver's seat."
   }
 }
 

@@ -141,7 +141,7 @@ export mutation let_in(staff: Staff, edit _db: State, edit tx: Tx, id: Text) {
   }
 
   members.set_role(edit tx, id, Role.member.rank(), members.as_staff(staff), database)
-  notices.add(edit tx, id, :let_in)
+  notices.add_let_in(edit tx, id)
 }
 
 export mutation set_organizer(staff: Staff, edit _db: State, edit tx: Tx, id: Text, is_one: Bool) {
