@@ -28,7 +28,7 @@ claim never uses private_rows.read_as except [access.entry, state.State.rules]
 claim never uses access.recipient except [notices.send]
 
 // Nothing but an organizer's choice carries the sign-ups over to another day.
-claim never uses state.State.postpone except [regatta.postpone]
+claim never uses state.State.keep_sign_ups_for except [regatta.postpone]
 
 // The rules trust the caller's role, and this would let a mutation give anyone any role.
 claim never uses members.allowed_by_app

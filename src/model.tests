@@ -94,10 +94,10 @@ fn Model.settle(edit self) {
   while @confirmed.size < places and not @queue.is_empty() { @confirmed.push(@queue.remove(0)) }
 }
 
-fn Model.move_to(edit self, new_day: time.Date?) { (@day, @is_over) = (new_day, false) }
+fn Model.set_day(edit self, new_day: time.Date?) { (@day, @is_over) = (new_day, false) }
 
 fn Model.start_next(edit self, new_day: time.Date?) {
-  @move_to(new_day)
+  @set_day(new_day)
   @seats = Map()
   @standbys = []
   @confirmed = []
@@ -480,7 +480,7 @@ fn Club.save_day(edit self, new_day: time.Date?) -> Bool {
   is_empty = @model.entered().is_empty() and @model.seats.is_empty() and @model.standbys.is_empty()
   reply = @people[0].post_call(Server.regatta.update(@new_day(new_day)))
   if not agrees(reply, is_empty or new_day == @model.day) { return false }
-  @model.move_to(new_day)
+  @model.set_day(new_day)
   true
 }
 
@@ -503,9 +503,9 @@ fn Club.finish(edit self) -> Bool {
   true
 }
 
-fn Club.postpone(edit self, new_day: time.Date?) -> Bool {
+fn Club.keep_sign_ups(edit self, new_day: time.Date?) -> Bool {
   _ = @people[0].send(Server.regatta.postpone(@new_day(new_day)))
-  @model.move_to(new_day)
+  @model.set_day(new_day)
   true
 }
 
@@ -629,7 +629,7 @@ table Step      | weight: Size {
   change_offer  | 50
   stand_down    | 15
   finish        | 3
-  postpone      | 20
+  keep_sign_ups | 20
   save_day      | 6
   save_as_next  | 1
 }
@@ -682,7 +682,7 @@ fn Club.take(edit self, step: Step, actor: Int, edit dice: random.Rng, new_sailo
     :change_offer => @change_offer(actor, member, offer)
     :stand_down => @stand_down(actor, member)
     :finish => @finish()
-    :postpone => @postpone(pick_day(edit dice))
+    :keep_sign_ups => @keep_sign_ups(pick_day(edit dice))
     :save_day => @save_day(pick_day(edit dice))
     :save_as_next => @save_as_next(pick_day(edit dice))
   }
@@ -741,11 +741,11 @@ test "the server agrees with the model through long runs of sign-ups" with scena
   expect in_order(reach.done) == Step.all
   expect in_order(reach.launching) == [
     :withdraw, :take_seat, :assign, :move, :set_cover, :remove_member, :stand_by, :change_offer,
-    :postpone,
+    :keep_sign_ups,
   ]
   expect in_order(reach.stepping_in) == [
     :take_seat, :assign, :move, :give_up, :revoke, :remove_member, :stand_by, :change_offer,
-    :postpone,
+    :keep_sign_ups,
   ]
   expect in_order(reach.beaching) == [:give_up, :revoke, :set_cover, :remove_boat, :remove_member]
   expect reach.has_lost_crew_with_entries

@@ -54,13 +54,14 @@ export mutation update(_: Staff, edit db: State, edit tx: Tx, change: Edit<Detai
   details
 }
 
-// Keeps the sign-ups, whether the day is put back, brought forward, set or cleared.
+// Keeps the sign-ups for a new day, whether that's later, earlier, the first or none. It's called
+// `postpone` only because its name is its address.
 export mutation postpone(_: Staff, edit db: State, edit tx: Tx, change: Edit<Details>) -> Details {
   claim if succeeds { db.regatta.details == result }
   claim identical(db.entries, old db.entries)
   claim every id: Text { stepping_in.has_stayed_or_stepped_in(old db, db, id) }
 
-  db.postpone(edited_details(db, tx, change))
+  db.keep_sign_ups_for(edited_details(db, tx, change))
   stepping_in.fill_all(edit db, tx.now)
   db.regatta.details
 }

@@ -221,7 +221,7 @@ test "she's asked on the morning after, with no day, and later, and the next reg
   })
 }
 
-test "a finished regatta isn't moved until the organizer chooses to postpone it" {
+test "a finished regatta's day stays until the organizer chooses to keep the sign-ups" {
   play(() => {
     club = one_crew()
     (office, bo) = (club.finish(), club.bo)

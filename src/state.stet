@@ -526,8 +526,8 @@ pub fn State.set_details(edit self, details: Details) {
   @regatta.details = details
 }
 
-// The sign-ups stand for the new day. main.stet says who may call this.
-pub fn State.postpone(edit self, details: Details) { @regatta.details = details }
+// The sign-ups stand for the day in `details`. main.stet says who may call this.
+pub fn State.keep_sign_ups_for(edit self, details: Details) { @regatta.details = details }
 
 pub fn State.has_sign_ups(self) -> Bool {
   claim result == not @has_no_sign_ups()

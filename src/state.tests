@@ -286,7 +286,7 @@ test "until the regatta is over, no change leaves a boat one short while a suita
   expect is_allowed(bo, :organizer, now: end, before: before, db => db.seats.remove(cy))
   expect not is_allowed(bo, :organizer, now: end, before: before, db => {
     db.seats.remove(cy)
-    db.postpone(Details {})
+    db.keep_sign_ups_for(Details {})
   })
 
   expect is_allowed(bo, :organizer, before: before, db => {

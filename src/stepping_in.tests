@@ -259,7 +259,7 @@ test "removing the sample allows for a standby, who steps in only beside a real 
 // ## After the day
 
 test "nobody steps in once the regatta is over, until it's postponed" {
-  is_postponed = each(true, false)
+  is_kept = each(true, false)
   play(() => {
     club = one_crew()
     stand_by(club.flo, :help)
@@ -273,9 +273,9 @@ test "nobody steps in once the regatta is over, until it's postponed" {
     office.type("Day", "2027-03-20")
     office.click("Save")
     expect office.is_visible("This regatta has 5 entries, 1 seat and 1 standby.")
-    office.click(if is_postponed { "Keep the sign-ups" } else { "It's the next regatta" })
+    office.click(if is_kept { "Keep the sign-ups" } else { "It's the next regatta" })
     expect club.standing_by().is_empty()
-    if is_postponed {
+    if is_kept {
       expect club.aboard("Tern") == "Cy Flo Mia Leo" and mailed(since) == ["ann", "cy", "flo"]
       expect told("ann", since)?.get(1) == "Mia has a racing place."
     } else {

@@ -29,32 +29,32 @@ view SetupScreen() at "/setup" in Shell {
 }
 
 // A save that would change the day, and the sign-ups that there were at that moment.
-data Move { change: Edit<Details>, sign_ups: SignUps }
+data NewDay { change: Edit<Details>, sign_ups: SignUps }
 
 view DetailsForm(details: Details) {
   var draft = Draft.of(details)
-  var move: Move? = none
+  var new_day: NewDay? = none
 
   // The server says when to ask, since someone may have signed up while this screen was open.
   fn save(change: Edit<Details>) {
     await Server.regatta.update(change) catch e {
       if e.code != "has_sign_ups" { fail e }
       setup = await Server.regatta.setup()
-      @move = Move { change, sign_ups: setup.sign_ups }
+      @new_day = NewDay { change, sign_ups: setup.sign_ups }
       return
     }
 
     show_saved()
   }
 
-  fn postpone(chosen: Move) {
-    @move = none
+  fn keep_sign_ups(chosen: NewDay) {
+    @new_day = none
     await Server.regatta.postpone(chosen.change)
     show_saved()
   }
 
-  fn save_as_next(chosen: Move) {
-    @move = none
+  fn save_as_next(chosen: NewDay) {
+    @new_day = none
 
     // allow(unchecked-edit): these are the sign-ups that the question stated.
     await Server.regatta.save_as_next(Seen.of(chosen.sign_ups), chosen.change)
@@ -69,19 +69,19 @@ view DetailsForm(details: Details) {
     <div><label>"Notice to members" <textarea value={edit @draft.notice}></textarea></label></div>
     <footer><button class="primary">"Save"</button></footer>
   </form>
-  if @move is some(move) {
-    <MoveDialog
-      sign_ups={move.sign_ups}
-      on.postpone={await postpone(move)}
-      on.next={await save_as_next(move)}
-      on.close={@move = none}
+  if @new_day is some(new_day) {
+    <NewDayDialog
+      sign_ups={new_day.sign_ups}
+      on.keep={await keep_sign_ups(new_day)}
+      on.next={await save_as_next(new_day)}
+      on.close={@new_day = none}
     />
   }
 }
 
 fn show_saved() { toasts.show("The regatta has been saved.", kind: :success) }
 
-view MoveDialog(sign_ups: SignUps, on.postpone, on.next, on.close) {
+view NewDayDialog(sign_ups: SignUps, on.keep, on.next, on.close) {
   <dialog.AlertDialog aria-label="The same regatta, or the next one?" on.close={on.close()}>
     <h2>"The same regatta, or the next one?"</h2>
     <p>"This regatta has {counts(sign_ups)}."</p>
@@ -90,7 +90,7 @@ view MoveDialog(sign_ups: SignUps, on.postpone, on.next, on.close) {
     </p>
     <footer>
       <button on.click={on.close()}>"Cancel"</button>
-      <button on.click={await on.postpone()}>"Keep the sign-ups"</button>
+      <button on.click={await on.keep()}>"Keep the sign-ups"</button>
       <button class="danger" on.click={await on.next()}>"It's the next regatta"</button>
     </footer>
   </dialog.AlertDialog>
