@@ -1,11 +1,11 @@
 // Joining, signing in, and a user's own account.
 import calls { Edit }
-import unicode
 import server/backend { Password, Session, Tx, User }
 import ../share/joining { anyone_may_join }
 import ./access
 import ./account_mail
 import ./roles { Role }
+import ./spelling { is_same_name }
 import ./standbys
 import ./state { database, State }
 
@@ -28,7 +28,7 @@ export query me(user: User, db: State) -> Me {
 export mutation rename(edit db: State, edit tx: Tx, name: Edit<UserName>) -> UserName {
   saved = db.names.get(tx.user_id) else panic("every account is given a name")
   new_name = name.over(saved)
-  is_new = unicode.name_key(new_name) != unicode.name_key(saved)
+  is_new = not is_same_name(new_name, saved)
   if is_new and access.is_approved_by_name(db, tx.user_id, tx.role) {
     if db.seats.get(tx.user_id)?.post == :driver {
       remedy = if db.regatta.is_over(tx.now) {

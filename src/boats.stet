@@ -1,10 +1,10 @@
 // The club's safety boats.
 import calls { Edit, Seen }
-import unicode
 import server/backend { Staff, Tx }
 import ../share/club { Post }
 import ./account
 import ./lineup { Lineup }
+import ./spelling { is_same_name }
 import ./state { State }
 
 pub type BoatName = state.BoatName
@@ -22,7 +22,7 @@ pub fn shown(db: State, id: Str) -> Boat {
   }
 }
 
-fn find(db: State, id: Str) -> state.Boat {
+pub fn find(db: State, id: Str) -> state.Boat {
   db.boats.get(id) else fail calls.not_found("That boat is no longer on the roster.")
 }
 
@@ -72,7 +72,7 @@ export mutation remove(_: Staff, edit db: State, seen: Seen<Boat>) {
 // People tell the boats apart by name, on the page and on the water.
 fn check_name_is_free(db: State, id: Str, name: Str) {
   for row in db.boats.all() {
-    if row.key() != id and unicode.name_key(row.value().name) == unicode.name_key(name) {
+    if row.key() != id and is_same_name(row.value().name, name) {
       fail calls.invalid("There's already a boat called {row.value().name}.")
     }
   }

@@ -8,6 +8,7 @@ import ./lineup { Lineup }
 import ./notices
 import ./people { Person }
 import ./seats
+import ./spelling { is_same_name }
 import ./standbys
 import ./state { State }
 
@@ -30,7 +31,7 @@ export mutation approve(_: Staff, edit db: State, edit tx: Tx, seen: Seen<Candid
   member_id = seen.value.id
   access.check_is_member(db, tx.members, member_id)
   name = account.name_of(db, member_id)
-  if unicode.name_key(name) != unicode.name_key(seen.value.name) {
+  if not is_same_name(name, seen.value.name) {
     fail calls.invalid("{seen.value.name} is now called {name}, so wasn't approved.")
   }
 

@@ -1,11 +1,11 @@
 // Entering a dinghy, editing the entry and withdrawing it.
 import calls { Edit, Seen }
-import unicode
 import server/backend { Staff, Tx }
 import server/private_rows { Private }
 import ../share/places { Place }
 import ./access
 import ./lineup { Lineup }
+import ./spelling { is_same_name }
 import ./state { State }
 
 pub type Dinghy = state.Dinghy
@@ -139,8 +139,4 @@ fn is_same_hull(one: Dinghy, another: Dinghy) -> Bool {
     and one.class is not :other
     and not one.sail_number.is_blank()
     and is_same_name(one.sail_number, another.sail_number)
-}
-
-fn is_same_name(one: Str, another: Str) -> Bool {
-  unicode.name_key(one) == unicode.name_key(another)
 }

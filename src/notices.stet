@@ -12,8 +12,8 @@ import ../share/places { Place }
 import ./access { Member }
 import ./lineup { Lineup }
 import ./mail_settings { Mailer }
-import ./people
 import ./sample
+import ./seats
 import ./state { State, database }
 
 pub table Topic | subject: Str {
@@ -263,7 +263,7 @@ fn summary(db: State, member: Member) -> List<Text> {
   }
 
   if lines.is_empty() { lines.push("You have no dinghy entered.") }
-  lines.push(match people.seat_name(db, member.id) {
+  lines.push(match seats.seat_name(db, member.id) {
     some(seat) => "You're {seat}."
     none => "You have no seat in a safety boat."
   })

@@ -15,6 +15,7 @@ import ./scenes {
 }
 import ./seats
 import ./state { SailorName }
+import ./people
 
 with scenarios, test_tabs
 

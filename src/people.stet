@@ -5,7 +5,6 @@
 // People choose their own passwords, by a link that's mailed to them.
 import calls { Seen }
 import fields
-import unicode
 import server/backend { After, Now, Staff, Tx }
 import server/members
 import server/password_reset
@@ -16,6 +15,7 @@ import ./notices
 import ./roles { Role }
 import ./sample
 import ./seats
+import ./spelling { is_same_name }
 import ./state { database, Driving, State }
 import ./stepping_in
 
@@ -70,16 +70,11 @@ fn person(
     email,
     standing,
     driving: db.drivers.get(id),
-    seat: seat_name(db, id),
+    seat: seats.seat_name(db, id),
     standby: stepping_in.replacement(db, now, id).map(it => account.name_of(db, it)),
     is_driving: db.seats.get(id)?.post == :driver,
     is_me: id == viewer.id,
   }
-}
-
-pub fn seat_name(db: State, id: Str) -> Text? {
-  seat = try db.seats.get(id)
-  "{(try db.boats.get(seat.boat_id)).name}'s {seat.post.noun}"
 }
 
 fn standing(member: members.Member) -> Standing {
@@ -126,7 +121,7 @@ Invitation is backend.Change {
       none => db.names.insert(member.id, @name)
 
       // A couple may share an address, but the second mustn't inherit the first's seat or approval.
-      some(name) => if unicode.name_key(name) != unicode.name_key(@name) {
+      some(name) => if not is_same_name(name, @name) {
         fail calls.invalid(
           "{name} is already invited at that address, and each member needs their own."
         )

@@ -4,9 +4,16 @@ import server/backend { Staff, Tx }
 import ../share/club { Post }
 import ./access
 import ./account
+import ./boats
 import ./lineup { Lineup, crews, is_in_full_crew }
 import ./state { Seat, State }
 import ./stepping_in
+
+// As in "Puffin's driver", or none if they have no seat.
+pub fn seat_name(db: State, member_id: Str) -> Text? {
+  held = try db.seats.get(member_id)
+  "{(try db.boats.get(held.boat_id)).name}'s {held.post.noun}"
+}
 
 // A filled seat as someone saw it when they chose to empty it. It has who would step in, or else
 // the entries that this would send back to the beach, so nobody does that to a child unawares.
@@ -341,10 +348,7 @@ pub spec fn is_open_to(db: State, member_id: Str, boat_id: Str, post: Post) -> B
 fn check_may_sit(db: State, member_id: Str, boat_id: Str, post: Post) {
   claim succeeds == (db.seats.row(member_id) is none and is_open_to(db, member_id, boat_id, post))
 
-  if not db.boats.has(boat_id) {
-    fail calls.not_found("That boat is no longer on the roster.")
-  }
-
+  _ = boats.find(db, boat_id)
   name = account.name_of(db, member_id)
   if db.seats.has(member_id) {
     fail calls.invalid("{name} already has a seat, and nobody can hold two.")

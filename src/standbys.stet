@@ -4,7 +4,7 @@ import server/backend { Staff, Tx }
 import ../share/club { StandbyOffer }
 import ./access
 import ./account
-import ./people
+import ./seats
 import ./state { Standby, State }
 import ./stepping_in
 
@@ -74,20 +74,17 @@ fn add(edit db: State, now: Moment, member_id: Str, offer: StandbyOffer) -> Text
 }
 
 fn save(edit db: State, now: Moment, member_id: Str, standby: Standby) -> Text? {
-  if standby.offer is :drive and db.drivers.get(member_id) != :approved {
-    fail calls.forbidden("{account.name_of(db, member_id)} hasn't been approved to drive.")
-  }
-
+  if standby.offer is :drive { seats.check_is_approved(db, member_id) }
   db.standbys.put(member_id, standby)
   stepping_in.fill_all(edit db, now)
-  people.seat_name(db, member_id)
+  seats.seat_name(db, member_id)
 }
 
 // Someone who has just been seated mustn't think that they've stood down.
 fn find(db: State, member_id: Str) -> Standby {
   if db.standbys.get(member_id) is some(standby) { return standby }
   name = account.name_of(db, member_id)
-  fail calls.not_found(match people.seat_name(db, member_id) {
+  fail calls.not_found(match seats.seat_name(db, member_id) {
     some(seat) => "{name} is now {seat}, and is no longer standing by."
     none => "That person is no longer standing by."
   })

@@ -8,6 +8,7 @@ import ./scenes {
   set_cover, stand_by, told,
 }
 import ./seats
+import ./people
 
 with scenarios, test_tabs
 

@@ -9,7 +9,6 @@ import ../share/club { Post }
 import ./access
 import ./account
 import ./lineup { Lineup }
-import ./people
 import ./seats
 import ./state { State, database }
 import ./stepping_in
@@ -49,8 +48,8 @@ fn preview_of(db: State, accounts: Members, holder_id: Str, member_id: Str) -> P
   check_may_swap(db, holder_id, member_id)
   Preview {
     swap: Swap { holder: party(db, holder_id), chosen: party(db, member_id) },
-    holder: Outcome { name: account.name_of(db, holder_id), seat: people.seat_name(db, member_id) },
-    chosen: Outcome { name: account.name_of(db, member_id), seat: people.seat_name(db, holder_id) },
+    holder: Outcome { name: account.name_of(db, holder_id), seat: seats.seat_name(db, member_id) },
+    chosen: Outcome { name: account.name_of(db, member_id), seat: seats.seat_name(db, holder_id) },
   }
 }
 
@@ -153,7 +152,7 @@ spec fn is_current(db: State, shown: Party) -> Bool {
 }
 
 spec fn shows(db: State, shown: Outcome, id: Str, other_id: Str) -> Bool {
-  shown.name == account.name_of(db, id) and shown.seat == people.seat_name(db, other_id)
+  shown.name == account.name_of(db, id) and shown.seat == seats.seat_name(db, other_id)
 }
 
 // Each is where the other was, and neither stands by. Nobody else's sign-up has changed.

@@ -10,6 +10,7 @@ import ./scenes {
   as_listed, as_shown, beach, empty_seat, id_of, in_boat, invited, joined, mailed, rename, stand_by,
   swap, take_seat, told,
 }
+import ./people
 
 with scenarios, test_tabs
 
