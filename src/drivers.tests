@@ -22,7 +22,7 @@ test "a member who asks is approved, and can then take the wheel" {
     office.click("Decline bo")
     expect not office.is_visible("Asking to drive")
     expect office.is_checked("ann may drive") and not office.is_checked("bo may drive")
-    expect vacancy(bo, "Satsuma", :driver).offer is :ask_to_drive
+    expect vacancy(bo, "Satsuma", :driver).seat_action is :ask_to_drive
 
     ann.open_tab("/").click("Take this seat, as Satsuma's driver")
     wait(5s)

@@ -1,4 +1,5 @@
 // The whole roster, as one member sees it.
+import json { Json }
 import server/backend { Now, User }
 import server/private_rows
 import ../share/club { Post, StandbyOffer }
@@ -24,7 +25,7 @@ pub data Sailor {
 }
 
 // What the viewer can do about an empty seat.
-pub type Offer = take_seat | move | ask_to_drive | await_approval | nothing
+pub type SeatAction = take_seat | move | ask_to_drive | await_approval | nothing
 
 // `standby` is the name of whoever would step in for them.
 pub data Crew {
@@ -38,7 +39,10 @@ pub data Crew {
 
 // If the viewer took the seat, `launches` would get afloat, and `standby` would step in beside
 // them.
-pub data Vacancy { launches: List<Sailor>, standby: Text?, offer: Offer }
+pub data Vacancy { launches: List<Sailor>, standby: Text?, seat_action: SeatAction }
+
+// A page that's already open, or a script, reads it by this name.
+pub Vacancy is Json { seat_action as "offer" }
 
 pub type Occupant = crew(Crew) | vacancy(Vacancy)
 pub data Berth { key post: Post, occupant: Occupant }
@@ -186,7 +190,7 @@ fn Roster.occupant(self, boat_id: Str, post: Post) -> Occupant {
   :vacancy(Vacancy {
     launches: @sailors(promise.launched),
     standby: promise.standby_id.map(id => account.name_of(@db, id)),
-    offer: @offer(boat_id, post),
+    seat_action: @seat_action(boat_id, post),
   })
 }
 
@@ -203,7 +207,7 @@ fn Roster.crew(self, holder_id: Str) -> Crew {
   }
 }
 
-fn Roster.offer(self, boat_id: Str, post: Post) -> Offer {
+fn Roster.seat_action(self, boat_id: Str, post: Post) -> SeatAction {
   is_seated = @db.seats.has(@viewer.id)
   if not @may_change(@viewer.id) { return :nothing }
   if is_seated and not seats.may_move(@db, @viewer.id, boat_id) { return :nothing }

@@ -177,6 +177,13 @@ test "an empty boat promises only places while nobody is waiting" {
   })
 }
 
+test "what a reader may do about an empty seat is sent as its offer" {
+  play(() => {
+    reply = sample_club().post_call(Server.harbor.get())
+    expect reply.contains(`"offer":"take_seat"`) and reply.contains(`"offer":"ask_to_drive"`)
+  })
+}
+
 test "a member's new name shows on their seat" {
   play(() => {
     (ann, bo) = crewed_boat("Puffin", "ann", "bo")

@@ -558,9 +558,9 @@ fn Club.compare_berth(self, viewer: Int, boat: Int, berth: Berth) {
       trial = @model.after_taking(viewer, boat, berth.post)
       expect names(it.launches) == trial.confirmed.filter(one => not @model.confirmed.has(one))
       expect it.standby == trial.standby_in(@model, boat, berth.post.other())
-      expect (it.offer is :take_seat)
+      expect (it.seat_action is :take_seat)
         == (@model.may_change(viewer, viewer) and @model.may_take(viewer, boat, berth.post))
-      expect (it.offer is :move) == @model.may_move(viewer, boat, berth.post)
+      expect (it.seat_action is :move) == @model.may_move(viewer, boat, berth.post)
     }
   }
 }

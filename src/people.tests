@@ -103,7 +103,7 @@ test "a removed member loses their seat, their approval and their entries" with 
       and e.message == "That person isn't a member of the club."
 
     organizer.send(Server.people.restore(ann_id))
-    expect vacancy(signed_in("ann"), "Puffin", :driver).offer is :ask_to_drive
+    expect vacancy(signed_in("ann"), "Puffin", :driver).seat_action is :ask_to_drive
   })
 }
 

@@ -293,7 +293,7 @@ test "the next regatta has what she typed and no sign-ups, and nobody is mailed"
     setup = organizer.send(Server.regatta.setup())
     expect setup.sign_ups == (SignUps { entries: [], seats: [], standbys: [] })
     expect saved_day(organizer) == "2028-03-04" and setup.details.title == "Spring 2028"
-    expect vacancy(club.cy, "Tern", :driver).offer is :take_seat
+    expect vacancy(club.cy, "Tern", :driver).seat_action is :take_seat
     expect mailed(since).is_empty()
 
     // The form goes on from what was saved.

@@ -70,7 +70,7 @@ test "a member drives only between being approved and having that taken away" {
     expect organizer.send(Server.drivers.decline(ann_id)) fails e and e.kind is :invalid
     ann.send(driving)
     organizer.send(Server.drivers.revoke(as_listed(organizer, ann_id)))
-    expect vacancy(ann, "Puffin", :driver).offer is :ask_to_drive
+    expect vacancy(ann, "Puffin", :driver).seat_action is :ask_to_drive
   })
 }
 
@@ -99,7 +99,7 @@ test "half a crew may move to another boat, but a whole crew's member may not" {
     expect crew(bo, "Tern", :helper).is_me
 
     bo.send(Server.seats.move(puffin, :helper))
-    expect afloat(bo) == ["Mia"] and vacancy(bo, "Tern", :helper).offer is :nothing
+    expect afloat(bo) == ["Mia"] and vacancy(bo, "Tern", :helper).seat_action is :nothing
     expect ann.send(Server.seats.move(tern, :driver)) fails e and e.kind is :invalid
   })
 }

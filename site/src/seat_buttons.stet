@@ -22,9 +22,9 @@ pub view VolunteerButton(boat: SafetyBoat, post: Post, vacancy: Vacancy) {
     toasts.show(thanks, kind: :success)
   }
 
-  match vacancy.offer {
+  match vacancy.seat_action {
     :take_seat | :move => {
-      is_moving = vacancy.offer is :move
+      is_moving = vacancy.seat_action is :move
       label = if is_moving { "Move to this seat" } else { "Take this seat" }
       <button
         class.primary={not vacancy.launches.is_empty()}
