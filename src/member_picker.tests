@@ -2,9 +2,10 @@
 import test_tabs { BrowserTab, css }
 import server/scenarios { checkpoint, wait }
 import ./account { UserName }
+import ./anns_club { one_crew }
 import ./main { play }
 import ./people
-import ./scenes { in_boat, invited, sample_club }
+import ./scenes { in_boat, invited, sample_club, stand_by }
 
 with scenarios, test_tabs
 
@@ -72,6 +73,19 @@ fn pick(tab: BrowserTab, field: Str, email: Str) {
   tab.type(field, "Sam")
   expect tab.count(css("[role=option]"), showing: email) == 1
   tab.click(css("[role=option]", showing: email))
+}
+
+test "the choices follow the roster while the dialog is open" {
+  play(() => {
+    club = one_crew()
+    tab = club.organizer.open_tab("/")
+    tab.click("Add a standby")
+    tab.type("Who has offered?", "Flo")
+    expect tab.texts(css("[role=option]")) == ["Flo (flo@example.com)"]
+    stand_by(club.flo, :help)
+    wait(5s)
+    expect tab.count(css("[role=option]"), showing: "Flo") == 0
+  })
 }
 
 test "a long address can be read in full on a phone" {

@@ -8,14 +8,13 @@ import ./anns_club { two_crews }
 import ./drivers
 import ./entries
 import ./main { play }
+import ./people
 import ./regatta
 import ./scenes {
   as_candidate, as_listed, boat, crewed_boat, dinghy_of, empty_seat, enter_all, id_of, invited,
   joined, mailed, signed_in, told,
 }
-import ./seats
 import ./state { SailorName }
-import ./people
 
 with scenarios, test_tabs
 

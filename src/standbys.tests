@@ -3,12 +3,11 @@ import server/scenarios { TestClient, checkpoint, kill, start, wait }
 import ./anns_club { one_crew }
 import ./drivers
 import ./main { play }
+import ./people
 import ./scenes {
   as_candidate, as_listed, boat, crew, empty_seat, id_of, in_boat, joined, mailed, rename,
   set_cover, stand_by, told,
 }
-import ./seats
-import ./people
 
 with scenarios, test_tabs
 

@@ -5,12 +5,12 @@ import ./anns_club { Club, two_crews }
 import ./drivers
 import ./harbor
 import ./main { play }
+import ./people
 import ./regatta
 import ./scenes {
   as_listed, as_shown, beach, empty_seat, id_of, in_boat, invited, joined, mailed, rename, stand_by,
   swap, take_seat, told,
 }
-import ./people
 
 with scenarios, test_tabs
 

@@ -7,10 +7,9 @@ import ../../share/club { DinghyClass, SailColor }
 import ../../share/places { Place }
 import ../../src/entries { Dinghy, Entry }
 import ../../src/harbor { Harbor, Sailor }
-import ../../src/people
 import ./drawings { Sailboat }
 import ./layout { Field }
-import ./member_picker { MemberPicker, members }
+import ./member_picker { MemberPicker }
 import ./roster { free_places }
 import ./wording
 
@@ -56,14 +55,12 @@ pub view NewEntryDialog(harbor: Harbor, on.close) {
 }
 
 view FamilyFields(edit is_for_another: Bool) {
-  live everyone = Server.people.list()
-
   <label>
     <input type="checkbox" checked={edit @is_for_another}/>
     "This is another member's entry"
   </label>
   if @is_for_another {
-    <MemberPicker label="Whose?" choices={members(@everyone else [])}/>
+    <MemberPicker label="Whose?" is_choice={_ => true}/>
   }
 }
 

@@ -7,24 +7,21 @@ import ../../src/harbor { SafetyBoat }
 import ../../src/people { Person }
 import ../../src/seats
 
-// The members whom an organizer can sign up.
-pub fn members(everyone: [Person]) -> List<Person> {
-  everyone.filter(person => person.standing is not (:newcomer | :removed))
-}
-
 // Two members may have one name. The sample's have no address.
 fn name_and_address(person: Person) -> Text {
   if person.standing is :sample { person.name } else { "{person.name} ({person.email})" }
 }
 
-// A field called member_id.
+// A field called member_id. Its choices are the club's members for whom `is_choice` is true.
 pub view MemberPicker(
   label: Str,
-  choices: List<Person>,
+  is_choice: fn(Person) -> Bool,
   no_options: Str = "No member has that name.",
 ) {
   var search = ""
-  live options = choices
+  live everyone = Server.people.list()
+  live options = (@everyone else [])
+    .filter(person => person.standing is not (:newcomer | :removed) and is_choice(person))
     .map(person => Option { value: person.id, label: name_and_address(person) })
     .filter(option => text_search.contains(option.label, @search))
     .sorted_by(option => option.label[..])
@@ -57,18 +54,15 @@ pub view AssignButton(boat: SafetyBoat, post: Post) {
 }
 
 view AssignDialog(boat: SafetyBoat, post: Post, on.close) {
-  live everyone = Server.people.list()
-  live free = members(@everyone else []).filter(person => {
-    person.seat is none and (post is :helper or person.driving == :approved)
-  })
-
   <dialog.Dialog aria-label="Seat someone" on.close={on.close()}>
     <h2>"{boat.name}'s {post.noun}"</h2>
     // allow(unchecked-edit): the field starts blank, and a seat that has been filled is refused.
     <form on.submit={await Server.seats.assign(boat.id, post, form)}>
       <MemberPicker
         label="Who has offered?"
-        choices={@free}
+        is_choice={
+          person => person.seat is none and (post is :helper or person.driving == :approved)
+        }
         no_options="Nobody like that is free."
       />
       <p class="muted">

@@ -3,9 +3,8 @@ import widgets/dialog
 import widgets/toasts
 import ../../share/club { StandbyOffer }
 import ../../src/harbor { Harbor, Standby }
-import ../../src/people
 import ../../src/standbys
-import ./member_picker { MemberPicker, members }
+import ./member_picker { MemberPicker }
 
 pub view StandByButton(may_drive: Bool) {
   var is_open = false
@@ -43,11 +42,6 @@ pub view AddStandbyButton(harbor: Harbor) {
 }
 
 view AddStandbyDialog(harbor: Harbor, on.close) {
-  live everyone = Server.people.list()
-  live free = members(@everyone else []).filter(person => {
-    person.seat is none and not harbor.standbys.any(it => it.id == person.id)
-  })
-
   <dialog.Dialog aria-label="Add a standby" on.close={on.close()}>
     <h2>"Add a standby"</h2>
     // allow(unchecked-edit): it replaces nothing, since someone who is on the list is refused.
@@ -59,7 +53,9 @@ view AddStandbyDialog(harbor: Harbor, on.close) {
     >
       <MemberPicker
         label="Who has offered?"
-        choices={@free}
+        is_choice={
+          person => person.seat is none and not harbor.standbys.any(it => it.id == person.id)
+        }
         no_options="Nobody like that is free."
       />
       <OfferField may_drive={true}/>

@@ -3,9 +3,8 @@ import calls { Seen }
 import widgets/dialog
 import widgets/toasts
 import ../../src/harbor { Crew }
-import ../../src/people
 import ../../src/swaps { Outcome, Preview }
-import ./member_picker { MemberPicker, members }
+import ./member_picker { MemberPicker }
 
 pub view SwapButton(crew: Crew, boat_name: Str) {
   // This is whoever had the seat when she pressed, even if someone else has stepped in since.
@@ -22,9 +21,6 @@ pub view SwapButton(crew: Crew, boat_name: Str) {
 }
 
 view SwapDialog(holder: Crew, on.close) {
-  live everyone = Server.people.list()
-  live others = members(@everyone else []).filter(person => person.id != holder.holding.holder_id)
-
   <dialog.Dialog aria-label="Swap {holder.name}" on.close={on.close()}>
     <h2>"Swap {holder.name}"</h2>
     // allow(unchecked-edit): the field starts blank, and sending it saves nothing.
@@ -35,7 +31,7 @@ view SwapDialog(holder: Crew, on.close) {
         await ask(preview)
       }
     >
-      <MemberPicker label="With whom?" choices={@others}/>
+      <MemberPicker label="With whom?" is_choice={person => person.id != holder.holding.holder_id}/>
       <p class="muted">"You'll see where each would be before anything changes."</p>
       <footer>
         <button type="button" on.click={on.close()}>"Cancel"</button>
