@@ -177,7 +177,8 @@ pub spec fn Lineup.has_settled(self, confirmed: [Int], waiting: [Int], places: I
 // ## What follows from that
 
 // Whether a crew or the cover was lost, the last to be confirmed go to the front of the beach, in
-// their order, and everyone else stays where they were.
+// their order, and everyone else stays where they were. No proof uses this, but it's about any
+// change that keeps the queue, even one that claims less, as `sample.remove` does.
 pub proof fn lost_places_go_back_in_order(before: Lineup, after: Lineup) {
   require after.queue == before.queue and after.places() <= before.places()
 
@@ -199,12 +200,6 @@ pub proof fn everyone_afloat_has_a_boat(lineup: Lineup, place: Size) {
   require place < lineup.afloat().size
   claim place / lineup.cover < lineup.crewed_boats
   claim lineup.flock(place / lineup.cover)[place % lineup.cover] == lineup.afloat()[place]
-}
-
-// No child loses a place because another has entered.
-pub proof fn an_entry_beaches_nobody(before: Lineup, after: Lineup, number: Int) {
-  require after.queue == before.queue + [number] and after.places() == before.places()
-  claim after.afloat()[..before.afloat().size] == before.afloat()
 }
 
 // The queue has no order but that of its numbers.
