@@ -20,8 +20,11 @@ pub view MemberPicker(
 ) {
   var search = ""
   live everyone = Server.people.list()
-  live options = (@everyone else [])
-    .filter(person => person.standing is not (:newcomer | :removed) and is_choice(person))
+  live choices = (@everyone else []).filter(person => {
+    person.standing is not (:newcomer | :removed) and is_choice(person)
+  })
+
+  live options = @choices
     .map(person => Option { value: person.id, label: name_and_address(person) })
     .filter(option => text_search.contains(option.label, @search))
     .sorted_by(option => option.label[..])
