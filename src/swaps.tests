@@ -178,7 +178,6 @@ test "when two organizers agree to one swap at the same moment, one is refused" 
     club = two_crews()
     organizers = [copy club.organizer, another_organizer(club)]
     seen = organizers.map(it => as_shown(it, club.bo, club.ed))
-    wait(20s)
     simulate(only: [], () => {
       since = checkpoint()
       statuses =
